@@ -1,0 +1,30 @@
+# Notes
+
+## Open questions about the spec
+Each has the answer that the program gives today.
+
+1. **Does a suspended waiver's control count as operating again?** No. A suspension doesn't switch a
+   control back on, so it counts as off until the waiver expires or is ended. A suspended waiver also
+   still counts toward exposure and the maximum duration.
+2. **What shows that a control is "really operating" on a system?** Its latest test there passed, and
+   no approved waiver covers it. One that was never tested doesn't count. A pass doesn't go stale, and
+   no new test is needed after a waiver ends.
+3. **How long a break stops waivers being "back-to-back"?** One whole day. A team could use that to
+   start the count again, so the committee may want a longer cooling-off period.
+4. **May the committee approve a waiver that suspends another?** Yes, and it's shown that beforehand.
+5. **Is it a circle if the waivers name each other's controls, but stand on other substitutes?** Not
+   while they do. It becomes one on the days that none of them has a complete set.
+6. **How does the committee decide?** By a majority of its members, leaving out the requester.
+7. **What is a department's exposure?** The sum of the risk scores of the approved waivers that name
+   any of its systems on a day. The spec sets no ceiling, so it's shown and never enforced.
+
+## Rules that must always hold
+1. A waiver is in force only on days when one complete set of its substitutes is really operating on
+   every one of its systems.
+2. Waivers never justify each other in a circle.
+3. No approval keeps a control waived on a system for longer than its maximum duration, however the
+   time is split between waivers and whatever they're called.
+4. The peak exposure that the committee sees is never lower than the exposure on any day of the period.
+5. Only a majority of the committee approves a waiver, and nobody votes on their own.
+6. The record is never rewritten: what was asked, what was decided and what the tests found all stay.
+7. Someone who hasn't been given a role sees nothing and changes nothing.
