@@ -1,0 +1,34 @@
+// The stored data, and the rules that every change to it has to pass.
+import server/saved_state { Tx }
+import server/store
+
+// An id has only one spelling, so "MFA" can't be used to start a new count of days for "mfa".
+pub type Slug = Text where is_slug(it), "must be 1 to 64 lower-case letters, digits and hyphens"
+
+fn is_slug(text: Str) -> Bool {
+  1 <= text.size <= 64 and text.bytes.all(byte => byte is 'a'..='z' | '0'..='9' | '-')
+}
+
+pub type ControlId = distinct Slug
+pub type Title = Text where not it.is_blank() and it.size <= 200, "must be 1 to 200 bytes of text"
+pub type MaxDays = Int where 1 <= it <= 36_500
+
+pub data Control { title: Title, max_days: MaxDays }
+
+pub type State { pub controls: store.Table<ControlId, Control> = store.Table() }
+pub State is store.Tables
+
+pub const database = saved_state.Database<State>.new()
+
+pub State is saved_state.Stored {
+  keeps_members = true
+
+  // This runs after every change, whichever route made it. If a rule is broken, nothing is saved.
+  fn rules(before: State, after: State, edit tx: Tx) {
+    // A new table won't compile until it's listed here.
+    State { controls } = after
+
+    catalog_stays = controls.all_changes(before.controls, (_, _, control) => control is not none)
+    tx.guard_rule("nothing leaves the catalog", catalog_stays)
+  }
+}
