@@ -1,16 +1,25 @@
-// Signing up and logging in. An account is never deleted, since the record refers to it.
-import server/http { Anyone, NoLimit, Request, Response, SignedIn }
+// Signing up, logging in and giving out roles. An account is never deleted, since the record refers
+// to it.
+import error
+import json { Json }
+import server/account
+import server/http { Anyone, NoLimit, Request, Response, SignedIn, Staff }
 import server/members
 import server/verbs { Verbs }
+import ./access { Insider, Role }
+import ./paging { Page, Paging }
 import ./state { database }
 
 pub fn add_routes(edit router: http.Router<Text>) {
   router.write("POST /logout", log_out)
+  router.read("GET /people", list_people)
+  router.write("PUT /people/:id/role", set_role)
 
   // These hash a password, so they get a longer time limit.
   router.with(members.slow, group => {
     group.write("POST /join", join)
     group.write("POST /login", log_in)
+    group.write("PUT /password", change_password)
   })
 }
 
@@ -25,4 +34,34 @@ fn log_in(_: Anyone<NoLimit>, request: Request) -> Response {
 
 fn log_out(caller: SignedIn<Text>, request: Request) -> Response {
   members.log_out(request, caller, database)
+}
+
+data PasswordForm is Json { old_password: account.Password, password: account.Password }
+
+fn change_password(caller: SignedIn<Text>, request: Request, form: PasswordForm) -> Response {
+  members.new_password(request, caller, form.old_password, form.password, database, (_, member) => {
+    member.to_response()
+  })
+}
+
+data PersonView is Json { id: Text, name: Text, role: Role }
+
+fn view_person(member: members.Member) -> PersonView {
+  PersonView { id: member.id, name: member.name, role: access.role_of(member.role) }
+}
+
+fn list_people(_: Insider, paging: Paging) -> Page<PersonView> {
+  page = database.members().list(paging.cursor, paging.limit)
+  Page { items: page.items.map(view_person), next: page.next }
+}
+
+data RoleForm is Json { role: Role }
+
+// The library refuses to change an admin's role, so the last one can't be lost.
+fn set_role(caller: Staff<Text>, request: Request, id: Str, form: RoleForm) -> Response {
+  permission = members.as_staff(caller)
+  database.write(request, caller, (_, tx) => {
+    members.set_role(edit tx, id, form.role.rank, permission, database)
+    http.json_of(200, view_person(error.found(tx.members.get(id))))
+  })
 }

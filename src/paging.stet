@@ -1,0 +1,11 @@
+// The query and the reply that every list shares.
+import json { Json }
+import server/http
+
+pub type PageSize = Int where 1 <= it <= 200
+
+// `cursor` is the previous page's `next`.
+pub data Paging is http.Query { cursor: Text = "", limit: PageSize = 50 }
+
+pub data Page<T> { items: List<T>, next: Text? }
+pub Page<T: Json> is Json { writes_null = true }
