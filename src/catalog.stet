@@ -1,16 +1,31 @@
-// The controls that a waiver can name.
+// The controls and systems that a waiver can name.
 import json { Json }
 import server/http { Request, Response, Staff }
 import server/verbs { Verbs }
-import ./state { Control, ControlId, MaxDays, Title, database }
+import ./access { Insider }
+import ./paging { Page, Paging }
+import ./state { Control, ControlId, Department, MaxDays, System, SystemId, Title, database }
 
-pub fn add_routes(edit router: http.Router<Text>) { router.write("PUT /controls/:id", put_control) }
+pub fn add_routes(edit router: http.Router<Text>) {
+  router.read("GET /controls", list_controls)
+  router.write("PUT /controls/:id", put_control)
+  router.read("GET /systems", list_systems)
+  router.write("PUT /systems/:id", put_system)
+}
 
 data ControlForm is Json { title: Title, max_days: MaxDays }
 data ControlView is Json { id: ControlId, title: Text, max_days: Int }
 
 fn view_control(id: ControlId, control: Control) -> ControlView {
   ControlView { id, title: control.title, max_days: control.max_days }
+}
+
+fn list_controls(_: Insider, request: Request, paging: Paging) -> Page<ControlView> {
+  database.read(request, state => {
+    page =
+      state.controls.all().page(paging.cursor, paging.limit, (id, row) => view_control(id, row))
+    Page { items: page.items, next: page.next }
+  })
 }
 
 fn put_control(
@@ -23,5 +38,27 @@ fn put_control(
     control = Control { title: form.title, max_days: form.max_days }
     state.controls.put(id, control)
     http.json_of(200, view_control(id, control))
+  })
+}
+
+data SystemForm is Json { title: Title, department: Department }
+data SystemView is Json { id: SystemId, title: Text, department: Department }
+
+fn view_system(id: SystemId, system: System) -> SystemView {
+  SystemView { id, title: system.title, department: system.department }
+}
+
+fn list_systems(_: Insider, request: Request, paging: Paging) -> Page<SystemView> {
+  database.read(request, state => {
+    page = state.systems.all().page(paging.cursor, paging.limit, (id, row) => view_system(id, row))
+    Page { items: page.items, next: page.next }
+  })
+}
+
+fn put_system(caller: Staff<Text>, request: Request, id: SystemId, form: SystemForm) -> Response {
+  database.write(request, caller, (state, _) => {
+    system = System { title: form.title, department: form.department }
+    state.systems.put(id, system)
+    http.json_of(200, view_system(id, system))
   })
 }

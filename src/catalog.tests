@@ -1,4 +1,4 @@
-import server/scenarios { stored_rows }
+import server/scenarios
 import ./scenes { signed_in, sign_up, with_server }
 
 const mfa = `{"title":"Two-factor login","max_days":90}`
@@ -7,7 +7,7 @@ test "only an admin adds a control" with scenarios {
   with_server(() => {
     expect sign_up("ann").put("/controls/mfa", mfa).status() == 403
     expect signed_in("root").put("/controls/mfa", mfa).int_at("max_days") == 90
-    expect stored_rows("controls").size == 1
+    expect signed_in("root").get("/controls").text_at("items.0.id") == "mfa"
   })
 }
 
@@ -17,5 +17,18 @@ test "a control has one spelling, a title and a maximum duration" with scenarios
     expect admin.put("/controls/MFA", mfa).status() == 404
     expect admin.put("/controls/mfa", mfa.replace("90", "0")).status() == 400
     expect admin.put("/controls/mfa", mfa.replace("Two-factor login", " ")).status() == 400
+  })
+}
+
+test "a system belongs to one department at a time" with scenarios {
+  with_server(() => {
+    admin = signed_in("root")
+    for department in ["retail", "markets"] {
+      body = json.object().put("title", "Ledger").put("department", department).finish()
+      expect admin.put("/systems/ledger", body).status() == 200
+    }
+
+    listed = admin.get("/systems")
+    expect listed.int_at("items.size") == 1 and listed.text_at("items.0.department") == "markets"
   })
 }

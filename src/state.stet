@@ -10,12 +10,19 @@ fn is_slug(text: Str) -> Bool {
 }
 
 pub type ControlId = distinct Slug
+pub type SystemId = distinct Slug
+pub type Department = distinct Slug
 pub type Title = Text where not it.is_blank() and it.size <= 200, "must be 1 to 200 bytes of text"
 pub type MaxDays = Int where 1 <= it <= 36_500
 
 pub data Control { title: Title, max_days: MaxDays }
+pub data System { title: Title, department: Department }
 
-pub type State { pub controls: store.Table<ControlId, Control> = store.Table() }
+pub type State {
+  pub controls: store.Table<ControlId, Control> = store.Table(),
+  pub systems: store.Table<SystemId, System> = store.Table(),
+}
+
 pub State is store.Tables
 
 pub const database = saved_state.Database<State>.new()
@@ -26,9 +33,10 @@ pub State is saved_state.Stored {
   // This runs after every change, whichever route made it. If a rule is broken, nothing is saved.
   fn rules(before: State, after: State, edit tx: Tx) {
     // A new table won't compile until it's listed here.
-    State { controls } = after
+    State { controls, systems } = after
 
     catalog_stays = controls.all_changes(before.controls, (_, _, control) => control is not none)
+      and systems.all_changes(before.systems, (_, _, system) => system is not none)
     tx.guard_rule("nothing leaves the catalog", catalog_stays)
   }
 }
