@@ -1,0 +1,74 @@
+// Spans of whole days. Every question about time is answered by `gaps`, so its cost depends on the
+// number of spans and not on their length.
+import time
+
+pub type Day = time.DayNumber
+
+// Both ends are included.
+pub data Span { first: Day, last: Day } where first <= last
+
+pub const all_time = Span { first: -719_528, last: 2_932_896 }
+
+pub fn Span.has(self, day: Int) -> Bool {
+  claim result == (@first <= day <= @last)
+
+  @first <= day and day <= @last
+}
+
+pub fn Span.length(self) -> Int { @last - @first + 1 }
+
+// Returns the days that are in both.
+pub fn Span.overlap(self, other: Span) -> Span? {
+  claim every day: Day {
+    (result is some(both) and both.has(day)) == (@has(day) and other.has(day))
+  }
+
+  (first, last) = (max(@first, other.first), min(@last, other.last))
+  if first <= last { Span { first, last } } else { none }
+}
+
+pub spec fn covers(spans: [Span], day: Int) -> Bool {
+  any span in spans { span.has(day) }
+}
+
+// Returns the days of `window` that none of `spans` covers, in order, and with at least a day
+// between one span and the next.
+pub fn gaps(window: Span, spans: [Span]) -> List<Span> {
+  claim every day: Day {
+    covers(result, day) == (window.has(day) and not covers(spans, day))
+  }
+
+  claim every gap in result {
+    window.first <= gap.first
+      and gap.last <= window.last
+      and (gap.first == window.first or covers(spans, gap.first - 1))
+      and (gap.last == window.last or covers(spans, gap.last + 1))
+  }
+
+  in_order = spans.sorted_by(span => span.first)
+  var found = List<Span>(), next: Int = window.first
+  for at, span in in_order {
+    invariant window.first <= next
+    invariant next == window.first or covers(in_order[..at], next - 1)
+    invariant every done in in_order[..at] { done.last < next }
+    invariant every day: Day {
+      covers(found, day) == (window.has(day) and day < next and not covers(in_order, day))
+    }
+
+    invariant every gap in found {
+      window.first <= gap.first
+        and gap.last <= window.last
+        and (gap.first == window.first or covers(in_order, gap.first - 1))
+        and (gap.last == window.last or covers(in_order, gap.last + 1))
+    }
+
+    if next < span.first and next <= window.last {
+      found.push(Span { first: next, last: min(span.first - 1, window.last) })
+    }
+
+    next = max(next, span.last + 1)
+  }
+
+  if next <= window.last { found.push(Span { first: next, last: window.last }) }
+  found
+}
