@@ -1,7 +1,10 @@
 // Who may do what. Everyone with a role may read everything, since a waiver in one department can
 // depend on any other's.
+import error
 import json { Json }
+import server/saved_state { Tx }
 import server/verbs
+import ./state { Signature }
 
 // An account is stored with its role's rank, so a rank can't be changed or reused. Anyone can sign
 // up, and is an outsider until an admin gives them a role.
@@ -20,4 +23,24 @@ pub type Insider = verbs.HasRole<Text, 1>
 
 pub fn role_of(rank: Int) -> Role {
   Role.all.first_where(role => role.rank == rank) else panic("only a Role's rank is ever stored")
+}
+
+pub type Action = record_test
+
+// Duties are kept apart, so a higher rank doesn't include the lower ones' actions.
+table role_may(role: Role, action: Action) -> Bool {
+  :tester | :record_test => true
+  _       | _            => false
+}
+
+pub fn may(rank: Int, action: Action) -> Bool { role_may(role_of(rank), action) }
+
+pub fn permit(tx: Tx, action: Action) {
+  if not may(tx.role, action) { fail error.forbidden("your role may not do this") }
+}
+
+// Returns the signature of whoever is making this change.
+pub fn sign(tx: Tx) -> Signature {
+  member = tx.members.get(tx.user_id) else panic("an account is never deleted")
+  Signature { id: tx.user_id, name: member.name, at: tx.now }
 }

@@ -4,6 +4,9 @@ import time
 
 pub type Day = time.DayNumber
 
+// Days begin at midnight UTC.
+pub fn day_of(moment: Moment) -> Day { time.date(moment).day_number() }
+
 // Both ends are included.
 pub data Span { first: Day, last: Day } where first <= last
 

@@ -1,5 +1,6 @@
 // Helpers for the tests that run the real server on a simulated network, disk and clock.
 import json
+import time
 import server/scenarios { Reply, TestClient, anonymous, as_user }
 import ./main
 
@@ -27,4 +28,32 @@ pub fn hire(admin: TestClient, name: Str, role: Str) -> Person {
   id = joined.text_at("id")
   expect give_role(admin, id, role).text_at("role") == role
   Person { id, client: as_user(name).with_login(joined) }
+}
+
+// The date this many days after a scene begins.
+pub fn date(offset: Int) -> Text {
+  "{time.Date.of(2027, 3, 1)?.plus_days(offset) else panic("a date")}"
+}
+
+pub data Bank { admin: TestClient, tester: TestClient }
+
+// Controls a to d may be waived for 30 days. Retail has the systems app and cards, and markets has
+// fx. Nothing has been tested yet.
+pub fn open_bank() -> Bank {
+  admin = signed_in("root")
+  for control in ["a", "b", "c", "d"] {
+    expect admin.put("/controls/{control}", `{"title":"A control","max_days":30}`).status() == 200
+  }
+
+  for (system, department) in [("app", "retail"), ("cards", "retail"), ("fx", "markets")] {
+    body = json.object().put("title", "A system").put("department", department).finish()
+    expect admin.put("/systems/{system}", body).status() == 200
+  }
+
+  Bank { admin, tester: hire(admin, "tess", "tester").client }
+}
+
+pub fn Bank.record(self, control: Str, system: Str, day: Int, passed: Bool) -> Reply {
+  body = json.object().put("passed", passed).put("day", date(day)).finish()
+  @tester.post("/systems/{system}/controls/{control}/tests", body)
 }

@@ -1,6 +1,9 @@
 // The stored data, and the rules that every change to it has to pass.
+import json { Json }
 import server/saved_state { Tx }
 import server/store
+import ./access
+import ./days { Day }
 
 // An id has only one spelling, so "MFA" can't be used to start a new count of days for "mfa".
 pub type Slug = Text where is_slug(it), "must be 1 to 64 lower-case letters, digits and hyphens"
@@ -13,14 +16,23 @@ pub type ControlId = distinct Slug
 pub type SystemId = distinct Slug
 pub type Department = distinct Slug
 pub type Title = Text where not it.is_blank() and it.size <= 200, "must be 1 to 200 bytes of text"
+pub type Note = Text where it.size <= 4_000
 pub type MaxDays = Int where 1 <= it <= 36_500
 
 pub data Control { title: Title, max_days: MaxDays }
 pub data System { title: Title, department: Department }
 
+// Who did something, and when.
+pub data Signature is Json { id: Text, name: Text, at: Moment }
+
+pub data TestResult { passed: Bool, note: Note, recorded: Signature }
+
 pub type State {
   pub controls: store.Table<ControlId, Control> = store.Table(),
   pub systems: store.Table<SystemId, System> = store.Table(),
+
+  // The last part of a key is an id, which puts one day's results in the order they were recorded.
+  pub tests: store.Table<(ControlId, SystemId, Day, Text), TestResult> = store.Table(),
 }
 
 pub State is store.Tables
@@ -33,10 +45,16 @@ pub State is saved_state.Stored {
   // This runs after every change, whichever route made it. If a rule is broken, nothing is saved.
   fn rules(before: State, after: State, edit tx: Tx) {
     // A new table won't compile until it's listed here.
-    State { controls, systems } = after
+    State { controls, systems, tests } = after
 
     catalog_stays = controls.all_changes(before.controls, (_, _, control) => control is not none)
       and systems.all_changes(before.systems, (_, _, system) => system is not none)
     tx.guard_rule("nothing leaves the catalog", catalog_stays)
+
+    tests_stay = tests.all_old_rows(before.tests, _ => false)
+    tx.guard_rule("a test's result is never changed or removed", tests_stay)
+
+    by_tester = tests.all_changes(before.tests, (_, _, _) => access.may(tx.role, :record_test))
+    tx.guard_rule("only a tester records a test", by_tester)
   }
 }

@@ -1,0 +1,63 @@
+// The results of testing a control on a system.
+import error
+import json { Json }
+import time { Date }
+import server/http { Created, Reply, Request, Response }
+import server/verbs { Verbs }
+import ./access { Insider }
+import ./days
+import ./paging { Page, Paging }
+import ./state { ControlId, Note, Signature, SystemId, TestResult, database }
+
+pub fn add_routes(edit router: http.Router<Text>) {
+  router.read("GET /systems/:system/controls/:control/tests", list)
+  router.write("POST /systems/:system/controls/:control/tests", record)
+}
+
+data TestView is Json { day: Date, passed: Bool, note: Text, recorded: Signature }
+
+fn view_test(day: time.DayNumber, result: TestResult) -> TestView {
+  TestResult { passed, note, recorded } = result
+  TestView { day: Date.from_day_number(day), passed, note, recorded }
+}
+
+// The latest result comes first.
+fn list(
+  _: Insider,
+  request: Request,
+  system: SystemId,
+  control: ControlId,
+  paging: Paging,
+) -> Page<TestView> {
+  database.read(request, state => {
+    if not (state.systems.has(system) and state.controls.has(control)) { fail error.not_found() }
+    rows = state.tests.all().under((control, system)).reversed()
+    page = rows.page(paging.cursor, paging.limit, ((_, _, day, _), row) => view_test(day, row))
+    Page { items: page.items, next: page.next }
+  })
+}
+
+// `day` is when the test was made, which is today if it's left out.
+data TestForm is Json { passed: Bool, day: Date? = none, note: Note = "" }
+
+fn record(
+  by: Insider,
+  request: Request,
+  system: SystemId,
+  control: ControlId,
+  form: TestForm,
+) -> Response {
+  database.write(request, by.caller, (state, tx) => {
+    access.permit(tx, :record_test)
+    if not (state.systems.has(system) and state.controls.has(control)) { fail error.not_found() }
+    today = days.day_of(tx.now)
+    day = form.day?.day_number() else today
+    if day > today {
+      fail error.with_field(error.bad_request("can't be in the future"), "day")
+    }
+
+    result = TestResult { passed: form.passed, note: form.note, recorded: access.sign(tx) }
+    state.tests.insert((control, system, day, tx.new_id()), result)
+    Created(view_test(day, result)).respond()
+  })
+}
