@@ -5,6 +5,7 @@ import json { Json }
 import server/saved_state { Tx }
 import server/verbs
 import ./state { Signature }
+import ./waiver { Waiver }
 
 // An account is stored with its role's rank, so a rank can't be changed or reused. Anyone can sign
 // up, and is an outsider until an admin gives them a role.
@@ -38,6 +39,8 @@ pub fn may(rank: Int, action: Action) -> Bool { role_may(role_of(rank), action) 
 pub fn permit(tx: Tx, action: Action) {
   if not may(tx.role, action) { fail error.forbidden("your role may not do this") }
 }
+
+pub fn is_requester(tx: Tx, waiver: Waiver) -> Bool { waiver.requested.id == tx.user_id }
 
 // Returns the signature of whoever is making this change.
 pub fn sign(tx: Tx) -> Signature {

@@ -14,11 +14,13 @@ import ./accounts
 import ./catalog
 import ./control_tests
 import ./state { database }
+import ./waivers
 
 fn add_routes(edit router: http.Router<Text>) {
   accounts.add_routes(edit router)
   catalog.add_routes(edit router)
   control_tests.add_routes(edit router)
+  waivers.add_routes(edit router)
   router.health("/healthz", () => true)
 }
 

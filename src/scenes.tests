@@ -35,7 +35,7 @@ pub fn date(offset: Int) -> Text {
   "{time.Date.of(2027, 3, 1)?.plus_days(offset) else panic("a date")}"
 }
 
-pub data Bank { admin: TestClient, tester: TestClient }
+pub data Bank { admin: TestClient, tester: TestClient, requester: TestClient }
 
 // Controls a to d may be waived for 30 days. Retail has the systems app and cards, and markets has
 // fx. Nothing has been tested yet.
@@ -50,10 +50,46 @@ pub fn open_bank() -> Bank {
     expect admin.put("/systems/{system}", body).status() == 200
   }
 
-  Bank { admin, tester: hire(admin, "tess", "tester").client }
+  Bank {
+    admin,
+    tester: hire(admin, "tess", "tester").client,
+    requester: hire(admin, "ann", "requester").client,
+  }
 }
 
 pub fn Bank.record(self, control: Str, system: Str, day: Int, passed: Bool) -> Reply {
   body = json.object().put("passed", passed).put("day", date(day)).finish()
   @tester.post("/systems/{system}/controls/{control}/tests", body)
 }
+
+// A request for a waiver. Its days are counted from the scene's first.
+pub data Ask {
+  title: Text = "A waiver",
+  control: Text = "a",
+  systems: List<Text> = ["app"],
+  first: Int = 0,
+  last: Int = 9,
+  risk: Int = 10,
+  substitutes: List<List<Text>> = [["b"]],
+}
+
+pub fn Ask.body(self) -> Text {
+  json.object()
+    .put("title", @title)
+    .put("control", @control)
+    .put("systems", @systems)
+    .put("first_day", date(@first))
+    .put("last_day", date(@last))
+    .put("risk", @risk)
+    .put("substitutes", @substitutes)
+    .finish()
+}
+
+pub fn Bank.ask(self, ask: Ask) -> Reply { @requester.post("/waivers", ask.body()) }
+
+// Returns the new request's id.
+pub fn Bank.file(self, ask: Ask) -> Text { @ask(ask).text_at("id") }
+
+pub fn Bank.status(self, id: Str) -> Text { @admin.get("/waivers/{id}").text_at("status") }
+
+pub fn pass_days(count: Int) { scenarios.move_clock(24h * count) }

@@ -4,6 +4,7 @@ import server/saved_state { Tx }
 import server/store
 import ./access
 import ./days { Day }
+import ./waiver { Waiver }
 
 // An id has only one spelling, so "MFA" can't be used to start a new count of days for "mfa".
 pub type Slug = Text where is_slug(it), "must be 1 to 64 lower-case letters, digits and hyphens"
@@ -33,6 +34,8 @@ pub type State {
 
   // The last part of a key is an id, which puts one day's results in the order they were recorded.
   pub tests: store.Table<(ControlId, SystemId, Day, Text), TestResult> = store.Table(),
+
+  pub waivers: store.Table<Text, Waiver> = store.Table(),
 }
 
 pub State is store.Tables
@@ -45,7 +48,7 @@ pub State is saved_state.Stored {
   // This runs after every change, whichever route made it. If a rule is broken, nothing is saved.
   fn rules(before: State, after: State, edit tx: Tx) {
     // A new table won't compile until it's listed here.
-    State { controls, systems, tests } = after
+    State { controls, systems, tests, waivers } = after
 
     catalog_stays = controls.all_changes(before.controls, (_, _, control) => control is not none)
       and systems.all_changes(before.systems, (_, _, system) => system is not none)
@@ -56,5 +59,15 @@ pub State is saved_state.Stored {
 
     by_tester = tests.all_changes(before.tests, (_, _, _) => access.may(tx.role, :record_test))
     tx.guard_rule("only a tester records a test", by_tester)
+
+    moves_forward = waivers.all_changes(before.waivers, (_, was, now) => match (was, now) {
+      (_, none) => false
+      (none, some(new)) => new.stage is :pending and access.is_requester(tx, new)
+      (some(earlier), some(later)) => earlier.terms == later.terms
+        and earlier.requested == later.requested
+        and earlier.stage.may_become(later.stage)
+    })
+
+    tx.guard_rule("a waiver keeps its terms, and its stage only moves forward", moves_forward)
   }
 }

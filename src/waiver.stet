@@ -1,0 +1,46 @@
+// A waiver, from its request to its end.
+import ./days { Day, Span }
+import ./state { ControlId, Note, Signature, SystemId, Title }
+
+pub type Risk = Int where 1 <= it <= 100
+
+pub type Systems = List<SystemId>
+  where 1 <= it.size <= 50 and has_no_repeats(it), "must have 1 to 50 different systems"
+
+// An empty set would always be complete, and so would let a waiver stand on nothing.
+pub type SubstituteSet = List<ControlId>
+  where 1 <= it.size <= 8 and has_no_repeats(it), "must have 1 to 8 different controls"
+
+pub type SubstituteSets = List<SubstituteSet> where 1 <= it.size <= 8, "must have 1 to 8 sets"
+
+fn has_no_repeats<T: Equal>(items: [T]) -> Bool {
+  items.all(item => items.count(other => other == item) == 1)
+}
+
+// What was asked for, which never changes. Any one of the `substitutes` is enough, if each of its
+// controls is operating on each of the `systems`.
+pub data Terms {
+  title: Title,
+  reason: Note,
+  control: ControlId,
+  systems: Systems,
+  period: Span,
+  risk: Risk,
+  substitutes: SubstituteSets,
+}
+
+pub type Stage = pending | withdrawn(Moment)
+
+pub data Waiver { terms: Terms, requested: Signature, stage: Stage = :pending }
+
+// A request lapses if it's still undecided when its last day is over.
+pub fn Waiver.is_open(self, today: Day) -> Bool {
+  @stage is :pending and today <= @terms.period.last
+}
+
+pub fn Stage.may_become(self, _next: Stage) -> Bool {
+  match self {
+    :pending => true
+    :withdrawn(_) => false
+  }
+}

@@ -1,0 +1,141 @@
+// The routes for asking for a waiver and looking one up.
+import error
+import json { Json }
+import time { Date }
+import server/http { Created, Reply, Request, Response }
+import server/verbs { Verbs }
+import ./access { Insider }
+import ./days { Day, Span }
+import ./paging { Page, PageSize }
+import ./state { ControlId, Note, Signature, State, SystemId, Title, database }
+import ./waiver { Risk, SubstituteSets, Systems, Terms, Waiver }
+
+pub fn add_routes(edit router: http.Router<Text>) {
+  router.read("GET /waivers", list)
+  router.read("GET /waivers/:id", show)
+  router.write("POST /waivers", request_waiver)
+  router.write("POST /waivers/:id/withdraw", withdraw)
+}
+
+type Status = pending | lapsed | withdrawn
+
+fn status_on(waiver: Waiver, today: Day) -> Status {
+  match waiver.stage {
+    :pending => if waiver.is_open(today) { :pending } else { :lapsed }
+    :withdrawn(_) => :withdrawn
+  }
+}
+
+pub data WaiverView is Json {
+  id: Text,
+  status: Status,
+  title: Text,
+  reason: Text,
+  control: ControlId,
+  systems: List<SystemId>,
+  first_day: Date,
+  last_day: Date,
+  risk: Int,
+  substitutes: SubstituteSets,
+  requested: Signature,
+}
+
+pub fn view_waiver(id: Str, waiver: Waiver, today: Day) -> WaiverView {
+  Terms { title, reason, control, systems, period, risk, substitutes } = waiver.terms
+  WaiverView {
+    id,
+    status: status_on(waiver, today),
+    title,
+    reason,
+    control,
+    systems,
+    first_day: Date.from_day_number(period.first),
+    last_day: Date.from_day_number(period.last),
+    risk,
+    substitutes,
+    requested: waiver.requested,
+  }
+}
+
+data Search is http.Query { status: Status? = none, cursor: Text = "", limit: PageSize = 50 }
+
+// The latest request comes first.
+fn list(_: Insider, request: Request, search: Search) -> Page<WaiverView> {
+  today = days.day_of(Clock.now())
+  database.read(request, state => {
+    page = state.waivers.all().reversed().page(search.cursor, search.limit, (id, waiver) => {
+      if search.status is some(wanted) and status_on(waiver, today) != wanted { return none }
+      view_waiver(id, waiver, today)
+    })
+
+    Page { items: page.items, next: page.next }
+  })
+}
+
+fn show(_: Insider, request: Request, id: Str) -> WaiverView {
+  today = days.day_of(Clock.now())
+  database.read(request, state => view_waiver(id, error.found(state.waivers.get(id)), today))
+}
+
+data WaiverForm is Json {
+  title: Title,
+  reason: Note = "",
+  control: ControlId,
+  systems: Systems,
+  first_day: Date,
+  last_day: Date,
+  risk: Risk,
+  substitutes: SubstituteSets,
+}
+
+fn check_field(field: Str, is_valid: Bool, take problem: error.Sentence) {
+  if not is_valid { fail error.with_field(error.bad_request(problem), field) }
+}
+
+// Fails with 400 if the form makes no sense.
+fn read_terms(state: State, form: WaiverForm, today: Day) -> Terms {
+  WaiverForm { title, reason, control, systems, first_day, last_day, risk, substitutes } = form
+  (first, last) = (first_day.day_number(), last_day.day_number())
+  check_field("first_day", today <= first, "can't be in the past")
+  check_field("last_day", first <= last, "can't be before first_day")
+  check_field("control", state.controls.has(control), "isn't in the catalog")
+  check_field("systems", systems.all(id => state.systems.has(id)), "must all be in the catalog")
+  for set in substitutes {
+    check_field("substitutes", set.all(id => state.controls.has(id)), "must all be in the catalog")
+    check_field("substitutes", not set.has(control), "can't include the control that's waived")
+  }
+
+  Terms { title, reason, control, systems, period: Span { first, last }, risk, substitutes }
+}
+
+fn request_waiver(by: Insider, request: Request, form: WaiverForm) -> Response {
+  database.write(request, by.caller, (state, tx) => {
+    today = days.day_of(tx.now)
+    waiver = Waiver { terms: read_terms(state, form, today), requested: access.sign(tx) }
+    id = tx.new_id()
+    state.waivers.insert(id, waiver)
+    Created(view_waiver(id, waiver, today)).respond()
+  })
+}
+
+// Fails with 409 unless the request is still waiting for a decision.
+pub fn check_open(waiver: Waiver, today: Day) {
+  if not waiver.is_open(today) {
+    fail error.conflict("this request isn't waiting for a decision", code: "not_pending")
+  }
+}
+
+fn withdraw(by: Insider, request: Request, id: Str) -> Response {
+  database.write(request, by.caller, (state, tx) => {
+    today = days.day_of(tx.now)
+    var waiver = error.found(state.waivers.get(id))
+    if not access.is_requester(tx, waiver) {
+      fail error.forbidden("only its requester may do this")
+    }
+
+    check_open(waiver, today)
+    waiver.stage = :withdrawn(tx.now)
+    state.waivers.put(id, waiver)
+    http.json_of(200, view_waiver(id, waiver, today))
+  })
+}

@@ -1,0 +1,62 @@
+import server/scenarios
+import ./scenes { Ask, date, open_bank, pass_days, with_server }
+
+test "a request is saved as it was made" with scenarios {
+  with_server(() => {
+    bank = open_bank()
+    id = bank.file(Ask { systems: ["app", "fx"], first: 2, substitutes: [["b", "c"], ["d"]] })
+    shown = bank.tester.get("/waivers/{id}")
+    expect shown.text_at("status") == "pending" and shown.text_at("requested.name") == "ann"
+    expect shown.text_at("first_day") == date(2) and shown.text_at("last_day") == date(9)
+    expect shown.json_at("systems") == `["app","fx"]`
+    expect shown.json_at("substitutes") == `[["b","c"],["d"]]`
+    expect bank.tester.get("/waivers/nothing").status() == 404
+  })
+}
+
+test "a request that makes no sense is refused, with the field at fault" with scenarios {
+  with_server(() => {
+    bank = open_bank()
+    for (ask, field) in [
+      (Ask { first: -1 }, "first_day"),
+      (Ask { first: 5, last: 4 }, "last_day"),
+      (Ask { control: "z" }, "control"),
+      (Ask { systems: [] }, "systems"),
+      (Ask { systems: ["app", "z"] }, "systems"),
+      (Ask { systems: ["app", "app"] }, "systems"),
+      (Ask { risk: 0 }, "risk"),
+      (Ask { risk: 101 }, "risk"),
+      (Ask { substitutes: [] }, "substitutes"),
+      (Ask { substitutes: [["b"], []] }, "substitutes[1]"),
+      (Ask { substitutes: [["b"], ["z"]] }, "substitutes"),
+      (Ask { substitutes: [["b"], ["c", "a"]] }, "substitutes"),
+    ] {
+      refused = bank.ask(ask)
+      expect refused.status() == 400 and refused.text_at("field") == field
+    }
+
+    expect bank.admin.get("/waivers").int_at("items.size") == 0
+  })
+}
+
+test "only its requester withdraws a request, and only once" with scenarios {
+  with_server(() => {
+    bank = open_bank()
+    path = "/waivers/{bank.file(Ask {})}/withdraw"
+    expect bank.admin.post(path, "").status() == 403
+    expect bank.requester.post(path, "").text_at("status") == "withdrawn"
+    expect bank.requester.post(path, "").text_at("error") == "not_pending"
+  })
+}
+
+test "a request lapses after its last day, and the list can be narrowed by status" with scenarios {
+  with_server(() => {
+    bank = open_bank()
+    (short, long) = (bank.file(Ask { last: 1 }), bank.file(Ask { last: 2 }))
+    pass_days(2)
+    for (status, id) in [("lapsed", short), ("pending", long)] {
+      listed = bank.admin.get("/waivers?status={status}")
+      expect listed.int_at("items.size") == 1 and listed.text_at("items.0.id") == id
+    }
+  })
+}
