@@ -26,12 +26,13 @@ pub fn role_of(rank: Int) -> Role {
   Role.all.first_where(role => role.rank == rank) else panic("only a Role's rank is ever stored")
 }
 
-pub type Action = record_test
+pub type Action = record_test | vote
 
 // Duties are kept apart, so a higher rank doesn't include the lower ones' actions.
 table role_may(role: Role, action: Action) -> Bool {
-  :tester | :record_test => true
-  _       | _            => false
+  :tester    | :record_test => true
+  :committee | :vote        => true
+  _          | _            => false
 }
 
 pub fn may(rank: Int, action: Action) -> Bool { role_may(role_of(rank), action) }
@@ -39,6 +40,8 @@ pub fn may(rank: Int, action: Action) -> Bool { role_may(role_of(rank), action) 
 pub fn permit(tx: Tx, action: Action) {
   if not may(tx.role, action) { fail error.forbidden("your role may not do this") }
 }
+
+pub fn is_admin(tx: Tx) -> Bool { tx.role == Role.admin.rank }
 
 pub fn is_requester(tx: Tx, waiver: Waiver) -> Bool { waiver.requested.id == tx.user_id }
 

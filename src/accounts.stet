@@ -60,8 +60,9 @@ data RoleForm is Json { role: Role }
 // The library refuses to change an admin's role, so the last one can't be lost.
 fn set_role(caller: Staff<Text>, request: Request, id: Str, form: RoleForm) -> Response {
   permission = members.as_staff(caller)
-  database.write(request, caller, (_, tx) => {
+  database.write(request, caller, (state, tx) => {
     members.set_role(edit tx, id, form.role.rank, permission, database)
+    if form.role is :committee { state.committee.put(id, ()) } else { state.committee.remove(id) }
     http.json_of(200, view_person(error.found(tx.members.get(id))))
   })
 }

@@ -1,5 +1,5 @@
 import server/scenarios
-import ./scenes { date, hire, open_bank, with_server }
+import ./scenes { date, open_bank, with_server }
 
 const path = "/systems/app/controls/a/tests"
 
@@ -20,7 +20,7 @@ test "results are listed by their day, and then by when they were recorded" with
 test "a result needs a tester, a known control and system, and a day that has come" with scenarios {
   with_server(() => {
     bank = open_bank()
-    for client in [bank.admin, hire(bank.admin, "cy", "committee").client] {
+    for client in [bank.admin, bank.chair] {
       expect client.post(path, `{"passed":true}`).status() == 403
     }
 

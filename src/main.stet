@@ -14,6 +14,7 @@ import ./accounts
 import ./catalog
 import ./control_tests
 import ./state { database }
+import ./voting
 import ./waivers
 
 fn add_routes(edit router: http.Router<Text>) {
@@ -21,6 +22,7 @@ fn add_routes(edit router: http.Router<Text>) {
   catalog.add_routes(edit router)
   control_tests.add_routes(edit router)
   waivers.add_routes(edit router)
+  voting.add_routes(edit router)
   router.health("/healthz", () => true)
 }
 

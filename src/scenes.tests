@@ -35,7 +35,7 @@ pub fn date(offset: Int) -> Text {
   "{time.Date.of(2027, 3, 1)?.plus_days(offset) else panic("a date")}"
 }
 
-pub data Bank { admin: TestClient, tester: TestClient, requester: TestClient }
+pub data Bank { admin: TestClient, tester: TestClient, requester: TestClient, chair: TestClient }
 
 // Controls a to d may be waived for 30 days. Retail has the systems app and cards, and markets has
 // fx. Nothing has been tested yet.
@@ -54,6 +54,7 @@ pub fn open_bank() -> Bank {
     admin,
     tester: hire(admin, "tess", "tester").client,
     requester: hire(admin, "ann", "requester").client,
+    chair: hire(admin, "cy", "committee").client,
   }
 }
 
@@ -93,3 +94,22 @@ pub fn Bank.file(self, ask: Ask) -> Text { @ask(ask).text_at("id") }
 pub fn Bank.status(self, id: Str) -> Text { @admin.get("/waivers/{id}").text_at("status") }
 
 pub fn pass_days(count: Int) { scenarios.move_clock(24h * count) }
+
+pub fn cast(member: TestClient, id: Str, choice: Str) -> Reply {
+  member.post("/waivers/{id}/votes", json.object().put("choice", choice).finish())
+}
+
+// The chair is the whole committee, unless a test hires more members, so this one vote decides.
+pub fn Bank.approve(self, id: Str) -> Reply { cast(@chair, id, "approve") }
+
+// A bank where every control passed its test on every system a week ago.
+pub fn healthy_bank() -> Bank {
+  bank = open_bank()
+  for control in ["a", "b", "c", "d"] {
+    for system in ["app", "cards", "fx"] {
+      expect bank.record(control, system, -7, true).status() == 201
+    }
+  }
+
+  bank
+}

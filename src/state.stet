@@ -4,6 +4,8 @@ import server/saved_state { Tx }
 import server/store
 import ./access
 import ./days { Day }
+import ./tally { Choice }
+import ./voting
 import ./waiver { Waiver }
 
 // An id has only one spelling, so "MFA" can't be used to start a new count of days for "mfa".
@@ -27,6 +29,7 @@ pub data System { title: Title, department: Department }
 pub data Signature is Json { id: Text, name: Text, at: Moment }
 
 pub data TestResult { passed: Bool, note: Note, recorded: Signature }
+pub data Vote is Json { choice: Choice, note: Note, cast: Signature }
 
 pub type State {
   pub controls: store.Table<ControlId, Control> = store.Table(),
@@ -36,6 +39,12 @@ pub type State {
   pub tests: store.Table<(ControlId, SystemId, Day, Text), TestResult> = store.Table(),
 
   pub waivers: store.Table<Text, Waiver> = store.Table(),
+
+  // The ids of the people whose role is committee.
+  pub committee: store.Table<Text, ()> = store.Table(),
+
+  // A key is the waiver's id and the voter's.
+  pub votes: store.Table<(Text, Text), Vote> = store.Table(),
 }
 
 pub State is store.Tables
@@ -48,7 +57,7 @@ pub State is saved_state.Stored {
   // This runs after every change, whichever route made it. If a rule is broken, nothing is saved.
   fn rules(before: State, after: State, edit tx: Tx) {
     // A new table won't compile until it's listed here.
-    State { controls, systems, tests, waivers } = after
+    State { controls, systems, tests, waivers, committee, votes } = after
 
     catalog_stays = controls.all_changes(before.controls, (_, _, control) => control is not none)
       and systems.all_changes(before.systems, (_, _, system) => system is not none)
@@ -69,5 +78,26 @@ pub State is saved_state.Stored {
     })
 
     tx.guard_rule("a waiver keeps its terms, and its stage only moves forward", moves_forward)
+
+    seated_by_admin = committee.all_changes(before.committee, (_, _, _) => access.is_admin(tx))
+    tx.guard_rule("only an admin changes the committee", seated_by_admin)
+
+    own_vote = votes.all_changes(before.votes, ((id, voter), _, _) => {
+      voter == tx.user_id
+        and access.may(tx.role, :vote)
+        and before.waivers.get(id) is some(waiver)
+        and waiver.stage is :pending
+        and not access.is_requester(tx, waiver)
+    })
+
+    tx.guard_rule("a member votes for themselves, on someone else's pending request", own_vote)
+
+    by_majority = waivers.all_changes(before.waivers, (id, _, now) => match now {
+      some(waiver) if waiver.stage is :approved(_) =>
+        voting.tally_of(after, id, waiver).carries(:approve)
+      else => true
+    })
+
+    tx.guard_rule("only a majority approves a waiver", by_majority)
   }
 }

@@ -1,6 +1,7 @@
 // A waiver, from its request to its end.
 import ./days { Day, Span }
 import ./state { ControlId, Note, Signature, SystemId, Title }
+import ./tally { Tally }
 
 pub type Risk = Int where 1 <= it <= 100
 
@@ -29,7 +30,9 @@ pub data Terms {
   substitutes: SubstituteSets,
 }
 
-pub type Stage = pending | withdrawn(Moment)
+pub data Decision { at: Moment, tally: Tally }
+
+pub type Stage = pending | withdrawn(Moment) | rejected(Decision) | approved(Decision)
 
 pub data Waiver { terms: Terms, requested: Signature, stage: Stage = :pending }
 
@@ -41,6 +44,13 @@ pub fn Waiver.is_open(self, today: Day) -> Bool {
 pub fn Stage.may_become(self, _next: Stage) -> Bool {
   match self {
     :pending => true
-    :withdrawn(_) => false
+    :withdrawn(_) | :rejected(_) | :approved(_) => false
+  }
+}
+
+pub fn Stage.decision(self) -> Decision? {
+  match self {
+    :pending | :withdrawn(_) => none
+    :rejected(decision) | :approved(decision) => decision
   }
 }

@@ -17,12 +17,14 @@ pub fn add_routes(edit router: http.Router<Text>) {
   router.write("POST /waivers/:id/withdraw", withdraw)
 }
 
-type Status = pending | lapsed | withdrawn
+type Status = pending | lapsed | withdrawn | rejected | approved
 
 fn status_on(waiver: Waiver, today: Day) -> Status {
   match waiver.stage {
     :pending => if waiver.is_open(today) { :pending } else { :lapsed }
     :withdrawn(_) => :withdrawn
+    :rejected(_) => :rejected
+    :approved(_) => :approved
   }
 }
 
@@ -38,6 +40,7 @@ pub data WaiverView is Json {
   risk: Int,
   substitutes: SubstituteSets,
   requested: Signature,
+  decided_at: Moment?,
 }
 
 pub fn view_waiver(id: Str, waiver: Waiver, today: Day) -> WaiverView {
@@ -54,6 +57,7 @@ pub fn view_waiver(id: Str, waiver: Waiver, today: Day) -> WaiverView {
     risk,
     substitutes,
     requested: waiver.requested,
+    decided_at: waiver.stage.decision()?.at,
   }
 }
 

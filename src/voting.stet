@@ -1,0 +1,67 @@
+// The committee's votes, and the decision that they add up to.
+import error
+import json { Json }
+import server/http { Request, Response }
+import server/verbs { Verbs }
+import ./access { Insider }
+import ./days
+import ./state { Note, State, Vote, database }
+import ./tally { Choice, Tally }
+import ./waiver { Decision, Waiver }
+import ./waivers { WaiverView }
+
+pub fn add_routes(edit router: http.Router<Text>) {
+  router.read("GET /waivers/:id/votes", list)
+  router.write("POST /waivers/:id/votes", vote)
+}
+
+pub fn tally_of(state: State, id: Str, waiver: Waiver) -> Tally {
+  var choices = Map<Text, Choice>()
+  for row in state.votes.all().under(id) { choices[row.key().1] = row.value().choice }
+  tally.count(state.committee.all().keys(), waiver.requested.id, choices)
+}
+
+// A decided request shows the count that decided it, whoever has joined or left since.
+data VotesView is Json { tally: Tally, votes: List<Vote> }
+
+fn list(_: Insider, request: Request, id: Str) -> VotesView {
+  database.read(request, state => {
+    waiver = error.found(state.waivers.get(id))
+    VotesView {
+      tally: waiver.stage.decision()?.tally else tally_of(state, id, waiver),
+      votes: state.votes.all().under(id).values(),
+    }
+  })
+}
+
+data VoteForm is Json { choice: Choice, note: Note = "" }
+data VoteReply is Json { tally: Tally, waiver: WaiverView }
+
+// A member's new vote replaces their earlier one. The vote that completes a majority decides.
+fn vote(by: Insider, request: Request, id: Str, form: VoteForm) -> Response {
+  database.write(request, by.caller, (state, tx) => {
+    access.permit(tx, :vote)
+    today = days.day_of(tx.now)
+    var waiver = error.found(state.waivers.get(id))
+    if access.is_requester(tx, waiver) {
+      fail error.forbidden("you can't vote on your own request", code: "own_request")
+    }
+
+    waivers.check_open(waiver, today)
+    cast = Vote { choice: form.choice, note: form.note, cast: access.sign(tx) }
+    state.votes.put((id, tx.user_id), cast)
+
+    counted = tally_of(state, id, waiver)
+    if counted.carries(form.choice) {
+      decision = Decision { at: tx.now, tally: counted }
+      waiver.stage = match form.choice {
+        :approve => :approved(decision)
+        :reject => :rejected(decision)
+      }
+
+      state.waivers.put(id, waiver)
+    }
+
+    http.json_of(200, VoteReply { tally: counted, waiver: waivers.view_waiver(id, waiver, today) })
+  })
+}

@@ -1,0 +1,73 @@
+import tasks
+import server/scenarios
+import ./scenes { Ask, cast, give_role, healthy_bank, hire, pass_days, with_server }
+
+test "two of three members approve, and then the voting is closed" with scenarios {
+  with_server(() => {
+    bank = healthy_bank()
+    (di, ed) = (hire(bank.admin, "di", "committee"), hire(bank.admin, "ed", "committee"))
+    id = bank.file(Ask {})
+    for _ in 0..2 {
+      expect bank.approve(id).text_at("waiver.status") == "pending"
+    }
+
+    expect cast(di.client, id, "reject").text_at("waiver.status") == "pending"
+    expect cast(di.client, id, "approve").text_at("waiver.status") == "approved"
+    expect cast(ed.client, id, "reject").text_at("error") == "not_pending"
+
+    expect give_role(bank.admin, di.id, "outsider").status() == 200
+    votes = bank.tester.get("/waivers/{id}/votes")
+    expect votes.json_at("tally") == `{"voters":3,"approve":2,"reject":0}`
+    expect votes.int_at("votes.size") == 2
+  })
+}
+
+test "a tie rejects" with scenarios {
+  with_server(() => {
+    bank = healthy_bank()
+    di = hire(bank.admin, "di", "committee").client
+    id = bank.file(Ask {})
+    expect bank.approve(id).text_at("waiver.status") == "pending"
+    expect cast(di, id, "reject").text_at("waiver.status") == "rejected"
+  })
+}
+
+test "only the committee votes, and not on their own or a lapsed request" with scenarios {
+  with_server(() => {
+    bank = healthy_bank()
+    id = bank.file(Ask {})
+    for client in [bank.admin, bank.tester] { expect cast(client, id, "approve").status() == 403 }
+
+    own = bank.chair.post("/waivers", Ask {}.body()).text_at("id")
+    expect bank.approve(own).text_at("error") == "own_request"
+
+    pass_days(10)
+    expect bank.approve(id).text_at("error") == "not_pending"
+  })
+}
+
+test "the vote of someone who has left the committee doesn't count" with scenarios {
+  with_server(() => {
+    bank = healthy_bank()
+    di = hire(bank.admin, "di", "committee")
+    _ = hire(bank.admin, "ed", "committee")
+    id = bank.file(Ask {})
+    expect cast(di.client, id, "approve").status() == 200
+    expect give_role(bank.admin, di.id, "requester").status() == 200
+    expect bank.approve(id).json_at("tally") == `{"voters":2,"approve":1,"reject":0}`
+    expect bank.status(id) == "pending"
+  })
+}
+
+test "when a vote and a withdrawal race, only one of them happens" with scenarios {
+  with_server(() => {
+    bank = healthy_bank()
+    id = bank.file(Ask {})
+    statuses = simulate(only: [], () => tasks.map_index(2, turn => {
+      if turn == 0 { return bank.approve(id).status() }
+      bank.requester.post("/waivers/{id}/withdraw", "").status()
+    }))
+
+    expect statuses == if bank.status(id) == "withdrawn" { [409, 200] } else { [200, 409] }
+  })
+}
