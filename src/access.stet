@@ -26,13 +26,13 @@ pub fn role_of(rank: Int) -> Role {
   Role.all.first_where(role => role.rank == rank) else panic("only a Role's rank is ever stored")
 }
 
-pub type Action = record_test | vote
+pub type Action = record_test | vote | end_any_waiver
 
 // Duties are kept apart, so a higher rank doesn't include the lower ones' actions.
 table role_may(role: Role, action: Action) -> Bool {
-  :tester    | :record_test => true
-  :committee | :vote        => true
-  _          | _            => false
+  :tester    | :record_test             => true
+  :committee | :vote or :end_any_waiver => true
+  _          | _                        => false
 }
 
 pub fn may(rank: Int, action: Action) -> Bool { role_may(role_of(rank), action) }

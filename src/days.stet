@@ -1,5 +1,6 @@
 // Spans of whole days. Every question about time is answered by `gaps`, so its cost depends on the
 // number of spans and not on their length.
+import json { Json }
 import time
 
 pub type Day = time.DayNumber
@@ -16,6 +17,13 @@ pub fn Span.has(self, day: Int) -> Bool {
   claim result == (@first <= day <= @last)
 
   @first <= day and day <= @last
+}
+
+// A span as the API shows it.
+pub data Dates is Json { first_day: time.Date, last_day: time.Date }
+
+pub fn Span.dates(self) -> Dates {
+  Dates { first_day: time.Date.from_day_number(@first), last_day: time.Date.from_day_number(@last) }
 }
 
 pub fn Span.length(self) -> Int { @last - @first + 1 }

@@ -113,3 +113,17 @@ pub fn healthy_bank() -> Bank {
 
   bank
 }
+
+// Returns the id of a new waiver that has been approved.
+pub fn Bank.grant(self, ask: Ask) -> Text {
+  id = @file(ask)
+  expect @approve(id).int_at("tally.approve") == 1
+  id
+}
+
+pub fn Bank.end(self, id: Str) -> Reply { @requester.post("/waivers/{id}/end", "") }
+
+// The JSON for a span of days.
+pub fn dates(first: Int, last: Int) -> Text {
+  json.object().put("first_day", date(first)).put("last_day", date(last)).finish()
+}

@@ -1,5 +1,5 @@
 // A waiver, from its request to its end.
-import ./days { Day, Span }
+import ./days { Day, Span, all_time }
 import ./state { ControlId, Note, Signature, SystemId, Title }
 import ./tally { Tally }
 
@@ -32,7 +32,12 @@ pub data Terms {
 
 pub data Decision { at: Moment, tally: Tally }
 
-pub type Stage = pending | withdrawn(Moment) | rejected(Decision) | approved(Decision)
+pub type Stage =
+  | pending
+  | withdrawn(Moment)
+  | rejected(Decision)
+  | approved(Decision)
+  | ended(Decision, Signature)
 
 pub data Waiver { terms: Terms, requested: Signature, stage: Stage = :pending }
 
@@ -41,16 +46,31 @@ pub fn Waiver.is_open(self, today: Day) -> Bool {
   @stage is :pending and today <= @terms.period.last
 }
 
-pub fn Stage.may_become(self, _next: Stage) -> Bool {
+// Returns the days on which this waiver switches its control off. An approval never reaches back
+// before the day it's given. The day of an early end is included, since the control was off for
+// part of it.
+pub fn Waiver.waived_days(self) -> Span? {
+  (decision, last) = match @stage {
+    :pending | :withdrawn(_) | :rejected(_) => return none
+    :approved(decision) => (decision, all_time.last)
+    :ended(decision, by) => (decision, days.day_of(by.at))
+  }
+
+  first = days.day_of(decision.at)
+  if first <= last { @terms.period.overlap(Span { first, last }) } else { none }
+}
+
+pub fn Stage.may_become(self, next: Stage) -> Bool {
   match self {
-    :pending => true
-    :withdrawn(_) | :rejected(_) | :approved(_) => false
+    :pending => next is not :ended(_, _)
+    :approved(decision) => next is :ended(kept, _) and kept == decision
+    :withdrawn(_) | :rejected(_) | :ended(_, _) => false
   }
 }
 
 pub fn Stage.decision(self) -> Decision? {
   match self {
     :pending | :withdrawn(_) => none
-    :rejected(decision) | :approved(decision) => decision
+    :rejected(decision) | :approved(decision) | :ended(decision, _) => decision
   }
 }

@@ -1,11 +1,11 @@
-// The routes for asking for a waiver and looking one up.
+// The routes for asking for a waiver, looking one up and ending one.
 import error
 import json { Json }
 import time { Date }
 import server/http { Created, Reply, Request, Response }
 import server/verbs { Verbs }
 import ./access { Insider }
-import ./days { Day, Span }
+import ./days { Dates, Day, Span }
 import ./paging { Page, PageSize }
 import ./state { ControlId, Note, Signature, State, SystemId, Title, database }
 import ./waiver { Risk, SubstituteSets, Systems, Terms, Waiver }
@@ -15,16 +15,27 @@ pub fn add_routes(edit router: http.Router<Text>) {
   router.read("GET /waivers/:id", show)
   router.write("POST /waivers", request_waiver)
   router.write("POST /waivers/:id/withdraw", withdraw)
+  router.write("POST /waivers/:id/end", end)
 }
 
-type Status = pending | lapsed | withdrawn | rejected | approved
+type Status = pending | lapsed | withdrawn | rejected | scheduled | approved | expired | ended
 
 fn status_on(waiver: Waiver, today: Day) -> Status {
   match waiver.stage {
     :pending => if waiver.is_open(today) { :pending } else { :lapsed }
     :withdrawn(_) => :withdrawn
     :rejected(_) => :rejected
-    :approved(_) => :approved
+    :ended(_, _) => :ended
+    :approved(_) => {
+      waived = waiver.waived_days() else panic("a request is approved by its last day")
+      if today < waived.first {
+        :scheduled
+      } else if today > waived.last {
+        :expired
+      } else {
+        :approved
+      }
+    }
   }
 }
 
@@ -41,6 +52,8 @@ pub data WaiverView is Json {
   substitutes: SubstituteSets,
   requested: Signature,
   decided_at: Moment?,
+  ended: Signature?,
+  waived: Dates?,
 }
 
 pub fn view_waiver(id: Str, waiver: Waiver, today: Day) -> WaiverView {
@@ -58,6 +71,8 @@ pub fn view_waiver(id: Str, waiver: Waiver, today: Day) -> WaiverView {
     substitutes,
     requested: waiver.requested,
     decided_at: waiver.stage.decision()?.at,
+    ended: if waiver.stage is :ended(_, by) { by } else { none },
+    waived: waiver.waived_days()?.dates(),
   }
 }
 
@@ -142,4 +157,23 @@ fn withdraw(by: Insider, request: Request, id: Str) -> Response {
     state.waivers.put(id, waiver)
     http.json_of(200, view_waiver(id, waiver, today))
   })
+}
+
+// Ending a waiver says that its control is back on, and so can be a substitute from tomorrow.
+fn end(by: Insider, request: Request, id: Str) -> Response {
+  database.write(request, by.caller, (state, tx) => {
+    today = days.day_of(tx.now)
+    var waiver = error.found(state.waivers.get(id))
+    if not access.is_requester(tx, waiver) { access.permit(tx, :end_any_waiver) }
+    :approved(decision) = waiver.stage else fail not_running()
+    if today > waiver.terms.period.last { fail not_running() }
+
+    waiver.stage = :ended(decision, access.sign(tx))
+    state.waivers.put(id, waiver)
+    http.json_of(200, view_waiver(id, waiver, today))
+  })
+}
+
+fn not_running() -> error.Error {
+  error.conflict("this waiver isn't approved, or is already over", code: "not_running")
 }

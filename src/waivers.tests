@@ -1,5 +1,5 @@
 import server/scenarios
-import ./scenes { Ask, date, open_bank, pass_days, with_server }
+import ./scenes { Ask, date, dates, healthy_bank, open_bank, pass_days, with_server }
 
 test "a request is saved as it was made" with scenarios {
   with_server(() => {
@@ -58,5 +58,43 @@ test "a request lapses after its last day, and the list can be narrowed by statu
       listed = bank.admin.get("/waivers?status={status}")
       expect listed.int_at("items.size") == 1 and listed.text_at("items.0.id") == id
     }
+  })
+}
+
+test "a waiver runs from its first day through its last" with scenarios {
+  with_server(() => {
+    bank = healthy_bank()
+    id = bank.grant(Ask { first: 1, last: 2 })
+    for status in ["scheduled", "approved", "approved", "expired"] {
+      expect bank.status(id) == status
+      pass_days(1)
+    }
+
+    expect bank.end(id).text_at("error") == "not_running"
+  })
+}
+
+test "a late approval doesn't reach back, and an early end keeps its own day" with scenarios {
+  with_server(() => {
+    bank = healthy_bank()
+    id = bank.file(Ask {})
+    expect bank.end(id).text_at("error") == "not_running"
+    pass_days(3)
+    expect bank.approve(id).json_at("waiver.waived") == dates(3, 9)
+
+    pass_days(2)
+    expect bank.tester.post("/waivers/{id}/end", "").status() == 403
+    ended = bank.chair.post("/waivers/{id}/end", "")
+    expect ended.text_at("status") == "ended" and ended.text_at("ended.name") == "cy"
+    expect ended.json_at("waived") == dates(3, 5)
+    expect bank.end(id).text_at("error") == "not_running"
+  })
+}
+
+test "a waiver that's ended before it starts waives nothing" with scenarios {
+  with_server(() => {
+    bank = healthy_bank()
+    ended = bank.end(bank.grant(Ask { first: 1 }))
+    expect ended.text_at("status") == "ended" and not ended.contains("waived")
   })
 }
