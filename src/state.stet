@@ -4,6 +4,7 @@ import server/saved_state { Tx }
 import server/store
 import ./access
 import ./days { Day }
+import ./objections
 import ./tally { Choice }
 import ./voting
 import ./waiver { Waiver }
@@ -31,6 +32,18 @@ pub data Signature is Json { id: Text, name: Text, at: Moment }
 pub data TestResult { passed: Bool, note: Note, recorded: Signature }
 pub data Vote is Json { choice: Choice, note: Note, cast: Signature }
 
+// These have only the waivers that switch a control off, under the last day that they do.
+pub data WaiverIndexes { safeguard: store.Index<(ControlId, SystemId, Day)> }
+
+pub WaiverIndexes is store.Indexes<Text, Waiver> {
+  fn add_keys(edit self, _id: Text, waiver: Waiver) {
+    waived = waiver.waived_days() else return
+    for system in waiver.terms.systems {
+      @safeguard.add((waiver.terms.control, system, waived.last))
+    }
+  }
+}
+
 pub type State {
   pub controls: store.Table<ControlId, Control> = store.Table(),
   pub systems: store.Table<SystemId, System> = store.Table(),
@@ -38,7 +51,7 @@ pub type State {
   // The last part of a key is an id, which puts one day's results in the order they were recorded.
   pub tests: store.Table<(ControlId, SystemId, Day, Text), TestResult> = store.Table(),
 
-  pub waivers: store.Table<Text, Waiver> = store.Table(),
+  pub waivers: store.Table<Text, Waiver, store.InMemory, WaiverIndexes> = store.Table(),
 
   // The ids of the people whose role is committee.
   pub committee: store.Table<Text, ()> = store.Table(),
@@ -99,5 +112,13 @@ pub State is saved_state.Stored {
     })
 
     tx.guard_rule("only a majority approves a waiver", by_majority)
+
+    no_objection = waivers.all_changes(before.waivers, (_, _, now) => match now {
+      some(waiver) if waiver.stage is :approved(_) =>
+        not objections.is_too_long(after, waiver.terms)
+      else => true
+    })
+
+    tx.guard_rule("no waiver is approved over an objection", no_objection)
   }
 }

@@ -5,6 +5,7 @@ import server/http { Request, Response }
 import server/verbs { Verbs }
 import ./access { Insider }
 import ./days
+import ./objections { Objection }
 import ./state { Note, State, Vote, database }
 import ./tally { Choice, Tally }
 import ./waiver { Decision, Waiver }
@@ -48,6 +49,10 @@ fn vote(by: Insider, request: Request, id: Str, form: VoteForm) -> Response {
     }
 
     waivers.check_open(waiver, today)
+    if form.choice is :approve and objections.is_too_long(state, waiver.terms) {
+      fail Objection.too_long.as_error()
+    }
+
     cast = Vote { choice: form.choice, note: form.note, cast: access.sign(tx) }
     state.votes.put((id, tx.user_id), cast)
 

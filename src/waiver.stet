@@ -60,6 +60,12 @@ pub fn Waiver.waived_days(self) -> Span? {
   if first <= last { @terms.period.overlap(Span { first, last }) } else { none }
 }
 
+// Returns the days that count toward the maximum duration. They start on the day that was asked
+// for, or a late vote on a renewal would leave a gap, and so start the count again.
+pub fn Waiver.counted_days(self) -> Span? {
+  Span { first: @terms.period.first, last: (try @waived_days()).last }
+}
+
 pub fn Stage.may_become(self, next: Stage) -> Bool {
   match self {
     :pending => next is not :ended(_, _)

@@ -6,6 +6,7 @@ import server/http { Created, Reply, Request, Response }
 import server/verbs { Verbs }
 import ./access { Insider }
 import ./days { Dates, Day, Span }
+import ./objections { Objection }
 import ./paging { Page, PageSize }
 import ./state { ControlId, Note, Signature, State, SystemId, Title, database }
 import ./waiver { Risk, SubstituteSets, Systems, Terms, Waiver }
@@ -131,6 +132,7 @@ fn request_waiver(by: Insider, request: Request, form: WaiverForm) -> Response {
   database.write(request, by.caller, (state, tx) => {
     today = days.day_of(tx.now)
     waiver = Waiver { terms: read_terms(state, form, today), requested: access.sign(tx) }
+    if objections.is_too_long(state, waiver.terms) { fail Objection.too_long.as_error() }
     id = tx.new_id()
     state.waivers.insert(id, waiver)
     Created(view_waiver(id, waiver, today)).respond()
