@@ -13,7 +13,7 @@ test "a request may last the maximum, and not a day more" with scenarios {
   with_server(() => {
     bank = healthy_bank()
     expect bank.ask(Ask { last: 30 }).text_at("error") == "too_long"
-    expect bank.status(bank.grant(Ask { last: 29 })) == "approved"
+    expect bank.status(bank.grant(Ask { last: 29 })) == "in_force"
   })
 }
 

@@ -13,6 +13,7 @@ import ./access { Role }
 import ./accounts
 import ./catalog
 import ./control_tests
+import ./reports
 import ./state { database }
 import ./voting
 import ./waivers
@@ -23,6 +24,7 @@ fn add_routes(edit router: http.Router<Text>) {
   control_tests.add_routes(edit router)
   waivers.add_routes(edit router)
   voting.add_routes(edit router)
+  reports.add_routes(edit router)
   router.health("/healthz", () => true)
 }
 

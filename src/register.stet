@@ -1,6 +1,7 @@
 // Looks up the stored facts that bear on a waiver, and hands them to the rules that judge it.
 import ./days { Day, Span, all_time }
 import ./duration
+import ./footing { Finding, Footing, Safeguard, WaivedBy }
 import ./state { ControlId, State, SystemId }
 import ./waiver { Terms, Waiver }
 
@@ -32,4 +33,35 @@ pub fn runs(state: State, terms: Terms) -> List<Run> {
 
     Run { system, days: duration.run_with(terms.period, others), max_days: control.max_days }
   })
+}
+
+// Returns what's known of a control on a system, as far as it matters to the days of `window`.
+fn safeguard(state: State, control: ControlId, system: SystemId, window: Span) -> Safeguard {
+  var findings = List<Finding>(), waivers = List<WaivedBy>()
+  start = (control, system, window.first)
+  for row in state.tests.all().under((control, system)).before(start).reversed().limit(1) {
+    findings.push(Finding { day: row.key().2, passed: row.value().passed })
+  }
+
+  for row in state.tests.all().from(start).through((control, system, window.last)) {
+    findings.push(Finding { day: row.key().2, passed: row.value().passed })
+  }
+
+  each_waiver_of(state, control, system, window.first, (id, other) => {
+    if other.waived_days()?.overlap(window) is some(days) {
+      waivers.push(WaivedBy { waiver: id, days })
+    }
+  })
+
+  Safeguard { control, system, findings, waivers }
+}
+
+// Judges a waiver on these terms over `window`. A test's result holds until the next one, so days
+// that are still to come are judged by the latest results.
+pub fn footing_of(state: State, terms: Terms, window: Span) -> Footing {
+  sets = terms.substitutes.map(set => set.flat_map(control => {
+    terms.systems.map(system => safeguard(state, control, system, window))
+  }))
+
+  footing.judge(window, sets)
 }

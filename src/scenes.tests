@@ -127,3 +127,10 @@ pub fn Bank.end(self, id: Str) -> Reply { @requester.post("/waivers/{id}/end", "
 pub fn dates(first: Int, last: Int) -> Text {
   json.object().put("first_day", date(first)).put("last_day", date(last)).finish()
 }
+
+// The JSON for a list of spans.
+pub fn spans(all: [(Int, Int)]) -> Text {
+  "[{all.map(((first, last)) => dates(first, last)).join(",")}]"
+}
+
+pub fn Bank.footing(self, id: Str) -> Reply { @admin.get("/waivers/{id}/footing") }

@@ -67,6 +67,9 @@ fn vote(by: Insider, request: Request, id: Str, form: VoteForm) -> Response {
       state.waivers.put(id, waiver)
     }
 
-    http.json_of(200, VoteReply { tally: counted, waiver: waivers.view_waiver(id, waiver, today) })
+    http.json_of(200, VoteReply {
+      tally: counted,
+      waiver: waivers.view_waiver(state, id, waiver, today),
+    })
   })
 }

@@ -12,7 +12,7 @@ test "two of three members approve, and then the voting is closed" with scenario
     }
 
     expect cast(di.client, id, "reject").text_at("waiver.status") == "pending"
-    expect cast(di.client, id, "approve").text_at("waiver.status") == "approved"
+    expect cast(di.client, id, "approve").text_at("waiver.status") == "in_force"
     expect cast(ed.client, id, "reject").text_at("error") == "not_pending"
 
     expect give_role(bank.admin, di.id, "outsider").status() == 200

@@ -8,6 +8,7 @@ import ./access { Insider }
 import ./days { Dates, Day, Span }
 import ./objections { Objection }
 import ./paging { Page, PageSize }
+import ./register
 import ./state { ControlId, Note, Signature, State, SystemId, Title, database }
 import ./waiver { Risk, SubstituteSets, Systems, Terms, Waiver }
 
@@ -19,9 +20,19 @@ pub fn add_routes(edit router: http.Router<Text>) {
   router.write("POST /waivers/:id/end", end)
 }
 
-type Status = pending | lapsed | withdrawn | rejected | scheduled | approved | expired | ended
+type Status =
+  | pending
+  | lapsed
+  | withdrawn
+  | rejected
+  | scheduled
+  | in_force
+  | suspended
+  | expired
+  | ended
 
-fn status_on(waiver: Waiver, today: Day) -> Status {
+// This is worked out each time, so a suspension needs no job and is never late.
+fn status_on(state: State, waiver: Waiver, today: Day) -> Status {
   match waiver.stage {
     :pending => if waiver.is_open(today) { :pending } else { :lapsed }
     :withdrawn(_) => :withdrawn
@@ -29,13 +40,11 @@ fn status_on(waiver: Waiver, today: Day) -> Status {
     :ended(_, _) => :ended
     :approved(_) => {
       waived = waiver.waived_days() else panic("a request is approved by its last day")
-      if today < waived.first {
-        :scheduled
-      } else if today > waived.last {
-        :expired
-      } else {
-        :approved
-      }
+      if today < waived.first { return :scheduled }
+      if today > waived.last { return :expired }
+
+      standing = register.footing_of(state, waiver.terms, Span { first: today, last: today })
+      if standing.in_force.is_empty() { :suspended } else { :in_force }
     }
   }
 }
@@ -57,11 +66,11 @@ pub data WaiverView is Json {
   waived: Dates?,
 }
 
-pub fn view_waiver(id: Str, waiver: Waiver, today: Day) -> WaiverView {
+pub fn view_waiver(state: State, id: Str, waiver: Waiver, today: Day) -> WaiverView {
   Terms { title, reason, control, systems, period, risk, substitutes } = waiver.terms
   WaiverView {
     id,
-    status: status_on(waiver, today),
+    status: status_on(state, waiver, today),
     title,
     reason,
     control,
@@ -84,8 +93,8 @@ fn list(_: Insider, request: Request, search: Search) -> Page<WaiverView> {
   today = days.day_of(Clock.now())
   database.read(request, state => {
     page = state.waivers.all().reversed().page(search.cursor, search.limit, (id, waiver) => {
-      if search.status is some(wanted) and status_on(waiver, today) != wanted { return none }
-      view_waiver(id, waiver, today)
+      if search.status is some(wanted) and status_on(state, waiver, today) != wanted { return none }
+      view_waiver(state, id, waiver, today)
     })
 
     Page { items: page.items, next: page.next }
@@ -94,7 +103,7 @@ fn list(_: Insider, request: Request, search: Search) -> Page<WaiverView> {
 
 fn show(_: Insider, request: Request, id: Str) -> WaiverView {
   today = days.day_of(Clock.now())
-  database.read(request, state => view_waiver(id, error.found(state.waivers.get(id)), today))
+  database.read(request, state => view_waiver(state, id, error.found(state.waivers.get(id)), today))
 }
 
 data WaiverForm is Json {
@@ -135,7 +144,7 @@ fn request_waiver(by: Insider, request: Request, form: WaiverForm) -> Response {
     if objections.is_too_long(state, waiver.terms) { fail Objection.too_long.as_error() }
     id = tx.new_id()
     state.waivers.insert(id, waiver)
-    Created(view_waiver(id, waiver, today)).respond()
+    Created(view_waiver(state, id, waiver, today)).respond()
   })
 }
 
@@ -157,7 +166,7 @@ fn withdraw(by: Insider, request: Request, id: Str) -> Response {
     check_open(waiver, today)
     waiver.stage = :withdrawn(tx.now)
     state.waivers.put(id, waiver)
-    http.json_of(200, view_waiver(id, waiver, today))
+    http.json_of(200, view_waiver(state, id, waiver, today))
   })
 }
 
@@ -172,7 +181,7 @@ fn end(by: Insider, request: Request, id: Str) -> Response {
 
     waiver.stage = :ended(decision, access.sign(tx))
     state.waivers.put(id, waiver)
-    http.json_of(200, view_waiver(id, waiver, today))
+    http.json_of(200, view_waiver(state, id, waiver, today))
   })
 }
 

@@ -65,7 +65,7 @@ test "a waiver runs from its first day through its last" with scenarios {
   with_server(() => {
     bank = healthy_bank()
     id = bank.grant(Ask { first: 1, last: 2 })
-    for status in ["scheduled", "approved", "approved", "expired"] {
+    for status in ["scheduled", "in_force", "in_force", "expired"] {
       expect bank.status(id) == status
       pass_days(1)
     }

@@ -1,0 +1,182 @@
+// The days on which a waiver has a complete set of substitutes to stand on.
+//
+// A waived control is off, whether or not its own waiver is in force. So one waiver can only take
+// away from another's footing, and a circle of them can't hold each other up.
+import json { Json }
+import ./days { Day, Span, all_time, covers, gaps }
+import ./state { ControlId, SystemId }
+
+pub data Finding { day: Day, passed: Bool }
+pub data WaivedBy { waiver: Text, days: Span }
+
+// One control on one system. `findings` are its test results, with the latest last.
+pub data Safeguard {
+  control: ControlId,
+  system: SystemId,
+  findings: List<Finding>,
+  waivers: List<WaivedBy>,
+}
+
+// The latest test that had been made by this day passed.
+spec fn is_passing(findings: [Finding], day: Int) -> Bool {
+  any at in 0..findings.size {
+    findings[at].passed
+      and findings[at].day <= day
+      and every later in at + 1..findings.size { findings[later].day > day }
+  }
+}
+
+spec fn is_waived(safeguard: Safeguard, day: Int) -> Bool {
+  any other in safeguard.waivers { other.days.first <= day <= other.days.last }
+}
+
+spec fn is_operating(safeguard: Safeguard, day: Int) -> Bool {
+  is_passing(safeguard.findings, day) and not is_waived(safeguard, day)
+}
+
+spec fn is_complete(set: [Safeguard], day: Int) -> Bool {
+  every safeguard in set { is_operating(safeguard, day) }
+}
+
+fn passing_days(findings: [Finding]) -> List<Span> {
+  claim every day: Day { covers(result, day) == is_passing(findings, day) }
+
+  var passing = List<Span>(), until: Int = all_time.last
+  for at, finding in reverse findings {
+    invariant until <= all_time.last
+    invariant every day: Day {
+      (day <= until) == every later in at..findings.size { findings[later].day > day }
+    }
+
+    invariant every day: Day {
+      covers(passing, day) == (day > until and is_passing(findings, day))
+    }
+
+    if finding.day > until { continue }
+    if finding.passed { passing.push(Span { first: finding.day, last: until }) }
+    until = finding.day - 1
+  }
+
+  passing
+}
+
+fn Safeguard.down_days(self, window: Span) -> List<Span> {
+  claim every day: Day {
+    if window.has(day) { covers(result, day) == not is_operating(self, day) }
+  }
+
+  gaps(window, passing_days(@findings)) + @waivers.map(other => other.days)
+}
+
+fn complete_days(window: Span, set: [Safeguard]) -> List<Span> {
+  claim every day: Day {
+    covers(result, day) == (window.has(day) and is_complete(set, day))
+  }
+
+  var down = List<Span>()
+  for at, safeguard in set {
+    invariant every day: Day {
+      if window.has(day) { covers(down, day) == not is_complete(set[..at], day) }
+    }
+
+    down.append(safeguard.down_days(window))
+  }
+
+  gaps(window, down)
+}
+
+// How a waiver stands on each day of `window`. Each of `sets` is one of its sets of substitutes, on
+// all of its systems.
+pub data Footing {
+  window: Span,
+  sets: List<List<Safeguard>>,
+  in_force: List<Span>,
+  suspended: List<Span>,
+}
+
+pub fn judge(window: Span, take sets: List<List<Safeguard>>) -> Footing {
+  claim every day: Day {
+    covers(result.in_force, day)
+      == (window.has(day) and any set in old sets { is_complete(set, day) })
+  }
+
+  claim every day: Day {
+    covers(result.suspended, day) == (window.has(day) and not covers(result.in_force, day))
+  }
+
+  // A waiver never stands on what another has taken away, as each one in a circle would have to.
+  claim every day: Day {
+    if every set in old sets {
+      any safeguard in set { is_waived(safeguard, day) }
+    } {
+      not covers(result.in_force, day)
+    }
+  }
+
+  var standing = List<Span>()
+  for at, set in sets {
+    invariant every day: Day {
+      covers(standing, day)
+        == (window.has(day) and any done in sets[..at] { is_complete(done, day) })
+    }
+
+    standing.append(complete_days(window, set))
+  }
+
+  suspended = gaps(window, standing)
+  Footing { window, sets, in_force: gaps(window, suspended), suspended }
+}
+
+pub type Cause = untested | failed_test | waived
+pub Cause is Json
+
+// Some days on which a substitute isn't operating. `waiver` is the one that waives it.
+pub data Outage {
+  control: ControlId,
+  system: SystemId,
+  days: Span,
+  cause: Cause,
+  waiver: Text? = none,
+}
+
+fn Safeguard.outages(self, window: Span) -> List<Outage> {
+  tested = @findings.map(finding => Span { first: finding.day, last: all_time.last })
+  untested = gaps(window, tested)
+  failing = gaps(window, passing_days(@findings) + untested)
+
+  var found = List<Outage>()
+  for days in untested {
+    found.push(Outage { control: @control, system: @system, days, cause: :untested })
+  }
+
+  for days in failing {
+    found.push(Outage { control: @control, system: @system, days, cause: :failed_test })
+  }
+
+  for other in @waivers {
+    days = other.days.overlap(window) else continue
+    found.push(Outage {
+      control: @control,
+      system: @system,
+      days,
+      cause: :waived,
+      waiver: other.waiver,
+    })
+  }
+
+  found
+}
+
+// Lists every outage of a substitute, even one that another set makes up for.
+pub fn Footing.outages(self) -> List<Outage> {
+  var seen = Set<(ControlId, SystemId)>(), found = List<Outage>()
+  for set in @sets {
+    for safeguard in set {
+      if seen.add((safeguard.control, safeguard.system)) {
+        found.append(safeguard.outages(@window))
+      }
+    }
+  }
+
+  found
+}
