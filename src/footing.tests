@@ -65,6 +65,8 @@ test "one set has to be complete on every system, and halves of two don't add up
 test "a control that has never been tested isn't operating" with scenarios {
   with_server(() => {
     bank = open_bank()
+    expect bank.approve(bank.file(Ask {})).text_at("error") == "no_footing"
+
     _ = bank.record("b", "app", 0, true)
     id = bank.grant(Ask { substitutes: [["b"], ["c"], ["b", "c"]] })
     _ = bank.record("b", "app", 0, false)

@@ -1,9 +1,34 @@
 // Looks up the stored facts that bear on a waiver, and hands them to the rules that judge it.
+import ./circles { Circle, Lean }
 import ./days { Day, Span, all_time }
 import ./duration
 import ./footing { Finding, Footing, Safeguard, WaivedBy }
 import ./state { ControlId, State, SystemId }
-import ./waiver { Terms, Waiver }
+import ./tally { Tally }
+import ./waiver { Decision, Terms, Waiver }
+
+// Returns the state as it would be if this open request were approved now. The copy shares its
+// rows.
+pub fn as_if_approved(state: State, id: Str, now: Moment) -> State {
+  var trial = copy state
+  decision = Decision { at: now, tally: Tally { voters: 0, approve: 0, reject: 0 } }
+  _ = trial.waivers.update(id, waiver => { waiver.stage = :approved(decision) })
+  trial
+}
+
+// Returns the terms and the days of a waiver that's known to switch its control off.
+pub fn granted(state: State, id: Str) -> (Terms, Span) {
+  waiver = state.waivers.get(id) else panic("a waiver is never removed")
+  (waiver.terms, waiver.waived_days() else panic("this waiver was approved by its last day"))
+}
+
+// Calls `visit` for each waiver that switches its control off during `window`, with those days.
+fn each_waiver_during(state: State, window: Span, visit: fn(Str, Terms, Span)) {
+  for row in state.waivers.all_by(it => it.last_day).from(window.first) {
+    waiver = row.value()
+    if waiver.waived_days()?.overlap(window) is some(days) { visit(row.key(), waiver.terms, days) }
+  }
+}
 
 // Calls `visit` for each waiver that switches this control off on this system, on or after `from`.
 fn each_waiver_of(
@@ -64,4 +89,30 @@ pub fn footing_of(state: State, terms: Terms, window: Span) -> Footing {
   }))
 
   footing.judge(window, sets)
+}
+
+pub fn circles_during(state: State, window: Span) -> List<Circle> {
+  var leans = List<Lean>()
+  each_waiver_during(state, window, (id, terms, days) => {
+    leans.append(circles.leans_of(id, footing_of(state, terms, days)))
+  })
+
+  circles.find(leans)
+}
+
+// Returns the circles that an approved waiver is part of. It looks only at the waivers that this
+// one leans on, directly or through others.
+pub fn circles_through(state: State, id: Str) -> List<Circle> {
+  (_, window) = granted(state, id)
+  var leans = List<Lean>(), waiting: List<Text> = [id], seen = Set.of(waiting)
+  while waiting.pop() is some(next) {
+    (terms, waived) = granted(state, next)
+    days = waived.overlap(window) else panic("a lean is inside the window")
+    for lean in circles.leans_of(next, footing_of(state, terms, days)) {
+      if seen.add(lean.on) { waiting.push(lean.on) }
+      leans.push(lean)
+    }
+  }
+
+  circles.find(leans).filter(circle => circle.waivers.has(id))
 }

@@ -1,16 +1,19 @@
 // The routes that show how waivers stand across time.
 import error
 import json { Json }
+import time { Date }
 import server/http { Request }
 import server/verbs { Verbs }
 import ./access { Insider }
-import ./days { Dates, Span }
+import ./circles { Circle }
+import ./days { Dates, Span, all_time }
 import ./footing { Cause, Footing, Outage }
 import ./register
 import ./state { ControlId, SystemId, database }
 
 pub fn add_routes(edit router: http.Router<Text>) {
   router.read("GET /waivers/:id/footing", show_footing)
+  router.read("GET /circles", show_circles)
 }
 
 fn dates_of(spans: [Span]) -> List<Dates> { spans.map(span => span.dates()) }
@@ -40,5 +43,32 @@ fn show_footing(_: Insider, request: Request, id: Str) -> FootingView {
     waived =
       waiver.waived_days() else fail error.conflict("this waives no days", code: "not_granted")
     view_footing(register.footing_of(state, waiver.terms, waived))
+  })
+}
+
+// A report runs from today to the end of time, unless it's asked for other days.
+data Period is http.Query { first_day: Date? = none, last_day: Date? = none }
+
+fn Period.window(self) -> Span {
+  first = @first_day?.day_number() else days.day_of(Clock.now())
+  last = @last_day?.day_number() else all_time.last
+  if first > last {
+    fail error.with_field(error.bad_request("can't be before first_day"), "last_day")
+  }
+
+  Span { first, last }
+}
+
+data CircleView { waivers: List<Text>, days: List<Dates> }
+data CirclesView is Json { circles: List<CircleView> }
+
+fn view_circle(circle: Circle) -> CircleView {
+  CircleView { waivers: circle.waivers, days: dates_of(circle.days) }
+}
+
+fn show_circles(_: Insider, request: Request, period: Period) -> CirclesView {
+  window = period.window()
+  database.read(request, state => {
+    CirclesView { circles: register.circles_during(state, window).map(view_circle) }
   })
 }

@@ -33,11 +33,15 @@ pub data TestResult { passed: Bool, note: Note, recorded: Signature }
 pub data Vote is Json { choice: Choice, note: Note, cast: Signature }
 
 // These have only the waivers that switch a control off, under the last day that they do.
-pub data WaiverIndexes { safeguard: store.Index<(ControlId, SystemId, Day)> }
+pub data WaiverIndexes {
+  safeguard: store.Index<(ControlId, SystemId, Day)>,
+  last_day: store.Index<Day>,
+}
 
 pub WaiverIndexes is store.Indexes<Text, Waiver> {
   fn add_keys(edit self, _id: Text, waiver: Waiver) {
     waived = waiver.waived_days() else return
+    @last_day.add(waived.last)
     for system in waiver.terms.systems {
       @safeguard.add((waiver.terms.control, system, waived.last))
     }
@@ -113,9 +117,8 @@ pub State is saved_state.Stored {
 
     tx.guard_rule("only a majority approves a waiver", by_majority)
 
-    no_objection = waivers.all_changes(before.waivers, (_, _, now) => match now {
-      some(waiver) if waiver.stage is :approved(_) =>
-        not objections.is_too_long(after, waiver.terms)
+    no_objection = waivers.all_changes(before.waivers, (id, _, now) => match now {
+      some(waiver) if waiver.stage is :approved(_) => objections.against(after, id).is_empty()
       else => true
     })
 

@@ -5,7 +5,8 @@ import server/http { Request, Response }
 import server/verbs { Verbs }
 import ./access { Insider }
 import ./days
-import ./objections { Objection }
+import ./objections
+import ./register
 import ./state { Note, State, Vote, database }
 import ./tally { Choice, Tally }
 import ./waiver { Decision, Waiver }
@@ -49,8 +50,9 @@ fn vote(by: Insider, request: Request, id: Str, form: VoteForm) -> Response {
     }
 
     waivers.check_open(waiver, today)
-    if form.choice is :approve and objections.is_too_long(state, waiver.terms) {
-      fail Objection.too_long.as_error()
+    if form.choice is :approve {
+      trial = register.as_if_approved(state, id, tx.now)
+      if objections.against(trial, id).first() is some(objection) { fail objection.as_error() }
     }
 
     cast = Vote { choice: form.choice, note: form.note, cast: access.sign(tx) }
