@@ -2,8 +2,9 @@
 import ./circles { Circle, Lean }
 import ./days { Day, Span, all_time }
 import ./duration
+import ./exposure { Peak, Stake }
 import ./footing { Finding, Footing, Safeguard, WaivedBy }
-import ./state { ControlId, State, SystemId }
+import ./state { ControlId, Department, State, SystemId }
 import ./tally { Tally }
 import ./waiver { Decision, Terms, Waiver }
 
@@ -115,4 +116,25 @@ pub fn circles_through(state: State, id: Str) -> List<Circle> {
   }
 
   circles.find(leans).filter(circle => circle.waivers.has(id))
+}
+
+// Returns every department's peak, in the order of their names. A waiver counts once toward each
+// department whose systems it names, even while it's suspended.
+pub fn peaks(state: State, window: Span) -> List<(Department, Peak)> {
+  var owners = Map<SystemId, Department>(), stakes = Map<Department, List<Stake>>()
+  for row in state.systems.all() {
+    owners[row.key()] = row.value().department
+    stakes[row.value().department] = []
+  }
+
+  each_waiver_during(state, window, (_, terms, days) => {
+    departments = terms.systems.map(id => owners.get(id) else panic("nothing leaves the catalog"))
+    for department in Set.of(departments) {
+      stakes.get_or_insert(department, []).push(Stake { risk: terms.risk, days })
+    }
+  })
+
+  stakes
+    .map((department, own) => (department, exposure.peak(window, own)))
+    .sorted_by(pair => pair.0)
 }

@@ -7,13 +7,15 @@ import server/verbs { Verbs }
 import ./access { Insider }
 import ./circles { Circle }
 import ./days { Dates, Span, all_time }
+import ./exposure { Peak }
 import ./footing { Cause, Footing, Outage }
 import ./register
-import ./state { ControlId, SystemId, database }
+import ./state { ControlId, Department, SystemId, database }
 
 pub fn add_routes(edit router: http.Router<Text>) {
   router.read("GET /waivers/:id/footing", show_footing)
   router.read("GET /circles", show_circles)
+  router.read("GET /exposure", show_exposure)
 }
 
 fn dates_of(spans: [Span]) -> List<Dates> { spans.map(span => span.dates()) }
@@ -70,5 +72,21 @@ fn show_circles(_: Insider, request: Request, period: Period) -> CirclesView {
   window = period.window()
   database.read(request, state => {
     CirclesView { circles: register.circles_during(state, window).map(view_circle) }
+  })
+}
+
+data PeakView { risk: Int, day: Date }
+data DepartmentView { department: Department, peak: PeakView }
+data ExposureView is Json { departments: List<DepartmentView> }
+
+fn view_peak(peak: Peak) -> PeakView {
+  PeakView { risk: peak.risk, day: Date.from_day_number(peak.day) }
+}
+
+fn show_exposure(_: Insider, request: Request, period: Period) -> ExposureView {
+  window = period.window()
+  database.read(request, state => ExposureView {
+    departments: register.peaks(state, window)
+      .map(((department, peak)) => { DepartmentView { department, peak: view_peak(peak) } }),
   })
 }

@@ -134,3 +134,8 @@ pub fn spans(all: [(Int, Int)]) -> Text {
 }
 
 pub fn Bank.footing(self, id: Str) -> Reply { @admin.get("/waivers/{id}/footing") }
+
+// The JSON for a peak of exposure.
+pub fn peak_of(risk: Int, day: Int) -> Text {
+  json.object().put("risk", risk).put("day", date(day)).finish()
+}
