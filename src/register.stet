@@ -24,7 +24,7 @@ pub fn granted(state: State, id: Str) -> (Terms, Span) {
 }
 
 // Calls `visit` for each waiver that switches its control off during `window`, with those days.
-fn each_waiver_during(state: State, window: Span, visit: fn(Str, Terms, Span)) {
+pub fn each_waiver_during(state: State, window: Span, visit: fn(Str, Terms, Span)) {
   for row in state.waivers.all_by(it => it.last_day).from(window.first) {
     waiver = row.value()
     if waiver.waived_days()?.overlap(window) is some(days) { visit(row.key(), waiver.terms, days) }

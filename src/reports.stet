@@ -5,15 +5,19 @@ import time { Date }
 import server/http { Request }
 import server/verbs { Verbs }
 import ./access { Insider }
+import ./assessment { Assessment }
 import ./circles { Circle }
 import ./days { Dates, Span, all_time }
 import ./exposure { Peak }
 import ./footing { Cause, Footing, Outage }
+import ./objections { Objection }
 import ./register
 import ./state { ControlId, Department, SystemId, database }
+import ./waivers
 
 pub fn add_routes(edit router: http.Router<Text>) {
   router.read("GET /waivers/:id/footing", show_footing)
+  router.read("GET /waivers/:id/assessment", show_assessment)
   router.read("GET /circles", show_circles)
   router.read("GET /exposure", show_exposure)
 }
@@ -88,5 +92,53 @@ fn show_exposure(_: Insider, request: Request, period: Period) -> ExposureView {
   database.read(request, state => ExposureView {
     departments: register.peaks(state, window)
       .map(((department, peak)) => { DepartmentView { department, peak: view_peak(peak) } }),
+  })
+}
+
+data RunView { system: SystemId, days: Dates, length: Int, max_days: Int }
+data UnderminedView { waiver: Text, title: Text, systems: List<SystemId>, suspended: List<Dates> }
+data ChangeView { department: Department, now: PeakView, if_approved: PeakView }
+
+data AssessmentView is Json {
+  days: Dates,
+  objections: List<Objection>,
+  footing: FootingView,
+  runs: List<RunView>,
+  circles: List<CircleView>,
+  undermines: List<UnderminedView>,
+  exposure: List<ChangeView>,
+}
+
+fn view_assessment(found: Assessment) -> AssessmentView {
+  AssessmentView {
+    days: found.footing.window.dates(),
+    objections: found.objections,
+    footing: view_footing(found.footing),
+    runs: found.runs.map(run => RunView {
+      system: run.system,
+      days: run.days.dates(),
+      length: run.days.length(),
+      max_days: run.max_days,
+    }),
+    circles: found.circles.map(view_circle),
+    undermines: found.undermines.map(other => UnderminedView {
+      waiver: other.waiver,
+      title: other.title,
+      systems: other.systems,
+      suspended: dates_of(other.suspended),
+    }),
+    exposure: found.exposure.map(change => ChangeView {
+      department: change.department,
+      now: view_peak(change.now),
+      if_approved: view_peak(change.if_approved),
+    }),
+  }
+}
+
+fn show_assessment(_: Insider, request: Request, id: Str) -> AssessmentView {
+  now = Clock.now()
+  database.read(request, state => {
+    waivers.check_open(error.found(state.waivers.get(id)), days.day_of(now))
+    view_assessment(assessment.assess(state, id, now))
   })
 }

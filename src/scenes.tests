@@ -139,3 +139,5 @@ pub fn Bank.footing(self, id: Str) -> Reply { @admin.get("/waivers/{id}/footing"
 pub fn peak_of(risk: Int, day: Int) -> Text {
   json.object().put("risk", risk).put("day", date(day)).finish()
 }
+
+pub fn Bank.assess(self, id: Str) -> Reply { @chair.get("/waivers/{id}/assessment") }
