@@ -1,10 +1,8 @@
 // What approving a request would do, for the committee to read before it votes.
-import ./circles { Circle }
 import ./days { Span, gaps }
 import ./exposure { Peak }
-import ./footing { Footing }
-import ./objections { Objection }
-import ./register { Run }
+import ./objections { Review }
+import ./register { Survey }
 import ./state { Department, State, SystemId }
 import ./waiver { Terms }
 
@@ -14,15 +12,8 @@ pub data Undermined { waiver: Text, title: Text, systems: List<SystemId>, suspen
 
 pub data Exposure { department: Department, now: Peak, if_approved: Peak }
 
-// All of this is about `footing.window`, which is the days that the request would waive.
-pub data Assessment {
-  objections: List<Objection>,
-  footing: Footing,
-  runs: List<Run>,
-  circles: List<Circle>,
-  undermines: List<Undermined>,
-  exposure: List<Exposure>,
-}
+// All of this is about the days that the request would waive.
+pub data Assessment { review: Review, undermines: List<Undermined>, exposure: List<Exposure> }
 
 // The request has to be open.
 pub fn assess(state: State, id: Str, now: Moment) -> Assessment {
@@ -30,10 +21,7 @@ pub fn assess(state: State, id: Str, now: Moment) -> Assessment {
   (terms, window) = register.granted(trial, id)
   (before, after) = (register.peaks(state, window), register.peaks(trial, window))
   Assessment {
-    objections: objections.against(trial, id),
-    footing: register.footing_of(trial, terms, window),
-    runs: register.runs(state, terms),
-    circles: register.circles_through(trial, id),
+    review: objections.review(trial, id),
     undermines: undermined_by(terms, window, state, trial),
     exposure: List.filled_by(before.size, at => {
       Exposure { department: before[at].0, now: before[at].1, if_approved: after[at].1 }
@@ -42,14 +30,14 @@ pub fn assess(state: State, id: Str, now: Moment) -> Assessment {
 }
 
 fn undermined_by(asked: Terms, window: Span, state: State, trial: State) -> List<Undermined> {
-  var found = List<Undermined>()
+  var before = Survey(state, window), after = Survey(trial, window), found = List<Undermined>()
   register.each_waiver_during(state, window, (id, terms, days) => {
     if not terms.substitutes.any(set => set.has(asked.control)) { return }
     systems = terms.systems.filter(system => asked.systems.has(system))
     if systems.is_empty() { return }
 
-    already_suspended = register.footing_of(state, terms, days).suspended
-    still_in_force = register.footing_of(trial, terms, days).in_force
+    already_suspended = before.footing_of(terms, days).suspended
+    still_in_force = after.footing_of(terms, days).in_force
     suspended = gaps(days, already_suspended + still_in_force)
     found.push(Undermined { waiver: id, title: terms.title, systems, suspended })
   })

@@ -1,7 +1,9 @@
 // The reasons for which a request can't be approved, however the committee votes.
 import error
 import json { Json }
-import ./register
+import ./circles { Circle }
+import ./footing { Footing }
+import ./register { Run }
 import ./state { State }
 import ./waiver { Terms }
 
@@ -26,12 +28,23 @@ pub fn is_too_long(state: State, terms: Terms) -> Bool {
   register.runs(state, terms).any(run => run.is_too_long())
 }
 
-// Lists the objections to a waiver that `state` has as approved.
-pub fn against(state: State, id: Str) -> List<Objection> {
+// The facts that an objection can rest on.
+pub data Review { runs: List<Run>, circles: List<Circle>, footing: Footing }
+
+// Reviews a waiver that `state` has as approved.
+pub fn review(state: State, id: Str) -> Review {
   (terms, waived) = register.granted(state, id)
+  Review {
+    runs: register.runs(state, terms),
+    circles: register.circles_through(state, id),
+    footing: register.footing_of(state, terms, waived),
+  }
+}
+
+pub fn Review.objections(self) -> List<Objection> {
   var found = List<Objection>()
-  if is_too_long(state, terms) { found.push(:too_long) }
-  if not register.circles_through(state, id).is_empty() { found.push(:circle) }
-  if register.footing_of(state, terms, waived).in_force.is_empty() { found.push(:no_footing) }
+  if @runs.any(run => run.is_too_long()) { found.push(:too_long) }
+  if not @circles.is_empty() { found.push(:circle) }
+  if @footing.in_force.is_empty() { found.push(:no_footing) }
   found
 }

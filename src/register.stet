@@ -82,20 +82,49 @@ fn safeguard(state: State, control: ControlId, system: SystemId, window: Span) -
   Safeguard { control, system, findings, waivers }
 }
 
-// Judges a waiver on these terms over `window`. A test's result holds until the next one, so days
-// that are still to come are judged by the latest results.
-pub fn footing_of(state: State, terms: Terms, window: Span) -> Footing {
-  sets = terms.substitutes.map(set => set.flat_map(control => {
-    terms.systems.map(system => safeguard(state, control, system, window))
-  }))
+// Judges any number of waivers in one state, and looks each safeguard up only once.
+pub type Survey {
+  state: read State,
+  window: Span,
+  known: Map<(ControlId, SystemId), Safeguard> = Map(),
+}
 
-  footing.judge(window, sets)
+pub fn Survey.new(state: State, window: Span) -> Survey { Survey { state, window } }
+
+// Judges a waiver on these terms over `days`. A test's result holds until the next one, so days
+// that are still to come are judged by the latest results.
+pub fn Survey.footing_of(edit self, terms: Terms, days: Span) -> Footing {
+  require @window.first <= days.first and days.last <= @window.last
+
+  var sets = List<List<Safeguard>>()
+  for controls in terms.substitutes {
+    var set = List<Safeguard>()
+    for control in controls {
+      for system in terms.systems {
+        set.push(
+          @known.get_or_insert_by(
+            (control, system),
+            () => safeguard(@state, control, system, @window),
+          )
+        )
+      }
+    }
+
+    sets.push(set)
+  }
+
+  footing.judge(days, sets)
+}
+
+pub fn footing_of(state: State, terms: Terms, days: Span) -> Footing {
+  var survey = Survey(state, days)
+  survey.footing_of(terms, days)
 }
 
 pub fn circles_during(state: State, window: Span) -> List<Circle> {
-  var leans = List<Lean>()
+  var survey = Survey(state, window), leans = List<Lean>()
   each_waiver_during(state, window, (id, terms, days) => {
-    leans.append(circles.leans_of(id, footing_of(state, terms, days)))
+    leans.append(circles.leans_of(id, survey.footing_of(terms, days)))
   })
 
   circles.find(leans)
@@ -105,11 +134,12 @@ pub fn circles_during(state: State, window: Span) -> List<Circle> {
 // one leans on, directly or through others.
 pub fn circles_through(state: State, id: Str) -> List<Circle> {
   (_, window) = granted(state, id)
-  var leans = List<Lean>(), waiting: List<Text> = [id], seen = Set.of(waiting)
+  var survey = Survey(state, window), leans = List<Lean>()
+  var waiting: List<Text> = [id], seen = Set.of(waiting)
   while waiting.pop() is some(next) {
     (terms, waived) = granted(state, next)
     days = waived.overlap(window) else panic("a lean is inside the window")
-    for lean in circles.leans_of(next, footing_of(state, terms, days)) {
+    for lean in circles.leans_of(next, survey.footing_of(terms, days)) {
       if seen.add(lean.on) { waiting.push(lean.on) }
       leans.push(lean)
     }

@@ -110,17 +110,18 @@ data AssessmentView is Json {
 }
 
 fn view_assessment(found: Assessment) -> AssessmentView {
+  review = found.review
   AssessmentView {
-    days: found.footing.window.dates(),
-    objections: found.objections,
-    footing: view_footing(found.footing),
-    runs: found.runs.map(run => RunView {
+    days: review.footing.window.dates(),
+    objections: review.objections(),
+    footing: view_footing(review.footing),
+    runs: review.runs.map(run => RunView {
       system: run.system,
       days: run.days.dates(),
       length: run.days.length(),
       max_days: run.max_days,
     }),
-    circles: found.circles.map(view_circle),
+    circles: review.circles.map(view_circle),
     undermines: found.undermines.map(other => UnderminedView {
       waiver: other.waiver,
       title: other.title,

@@ -118,7 +118,8 @@ pub State is saved_state.Stored {
     tx.guard_rule("only a majority approves a waiver", by_majority)
 
     no_objection = waivers.all_changes(before.waivers, (id, _, now) => match now {
-      some(waiver) if waiver.stage is :approved(_) => objections.against(after, id).is_empty()
+      some(waiver) if waiver.stage is :approved(_) =>
+        objections.review(after, id).objections().is_empty()
       else => true
     })
 

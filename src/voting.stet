@@ -52,7 +52,9 @@ fn vote(by: Insider, request: Request, id: Str, form: VoteForm) -> Response {
     waivers.check_open(waiver, today)
     if form.choice is :approve {
       trial = register.as_if_approved(state, id, tx.now)
-      if objections.against(trial, id).first() is some(objection) { fail objection.as_error() }
+      if objections.review(trial, id).objections().first() is some(objection) {
+        fail objection.as_error()
+      }
     }
 
     cast = Vote { choice: form.choice, note: form.note, cast: access.sign(tx) }
