@@ -62,6 +62,9 @@ pub type State {
 
   // A key is the waiver's id and the voter's.
   pub votes: store.Table<(Text, Text), Vote> = store.Table(),
+
+  // This goes up with every change, so it shows whether what was read earlier still holds.
+  pub readonly revision: Int = 0,
 }
 
 pub State is store.Tables
@@ -71,10 +74,14 @@ pub const database = saved_state.Database<State>.new()
 pub State is saved_state.Stored {
   keeps_members = true
 
+  fn add_to_change(before: State, edit after: State, edit _tx: Tx) {
+    after.revision = before.revision + 1
+  }
+
   // This runs after every change, whichever route made it. If a rule is broken, nothing is saved.
   fn rules(before: State, after: State, edit tx: Tx) {
     // A new table won't compile until it's listed here.
-    State { controls, systems, tests, waivers, committee, votes } = after
+    State { controls, systems, tests, waivers, committee, votes, revision: _ } = after
 
     catalog_stays = controls.all_changes(before.controls, (_, _, control) => control is not none)
       and systems.all_changes(before.systems, (_, _, system) => system is not none)
@@ -117,12 +124,12 @@ pub State is saved_state.Stored {
 
     tx.guard_rule("only a majority approves a waiver", by_majority)
 
-    no_objection = waivers.all_changes(before.waivers, (id, _, now) => match now {
+    not_too_long = waivers.all_changes(before.waivers, (_, _, now) => match now {
       some(waiver) if waiver.stage is :approved(_) =>
-        objections.review(after, id).objections().is_empty()
+        not objections.is_too_long(after, waiver.terms)
       else => true
     })
 
-    tx.guard_rule("no waiver is approved over an objection", no_objection)
+    tx.guard_rule("no approval passes the maximum duration", not_too_long)
   }
 }

@@ -96,7 +96,7 @@ test "a member votes for themselves, on someone else's pending request" {
   expect not is_allowed("root", :admin, state => state.votes.put(("fits", "root"), approval))
 }
 
-test "an approval takes a majority, and no objection" {
+test "an approval takes a majority, and stays within the maximum duration" {
   expect not is_allowed("cy", :committee, state => approve(edit state, "fits"))
   for id in ["fits", "too-long"] {
     expect (id == "fits") == is_allowed("cy", :committee, state => {

@@ -4,8 +4,8 @@ import json { Json }
 import server/http { Request, Response }
 import server/verbs { Verbs }
 import ./access { Insider }
-import ./days
-import ./objections
+import ./days { Day }
+import ./objections { Objection }
 import ./register
 import ./state { Note, State, Vote, database }
 import ./tally { Choice, Tally }
@@ -36,11 +36,38 @@ fn list(_: Insider, request: Request, id: Str) -> VotesView {
   })
 }
 
+// The search for circles can take longer than a change may, so it's done beforehand, in a read.
+data Checked { revision: Int, day: Day, objection: Objection? }
+
+// Returns none unless there's such a request and it's open.
+fn check_ahead(state: State, id: Str, now: Moment) -> Checked? {
+  day = days.day_of(now)
+  if not (try state.waivers.get(id)).is_open(day) { return none }
+  Checked { revision: state.revision, day, objection: objection_to(state, id, now, none) }
+}
+
+// Returns the first objection to an open request. What was found `ahead` is used only if nothing
+// has been saved since, and it's still the same day.
+fn objection_to(state: State, id: Str, now: Moment, ahead: Checked?) -> Objection? {
+  if ahead is some(checked)
+      and checked.revision == state.revision
+      and checked.day == days.day_of(now) {
+    return checked.objection
+  }
+
+  objections.review(register.as_if_approved(state, id, now), id).objections().first()
+}
+
 data VoteForm is Json { choice: Choice, note: Note = "" }
 data VoteReply is Json { tally: Tally, waiver: WaiverView }
 
 // A member's new vote replaces their earlier one. The vote that completes a majority decides.
 fn vote(by: Insider, request: Request, id: Str, form: VoteForm) -> Response {
+  now = Clock.now()
+  ahead = database.read(request, state => {
+    if form.choice is :approve { check_ahead(state, id, now) } else { none }
+  })
+
   database.write(request, by.caller, (state, tx) => {
     access.permit(tx, :vote)
     today = days.day_of(tx.now)
@@ -50,11 +77,8 @@ fn vote(by: Insider, request: Request, id: Str, form: VoteForm) -> Response {
     }
 
     waivers.check_open(waiver, today)
-    if form.choice is :approve {
-      trial = register.as_if_approved(state, id, tx.now)
-      if objections.review(trial, id).objections().first() is some(objection) {
-        fail objection.as_error()
-      }
+    if form.choice is :approve and objection_to(state, id, tx.now, ahead) is some(objection) {
+      fail objection.as_error()
     }
 
     cast = Vote { choice: form.choice, note: form.note, cast: access.sign(tx) }
