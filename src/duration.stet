@@ -26,7 +26,11 @@ pub fn run_with(asked: Span, others: [Span]) -> Span {
   Span { first, last }
 }
 
-pub fn is_too_long(run: Span, max_days: Int) -> Bool { run.length() > max_days }
+pub fn is_too_long(run: Span, max_days: Int) -> Bool {
+  claim result == (run.last - run.first >= max_days)
+
+  run.length() > max_days
+}
 
 // However the other waivers are cut up or ordered, a request that isn't too long is never part of
 // a stretch of more than `max_days` on which the control is waived every day.
