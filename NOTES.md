@@ -28,3 +28,28 @@ Each has the answer that the program gives today.
 5. Only a majority of the committee approves a waiver, and nobody votes on their own.
 6. The record is never rewritten: what was asked, what was decided and what the tests found all stay.
 7. Someone who hasn't been given a role sees nothing and changes nothing.
+
+## Other rules that a user would notice
+- Days are whole days in UTC, and a period includes both its first and its last.
+- A request can't start in the past or name its own control as a substitute. One that's already too
+  long is refused when it's filed, and the length is checked again at each vote to approve.
+- A request lapses if it's undecided after its last day. If it's approved after its first day, it
+  starts on the day of approval, but counts toward the maximum duration from the day it asked for.
+- Waivers for the same control and system may overlap. Their shared days count once toward the maximum
+  duration, and both risks count toward exposure.
+- A request with no footing on some of its days can be approved, and is suspended on those days.
+- A suspended waiver is in force again, with no vote, once one of its sets is complete.
+- The day on which a waiver is ended still counts as waived. Its control can be a substitute from the
+  next day.
+- A test can be dated in the past, which changes how those days are judged, but not in the future. Of
+  one day's results, the last recorded decides the whole day. Future days go by the latest result.
+- A member may change their vote until the decision. Half of the voters are enough to reject.
+- Only current members' votes count. A decision is made only as a vote is cast, so if a change to the
+  committee leaves a majority, one of that majority has to vote again.
+- Circles that share a waiver on a day are reported as one.
+- A new `max_days` applies to later requests and votes, and not to waivers already approved. Moving a
+  system to another department moves its exposure, on past days too.
+- Accounts, controls and systems are never deleted. An admin can't vote, record a test, or change an
+  admin's role, but is trusted to choose who does.
+- An id has 1 to 64 lower-case letters, digits and hyphens. A waiver names at most 50 systems and 8 sets
+  of 8 controls. A title has at most 200 bytes, a note or a reason 4,000, and `max_days` is at most 36,500.
