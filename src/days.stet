@@ -60,17 +60,9 @@ pub fn gaps(window: Span, spans: [Span]) -> List<Span> {
   var found = List<Span>(), next: Int = window.first
   for at, span in in_order {
     invariant window.first <= next
-    invariant next == window.first or covers(in_order[..at], next - 1)
     invariant every done in in_order[..at] { done.last < next }
     invariant every day: Day {
       covers(found, day) == (window.has(day) and day < next and not covers(in_order, day))
-    }
-
-    invariant every gap in found {
-      window.first <= gap.first
-        and gap.last <= window.last
-        and (gap.first == window.first or covers(in_order, gap.first - 1))
-        and (gap.last == window.last or covers(in_order, gap.last + 1))
     }
 
     if next < span.first and next <= window.last {

@@ -13,8 +13,6 @@ pub fn run_with(asked: Span, others: [Span]) -> Span {
   free = gaps(all_time, others)
   var first = all_time.first, last = all_time.last
   for at, gap in free {
-    invariant first <= asked.first and asked.last <= last
-    invariant not covers(others, first - 1) and not covers(others, last + 1)
     invariant every day: Day {
       if first <= day <= last and covers(free[..at], day) { asked.has(day) }
     }

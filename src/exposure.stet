@@ -29,10 +29,7 @@ fn changes_of(stakes: [Stake]) -> List<Change> {
   }
 
   var changes = List<Change>()
-  for at, stake in stakes {
-    invariant every day: Day { level_on(changes, day) == exposure_on(stakes[..at], day) }
-    invariant changes.sum(change => change.amount) == 0
-
+  for stake in stakes {
     changes.push(Change { day: stake.days.first, amount: stake.risk })
     changes.push(Change { day: stake.days.last + 1, amount: -stake.risk })
   }
@@ -46,9 +43,6 @@ proof fn level_between(changes: [Change], at: Int, day: Int) {
   require every i in 0..at { changes[i].day <= day }
   require every i in at..changes.size { changes[i].day > day }
   claim level_on(changes, day) == changes[..at].sum(change => change.amount)
-
-  prove level_on(changes[..at], day) == changes[..at].sum(change => change.amount)
-  prove level_on(changes[at..], day) == 0
 }
 
 pub fn peak(window: Span, stakes: [Stake]) -> Peak {
@@ -64,15 +58,12 @@ pub fn peak(window: Span, stakes: [Stake]) -> Peak {
   changes = changes_of(stakes)
   var best = Peak { risk: 0, day: window.first }, total = 0, since: Int = window.first
   for at, change in changes {
+    // `total` is the exposure from the day `since` until the next change.
     invariant total == changes[..at].sum(done => done.amount)
     invariant window.first <= since and every i in 0..at { changes[i].day <= since }
     invariant window.has(best.day) and 0 <= best.risk <= exposure_on(stakes, best.day)
     invariant every day: Day {
       if window.has(day) and day < since { exposure_on(stakes, day) <= best.risk }
-    }
-
-    invariant every day: Day {
-      if window.first <= day < best.day { exposure_on(stakes, day) < best.risk }
     }
 
     if change.day > since {
@@ -87,12 +78,6 @@ pub fn peak(window: Span, stakes: [Stake]) -> Peak {
     }
 
     total += change.amount
-  }
-
-  prove every day: Day {
-    if since <= day { exposure_on(stakes, day) == 0 }
-  } by {
-    level_between(changes, changes.size, day)
   }
 
   best

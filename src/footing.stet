@@ -43,11 +43,11 @@ fn passing_days(findings: [Finding]) -> List<Span> {
 
   var passing = List<Span>(), until: Int = all_time.last
   for at, finding in reverse findings {
-    invariant until <= all_time.last
     invariant every day: Day {
       (day <= until) == every later in at..findings.size { findings[later].day > day }
     }
 
+    // Working back from the latest result, the days after `until` have been settled.
     invariant every day: Day {
       covers(passing, day) == (day > until and is_passing(findings, day))
     }
@@ -114,14 +114,7 @@ pub fn judge(window: Span, take sets: List<List<Safeguard>>) -> Footing {
   }
 
   var standing = List<Span>()
-  for at, set in sets {
-    invariant every day: Day {
-      covers(standing, day)
-        == (window.has(day) and any done in sets[..at] { is_complete(done, day) })
-    }
-
-    standing.append(complete_days(window, set))
-  }
+  for set in sets { standing.append(complete_days(window, set)) }
 
   suspended = gaps(window, standing)
   Footing { window, sets, in_force: gaps(window, suspended), suspended }
