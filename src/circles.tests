@@ -44,6 +44,20 @@ test "a circle that appears when a fallback fails is found, and suspends both" w
   })
 }
 
+test "a report of circles stops at its last day" with scenarios {
+  with_server(() => {
+    bank = healthy_bank()
+    _ = bank.grant(Ask { control: "a", first: 3, substitutes: [["b"], ["d"]] })
+    _ = bank.grant(Ask { control: "b", substitutes: [["a"], ["d"]] })
+    _ = bank.record("d", "app", 0, false)
+    expect bank.admin.get("/circles?last_day={date(2)}").json_at("circles") == "[]"
+    for last in [3, 5] {
+      expect bank.admin.get("/circles?last_day={date(last)}").json_at("circles.0.days")
+        == spans([(3, last)])
+    }
+  })
+}
+
 test "of two sides of a circle that are approved at the same moment, one is refused"
     with scenarios {
   with_server(() => {
