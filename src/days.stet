@@ -6,7 +6,11 @@ import time
 pub type Day = time.DayNumber
 
 // Days begin at midnight UTC.
-pub fn day_of(moment: Moment) -> Day { time.date(moment).day_number() }
+pub fn day_of(moment: Moment) -> Day {
+  claim result == moment.ms().floor_div(86_400_000).clamp(all_time.first, all_time.last)
+
+  time.date(moment).day_number()
+}
 
 // Both ends are included.
 pub data Span { first: Day, last: Day } where first <= last

@@ -1,5 +1,6 @@
 // A waiver, from its request to its end.
 import ./days { Day, Span, all_time }
+import ./meaning { switches_off, uses_up }
 import ./state { ControlId, Note, Signature, SystemId, Title }
 import ./tally { Tally }
 
@@ -50,6 +51,10 @@ pub fn Waiver.is_open(self, today: Day) -> Bool {
 // before the day it's given. The day of an early end is included, since the control was off for
 // part of it.
 pub fn Waiver.waived_days(self) -> Span? {
+  claim every day: Day {
+    (result is some(span) and span.has(day)) == switches_off(self, day)
+  }
+
   (decision, last) = match @stage {
     :pending | :withdrawn(_) | :rejected(_) => return none
     :approved(decision) => (decision, all_time.last)
@@ -63,6 +68,15 @@ pub fn Waiver.waived_days(self) -> Span? {
 // Returns the days that count toward the maximum duration. They start on the day that was asked
 // for, or a late vote on a renewal would leave a gap, and so start the count again.
 pub fn Waiver.counted_days(self) -> Span? {
+  claim every day: Day {
+    (result is some(span) and span.has(day)) == uses_up(self, day)
+  }
+
+  // No day on which the control is off goes uncounted.
+  claim every day: Day {
+    if switches_off(self, day) { result is some(span) and span.has(day) }
+  }
+
   Span { first: @terms.period.first, last: (try @waived_days()).last }
 }
 
