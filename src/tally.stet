@@ -14,6 +14,11 @@ pub fn count(committee: [Text], requester: Str, choices: Map<Text, Choice>) -> T
     == (committee.count(member => member != requester and choices.get(member) == some(:approve))
       > committee.count(member => member != requester and choices.get(member) != some(:approve)))
   claim not (result.carries(:approve) and result.carries(:reject))
+  claim result.voters == committee.count(member => member != requester)
+  claim result.approve
+    == committee.count(member => member != requester and choices.get(member) == some(:approve))
+  claim result.reject
+    == committee.count(member => member != requester and choices.get(member) == some(:reject))
 
   var tally = Tally { voters: 0, approve: 0, reject: 0 }
   for at, member in committee {
@@ -22,6 +27,9 @@ pub fn count(committee: [Text], requester: Str, choices: Map<Text, Choice>) -> T
       == committee[..at].count(each => each != requester and choices.get(each) == some(:approve))
     invariant tally.voters - tally.approve
       == committee[..at].count(each => each != requester and choices.get(each) != some(:approve))
+    invariant tally.voters == committee[..at].count(each => each != requester)
+    invariant tally.reject
+      == committee[..at].count(each => each != requester and choices.get(each) == some(:reject))
 
     if member == requester { continue }
     tally.voters += 1
@@ -37,6 +45,9 @@ pub fn count(committee: [Text], requester: Str, choices: Map<Text, Choice>) -> T
 
 // Approval takes more than half of the voters, so half of them are enough to reject.
 pub fn Tally.carries(self, choice: Choice) -> Bool {
+  claim if choice is :approve { result == (@approve > @voters - @approve) }
+  claim if choice is :reject { result == (@reject >= @voters - @reject) }
+
   match choice {
     :approve => 2 * @approve > @voters
     :reject => 2 * @reject >= @voters

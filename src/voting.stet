@@ -5,6 +5,7 @@ import server/http { Request, Response }
 import server/verbs { Verbs }
 import ./access { Insider }
 import ./days { Day }
+import ./meaning { vote_count, voter_count }
 import ./objections { Objection }
 import ./register
 import ./state { Note, State, Vote, database }
@@ -18,9 +19,45 @@ pub fn add_routes(edit router: http.Router<Text>) {
 }
 
 pub fn tally_of(state: State, id: Str, waiver: Waiver) -> Tally {
+  claim result.voters == voter_count(state, waiver.requested.id)
+  claim result.approve == vote_count(state, id, waiver.requested.id, :approve)
+  claim result.reject == vote_count(state, id, waiver.requested.id, :reject)
+
   var choices = Map<Text, Choice>()
-  for row in state.votes.all().under(id) { choices[row.key().1] = row.value().choice }
-  tally.count(state.committee.all().keys(), waiver.requested.id, choices)
+  for row in state.votes.all().under(id) {
+    invariant every voter: Text {
+      choices.get(voter)
+        == if _rest.rows_left().has((id, voter)) {
+          none
+        } else {
+          state.votes.row((id, voter))?.choice
+        }
+    }
+
+    choices[row.key().1] = row.value().choice
+  }
+
+  prove every voter: Text { choices.get(voter) == state.votes.row((id, voter))?.choice }
+  tally.count(committee_of(state), waiver.requested.id, choices)
+}
+
+fn committee_of(state: State) -> List<Text> {
+  claim result == state.committee.entries().map(seat => seat.0)
+
+  members = state.committee.all().keys()
+  spec seated = state.committee.entries().map(seat => seat.0)
+  prove every j in 0..members.size {
+    every i in 0..j { members[i] < members[j] }
+  }
+
+  prove every j in 0..seated.size {
+    every i in 0..j { seated[i] < seated[j] }
+  }
+
+  prove every member in members { seated.has(member) }
+  prove every member in seated { members.has(member) }
+  proof same_members_sorted(members, seated, (one, other) => one < other)
+  members
 }
 
 // A decided request shows the count that decided it, whoever has joined or left since.
