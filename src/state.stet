@@ -29,6 +29,9 @@ pub data System { title: Title, department: Department }
 // Who did something, and when.
 pub data Signature is Json { id: Text, name: Text, at: Moment }
 
+// The last part is an id, which puts one day's results in the order they were recorded.
+pub type TestKey = (ControlId, SystemId, Day, Text)
+
 pub data TestResult { passed: Bool, note: Note, recorded: Signature }
 pub data Vote is Json { choice: Choice, note: Note, cast: Signature }
 
@@ -51,10 +54,7 @@ pub WaiverIndexes is store.Indexes<Text, Waiver> {
 pub type State {
   pub controls: store.Table<ControlId, Control> = store.Table(),
   pub systems: store.Table<SystemId, System> = store.Table(),
-
-  // The last part of a key is an id, which puts one day's results in the order they were recorded.
-  pub tests: store.Table<(ControlId, SystemId, Day, Text), TestResult> = store.Table(),
-
+  pub tests: store.Table<TestKey, TestResult> = store.Table(),
   pub waivers: store.Table<Text, Waiver, store.InMemory, WaiverIndexes> = store.Table(),
 
   // The ids of the people whose role is committee.

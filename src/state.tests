@@ -3,17 +3,19 @@
 import ./access { Role }
 import ./days { Span }
 import ./tally { Tally }
-import ./waiver { Decision, Terms }
+import ./waiver { Decision, Stage, Terms }
 
 const mfa = ControlId("mfa")
 const alerts = ControlId("alerts")
 const app = SystemId("app")
 const now = Moment.epoch()
 const decision = Decision { at: now, tally: Tally { voters: 1, approve: 1, reject: 0 } }
-const signature = Signature { id: "ann", name: "ann", at: now }
-const approval = Vote { choice: :approve, note: "", cast: signature }
 
-fn result(passed: Bool) -> TestResult { TestResult { passed, note: "", recorded: signature } }
+fn signed(id: Str, at: Moment = now) -> Signature { Signature { id, name: id, at } }
+
+fn vote(id: Str, choice: Choice = :approve) -> Vote { Vote { choice, note: "", cast: signed(id) } }
+
+fn result(passed: Bool) -> TestResult { TestResult { passed, note: "", recorded: signed("tess") } }
 
 fn request(last: Day) -> Waiver {
   period = Span { first: 0, last }
@@ -27,13 +29,13 @@ fn request(last: Day) -> Waiver {
     substitutes: [[alerts]],
   }
 
-  Waiver { terms, requested: signature }
+  Waiver { terms, requested: signed("ann") }
 }
 
 // Cy is the committee. Ann has asked for "fits" and "too-long", and has withdrawn "gone".
 fn starting_state() -> State {
   var state = State {}
-  state.controls.put(mfa, Control { title: "t", max_days: 5 })
+  for id in [mfa, alerts] { state.controls.put(id, Control { title: "t", max_days: 5 }) }
   state.systems.put(app, System { title: "t", department: Department("retail") })
   state.tests.put((alerts, app, 0, "1"), result(true))
   state.committee.put("cy", ())
@@ -43,65 +45,79 @@ fn starting_state() -> State {
   state
 }
 
-fn is_allowed(user_id: Str, role: Role, make_edit: fn(edit State)) -> Bool {
-  before = starting_state()
-  var after = copy before, tx = saved_state.fake_tx(user_id, now, role.rank)
+// Someone who makes a change, and the state that they find.
+data Actor { id: Text, role: Role, at: Moment = now, finds: State = starting_state() }
+
+fn root() -> Actor { Actor { id: "root", role: :admin } }
+fn tess() -> Actor { Actor { id: "tess", role: :tester } }
+fn ann() -> Actor { Actor { id: "ann", role: :requester } }
+fn cy() -> Actor { Actor { id: "cy", role: :committee } }
+
+// Returns the name of the first rule that the change breaks, so that a test can't pass because of
+// some other rule.
+fn Actor.breaks(self, make_edit: fn(edit State)) -> Text? {
+  var after = copy @finds, tx = saved_state.fake_tx(@id, @at, @role.rank)
   make_edit(edit after)
-  saved_state.run_rules(before, after, edit tx)
-  tx.broken_rule is none
+  saved_state.run_rules(@finds, after, edit tx)
+  "{(try tx.broken_rule).text()}"
 }
 
-fn approve(edit state: State, id: Str) {
-  _ = state.waivers.update(id, waiver => { waiver.stage = :approved(decision) })
+fn set_stage(edit state: State, id: Str, stage: Stage) {
+  _ = state.waivers.update(id, waiver => { waiver.stage = stage })
 }
 
 test "nothing leaves the catalog" {
-  expect not is_allowed("root", :admin, state => state.controls.remove(mfa))
-  expect not is_allowed("root", :admin, state => state.systems.remove(app))
+  rule = "nothing leaves the catalog"
+  expect root().breaks(state => state.controls.remove(mfa)) == rule
+  expect root().breaks(state => state.systems.remove(app)) == rule
 }
 
 test "only a tester adds a result, and nobody changes one" {
-  expect is_allowed("tess", :tester, state => state.tests.put((alerts, app, 0, "2"), result(false)))
-  expect not is_allowed(
-    "root",
-    :admin,
-    state => state.tests.put((alerts, app, 0, "2"), result(false)),
-  )
-  expect not is_allowed(
-    "tess",
-    :tester,
-    state => state.tests.put((alerts, app, 0, "1"), result(false)),
-  )
-  expect not is_allowed("tess", :tester, state => state.tests.remove((alerts, app, 0, "1")))
+  key: TestKey = (alerts, app, 0, "1")
+  next: TestKey = (alerts, app, 0, "2")
+  expect tess().breaks(state => state.tests.put(next, result(false))) is none
+  expect Actor { ..tess(), role: :admin }.breaks(state => state.tests.put(next, result(false)))
+    == "only a tester records a test"
+
+  rule = "a test's result is never changed or removed"
+  expect tess().breaks(state => state.tests.put(key, result(false))) == rule
+  expect tess().breaks(state => state.tests.remove(key)) == rule
 }
 
 test "a waiver keeps its terms, and its stage only moves forward" {
-  expect is_allowed("ann", :requester, state => state.waivers.put("new", request(1)))
-  expect not is_allowed("bo", :requester, state => state.waivers.put("new", request(1)))
-  expect not is_allowed("ann", :requester, state => state.waivers.put("fits", request(1)))
-  expect not is_allowed("ann", :requester, state => state.waivers.put("gone", request(4)))
-  expect not is_allowed("ann", :requester, state => state.waivers.remove("gone"))
+  rule = "a waiver keeps its terms, and its stage only moves forward"
+  expect ann().breaks(state => state.waivers.put("new", request(1))) is none
+  expect cy().breaks(state => state.waivers.put("new", request(1))) == rule
+  expect ann().breaks(state => state.waivers.put("fits", request(1))) == rule
+  expect ann().breaks(state => state.waivers.put("gone", request(4))) == rule
+  expect ann().breaks(state => state.waivers.remove("gone")) == rule
 }
 
 test "only an admin changes the committee" {
-  expect is_allowed("root", :admin, state => state.committee.remove("cy"))
-  expect not is_allowed("cy", :committee, state => state.committee.put("di", ()))
+  expect root().breaks(state => state.committee.remove("cy")) is none
+  expect cy().breaks(state => state.committee.put("di", ()))
+    == "only an admin changes the committee"
 }
 
 test "a member votes for themselves, on someone else's pending request" {
-  expect is_allowed("cy", :committee, state => state.votes.put(("fits", "cy"), approval))
-  expect not is_allowed("cy", :committee, state => state.votes.put(("fits", "di"), approval))
-  expect not is_allowed("cy", :committee, state => state.votes.put(("gone", "cy"), approval))
-  expect not is_allowed("ann", :committee, state => state.votes.put(("fits", "ann"), approval))
-  expect not is_allowed("root", :admin, state => state.votes.put(("fits", "root"), approval))
+  rule = "a member votes for themselves, on someone else's pending request"
+  expect cy().breaks(state => state.votes.put(("fits", "cy"), vote("cy"))) is none
+  expect cy().breaks(state => state.votes.put(("fits", "di"), vote("cy"))) == rule
+  expect cy().breaks(state => state.votes.put(("gone", "cy"), vote("cy"))) == rule
+  for voter in [Actor { ..ann(), role: :committee }, root()] {
+    expect voter.breaks(state => state.votes.put(("fits", voter.id), vote(voter.id))) == rule
+  }
+}
+
+fn approve(edit state: State, id: Str) {
+  state.votes.put((id, "cy"), vote("cy"))
+  set_stage(edit state, id, :approved(decision))
 }
 
 test "an approval takes a majority, and stays within the maximum duration" {
-  expect not is_allowed("cy", :committee, state => approve(edit state, "fits"))
-  for id in ["fits", "too-long"] {
-    expect (id == "fits") == is_allowed("cy", :committee, state => {
-      state.votes.put((id, "cy"), approval)
-      approve(edit state, id)
-    })
-  }
+  expect cy().breaks(state => approve(edit state, "fits")) is none
+  expect cy().breaks(state => set_stage(edit state, "fits", :approved(decision)))
+    == "only a majority approves a waiver"
+  expect cy().breaks(state => approve(edit state, "too-long"))
+    == "no approval passes the maximum duration"
 }
