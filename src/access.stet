@@ -26,10 +26,13 @@ pub fn role_of(rank: Int) -> Role {
   Role.all.first_where(role => role.rank == rank) else panic("only a Role's rank is ever stored")
 }
 
-pub type Action = record_test | vote | end_any_waiver
+// Anyone who may `take_part` can ask for a waiver, and withdraw or end their own.
+pub type Action = take_part | record_test | vote | end_any_waiver
 
 // Duties are kept apart, so a higher rank doesn't include the lower ones' actions.
 table role_may(role: Role, action: Action) -> Bool {
+  :outsider  | _                        => false
+  _          | :take_part               => true
   :tester    | :record_test             => true
   :committee | :vote or :end_any_waiver => true
   _          | _                        => false

@@ -87,6 +87,10 @@ pub State is saved_state.Stored {
       and systems.all_changes(before.systems, (_, _, system) => system is not none)
     tx.guard_rule("nothing leaves the catalog", catalog_stays)
 
+    listed_by_admin = controls.all_changes(before.controls, (_, _, _) => access.is_admin(tx))
+      and systems.all_changes(before.systems, (_, _, _) => access.is_admin(tx))
+    tx.guard_rule("only an admin changes the catalog", listed_by_admin)
+
     tests_stay = tests.all_old_rows(before.tests, _ => false)
     tx.guard_rule("a test's result is never changed or removed", tests_stay)
 
@@ -103,6 +107,13 @@ pub State is saved_state.Stored {
 
     tx.guard_rule("a waiver keeps its terms, and its stage only moves forward", moves_forward)
 
+    by_right_person = waivers.all_changes(before.waivers, (_, _, now) => match now {
+      some(waiver) => may_set_stage(tx, waiver)
+      none => true
+    })
+
+    tx.guard_rule("each stage of a waiver is set by someone who may", by_right_person)
+
     seated_by_admin = committee.all_changes(before.committee, (_, _, _) => access.is_admin(tx))
     tx.guard_rule("only an admin changes the committee", seated_by_admin)
 
@@ -117,12 +128,11 @@ pub State is saved_state.Stored {
     tx.guard_rule("a member votes for themselves, on someone else's pending request", own_vote)
 
     by_majority = waivers.all_changes(before.waivers, (id, _, now) => match now {
-      some(waiver) if waiver.stage is :approved(_) =>
-        voting.tally_of(after, id, waiver).carries(:approve)
-      else => true
+      some(waiver) => rests_on_votes(after, id, waiver)
+      none => true
     })
 
-    tx.guard_rule("only a majority approves a waiver", by_majority)
+    tx.guard_rule("a decision records the votes, and they carry it", by_majority)
 
     not_too_long = waivers.all_changes(before.waivers, (_, _, now) => match now {
       some(waiver) if waiver.stage is :approved(_) =>
@@ -132,4 +142,24 @@ pub State is saved_state.Stored {
 
     tx.guard_rule("no approval passes the maximum duration", not_too_long)
   }
+}
+
+// Whether the person who is making this change may put the waiver in the stage that it now has.
+fn may_set_stage(tx: Tx, waiver: Waiver) -> Bool {
+  is_own = waiver.requested.id == tx.user_id
+  access.may(tx.role, :take_part) and match waiver.stage {
+    :pending | :withdrawn(_) => is_own
+    :approved(_) | :rejected(_) => access.may(tx.role, :vote) and not is_own
+    :ended(_, _) => is_own or access.may(tx.role, :end_any_waiver)
+  }
+}
+
+fn rests_on_votes(state: State, id: Str, waiver: Waiver) -> Bool {
+  (decision, choice) = match waiver.stage {
+    :approved(decision) => (decision, Choice.approve)
+    :rejected(decision) => (decision, Choice.reject)
+    :pending | :withdrawn(_) | :ended(_, _) => return true
+  }
+
+  decision.tally == voting.tally_of(state, id, waiver) and decision.tally.carries(choice)
 }

@@ -10,6 +10,7 @@ const alerts = ControlId("alerts")
 const app = SystemId("app")
 const now = Moment.epoch()
 const decision = Decision { at: now, tally: Tally { voters: 1, approve: 1, reject: 0 } }
+const refusal = Decision { at: now, tally: Tally { voters: 1, approve: 0, reject: 1 } }
 
 fn signed(id: Str, at: Moment = now) -> Signature { Signature { id, name: id, at } }
 
@@ -32,7 +33,8 @@ fn request(last: Day) -> Waiver {
   Waiver { terms, requested: signed("ann") }
 }
 
-// Cy is the committee. Ann has asked for "fits" and "too-long", and has withdrawn "gone".
+// Cy is the committee. Ann has asked for "fits" and "too-long", has withdrawn "gone", and has been
+// granted "running".
 fn starting_state() -> State {
   var state = State {}
   for id in [mfa, alerts] { state.controls.put(id, Control { title: "t", max_days: 5 }) }
@@ -42,6 +44,7 @@ fn starting_state() -> State {
   state.waivers.put("fits", request(4))
   state.waivers.put("too-long", request(5))
   state.waivers.put("gone", Waiver { ..request(4), stage: :withdrawn(now) })
+  state.waivers.put("running", Waiver { ..request(2), stage: :approved(decision) })
   state
 }
 
@@ -72,6 +75,15 @@ test "nothing leaves the catalog" {
   expect root().breaks(state => state.systems.remove(app)) == rule
 }
 
+test "only an admin changes a maximum duration or a department" {
+  actor = Actor { id: "someone", role: each(Role.all) }
+  expected: Text? = if actor.role is :admin { none } else { "only an admin changes the catalog" }
+  expect actor.breaks(state => state.controls.put(mfa, Control { title: "t", max_days: 9 }))
+    == expected
+  moved = System { title: "t", department: Department("markets") }
+  expect actor.breaks(state => state.systems.put(app, moved)) == expected
+}
+
 test "only a tester adds a result, and nobody changes one" {
   key: TestKey = (alerts, app, 0, "1")
   next: TestKey = (alerts, app, 0, "2")
@@ -91,6 +103,41 @@ test "a waiver keeps its terms, and its stage only moves forward" {
   expect ann().breaks(state => state.waivers.put("fits", request(1))) == rule
   expect ann().breaks(state => state.waivers.put("gone", request(4))) == rule
   expect ann().breaks(state => state.waivers.remove("gone")) == rule
+}
+
+const wrong_person = "each stage of a waiver is set by someone who may"
+
+test "an outsider files nothing, and only its requester withdraws a request" {
+  outsider = Actor { ..ann(), role: :outsider }
+  expect outsider.breaks(state => state.waivers.put("new", request(1))) == wrong_person
+  expect ann().breaks(state => set_stage(edit state, "fits", :withdrawn(now))) is none
+  for actor in [outsider, cy(), root()] {
+    expect actor.breaks(state => set_stage(edit state, "fits", :withdrawn(now))) == wrong_person
+  }
+}
+
+fn end(edit state: State, by: Signature) { set_stage(edit state, "running", :ended(decision, by)) }
+
+test "only its requester or the committee ends a waiver" {
+  for actor in [ann(), cy()] {
+    expect actor.breaks(state => end(edit state, signed(actor.id))) is none
+  }
+
+  for actor in [Actor { ..ann(), role: :outsider }, Actor { ..ann(), id: "bo" }, tess(), root()] {
+    expect actor.breaks(state => end(edit state, signed(actor.id))) == wrong_person
+  }
+}
+
+test "only a member decides a request, and not their own, even if the votes are there" {
+  choice = each(Choice.all)
+  var finds = starting_state()
+  finds.votes.put(("fits", "cy"), vote("cy", choice))
+  stage: Stage = if choice is :approve { :approved(decision) } else { :rejected(refusal) }
+  for actor in [Actor { ..ann(), role: :committee }, root()] {
+    expect Actor { ..actor, finds: copy finds }.breaks(
+      state => set_stage(edit state, "fits", stage)
+    ) == wrong_person
+  }
 }
 
 test "only an admin changes the committee" {
@@ -114,10 +161,25 @@ fn approve(edit state: State, id: Str) {
   set_stage(edit state, id, :approved(decision))
 }
 
+const no_majority = "a decision records the votes, and they carry it"
+
+fn reject(edit state: State, voted: Choice, recorded: Decision) {
+  state.votes.put(("fits", "cy"), vote("cy", voted))
+  set_stage(edit state, "fits", :rejected(recorded))
+}
+
+test "a rejection takes votes, and records their true count" {
+  expect cy().breaks(state => set_stage(edit state, "fits", :rejected(refusal))) == no_majority
+
+  padded = Decision { at: now, tally: Tally { voters: 3, approve: 0, reject: 3 } }
+  expect cy().breaks(state => reject(edit state, :reject, refusal)) is none
+  expect cy().breaks(state => reject(edit state, :reject, padded)) == no_majority
+  expect cy().breaks(state => reject(edit state, :approve, decision)) == no_majority
+}
+
 test "an approval takes a majority, and stays within the maximum duration" {
   expect cy().breaks(state => approve(edit state, "fits")) is none
-  expect cy().breaks(state => set_stage(edit state, "fits", :approved(decision)))
-    == "only a majority approves a waiver"
+  expect cy().breaks(state => set_stage(edit state, "fits", :approved(decision))) == no_majority
   expect cy().breaks(state => approve(edit state, "too-long"))
     == "no approval passes the maximum duration"
 }
