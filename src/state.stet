@@ -97,6 +97,12 @@ pub State is saved_state.Stored {
     by_tester = tests.all_changes(before.tests, (_, _, _) => access.may(tx.role, :record_test))
     tx.guard_rule("only a tester records a test", by_tester)
 
+    tests_dated = tests.all_changes(before.tests, ((_, _, day, _), _, now) => {
+      now is some(result) and is_signed(tx, result.recorded) and day <= days.day_of(tx.now)
+    })
+
+    tx.guard_rule("a result is signed, and isn't dated in the future", tests_dated)
+
     moves_forward = waivers.all_changes(before.waivers, (_, was, now) => match (was, now) {
       (_, none) => false
       (none, some(new)) => new.stage is :pending and access.is_requester(tx, new)
@@ -114,6 +120,13 @@ pub State is saved_state.Stored {
 
     tx.guard_rule("each stage of a waiver is set by someone who may", by_right_person)
 
+    stages_dated = waivers.all_changes(before.waivers, (_, _, now) => match now {
+      some(waiver) => is_set_in_time(tx, waiver)
+      none => true
+    })
+
+    tx.guard_rule("each stage of a waiver is set in time, and says when", stages_dated)
+
     seated_by_admin = committee.all_changes(before.committee, (_, _, _) => access.is_admin(tx))
     tx.guard_rule("only an admin changes the committee", seated_by_admin)
 
@@ -126,6 +139,10 @@ pub State is saved_state.Stored {
     })
 
     tx.guard_rule("a member votes for themselves, on someone else's pending request", own_vote)
+
+    votes_signed =
+      votes.all_changes(before.votes, (_, _, now) => now is some(vote) and is_signed(tx, vote.cast))
+    tx.guard_rule("a vote is signed, and is never removed", votes_signed)
 
     by_majority = waivers.all_changes(before.waivers, (id, _, now) => match now {
       some(waiver) => rests_on_votes(after, id, waiver)
@@ -151,6 +168,21 @@ fn may_set_stage(tx: Tx, waiver: Waiver) -> Bool {
     :pending | :withdrawn(_) => is_own
     :approved(_) | :rejected(_) => access.may(tx.role, :vote) and not is_own
     :ended(_, _) => is_own or access.may(tx.role, :end_any_waiver)
+  }
+}
+
+fn is_signed(tx: Tx, signature: Signature) -> Bool {
+  signature.id == tx.user_id and signature.at == tx.now
+}
+
+// The days that a waiver covers are worked out from these times, so a false one would rewrite them.
+fn is_set_in_time(tx: Tx, waiver: Waiver) -> Bool {
+  today = days.day_of(tx.now)
+  today <= waiver.terms.period.last and match waiver.stage {
+    :pending => is_signed(tx, waiver.requested) and today <= waiver.terms.period.first
+    :withdrawn(at) => at == tx.now
+    :approved(decision) | :rejected(decision) => decision.at == tx.now
+    :ended(_, by) => is_signed(tx, by)
   }
 }
 

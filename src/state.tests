@@ -183,3 +183,53 @@ test "an approval takes a majority, and stays within the maximum duration" {
   expect cy().breaks(state => approve(edit state, "too-long"))
     == "no approval passes the maximum duration"
 }
+
+test "a result is signed, and isn't dated in the future" {
+  rule = "a result is signed, and isn't dated in the future"
+  expect tess().breaks(state => state.tests.put((alerts, app, -1, "2"), result(true))) is none
+  expect tess().breaks(state => state.tests.put((alerts, app, 1, "2"), result(true))) == rule
+  for actor in [Actor { ..tess(), id: "tom" }, Actor { ..tess(), at: now + 1s }] {
+    expect actor.breaks(state => state.tests.put((alerts, app, 0, "2"), result(true))) == rule
+  }
+}
+
+test "a vote is signed, and is never removed" {
+  rule = "a vote is signed, and is never removed"
+  expect cy().breaks(state => state.votes.put(("fits", "cy"), vote("di"))) == rule
+
+  var member = cy()
+  member.finds.votes.put(("fits", "cy"), vote("cy"))
+  expect member.breaks(state => state.votes.remove(("fits", "cy"))) == rule
+}
+
+const wrong_time = "each stage of a waiver is set in time, and says when"
+
+test "no stage of a waiver is backdated" {
+  (later_ann, later_cy) = (Actor { ..ann(), at: now + 1s }, Actor { ..cy(), at: now + 1s })
+  expect later_ann.breaks(state => state.waivers.put("new", request(1))) == wrong_time
+  expect later_ann.breaks(state => set_stage(edit state, "fits", :withdrawn(now))) == wrong_time
+  expect later_cy.breaks(state => approve(edit state, "fits")) == wrong_time
+  expect later_cy.breaks(state => reject(edit state, :reject, refusal)) == wrong_time
+  expect later_cy.breaks(state => end(edit state, signed("cy"))) == wrong_time
+  expect cy().breaks(state => end(edit state, signed("ann"))) == wrong_time
+}
+
+test "a request doesn't start in the past, and nothing happens to it after its last day" {
+  (last_day, too_late) = (now + 48h, now + 72h)
+  late = Waiver { ..request(4), requested: signed("ann", last_day) }
+  expect Actor { ..ann(), at: last_day }.breaks(state => state.waivers.put("new", late))
+    == wrong_time
+  for at in [last_day, too_late] {
+    broken = Actor { ..cy(), at }.breaks(state => end(edit state, signed("cy", at)))
+    expect if at == last_day { broken is none } else { broken == wrong_time }
+  }
+}
+
+test "a decision is final, and an end keeps it" {
+  rule = "a waiver keeps its terms, and its stage only moves forward"
+  for stage in [Stage.pending, :withdrawn(now), :rejected(refusal), :ended(refusal, signed("cy"))] {
+    expect cy().breaks(state => set_stage(edit state, "running", stage)) == rule
+  }
+
+  expect cy().breaks(state => set_stage(edit state, "fits", :ended(decision, signed("cy")))) == rule
+}
