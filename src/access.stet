@@ -27,7 +27,7 @@ pub fn role_of(rank: Int) -> Role {
 }
 
 // Anyone who may `take_part` can ask for a waiver, and withdraw or end their own.
-pub type Action = take_part | record_test | vote | end_any_waiver
+pub type Action = take_part | record_test | vote | end_any_waiver | administer
 
 // Duties are kept apart, so a higher rank doesn't include the lower ones' actions.
 table role_may(role: Role, action: Action) -> Bool {
@@ -35,16 +35,27 @@ table role_may(role: Role, action: Action) -> Bool {
   _          | :take_part               => true
   :tester    | :record_test             => true
   :committee | :vote or :end_any_waiver => true
+  :admin     | :administer              => true
   _          | _                        => false
 }
 
-pub fn may(rank: Int, action: Action) -> Bool { role_may(role_of(rank), action) }
+pub fn may(rank: Int, action: Action) -> Bool {
+  // The routes and the stored rules both call this, so they'd share a slip in it.
+  claim result == match action {
+    :take_part => rank > Role.outsider.rank
+    :record_test => rank == Role.tester.rank
+    :vote | :end_any_waiver => rank == Role.committee.rank
+    :administer => rank == Role.admin.rank
+  }
 
+  role_may(role_of(rank), action)
+}
+
+// A change calls this even where its route has checked the role, since the stored rules are proved
+// from what the change itself tests.
 pub fn permit(tx: Tx, action: Action) {
   if not may(tx.role, action) { fail error.forbidden("your role may not do this") }
 }
-
-pub fn is_admin(tx: Tx) -> Bool { tx.role == Role.admin.rank }
 
 pub fn is_requester(tx: Tx, waiver: Waiver) -> Bool { waiver.requested.id == tx.user_id }
 

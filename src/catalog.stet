@@ -34,7 +34,8 @@ fn put_control(
   id: ControlId,
   form: ControlForm,
 ) -> Response {
-  database.write(request, caller, (state, _) => {
+  database.write(request, caller, (state, tx) => {
+    access.permit(tx, :administer)
     control = Control { title: form.title, max_days: form.max_days }
     state.controls.put(id, control)
     http.json_of(200, view_control(id, control))
@@ -56,7 +57,8 @@ fn list_systems(_: Insider, request: Request, paging: Paging) -> Page<SystemView
 }
 
 fn put_system(caller: Staff<Text>, request: Request, id: SystemId, form: SystemForm) -> Response {
-  database.write(request, caller, (state, _) => {
+  database.write(request, caller, (state, tx) => {
+    access.permit(tx, :administer)
     system = System { title: form.title, department: form.department }
     state.systems.put(id, system)
     http.json_of(200, view_system(id, system))

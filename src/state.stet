@@ -83,73 +83,92 @@ pub State is saved_state.Stored {
     // A new table won't compile until it's listed here.
     State { controls, systems, tests, waivers, committee, votes, revision: _ } = after
 
+    is_admin = access.may(tx.role, :administer)
+
     catalog_stays = controls.all_changes(before.controls, (_, _, control) => control is not none)
       and systems.all_changes(before.systems, (_, _, system) => system is not none)
-    tx.guard_rule("nothing leaves the catalog", catalog_stays)
+    kept_catalog_stays = tx.keeps_rule("nothing leaves the catalog", catalog_stays)
+    proved require kept_catalog_stays
 
-    listed_by_admin = controls.all_changes(before.controls, (_, _, _) => access.is_admin(tx))
-      and systems.all_changes(before.systems, (_, _, _) => access.is_admin(tx))
-    tx.guard_rule("only an admin changes the catalog", listed_by_admin)
+    listed_by_admin = controls.all_changes(before.controls, (_, _, _) => is_admin)
+      and systems.all_changes(before.systems, (_, _, _) => is_admin)
+    kept_listed_by_admin = tx.keeps_rule("only an admin changes the catalog", listed_by_admin)
+    proved require kept_listed_by_admin
 
     tests_stay = tests.all_old_rows(before.tests, _ => false)
-    tx.guard_rule("a test's result is never changed or removed", tests_stay)
+    kept_tests_stay = tx.keeps_rule("a test's result is never changed or removed", tests_stay)
+    proved require kept_tests_stay
 
     by_tester = tests.all_changes(before.tests, (_, _, _) => access.may(tx.role, :record_test))
-    tx.guard_rule("only a tester records a test", by_tester)
+    kept_by_tester = tx.keeps_rule("only a tester records a test", by_tester)
+    proved require kept_by_tester
 
     tests_dated = tests.all_changes(before.tests, ((_, _, day, _), _, now) => {
       now is some(result) and is_signed(tx, result.recorded) and day <= days.day_of(tx.now)
     })
 
-    tx.guard_rule("a result is signed, and isn't dated in the future", tests_dated)
+    kept_tests_dated =
+      tx.keeps_rule("a result is signed, and isn't dated in the future", tests_dated)
+    proved require kept_tests_dated
 
     moves_forward = waivers.all_changes(before.waivers, (_, was, now) => match (was, now) {
       (_, none) => false
-      (none, some(new)) => new.stage is :pending and access.is_requester(tx, new)
+      (none, some(new)) => new.stage is :pending and new.requested.id == tx.user_id
       (some(earlier), some(later)) => earlier.terms == later.terms
         and earlier.requested == later.requested
         and earlier.stage.may_become(later.stage)
     })
 
-    tx.guard_rule("a waiver keeps its terms, and its stage only moves forward", moves_forward)
+    kept_moves_forward =
+      tx.keeps_rule("a waiver keeps its terms, and its stage only moves forward", moves_forward)
+    proved require kept_moves_forward
 
     by_right_person = waivers.all_changes(before.waivers, (_, _, now) => match now {
       some(waiver) => may_set_stage(tx, waiver)
       none => true
     })
 
-    tx.guard_rule("each stage of a waiver is set by someone who may", by_right_person)
+    kept_by_right_person =
+      tx.keeps_rule("each stage of a waiver is set by someone who may", by_right_person)
+    proved require kept_by_right_person
 
     stages_dated = waivers.all_changes(before.waivers, (_, _, now) => match now {
       some(waiver) => is_set_in_time(tx, waiver)
       none => true
     })
 
-    tx.guard_rule("each stage of a waiver is set in time, and says when", stages_dated)
+    kept_stages_dated =
+      tx.keeps_rule("each stage of a waiver is set in time, and says when", stages_dated)
+    proved require kept_stages_dated
 
-    seated_by_admin = committee.all_changes(before.committee, (_, _, _) => access.is_admin(tx))
-    tx.guard_rule("only an admin changes the committee", seated_by_admin)
+    seated_by_admin = committee.all_changes(before.committee, (_, _, _) => is_admin)
+    kept_seated_by_admin = tx.keeps_rule("only an admin changes the committee", seated_by_admin)
+    proved require kept_seated_by_admin
 
     own_vote = votes.all_changes(before.votes, ((id, voter), _, _) => {
       voter == tx.user_id
         and access.may(tx.role, :vote)
         and before.waivers.get(id) is some(waiver)
         and waiver.stage is :pending
-        and not access.is_requester(tx, waiver)
+        and waiver.requested.id != tx.user_id
     })
 
-    tx.guard_rule("a member votes for themselves, on someone else's pending request", own_vote)
+    kept_own_vote =
+      tx.keeps_rule("a member votes for themselves, on someone else's pending request", own_vote)
+    proved require kept_own_vote
 
     votes_signed =
       votes.all_changes(before.votes, (_, _, now) => now is some(vote) and is_signed(tx, vote.cast))
-    tx.guard_rule("a vote is signed, and is never removed", votes_signed)
+    kept_votes_signed = tx.keeps_rule("a vote is signed, and is never removed", votes_signed)
+    proved require kept_votes_signed
 
     by_majority = waivers.all_changes(before.waivers, (id, _, now) => match now {
       some(waiver) => rests_on_votes(after, id, waiver)
       none => true
     })
 
-    tx.guard_rule("a decision records the votes, and they carry it", by_majority)
+    kept_by_majority = tx.keeps_rule("a decision records the votes, and they carry it", by_majority)
+    proved require kept_by_majority
 
     not_too_long = waivers.all_changes(before.waivers, (_, _, now) => match now {
       some(waiver) if waiver.stage is :approved(_) =>

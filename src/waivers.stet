@@ -139,6 +139,7 @@ fn read_terms(state: State, form: WaiverForm, today: Day) -> Terms {
 
 fn request_waiver(by: Insider, request: Request, form: WaiverForm) -> Response {
   database.write(request, by.caller, (state, tx) => {
+    access.permit(tx, :take_part)
     today = days.day_of(tx.now)
     waiver = Waiver { terms: read_terms(state, form, today), requested: access.sign(tx) }
     if objections.is_too_long(state, waiver.terms) { fail Objection.too_long.as_error() }
@@ -157,6 +158,7 @@ pub fn check_open(waiver: Waiver, today: Day) {
 
 fn withdraw(by: Insider, request: Request, id: Str) -> Response {
   database.write(request, by.caller, (state, tx) => {
+    access.permit(tx, :take_part)
     today = days.day_of(tx.now)
     var waiver = error.found(state.waivers.get(id))
     if not access.is_requester(tx, waiver) {
@@ -173,6 +175,7 @@ fn withdraw(by: Insider, request: Request, id: Str) -> Response {
 // Ending a waiver says that its control is back on, and so can be a substitute from tomorrow.
 fn end(by: Insider, request: Request, id: Str) -> Response {
   database.write(request, by.caller, (state, tx) => {
+    access.permit(tx, :take_part)
     today = days.day_of(tx.now)
     var waiver = error.found(state.waivers.get(id))
     if not access.is_requester(tx, waiver) { access.permit(tx, :end_any_waiver) }
