@@ -1,9 +1,9 @@
 // What the saved rows mean, a day at a time and in the words of NOTES.md. Only claims use these,
 // and they call none of the code that they judge.
-import ./days { Day, day_of }
-import ./state { State }
+import ./days { Day, Span, day_of }
+import ./state { ControlId, State, SystemId }
 import ./tally { Choice }
-import ./waiver { Waiver }
+import ./waiver { Terms, Waiver }
 
 // A waiver switches its control off on the days that it asked for, but not before the day of its
 // approval or after the day that it was ended.
@@ -20,6 +20,58 @@ pub spec fn switches_off(waiver: Waiver, day: Int) -> Bool {
 pub spec fn uses_up(waiver: Waiver, day: Int) -> Bool {
   waiver.terms.period.first <= day
     and any later: Day { day <= later and switches_off(waiver, later) }
+}
+
+pub spec fn names(waiver: Waiver, control: ControlId, system: SystemId) -> Bool {
+  waiver.terms.control == control and waiver.terms.systems.has(system)
+}
+
+pub spec fn is_waived(state: State, control: ControlId, system: SystemId, day: Int) -> Bool {
+  any id: Text {
+    state.waivers.row(id) is some(waiver)
+      and names(waiver, control, system)
+      and switches_off(waiver, day)
+  }
+}
+
+pub spec fn is_used_up(state: State, control: ControlId, system: SystemId, day: Int) -> Bool {
+  any id: Text {
+    state.waivers.row(id) is some(waiver)
+      and names(waiver, control, system)
+      and uses_up(waiver, day)
+  }
+}
+
+// `run` is the period that these terms ask for, with all the used days that lead up to it or follow
+// it without a break.
+pub spec fn is_whole_run(state: State, terms: Terms, system: SystemId, run: Span) -> Bool {
+  run.first <= terms.period.first
+    and terms.period.last <= run.last
+    and is_unbroken(state, terms, system, run)
+    and not is_used_up(state, terms.control, system, run.first - 1)
+    and not is_used_up(state, terms.control, system, run.last + 1)
+}
+
+// Each day of `stretch` is either asked for by these terms, or is already used up.
+pub spec fn is_unbroken(state: State, terms: Terms, system: SystemId, stretch: Span) -> Bool {
+  every day: Day {
+    if stretch.first <= day <= stretch.last {
+      terms.period.first <= day <= terms.period.last
+        or is_used_up(state, terms.control, system, day)
+    }
+  }
+}
+
+// On one of their systems, these terms would be part of a stretch that's longer than the maximum.
+pub spec fn passes_maximum(state: State, terms: Terms) -> Bool {
+  state.controls.row(terms.control) is some(control) and any system in terms.systems {
+    any stretch: Span {
+      stretch.first <= terms.period.last
+        and terms.period.first <= stretch.last
+        and stretch.last - stretch.first + 1 > control.max_days
+        and is_unbroken(state, terms, system, stretch)
+    }
+  }
 }
 
 // The number of people on the committee who may vote on a request of this person's.

@@ -3,6 +3,7 @@ import error
 import json { Json }
 import ./circles { Circle }
 import ./footing { Footing }
+import ./meaning
 import ./register { Run }
 import ./state { State }
 import ./waiver { Terms }
@@ -25,6 +26,8 @@ pub fn Objection.as_error(self) -> error.Error {
 }
 
 pub fn is_too_long(state: State, terms: Terms) -> Bool {
+  claim result == meaning.passes_maximum(state, terms)
+
   register.runs(state, terms).any(run => run.is_too_long())
 }
 

@@ -1,9 +1,10 @@
 // Looks up the stored facts that bear on a waiver, and hands them to the rules that judge it.
 import ./circles { Circle, Lean }
-import ./days { Day, Span, all_time }
+import ./days { Day, Span, covers }
 import ./duration
 import ./exposure { Peak, Stake }
 import ./footing { Finding, Footing, Safeguard, WaivedBy }
+import ./meaning
 import ./state { ControlId, Department, State, SystemId }
 import ./tally { Tally }
 import ./waiver { Decision, Terms, Waiver }
@@ -31,33 +32,57 @@ pub fn each_waiver_during(state: State, window: Span, visit: fn(Str, Terms, Span
   }
 }
 
-// Calls `visit` for each waiver that switches this control off on this system, on or after `from`.
-fn each_waiver_of(
-  state: State,
-  control: ControlId,
-  system: SystemId,
-  from: Day,
-  visit: fn(Str, Waiver),
-) {
-  rows =
-    state.waivers.all_by(it => it.safeguard).under((control, system)).from((control, system, from))
-  for row in rows { visit(row.key(), row.value()) }
-}
-
 pub data Run { system: SystemId, days: Span, max_days: Int }
 
 pub fn Run.is_too_long(self) -> Bool { duration.is_too_long(@days, @max_days) }
 
+// Returns the days that count toward this control's maximum duration on this system.
+fn used_days(state: State, control: ControlId, system: SystemId) -> List<Span> {
+  claim every day: Day {
+    covers(result, day) == meaning.is_used_up(state, control, system, day)
+  }
+
+  var used = List<Span>()
+  for row in state.waivers.all_with_key(it => it.safeguard, (control, system)) {
+    invariant every day: Day {
+      if covers(used, day) { meaning.is_used_up(state, control, system, day) }
+    }
+
+    invariant every id: Text {
+      every day: Day {
+        if state.waivers.row(id) is some(other)
+            and meaning.names(other, control, system)
+            and meaning.uses_up(other, day) {
+          _rest.rows_left().has(id) or covers(used, day)
+        }
+      }
+    }
+
+    if row.value().counted_days() is some(span) { used.push(span) }
+  }
+
+  used
+}
+
+fn run_on(state: State, terms: Terms, system: SystemId) -> Span {
+  claim meaning.is_whole_run(state, terms, system, result)
+
+  duration.run_with(terms.period, used_days(state, terms.control, system))
+}
+
 // Returns the run of waived days that these terms would be part of, on each of their systems.
 pub fn runs(state: State, terms: Terms) -> List<Run> {
+  claim result.size == terms.systems.size
+  claim every at, run in result {
+    run.system == terms.systems[at]
+      and meaning.is_whole_run(state, terms, run.system, run.days)
+      and state.controls.row(terms.control) is some(control)
+      and control.max_days == run.max_days
+  }
+
   control = state.controls.get(terms.control) else panic("nothing leaves the catalog")
   terms.systems.map(system => {
-    var others = List<Span>()
-    each_waiver_of(state, terms.control, system, all_time.first, (_, other) => {
-      if other.counted_days() is some(span) { others.push(span) }
-    })
-
-    Run { system, days: duration.run_with(terms.period, others), max_days: control.max_days }
+    Run { system, days: run_on(state, terms, system), max_days: control.max_days }
   })
 }
 
@@ -73,11 +98,11 @@ fn safeguard(state: State, control: ControlId, system: SystemId, window: Span) -
     findings.push(Finding { day: row.key().2, passed: row.value().passed })
   }
 
-  each_waiver_of(state, control, system, window.first, (id, other) => {
-    if other.waived_days()?.overlap(window) is some(days) {
-      waivers.push(WaivedBy { waiver: id, days })
+  for row in state.waivers.all_with_key(it => it.safeguard, (control, system)) {
+    if row.value().waived_days()?.overlap(window) is some(days) {
+      waivers.push(WaivedBy { waiver: row.key(), days })
     }
-  })
+  }
 
   Safeguard { control, system, findings, waivers }
 }

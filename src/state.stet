@@ -4,6 +4,7 @@ import server/saved_state { Tx }
 import server/store
 import ./access
 import ./days { Day }
+import ./meaning
 import ./objections
 import ./tally { Choice }
 import ./voting
@@ -35,19 +36,24 @@ pub type TestKey = (ControlId, SystemId, Day, Text)
 pub data TestResult { passed: Bool, note: Note, recorded: Signature }
 pub data Vote is Json { choice: Choice, note: Note, cast: Signature }
 
-// These have only the waivers that switch a control off, under the last day that they do.
-pub data WaiverIndexes {
-  safeguard: store.Index<(ControlId, SystemId, Day)>,
-  last_day: store.Index<Day>,
-}
+// These have only the waivers that switch a control off. `last_day` is the last on which they do.
+pub data WaiverIndexes { safeguard: store.Index<(ControlId, SystemId)>, last_day: store.Index<Day> }
 
 pub WaiverIndexes is store.Indexes<Text, Waiver> {
   fn add_keys(edit self, _id: Text, waiver: Waiver) {
+    claim every key: (ControlId, SystemId) {
+      @safeguard.has(key)
+        == ((old @safeguard).has(key)
+          or (waiver.waived_days() is not none and meaning.names(waiver, key.0, key.1)))
+    }
+
+    claim every day: Day {
+      @last_day.has(day) == ((old @last_day).has(day) or waiver.waived_days()?.last == day)
+    }
+
     waived = waiver.waived_days() else return
     @last_day.add(waived.last)
-    for system in waiver.terms.systems {
-      @safeguard.add((waiver.terms.control, system, waived.last))
-    }
+    for system in waiver.terms.systems { @safeguard.add((waiver.terms.control, system)) }
   }
 }
 
