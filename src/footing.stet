@@ -18,7 +18,7 @@ pub data Safeguard {
 }
 
 // The latest test that had been made by this day passed.
-spec fn is_passing(findings: [Finding], day: Int) -> Bool {
+pub spec fn is_passing(findings: [Finding], day: Int) -> Bool {
   any at in 0..findings.size {
     findings[at].passed
       and findings[at].day <= day
@@ -26,15 +26,15 @@ spec fn is_passing(findings: [Finding], day: Int) -> Bool {
   }
 }
 
-spec fn is_waived(safeguard: Safeguard, day: Int) -> Bool {
+pub spec fn is_waived(safeguard: Safeguard, day: Int) -> Bool {
   any other in safeguard.waivers { other.days.first <= day <= other.days.last }
 }
 
-spec fn is_operating(safeguard: Safeguard, day: Int) -> Bool {
+pub spec fn is_operating(safeguard: Safeguard, day: Int) -> Bool {
   is_passing(safeguard.findings, day) and not is_waived(safeguard, day)
 }
 
-spec fn is_complete(set: [Safeguard], day: Int) -> Bool {
+pub spec fn is_complete(set: [Safeguard], day: Int) -> Bool {
   every safeguard in set { is_operating(safeguard, day) }
 }
 

@@ -1,7 +1,7 @@
 // What the saved rows mean, a day at a time and in the words of NOTES.md. Only claims use these,
 // and they call none of the code that they judge.
 import ./days { Day, Span, day_of }
-import ./state { ControlId, State, SystemId }
+import ./state { ControlId, State, SystemId, TestKey }
 import ./tally { Choice }
 import ./waiver { Terms, Waiver }
 
@@ -26,12 +26,41 @@ pub spec fn names(waiver: Waiver, control: ControlId, system: SystemId) -> Bool 
   waiver.terms.control == control and waiver.terms.systems.has(system)
 }
 
+// The waiver that's saved under `id` switches this control off on this system.
+pub spec fn waives(state: State, id: Str, control: ControlId, system: SystemId, day: Int) -> Bool {
+  state.waivers.row(id) is some(waiver)
+    and names(waiver, control, system)
+    and switches_off(waiver, day)
+}
+
 pub spec fn is_waived(state: State, control: ControlId, system: SystemId, day: Int) -> Bool {
-  any id: Text {
-    state.waivers.row(id) is some(waiver)
-      and names(waiver, control, system)
-      and switches_off(waiver, day)
+  any id: Text { waives(state, id, control, system, day) }
+}
+
+// A result is saved under this key, for this control and system, and is dated no later than `day`.
+pub spec fn is_result_by(
+  state: State,
+  key: TestKey,
+  control: ControlId,
+  system: SystemId,
+  day: Int,
+) -> Bool {
+  state.tests.row(key) is not none and key.0 == control and key.1 == system and key.2 <= day
+}
+
+// Of those results, the one with the last day and then the last id is a pass.
+pub spec fn passed_latest(state: State, control: ControlId, system: SystemId, day: Int) -> Bool {
+  any key: TestKey {
+    is_result_by(state, key, control, system, day)
+      and state.tests.row(key)?.passed == true
+      and every other: TestKey {
+        if is_result_by(state, other, control, system, day) { other <= key }
+      }
   }
+}
+
+pub spec fn is_operating(state: State, control: ControlId, system: SystemId, day: Int) -> Bool {
+  passed_latest(state, control, system, day) and not is_waived(state, control, system, day)
 }
 
 pub spec fn is_used_up(state: State, control: ControlId, system: SystemId, day: Int) -> Bool {

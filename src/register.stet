@@ -3,8 +3,9 @@ import ./circles { Circle, Lean }
 import ./days { Day, Span, covers }
 import ./duration
 import ./exposure { Peak, Stake }
-import ./footing { Finding, Footing, Safeguard, WaivedBy }
+import ./footing { Footing, Safeguard }
 import ./meaning
+import ./safeguards
 import ./state { ControlId, Department, State, SystemId }
 import ./tally { Tally }
 import ./waiver { Decision, Terms, Waiver }
@@ -86,27 +87,6 @@ pub fn runs(state: State, terms: Terms) -> List<Run> {
   })
 }
 
-// Returns what's known of a control on a system, as far as it matters to the days of `window`.
-fn safeguard(state: State, control: ControlId, system: SystemId, window: Span) -> Safeguard {
-  var findings = List<Finding>(), waivers = List<WaivedBy>()
-  start = (control, system, window.first)
-  for row in state.tests.all().under((control, system)).before(start).reversed().limit(1) {
-    findings.push(Finding { day: row.key().2, passed: row.value().passed })
-  }
-
-  for row in state.tests.all().from(start).through((control, system, window.last)) {
-    findings.push(Finding { day: row.key().2, passed: row.value().passed })
-  }
-
-  for row in state.waivers.all_with_key(it => it.safeguard, (control, system)) {
-    if row.value().waived_days()?.overlap(window) is some(days) {
-      waivers.push(WaivedBy { waiver: row.key(), days })
-    }
-  }
-
-  Safeguard { control, system, findings, waivers }
-}
-
 // Judges any number of waivers in one state, and looks each safeguard up only once.
 pub type Survey {
   state: read State,
@@ -129,7 +109,7 @@ pub fn Survey.footing_of(edit self, terms: Terms, days: Span) -> Footing {
         set.push(
           @known.get_or_insert_by(
             (control, system),
-            () => safeguard(@state, control, system, @window),
+            () => safeguards.look_up(@state, control, system, @window),
           )
         )
       }

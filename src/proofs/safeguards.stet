@@ -1,0 +1,44 @@
+part of safeguards
+
+// What a walk's `from`, `before` and `through` make of a day.
+proof fn order_of_days(key: TestKey, control: ControlId, system: SystemId, day: Day) {
+  require key.0 == control and key.1 == system
+  claim if key.2 < day { store.Prefix<TestKey>.follows((control, system, day), key) }
+  claim if key.2 == day {
+    not store.Prefix<TestKey>.follows((control, system, day), key)
+  }
+
+  claim if key.2 > day {
+    not store.Prefix<TestKey>.follows((control, system, day), key)
+  }
+}
+
+// `findings` are the results that are saved under `keys`, in order.
+spec fn are_read_from(state: State, keys: [TestKey], findings: [Finding]) -> Bool {
+  keys.size == findings.size
+    and (every i in 0..keys.size {
+      findings[i].day == keys[i].2 and state.tests.row(keys[i])?.passed == findings[i].passed
+    })
+    and every j in 0..keys.size {
+      every i in 0..j { keys[i] < keys[j] }
+    }
+}
+
+proof fn latest_is_last(
+  state: State,
+  control: ControlId,
+  system: SystemId,
+  keys: [TestKey],
+  findings: [Finding],
+  day: Int,
+) {
+  require are_read_from(state, keys, findings)
+  require every key in keys { key.0 == control and key.1 == system }
+  require every key: TestKey {
+    if meaning.is_result_by(state, key, control, system, day) {
+      any found in keys { key <= found and found.2 <= day }
+    }
+  }
+
+  claim footing.is_passing(findings, day) == meaning.passed_latest(state, control, system, day)
+}
