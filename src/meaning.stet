@@ -63,6 +63,15 @@ pub spec fn is_operating(state: State, control: ControlId, system: SystemId, day
   passed_latest(state, control, system, day) and not is_waived(state, control, system, day)
 }
 
+// Every control in one of these terms' sets is operating on every one of their systems.
+pub spec fn has_footing(state: State, terms: Terms, day: Int) -> Bool {
+  any set in terms.substitutes {
+    every control in set {
+      every system in terms.systems { is_operating(state, control, system, day) }
+    }
+  }
+}
+
 pub spec fn is_used_up(state: State, control: ControlId, system: SystemId, day: Int) -> Bool {
   any id: Text {
     state.waivers.row(id) is some(waiver)

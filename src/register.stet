@@ -1,4 +1,6 @@
 // Looks up the stored facts that bear on a waiver, and hands them to the rules that judge it.
+part proofs/register
+
 import ./circles { Circle, Lean }
 import ./days { Day, Span, covers }
 import ./duration
@@ -89,39 +91,119 @@ pub fn runs(state: State, terms: Terms) -> List<Run> {
 
 // Judges any number of waivers in one state, and looks each safeguard up only once.
 pub type Survey {
-  state: read State,
-  window: Span,
+  pub readonly state: read State,
+  pub readonly window: Span,
   known: Map<(ControlId, SystemId), Safeguard> = Map(),
 }
+  claim every key, safeguard in @known {
+    key == (safeguard.control, safeguard.system)
+      and safeguards.is_true_of(@state, @window, safeguard)
+  }
 
 pub fn Survey.new(state: State, window: Span) -> Survey { Survey { state, window } }
+
+fn Survey.safeguard(edit self, control: ControlId, system: SystemId) -> Safeguard {
+  claim result.control == control and result.system == system
+  claim safeguards.is_true_of(@state, @window, result)
+
+  @known.get_or_insert_by(
+    (control, system),
+    () => safeguards.look_up(@state, control, system, @window),
+  )
+}
+
+fn Survey.set_of(edit self, controls: [ControlId], systems: [SystemId]) -> List<Safeguard> {
+  claim is_set_of(@state, @window, controls, systems, result)
+
+  var set = List<Safeguard>()
+  for done, control in controls {
+    invariant every safeguard in set {
+      controls.has(safeguard.control)
+        and systems.has(safeguard.system)
+        and safeguards.is_true_of(@state, @window, safeguard)
+    }
+
+    invariant every i in 0..done {
+      every system in systems {
+        any safeguard in set {
+          safeguard.control == controls[i] and safeguard.system == system
+        }
+      }
+    }
+
+    for at, system in systems {
+      invariant every safeguard in set {
+        controls.has(safeguard.control)
+          and systems.has(safeguard.system)
+          and safeguards.is_true_of(@state, @window, safeguard)
+      }
+
+      invariant every i in 0..done {
+        every each in systems {
+          any safeguard in set {
+            safeguard.control == controls[i] and safeguard.system == each
+          }
+        }
+      }
+
+      invariant every j in 0..at {
+        any safeguard in set {
+          safeguard.control == control and safeguard.system == systems[j]
+        }
+      }
+
+      set.push(@safeguard(control, system))
+    }
+  }
+
+  set
+}
+
+// `standing` says how a waiver on these terms stands on each of its days, by the saved rows.
+pub spec fn is_footing_of(state: State, terms: Terms, days: Span, standing: Footing) -> Bool {
+  standing.window == days and every day: Day {
+    covers(standing.in_force, day) == (days.has(day) and meaning.has_footing(state, terms, day))
+      and covers(standing.suspended, day)
+        == (days.has(day) and not meaning.has_footing(state, terms, day))
+  }
+}
 
 // Judges a waiver on these terms over `days`. A test's result holds until the next one, so days
 // that are still to come are judged by the latest results.
 pub fn Survey.footing_of(edit self, terms: Terms, days: Span) -> Footing {
   require @window.first <= days.first and days.last <= @window.last
+  claim is_footing_of(@state, terms, days, result)
 
   var sets = List<List<Safeguard>>()
-  for controls in terms.substitutes {
-    var set = List<Safeguard>()
-    for control in controls {
-      for system in terms.systems {
-        set.push(
-          @known.get_or_insert_by(
-            (control, system),
-            () => safeguards.look_up(@state, control, system, @window),
-          )
-        )
-      }
+  for at, controls in terms.substitutes {
+    invariant sets.size == at
+    invariant every i in 0..at {
+      is_set_of(@state, @window, terms.substitutes[i], terms.systems, sets[i])
     }
 
-    sets.push(set)
+    sets.push(@set_of(controls, terms.systems))
+  }
+
+  prove every day: Day {
+    if days.has(day) {
+      (any set in sets { footing.is_complete(set, day) }) == meaning.has_footing(@state, terms, day)
+    }
+  } by {
+    prove every i in 0..sets.size {
+      footing.is_complete(sets[i], day) == every control in terms.substitutes[i] {
+        every system in terms.systems { meaning.is_operating(@state, control, system, day) }
+      }
+    } by {
+      completeness(@state, @window, terms.substitutes[i], terms.systems, sets[i], day)
+    }
   }
 
   footing.judge(days, sets)
 }
 
 pub fn footing_of(state: State, terms: Terms, days: Span) -> Footing {
+  claim is_footing_of(state, terms, days, result)
+
   var survey = Survey(state, days)
   survey.footing_of(terms, days)
 }

@@ -6,6 +6,7 @@ import server/http { Created, Reply, Request, Response }
 import server/verbs { Verbs }
 import ./access { Insider }
 import ./days { Dates, Day, Span }
+import ./meaning
 import ./objections { Objection }
 import ./paging { Page, PageSize }
 import ./register
@@ -33,6 +34,11 @@ type Status =
 
 // This is worked out each time, so a suspension needs no job and is never late.
 fn status_on(state: State, waiver: Waiver, today: Day) -> Status {
+  spec is_running = waiver.stage is :approved(_) and meaning.switches_off(waiver, today)
+  claim (result is :in_force) == (is_running and meaning.has_footing(state, waiver.terms, today))
+  claim (result is :suspended)
+    == (is_running and not meaning.has_footing(state, waiver.terms, today))
+
   match waiver.stage {
     :pending => if waiver.is_open(today) { :pending } else { :lapsed }
     :withdrawn(_) => :withdrawn
@@ -44,6 +50,7 @@ fn status_on(state: State, waiver: Waiver, today: Day) -> Status {
       if today > waived.last { return :expired }
 
       standing = register.footing_of(state, waiver.terms, Span { first: today, last: today })
+      prove every span in standing.in_force { days.covers(standing.in_force, span.first) }
       if standing.in_force.is_empty() { :suspended } else { :in_force }
     }
   }
