@@ -1,6 +1,8 @@
 // What approving a request would do, for the committee to read before it votes.
 import ./days { Span, gaps }
+import ./departments
 import ./exposure { Peak }
+import ./meaning
 import ./objections { Review }
 import ./register { Survey }
 import ./state { Department, State, SystemId }
@@ -19,14 +21,30 @@ pub data Assessment { review: Review, undermines: List<Undermined>, exposure: Li
 pub fn assess(state: State, id: Str, now: Moment) -> Assessment {
   trial = register.as_if_approved(state, id, now)
   (terms, window) = register.granted(trial, id)
-  (before, after) = (register.peaks(state, window), register.peaks(trial, window))
   Assessment {
     review: objections.review(trial, id),
     undermines: undermined_by(terms, window, state, trial),
-    exposure: List.filled_by(before.size, at => {
-      Exposure { department: before[at].0, now: before[at].1, if_approved: after[at].1 }
-    }),
+    exposure: exposure_during(window, state, trial),
   }
+}
+
+fn exposure_during(window: Span, state: State, trial: State) -> List<Exposure> {
+  claim every each in result {
+    meaning.is_peak(state, each.department, window, each.now)
+      and meaning.is_peak(trial, each.department, window, each.if_approved)
+  }
+
+  claim every id: SystemId {
+    if state.systems.row(id) is some(system) {
+      any each in result { each.department == system.department }
+    }
+  }
+
+  (before, after) = (departments.peaks(state, window), departments.peaks(trial, window))
+  List.filled_by(before.size, at => {
+    if before[at].0 != after[at].0 { panic("an approval doesn't change the departments") }
+    Exposure { department: before[at].0, now: before[at].1, if_approved: after[at].1 }
+  })
 }
 
 fn undermined_by(asked: Terms, window: Span, state: State, trial: State) -> List<Undermined> {

@@ -8,7 +8,7 @@ pub data Stake { risk: Risk, days: Span }
 // `day` is the first on which the exposure is this high.
 pub data Peak { risk: Int, day: Day }
 
-spec fn exposure_on(stakes: [Stake], day: Int) -> Int {
+pub spec fn exposure_on(stakes: [Stake], day: Int) -> Int {
   claim result >= 0
 
   stakes.sum(stake => if stake.days.first <= day <= stake.days.last { stake.risk } else { 0 })

@@ -1,7 +1,8 @@
 // What the saved rows mean, a day at a time and in the words of NOTES.md. Only claims use these,
 // and they call none of the code that they judge.
 import ./days { Day, Span, day_of }
-import ./state { ControlId, State, SystemId, TestKey }
+import ./exposure { Peak }
+import ./state { ControlId, Department, State, SystemId, TestKey }
 import ./tally { Choice }
 import ./waiver { Terms, Waiver }
 
@@ -110,6 +111,30 @@ pub spec fn passes_maximum(state: State, terms: Terms) -> Bool {
         and is_unbroken(state, terms, system, stretch)
     }
   }
+}
+
+// The risk that the waiver under `id` puts on a department, if it names any of its systems.
+pub spec fn risk_of(state: State, id: Str, department: Department, day: Int) -> Int {
+  waiver = state.waivers.row(id) else return 0
+  is_exposed = any system in waiver.terms.systems {
+    state.systems.row(system)?.department == department
+  }
+
+  if is_exposed and switches_off(waiver, day) { waiver.terms.risk } else { 0 }
+}
+
+pub spec fn exposure_of(state: State, department: Department, day: Int) -> Int {
+  state.waivers.contents().keys().sum(id => risk_of(state, id, department, day))
+}
+
+// The exposure is never higher than `peak` in `window`, and first gets that high on its day.
+pub spec fn is_peak(state: State, department: Department, window: Span, peak: Peak) -> Bool {
+  window.first <= peak.day <= window.last
+    and exposure_of(state, department, peak.day) == peak.risk
+    and every day: Day {
+      (if window.first <= day <= window.last { exposure_of(state, department, day) <= peak.risk })
+        and if window.first <= day < peak.day { exposure_of(state, department, day) < peak.risk }
+    }
 }
 
 // The number of people on the committee who may vote on a request of this person's.

@@ -4,17 +4,31 @@ part proofs/register
 import ./circles { Circle, Lean }
 import ./days { Day, Span, covers }
 import ./duration
-import ./exposure { Peak, Stake }
 import ./footing { Footing, Safeguard }
 import ./meaning
 import ./safeguards
-import ./state { ControlId, Department, State, SystemId }
+import ./state { ControlId, State, SystemId }
 import ./tally { Tally }
 import ./waiver { Decision, Terms, Waiver }
 
 // Returns the state as it would be if this open request were approved now. The copy shares its
 // rows.
 pub fn as_if_approved(state: State, id: Str, now: Moment) -> State {
+  claim identical(
+    (result.controls, result.systems, result.tests),
+    (state.controls, state.systems, state.tests),
+  )
+  claim every other: Text {
+    other == id or result.waivers.row(other) == state.waivers.row(other)
+  }
+
+  claim if state.waivers.row(id) is some(asked) {
+    result.waivers.row(id) is some(approved)
+      and approved.terms == asked.terms
+      and approved.stage is :approved(decided)
+      and decided.at == now
+  }
+
   var trial = copy state
   decision = Decision { at: now, tally: Tally { voters: 0, approve: 0, reject: 0 } }
   _ = trial.waivers.update(id, waiver => { waiver.stage = :approved(decision) })
@@ -25,6 +39,32 @@ pub fn as_if_approved(state: State, id: Str, now: Moment) -> State {
 pub fn granted(state: State, id: Str) -> (Terms, Span) {
   waiver = state.waivers.get(id) else panic("a waiver is never removed")
   (waiver.terms, waiver.waived_days() else panic("this waiver was approved by its last day"))
+}
+
+// Returns the id of each waiver that switches its control off on or after `first`.
+pub fn waivers_from(state: State, first: Day) -> List<Text> {
+  claim has_no_repeats(result)
+  claim every id in result { state.waivers.row(id) is not none }
+  claim every id: Text {
+    every day: Day {
+      if state.waivers.row(id) is some(waiver)
+          and first <= day
+          and meaning.switches_off(waiver, day) {
+        result.has(id)
+      }
+    }
+  }
+
+  ids = state.waivers.all_by(it => it.last_day).from(first).keys()
+  prove every id: Text {
+    if state.waivers.row(id) is some(waiver)
+        and waiver.waived_days() is some(days)
+        and first <= days.last {
+      ids.has(id)
+    }
+  }
+
+  Set.of(ids).keys()  // A proof doesn't know that the index has each row only once.
 }
 
 // Calls `visit` for each waiver that switches its control off during `window`, with those days.
@@ -233,25 +273,4 @@ pub fn circles_through(state: State, id: Str) -> List<Circle> {
   }
 
   circles.find(leans).filter(circle => circle.waivers.has(id))
-}
-
-// Returns every department's peak, in the order of their names. A waiver counts once toward each
-// department whose systems it names, even while it's suspended.
-pub fn peaks(state: State, window: Span) -> List<(Department, Peak)> {
-  var owners = Map<SystemId, Department>(), stakes = Map<Department, List<Stake>>()
-  for row in state.systems.all() {
-    owners[row.key()] = row.value().department
-    stakes[row.value().department] = []
-  }
-
-  each_waiver_during(state, window, (_, terms, days) => {
-    departments = terms.systems.map(id => owners.get(id) else panic("nothing leaves the catalog"))
-    for department in Set.of(departments) {
-      stakes.get_or_insert(department, []).push(Stake { risk: terms.risk, days })
-    }
-  })
-
-  stakes
-    .map((department, own) => (department, exposure.peak(window, own)))
-    .sorted_by(pair => pair.0)
 }

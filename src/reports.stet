@@ -8,6 +8,7 @@ import ./access { Insider }
 import ./assessment { Assessment }
 import ./circles { Circle }
 import ./days { Dates, Span, all_time }
+import ./departments
 import ./exposure { Peak }
 import ./footing { Cause, Footing, Outage }
 import ./objections { Objection }
@@ -90,7 +91,7 @@ fn view_peak(peak: Peak) -> PeakView {
 fn show_exposure(_: Insider, request: Request, period: Period) -> ExposureView {
   window = period.window()
   database.read(request, state => ExposureView {
-    departments: register.peaks(state, window)
+    departments: departments.peaks(state, window)
       .map(((department, peak)) => { DepartmentView { department, peak: view_peak(peak) } }),
   })
 }

@@ -40,3 +40,9 @@ proof fn completeness(
     safeguards.operates_as_saved(state, window, safeguard, day)
   }
 }
+
+pub spec fn has_no_repeats(ids: [Text]) -> Bool {
+  every j in 0..ids.size {
+    every i in 0..j { ids[i] != ids[j] }
+  }
+}
