@@ -4,7 +4,7 @@ part proofs/circles
 
 import graph { Graph }
 import ./days { Day, Span, all_time, covers, gaps }
-import ./footing { Footing, WaivedBy }
+import ./footing { Footing, Safeguard, WaivedBy }
 
 // On these days `waiver` is suspended, and `on` waives one of its substitutes.
 pub data Lean { waiver: Text, on: Text, days: Span }
@@ -16,13 +16,24 @@ pub spec fn has_lean(leans: [Lean], waiver: Str, on: Str, day: Int) -> Bool {
 }
 
 pub fn leans_of(waiver: Str, standing: Footing) -> List<Lean> {
-  var removers = Set<WaivedBy>(), leans = List<Lean>()
-  for set in standing.sets {
-    for safeguard in set { removers.extend(safeguard.waivers) }
+  claim every set in standing.sets {
+    every safeguard in set {
+      every other in safeguard.waivers { has_leans_on(result, waiver, other, standing.suspended) }
+    }
   }
 
+  var leans = List<Lean>()
+  removers = removers_of(standing.sets)
   for other in removers {
-    for suspended in standing.suspended {
+    invariant every done in removers {
+      _rest.has(done) or has_leans_on(leans, waiver, done, standing.suspended)
+    }
+
+    spec earlier = leans
+    for at, suspended in standing.suspended {
+      invariant every lean in earlier { leans.has(lean) }
+      invariant has_leans_on(leans, waiver, other, standing.suspended[..at])
+
       if suspended.overlap(other.days) is some(days) {
         leans.push(Lean { waiver, on: other.waiver, days })
       }
@@ -30,6 +41,28 @@ pub fn leans_of(waiver: Str, standing: Footing) -> List<Lean> {
   }
 
   leans
+}
+
+// There's a lean on `other` for each of its days on which `waiver` is suspended.
+pub spec fn has_leans_on(leans: [Lean], waiver: Str, other: WaivedBy, suspended: [Span]) -> Bool {
+  every day: Day {
+    if other.days.has(day) and covers(suspended, day) { has_lean(leans, waiver, other.waiver, day) }
+  }
+}
+
+fn removers_of(sets: [List<Safeguard>]) -> Set<WaivedBy> {
+  claim every set in sets {
+    every safeguard in set {
+      every other in safeguard.waivers { result.has(other) }
+    }
+  }
+
+  var removers = Set<WaivedBy>()
+  for set in sets {
+    for safeguard in set { removers.extend(safeguard.waivers) }
+  }
+
+  removers
 }
 
 // Circles that share a waiver on a day are reported as one. `waivers` is sorted.

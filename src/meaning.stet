@@ -73,6 +73,32 @@ pub spec fn has_footing(state: State, terms: Terms, day: Int) -> Bool {
   }
 }
 
+// The waiver under `id` is suspended, and the one under `on` waives one of its substitutes.
+pub spec fn leans_on(state: State, id: Str, on: Str, day: Int) -> Bool {
+  state.waivers.row(id) is some(waiver)
+    and switches_off(waiver, day)
+    and not has_footing(state, waiver.terms, day)
+    and takes_from(state, on, waiver.terms, day)
+}
+
+// The waiver under `id` waives a substitute of these terms, on one of their systems.
+pub spec fn takes_from(state: State, id: Str, terms: Terms, day: Int) -> Bool {
+  any set in terms.substitutes {
+    any control in set {
+      any system in terms.systems { waives(state, id, control, system, day) }
+    }
+  }
+}
+
+// Each waiver of `ring` leans on the next. It ends with the one that it begins with, and goes
+// through some other.
+pub spec fn is_circle(state: State, ring: [Text], day: Int) -> Bool {
+  ring.size > 2
+    and ring[0] == ring[ring.size - 1]
+    and ring[0] != ring[1]
+    and every i in 1..ring.size { leans_on(state, ring[i - 1], ring[i], day) }
+}
+
 pub spec fn is_used_up(state: State, control: ControlId, system: SystemId, day: Int) -> Bool {
   any id: Text {
     state.waivers.row(id) is some(waiver)

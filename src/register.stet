@@ -213,6 +213,9 @@ pub spec fn is_footing_of(state: State, terms: Terms, days: Span, standing: Foot
 pub fn Survey.footing_of(edit self, terms: Terms, days: Span) -> Footing {
   require @window.first <= days.first and days.last <= @window.last
   claim is_footing_of(@state, terms, days, result)
+  claim result.sets.size == terms.substitutes.size and every i, set in result.sets {
+    is_set_of(@state, @window, terms.substitutes[i], terms.systems, set)
+  }
 
   var sets = List<List<Safeguard>>()
   for at, controls in terms.substitutes {
@@ -248,11 +251,55 @@ pub fn footing_of(state: State, terms: Terms, days: Span) -> Footing {
   survey.footing_of(terms, days)
 }
 
+// Returns what a waiver leans on during the survey's days.
+fn Survey.leans_of(edit self, id: Str) -> List<Lean> {
+  claim has_every_lean(@state, @window, id, result)
+
+  waiver = @state.waivers.get(id) else panic("a waiver is never removed")
+  days = waiver.waived_days()?.overlap(@window) else return []
+  standing = @footing_of(waiver.terms, days)
+  leans = circles.leans_of(id, standing)
+  prove every on: Text {
+    every day: Day {
+      if @window.has(day) and meaning.leans_on(@state, id, on, day) {
+        circles.has_lean(leans, id, on, day)
+      }
+    }
+  } by {
+    prove covers(standing.suspended, day)
+    remover_is_listed(@state, @window, waiver.terms, standing.sets, on, day)
+  }
+
+  leans
+}
+
 pub fn circles_during(state: State, window: Span) -> List<Circle> {
+  claim every ring: List<Text> {
+    every day: Day {
+      if window.has(day) and meaning.is_circle(state, ring, day) {
+        circles.is_reported(result, ring, day)
+      }
+    }
+  }
+
   var survey = Survey(state, window), leans = List<Lean>()
-  each_waiver_during(state, window, (id, terms, days) => {
-    leans.append(circles.leans_of(id, survey.footing_of(terms, days)))
-  })
+  ids = waivers_from(state, window.first)
+  for at, id in ids {
+    invariant identical(survey.state, state) and survey.window == window
+    invariant every done in ids[..at] { has_every_lean(state, window, done, leans) }
+
+    leans.append(survey.leans_of(id))
+  }
+
+  prove every ring: List<Text> {
+    every day: Day {
+      if window.has(day) and meaning.is_circle(state, ring, day) {
+        circles.is_ring(leans, ring, day)
+      }
+    }
+  } by {
+    prove every i in 1..ring.size { ids.has(ring[i - 1]) }
+  }
 
   circles.find(leans)
 }
@@ -260,17 +307,50 @@ pub fn circles_during(state: State, window: Span) -> List<Circle> {
 // Returns the circles that an approved waiver is part of. It looks only at the waivers that this
 // one leans on, directly or through others.
 pub fn circles_through(state: State, id: Str) -> List<Circle> {
+  claim every ring: List<Text> {
+    every day: Day {
+      if meaning.is_circle(state, ring, day) and ring[0] == id {
+        circles.is_reported(result, ring, day)
+      }
+    }
+  }
+
   (_, window) = granted(state, id)
   var survey = Survey(state, window), leans = List<Lean>()
   var waiting: List<Text> = [id], seen = Set.of(waiting)
   while waiting.pop() is some(next) {
-    (terms, waived) = granted(state, next)
-    days = waived.overlap(window) else panic("a lean is inside the window")
-    for lean in circles.leans_of(next, survey.footing_of(terms, days)) {
-      if seen.add(lean.on) { waiting.push(lean.on) }
-      leans.push(lean)
+    invariant identical(survey.state, state) and survey.window == window
+    invariant seen.has(id) and every lean in leans { seen.has(lean.on) }
+    invariant every each in seen {
+      waiting.has(each) or has_every_lean(state, window, each, leans)
     }
+
+    own = survey.leans_of(next)
+    note_new(edit waiting, edit seen, own)
+    leans.append(own)
+  }
+
+  prove every ring: List<Text> {
+    every day: Day {
+      if meaning.is_circle(state, ring, day) and ring[0] == id { circles.is_ring(leans, ring, day) }
+    }
+  } by {
+    prove meaning.leans_on(state, ring[0], ring[1], day)
+    prove window.has(day)
+    ring_is_seen(state, window, leans, seen, ring, day, ring.size - 1)
   }
 
   circles.find(leans).filter(circle => circle.waivers.has(id))
+}
+
+// Adds to `waiting` each waiver that's leaned on and hasn't been seen before.
+fn note_new(edit waiting: List<Text>, edit seen: Set<Text>, leans: [Lean]) {
+  claim every lean in leans { seen.has(lean.on) }
+  claim every id in old seen { seen.has(id) }
+  claim every id in old waiting { waiting.has(id) }
+  claim every id in seen { (old seen).has(id) or waiting.has(id) }
+
+  for lean in leans {
+    if seen.add(lean.on) { waiting.push(lean.on) }
+  }
 }

@@ -42,7 +42,7 @@ spec fn are_the_waivers(
   }
 }
 
-spec fn lists(waivers: [WaivedBy], id: Str, day: Int) -> Bool {
+pub spec fn lists(waivers: [WaivedBy], id: Str, day: Int) -> Bool {
   any other in waivers { other.waiver == id and other.days.has(day) }
 }
 

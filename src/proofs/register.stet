@@ -46,3 +46,57 @@ pub spec fn has_no_repeats(ids: [Text]) -> Bool {
     every i in 0..j { ids[i] != ids[j] }
   }
 }
+
+// `leans` has all that this waiver leans on during `window`.
+spec fn has_every_lean(state: State, window: Span, id: Str, leans: [Lean]) -> Bool {
+  every on: Text {
+    every day: Day {
+      if window.has(day) and meaning.leans_on(state, id, on, day) {
+        circles.has_lean(leans, id, on, day)
+      }
+    }
+  }
+}
+
+proof fn remover_is_listed(
+  state: State,
+  window: Span,
+  terms: Terms,
+  sets: [List<Safeguard>],
+  on: Text,
+  day: Day,
+) {
+  require sets.size == terms.substitutes.size and every i, set in sets {
+    is_set_of(state, window, terms.substitutes[i], terms.systems, set)
+  }
+
+  require window.has(day) and meaning.takes_from(state, on, terms, day)
+  claim any set in sets {
+    any safeguard in set { safeguards.lists(safeguard.waivers, on, day) }
+  }
+}
+
+// A search that has followed every lean from the ring's first waiver has reached the one at `at`.
+proof fn ring_is_seen(
+  state: State,
+  window: Span,
+  leans: [Lean],
+  seen: Set<Text>,
+  ring: [Text],
+  day: Day,
+  at: Int,
+) {
+  require meaning.is_circle(state, ring, day) and window.has(day) and 0 <= at < ring.size
+  require seen.has(ring[0]) and every lean in leans { seen.has(lean.on) }
+  require every id in seen { has_every_lean(state, window, id, leans) }
+  claim seen.has(ring[at])
+  claim every i in 1..at + 1 { circles.has_lean(leans, ring[i - 1], ring[i], day) }
+  decreases at
+
+  if at > 0 {
+    ring_is_seen(state, window, leans, seen, ring, day, at - 1)
+    prove meaning.leans_on(state, ring[at - 1], ring[at], day)
+    prove has_every_lean(state, window, ring[at - 1], leans)
+    prove circles.has_lean(leans, ring[at - 1], ring[at], day)
+  }
+}
