@@ -73,6 +73,12 @@ pub spec fn has_footing(state: State, terms: Terms, day: Int) -> Bool {
   }
 }
 
+pub spec fn is_ever_in_force(state: State, id: Str) -> Bool {
+  state.waivers.row(id) is some(waiver) and any day: Day {
+    switches_off(waiver, day) and has_footing(state, waiver.terms, day)
+  }
+}
+
 // The waiver under `id` is suspended, and the one under `on` waives one of its substitutes.
 pub spec fn leans_on(state: State, id: Str, on: Str, day: Int) -> Bool {
   state.waivers.row(id) is some(waiver)
@@ -97,6 +103,12 @@ pub spec fn is_circle(state: State, ring: [Text], day: Int) -> Bool {
     and ring[0] == ring[ring.size - 1]
     and ring[0] != ring[1]
     and every i in 1..ring.size { leans_on(state, ring[i - 1], ring[i], day) }
+}
+
+pub spec fn is_ever_in_circle(state: State, id: Str) -> Bool {
+  any ring: List<Text> {
+    any day: Day { is_circle(state, ring, day) and ring[0] == id }
+  }
 }
 
 pub spec fn is_used_up(state: State, control: ControlId, system: SystemId, day: Int) -> Bool {

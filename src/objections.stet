@@ -2,6 +2,7 @@
 import error
 import json { Json }
 import ./circles { Circle }
+import ./days { Day }
 import ./footing { Footing }
 import ./meaning
 import ./register { Run }
@@ -36,18 +37,61 @@ pub data Review { runs: List<Run>, circles: List<Circle>, footing: Footing }
 
 // Reviews a waiver that `state` has as approved.
 pub fn review(state: State, id: Str) -> Review {
+  claim state.waivers.row(id) is some(waiver)
+    and (any run in result.runs { run.is_too_long() })
+      == meaning.passes_maximum(state, waiver.terms)
+  claim (result.footing.in_force.size > 0) == meaning.is_ever_in_force(state, id)
+  claim if meaning.is_ever_in_circle(state, id) { result.circles.size > 0 }
+
   (terms, waived) = register.granted(state, id)
+  footing = register.footing_of(state, terms, waived)
+  prove every span in footing.in_force { days.covers(footing.in_force, span.first) }
   Review {
     runs: register.runs(state, terms),
     circles: register.circles_through(state, id),
-    footing: register.footing_of(state, terms, waived),
+    footing,
   }
 }
 
 pub fn Review.objections(self) -> List<Objection> {
+  claim result.has(:too_long) == any run in @runs { run.is_too_long() }
+  claim result.has(:circle) == (@circles.size > 0)
+  claim result.has(:no_footing) == (@footing.in_force.size == 0)
+
   var found = List<Objection>()
   if @runs.any(run => run.is_too_long()) { found.push(:too_long) }
   if not @circles.is_empty() { found.push(:circle) }
   if @footing.in_force.is_empty() { found.push(:no_footing) }
   found
+}
+
+// With the request approved, as it is in `trial`, there's no objection only if it's within the
+// maximum, in no circle, and in force on some day. That a `circle` is real is only tested.
+spec fn is_right(objection: Objection?, trial: State, id: Str) -> Bool {
+  trial.waivers.row(id) is some(waiver) and match objection {
+    none => not meaning.passes_maximum(trial, waiver.terms)
+      and not meaning.is_ever_in_circle(trial, id)
+      and meaning.is_ever_in_force(trial, id)
+    some(:too_long) => meaning.passes_maximum(trial, waiver.terms)
+    some(:no_footing) => not meaning.is_ever_in_force(trial, id)
+    some(:circle) => true
+  }
+}
+
+// The first objection to a request, as of one revision of the data and one day. Only `check` can
+// make one of these.
+pub type Checked {
+  pub readonly id: Text,
+  pub readonly revision: Int,
+  pub readonly day: Day,
+  pub readonly objection: Objection?,
+}
+
+// The request has to be open.
+pub fn check(state: State, id: Str, now: Moment) -> Checked {
+  claim result.id == id and result.revision == state.revision and result.day == days.day_of(now)
+  claim is_right(result.objection, register.as_if_approved(state, id, now), id)
+
+  objection = review(register.as_if_approved(state, id, now), id).objections().first()
+  Checked { id, revision: state.revision, day: days.day_of(now), objection }
 }

@@ -5,7 +5,7 @@ import server/store
 import ./access
 import ./days { Day }
 import ./meaning
-import ./objections
+import ./objections { Checked }
 import ./tally { Choice }
 import ./voting
 import ./waiver { Waiver }
@@ -57,6 +57,8 @@ pub WaiverIndexes is store.Indexes<Text, Waiver> {
   }
 }
 
+type OnlyKey = Int where it == 0
+
 pub type State {
   pub controls: store.Table<ControlId, Control> = store.Table(),
   pub systems: store.Table<SystemId, System> = store.Table(),
@@ -71,6 +73,10 @@ pub type State {
 
   // This goes up with every change, so it shows whether what was read earlier still holds.
   pub readonly revision: Int = 0,
+
+  // A change that approves a waiver puts its check here for the rules to see. It has one row at
+  // most.
+  pub last_check: store.Table<OnlyKey, Checked, store.Unsaved> = store.Table(),
 }
 
 pub State is store.Tables
@@ -87,7 +93,7 @@ pub State is saved_state.Stored {
   // This runs after every change, whichever route made it. If a rule is broken, nothing is saved.
   fn rules(before: State, after: State, edit tx: Tx) {
     // A new table won't compile until it's listed here.
-    State { controls, systems, tests, waivers, committee, votes, revision: _ } = after
+    State { controls, systems, tests, waivers, committee, votes, revision, last_check } = after
 
     is_admin = access.may(tx.role, :administer)
 
@@ -175,6 +181,24 @@ pub State is saved_state.Stored {
 
     kept_by_majority = tx.keeps_rule("a decision records the votes, and they carry it", by_majority)
     proved require kept_by_majority
+
+    kept_revision = tx.keeps_rule("each change is a new revision", revision > before.revision)
+    proved require kept_revision
+
+    // A search for circles here would hold up other writers, so this asks for a check of the very
+    // state that the change found.
+    no_objection = waivers.all_changes(before.waivers, (id, _, now) => match now {
+      some(waiver) if waiver.stage is :approved(_) => last_check.get(0) is some(checked)
+        and checked.id == id
+        and checked.revision == before.revision
+        and checked.day == days.day_of(tx.now)
+        and checked.objection is none
+      else => true
+    })
+
+    kept_no_objection =
+      tx.keeps_rule("an approval has a fresh check with no objection", no_objection)
+    proved require kept_no_objection
 
     not_too_long = waivers.all_changes(before.waivers, (_, _, now) => match now {
       some(waiver) if waiver.stage is :approved(_) =>

@@ -158,6 +158,7 @@ test "a member votes for themselves, on someone else's pending request" {
 
 fn approve(edit state: State, id: Str) {
   state.votes.put((id, "cy"), vote("cy"))
+  state.last_check.put(0, objections.check(state, id, now))
   set_stage(edit state, id, :approved(decision))
 }
 
@@ -180,8 +181,52 @@ test "a rejection takes votes, and records their true count" {
 test "an approval takes a majority, and stays within the maximum duration" {
   expect cy().breaks(state => approve(edit state, "fits")) is none
   expect cy().breaks(state => set_stage(edit state, "fits", :approved(decision))) == no_majority
-  expect cy().breaks(state => approve(edit state, "too-long"))
-    == "no approval passes the maximum duration"
+  expect cy().breaks(state => approve(edit state, "too-long")) == unchecked
+
+  // The maximum has a rule of its own, which a check of some other state doesn't get past.
+  var lenient = starting_state()
+  lenient.controls.put(mfa, Control { title: "t", max_days: 6 })
+  expect cy().breaks(state => {
+    approve(edit state, "too-long")
+    state.last_check.put(0, objections.check(lenient, "too-long", now))
+  }) == "no approval passes the maximum duration"
+}
+
+const unchecked = "an approval has a fresh check with no objection"
+
+test "an approval that has no footing or closes a circle is refused" {
+  var member = cy()
+  member.finds.tests.put((alerts, app, 0, "2"), result(false))
+  expect member.breaks(state => approve(edit state, "fits")) == unchecked
+
+  // This one leans on mfa, and leaves "fits" in force on its last two days.
+  terms = Terms { ..request(2).terms, control: alerts, substitutes: [[mfa]] }
+  member = cy()
+  member.finds.waivers.put("other", Waiver { ..request(2), terms, stage: :approved(decision) })
+  expect objections.check(member.finds, "fits", now).objection == some(:circle)
+  expect member.breaks(state => approve(edit state, "fits")) == unchecked
+}
+
+test "a check is good for one waiver, one revision and one day" {
+  var later = starting_state(), with_other = starting_state()
+  later.revision += 1
+  with_other.waivers.put("other", request(4))
+  for checked in [
+    objections.check(starting_state(), "fits", now - 24h),
+    objections.check(later, "fits", now),
+    objections.check(with_other, "other", now),
+  ] {
+    expect checked.objection is none
+    expect cy().breaks(state => {
+      approve(edit state, "fits")
+      state.last_check.put(0, checked)
+    }) == unchecked
+  }
+
+  expect cy().breaks(state => {
+    approve(edit state, "fits")
+    state.last_check.remove(0)
+  }) == unchecked
 }
 
 test "a result is signed, and isn't dated in the future" {

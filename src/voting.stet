@@ -4,10 +4,9 @@ import json { Json }
 import server/http { Request, Response }
 import server/verbs { Verbs }
 import ./access { Insider }
-import ./days { Day }
+import ./days
 import ./meaning { vote_count, voter_count }
-import ./objections { Objection }
-import ./register
+import ./objections { Checked }
 import ./state { Note, State, Vote, database }
 import ./tally { Choice, Tally }
 import ./waiver { Decision, Waiver }
@@ -74,25 +73,22 @@ fn list(_: Insider, request: Request, id: Str) -> VotesView {
 }
 
 // The search for circles can take longer than a change may, so it's done beforehand, in a read.
-data Checked { revision: Int, day: Day, objection: Objection? }
-
 // Returns none unless there's such a request and it's open.
 fn check_ahead(state: State, id: Str, now: Moment) -> Checked? {
-  day = days.day_of(now)
-  if not (try state.waivers.get(id)).is_open(day) { return none }
-  Checked { revision: state.revision, day, objection: objection_to(state, id, now, none) }
+  if not (try state.waivers.get(id)).is_open(days.day_of(now)) { return none }
+  objections.check(state, id, now)
 }
 
-// Returns the first objection to an open request. What was found `ahead` is used only if nothing
-// has been saved since, and it's still the same day.
-fn objection_to(state: State, id: Str, now: Moment, ahead: Checked?) -> Objection? {
+// What was found `ahead` is used only if nothing has been saved since, and it's still the same day.
+fn check_again(state: State, id: Str, now: Moment, ahead: Checked?) -> Checked {
   if ahead is some(checked)
+      and checked.id == id
       and checked.revision == state.revision
       and checked.day == days.day_of(now) {
-    return checked.objection
+    return checked
   }
 
-  objections.review(register.as_if_approved(state, id, now), id).objections().first()
+  objections.check(state, id, now)
 }
 
 data VoteForm is Json { choice: Choice, note: Note = "" }
@@ -114,8 +110,10 @@ fn vote(by: Insider, request: Request, id: Str, form: VoteForm) -> Response {
     }
 
     waivers.check_open(waiver, today)
-    if form.choice is :approve and objection_to(state, id, tx.now, ahead) is some(objection) {
-      fail objection.as_error()
+    if form.choice is :approve {
+      checked = check_again(state, id, tx.now, ahead)
+      if checked.objection is some(objection) { fail objection.as_error() }
+      state.last_check.put(0, checked)
     }
 
     cast = Vote { choice: form.choice, note: form.note, cast: access.sign(tx) }

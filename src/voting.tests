@@ -1,6 +1,7 @@
 import tasks
+import time
 import server/scenarios
-import ./scenes { Ask, cast, give_role, healthy_bank, hire, pass_days, with_server }
+import ./scenes { Ask, cast, give_role, healthy_bank, hire, pass_days, spans, with_server }
 
 test "two of three members approve, and then the voting is closed" with scenarios {
   with_server(() => {
@@ -69,5 +70,30 @@ test "when a vote and a withdrawal race, only one of them happens" with scenario
     }))
 
     expect statuses == if bank.status(id) == "withdrawn" { [409, 200] } else { [200, 409] }
+  })
+}
+
+test "a vote that runs past midnight is judged by the day that it's saved on" with scenarios {
+  head_start = each(0ms, 500ms)
+  with_server(() => {
+    bank = healthy_bank()
+    _ = bank.grant(Ask { control: "b", first: 1, substitutes: [["c"]] })
+    id = bank.file(Ask {})  // It has its footing only today.
+
+    // Midnight comes before the vote, in the middle of it or after it.
+    scenarios.move_clock(time.date(Clock.now() + 24h).start_of_day() - Clock.now() - 1s)
+    replies = simulate(only: [], () => tasks.map_index(2, turn => {
+      if turn == 0 { return some(bank.approve(id)) }
+      if head_start > 0ms { scenarios.wait(head_start) }
+      scenarios.move_clock(2s)
+      none
+    }))
+
+    reply = replies[0] else panic("the first task votes")
+    if reply.status() == 200 {
+      expect bank.footing(id).json_at("in_force") == spans([(0, 0)])
+    } else {
+      expect reply.text_at("error") == "no_footing"
+    }
   })
 }
