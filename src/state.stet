@@ -8,7 +8,7 @@ import ./meaning
 import ./objections { Checked }
 import ./tally { Choice }
 import ./voting
-import ./waiver { Waiver }
+import ./waiver { Terms, Waiver }
 
 // An id has only one spelling, so "MFA" can't be used to start a new count of days for "mfa".
 pub type Slug = Text where is_slug(it), "must be 1 to 64 lower-case letters, digits and hyphens"
@@ -135,6 +135,17 @@ pub State is saved_state.Stored {
       tx.keeps_rule("a waiver keeps its terms, and its stage only moves forward", moves_forward)
     proved require kept_moves_forward
 
+    terms_make_sense = waivers.all_changes(before.waivers, (_, was, now) => match (was, now) {
+      (none, some(new)) => makes_sense(after, new.terms)
+      else => true
+    })
+
+    kept_terms_make_sense = tx.keeps_rule(
+      "a request names what's in the catalog, and isn't its own substitute",
+      terms_make_sense,
+    )
+    proved require kept_terms_make_sense
+
     by_right_person = waivers.all_changes(before.waivers, (_, _, now) => match now {
       some(waiver) => may_set_stage(tx, waiver)
       none => true
@@ -208,6 +219,12 @@ pub State is saved_state.Stored {
 
     tx.guard_rule("no approval passes the maximum duration", not_too_long)
   }
+}
+
+fn makes_sense(state: State, terms: Terms) -> Bool {
+  state.controls.has(terms.control)
+    and terms.systems.all(id => state.systems.has(id))
+    and terms.substitutes.all(set => set.all(id => id != terms.control and state.controls.has(id)))
 }
 
 // Whether the person who is making this change may put the waiver in the stage that it now has.

@@ -3,7 +3,7 @@
 import ./access { Role }
 import ./days { Span }
 import ./tally { Tally }
-import ./waiver { Decision, Stage, Terms }
+import ./waiver { Decision, Stage }
 
 const mfa = ControlId("mfa")
 const alerts = ControlId("alerts")
@@ -103,6 +103,19 @@ test "a waiver keeps its terms, and its stage only moves forward" {
   expect ann().breaks(state => state.waivers.put("fits", request(1))) == rule
   expect ann().breaks(state => state.waivers.put("gone", request(4))) == rule
   expect ann().breaks(state => state.waivers.remove("gone")) == rule
+}
+
+test "a request names what's in the catalog, and isn't its own substitute" {
+  (fair, unknown) = (request(1), ControlId("unknown"))
+  for terms in [
+    Terms { ..fair.terms, control: unknown },
+    Terms { ..fair.terms, systems: [app, SystemId("unknown")] },
+    Terms { ..fair.terms, substitutes: [[alerts], [alerts, unknown]] },
+    Terms { ..fair.terms, substitutes: [[alerts], [alerts, mfa]] },
+  ] {
+    expect ann().breaks(state => state.waivers.put("new", Waiver { ..fair, terms }))
+      == "a request names what's in the catalog, and isn't its own substitute"
+  }
 }
 
 const wrong_person = "each stage of a waiver is set by someone who may"
