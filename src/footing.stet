@@ -146,7 +146,7 @@ fn Safeguard.outages(self, window: Span) -> List<Outage> {
     found.push(Outage { control: @control, system: @system, days, cause: :failed_test })
   }
 
-  for other in @waivers {
+  for other in @waivers.sorted_by(each => each.days.last) {
     days = other.days.overlap(window) else continue
     found.push(Outage {
       control: @control,

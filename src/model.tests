@@ -2,21 +2,28 @@
 // days one at a time, and uses none of the server's code.
 import json
 import random
-import server/scenarios
-import ./scenes { Ask, Bank, date, healthy_bank, pass_days, peak_of, spans, with_server }
+import server/scenarios { Reply }
+import ./scenes { Ask, Bank, date, dates, open_bank, pass_days, peak_of, spans, with_server }
 
-const max_days = 8
-const horizon = 60  // No run of steps gets past this day.
+const step_count = 50
+const horizon = step_count + 12  // No run of steps gets past this day.
 const controls: List<Text> = ["a", "b", "c", "d"]
 const systems: List<Text> = ["app", "cards", "fx"]
-const departments: List<List<Text>> = [["fx"], ["app", "cards"]]
+const departments: List<Text> = ["markets", "retail", "wealth"]
 
 data Tested { control: Text, system: Text, day: Int, passed: Bool }
 
 // An approved waiver, whose control is off from `start` through `stop`.
 data Granted { id: Text, ask: Ask, start: Int, stop: Int, is_ended: Bool = false }
 
-data Model { today: Int = 0, tests: List<Tested> = [], waivers: List<Granted> = [] }
+data Model {
+  today: Int = 0,
+  max_days: Map<Text, Int> = Map(),
+  owners: Map<Text, Text> =
+    Map.of_pairs([("app", "retail"), ("cards", "retail"), ("fx", "markets")]),
+  tests: List<Tested> = [],
+  waivers: List<Granted> = [],
+}
 
 fn Granted.is_on(self, day: Int) -> Bool { @start <= day <= @stop }
 
@@ -24,8 +31,9 @@ fn Granted.waives(self, control: Str, system: Str) -> Bool {
   @ask.control == control and @ask.systems.has(system)
 }
 
-fn Model.is_operating(self, control: Str, system: Str, day: Int) -> Bool {
-  var latest = -7, passed = true  // as in healthy_bank
+// Whether the latest test passed, if there has been one.
+fn Model.result(self, control: Str, system: Str, day: Int) -> Bool? {
+  var latest = -horizon, passed: Bool? = none
   for test in @tests {
     if test.control == control and test.system == system and latest <= test.day <= day {
       latest = test.day
@@ -33,7 +41,12 @@ fn Model.is_operating(self, control: Str, system: Str, day: Int) -> Bool {
     }
   }
 
-  passed and not @waivers.any(other => other.is_on(day) and other.waives(control, system))
+  passed
+}
+
+fn Model.is_operating(self, control: Str, system: Str, day: Int) -> Bool {
+  @result(control, system, day) == true
+    and not @waivers.any(other => other.is_on(day) and other.waives(control, system))
 }
 
 fn Model.is_in_force(self, waiver: Granted, day: Int) -> Bool {
@@ -52,8 +65,9 @@ fn takes_from(remover: Granted, waiver: Granted) -> Bool {
   )
 }
 
-fn Model.is_in_circle(self, waiver: Granted, day: Int) -> Bool {
-  if not @is_suspended(waiver, day) { return false }
+// The suspended waivers that this one leans on, directly or through others.
+fn Model.leaned_on(self, waiver: Granted, day: Int) -> List<Granted> {
+  if not @is_suspended(waiver, day) { return [] }
   fallen = @waivers.filter(other => @is_suspended(other, day))
   var reached = fallen.filter(other => takes_from(other, waiver))
   for _ in fallen {
@@ -61,31 +75,86 @@ fn Model.is_in_circle(self, waiver: Granted, day: Int) -> Bool {
       fallen.filter(other => reached.has(other) or reached.any(from => takes_from(other, from)))
   }
 
-  reached.has(waiver)
+  reached
 }
 
-fn Model.is_too_long(self, ask: Ask) -> Bool {
-  for system in ask.systems {
-    var run = 0
-    for day in 0..horizon {
-      is_counted = ask.first <= day <= ask.last or @waivers.any(other => {
-        other.waives(ask.control, system)
-          and other.start <= other.stop
-          and other.ask.first <= day <= other.stop
-      })
+// The ids of the waivers that are in a circle with this one, which is one of them if there are any.
+fn Model.circle_of(self, waiver: Granted, day: Int) -> List<Text> {
+  @leaned_on(waiver, day).filter(it => @leaned_on(it, day).has(waiver)).map(it => it.id).sorted()
+}
 
-      run = if is_counted { run + 1 } else { 0 }
-      if run > max_days { return true }
+// The JSON for each circle that has one of these waivers, in sorted order.
+fn Model.circles(self, through: [Granted], first: Int, last: Int) -> List<Text> {
+  var found = Map<List<Text>, Set<Int>>()
+  for waiver in through {
+    for day in max(first, waiver.start)..=min(last, waiver.stop) {
+      ids = @circle_of(waiver, day)
+      if not ids.is_empty() { found.get_or_insert(ids, Set()).add(day) }
     }
   }
 
-  false
+  found
+    .map(
+      (ids, days) => "\{\"waivers\":{json.encode(ids)},\"days\":{days_where(day => days.has(day))}}"
+    )
+    .sorted()
 }
 
-fn Model.peak(self, owned: [Text], first: Int, last: Int) -> Text {
+fn Model.is_counted(self, control: Str, system: Str, day: Int) -> Bool {
+  @waivers.any(other => {
+    other.waives(control, system)
+      and other.start <= other.stop
+      and other.ask.first <= day <= other.stop
+  })
+}
+
+// The first and last of the days that would count as one with this request's.
+fn Model.run(self, ask: Ask, system: Str) -> (Int, Int) {
+  var first = ask.first, last = ask.last
+  while @is_counted(ask.control, system, first - 1) { first -= 1 }
+  while @is_counted(ask.control, system, last + 1) { last += 1 }
+  (first, last)
+}
+
+fn Model.is_too_long(self, ask: Ask) -> Bool {
+  ask.systems.any(system => {
+    (first, last) = @run(ask, system)
+    last - first + 1 > @max_days[ask.control]
+  })
+}
+
+// Each outage of one of this waiver's substitutes, as `outages_in` writes them.
+fn Model.outages(self, waiver: Granted) -> List<Text> {
+  var found = List<Text>()
+  for control in Set.of(waiver.ask.substitutes.flat_map(set => set)) {
+    for system in waiver.ask.systems {
+      for (cause, result) in [("failed_test", some(false)), ("untested", none)] {
+        for (first, last) in stretches(
+          day => waiver.is_on(day) and @result(control, system, day) == result
+        ) {
+          found.push("{control} {system} {dates(first, last)} {cause}")
+        }
+      }
+
+      for other in @waivers.filter(it => it.waives(control, system)) {
+        for (first, last) in stretches(day => waiver.is_on(day) and other.is_on(day)) {
+          found.push("{control} {system} {dates(first, last)} waived{other.id}")
+        }
+      }
+    }
+  }
+
+  found.sorted()
+}
+
+// Those that have a system, in the order of their names.
+fn Model.departments(self) -> List<Text> { departments.filter(name => @owners.values().has(name)) }
+
+fn Model.peak(self, department: Str, first: Int, last: Int) -> Text {
   var most = -1, when = 0
   for day in first..=last {
-    on_day = @waivers.filter(it => it.is_on(day) and it.ask.systems.any(id => owned.has(id)))
+    on_day =
+      @waivers.filter(it => it.is_on(day) and it.ask.systems.any(id => @owners[id] == department))
     total = on_day.sum(it => it.ask.risk)
     if total > most {
       most = total
@@ -96,8 +165,8 @@ fn Model.peak(self, owned: [Text], first: Int, last: Int) -> Text {
   peak_of(most, when)
 }
 
-// The JSON for the days on which something holds.
-fn days_where(holds: fn(Int) -> Bool) -> Text {
+// The first and last day of each stretch on which something holds.
+fn stretches(holds: fn(Int) -> Bool) -> List<(Int, Int)> {
   var found = List<(Int, Int)>(), since: Int? = none
   for day in 0..horizon {
     if holds(day) {
@@ -107,7 +176,28 @@ fn days_where(holds: fn(Int) -> Bool) -> Text {
     }
   }
 
-  spans(found)
+  found
+}
+
+// The JSON for the days on which something holds.
+fn days_where(holds: fn(Int) -> Bool) -> Text { spans(stretches(holds)) }
+
+fn circles_in(reply: Reply) -> List<Text> {
+  List.filled_by(reply.int_at("circles.size"), at => reply.json_at("circles.{at}")).sorted()
+}
+
+data Outage is json.Json {
+  control: Text,
+  system: Text,
+  days: json.RawJson,
+  cause: Text,
+  waiver: Text = "",
+}
+
+fn outages_in(list: Str) -> List<Text> {
+  json.decode<List<Outage>>(list)
+    .map(it => "{it.control} {it.system} {it.days.text()} {it.cause}{it.waiver}")
+    .sorted()
 }
 
 fn pick(edit rng: random.Rng, names: [Text], most: Int) -> List<Text> {
@@ -141,16 +231,30 @@ fn decide(bank: Bank, edit model: Model, id: Str, ask: Ask) {
   next = Model { ..model, waivers: model.waivers + [new] }
   var objections = List<Text>()
   if model.is_too_long(ask) { objections.push("too_long") }
-  if days_where(day => next.is_in_circle(new, day)) != "[]" { objections.push("circle") }
+  circles = next.circles([new], 0, horizon)
+  if not circles.is_empty() { objections.push("circle") }
   in_force = days_where(day => next.is_in_force(new, day))
   if in_force == "[]" { objections.push("no_footing") }
 
   shown = bank.assess(id)
   expect shown.json_at("objections") == json.encode(objections)
   expect shown.json_at("footing.in_force") == in_force
-  for at, owned in departments {
-    expect shown.json_at("exposure.{at}.now") == model.peak(owned, new.start, new.stop)
-    expect shown.json_at("exposure.{at}.if_approved") == next.peak(owned, new.start, new.stop)
+  expect outages_in(shown.json_at("footing.outages")) == next.outages(new)
+  expect circles_in(shown) == circles
+  expect shown.int_at("runs.size") == ask.systems.size
+  for at, system in ask.systems {
+    (first, last) = model.run(ask, system)
+    expect shown.text_at("runs.{at}.system") == system
+    expect shown.json_at("runs.{at}.days") == dates(first, last)
+    expect shown.int_at("runs.{at}.length") == last - first + 1
+    expect shown.int_at("runs.{at}.max_days") == model.max_days[ask.control]
+  }
+
+  expect shown.int_at("exposure.size") == model.departments().size
+  for at, name in model.departments() {
+    expect shown.text_at("exposure.{at}.department") == name
+    expect shown.json_at("exposure.{at}.now") == model.peak(name, new.start, new.stop)
+    expect shown.json_at("exposure.{at}.if_approved") == next.peak(name, new.start, new.stop)
   }
 
   undermined = model.waivers.filter(
@@ -160,6 +264,8 @@ fn decide(bank: Bank, edit model: Model, id: Str, ask: Ask) {
   for at, other in undermined.sorted_by(it => it.id[..]) {
     lost = days_where(day => model.is_in_force(other, day) and not next.is_in_force(other, day))
     expect shown.text_at("undermines.{at}.waiver") == other.id
+    expect shown.json_at("undermines.{at}.systems")
+      == json.encode(other.ask.systems.filter(system => ask.systems.has(system)))
     expect shown.json_at("undermines.{at}.suspended") == lost
   }
 
@@ -171,39 +277,80 @@ fn decide(bank: Bank, edit model: Model, id: Str, ask: Ask) {
   }
 }
 
-fn compare(bank: Bank, model: Model) {
-  circles = json.parse(bank.admin.get("/circles?first_day={date(0)}").body)
-    .at("circles").decode<List<Circle>>()
+fn Model.status(self, waiver: Granted) -> Text {
+  if waiver.is_ended { return "ended" }
+  if @today < waiver.start { return "scheduled" }
+  if @today > waiver.stop { return "expired" }
+  if @is_in_force(waiver, @today) { "in_force" } else { "suspended" }
+}
+
+fn compare_waivers(bank: Bank, model: Model) {
   for waiver in model.waivers {
+    expect bank.status(waiver.id) == model.status(waiver)
     if waiver.start > waiver.stop { continue }
     shown = bank.footing(waiver.id)
     expect shown.json_at("in_force") == days_where(day => model.is_in_force(waiver, day))
     expect shown.json_at("suspended") == days_where(day => model.is_suspended(waiver, day))
-    expect (bank.status(waiver.id) == "in_force")
-      == (model.is_in_force(waiver, model.today) and not waiver.is_ended)
-
-    own = circles.filter(circle => circle.waivers.has(waiver.id)).flat_map(circle => circle.days)
-    reported = days_where(day => own.any(span => span.first_day <= date(day) <= span.last_day))
-    expect reported == days_where(day => model.is_in_circle(waiver, day))
+    expect outages_in(shown.json_at("outages")) == model.outages(waiver)
   }
 }
 
-data Dates { first_day: Text, last_day: Text }
-data Circle is json.Json { waivers: List<Text>, days: List<Dates> }
+// `query` has to ask for the days from `first` through `last`.
+fn compare_reports(bank: Bank, model: Model, query: Str, first: Int, last: Int) {
+  expect circles_in(bank.admin.get("/circles{query}")) == model.circles(model.waivers, first, last)
+
+  shown = bank.admin.get("/exposure{query}")
+  expect shown.int_at("departments.size") == model.departments().size
+  for at, name in model.departments() {
+    expect shown.text_at("departments.{at}.department") == name
+    expect shown.json_at("departments.{at}.peak") == model.peak(name, first, last)
+  }
+}
+
+fn compare(bank: Bank, model: Model, edit rng: random.Rng) {
+  compare_waivers(bank, model)
+  compare_reports(bank, model, "", model.today, horizon)
+  compare_reports(bank, model, "?first_day={date(0)}", 0, horizon)
+  first = rng.below(model.today + 5)
+  last = first + rng.below(5)
+  compare_reports(bank, model, "?first_day={date(first)}&last_day={date(last)}", first, last)
+}
+
+fn set_max_days(bank: Bank, edit model: Model, control: Str, max_days: Int) {
+  body = json.object().put("title", "A control").put("max_days", max_days).finish()
+  expect bank.admin.put("/controls/{control}", body).status() == 200
+  model.max_days[control] = max_days
+}
+
+fn move_system(bank: Bank, edit model: Model, system: Str, department: Str) {
+  body = json.object().put("title", "A system").put("department", department).finish()
+  expect bank.admin.put("/systems/{system}", body).status() == 200
+  model.owners[system] = department
+}
+
+fn record(bank: Bank, edit model: Model, test: Tested) {
+  expect bank.record(test.control, test.system, test.day, test.passed).status() == 201
+  model.tests.push(test)
+}
 
 // A seed draws the steps, since it takes a long run for waivers to meet each other.
 test "the server agrees with a day-by-day model" (seed: u64) with scenarios {
   set_time_limit(5m)
   with_server(() => {
-    bank = healthy_bank()
+    bank = open_bank()
+    var rng = random.new(seed), model = Model {}, waiting = List<(Text, Ask)>()
     for control in controls {
-      body = json.object().put("title", "A control").put("max_days", max_days).finish()
-      expect bank.admin.put("/controls/{control}", body).status() == 200
+      set_max_days(bank, edit model, control, 8)
+      for system in systems {
+        if rng.below(12) > 0 {
+          record(bank, edit model, Tested { control, system, day: -7, passed: true })
+        }
+      }
     }
 
-    var rng = random.new(seed), model = Model {}, waiting = List<(Text, Ask)>()
-    for step in 1..=40 {
-      match rng.below(10) {
+    for step in 1..=step_count {
+      (control, system) = (pick(edit rng, controls, 1)[0], pick(edit rng, systems, 1)[0])
+      match rng.below(12) {
         0..=5 => {
           ask = draw_ask(edit rng, model.today)
           filed = bank.ask(ask)
@@ -217,21 +364,15 @@ test "the server agrees with a day-by-day model" (seed: u64) with scenarios {
           }
         }
         6 | 7 => {
-          (control, system) = (pick(edit rng, controls, 1)[0], pick(edit rng, systems, 1)[0])
-          test = Tested {
-            control,
-            system,
-            day: model.today - rng.below(3),
-            passed: rng.below(3) == 0,
-          }
-
-          expect bank.record(control, system, test.day, test.passed).status() == 201
-          model.tests.push(test)
+          (day, passed) = (model.today - rng.below(3), rng.below(3) == 0)
+          record(bank, edit model, Tested { control, system, day, passed })
         }
         8 => {
           pass_days(1)
           model.today += 1
         }
+        9 => set_max_days(bank, edit model, control, 4 + rng.below(8))
+        10 => move_system(bank, edit model, system, pick(edit rng, departments, 1)[0])
         else => if not model.waivers.is_empty() {
           edit waiver = model.waivers[rng.below(model.waivers.size)]
           may_end = not waiver.is_ended and model.today <= waiver.stop
@@ -243,7 +384,7 @@ test "the server agrees with a day-by-day model" (seed: u64) with scenarios {
         }
       }
 
-      if step % 20 == 0 { compare(bank, model) }
+      if step % 25 == 0 { compare(bank, model, edit rng) }
     }
   })
 }
