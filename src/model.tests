@@ -2,19 +2,28 @@
 // days one at a time, and uses none of the server's code.
 import json
 import random
-import server/scenarios { Reply }
-import ./scenes { Ask, Bank, date, dates, open_bank, pass_days, peak_of, spans, with_server }
+import server/scenarios { Reply, TestClient, kill, start }
+import ./scenes {
+  Ask, Bank, Person, cast, date, dates, give_role, hire, open_bank, pass_days, peak_of, spans,
+  with_server,
+}
 
-const step_count = 50
+const step_count = 75
 const horizon = step_count + 12  // No run of steps gets past this day.
 const controls: List<Text> = ["a", "b", "c", "d"]
 const systems: List<Text> = ["app", "cards", "fx"]
+const people: List<Text> = ["ann", "cy", "di", "ed"]
 const departments: List<Text> = ["markets", "retail", "wealth"]
+
+// ## The model
 
 data Tested { control: Text, system: Text, day: Int, passed: Bool }
 
+// A request that hasn't been decided. `votes` has whether each person's latest vote was for it.
+data Filed { id: Text, ask: Ask, by: Text, votes: Map<Text, Bool> = Map() }
+
 // An approved waiver, whose control is off from `start` through `stop`.
-data Granted { id: Text, ask: Ask, start: Int, stop: Int, is_ended: Bool = false }
+data Granted { id: Text, ask: Ask, by: Text, start: Int, stop: Int, is_ended: Bool = false }
 
 data Model {
   today: Int = 0,
@@ -22,6 +31,8 @@ data Model {
   owners: Map<Text, Text> =
     Map.of_pairs([("app", "retail"), ("cards", "retail"), ("fx", "markets")]),
   tests: List<Tested> = [],
+  committee: List<Text> = ["cy", "di", "ed"],
+  waiting: List<Filed> = [],
   waivers: List<Granted> = [],
 }
 
@@ -165,6 +176,18 @@ fn Model.peak(self, department: Str, first: Int, last: Int) -> Text {
   peak_of(most, when)
 }
 
+fn Model.granting(self, request: Filed) -> Granted {
+  Filed { id, ask, by, votes: _ } = request
+  Granted { id, ask, by, start: max(ask.first, @today), stop: ask.last }
+}
+
+fn Model.status(self, waiver: Granted) -> Text {
+  if waiver.is_ended { return "ended" }
+  if @today < waiver.start { return "scheduled" }
+  if @today > waiver.stop { return "expired" }
+  if @is_in_force(waiver, @today) { "in_force" } else { "suspended" }
+}
+
 // The first and last day of each stretch on which something holds.
 fn stretches(holds: fn(Int) -> Bool) -> List<(Int, Int)> {
   var found = List<(Int, Int)>(), since: Int? = none
@@ -181,6 +204,8 @@ fn stretches(holds: fn(Int) -> Bool) -> List<(Int, Int)> {
 
 // The JSON for the days on which something holds.
 fn days_where(holds: fn(Int) -> Bool) -> Text { spans(stretches(holds)) }
+
+// ## Taking each step on the server too
 
 fn circles_in(reply: Reply) -> List<Text> {
   List.filled_by(reply.int_at("circles.size"), at => reply.json_at("circles.{at}")).sorted()
@@ -220,14 +245,9 @@ fn draw_ask(edit rng: random.Rng, today: Int) -> Ask {
   Ask { control, systems: pick(edit rng, systems, 2), first, last, risk, substitutes }
 }
 
-// Reads a request's assessment, and then votes for it.
-fn decide(bank: Bank, edit model: Model, id: Str, ask: Ask) {
-  if ask.last < model.today {
-    expect bank.approve(id).text_at("error") == "not_pending"
-    return
-  }
-
-  new = Granted { id, ask, start: max(ask.first, model.today), stop: ask.last }
+// Compares an open request's assessment, and returns the first objection to it.
+fn assess(bank: Bank, model: Model, request: Filed) -> Text? {
+  (id, ask, new) = (request.id, request.ask, model.granting(request))
   next = Model { ..model, waivers: model.waivers + [new] }
   var objections = List<Text>()
   if model.is_too_long(ask) { objections.push("too_long") }
@@ -269,19 +289,110 @@ fn decide(bank: Bank, edit model: Model, id: Str, ask: Ask) {
     expect shown.json_at("undermines.{at}.suspended") == lost
   }
 
-  if objections.first() is some(objection) {
-    expect bank.approve(id).text_at("error") == objection
-  } else {
-    expect bank.approve(id).status() == 200
-    model = next
+  objections.first()
+}
+
+// The bank, with two more people whom the admin can put on the committee or take off it.
+data Staffed { bank: Bank, hired: Map<Text, Person> }
+
+fn Staffed.client(self, name: Str) -> TestClient {
+  match name {
+    "ann" => @bank.requester
+    "cy" => @bank.chair
+    else => @hired[name].client
   }
 }
 
-fn Model.status(self, waiver: Granted) -> Text {
-  if waiver.is_ended { return "ended" }
-  if @today < waiver.start { return "scheduled" }
-  if @today > waiver.stop { return "expired" }
-  if @is_in_force(waiver, @today) { "in_force" } else { "suspended" }
+fn file(staffed: Staffed, edit model: Model, by: Str, ask: Ask) {
+  filed = staffed.client(by).post("/waivers", ask.body())
+  expect filed.status() == if model.is_too_long(ask) { 409 } else { 201 }
+  if filed.status() == 201 {
+    model.waiting.push(Filed { id: filed.text_at("id"), ask, by })
+  }
+}
+
+// Returns the request's status, once this person's vote has been counted.
+fn count_vote(reply: Reply, model: Model, edit request: Filed, voter: Str, is_for: Bool) -> Text {
+  request.votes[voter] = is_for
+  voters = model.committee.filter(name => name != request.by)
+  backers = voters.count(name => request.votes.get(name) == true)
+  opponents = voters.count(name => request.votes.get(name) == false)
+  expect reply.json_at("tally")
+    == json.object()
+      .put("voters", voters.size)
+      .put("approve", backers)
+      .put("reject", opponents)
+      .finish()
+
+  if is_for and backers > voters.size - backers { return "approved" }
+  if not is_for and opponents >= voters.size - opponents { "rejected" } else { "pending" }
+}
+
+// Has people vote on a waiting request, whether or not they may, until it's decided.
+fn hold_vote(staffed: Staffed, edit model: Model, edit rng: random.Rng) {
+  var request = model.waiting.remove(rng.below(model.waiting.size))
+  if request.ask.last < model.today {
+    expect staffed.bank.status(request.id) == "lapsed"
+    if request.by != "cy" {
+      expect staffed.bank.approve(request.id).text_at("error") == "not_pending"
+    }
+
+    return
+  }
+
+  objection = assess(staffed.bank, model, request)
+  var turns = copy people
+  rng.shuffle(edit turns)
+  for voter in turns[rng.below(2)..] {
+    is_for = rng.below(8) > 0
+    reply = cast(staffed.client(voter), request.id, if is_for { "approve" } else { "reject" })
+    if not model.committee.has(voter) or voter == request.by {
+      expect reply.status() == 403
+    } else if is_for and objection is some(code) {
+      expect reply.text_at("error") == code
+    } else {
+      outcome = count_vote(reply, model, edit request, voter, is_for)
+      if outcome == "approved" {
+        model.waivers.push(model.granting(request))
+        expect reply.text_at("waiver.status") == model.status(model.granting(request))
+      } else {
+        expect reply.text_at("waiver.status") == outcome
+      }
+
+      if outcome != "pending" { return }
+    }
+  }
+
+  // It keeps its votes for another round, when the committee and the facts may have changed.
+  if objection is none { model.waiting.push(request) }
+}
+
+fn withdraw(staffed: Staffed, edit model: Model, at: Int, name: Str) {
+  request = copy model.waiting[at]
+  status = staffed.client(name).post("/waivers/{request.id}/withdraw", "").status()
+  expect status
+    == if name != request.by { 403 } else if request.ask.last < model.today { 409 } else { 200 }
+  if status == 200 { _ = model.waiting.remove(at) }
+}
+
+fn end(staffed: Staffed, edit model: Model, at: Int, name: Str) {
+  edit waiver = model.waivers[at]
+  is_allowed = name == waiver.by or model.committee.has(name)
+  is_over = waiver.is_ended or model.today > waiver.stop
+  status = staffed.client(name).post("/waivers/{waiver.id}/end", "").status()
+  expect status == if not is_allowed { 403 } else if is_over { 409 } else { 200 }
+  if status == 200 {
+    waiver.stop = model.today
+    waiver.is_ended = true
+  }
+}
+
+// Puts someone on the committee, or takes them off if they're on it.
+fn reseat(staffed: Staffed, edit model: Model, name: Str) {
+  was_seated = model.committee.has(name)
+  role = if was_seated { "requester" } else { "committee" }
+  expect give_role(staffed.bank.admin, staffed.hired[name].id, role).status() == 200
+  if was_seated { model.committee.retain(each => each != name) } else { model.committee.push(name) }
 }
 
 fn compare_waivers(bank: Bank, model: Model) {
@@ -338,7 +449,12 @@ test "the server agrees with a day-by-day model" (seed: u64) with scenarios {
   set_time_limit(5m)
   with_server(() => {
     bank = open_bank()
-    var rng = random.new(seed), model = Model {}, waiting = List<(Text, Ask)>()
+    hired: Map<Text, Person> = Map.of_pairs([
+      ("di", hire(bank.admin, "di", "committee")),
+      ("ed", hire(bank.admin, "ed", "committee")),
+    ])
+    staffed = Staffed { bank, hired }
+    var rng = random.new(seed), model = Model {}
     for control in controls {
       set_max_days(bank, edit model, control, 8)
       for system in systems {
@@ -350,38 +466,36 @@ test "the server agrees with a day-by-day model" (seed: u64) with scenarios {
 
     for step in 1..=step_count {
       (control, system) = (pick(edit rng, controls, 1)[0], pick(edit rng, systems, 1)[0])
-      match rng.below(12) {
-        0..=5 => {
-          ask = draw_ask(edit rng, model.today)
-          filed = bank.ask(ask)
-          expect filed.status() == if model.is_too_long(ask) { 409 } else { 201 }
-          if filed.status() == 201 { waiting.push((filed.text_at("id"), ask)) }
+      name = pick(edit rng, people, 1)[0]
+      match rng.below(18) {
+        0..=8 => {
+          file(staffed, edit model, name, draw_ask(edit rng, model.today))
 
           // A few requests are left waiting, so that things change before their vote.
-          if waiting.size > 2 {
-            (id, chosen) = waiting.remove(rng.below(waiting.size))
-            decide(bank, edit model, id, chosen)
-          }
+          for _ in 2..model.waiting.size { hold_vote(staffed, edit model, edit rng) }
         }
-        6 | 7 => {
+        9 | 10 => {
           (day, passed) = (model.today - rng.below(3), rng.below(3) == 0)
           record(bank, edit model, Tested { control, system, day, passed })
         }
-        8 => {
+        11 | 12 => {
           pass_days(1)
           model.today += 1
         }
-        9 => set_max_days(bank, edit model, control, 4 + rng.below(8))
-        10 => move_system(bank, edit model, system, pick(edit rng, departments, 1)[0])
-        else => if not model.waivers.is_empty() {
-          edit waiver = model.waivers[rng.below(model.waivers.size)]
-          may_end = not waiver.is_ended and model.today <= waiver.stop
-          expect bank.end(waiver.id).status() == if may_end { 200 } else { 409 }
-          if may_end {
-            waiver.stop = model.today
-            waiver.is_ended = true
-          }
+        13 => set_max_days(bank, edit model, control, 4 + rng.below(8))
+        14 => move_system(bank, edit model, system, pick(edit rng, departments, 1)[0])
+        15 => reseat(staffed, edit model, pick(edit rng, ["di", "ed"], 1)[0])
+        16 => if not model.waiting.is_empty() {
+          withdraw(staffed, edit model, rng.below(model.waiting.size), name)
         }
+        else => if not model.waivers.is_empty() {
+          end(staffed, edit model, rng.below(model.waivers.size), name)
+        }
+      }
+
+      if step == step_count / 2 {
+        kill()
+        start([])
       }
 
       if step % 25 == 0 { compare(bank, model, edit rng) }
