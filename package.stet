@@ -8,3 +8,5 @@ limits src/main.stet
   may edit ($DATA or data) including $MORE_DATA
   // The stored rules are proved for every change, with no exceptions.
   nobody may use saved_state.Tx.skip_proof
+  // Any other route has to ask for a role.
+  only src/accounts may use http.SignedIn.admit, http.Anyone.admit

@@ -3,7 +3,8 @@ import json
 import tasks
 import server/access_test { Customer }
 import server/request_search
-import server/scenarios { Reply }
+import server/scenarios { Reply, anonymous }
+import server/two_worlds
 import ./scenes { Ask, Bank, cast, healthy_bank, hire, sign_up, signed_in, with_server }
 
 fn ask_with_key(bank: Bank, key: Int) -> Reply {
@@ -104,4 +105,17 @@ test "each route refuses those who may not use it" with scenarios {
 test "no sequence of requests breaks a rule" (seed: request_search.Seed) with scenarios {
   set_time_limit(5m)
   request_search.run(with_committee, seed, set_up_people)
+}
+
+test "an outsider can't tell what the bank has done" with scenarios {
+  set_time_limit(5m)
+  two_worlds.run(with_server, worlds => {
+    bank = healthy_bank()
+    outsiders = [sign_up("eve"), anonymous()]
+    _ = worlds.secretly(owner: bank.requester, outsiders, () => {
+      filed = bank.ask(Ask {})
+      _ = (bank.approve(filed.text_at("id")), bank.record("b", "app", 0, false))
+      filed
+    })
+  })
 }
