@@ -49,16 +49,18 @@ fn exposure_during(window: Span, state: State, trial: State) -> List<Exposure> {
 
 fn undermined_by(asked: Terms, window: Span, state: State, trial: State) -> List<Undermined> {
   var before = Survey(state, window), after = Survey(trial, window), found = List<Undermined>()
-  register.each_waiver_during(state, window, (id, terms, days) => {
-    if not terms.substitutes.any(set => set.has(asked.control)) { return }
+  for id in register.waivers_from(state, window.first) {
+    (terms, waived) = register.granted(state, id)
+    days = waived.overlap(window) else continue
+    if not terms.substitutes.any(set => set.has(asked.control)) { continue }
     systems = terms.systems.filter(system => asked.systems.has(system))
-    if systems.is_empty() { return }
+    if systems.is_empty() { continue }
 
     already_suspended = before.footing_of(terms, days).suspended
     still_in_force = after.footing_of(terms, days).in_force
     suspended = gaps(days, already_suspended + still_in_force)
     found.push(Undermined { waiver: id, title: terms.title, systems, suspended })
-  })
+  }
 
   found.sorted_by(each => each.waiver[..])
 }

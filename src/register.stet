@@ -67,14 +67,6 @@ pub fn waivers_from(state: State, first: Day) -> List<Text> {
   Set.of(ids).keys()  // A proof doesn't know that the index has each row only once.
 }
 
-// Calls `visit` for each waiver that switches its control off during `window`, with those days.
-pub fn each_waiver_during(state: State, window: Span, visit: fn(Str, Terms, Span)) {
-  for row in state.waivers.all_by(it => it.last_day).from(window.first) {
-    waiver = row.value()
-    if waiver.waived_days()?.overlap(window) is some(days) { visit(row.key(), waiver.terms, days) }
-  }
-}
-
 pub data Run { system: SystemId, days: Span, max_days: Int }
 
 pub fn Run.is_too_long(self) -> Bool { duration.is_too_long(@days, @max_days) }
