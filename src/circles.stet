@@ -147,11 +147,6 @@ fn find_numbered(names: [Text], edges: [Edge]) -> List<Circle> {
     every day: Day {
       if is_loop(edges, path, day) { has_loop(circles, names, path, day) }
     }
-  } by {
-    prove is_loop(looped, path, day)
-    prove has_edge(looped, path[0], path[1], day)
-    prove any period in periods { period.has(day) and is_loop(looped, path, period.first) }
-    prove any period in periods { period.has(day) and is_found(found, names, path, period) }
   }
 
   circles
@@ -174,12 +169,6 @@ fn add_period(
   }
 
   for at, group in groups {
-    invariant every path: List<Size> {
-      every span: Span {
-        if is_found(old found, names, path, span) { is_found(found, names, path, span) }
-      }
-    }
-
     invariant every path: List<Size> {
       if is_grouped(groups[..at], path) { is_found(found, names, path, period) }
     }
@@ -231,7 +220,6 @@ fn groups_on(size: Size, edges: [Edge], day: Day) -> List<List<Size>> {
   ranks = rank(size, active)
   var groups = List.filled(size, List<Size>())
   for node, level in ranks {
-    invariant groups.size == size
     invariant every done in 0..node { ranks[done] < size and groups[ranks[done]].has(done) }
 
     groups[level].push(node)
@@ -240,10 +228,8 @@ fn groups_on(size: Size, edges: [Edge], day: Day) -> List<List<Size>> {
   prove every path: List<Size> {
     if is_loop(edges, path, day) { is_grouped(groups, path) }
   } by {
-    prove is_loop(active, path, day)
     a_loop_is_level(active, ranks, path, day)
     prove every node in path { groups[ranks[path[0]]].has(node) }
-    prove groups[ranks[path[0]]].has(path[0]) and groups[ranks[path[0]]].has(path[1])
   }
 
   groups
@@ -286,7 +272,6 @@ fn steady_periods(edges: [Edge]) -> List<Span> {
   }
 
   cuts = changes.keys().sorted()
-  prove every edge in edges { cuts.has(edge.days.first) and cuts.has(edge.days.last + 1) }
   between(cuts)
 }
 
@@ -307,16 +292,6 @@ fn between(cuts: [Int]) -> List<Span> {
 
   var periods = List<Span>()
   for at in 1..cuts.size {
-    invariant every day: Day {
-      if cuts.size > 0 and cuts[0] <= day < cuts[at - 1] {
-        any period in periods {
-          period.has(day) and every cut in cuts {
-            if cut <= day { cut <= period.first }
-          }
-        }
-      }
-    }
-
     periods.push(Span { first: cuts[at - 1], last: cuts[at] - 1 })
   }
 

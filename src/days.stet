@@ -65,6 +65,8 @@ pub fn gaps(window: Span, spans: [Span]) -> List<Span> {
   for at, span in in_order {
     invariant window.first <= next
     invariant every done in in_order[..at] { done.last < next }
+
+    // `found` has the free days that come before `next`.
     invariant every day: Day {
       covers(found, day) == (window.has(day) and day < next and not covers(in_order, day))
     }

@@ -1,10 +1,12 @@
 // What the saved rows mean, a day at a time and in the words of NOTES.md. Only claims use these,
-// and they call none of the code that they judge.
+// and they share no code with what they judge but `day_of`, which has a claim of its own.
 import ./days { Day, Span, day_of }
 import ./exposure { Peak }
 import ./state { ControlId, Department, State, SystemId, TestKey }
 import ./tally { Choice }
 import ./waiver { Terms, Waiver }
+
+// ## Waived days
 
 // A waiver switches its control off on the days that it asked for, but not before the day of its
 // approval or after the day that it was ended.
@@ -37,6 +39,8 @@ pub spec fn waives(state: State, id: Str, control: ControlId, system: SystemId, 
 pub spec fn is_waived(state: State, control: ControlId, system: SystemId, day: Int) -> Bool {
   any id: Text { waives(state, id, control, system, day) }
 }
+
+// ## Footing
 
 // A result is saved under this key, for this control and system, and is dated no later than `day`.
 pub spec fn is_result_by(
@@ -79,6 +83,8 @@ pub spec fn is_ever_in_force(state: State, id: Str) -> Bool {
   }
 }
 
+// ## Circles
+
 // The waiver under `id` is suspended, and the one under `on` waives one of its substitutes.
 pub spec fn leans_on(state: State, id: Str, on: Str, day: Int) -> Bool {
   state.waivers.row(id) is some(waiver)
@@ -110,6 +116,8 @@ pub spec fn is_ever_in_circle(state: State, id: Str) -> Bool {
     any day: Day { is_circle(state, ring, day) and ring[0] == id }
   }
 }
+
+// ## The maximum duration
 
 pub spec fn is_used_up(state: State, control: ControlId, system: SystemId, day: Int) -> Bool {
   any id: Text {
@@ -151,6 +159,8 @@ pub spec fn passes_maximum(state: State, terms: Terms) -> Bool {
   }
 }
 
+// ## Exposure
+
 // The risk that the waiver under `id` puts on a department, if it names any of its systems.
 pub spec fn risk_of(state: State, id: Str, department: Department, day: Int) -> Int {
   waiver = state.waivers.row(id) else return 0
@@ -174,6 +184,8 @@ pub spec fn is_peak(state: State, department: Department, window: Span, peak: Pe
         and if window.first <= day < peak.day { exposure_of(state, department, day) < peak.risk }
     }
 }
+
+// ## Votes
 
 // The number of people on the committee who may vote on a request of this person's.
 pub spec fn voter_count(state: State, requester: Str) -> Int {

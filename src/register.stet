@@ -149,20 +149,6 @@ fn Survey.set_of(edit self, controls: [ControlId], systems: [SystemId]) -> List<
 
   var set = List<Safeguard>()
   for done, control in controls {
-    invariant every safeguard in set {
-      controls.has(safeguard.control)
-        and systems.has(safeguard.system)
-        and safeguards.is_true_of(@state, @window, safeguard)
-    }
-
-    invariant every i in 0..done {
-      every system in systems {
-        any safeguard in set {
-          safeguard.control == controls[i] and safeguard.system == system
-        }
-      }
-    }
-
     for at, system in systems {
       invariant every safeguard in set {
         controls.has(safeguard.control)
@@ -212,9 +198,6 @@ pub fn Survey.footing_of(edit self, terms: Terms, days: Span) -> Footing {
   var sets = List<List<Safeguard>>()
   for at, controls in terms.substitutes {
     invariant sets.size == at
-    invariant every i in 0..at {
-      is_set_of(@state, @window, terms.substitutes[i], terms.systems, sets[i])
-    }
 
     sets.push(@set_of(controls, terms.systems))
   }
@@ -258,7 +241,6 @@ fn Survey.leans_of(edit self, id: Str) -> List<Lean> {
       }
     }
   } by {
-    prove covers(standing.suspended, day)
     remover_is_listed(@state, @window, waiver.terms, standing.sets, on, day)
   }
 

@@ -22,12 +22,10 @@ pub fn count(committee: [Text], requester: Str, choices: Map<Text, Choice>) -> T
 
   var tally = Tally { voters: 0, approve: 0, reject: 0 }
   for at, member in committee {
-    invariant tally.approve + tally.reject <= tally.voters
     invariant tally.approve
       == committee[..at].count(each => each != requester and choices.get(each) == some(:approve))
     invariant tally.voters - tally.approve
       == committee[..at].count(each => each != requester and choices.get(each) != some(:approve))
-    invariant tally.voters == committee[..at].count(each => each != requester)
     invariant tally.reject
       == committee[..at].count(each => each != requester and choices.get(each) == some(:reject))
 

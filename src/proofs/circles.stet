@@ -41,7 +41,7 @@ proof fn a_loop_is_level(edges: [Edge], ranks: [u32], path: [Size], day: Int) {
     path[i - 1] < ranks.size and path[i] < ranks.size and ranks[path[i]] <= ranks[path[i - 1]]
   }
 
-  prove every i in 0..path.size { path[i] < ranks.size }
+  // The path only goes down, and yet it ends where it began.
   prove every j in 0..path.size {
     every i in 0..j { ranks[path[j]] <= ranks[path[i]] }
   }
@@ -101,6 +101,5 @@ proof fn numbered_ring_is_reported(
     path[i] < numbers.size and numbers.keys()[path[i]] == ring[i]
   }
 
-  prove is_loop(edges, path, day)
   prove has_loop(circles, numbers.keys(), path, day)
 }

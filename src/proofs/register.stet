@@ -95,8 +95,6 @@ proof fn ring_is_seen(
 
   if at > 0 {
     ring_is_seen(state, window, leans, seen, ring, day, at - 1)
-    prove meaning.leans_on(state, ring[at - 1], ring[at], day)
-    prove has_every_lean(state, window, ring[at - 1], leans)
     prove circles.has_lean(leans, ring[at - 1], ring[at], day)
   }
 }

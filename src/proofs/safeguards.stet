@@ -51,13 +51,4 @@ pub proof fn operates_as_saved(state: State, window: Span, safeguard: Safeguard,
   prove every other in safeguard.waivers {
     if other.days.has(day) { lists(safeguard.waivers, other.waiver, day) }
   }
-
-  prove every id: Text {
-    if meaning.waives(state, id, safeguard.control, safeguard.system, day) {
-      lists(safeguard.waivers, id, day)
-    }
-  }
-
-  prove footing.is_waived(safeguard, day)
-    == meaning.is_waived(state, safeguard.control, safeguard.system, day)
 }
