@@ -25,9 +25,14 @@ Each has the answer that the program gives today.
 3. No approval keeps a control waived on a system for longer than its maximum duration, however the
    time is split between waivers and whatever they're called.
 4. The peak exposure that the committee sees is never lower than the exposure on any day of the period.
-5. Only a majority of the committee approves a waiver, and nobody votes on their own.
-6. The record is never rewritten: what was asked, what was decided and what the tests found all stay.
+5. Only a majority of the committee approves a waiver, a rejection takes half of it, and nobody votes
+   on their own.
+6. The record is never rewritten: what was asked, what was decided and what the tests found all stay,
+   with who did each and when.
 7. Someone who hasn't been given a role sees nothing and changes nothing.
+8. Only an admin changes the catalog or the committee, and only a tester records a test. Only its
+   requester withdraws a request, and only they or the committee end a waiver.
+9. No waiver is approved while it would be in a circle, or would have no footing on any of its days.
 
 ## Other rules that a user would notice
 - Days are whole days in UTC, and a period includes both its first and its last.

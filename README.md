@@ -75,28 +75,64 @@ A status is `pending`, `lapsed`, `withdrawn`, `rejected`, `scheduled`, `in_force
 `no_footing`. A write that repeats an `idempotency-key` header gets the first reply.
 
 ## What's proved
-These hold for every input of the functions that decide. Finding those inputs in the store, and acting
-on the answers, is only tested.
-- A waiver is in force on exactly those of its days when every substitute in one of its sets passed its
-  latest test and isn't waived. It's suspended on all the others (src/footing.stet).
-- A waiver is never in force on a day when each of its sets has a waived control, so waivers can't hold
-  each other up in a circle (src/footing.stet).
-- A request that would be part of an unbroken stretch of waived days longer than the maximum is found
-  too long, however the other waivers are cut up, and no other request is (src/duration.stet).
-- A peak is the highest total of risk on any day of the period, and its day is the first with that
-  total (src/exposure.stet).
-- A count of votes approves exactly when the committee members who back the request outnumber the
-  rest, leaving out the requester (src/tally.stet).
+The proofs take the store's word for its tables and indexes. They say nothing of a call that panics or
+runs out of time, which gets an error and saves nothing.
 
-## What's checked on every change
-The store refuses a change that rewrites a waiver's terms, a decision or a test's result, that lets the
-wrong role vote or record a test, that has someone vote on their own request, or that approves a waiver
-without a majority or past the maximum duration (src/state.stet).
+**The answers, for any saved data.** Each is proved against a plain day-by-day definition in
+src/meaning.stet, from the lookups in the tables through to the result.
+- A waiver switches its control off on the days that it asked for, but not before the day of its
+  approval or after the day that it's ended. All of those days count toward the maximum duration.
+- An approved waiver is in force on exactly those of its days when every substitute in one of its sets
+  passed its latest test and isn't waived, on every one of its systems. It's suspended on the others.
+  That holds of its footing and of its status.
+- A waiver is never in force on a day when each of its sets has a waived control, so waivers can't hold
+  each other up in a circle.
+- A request that would be part of an unbroken stretch of counted days longer than the maximum is found
+  too long, however the other waivers are cut up, and no other request is.
+- No circle is missed, in a report or before a vote. This rests on a check of the graph library's
+  answer, which is made on every call. That each reported circle is real is only tested.
+- A vote's check finds no objection only if the request is within the maximum, in no circle, and in
+  force on some day. It says `too_long` or `no_footing` only if that's so.
+- Every department that has a system gets a peak, which is the highest total of risk on any day of the
+  period. Its day is the first with that total.
+- A tally counts the saved votes of those on the committee, leaving out the requester. It approves
+  exactly when the backers outnumber the rest, and rejects when half are against.
+
+These stop at the functions that work the answers out. Which waiver and days a route asks about, and
+the JSON that it sends, are only tested.
+
+**The changes, for every route.** No route can break these rules in src/state.stet, and the store also
+checks them on every change.
+- Only an admin changes the catalog or the committee, and only a tester records a test. Only its
+  requester withdraws a request, and only they or the committee end a waiver. An outsider changes none
+  of the bank's data.
+- A member votes only for themselves, on someone else's pending request. A decision is made by a member
+  other than the requester, and records the true tally, which has to carry it.
+- A waiver's terms, a decision and a test's result are never changed or removed. Nor is a vote, once
+  its request is decided. Nothing leaves the catalog.
+- Each request, vote, result and early end has its real author and time, and each decision and
+  withdrawal has its real time. A request can't start in the past or be its own substitute, a result
+  can't be dated in the future, and nothing happens to a waiver after its last day.
+- An approval comes with a check that found no objection, made for that waiver, on that day, at the
+  revision of the data that the change found. Each change makes a new revision. That the route checks
+  the real data, and not an edited copy, is only tested.
+
+A server that refused everything would keep those rules too, so the tests show that fair requests get
+through. Accounts and roles are kept by the server library, and these rules don't cover them.
+
+## What's checked at run time
+The store refuses an approval that passes the maximum duration. It works that out again in the change,
+by the function that's proved above.
 
 ## What's only tested
-- Finding circles, the objections, whom a request undermines and each department's share of the
-  waivers, all against a day-by-day model of the whole service (src/model.tests).
-- The causes of outages, who may call each route, votes that race, and crashes and disk failures.
+- The whole service against a day-by-day model (src/model.tests): statuses, footing, the causes of
+  outages, runs, objections, whom a request undermines, and both reports over several periods. Its
+  committee, maximums and departments change as it goes, and it has rejections, withdrawals and a kill.
+- That the committee is those who have that role, and that one day's results are in the order they
+  were recorded.
+- Who may call each route, and that no reply to an outsider depends on a waiver, a vote or a result.
+- That each stored rule refuses a bad change, but for the one about revisions (src/state.tests).
+- Votes that race or run past midnight, and crashes and disk failures.
 - The largest request, on the built program (test/run.stet).
 
 Measured by hand, each route answered within half a second with 12,000 approved waivers on 1,000
