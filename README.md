@@ -76,7 +76,7 @@ A status is `pending`, `lapsed`, `withdrawn`, `rejected`, `scheduled`, `in_force
 
 ## What's proved
 The proofs take the store's word for its tables and indexes. They say nothing of a call that panics or
-runs out of time, which gets an error and saves nothing.
+runs out of time.
 
 **The answers, for any saved data.** Each is proved against a plain day-by-day definition in
 src/meaning.stet, from the lookups in the tables through to the result.
