@@ -1,5 +1,5 @@
 import server/scenarios
-import ./scenes { date, open_bank, with_server }
+import ./scenes { call_slowly, date, give_role, hire, open_bank, with_server }
 
 const path = "/systems/app/controls/a/tests"
 
@@ -28,6 +28,20 @@ test "a result needs a tester, a known control and system, and a day that has co
     expect bank.record("a", "z", 0, true).status() == 404
     expect bank.record("a", "app", 1, true).status() == 400
     expect bank.tester.post(path, "\{}").status() == 400
+    expect bank.admin.get(path).int_at("items.size") == 0
+  })
+}
+
+test "a tester who has joined the committee can't finish a result that they'd begun to send"
+    with scenarios {
+  with_server(() => {
+    bank = open_bank()
+    tom = hire(bank.admin, "tom", "tester")
+    reply = call_slowly(tom.client, "POST", path, `{"passed":true}`, () => {
+      expect give_role(bank.admin, tom.id, "committee").status() == 200
+    })
+
+    expect reply.status() == 403
     expect bank.admin.get(path).int_at("items.size") == 0
   })
 }

@@ -1,5 +1,6 @@
 // Helpers for the tests that run the real server on a simulated network, disk and clock.
 import json
+import tasks
 import time
 import server/scenarios { Reply, TestClient, anonymous, as_user }
 import ./main
@@ -141,3 +142,24 @@ pub fn peak_of(risk: Int, day: Int) -> Text {
 }
 
 pub fn Bank.assess(self, id: Str) -> Reply { @chair.get("/waivers/{id}/assessment") }
+
+// Sends a request whose body takes 10 s to arrive, and calls `meanwhile` when it's under way.
+pub fn call_slowly(
+  client: TestClient,
+  method: Str,
+  path: Str,
+  body: Str,
+  meanwhile: concurrent fn(),
+) -> Reply {
+  replies = tasks.map_index(2, turn => {
+    if turn == 0 {
+      return some(client.with_slow_body(10s).call(method, path, body))
+    }
+
+    scenarios.wait(2s)
+    meanwhile()
+    none
+  })
+
+  replies[0] else panic("the first task calls")
+}
