@@ -51,6 +51,12 @@ pub fn may(rank: Int, action: Action) -> Bool {
   role_may(role_of(rank), action)
 }
 
+// Whether the caller has been given another role since their request began. The library stops a
+// write only if the rank went down, but here a higher rank loses duties too.
+pub fn has_changed_role(tx: Tx) -> Bool {
+  tx.members.get(tx.user_id) is some(member) and member.role != tx.role
+}
+
 // A change calls this even where its route has checked the role, since the stored rules are proved
 // from what the change itself tests.
 pub fn permit(tx: Tx, action: Action) {

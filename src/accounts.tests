@@ -1,5 +1,5 @@
-import server/scenarios { anonymous }
-import ./scenes { hire, signed_in, give_role, sign_up, with_server }
+import server/scenarios { anonymous, stored_rows }
+import ./scenes { Ask, call_slowly, give_role, healthy_bank, hire, sign_up, signed_in, with_server }
 
 test "someone sees nothing before they have a role, or after they lose it" with scenarios {
   with_server(() => {
@@ -11,6 +11,39 @@ test "someone sees nothing before they have a role, or after they lose it" with 
     expect ann.client.get("/people").int_at("items.size") == 3
     expect give_role(admin, ann.id, "outsider").status() == 200
     expect ann.client.get("/people").status() == 403
+  })
+}
+
+fn record_of_bank() -> List<scenarios.StoredRow> {
+  stored_rows("tests") + stored_rows("waivers") + stored_rows("votes")
+}
+
+test "a write that's under way saves nothing once its caller has another role" with scenarios {
+  (was, becomes) = (each("requester", "tester", "committee"), each(Role.all).name)
+  with_server(() => {
+    bank = healthy_bank()
+    (pending, running) = (bank.file(Ask {}), bank.grant(Ask { control: "c" }))
+    lee = hire(bank.admin, "lee", was)
+    (path, body) = match was {
+      "tester" => ("/systems/app/controls/b/tests", Text(`{"passed":true}`))
+      "requester" => ("/waivers", Ask {}.body())
+      else => each(
+        ("/waivers/{pending}/votes", Text(`{"choice":"approve"}`)),
+        ("/waivers/{running}/end", Text("\{ }")),
+      )
+    }
+
+    before = record_of_bank()
+    reply = call_slowly(lee.client, "POST", path, body, () => {
+      expect give_role(bank.admin, lee.id, becomes).status() == 200
+    })
+
+    expect (record_of_bank() != before) == (becomes == was)
+
+    // The library turns an outsider away itself, as a request that never started.
+    if becomes != was {
+      expect reply.status() == if becomes == "outsider" { 503 } else { 403 }
+    }
   })
 }
 

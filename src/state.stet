@@ -95,6 +95,18 @@ pub State is saved_state.Stored {
     // A new table won't compile until it's listed here.
     State { controls, systems, tests, waivers, committee, votes, revision, last_check } = after
 
+    // The other rules go by `tx.role`, which was read when the request began.
+    has_role = not access.has_changed_role(tx)
+    role_is_current = controls.all_changes(before.controls, (_, _, _) => has_role)
+      and systems.all_changes(before.systems, (_, _, _) => has_role)
+      and tests.all_changes(before.tests, (_, _, _) => has_role)
+      and waivers.all_changes(before.waivers, (_, _, _) => has_role)
+      and committee.all_changes(before.committee, (_, _, _) => has_role)
+      and votes.all_changes(before.votes, (_, _, _) => has_role)
+    kept_role_is_current =
+      tx.keeps_rule("nobody acts in a role that they no longer have", role_is_current)
+    proved require kept_role_is_current
+
     is_admin = access.may(tx.role, :administer)
 
     catalog_stays = controls.all_changes(before.controls, (_, _, control) => control is not none)

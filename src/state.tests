@@ -1,5 +1,6 @@
 // These tests break each rule in `State.rules` on purpose. The routes never do, so nothing else
 // would notice if a rule were weakened or removed.
+import server/members
 import ./access { Role }
 import ./days { Span }
 import ./tally { Tally }
@@ -67,6 +68,15 @@ fn Actor.breaks(self, make_edit: fn(edit State)) -> Text? {
 
 fn set_stage(edit state: State, id: Str, stage: Stage) {
   _ = state.waivers.update(id, waiver => { waiver.stage = stage })
+}
+
+test "nobody acts in a role that they no longer have" {
+  var after = starting_state(), tx = saved_state.fake_tx("", now, Role.admin.rank)
+  outsider = members.add_account(edit tx, "eve", members.no_password(), database)
+  saved_state.act_as(edit tx, outsider.id)
+  after.committee.remove("cy")
+  saved_state.run_rules(starting_state(), after, edit tx)
+  expect "{tx.broken_rule?.text() else "none"}" == "nobody acts in a role that they no longer have"
 }
 
 test "nothing leaves the catalog" {
