@@ -105,7 +105,7 @@ the JSON that it sends, are only tested.
 checks them on every change.
 - Only an admin changes the catalog or the committee, and only a tester records a test. Only its
   requester withdraws a request, and only they or the committee end a waiver. An outsider changes none
-  of the bank's data.
+  of the bank's data. What counts is the caller's role as the change is saved.
 - A member votes only for themselves, on someone else's pending request. A decision is made by a member
   other than the requester, and records the true tally, which has to carry it.
 - A waiver's terms, a decision and a test's result are never changed or removed. Nor is a vote, once

@@ -60,6 +60,10 @@ pub fn has_changed_role(tx: Tx) -> Bool {
 // A change calls this even where its route has checked the role, since the stored rules are proved
 // from what the change itself tests.
 pub fn permit(tx: Tx, action: Action) {
+  if has_changed_role(tx) {
+    fail error.forbidden("your role changed during this request", code: "right_ended")
+  }
+
   if not may(tx.role, action) { fail error.forbidden("your role may not do this") }
 }
 

@@ -61,8 +61,10 @@ data RoleForm is Json { role: Role }
 fn set_role(caller: Staff<Text>, request: Request, id: Str, form: RoleForm) -> Response {
   permission = members.as_staff(caller)
   database.write(request, caller, (state, tx) => {
-    access.permit(tx, :administer)
     members.set_role(edit tx, id, form.role.rank, permission, database)
+
+    // This comes second, since the stored rules look at the roles that the change leaves.
+    access.permit(tx, :administer)
     if form.role is :committee { state.committee.put(id, ()) } else { state.committee.remove(id) }
     http.json_of(200, view_person(error.found(tx.members.get(id))))
   })

@@ -19,14 +19,14 @@ fn record_of_bank() -> List<scenarios.StoredRow> {
 }
 
 test "a write that's under way saves nothing once its caller has another role" with scenarios {
-  (was, becomes) = (each("requester", "tester", "committee"), each(Role.all).name)
+  (was, becomes) = (each(Role.requester, Role.tester, Role.committee), each(Role.all))
   with_server(() => {
     bank = healthy_bank()
     (pending, running) = (bank.file(Ask {}), bank.grant(Ask { control: "c" }))
-    lee = hire(bank.admin, "lee", was)
+    lee = hire(bank.admin, "lee", was.name)
     (path, body) = match was {
-      "tester" => ("/systems/app/controls/b/tests", Text(`{"passed":true}`))
-      "requester" => ("/waivers", Ask {}.body())
+      :tester => ("/systems/app/controls/b/tests", Text(`{"passed":true}`))
+      :requester => ("/waivers", Ask {}.body())
       else => each(
         ("/waivers/{pending}/votes", Text(`{"choice":"approve"}`)),
         ("/waivers/{running}/end", Text("\{ }")),
@@ -35,15 +35,14 @@ test "a write that's under way saves nothing once its caller has another role" w
 
     before = record_of_bank()
     reply = call_slowly(lee.client, "POST", path, body, () => {
-      expect give_role(bank.admin, lee.id, becomes).status() == 200
+      expect give_role(bank.admin, lee.id, becomes.name).status() == 200
     })
 
     expect (record_of_bank() != before) == (becomes == was)
 
-    // The library turns an outsider away itself, as a request that never started.
-    if becomes != was {
-      expect reply.status() == if becomes == "outsider" { 503 } else { 403 }
-    }
+    // The library refuses a lower rank itself, as a request that never started.
+    if becomes.rank < was.rank { expect reply.status() == 503 }
+    if becomes.rank > was.rank { expect reply.status() == 403 }
   })
 }
 
