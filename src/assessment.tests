@@ -45,3 +45,20 @@ test "an assessment gives every objection, and what's behind it" with scenarios 
     expect shown.text_at("footing.outages.0.waiver") == other
   })
 }
+
+test "an assessment shows a circle that the request would leave others in" with scenarios {
+  with_server(() => {
+    bank = healthy_bank()
+    one = bank.grant(Ask { control: "a", substitutes: [["b"], ["d"]] })
+    two = bank.grant(Ask { control: "b", substitutes: [["a"], ["d"]] })
+    id = bank.file(Ask { control: "d", first: 3, last: 5, substitutes: [["c"]] })
+
+    shown = bank.assess(id)
+    expect shown.int_at("circles.size") == 1 and shown.json_at("objections") == "[]"
+    expect shown.json_at("circles.0.waivers") == "[\"{one}\",\"{two}\"]"
+    expect shown.json_at("circles.0.days") == spans([(3, 5)])
+
+    expect bank.approve(id).status() == 200
+    expect bank.admin.get("/circles").json_at("circles") == shown.json_at("circles")
+  })
+}
