@@ -1,5 +1,6 @@
 // What approving a request would do, for the committee to read before it votes.
-import ./days { Span, gaps }
+import ./circles
+import ./days { Day, Span, gaps }
 import ./departments
 import ./exposure { Peak }
 import ./meaning
@@ -19,6 +20,16 @@ pub data Assessment { review: Review, undermines: List<Undermined>, exposure: Li
 
 // The request has to be open.
 pub fn assess(state: State, id: Str, now: Moment) -> Assessment {
+  // Any circle that the approval would bring about is shown, whoever is in it.
+  claim every ring: List<Text> {
+    every day: Day {
+      if meaning.is_circle(register.as_if_approved(state, id, now), ring, day)
+          and not meaning.is_circle(state, ring, day) {
+        circles.is_reported(result.review.circles, ring, day)
+      }
+    }
+  }
+
   trial = register.as_if_approved(state, id, now)
   (terms, window) = register.granted(trial, id)
   Assessment {

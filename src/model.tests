@@ -94,10 +94,12 @@ fn Model.circle_of(self, waiver: Granted, day: Int) -> List<Text> {
   @leaned_on(waiver, day).filter(it => @leaned_on(it, day).has(waiver)).map(it => it.id).sorted()
 }
 
-// The JSON for each circle that has one of these waivers, in sorted order.
-fn Model.circles(self, through: [Granted], first: Int, last: Int) -> List<Text> {
-  var found = Map<List<Text>, Set<Int>>()
-  for waiver in through {
+// The ids of the waivers in a circle, and its days.
+type Circles = Map<List<Text>, Set<Int>>
+
+fn Model.circles(self, first: Int, last: Int) -> Circles {
+  var found: Circles = Map()
+  for waiver in @waivers {
     for day in max(first, waiver.start)..=min(last, waiver.stop) {
       ids = @circle_of(waiver, day)
       if not ids.is_empty() { found.get_or_insert(ids, Set()).add(day) }
@@ -105,10 +107,17 @@ fn Model.circles(self, through: [Granted], first: Int, last: Int) -> List<Text> 
   }
 
   found
-    .map(
-      (ids, days) => "\{\"waivers\":{json.encode(ids)},\"days\":{days_where(day => days.has(day))}}"
-    )
-    .sorted()
+}
+
+// The JSON for each circle that has a day which it doesn't have in `known`, in sorted order.
+fn circles_json(circles: Circles, known: Circles = Map()) -> List<Text> {
+  var found = List<Text>()
+  for ids, days in circles {
+    if known.get(ids) is some(old_days) and old_days.has_all(days) { continue }
+    found.push("\{\"waivers\":{json.encode(ids)},\"days\":{days_where(day => days.has(day))}}")
+  }
+
+  found.sorted()
 }
 
 fn Model.is_counted(self, control: Str, system: Str, day: Int) -> Bool {
@@ -251,8 +260,8 @@ fn assess(bank: Bank, model: Model, request: Filed) -> Text? {
   next = Model { ..model, waivers: model.waivers + [new] }
   var objections = List<Text>()
   if model.is_too_long(ask) { objections.push("too_long") }
-  circles = next.circles([new], 0, horizon)
-  if not circles.is_empty() { objections.push("circle") }
+  circles = next.circles(new.start, new.stop)
+  if circles.any((ids, _) => ids.has(id)) { objections.push("circle") }
   in_force = days_where(day => next.is_in_force(new, day))
   if in_force == "[]" { objections.push("no_footing") }
 
@@ -260,7 +269,7 @@ fn assess(bank: Bank, model: Model, request: Filed) -> Text? {
   expect shown.json_at("objections") == json.encode(objections)
   expect shown.json_at("footing.in_force") == in_force
   expect outages_in(shown.json_at("footing.outages")) == next.outages(new)
-  expect circles_in(shown) == circles
+  expect circles_in(shown) == circles_json(circles, known: model.circles(new.start, new.stop))
   expect shown.int_at("runs.size") == ask.systems.size
   for at, system in ask.systems {
     (first, last) = model.run(ask, system)
@@ -408,7 +417,7 @@ fn compare_waivers(bank: Bank, model: Model) {
 
 // `query` has to ask for the days from `first` through `last`.
 fn compare_reports(bank: Bank, model: Model, query: Str, first: Int, last: Int) {
-  expect circles_in(bank.admin.get("/circles{query}")) == model.circles(model.waivers, first, last)
+  expect circles_in(bank.admin.get("/circles{query}")) == circles_json(model.circles(first, last))
 
   shown = bank.admin.get("/exposure{query}")
   expect shown.int_at("departments.size") == model.departments().size
