@@ -11,7 +11,9 @@ Each has the answer that the program gives today.
    no new test is needed after a waiver ends.
 3. **How long a break stops waivers being "back-to-back"?** One whole day. A team could use that to
    start the count again, so the committee may want a longer cooling-off period.
-4. **May the committee approve a waiver that suspends another?** Yes, and it's shown that beforehand.
+4. **May the committee approve a waiver that suspends another?** Yes, even if that leaves other
+   waivers in a circle, where they're all suspended. It's shown both beforehand. The alternative is to
+   refuse until one of those waivers is ended.
 5. **Is it a circle if the waivers name each other's controls, but stand on other substitutes?** Not
    while they do. It becomes one on the days that none of them has a complete set.
 6. **How does the committee decide?** By a majority of its members, leaving out the requester.

@@ -65,7 +65,7 @@ takes access away again.
 | `POST /waivers/:id/withdraw` | its requester | Takes back a pending request |
 | `POST /waivers/:id/end` | its requester, committee | Ends an approved waiver early |
 | `GET /waivers/:id`, `GET /waivers/:id/votes` | any role | Its terms and status, and its votes and tally |
-| `GET /waivers/:id/assessment` | any role | For a pending request: objections, its footing, its runs toward the maximum duration, circles, the waivers that it undermines, and each department's peak with and without it |
+| `GET /waivers/:id/assessment` | any role | For a pending request: objections, its footing, its runs toward the maximum duration, the circles that it would be in or cause, the waivers that it undermines, and each department's peak with and without it |
 | `GET /waivers/:id/footing` | any role | For an approved waiver: its days in force and suspended, and each outage of a substitute |
 | `GET /circles`, `GET /exposure` | any role | From today on, or for `?first_day=` and `?last_day=` |
 | `GET /people`, `/controls`, `/systems`, `/waivers`, `…/tests` | any role | `items` and `next`, which is the following page's `?cursor=`. `?limit=` is at most 200, and waivers take `?status=` |
@@ -89,8 +89,11 @@ src/meaning.stet, from the lookups in the tables through to the result.
   each other up in a circle.
 - A request that would be part of an unbroken stretch of counted days longer than the maximum is found
   too long, however the other waivers are cut up, and no other request is.
-- No circle is missed, in a report or before a vote. This rests on a check of the graph library's
-  answer, which is made on every call. That each reported circle is real is only tested.
+- A report misses no circle, and an assessment misses none that the approval would bring about. This
+  rests on a check of the graph library's answer, which is made on every call. That each reported
+  circle is real is only tested.
+- An assessment shows every day on which the approval would suspend another waiver. That it shows no
+  others is only tested.
 - A vote's check finds no objection only if the request is within the maximum, in no circle, and in
   force on some day. It says `too_long` or `no_footing` only if that's so.
 - Every department that has a system gets a peak, which is the highest total of risk on any day of the

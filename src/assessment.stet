@@ -1,6 +1,8 @@
 // What approving a request would do, for the committee to read before it votes.
-import ./circles
-import ./days { Day, Span, gaps }
+part proofs/assessment
+
+import ./circles { Circle }
+import ./days { Day, Span, covers, gaps }
 import ./departments
 import ./exposure { Peak }
 import ./meaning
@@ -15,28 +17,92 @@ pub data Undermined { waiver: Text, title: Text, systems: List<SystemId>, suspen
 
 pub data Exposure { department: Department, now: Peak, if_approved: Peak }
 
-// All of this is about the days that the request would waive.
-pub data Assessment { review: Review, undermines: List<Undermined>, exposure: List<Exposure> }
+// All of this is about the days that the request would waive. `circles` has those that it would be
+// in, and those that it would leave other waivers in by suspending them.
+pub data Assessment {
+  review: Review,
+  circles: List<Circle>,
+  undermines: List<Undermined>,
+  exposure: List<Exposure>,
+}
 
 // The request has to be open.
 pub fn assess(state: State, id: Str, now: Moment) -> Assessment {
+  require state.waivers.get(id)?.stage == some(:pending)
+
   // Any circle that the approval would bring about is shown, whoever is in it.
   claim every ring: List<Text> {
     every day: Day {
       if meaning.is_circle(register.as_if_approved(state, id, now), ring, day)
           and not meaning.is_circle(state, ring, day) {
-        circles.is_reported(result.review.circles, ring, day)
+        circles.is_reported(result.circles, ring, day)
+      }
+    }
+  }
+
+  // So is each day on which it would suspend another waiver.
+  claim every other: Text {
+    every day: Day {
+      if meaning.loses_footing(state, register.as_if_approved(state, id, now), other, day) {
+        is_listed(result.undermines, other, day)
       }
     }
   }
 
   trial = register.as_if_approved(state, id, now)
   (terms, window) = register.granted(trial, id)
+  undermines = undermined_by(terms, window, state, trial)
+  prove is_granted(state, trial, id, terms, window)
+  prove every other: Text {
+    every day: Day {
+      if meaning.loses_footing(state, trial, other, day) {
+        window.has(day) and is_listed(undermines, other, day)
+      }
+    }
+  } by {
+    loss_is_by_request(state, trial, id, terms, window, other, day)
+  }
+
+  caused = circles_around(id, undermines, window, trial)
+  prove every ring: List<Text> {
+    every day: Day {
+      if meaning.is_circle(trial, ring, day) and not meaning.is_circle(state, ring, day) {
+        circles.is_reported(caused, ring, day)
+      }
+    }
+  } by {
+    new_circle_has_a_cause(state, trial, id, terms, window, ring, day)
+  }
+
   Assessment {
     review: objections.review(trial, id),
-    undermines: undermined_by(terms, window, state, trial),
+    circles: caused,
+    undermines,
     exposure: exposure_during(window, state, trial),
   }
+}
+
+spec fn is_listed(undermines: [Undermined], id: Str, day: Int) -> Bool {
+  any other in undermines { other.waiver == id and covers(other.suspended, day) }
+}
+
+// Returns the circles that have the request, or a waiver on a day when the request suspends it.
+fn circles_around(id: Str, undermines: [Undermined], window: Span, trial: State) -> List<Circle> {
+  claim every ring: List<Text> {
+    every day: Day {
+      if window.has(day)
+          and meaning.is_circle(trial, ring, day)
+          and any member in ring { member == id or is_listed(undermines, member, day) } {
+        circles.is_reported(result, ring, day)
+      }
+    }
+  }
+
+  register.circles_during(trial, window).filter(circle => {
+    circle.waivers.has(id) or undermines.any(other => {
+      days.share_a_day(other.suspended, circle.days) and circle.waivers.has(other.waiver)
+    })
+  })
 }
 
 fn exposure_during(window: Span, state: State, trial: State) -> List<Exposure> {
@@ -59,8 +125,15 @@ fn exposure_during(window: Span, state: State, trial: State) -> List<Exposure> {
 }
 
 fn undermined_by(asked: Terms, window: Span, state: State, trial: State) -> List<Undermined> {
+  claim every id: Text { lists_losses(result, asked, window, state, trial, id) }
+
   var before = Survey(state, window), after = Survey(trial, window), found = List<Undermined>()
-  for id in register.waivers_from(state, window.first) {
+  ids = register.waivers_from(state, window.first)
+  for at, id in ids {
+    invariant identical(before.state, state) and before.window == window
+    invariant identical(after.state, trial) and after.window == window
+    invariant every done in ids[..at] { lists_losses(found, asked, window, state, trial, done) }
+
     (terms, waived) = register.granted(state, id)
     days = waived.overlap(window) else continue
     if not terms.substitutes.any(set => set.has(asked.control)) { continue }

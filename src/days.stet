@@ -46,6 +46,14 @@ pub spec fn covers(spans: [Span], day: Int) -> Bool {
   any span in spans { span.has(day) }
 }
 
+pub fn share_a_day(these: [Span], those: [Span]) -> Bool {
+  claim every day: Day {
+    if covers(these, day) and covers(those, day) { result }
+  }
+
+  these.any(one => those.any(other => one.first <= other.last and other.first <= one.last))
+}
+
 // Returns the days of `window` that none of `spans` covers, in order, and with at least a day
 // between one span and the next.
 pub fn gaps(window: Span, spans: [Span]) -> List<Span> {

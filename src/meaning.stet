@@ -77,6 +77,14 @@ pub spec fn has_footing(state: State, terms: Terms, day: Int) -> Bool {
   }
 }
 
+// The waiver under `id` is in force on this day, and would be suspended in the state `trial`.
+pub spec fn loses_footing(state: State, trial: State, id: Str, day: Int) -> Bool {
+  state.waivers.row(id) is some(waiver)
+    and switches_off(waiver, day)
+    and has_footing(state, waiver.terms, day)
+    and not has_footing(trial, waiver.terms, day)
+}
+
 pub spec fn is_ever_in_force(state: State, id: Str) -> Bool {
   state.waivers.row(id) is some(waiver) and any day: Day {
     switches_off(waiver, day) and has_footing(state, waiver.terms, day)

@@ -122,7 +122,7 @@ fn view_assessment(found: Assessment) -> AssessmentView {
       length: run.days.length(),
       max_days: run.max_days,
     }),
-    circles: review.circles.map(view_circle),
+    circles: found.circles.map(view_circle),
     undermines: found.undermines.map(other => UnderminedView {
       waiver: other.waiver,
       title: other.title,

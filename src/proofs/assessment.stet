@@ -1,0 +1,70 @@
+part of assessment
+
+// `trial` is `state` with the pending request under `id` approved, for the days of `window`.
+spec fn is_granted(state: State, trial: State, id: Str, terms: Terms, window: Span) -> Bool {
+  identical(trial.tests, state.tests)
+    and (every other: Text {
+      other == id or trial.waivers.row(other) == state.waivers.row(other)
+    })
+    and state.waivers.row(id) is some(asked)
+    and asked.stage is :pending
+    and trial.waivers.row(id) is some(approved)
+    and approved.terms == terms
+    and every day: Day { meaning.switches_off(approved, day) == window.has(day) }
+}
+
+// `asked` names a substitute of these terms, and one of their systems.
+spec fn touches(asked: Terms, terms: Terms) -> Bool {
+  (any set in terms.substitutes { set.has(asked.control) })
+    and any system in terms.systems { asked.systems.has(system) }
+}
+
+spec fn lists_losses(
+  found: [Undermined],
+  asked: Terms,
+  window: Span,
+  state: State,
+  trial: State,
+  id: Str,
+) -> Bool {
+  every day: Day {
+    if window.has(day)
+        and meaning.loses_footing(state, trial, id, day)
+        and state.waivers.row(id) is some(waiver)
+        and touches(asked, waiver.terms) {
+      is_listed(found, id, day)
+    }
+  }
+}
+
+proof fn loss_is_by_request(
+  state: State,
+  trial: State,
+  id: Str,
+  terms: Terms,
+  window: Span,
+  other: Str,
+  day: Day,
+) {
+  require is_granted(state, trial, id, terms, window)
+  require meaning.loses_footing(state, trial, other, day)
+  claim window.has(day)
+    and state.waivers.row(other) is some(waiver)
+    and touches(terms, waiver.terms)
+}
+
+proof fn new_circle_has_a_cause(
+  state: State,
+  trial: State,
+  id: Str,
+  terms: Terms,
+  window: Span,
+  ring: [Text],
+  day: Day,
+) {
+  require is_granted(state, trial, id, terms, window)
+  require meaning.is_circle(trial, ring, day) and not meaning.is_circle(state, ring, day)
+  claim any member in ring {
+    (member == id and window.has(day)) or meaning.loses_footing(state, trial, member, day)
+  }
+}
