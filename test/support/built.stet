@@ -1,0 +1,75 @@
+// Helpers for the scripts that run the built server. PROGRAM comes from the test runner.
+import exec
+import json { Json }
+import settings
+import unix
+import web
+
+data Login is Json { name: Text, password: Text }
+data Joined is Json { id: Text, token: Text }
+
+pub const max_days = 36_500
+
+pub fn check(holds: Bool, problem: Literal) {
+  if not holds { panic(problem) }
+}
+
+// Starts the server, and waits until it says that it's ready.
+pub fn start() -> exec.Child {
+  program = settings.program("PROGRAM") else panic("PROGRAM isn't set")
+  options = exec.Start {
+    output: :pipe,
+    error: :inherit,
+    overrides: exec.any_environment(),
+    env: [
+      exec.Variable { name: "ADMIN_NAME", value: "root" },
+      exec.Variable { name: "ADMIN_PASSWORD", value: "a long password" },
+    ],
+  }
+
+  :started(server) = exec.start(program, options) else panic("the server didn't start")
+  if Exec.stream(server, :output)?.next() is none { panic("the server didn't start") }
+  server
+}
+
+// `path` is /join or /login. Returns the person's id and a client that's signed in as them.
+pub fn sign_in(url: Url, path: Url, name: Str) -> (Text, web.Client) {
+  var api = web.Client { site: web.site(url) }
+  joined = api.post_json<Joined>(path, json.encode(Login { name, password: "a long password" }))
+  api.auth = web.bearer_from_secret(copy joined.token, url)
+  (joined.id, api)
+}
+
+fn put(api: web.Client, path: Url, body: json.Whole) {
+  _ = api.request(path, web.Request { method: "PUT", body: :json(body) })
+}
+
+pub fn hire(url: Url, admin: web.Client, role: Str) -> web.Client {
+  (id, api) = sign_in(url, "/join", role)
+  put(admin, "/people/{id}/role", json.object().put("role", role).finish())
+  api
+}
+
+pub fn record(tester: web.Client, control: Str, system: Str, passed: Bool) {
+  body = json.object().put("passed", passed).finish()
+  _ = tester.post("/systems/{system}/controls/{control}/tests", :json(body))
+}
+
+pub fn add_control(admin: web.Client, id: Str) {
+  put(admin, "/controls/{id}", json.object().put("title", "t").put("max_days", max_days).finish())
+}
+
+// The system is a department of its own.
+pub fn add_system(admin: web.Client, id: Str) {
+  put(admin, "/systems/{id}", json.object().put("title", "t").put("department", id).finish())
+}
+
+pub fn approve(member: web.Client, id: Str) {
+  _ = member.post("/waivers/{id}/votes", :json(json.object().put("choice", "approve").finish()))
+}
+
+pub fn stop(take server: exec.Child) {
+  // On Windows, :term is a kill.
+  stopped = exec.stop(server, :term, 10s)
+  check(stopped is :exited(0) or Process.system() is :windows, "the server didn't stop cleanly")
+}
