@@ -2,6 +2,8 @@
 import exec
 import json { Json }
 import settings
+import tasks
+import time
 import unix
 import web
 
@@ -62,6 +64,29 @@ pub fn add_control(admin: web.Client, id: Str) {
 // The system is a department of its own.
 pub fn add_system(admin: web.Client, id: Str) {
   put(admin, "/systems/{id}", json.object().put("title", "t").put("department", id).finish())
+}
+
+// Files a request that starts today, with the longest reason, and returns its id.
+pub fn ask(
+  requester: web.Client,
+  control: Str,
+  systems: [Text],
+  substitutes: [List<Text>],
+  more_days: Int,
+) -> Text {
+  // It would be refused if midnight passed while it's sent.
+  if time.date(Clock.now() + 5s) != time.date(Clock.now()) { _ = tasks.sleep(6s) }
+  today = time.date(Clock.now())
+  asked = json.object()
+    .put("title", "t")
+    .put("reason", "r".repeat(4_000))
+    .put("control", control)
+    .put("systems", systems)
+    .put("first_day", today)
+    .put("last_day", today.plus_days(more_days) else panic("that's a date"))
+    .put("risk", 1)
+    .put("substitutes", substitutes)
+  json.parse(requester.post("/waivers", :json(asked.finish())).body).at("id").text()
 }
 
 pub fn approve(member: web.Client, id: Str) {

@@ -1,0 +1,43 @@
+// Times the reads of the built server, with many waivers of the largest size running today.
+import settings
+import tasks
+import web
+import ./support/built { add_control, add_system, approve, ask, hire, record, sign_in, start, stop }
+
+const waiver_count = 260
+
+fn time_of(reader: web.Client, path: Url) -> Duration {
+  began = Clock.monotonic()
+  _ = reader.get(path)
+  Clock.monotonic() - began
+}
+
+fn main() {
+  url = settings.url("URL") else panic("URL isn't set")
+  server = start()
+  (_, admin) = sign_in(url, "/login", "root")
+  (tester, member) = (hire(url, admin, "tester"), hire(url, admin, "committee"))
+
+  // Each waiver names most of the others' controls, and stands on "fallback".
+  systems = List.filled_by(50, at => "system-{at}")
+  controls = List.filled_by(57, at => "control-{at}")
+  for control in controls + ["fallback"] { add_control(admin, control) }
+  for system in systems {
+    add_system(admin, system)
+    record(tester, "fallback", system, true)
+  }
+
+  for at in 0..waiver_count {
+    control = controls[at % controls.size]
+    others = controls.filter(other => other != control)
+    sets = List.filled_by(7, set => copy others[8 * set..8 * set + 8]) + [["fallback"]]
+    approve(member, ask(admin, control, systems, sets, 30))
+  }
+
+  // The search for circles judges every waiver once, so it shows how fast this machine is.
+  limit = time_of(member, "/circles") * 4 + 500ms
+  taken = time_of(member, "/waivers?status=pending")
+  if taken > limit { panic("a read took too long") }
+
+  stop(server)
+}
