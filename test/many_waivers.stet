@@ -1,4 +1,5 @@
-// Times the reads of the built server, with many waivers of the largest size running today.
+// With many waivers of the largest size running today, no read that judges them should take much
+// longer than judging each of them once.
 import settings
 import tasks
 import web
@@ -27,17 +28,33 @@ fn main() {
     record(tester, "fallback", system, true)
   }
 
-  for at in 0..waiver_count {
+  ids = List.filled_by(waiver_count + 1, at => {
     control = controls[at % controls.size]
     others = controls.filter(other => other != control)
     sets = List.filled_by(7, set => copy others[8 * set..8 * set + 8]) + [["fallback"]]
-    approve(member, ask(admin, control, systems, sets, 30))
-  }
+    ask(admin, control, systems, sets, 30)
+  })
+
+  (pending, granted) = (ids[0], ids[1])
+  for id in ids[1..] { approve(member, id) }
 
   // The search for circles judges every waiver once, so it shows how fast this machine is.
   limit = time_of(member, "/circles") * 4 + 500ms
-  taken = time_of(member, "/waivers?status=pending")
-  if taken > limit { panic("a read took too long") }
+  paths: List<Url> = [
+    "/waivers?limit=200",
+    "/waivers?limit=200&status=in_force",
+    "/waivers?status=suspended",
+    "/waivers?status=pending",
+    "/waivers/{granted}",
+    "/waivers/{granted}/footing",
+    "/waivers/{pending}/assessment",
+    "/exposure",
+  ]
+
+  for path in paths {
+    taken = time_of(member, path)
+    if taken > limit { panic("a read took too long") }
+  }
 
   stop(server)
 }
