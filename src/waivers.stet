@@ -9,7 +9,7 @@ import ./days { Dates, Day, Span }
 import ./meaning
 import ./objections { Objection }
 import ./paging { Page, PageSize }
-import ./register
+import ./register { Survey }
 import ./state { ControlId, Note, Signature, State, SystemId, Title, database }
 import ./waiver { Risk, SubstituteSets, Systems, Terms, Waiver }
 
@@ -33,7 +33,9 @@ type Status =
   | ended
 
 // This is worked out each time, so a suspension needs no job and is never late.
-fn status_on(state: State, waiver: Waiver, today: Day) -> Status {
+fn status_on(edit survey: Survey, waiver: Waiver, today: Day) -> Status {
+  require survey.window.has(today)
+  spec state = (old survey).state
   spec is_running = waiver.stage is :approved(_) and meaning.switches_off(waiver, today)
   claim (result is :in_force) == (is_running and meaning.has_footing(state, waiver.terms, today))
   claim (result is :suspended)
@@ -49,7 +51,7 @@ fn status_on(state: State, waiver: Waiver, today: Day) -> Status {
       if today < waived.first { return :scheduled }
       if today > waived.last { return :expired }
 
-      standing = register.footing_of(state, waiver.terms, Span { first: today, last: today })
+      standing = survey.footing_of(waiver.terms, Span { first: today, last: today })
       prove every span in standing.in_force { days.covers(standing.in_force, span.first) }
       if standing.in_force.is_empty() { :suspended } else { :in_force }
     }
@@ -73,11 +75,17 @@ pub data WaiverView is Json {
   waived: Dates?,
 }
 
+// To show many waivers, share one survey among them as `list` does.
 pub fn view_waiver(state: State, id: Str, waiver: Waiver, today: Day) -> WaiverView {
+  var survey = Survey(state, Span { first: today, last: today })
+  view_with_status(id, waiver, status_on(edit survey, waiver, today))
+}
+
+fn view_with_status(id: Str, waiver: Waiver, status: Status) -> WaiverView {
   Terms { title, reason, control, systems, period, risk, substitutes } = waiver.terms
   WaiverView {
     id,
-    status: status_on(state, waiver, today),
+    status,
     title,
     reason,
     control,
@@ -99,9 +107,11 @@ data Search is http.Query { status: Status? = none, cursor: Text = "", limit: Pa
 fn list(_: Insider, request: Request, search: Search) -> Page<WaiverView> {
   today = days.day_of(Clock.now())
   database.read(request, state => {
+    var survey = Survey(state, Span { first: today, last: today })
     page = state.waivers.all().reversed().page(search.cursor, search.limit, (id, waiver) => {
-      if search.status is some(wanted) and status_on(state, waiver, today) != wanted { return none }
-      view_waiver(state, id, waiver, today)
+      status = status_on(edit survey, waiver, today)
+      if search.status is some(wanted) and status != wanted { return none }
+      view_with_status(id, waiver, status)
     })
 
     Page { items: page.items, next: page.next }
