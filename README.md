@@ -136,9 +136,9 @@ by the function that's proved above.
 - Who may call each route, and that no reply to an outsider depends on a waiver, a vote or a result.
 - That each stored rule refuses a bad change, but for the one about revisions (src/state.tests).
 - Votes that race or run past midnight, and crashes and disk failures.
-- The largest request, on the built program (test/run.stet).
+- On the built program (test/): the largest request, the time that reads take with many of those,
+  and a slow vote while others are writing.
 
 Measured by hand, each route answered within half a second with 12,000 approved waivers on 1,000
 systems, and within four seconds with 600 waivers of the largest size tangled in circles. If another
-write lands while such a search for circles runs, the vote may get 422 `over_cpu`. Nothing is saved
-then, and it can be sent again.
+write lands while a vote searches for circles, the vote searches again, and other writes wait for it.

@@ -14,7 +14,11 @@ import ./waivers { WaiverView }
 
 pub fn add_routes(edit router: http.Router<Text>) {
   router.read("GET /waivers/:id/votes", list)
-  router.write("POST /waivers/:id/votes", vote)
+
+  // A time limit lets the change go past its usual second, in case it has to search for circles.
+  router.with(http.Options { time_limit: 60s }, group => {
+    group.write("POST /waivers/:id/votes", vote)
+  })
 }
 
 pub fn tally_of(state: State, id: Str, waiver: Waiver) -> Tally {
@@ -72,7 +76,7 @@ fn list(_: Insider, request: Request, id: Str) -> VotesView {
   })
 }
 
-// The search for circles can take longer than a change may, so it's done beforehand, in a read.
+// Other writers wait for a change, so the search for circles is done beforehand, in a read.
 // Returns none unless there's such a request and it's open.
 fn check_ahead(state: State, id: Str, now: Moment) -> Checked? {
   if not (try state.waivers.get(id)).is_open(days.day_of(now)) { return none }
