@@ -16,14 +16,14 @@ pub fn check(holds: Bool, problem: Literal) {
   if not holds { panic(problem) }
 }
 
-// Starts the server, and waits until it says that it's ready.
-pub fn start() -> exec.Child {
+// Starts the server, and waits until it says that it's ready. `more` is added to its environment.
+pub fn start(more: List<exec.Variable> = []) -> exec.Child {
   program = settings.program("PROGRAM") else panic("PROGRAM isn't set")
   options = exec.Start {
     output: :pipe,
     error: :inherit,
     overrides: exec.any_environment(),
-    env: [
+    env: more + [
       exec.Variable { name: "ADMIN_NAME", value: "root" },
       exec.Variable { name: "ADMIN_PASSWORD", value: "a long password" },
     ],
