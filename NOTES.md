@@ -59,5 +59,6 @@ Each has the answer that the program gives today.
 - Accounts, controls and systems are never deleted. An admin can't vote, record a test, or change an
   admin's role, but is trusted to choose who does.
 - Giving someone another role refuses any write of theirs that's under way.
+- Once the server's memory is full, new requests, votes and passes get 507, but a failed test is saved.
 - An id has 1 to 64 lower-case letters, digits and hyphens. A waiver names at most 50 systems and 8 sets
   of 8 controls. A title has at most 200 bytes, a note or a reason 4,000, and `max_days` is at most 36,500.

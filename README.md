@@ -137,7 +137,7 @@ by the function that's proved above.
 - That each stored rule refuses a bad change, but for the one about revisions (src/state.tests).
 - Votes that race or run past midnight, and crashes and disk failures.
 - On the built program (test/): the largest request, the time that reads take with many of those,
-  and a slow vote while others are writing.
+  a slow vote while others are writing, and a failed test when memory is full.
 
 Measured by hand, each route answered within half a second with 12,000 approved waivers on 1,000
 systems, and within four seconds with 600 waivers of the largest size tangled in circles. If another

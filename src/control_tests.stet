@@ -56,6 +56,9 @@ fn record(
       fail error.with_field(error.bad_request("can't be in the future"), "day")
     }
 
+    // A failure has to suspend its waivers, even if someone has filled the store with requests.
+    if not form.passed { tx.allow_when_full() }
+
     result = TestResult { passed: form.passed, note: form.note, recorded: access.sign(tx) }
     state.tests.insert((control, system, day, tx.new_id()), result)
     Created(view_test(day, result)).respond()
