@@ -52,7 +52,6 @@ pub fn assess(state: State, id: Str, now: Moment) -> Assessment {
   trial = register.as_if_approved(state, id, now)
   (terms, window) = register.granted(trial, id)
   undermines = undermined_by(terms, window, state, trial)
-  prove is_granted(state, trial, id, terms, window)
   prove every other: Text {
     every day: Day {
       if meaning.loses_footing(state, trial, other, day) {

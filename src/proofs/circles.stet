@@ -37,10 +37,6 @@ proof fn a_loop_is_level(edges: [Edge], ranks: [u32], path: [Size], day: Int) {
   require never_leads_up(edges, ranks) and is_loop(edges, path, day)
   claim is_level(ranks, path)
 
-  prove every i in 1..path.size {
-    path[i - 1] < ranks.size and path[i] < ranks.size and ranks[path[i]] <= ranks[path[i - 1]]
-  }
-
   // The path only goes down, and yet it ends where it began.
   prove every j in 0..path.size {
     every i in 0..j { ranks[path[j]] <= ranks[path[i]] }
