@@ -97,7 +97,9 @@ fn circles_around(id: Str, undermines: [Undermined], window: Span, trial: State)
     }
   }
 
-  register.circles_during(trial, window).filter(circle => {
+  var affected: List<Text> = [id]
+  affected.append(undermines.filter(other => other.suspended.size > 0).map(other => other.waiver))
+  register.circles_from(trial, affected, window).filter(circle => {
     circle.waivers.has(id) or undermines.any(other => {
       days.share_a_day(other.suspended, circle.days) and circle.waivers.has(other.waiver)
     })

@@ -278,8 +278,7 @@ pub fn circles_during(state: State, window: Span) -> List<Circle> {
   circles.find(leans)
 }
 
-// Returns the circles that an approved waiver is part of. It looks only at the waivers that this
-// one leans on, directly or through others.
+// Returns the circles that an approved waiver is part of.
 pub fn circles_through(state: State, id: Str) -> List<Circle> {
   claim every ring: List<Text> {
     every day: Day {
@@ -290,11 +289,35 @@ pub fn circles_through(state: State, id: Str) -> List<Circle> {
   }
 
   (_, window) = granted(state, id)
+  prove every ring: List<Text> {
+    every day: Day {
+      if meaning.is_circle(state, ring, day) and ring[0] == id { window.has(day) }
+    }
+  } by {
+    prove meaning.leans_on(state, ring[0], ring[1], day)
+  }
+
+  circles_from(state, [id], window).filter(circle => circle.waivers.has(id))
+}
+
+// Returns the circles among these waivers and those that they lean on, directly or through others.
+// It looks at no other waivers.
+pub fn circles_from(state: State, ids: List<Text>, window: Span) -> List<Circle> {
+  claim every ring: List<Text> {
+    every day: Day {
+      if window.has(day)
+          and meaning.is_circle(state, ring, day)
+          and any member in ring { ids.has(member) } {
+        circles.is_reported(result, ring, day)
+      }
+    }
+  }
+
   var survey = Survey(state, window), leans = List<Lean>()
-  var waiting: List<Text> = [id], seen = Set.of(waiting)
+  var waiting = copy ids, seen = Set.of(ids)
   while waiting.pop() is some(next) {
     invariant identical(survey.state, state) and survey.window == window
-    invariant seen.has(id) and every lean in leans { seen.has(lean.on) }
+    invariant (every id in ids { seen.has(id) }) and every lean in leans { seen.has(lean.on) }
     invariant every each in seen {
       waiting.has(each) or has_every_lean(state, window, each, leans)
     }
@@ -306,15 +329,17 @@ pub fn circles_through(state: State, id: Str) -> List<Circle> {
 
   prove every ring: List<Text> {
     every day: Day {
-      if meaning.is_circle(state, ring, day) and ring[0] == id { circles.is_ring(leans, ring, day) }
+      if window.has(day)
+          and meaning.is_circle(state, ring, day)
+          and any member in ring { ids.has(member) } {
+        circles.is_ring(leans, ring, day)
+      }
     }
   } by {
-    prove meaning.leans_on(state, ring[0], ring[1], day)
-    prove window.has(day)
-    ring_is_seen(state, window, leans, seen, ring, day, ring.size - 1)
+    whole_ring_is_seen(state, window, leans, seen, ring, day)
   }
 
-  circles.find(leans).filter(circle => circle.waivers.has(id))
+  circles.find(leans)
 }
 
 // Adds to `waiting` each waiver that's leaned on and hasn't been seen before.

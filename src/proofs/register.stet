@@ -76,7 +76,8 @@ proof fn remover_is_listed(
   }
 }
 
-// A search that has followed every lean from the ring's first waiver has reached the one at `at`.
+// A search that has followed every lean from the ring's waiver at `from` has reached the one at
+// `at`.
 proof fn ring_is_seen(
   state: State,
   window: Span,
@@ -84,17 +85,37 @@ proof fn ring_is_seen(
   seen: Set<Text>,
   ring: [Text],
   day: Day,
+  from: Int,
   at: Int,
 ) {
-  require meaning.is_circle(state, ring, day) and window.has(day) and 0 <= at < ring.size
-  require seen.has(ring[0]) and every lean in leans { seen.has(lean.on) }
+  require meaning.is_circle(state, ring, day) and window.has(day) and 0 <= from <= at < ring.size
+  require seen.has(ring[from]) and every lean in leans { seen.has(lean.on) }
   require every id in seen { has_every_lean(state, window, id, leans) }
   claim seen.has(ring[at])
-  claim every i in 1..at + 1 { circles.has_lean(leans, ring[i - 1], ring[i], day) }
+  claim every i in from + 1..at + 1 { circles.has_lean(leans, ring[i - 1], ring[i], day) }
   decreases at
 
-  if at > 0 {
-    ring_is_seen(state, window, leans, seen, ring, day, at - 1)
+  if at > from {
+    ring_is_seen(state, window, leans, seen, ring, day, from, at - 1)
     prove circles.has_lean(leans, ring[at - 1], ring[at], day)
   }
+}
+
+// From anywhere on a ring, the search reaches its end, which is also its beginning.
+proof fn whole_ring_is_seen(
+  state: State,
+  window: Span,
+  leans: [Lean],
+  seen: Set<Text>,
+  ring: [Text],
+  day: Day,
+) {
+  require meaning.is_circle(state, ring, day) and window.has(day)
+  require (any member in ring { seen.has(member) }) and every lean in leans { seen.has(lean.on) }
+  require every id in seen { has_every_lean(state, window, id, leans) }
+  claim circles.is_ring(leans, ring, day)
+
+  from = ring.find_where(member => seen.has(member)) else return
+  ring_is_seen(state, window, leans, seen, ring, day, from, ring.size - 1)
+  ring_is_seen(state, window, leans, seen, ring, day, 0, ring.size - 1)
 }
