@@ -58,8 +58,6 @@ pub fn assess(state: State, id: Str, now: Moment) -> Assessment {
         window.has(day) and is_listed(undermines, other, day)
       }
     }
-  } by {
-    loss_is_by_request(state, trial, id, terms, window, other, day)
   }
 
   caused = circles_around(id, undermines, window, trial)

@@ -289,14 +289,6 @@ pub fn circles_through(state: State, id: Str) -> List<Circle> {
   }
 
   (_, window) = granted(state, id)
-  prove every ring: List<Text> {
-    every day: Day {
-      if meaning.is_circle(state, ring, day) and ring[0] == id { window.has(day) }
-    }
-  } by {
-    prove meaning.leans_on(state, ring[0], ring[1], day)
-  }
-
   circles_from(state, [id], window).filter(circle => circle.waivers.has(id))
 }
 

@@ -37,22 +37,6 @@ spec fn lists_losses(
   }
 }
 
-proof fn loss_is_by_request(
-  state: State,
-  trial: State,
-  id: Str,
-  terms: Terms,
-  window: Span,
-  other: Str,
-  day: Day,
-) {
-  require is_granted(state, trial, id, terms, window)
-  require meaning.loses_footing(state, trial, other, day)
-  claim window.has(day)
-    and state.waivers.row(other) is some(waiver)
-    and touches(terms, waiver.terms)
-}
-
 proof fn new_circle_has_a_cause(
   state: State,
   trial: State,

@@ -117,5 +117,7 @@ proof fn whole_ring_is_seen(
 
   from = ring.find_where(member => seen.has(member)) else return
   ring_is_seen(state, window, leans, seen, ring, day, from, ring.size - 1)
+
+  // From there it goes all the way round.
   ring_is_seen(state, window, leans, seen, ring, day, 0, ring.size - 1)
 }
