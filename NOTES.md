@@ -19,6 +19,17 @@ Each has the answer that the program gives today.
 6. **How does the committee decide?** By a majority of its members, leaving out the requester.
 7. **What is a department's exposure?** The sum of the risk scores of the approved waivers that name
    any of its systems on a day. The spec sets no ceiling, so it's shown and never enforced.
+8. **May a tester test the substitutes of their own waiver?** Yes. So they can end its suspension, and
+   a pass that's dated the same day as a failure takes that suspension out of its footing. The
+   alternative is to refuse such a result, or to keep testers from requesting.
+9. **How does an admin lose access?** They can't, so one who leaves the bank can still read everything
+   and choose the committee. The alternative is a rank above admin, which can remove one.
+10. **How many requests may one person file?** Any number, and none is ever removed. So anyone with a
+    role can fill the server's memory, and stop requests and votes until it's given more. The
+    alternative is a quota, which would have to suit the busiest team.
+11. **How does an admin know whose account they're giving a role?** Only by asking that person for its
+    id. Anyone can sign up under any free name, even one that looks like a colleague's. The
+    alternative is for admins to make the accounts.
 
 ## Rules that must always hold
 1. A waiver is in force only on days when one complete set of its substitutes is really operating on

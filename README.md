@@ -50,7 +50,7 @@ api $ann GET /waivers/$first/footing                         # suspended for 11 
 ## Routes
 Anyone can sign up, and sees nothing until an admin gives them a role: `requester`, `tester`,
 `committee` or `admin`. Each of those may read everything and request a waiver. The role `outsider`
-takes access away again.
+takes access away again, from anyone but an admin.
 
 | Route | Who | Body, or what it gives |
 |-|-|-|
@@ -131,8 +131,8 @@ by the function that's proved above.
 - The whole service against a day-by-day model (src/model.tests): statuses, footing, the causes of
   outages, runs, objections, whom a request undermines, and both reports over several periods. Its
   committee, maximums and departments change as it goes, and it has rejections, withdrawals and a kill.
-- That the committee is those who have that role, and that one day's results are in the order they
-  were recorded.
+- That the committee is those who have that role, that the name beside an author's id is theirs, and
+  that one day's results are in the order they were recorded.
 - Who may call each route, and that no reply to an outsider depends on a waiver, a vote or a result.
 - That each stored rule refuses a bad change, but for the one about revisions (src/state.tests).
 - Votes that race or run past midnight, and crashes and disk failures.
@@ -142,3 +142,7 @@ by the function that's proved above.
 Measured by hand, each route answered within half a second with 12,000 approved waivers on 1,000
 systems, and within four seconds with 600 waivers of the largest size tangled in circles. If another
 write lands while a vote searches for circles, the vote searches again, and other writes wait for it.
+
+The search grows steeply with the number of suspended waivers that all lean on each other. It took
+three seconds with 1,200 of them on one system. With 2,000 it ran out of memory, and then `GET /circles`
+fails for those days, as does assessing or approving a request that leads to them.
