@@ -1,42 +1,14 @@
 # Notes
 
 ## Open questions about the spec
-Each has the answer that the program gives today.
-
-1. **Does a suspended waiver's control count as operating again?** No. A suspension doesn't switch a
-   control back on, so it counts as off until the waiver expires or is ended. A suspended waiver also
-   still counts toward exposure and the maximum duration.
-2. **What shows that a control is "really operating" on a system?** Its latest test there passed, and
-   no approved waiver covers it. One that was never tested doesn't count. A pass doesn't go stale, and
-   no new test is needed after a waiver ends.
-3. **How long a break stops waivers being "back-to-back"?** One whole day. A team could use that to
-   start the count again, so the committee may want a longer cooling-off period.
-4. **May the committee approve a waiver that suspends another?** Yes, even if that leaves other
-   waivers in a circle, where they're all suspended. It's shown both beforehand. The alternative is to
-   refuse until one of those waivers is ended.
-5. **Is it a circle if the waivers name each other's controls, but stand on other substitutes?** Not
-   while they do. It becomes one on the days that none of them has a complete set.
-6. **How does the committee decide?** By a majority of its members, leaving out the requester.
-7. **What is a department's exposure?** The sum of the risk scores of the approved waivers that name
-   any of its systems on a day. The spec sets no ceiling, so it's shown and never enforced.
-8. **May a tester test the substitutes of their own waiver?** Yes. So they can end its suspension, and
-   a pass that's dated the same day as a failure takes that suspension out of its footing. The
-   alternative is to refuse such a result, or to keep testers from requesting.
-9. **How does an admin lose access?** They can't, so one who leaves the bank can still read everything
-   and choose the committee. The alternative is a rank above admin, which can remove one.
-10. **How many requests may one person file?** Any number, and none is ever removed. So anyone with a
-    role can fill the server's memory, and stop requests and votes until it's given more. The
-    alternative is a quota, which would have to suit the busiest team.
-11. **How does an admin know whose account they're giving a role?** Only by asking that person for its
-    id. Anyone can sign up under any free name, even one that looks like a colleague's. The
-    alternative is for admins to make the accounts.
+None.
 
 ## Rules that must always hold
 1. A waiver is in force only on days when one complete set of its substitutes is really operating on
    every one of its systems.
 2. Waivers never justify each other in a circle.
-3. No approval keeps a control waived on a system for longer than its maximum duration, however the
-   time is split between waivers and whatever they're called.
+3. No approval lets a control's waived days on a system exceed its maximum without a full break,
+   however the time is split between waivers and whatever they're called.
 4. The peak exposure that the committee sees is never lower than the exposure on any day of the period.
 5. Only a majority of the committee approves a waiver, a rejection takes half of it, and nobody votes
    on their own.
@@ -45,31 +17,76 @@ Each has the answer that the program gives today.
 7. Someone who hasn't been given a role sees nothing and changes nothing.
 8. Only an admin changes the catalog or the committee, and only a tester records a test. Only its
    requester withdraws a request, and only they or the committee end a waiver.
-9. No waiver is approved while it would be in a circle, or would have no footing on any of its days.
+9. A waiver is refused if it would be in a circle, or if it would be in force on none of its days.
+10. Nobody records a pass that could hold up a waiver that they have already asked for.
+11. No waiver stands on a control on a day when that control failed a test on one of the waiver's
+    systems.
+12. There is always an admin, even if two try to remove each other at once.
 
 ## Other rules that a user would notice
+Requests and votes:
 - Days are whole days in UTC, and a period includes both its first and its last.
-- A request can't start in the past or name its own control as a substitute. One that's already too
-  long is refused when it's filed, and the length is checked again at each vote to approve.
+- A request can't start in the past or name its own control as a substitute.
 - A request lapses if it's undecided after its last day. If it's approved after its first day, it
-  starts on the day of approval, but counts toward the maximum duration from the day it asked for.
-- Waivers for the same control and system may overlap. Their shared days count once toward the maximum
-  duration, and both risks count toward exposure.
-- A request with no footing on some of its days can be approved, and is suspended on those days.
-- A suspended waiver is in force again, with no vote, once one of its sets is complete.
-- The day on which a waiver is ended still counts as waived. Its control can be a substitute from the
-  next day.
-- A test can be dated in the past, which changes how those days are judged, but not in the future. Of
-  one day's results, the last recorded decides the whole day. Future days go by the latest result.
-- A member may change their vote until the decision. Half of the voters are enough to reject.
+  starts on the day of approval.
+- The committee decides by a majority of its members, leaving out the requester. Half of the voters are
+  enough to reject. A member may change their vote until the decision.
 - Only current members' votes count. A decision is made only as a vote is cast, so if a change to the
   committee leaves a majority, one of that majority has to vote again.
-- Circles that share a waiver on a day are reported as one.
-- A new `max_days` applies to later requests and votes, and not to waivers already approved. Moving a
+- A request with no footing on some of its days can be approved, and is suspended on those days.
+- The committee may approve a waiver that suspends another, even if that leaves other waivers in a
+  circle, where they're all suspended. It's shown both beforehand.
+
+The maximum duration:
+- A waiver's days count from the first that it asked for, even if it's approved later or is suspended.
+  Waivers for the same control and system may overlap, and their shared days count once.
+- For one control and system, the counted days make one run until there's a full break, which is at
+  least `min_break_days` in a row that don't count. So a request can join earlier waivers, expired ones
+  too, and later ones.
+- A run's `days` go from its first counted day to its last, and its `length` leaves out the breaks. A
+  request is `too_long` if that exceeds `max_days` on any of its systems. This is checked when it's
+  filed, and again at each vote to approve.
+- `min_break_days` is 1 to 3,650. It's 30 for a control that was saved without one, and whenever a
+  `PUT` leaves it out, even if the control had another. A break isn't waived, so footing and exposure
+  ignore it.
+- A new `max_days` or `min_break_days` applies to later requests and votes, and not to waivers already
+  approved.
+
+Footing, circles and exposure:
+- A control is really operating on a system if its latest test there passed, it failed none there that
+  day, and no approved waiver covers it. One that was never tested isn't. A pass doesn't go stale, and
+  no new test is needed after a waiver ends.
+- A day with any failed result is a failed day, whatever else is recorded for it and whenever that was
+  saved. The days after it go by its last recorded result, so a failure and then a pass suspend for that
+  one day.
+- A test can be dated in the past, which changes how those days are judged, but not in the future.
+  Future days go by the latest result.
+- A suspension doesn't switch a control back on, so it counts as off until the waiver expires or is
+  ended. The waiver is in force again, with no vote, once one of its sets is complete.
+- The day on which a waiver is ended still counts as waived. Its control can be a substitute from the
+  next day.
+- Waivers that name each other's controls aren't a circle while they stand on other substitutes. They
+  become one on the days that none of them has a complete set. Circles that share a waiver on a day are
+  reported as one.
+- A department's exposure on a day is the sum of the risk scores of the approved waivers that name any
+  of its systems, including suspended and overlapping ones. It's shown and never enforced. Moving a
   system to another department moves its exposure, on past days too.
-- Accounts, controls and systems are never deleted. An admin can't vote, record a test, or change an
-  admin's role, but is trusted to choose who does.
+
+People:
+- A tester can't file a request. Someone who filed one and later became a tester may still withdraw or
+  end it, and may record any failure.
+- Their pass gets 403 `own_waiver`, and isn't saved, if a waiver of theirs names that system, has that
+  control in any set of substitutes, and either is pending or waives any day from the pass's day onward.
+  A request that has lapsed isn't pending. Results already saved still count, whoever recorded them.
+- An admin may give anyone else any role, including another admin and including `outsider`. Changing
+  one's own role gets 403. An admin can't vote or record a test, but is trusted to choose who does.
 - Giving someone another role refuses any write of theirs that's under way.
-- Once the server's memory is full, new requests, votes and passes get 507, but a failed test is saved.
+- Anyone can sign up under any free name, even one that looks like a colleague's. So an admin has to ask
+  a person for their account's id before giving it a role.
+
+Limits:
+- Accounts, controls, systems and requests are never deleted.
+- There's no quota on requests, so anyone who may file one can fill the server's memory. New requests,
+  votes and passes then get 507 until it's given more, but a failed test is saved.
 - An id has 1 to 64 lower-case letters, digits and hyphens. A waiver names at most 50 systems and 8 sets
   of 8 controls. A title has at most 200 bytes, a note or a reason 4,000, and `max_days` is at most 36,500.
