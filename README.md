@@ -83,8 +83,8 @@ src/meaning.stet, from the lookups in the tables through to the result.
 - A waiver switches its control off on the days that it asked for, but not before the day of its
   approval or after the day that it's ended. All of those days count toward the maximum duration.
 - An approved waiver is in force on exactly those of its days when every substitute in one of its sets
-  passed its latest test and isn't waived, on every one of its systems. It's suspended on the others.
-  That holds of its footing and of its status.
+  passed its latest test, failed none that day and isn't waived, on every one of its systems. It's
+  suspended on the others. That holds of its footing and of its status.
 - A waiver is never in force on a day when each of its sets has a waived control, so waivers can't hold
   each other up in a circle.
 - A request that would be part of an unbroken stretch of counted days longer than the maximum is found

@@ -26,12 +26,18 @@ pub spec fn is_passing(findings: [Finding], day: Int) -> Bool {
   }
 }
 
+pub spec fn has_failed(findings: [Finding], day: Int) -> Bool {
+  any finding in findings { finding.day == day and not finding.passed }
+}
+
 pub spec fn is_waived(safeguard: Safeguard, day: Int) -> Bool {
   any other in safeguard.waivers { other.days.first <= day <= other.days.last }
 }
 
 pub spec fn is_operating(safeguard: Safeguard, day: Int) -> Bool {
-  is_passing(safeguard.findings, day) and not is_waived(safeguard, day)
+  is_passing(safeguard.findings, day)
+    and not has_failed(safeguard.findings, day)
+    and not is_waived(safeguard, day)
 }
 
 pub spec fn is_complete(set: [Safeguard], day: Int) -> Bool {
@@ -60,12 +66,31 @@ fn passing_days(findings: [Finding]) -> List<Span> {
   passing
 }
 
+// Returns the days on which the tests don't vouch for a control. A failure takes its own day, even
+// if a pass follows it.
+fn unproven_days(findings: [Finding], window: Span) -> List<Span> {
+  claim every day: Day {
+    if window.has(day) {
+      covers(result, day) == (not is_passing(findings, day) or has_failed(findings, day))
+    }
+  }
+
+  var unproven = gaps(window, passing_days(findings))
+  for finding in findings {
+    if not finding.passed {
+      unproven.push(Span { first: finding.day, last: finding.day })
+    }
+  }
+
+  unproven
+}
+
 fn Safeguard.down_days(self, window: Span) -> List<Span> {
   claim every day: Day {
     if window.has(day) { covers(result, day) == not is_operating(self, day) }
   }
 
-  gaps(window, passing_days(@findings)) + @waivers.map(other => other.days)
+  unproven_days(@findings, window) + @waivers.map(other => other.days)
 }
 
 fn complete_days(window: Span, set: [Safeguard]) -> List<Span> {
@@ -135,7 +160,8 @@ pub data Outage {
 fn Safeguard.outages(self, window: Span) -> List<Outage> {
   tested = @findings.map(finding => Span { first: finding.day, last: all_time.last })
   untested = gaps(window, tested)
-  failing = gaps(window, passing_days(@findings) + untested)
+  sound = gaps(window, unproven_days(@findings, window))
+  failing = gaps(window, sound + untested)
 
   var found = List<Outage>()
   for days in untested {

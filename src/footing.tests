@@ -28,7 +28,36 @@ test "a result that's recorded late takes its place among the others" with scena
     pass_days(6)
     _ = (bank.record("b", "app", 6, false), bank.record("b", "app", 6, true))
     _ = bank.record("b", "app", 3, false)
-    expect bank.footing(id).json_at("suspended") == spans([(3, 5)])
+    expect bank.footing(id).json_at("suspended") == spans([(3, 6)])
+  })
+}
+
+test "a failure takes its own day, and the days after it go by the last result" with scenarios {
+  with_server(() => {
+    bank = healthy_bank()
+    id = bank.grant(Ask {})
+    _ = (bank.record("b", "app", 0, false), bank.record("b", "app", 0, true))
+    expect bank.status(id) == "suspended"
+    shown = bank.footing(id)
+    expect shown.json_at("suspended") == spans([(0, 0)])
+    expect shown.json_at("in_force") == spans([(1, 9)])
+    expect shown.int_at("outages.size") == 1 and shown.json_at("outages.0.days") == dates(0, 0)
+    expect shown.text_at("outages.0.cause") == "failed_test"
+
+    _ = bank.record("b", "app", 0, false)
+    expect bank.footing(id).json_at("suspended") == spans([(0, 9)])
+    expect bank.footing(id).int_at("outages.size") == 1
+  })
+}
+
+test "a request has no footing on a failed day, though a pass followed" with scenarios {
+  with_server(() => {
+    bank = healthy_bank()
+    _ = (bank.record("b", "app", 0, false), bank.record("b", "app", 0, true))
+    expect bank.approve(bank.file(Ask { last: 0 })).text_at("error") == "no_footing"
+    id = bank.grant(Ask { last: 1 })
+    pass_days(1)
+    expect bank.status(id) == "in_force"
   })
 }
 

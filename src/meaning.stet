@@ -64,8 +64,17 @@ pub spec fn passed_latest(state: State, control: ControlId, system: SystemId, da
   }
 }
 
+// Some result for this very day is a failure, whatever else is saved for it.
+pub spec fn failed_on(state: State, control: ControlId, system: SystemId, day: Int) -> Bool {
+  any key: TestKey {
+    key.0 == control and key.1 == system and key.2 == day and state.tests.row(key)?.passed == false
+  }
+}
+
 pub spec fn is_operating(state: State, control: ControlId, system: SystemId, day: Int) -> Bool {
-  passed_latest(state, control, system, day) and not is_waived(state, control, system, day)
+  passed_latest(state, control, system, day)
+    and not failed_on(state, control, system, day)
+    and not is_waived(state, control, system, day)
 }
 
 // Every control in one of these terms' sets is operating on every one of their systems.

@@ -42,8 +42,9 @@ fn Granted.waives(self, control: Str, system: Str) -> Bool {
   @ask.control == control and @ask.systems.has(system)
 }
 
-// Whether the latest test passed, if there has been one.
+// Whether the latest test passed and none failed that day, if there has been one.
 fn Model.result(self, control: Str, system: Str, day: Int) -> Bool? {
+  if @tests.has(Tested { control, system, day, passed: false }) { return false }
   var latest = -horizon, passed: Bool? = none
   for test in @tests {
     if test.control == control and test.system == system and latest <= test.day <= day {
@@ -486,6 +487,11 @@ test "the server agrees with a day-by-day model" (seed: u64) with scenarios {
         9 | 10 => {
           (day, passed) = (model.today - rng.below(3), rng.below(3) == 0)
           record(bank, edit model, Tested { control, system, day, passed })
+
+          // Some are tested again on the same day, with the other result.
+          if rng.below(3) == 0 {
+            record(bank, edit model, Tested { control, system, day, passed: not passed })
+          }
         }
         11 | 12 => {
           pass_days(1)

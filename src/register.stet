@@ -7,7 +7,7 @@ import ./duration
 import ./footing { Footing, Safeguard }
 import ./meaning
 import ./safeguards
-import ./state { ControlId, State, SystemId }
+import ./state { ControlId, State, SystemId, TestKey }
 import ./tally { Tally }
 import ./waiver { Decision, Terms, Waiver }
 
@@ -221,6 +221,19 @@ pub fn Survey.footing_of(edit self, terms: Terms, days: Span) -> Footing {
 
 pub fn footing_of(state: State, terms: Terms, days: Span) -> Footing {
   claim is_footing_of(state, terms, days, result)
+
+  // Whatever else is recorded, a waiver stands only on a set that has no failure on that day.
+  claim every day: Day {
+    if covers(result.in_force, day) {
+      any set in terms.substitutes {
+        every key: TestKey {
+          if set.has(key.0) and terms.systems.has(key.1) and key.2 == day {
+            state.tests.row(key)?.passed != false
+          }
+        }
+      }
+    }
+  }
 
   var survey = Survey(state, days)
   survey.footing_of(terms, days)

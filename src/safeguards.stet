@@ -23,6 +23,7 @@ spec fn are_the_results(
   every day: Day {
     if window.has(day) {
       footing.is_passing(findings, day) == meaning.passed_latest(state, control, system, day)
+        and footing.has_failed(findings, day) == meaning.failed_on(state, control, system, day)
     }
   }
 }
