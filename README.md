@@ -49,8 +49,8 @@ api $ann GET /waivers/$first/footing                         # suspended for 11 
 
 ## Routes
 Anyone can sign up, and sees nothing until an admin gives them a role: `requester`, `tester`,
-`committee` or `admin`. Each of those may read everything and request a waiver. The role `outsider`
-takes access away again, from anyone but an admin.
+`committee` or `admin`. Each of those may read everything, and all but a tester may request a waiver.
+The role `outsider` takes access away again, from anyone but an admin.
 
 | Route | Who | Body, or what it gives |
 |-|-|-|
@@ -60,7 +60,7 @@ takes access away again, from anyone but an admin.
 | `PUT /controls/:id` | admin | `title`, `max_days` |
 | `PUT /systems/:id` | admin | `title`, `department` |
 | `POST /systems/:system/controls/:control/tests` | tester | `passed`, and optionally `day` and `note` |
-| `POST /waivers` | any role | `title`, `control`, `systems`, `first_day`, `last_day`, `risk` (1 to 100), `substitutes` (a list of sets of controls), and optionally `reason` |
+| `POST /waivers` | any role but tester | `title`, `control`, `systems`, `first_day`, `last_day`, `risk` (1 to 100), `substitutes` (a list of sets of controls), and optionally `reason` |
 | `POST /waivers/:id/votes` | committee | `choice` (`approve` or `reject`), and optionally `note` |
 | `POST /waivers/:id/withdraw` | its requester | Takes back a pending request |
 | `POST /waivers/:id/end` | its requester, committee | Ends an approved waiver early |
@@ -106,9 +106,9 @@ the JSON that it sends, are only tested.
 
 **The changes, for every route.** No route can break these rules in src/state.stet, and the store also
 checks them on every change.
-- Only an admin changes the catalog or the committee, and only a tester records a test. Only its
-  requester withdraws a request, and only they or the committee end a waiver. An outsider changes none
-  of the bank's data. What counts is the caller's role as the change is saved.
+- Only an admin changes the catalog or the committee, and only a tester records a test. A tester files
+  no request. Only its requester withdraws a request, and only they or the committee end a waiver. An
+  outsider changes none of the bank's data. What counts is the caller's role as the change is saved.
 - A member votes only for themselves, on someone else's pending request. A decision is made by a member
   other than the requester, and records the true tally, which has to carry it.
 - A waiver's terms, a decision and a test's result are never changed or removed. Nor is a vote, once

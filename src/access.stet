@@ -26,13 +26,15 @@ pub fn role_of(rank: Int) -> Role {
   Role.all.first_where(role => role.rank == rank) else panic("only a Role's rank is ever stored")
 }
 
-// Anyone who may `take_part` can ask for a waiver, and withdraw or end their own.
-pub type Action = take_part | record_test | vote | end_any_waiver | administer
+// Anyone who may `take_part` can withdraw or end their own waiver.
+pub type Action = take_part | request_waiver | record_test | vote | end_any_waiver | administer
 
 // Duties are kept apart, so a higher rank doesn't include the lower ones' actions.
 table role_may(role: Role, action: Action) -> Bool {
   :outsider  | _                        => false
   _          | :take_part               => true
+  :tester    | :request_waiver          => false
+  _          | :request_waiver          => true
   :tester    | :record_test             => true
   :committee | :vote or :end_any_waiver => true
   :admin     | :administer              => true
@@ -43,6 +45,7 @@ pub fn may(rank: Int, action: Action) -> Bool {
   // The routes and the stored rules both call this, so they'd share a slip in it.
   claim result == match action {
     :take_part => rank > Role.outsider.rank
+    :request_waiver => rank > Role.outsider.rank and rank != Role.tester.rank
     :record_test => rank == Role.tester.rank
     :vote | :end_any_waiver => rank == Role.committee.rank
     :administer => rank == Role.admin.rank

@@ -90,6 +90,7 @@ fn set_up_people(name: Str) -> Customer {
       (outsider, "/* except /join /login /logout /password /healthz"),
       (requester, "POST /waivers/:id/votes"),
       (tester, "POST /waivers/:id/votes"),
+      (tester, "POST /waivers"),
       (requester, "POST /systems/*"),
       (member, "POST /systems/*"),
     ],

@@ -64,6 +64,12 @@ pub fn Bank.record(self, control: Str, system: Str, day: Int, passed: Bool) -> R
   @tester.post("/systems/{system}/controls/{control}/tests", body)
 }
 
+// Gives Ann, who is the bank's requester, another role.
+pub fn Bank.make_requester_a(self, role: Str) {
+  ann = anonymous().post("/login", "name=ann&password=ann+password", :form).text_at("id")
+  expect give_role(@admin, ann, role).status() == 200
+}
+
 // A request for a waiver. Its days are counted from the scene's first.
 pub data Ask {
   title: Text = "A waiver",

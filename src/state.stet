@@ -243,7 +243,8 @@ fn makes_sense(state: State, terms: Terms) -> Bool {
 fn may_set_stage(tx: Tx, waiver: Waiver) -> Bool {
   is_own = waiver.requested.id == tx.user_id
   access.may(tx.role, :take_part) and match waiver.stage {
-    :pending | :withdrawn(_) => is_own
+    :pending => is_own and access.may(tx.role, :request_waiver)
+    :withdrawn(_) => is_own
     :approved(_) | :rejected(_) => access.may(tx.role, :vote) and not is_own
     :ended(_, _) => is_own or access.may(tx.role, :end_any_waiver)
   }

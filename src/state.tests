@@ -139,6 +139,13 @@ test "an outsider files nothing, and only its requester withdraws a request" {
   }
 }
 
+test "a tester files nothing, but may withdraw or end what they filed before" {
+  tester = Actor { ..ann(), role: :tester }
+  expect tester.breaks(state => state.waivers.put("new", request(1))) == wrong_person
+  expect tester.breaks(state => set_stage(edit state, "fits", :withdrawn(now))) is none
+  expect tester.breaks(state => end(edit state, signed("ann"))) is none
+}
+
 fn end(edit state: State, by: Signature) { set_stage(edit state, "running", :ended(decision, by)) }
 
 test "only its requester or the committee ends a waiver" {

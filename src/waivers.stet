@@ -156,7 +156,7 @@ fn read_terms(state: State, form: WaiverForm, today: Day) -> Terms {
 
 fn request_waiver(by: Insider, request: Request, form: WaiverForm) -> Response {
   database.write(request, by.caller, (state, tx) => {
-    access.permit(tx, :take_part)
+    access.permit(tx, :request_waiver)
     today = days.day_of(tx.now)
     waiver = Waiver { terms: read_terms(state, form, today), requested: access.sign(tx) }
     if objections.is_too_long(state, waiver.terms) { fail Objection.too_long.as_error() }

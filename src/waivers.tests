@@ -39,6 +39,28 @@ test "a request that makes no sense is refused, with the field at fault" with sc
   })
 }
 
+test "everyone with a role may file a request, except a tester" with scenarios {
+  with_server(() => {
+    bank = open_bank()
+    expect bank.tester.post("/waivers", Ask {}.body()).status() == 403
+    expect bank.admin.get("/waivers").int_at("items.size") == 0
+    for client in [bank.requester, bank.chair, bank.admin] {
+      expect client.post("/waivers", Ask {}.body()).status() == 201
+    }
+  })
+}
+
+test "a requester who becomes a tester may still withdraw or end their own" with scenarios {
+  with_server(() => {
+    bank = healthy_bank()
+    (pending, running) = (bank.file(Ask {}), bank.grant(Ask {}))
+    bank.make_requester_a("tester")
+    expect bank.ask(Ask {}).status() == 403
+    expect bank.requester.post("/waivers/{pending}/withdraw", "").text_at("status") == "withdrawn"
+    expect bank.end(running).text_at("status") == "ended"
+  })
+}
+
 test "only its requester withdraws a request, and only once" with scenarios {
   with_server(() => {
     bank = open_bank()
