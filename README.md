@@ -59,7 +59,7 @@ The role `outsider` takes access away again, from anyone but an admin.
 | `PUT /people/:id/role` | admin | `role` |
 | `PUT /controls/:id` | admin | `title`, `max_days` |
 | `PUT /systems/:id` | admin | `title`, `department` |
-| `POST /systems/:system/controls/:control/tests` | tester | `passed`, and optionally `day` and `note` |
+| `POST /systems/:system/controls/:control/tests` | tester | `passed`, and optionally `day` and `note`. A pass that could hold up the tester's own waiver gets 403 `own_waiver` |
 | `POST /waivers` | any role but tester | `title`, `control`, `systems`, `first_day`, `last_day`, `risk` (1 to 100), `substitutes` (a list of sets of controls), and optionally `reason` |
 | `POST /waivers/:id/votes` | committee | `choice` (`approve` or `reject`), and optionally `note` |
 | `POST /waivers/:id/withdraw` | its requester | Takes back a pending request |
@@ -109,6 +109,8 @@ checks them on every change.
 - Only an admin changes the catalog or the committee, and only a tester records a test. A tester files
   no request. Only its requester withdraws a request, and only they or the committee end a waiver. An
   outsider changes none of the bank's data. What counts is the caller's role as the change is saved.
+- Nobody records a pass for a substitute of their own waiver, on one of its systems, while it's pending
+  or waives a day from the pass's onward. No other pass can change that waiver's footing on its days.
 - A member votes only for themselves, on someone else's pending request. A decision is made by a member
   other than the requester, and records the true tally, which has to carry it.
 - A waiver's terms, a decision and a test's result are never changed or removed. Nor is a vote, once
@@ -130,7 +132,8 @@ by the function that's proved above.
 ## What's only tested
 - The whole service against a day-by-day model (src/model.tests): statuses, footing, the causes of
   outages, runs, objections, whom a request undermines, and both reports over several periods. Its
-  committee, maximums and departments change as it goes, and it has rejections, withdrawals and a kill.
+  committee, maximums and departments change as it goes, and it has rejections, withdrawals, requesters
+  who become testers, and a kill.
 - That the committee is those who have that role, that the name beside an author's id is theirs, and
   that one day's results are in the order they were recorded.
 - Who may call each route, and that no reply to an outsider depends on a waiver, a vote or a result.

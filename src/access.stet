@@ -4,7 +4,9 @@ import error
 import json { Json }
 import server/saved_state { Tx }
 import server/verbs
-import ./state { Signature }
+import ./days { Day }
+import ./meaning
+import ./state { ControlId, Signature, State, SystemId }
 import ./waiver { Waiver }
 
 // An account is stored with its role's rank, so a rank can't be changed or reused. Anyone can sign
@@ -71,6 +73,18 @@ pub fn permit(tx: Tx, action: Action) {
 }
 
 pub fn is_requester(tx: Tx, waiver: Waiver) -> Bool { waiver.requested.id == tx.user_id }
+
+// Whether a pass that's dated `day` could hold up a waiver that the caller has asked for.
+pub fn has_stake(state: State, tx: Tx, control: ControlId, system: SystemId, day: Day) -> Bool {
+  claim result == meaning.has_stake(state, tx.user_id, control, system, day, days.day_of(tx.now))
+
+  today = days.day_of(tx.now)
+  for row in state.waivers.all_with_key(it => it.requester, tx.user_id) {
+    if row.value().could_stand_on(control, system, day, today) { return true }
+  }
+
+  false
+}
 
 // Returns the signature of whoever is making this change.
 pub fn sign(tx: Tx) -> Signature {

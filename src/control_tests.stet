@@ -56,6 +56,10 @@ fn record(
       fail error.with_field(error.bad_request("can't be in the future"), "day")
     }
 
+    if form.passed and access.has_stake(state, tx, control, system, day) {
+      fail error.forbidden("you can't pass a substitute of your own waiver", code: "own_waiver")
+    }
+
     // A failure has to suspend its waivers, even if someone has filled the store with requests.
     if not form.passed { tx.allow_when_full() }
 

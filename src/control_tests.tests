@@ -1,5 +1,9 @@
-import server/scenarios
-import ./scenes { call_slowly, date, give_role, hire, open_bank, with_server }
+import tasks
+import server/scenarios { kill, start }
+import ./scenes {
+  Ask, Bank, call_slowly, cast, date, give_role, healthy_bank, hire, open_bank, pass_days,
+  with_server,
+}
 
 const path = "/systems/app/controls/a/tests"
 
@@ -43,5 +47,122 @@ test "a tester who has joined the committee can't finish a result that they'd be
 
     expect reply.status() == 403
     expect bank.admin.get(path).int_at("items.size") == 0
+  })
+}
+
+// Makes Ann a tester, and returns the bank with her as the one who records its results.
+fn with_ann_testing(bank: Bank) -> Bank {
+  bank.make_requester_a("tester")
+  Bank { ..bank, tester: bank.requester }
+}
+
+test "a tester may fail a substitute of their own waiver, but not pass it" with scenarios {
+  with_server(() => {
+    bank = healthy_bank()
+    id = bank.grant(Ask {})
+    ann = with_ann_testing(bank)
+    refused = ann.record("b", "app", 0, true)
+    expect refused.status() == 403 and refused.text_at("error") == "own_waiver"
+    expect bank.admin.get("/systems/app/controls/b/tests").int_at("items.size") == 1
+    expect ann.record("c", "app", 0, true).status() == 201
+    expect ann.record("b", "app", 0, false).status() == 201
+    expect bank.status(id) == "suspended"
+    expect bank.record("b", "app", 0, true).status() == 201
+  })
+}
+
+test "every set and system of their waiver is closed to them, and nothing else" with scenarios {
+  with_server(() => {
+    bank = healthy_bank()
+    _ = bank.grant(Ask { systems: ["app", "fx"], first: 5, substitutes: [["b"], ["b", "c"]] })
+    expect bank.admin.post("/waivers", Ask { substitutes: [["d"]] }.body()).status() == 201
+    ann = with_ann_testing(bank)
+    kill()
+    start([])
+    for control in ["a", "b", "c", "d"] {
+      for system in ["app", "cards", "fx"] {
+        is_own = (control == "b" or control == "c") and system != "cards"
+        expect ann.record(control, system, 0, true).status() == if is_own { 403 } else { 201 }
+      }
+    }
+  })
+}
+
+test "a request stops its requester's pass for as long as it's pending" with scenarios {
+  outcome = each("withdrawn", "rejected", "lapsed")
+  with_server(() => {
+    bank = healthy_bank()
+    id = bank.file(Ask { first: 5 })
+    ann = with_ann_testing(bank)
+    expect ann.record("b", "app", -1, true).text_at("error") == "own_waiver"
+    match outcome {
+      "withdrawn" => _ = bank.requester.post("/waivers/{id}/withdraw", "")
+      "rejected" => _ = cast(bank.chair, id, "reject")
+      else => {
+        pass_days(9)
+        expect ann.record("b", "app", 9, true).text_at("error") == "own_waiver"
+        pass_days(1)
+      }
+    }
+
+    expect bank.status(id) == outcome
+    expect ann.record("b", "app", -1, true).status() == 201
+  })
+}
+
+test "a waiver that's over still stops a pass that's dated by its last waived day" with scenarios {
+  with_server(() => {
+    bank = healthy_bank()
+    _ = bank.grant(Ask { last: 3 })
+    ended = bank.grant(Ask { substitutes: [["c"]] })
+    never_ran = bank.grant(Ask { first: 5, substitutes: [["d"]] })
+    ann = with_ann_testing(bank)
+    pass_days(2)
+    for id in [ended, never_ran] { expect bank.end(id).status() == 200 }
+
+    pass_days(2)
+    for (control, last) in [("b", 3), ("c", 2)] {
+      for day in [-9, last] { expect ann.record(control, "app", day, true).status() == 403 }
+      expect ann.record(control, "app", last + 1, true).status() == 201
+    }
+
+    expect ann.record("d", "app", 0, true).status() == 201
+  })
+}
+
+test "a pass that was recorded before its tester asked for a waiver still counts" with scenarios {
+  with_server(() => {
+    bank = open_bank()
+    expect with_ann_testing(bank).record("b", "app", 0, true).status() == 201
+    bank.make_requester_a("requester")
+    expect bank.status(bank.grant(Ask {})) == "in_force"
+  })
+}
+
+test "a pass that's under way is refused if its tester files a request meanwhile" with scenarios {
+  with_server(() => {
+    bank = open_bank()
+    ann = with_ann_testing(bank).tester
+    reply = call_slowly(ann, "POST", "/systems/app/controls/b/tests", `{"passed":true}`, () => {
+      bank.make_requester_a("requester")
+      expect bank.ask(Ask {}).status() == 201
+      bank.make_requester_a("tester")
+    })
+
+    expect reply.text_at("error") == "own_waiver"
+    expect bank.admin.get("/systems/app/controls/b/tests").int_at("items.size") == 0
+  })
+}
+
+test "a pass finds no gap between a request's being pending and its approval" with scenarios {
+  with_server(() => {
+    bank = healthy_bank()
+    id = bank.file(Ask {})
+    ann = with_ann_testing(bank)
+    statuses = simulate(only: [], () => tasks.map_index(2, turn => {
+      if turn == 0 { bank.approve(id).status() } else { ann.record("b", "app", 0, true).status() }
+    }))
+
+    expect statuses == [200, 403]
   })
 }

@@ -100,6 +100,62 @@ pub spec fn is_ever_in_force(state: State, id: Str) -> Bool {
   }
 }
 
+// ## Vouching
+
+// The waiver has this substitute on this system. It's still waiting for a decision, or it waives
+// some day from `day` onward.
+pub spec fn needs_pass(
+  waiver: Waiver,
+  control: ControlId,
+  system: SystemId,
+  day: Int,
+  today: Int,
+) -> Bool {
+  waiver.terms.systems.has(system)
+    and (any set in waiver.terms.substitutes { set.has(control) })
+    and ((waiver.stage is :pending and today <= waiver.terms.period.last)
+      or any later: Day { day <= later and switches_off(waiver, later) })
+}
+
+// This person has asked for such a waiver.
+pub spec fn has_stake(
+  state: State,
+  person: Str,
+  control: ControlId,
+  system: SystemId,
+  day: Int,
+  today: Int,
+) -> Bool {
+  any id: Text {
+    state.waivers.row(id) is some(waiver)
+      and waiver.requested.id == person
+      and needs_pass(waiver, control, system, day, today)
+  }
+}
+
+// A result from someone who has no stake in it changes the footing of no waiver of theirs, on a day
+// that it waives or could still be approved for.
+pub proof fn no_stake_no_gain(
+  before: State,
+  after: State,
+  key: TestKey,
+  today: Day,
+  id: Text,
+  day: Day,
+) {
+  require every other: TestKey {
+    other == key or after.tests.row(other) == before.tests.row(other)
+  }
+
+  require identical(after.waivers, before.waivers)
+  claim if before.waivers.row(id) is some(waiver)
+      and not has_stake(before, waiver.requested.id, key.0, key.1, key.2, today)
+      and (switches_off(waiver, day)
+        or (waiver.stage is :pending and today <= day <= waiver.terms.period.last)) {
+    has_footing(after, waiver.terms, day) == has_footing(before, waiver.terms, day)
+  }
+}
+
 // ## Circles
 
 // The waiver under `id` is suspended, and the one under `on` waives one of its substitutes.

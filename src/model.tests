@@ -33,6 +33,7 @@ data Model {
   tests: List<Tested> = [],
   committee: List<Text> = ["cy", "di", "ed"],
   waiting: List<Filed> = [],
+  shelved: List<Filed> = [],  // These met an objection, and get no more votes.
   waivers: List<Granted> = [],
 }
 
@@ -189,6 +190,15 @@ fn Model.peak(self, department: Str, first: Int, last: Int) -> Text {
 fn Model.granting(self, request: Filed) -> Granted {
   Filed { id, ask, by, votes: _ } = request
   Granted { id, ask, by, start: max(ask.first, @today), stop: ask.last }
+}
+
+// Whether a waiver of this person's could stand on this result, if it's a pass.
+fn Model.is_own(self, name: Str, test: Tested) -> Bool {
+  pending = (@waiting + @shelved).filter(it => it.by == name and @today <= it.ask.last)
+  waiving = @waivers.filter(it => it.by == name and max(it.start, test.day) <= it.stop)
+  (pending.map(it => it.ask) + waiving.map(it => it.ask)).any(ask => {
+    ask.systems.has(test.system) and ask.substitutes.any(set => set.has(test.control))
+  })
 }
 
 fn Model.status(self, waiver: Granted) -> Text {
@@ -374,7 +384,7 @@ fn hold_vote(staffed: Staffed, edit model: Model, edit rng: random.Rng) {
   }
 
   // It keeps its votes for another round, when the committee and the facts may have changed.
-  if objection is none { model.waiting.push(request) }
+  if objection is none { model.waiting.push(request) } else { model.shelved.push(request) }
 }
 
 fn withdraw(staffed: Staffed, edit model: Model, at: Int, name: Str) {
@@ -454,6 +464,24 @@ fn record(bank: Bank, edit model: Model, test: Tested) {
   model.tests.push(test)
 }
 
+// Makes someone a tester for long enough to try one result.
+fn record_as(staffed: Staffed, edit model: Model, name: Str, test: Tested) {
+  (admin, person) = (staffed.bank.admin, staffed.hired[name])
+  expect give_role(admin, person.id, "tester").status() == 200
+  reply = Bank { ..staffed.bank, tester: person.client }.record(
+    test.control, test.system, test.day, test.passed,
+  )
+  if test.passed and model.is_own(name, test) {
+    expect reply.text_at("error") == "own_waiver"
+  } else {
+    expect reply.status() == 201
+    model.tests.push(test)
+  }
+
+  role = if model.committee.has(name) { "committee" } else { "requester" }
+  expect give_role(admin, person.id, role).status() == 200
+}
+
 // A seed draws the steps, since it takes a long run for waivers to meet each other.
 test "the server agrees with a day-by-day model" (seed: u64) with scenarios {
   set_time_limit(5m)
@@ -477,7 +505,7 @@ test "the server agrees with a day-by-day model" (seed: u64) with scenarios {
     for step in 1..=step_count {
       (control, system) = (pick(edit rng, controls, 1)[0], pick(edit rng, systems, 1)[0])
       name = pick(edit rng, people, 1)[0]
-      match rng.below(18) {
+      match rng.below(20) {
         0..=8 => {
           file(staffed, edit model, name, draw_ask(edit rng, model.today))
 
@@ -502,6 +530,16 @@ test "the server agrees with a day-by-day model" (seed: u64) with scenarios {
         15 => reseat(staffed, edit model, pick(edit rng, ["di", "ed"], 1)[0])
         16 => if not model.waiting.is_empty() {
           withdraw(staffed, edit model, rng.below(model.waiting.size), name)
+        }
+        17 | 18 => {
+          test = Tested {
+            control,
+            system,
+            day: model.today - rng.below(3),
+            passed: rng.below(4) > 0,
+          }
+
+          record_as(staffed, edit model, pick(edit rng, ["di", "ed"], 1)[0], test)
         }
         else => if not model.waivers.is_empty() {
           end(staffed, edit model, rng.below(model.waivers.size), name)

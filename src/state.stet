@@ -36,8 +36,12 @@ pub type TestKey = (ControlId, SystemId, Day, Text)
 pub data TestResult { passed: Bool, note: Note, recorded: Signature }
 pub data Vote is Json { choice: Choice, note: Note, cast: Signature }
 
-// These have only the waivers that switch a control off. `last_day` is the last on which they do.
-pub data WaiverIndexes { safeguard: store.Index<(ControlId, SystemId)>, last_day: store.Index<Day> }
+pub data WaiverIndexes {
+  // These two have only the waivers that switch a control off. `last_day` is the last when they do.
+  safeguard: store.Index<(ControlId, SystemId)>,
+  last_day: store.Index<Day>,
+  requester: store.Index<Text>,
+}
 
 pub WaiverIndexes is store.Indexes<Text, Waiver> {
   fn add_keys(edit self, _id: Text, waiver: Waiver) {
@@ -51,6 +55,11 @@ pub WaiverIndexes is store.Indexes<Text, Waiver> {
       @last_day.has(day) == ((old @last_day).has(day) or waiver.waived_days()?.last == day)
     }
 
+    claim every id: Text {
+      @requester.has(id) == ((old @requester).has(id) or waiver.requested.id == id)
+    }
+
+    @requester.add(waiver.requested.id)
     waived = waiver.waived_days() else return
     @last_day.add(waived.last)
     for system in waiver.terms.systems { @safeguard.add((waiver.terms.control, system)) }
@@ -134,6 +143,13 @@ pub State is saved_state.Stored {
     kept_tests_dated =
       tx.keeps_rule("a result is signed, and isn't dated in the future", tests_dated)
     proved require kept_tests_dated
+
+    not_for_own = tests.all_changes(before.tests, ((control, system, day, _), _, now) => {
+      now?.passed != true or not access.has_stake(before, tx, control, system, day)
+    })
+
+    kept_not_for_own = tx.keeps_rule("nobody passes a substitute of their own waiver", not_for_own)
+    proved require kept_not_for_own
 
     moves_forward = waivers.all_changes(before.waivers, (_, was, now) => match (was, now) {
       (_, none) => false

@@ -106,6 +106,16 @@ test "only a tester adds a result, and nobody changes one" {
   expect tess().breaks(state => state.tests.remove(key)) == rule
 }
 
+test "nobody passes a substitute of their own waiver" {
+  tester = Actor { ..ann(), role: :tester }
+  pass = TestResult { ..result(true), recorded: signed("ann") }
+  expect tester.breaks(state => state.tests.put((alerts, app, 0, "2"), pass))
+    == "nobody passes a substitute of their own waiver"
+  expect tester.breaks(state => state.tests.put((mfa, app, 0, "2"), pass)) is none
+  failure = TestResult { ..pass, passed: false }
+  expect tester.breaks(state => state.tests.put((alerts, app, 0, "2"), failure)) is none
+}
+
 test "a waiver keeps its terms, and its stage only moves forward" {
   rule = "a waiver keeps its terms, and its stage only moves forward"
   expect ann().breaks(state => state.waivers.put("new", request(1))) is none

@@ -80,6 +80,21 @@ pub fn Waiver.counted_days(self) -> Span? {
   Span { first: @terms.period.first, last: (try @waived_days()).last }
 }
 
+// Whether a pass for this control and system, dated `day`, could hold this waiver up.
+pub fn Waiver.could_stand_on(
+  self,
+  control: ControlId,
+  system: SystemId,
+  day: Day,
+  today: Day,
+) -> Bool {
+  claim result == meaning.needs_pass(self, control, system, day, today)
+
+  @terms.systems.has(system)
+    and @terms.substitutes.any(set => set.has(control))
+    and (@is_open(today) or (@waived_days() is some(waived) and day <= waived.last))
+}
+
 pub fn Stage.may_become(self, next: Stage) -> Bool {
   match self {
     :pending => next is not :ended(_, _)
