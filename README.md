@@ -47,10 +47,15 @@ api $cy POST /waivers/$second/votes '{"choice":"approve"}'
 api $ann GET /waivers/$first/footing                         # suspended for 11 days, then in force
 ```
 
+**If an admin's account is lost or stolen,** restart the server with a new `ADMIN_NAME`, which no
+account has, and a new `ADMIN_PASSWORD`. Log in as that admin, and make the old one an `outsider`. Then
+go through `GET /people`, since a thief may have given out roles, and any other admin could remove the
+new one. Each `ADMIN_NAME` works once, so restarting with an old one brings nobody back.
+
 ## Routes
 Anyone can sign up, and sees nothing until an admin gives them a role: `requester`, `tester`,
 `committee` or `admin`. Each of those may read everything, and all but a tester may request a waiver.
-The role `outsider` takes access away again, from anyone but an admin.
+The role `outsider` takes access away again, even from another admin. Nobody changes their own role.
 
 | Route | Who | Body, or what it gives |
 |-|-|-|
@@ -109,6 +114,8 @@ checks them on every change.
 - Only an admin changes the catalog or the committee, and only a tester records a test. A tester files
   no request. Only its requester withdraws a request, and only they or the committee end a waiver. An
   outsider changes none of the bank's data. What counts is the caller's role as the change is saved.
+- Only an admin sets a role, and never their own. They're still an admin once it's saved, so there's
+  always one.
 - Nobody records a pass for a substitute of their own waiver, on one of its systems, while it's pending
   or waives a day from the pass's onward. No other pass can change that waiver's footing on its days.
 - A member votes only for themselves, on someone else's pending request. A decision is made by a member
@@ -123,7 +130,7 @@ checks them on every change.
   the real data, and not an edited copy, is only tested.
 
 A server that refused everything would keep those rules too, so the tests show that fair requests get
-through. Accounts and roles are kept by the server library, and these rules don't cover them.
+through. Accounts are kept by the server library, and these rules cover only the setting of a role.
 
 ## What's checked at run time
 The store refuses an approval that passes the maximum duration. It works that out again in the change,
@@ -138,7 +145,8 @@ by the function that's proved above.
   that one day's results are in the order they were recorded.
 - Who may call each route, and that no reply to an outsider depends on a waiver, a vote or a result.
 - That each stored rule refuses a bad change, but for the one about revisions (src/state.tests).
-- Votes that race or run past midnight, and crashes and disk failures.
+- Votes that race or run past midnight, admins who remove each other at once, adding an admin by a
+  restart, and crashes and disk failures.
 - On the built program (test/): the largest request, the time that reads take with many of those,
   a slow vote while others are writing, and a failed test when memory is full.
 

@@ -10,3 +10,5 @@ limits src/main.stet
   nobody may use saved_state.Tx.skip_proof
   // Any other route has to ask for a role.
   only src/accounts may use http.SignedIn.admit, http.Anyone.admit
+  // One admin may change another's role, which the library's own permission for staff doesn't cover.
+  only src/accounts may use members.allowed_by_app

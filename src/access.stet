@@ -72,6 +72,8 @@ pub fn permit(tx: Tx, action: Action) {
   if not may(tx.role, action) { fail error.forbidden("your role may not do this") }
 }
 
+pub fn is_caller(tx: Tx, id: Str) -> Bool { id == tx.user_id }
+
 pub fn is_requester(tx: Tx, waiver: Waiver) -> Bool { waiver.requested.id == tx.user_id }
 
 // Whether a pass that's dated `day` could hold up a waiver that the caller has asked for.

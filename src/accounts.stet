@@ -57,11 +57,15 @@ fn list_people(_: Insider, paging: Paging) -> Page<PersonView> {
 
 data RoleForm is Json { role: Role }
 
-// The library refuses to change an admin's role, so the last one can't be lost.
+// The caller is still an admin when this is saved, and keeps their role, so there's always one.
 fn set_role(caller: Staff<Text>, request: Request, id: Str, form: RoleForm) -> Response {
-  permission = members.as_staff(caller)
   database.write(request, caller, (state, tx) => {
-    members.set_role(edit tx, id, form.role.rank, permission, database)
+    if access.is_caller(tx, id) {
+      fail error.forbidden("you can't change your own role", code: "outranked")
+    }
+
+    // `as_staff` wouldn't cover another admin.
+    members.set_role(edit tx, id, form.role.rank, members.allowed_by_app(), database)
 
     // This comes second, since the stored rules look at the roles that the change leaves.
     access.permit(tx, :administer)

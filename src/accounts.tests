@@ -1,4 +1,5 @@
-import server/scenarios { anonymous, stored_rows }
+import tasks
+import server/scenarios { TestClient, anonymous, start, stored_rows }
 import ./scenes { Ask, call_slowly, give_role, healthy_bank, hire, sign_up, signed_in, with_server }
 
 test "someone sees nothing before they have a role, or after they lose it" with scenarios {
@@ -53,6 +54,89 @@ test "only an admin gives out roles" with scenarios {
     expect give_role(cy.client, cy.id, "admin").status() == 403
     expect give_role(admin, cy.id, "king").status() == 400
     expect give_role(admin, "nobody", "tester").status() == 404
+  })
+}
+
+fn root() -> scenes.Person {
+  id = anonymous().post("/login", "name=root&password=root+password", :form).text_at("id")
+  scenes.Person { id, client: signed_in("root") }
+}
+
+fn admins_seen_by(client: TestClient) -> List<Text> {
+  people = json.decode<List<PersonView>>(client.get("/people").json_at("items"))
+  people.filter(person => person.role is :admin).map(person => person.name).sorted()
+}
+
+test "an admin may give another admin any role, but nobody changes their own" with scenarios {
+  role = each(Role.all)
+  with_server(() => {
+    first = root()
+    al = hire(first.client, "al", "admin")
+    for admin in [first, al] {
+      refused = give_role(admin.client, admin.id, role.name)
+      expect refused.status() == 403 and refused.text_at("error") == "outranked"
+    }
+
+    expect admins_seen_by(al.client) == ["al", "root"]
+    expect give_role(al.client, first.id, role.name).text_at("role") == role.name
+    expect stored_rows("committee").size == if role is :committee { 1 } else { 0 }
+    expect give_role(first.client, al.id, "admin").status()
+      == if role is :admin { 200 } else { 403 }
+  })
+}
+
+test "an admin who is removed stays out, even after a restart under their name" with scenarios {
+  with_server(() => {
+    first = root()
+    al = hire(first.client, "al", "admin")
+    expect give_role(al.client, first.id, "outsider").status() == 200
+    expect first.client.get("/waivers").status() == 403
+
+    start(["ADMIN_NAME=root", "ADMIN_PASSWORD=root password"])
+    for client in [first.client, signed_in("root")] {
+      expect client.get("/waivers").status() == 403
+    }
+
+    expect admins_seen_by(al.client) == ["al"]
+  })
+}
+
+test "an admin who is added by a restart can remove a stolen one" with scenarios {
+  with_server(() => {
+    stolen = root()
+    start(["ADMIN_NAME=rescue", "ADMIN_PASSWORD=rescue password"])
+    rescue = signed_in("rescue")
+    expect give_role(rescue, stolen.id, "outsider").status() == 200
+    expect stolen.client.get("/waivers").status() == 403
+    expect admins_seen_by(rescue) == ["rescue"]
+  })
+}
+
+test "of two admins who remove each other at the same moment, one remains" with scenarios {
+  with_server(() => {
+    first = root()
+    admins = [first, hire(first.client, "al", "admin")]
+    statuses = simulate(only: [], () => tasks.map_index(2, at => {
+      give_role(admins[at].client, admins[1 - at].id, "outsider").status()
+    }))
+
+    expect statuses.count(status => status == 200) == 1
+    winner = if statuses[0] == 200 { 0 } else { 1 }
+    expect admins_seen_by(admins[winner].client) == [if winner == 0 { "root" } else { "al" }]
+    expect admins[1 - winner].client.get("/waivers").status() == 403
+  })
+}
+
+test "an admin who has been removed can't finish removing the other" with scenarios {
+  with_server(() => {
+    first = root()
+    al = hire(first.client, "al", "admin")
+    reply = call_slowly(al.client, "PUT", "/people/{first.id}/role", `{"role":"outsider"}`, () => {
+      expect give_role(first.client, al.id, "outsider").status() == 200
+    })
+
+    expect reply.status() == 503
+    expect admins_seen_by(first.client) == ["root"]
   })
 }
 

@@ -79,6 +79,26 @@ test "nobody acts in a role that they no longer have" {
   expect "{tx.broken_rule?.text() else "none"}" == "nobody acts in a role that they no longer have"
 }
 
+// Returns the first rule that's broken if `by`, who began with `role`, makes Bo an admin. Al and Bo
+// are outsiders by then.
+fn promotion_breaks(by: Str, role: Role) -> Text? {
+  var tx = saved_state.fake_tx(by, now, role.rank)
+  al = members.add_account(edit tx, "al", members.no_password(), database)
+  bo = members.add_account(edit tx, "bo", members.no_password(), database)
+  if by == "al" { saved_state.act_as(edit tx, al.id) }
+  if by == "bo" { saved_state.act_as(edit tx, bo.id) }
+  members.set_role(edit tx, bo.id, Role.admin.rank, members.allowed_by_app(), database)
+  saved_state.run_rules(starting_state(), starting_state(), edit tx)
+  "{(try tx.broken_rule).text()}"
+}
+
+test "only an admin sets a role, and never their own" {
+  rule = "only an admin sets a role, and never their own"
+  expect promotion_breaks("root", :admin) is none
+  expect promotion_breaks("cy", :committee) == rule
+  for by in ["al", "bo"] { expect promotion_breaks(by, :admin) == rule }
+}
+
 test "nothing leaves the catalog" {
   rule = "nothing leaves the catalog"
   expect root().breaks(state => state.controls.remove(mfa)) == rule
