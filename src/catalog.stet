@@ -4,7 +4,10 @@ import server/http { Request, Response, Staff }
 import server/verbs { Verbs }
 import ./access { Insider }
 import ./paging { Page, Paging }
-import ./state { Control, ControlId, Department, MaxDays, System, SystemId, Title, database }
+import ./state {
+  Control, ControlId, Department, MaxDays, MinBreakDays, System, SystemId, Title, database,
+  usual_break_days,
+}
 
 pub fn add_routes(edit router: http.Router<Text>) {
   router.read("GET /controls", list_controls)
@@ -13,11 +16,17 @@ pub fn add_routes(edit router: http.Router<Text>) {
   router.write("PUT /systems/:id", put_system)
 }
 
-data ControlForm is Json { title: Title, max_days: MaxDays }
-data ControlView is Json { id: ControlId, title: Text, max_days: Int }
+data ControlForm is Json {
+  title: Title,
+  max_days: MaxDays,
+  min_break_days: MinBreakDays = usual_break_days,
+}
+
+data ControlView is Json { id: ControlId, title: Text, max_days: Int, min_break_days: Int }
 
 fn view_control(id: ControlId, control: Control) -> ControlView {
-  ControlView { id, title: control.title, max_days: control.max_days }
+  Control { title, max_days, min_break_days } = control
+  ControlView { id, title, max_days, min_break_days }
 }
 
 fn list_controls(_: Insider, request: Request, paging: Paging) -> Page<ControlView> {
@@ -36,7 +45,8 @@ fn put_control(
 ) -> Response {
   database.write(request, caller, (state, tx) => {
     access.permit(tx, :administer)
-    control = Control { title: form.title, max_days: form.max_days }
+    ControlForm { title, max_days, min_break_days } = form
+    control = Control { title, max_days, min_break_days }
     state.controls.put(id, control)
     http.json_of(200, view_control(id, control))
   })

@@ -23,8 +23,18 @@ pub type Department = distinct Slug
 pub type Title = Text where not it.is_blank() and it.size <= 200, "must be 1 to 200 bytes of text"
 pub type Note = Text where it.size <= 4_000
 pub type MaxDays = Int where 1 <= it <= 36_500
+pub type MinBreakDays = Int where 1 <= it <= 3_650
 
-pub data Control { title: Title, max_days: MaxDays }
+// Controls that were saved before they had a `min_break_days` are read with this, so it can't
+// change.
+pub const usual_break_days = 30
+
+pub data Control {
+  title: Title,
+  max_days: MaxDays,
+  min_break_days: MinBreakDays = usual_break_days,
+}
+
 pub data System { title: Title, department: Department }
 
 // Who did something, and when.
