@@ -3,8 +3,9 @@
 A risk committee's HTTP service for temporary policy exceptions. A waiver switches one control off on
 some systems for some days, provided that one set of substitute controls is operating on all of them.
 The service follows those substitutes across time. It suspends a waiver on the days that it has no
-complete set, finds circular reliance, counts back-to-back waivers as one, and shows the committee
-what a request would do before the vote. NOTES.md has the choices made where SPEC.md is silent.
+complete set, finds circular reliance, counts waivers as one until there's a full break between them,
+and shows the committee what a request would do before the vote. NOTES.md has the rules that SPEC.md
+doesn't give.
 
 ## Running it
 
@@ -92,8 +93,11 @@ src/meaning.stet, from the lookups in the tables through to the result.
   suspended on the others. That holds of its footing and of its status.
 - A waiver is never in force on a day when each of its sets has a waived control, so waivers can't hold
   each other up in a circle.
-- A request that would be part of an unbroken stretch of counted days longer than the maximum is found
-  too long, however the other waivers are cut up, and no other request is.
+- A request is found too long if it would be part of a stretch with more counted days than `max_days`
+  and no break of `min_break_days`, however the other waivers are cut up, and no other request is. So
+  one that's within the maximum never leaves the control off for longer without such a break.
+- A run goes from the first counted day after a full break to the last before the next, and its length
+  is the number of counted days in it.
 - A report misses no circle, and an assessment misses none that the approval would bring about. This
   rests on a check of the graph library's answer, which is made on every call. That each reported
   circle is real is only tested.
@@ -139,8 +143,8 @@ by the function that's proved above.
 ## What's only tested
 - The whole service against a day-by-day model (src/model.tests): statuses, footing, the causes of
   outages, runs, objections, whom a request undermines, and both reports over several periods. Its
-  committee, maximums and departments change as it goes, and it has rejections, withdrawals, requesters
-  who become testers, and a kill.
+  committee, maximums, breaks and departments change as it goes, and it has rejections, withdrawals,
+  requesters who become testers, and a kill.
 - That the committee is those who have that role, that the name beside an author's id is theirs, and
   that one day's results are in the order they were recorded.
 - Who may call each route, and that no reply to an outsider depends on a waiver, a vote or a result.

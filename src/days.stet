@@ -89,3 +89,14 @@ pub fn gaps(window: Span, spans: [Span]) -> List<Span> {
   if next <= window.last { found.push(Span { first: next, last: window.last }) }
   found
 }
+
+pub spec fn covered_in(spans: [Span], first: Int, last: Int) -> Int {
+  range_list(first, last + 1).count(day => covers(spans, day))
+}
+
+// Returns how many days of `window` any of `spans` covers.
+pub fn count_covered(window: Span, spans: [Span]) -> Int {
+  claim result == covered_in(spans, window.first, window.last)
+
+  window.length() - gaps(window, spans).sum(gap => gap.length())
+}

@@ -1,44 +1,56 @@
-// The maximum duration, toward which waivers that touch or overlap count as one.
-import ./days { Day, Span, all_time, covers, gaps }
+// The maximum duration, toward which waivers count as one until there's a full break between them.
+import ./days { Day, Span, all_time, count_covered, covered_in, covers, gaps }
 
-// Returns the unbroken run of waived days that `asked` would be part of.
-pub fn run_with(asked: Span, others: [Span]) -> Span {
-  claim result.first <= asked.first and asked.last <= result.last
-  claim every day: Day {
-    if result.has(day) { asked.has(day) or covers(others, day) }
+// None of the `min_break` days from `first` on is counted.
+pub spec fn is_break(counted: [Span], first: Int, min_break: Int) -> Bool {
+  every day: Day {
+    if first <= day < first + min_break { not covers(counted, day) }
   }
+}
 
-  claim not covers(others, result.first - 1) and not covers(others, result.last + 1)
-
-  free = gaps(all_time, others)
-  var first = all_time.first, last = all_time.last
-  for at, gap in free {
-    invariant every day: Day {
-      if first <= day <= last and covers(free[..at], day) { asked.has(day) }
+pub spec fn is_unbroken(counted: [Span], min_break: Int, stretch: Span) -> Bool {
+  every first: Day {
+    if stretch.first <= first and first + min_break - 1 <= stretch.last {
+      not is_break(counted, first, min_break)
     }
-
-    if gap.first < asked.first { first = max(first, min(gap.last + 1, asked.first)) }
-    if gap.last > asked.last { last = min(last, max(gap.first - 1, asked.last)) }
   }
-
-  Span { first, last }
 }
 
-pub fn is_too_long(run: Span, max_days: Int) -> Bool {
-  claim result == (run.last - run.first >= max_days)
+// Returns the run that `asked` would be part of, from its first counted day to its last, and the
+// number of counted days in it.
+pub fn run_with(asked: Span, others: [Span], min_break: Int) -> (Span, Int) {
+  require min_break >= 1
+  spec all = others + [asked]
+  claim result.0.first <= asked.first and asked.last <= result.0.last
+  claim covers(all, result.0.first) and covers(all, result.0.last)
+  claim is_unbroken(all, min_break, result.0)
+  claim is_break(all, result.0.first - min_break, min_break)
+    and is_break(all, result.0.last + 1, min_break)
+  claim result.1 == covered_in(all, result.0.first, result.0.last)
 
-  run.length() > max_days
+  counted = others + [asked]
+  free = gaps(all_time, counted)
+  var first = all_time.first, last = all_time.last
+  for gap in free {
+    if not ends_run(gap, min_break) { continue }
+    if gap.last < asked.first { first = max(first, gap.last + 1) }
+    if gap.first > asked.last { last = min(last, gap.first - 1) }
+  }
+
+  run = Span { first, last }
+  (run, count_covered(run, counted))
 }
 
-// However the other waivers are cut up or ordered, a request that isn't too long is never part of
-// a stretch of more than `max_days` on which the control is waived every day.
-pub proof fn splitting_gains_nothing(asked: Span, others: [Span], max_days: Int, stretch: Span) {
-  require stretch.first <= asked.last and asked.first <= stretch.last
-  require every day: Day {
-    if stretch.has(day) { asked.has(day) or covers(others, day) }
-  }
+// A gap at either end of time has nothing beyond it, so it ends a run however short it is.
+fn ends_run(gap: Span, min_break: Int) -> Bool {
+  gap.length() >= min_break or gap.first == all_time.first or gap.last == all_time.last
+}
 
-  claim if stretch.last - stretch.first >= max_days {
-    is_too_long(run_with(asked, others), max_days)
-  }
+// However the other waivers are cut up or ordered, no stretch that has a day of the request and no
+// full break has more counted days than its run.
+pub proof fn splitting_gains_nothing(asked: Span, others: [Span], min_break: Int, stretch: Span) {
+  require min_break >= 1 and stretch.first <= asked.last and asked.first <= stretch.last
+  require is_unbroken(others + [asked], min_break, stretch)
+  claim covered_in(others + [asked], stretch.first, stretch.last)
+    <= run_with(asked, others, min_break).1
 }

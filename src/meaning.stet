@@ -2,7 +2,7 @@
 // and they share no code with what they judge but `day_of`, which has a claim of its own.
 import ./days { Day, Span, day_of }
 import ./exposure { Peak }
-import ./state { ControlId, Department, State, SystemId, TestKey }
+import ./state { Control, ControlId, Department, State, SystemId, TestKey }
 import ./tally { Choice }
 import ./waiver { Terms, Waiver }
 
@@ -200,36 +200,105 @@ pub spec fn is_used_up(state: State, control: ControlId, system: SystemId, day: 
   }
 }
 
-// `run` is the period that these terms ask for, with all the used days that lead up to it or follow
-// it without a break.
-pub spec fn is_whole_run(state: State, terms: Terms, system: SystemId, run: Span) -> Bool {
+// These terms ask for this day, or it's already used up.
+pub spec fn is_counted(state: State, terms: Terms, system: SystemId, day: Int) -> Bool {
+  terms.period.first <= day <= terms.period.last or is_used_up(state, terms.control, system, day)
+}
+
+pub spec fn counted_in(state: State, terms: Terms, system: SystemId, stretch: Span) -> Int {
+  range_list(stretch.first, stretch.last + 1).count(day => is_counted(state, terms, system, day))
+}
+
+// None of the `min_break` days from `first` on is counted.
+pub spec fn is_break(
+  state: State,
+  terms: Terms,
+  system: SystemId,
+  first: Int,
+  min_break: Int,
+) -> Bool {
+  every day: Day {
+    if first <= day < first + min_break { not is_counted(state, terms, system, day) }
+  }
+}
+
+// There's no such break within `stretch`.
+pub spec fn is_unbroken(
+  state: State,
+  terms: Terms,
+  system: SystemId,
+  min_break: Int,
+  stretch: Span,
+) -> Bool {
+  every first: Day {
+    if stretch.first <= first and first + min_break - 1 <= stretch.last {
+      not is_break(state, terms, system, first, min_break)
+    }
+  }
+}
+
+// `run` has the period that these terms ask for, and goes from the first counted day after a full
+// break to the last before the next.
+pub spec fn is_whole_run(
+  state: State,
+  terms: Terms,
+  system: SystemId,
+  min_break: Int,
+  run: Span,
+) -> Bool {
   run.first <= terms.period.first
     and terms.period.last <= run.last
-    and is_unbroken(state, terms, system, run)
-    and not is_used_up(state, terms.control, system, run.first - 1)
-    and not is_used_up(state, terms.control, system, run.last + 1)
+    and is_counted(state, terms, system, run.first)
+    and is_counted(state, terms, system, run.last)
+    and is_unbroken(state, terms, system, min_break, run)
+    and is_break(state, terms, system, run.first - min_break, min_break)
+    and is_break(state, terms, system, run.last + 1, min_break)
 }
 
-// Each day of `stretch` is either asked for by these terms, or is already used up.
-pub spec fn is_unbroken(state: State, terms: Terms, system: SystemId, stretch: Span) -> Bool {
-  every day: Day {
-    if stretch.first <= day <= stretch.last {
-      terms.period.first <= day <= terms.period.last
-        or is_used_up(state, terms.control, system, day)
-    }
+// These terms would be part of a stretch with no full break and more counted days than the maximum.
+pub spec fn passes_maximum_on(
+  state: State,
+  terms: Terms,
+  system: SystemId,
+  control: Control,
+) -> Bool {
+  any stretch: Span {
+    stretch.first <= terms.period.last
+      and terms.period.first <= stretch.last
+      and is_unbroken(state, terms, system, control.min_break_days, stretch)
+      and counted_in(state, terms, system, stretch) > control.max_days
   }
 }
 
-// On one of their systems, these terms would be part of a stretch that's longer than the maximum.
 pub spec fn passes_maximum(state: State, terms: Terms) -> Bool {
-  state.controls.row(terms.control) is some(control) and any system in terms.systems {
-    any stretch: Span {
-      stretch.first <= terms.period.last
-        and terms.period.first <= stretch.last
-        and stretch.last - stretch.first + 1 > control.max_days
-        and is_unbroken(state, terms, system, stretch)
+  state.controls.row(terms.control) is some(control)
+    and any system in terms.systems { passes_maximum_on(state, terms, system, control) }
+}
+
+// If terms are within the maximum, then around their days the control is never really off for more
+// than `max_days` without being back on for `min_break_days` in a row.
+pub proof fn maximum_bounds_waived_days(
+  state: State,
+  terms: Terms,
+  system: SystemId,
+  control: Control,
+  stretch: Span,
+) {
+  require state.controls.row(terms.control) == some(control) and terms.systems.has(system)
+  require not passes_maximum(state, terms)
+  require stretch.first <= terms.period.last and terms.period.first <= stretch.last
+  require every first: Day {
+    if stretch.first <= first and first + control.min_break_days - 1 <= stretch.last {
+      any day: Day {
+        first <= day < first + control.min_break_days
+          and is_waived(state, terms.control, system, day)
+      }
     }
   }
+
+  claim range_list(stretch.first, stretch.last + 1)
+      .count(day => is_waived(state, terms.control, system, day))
+    <= control.max_days
 }
 
 // ## Exposure

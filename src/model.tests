@@ -28,6 +28,7 @@ data Granted { id: Text, ask: Ask, by: Text, start: Int, stop: Int, is_ended: Bo
 data Model {
   today: Int = 0,
   max_days: Map<Text, Int> = Map(),
+  min_break_days: Map<Text, Int> = Map(),
   owners: Map<Text, Text> =
     Map.of_pairs([("app", "retail"), ("cards", "retail"), ("fx", "markets")]),
   tests: List<Tested> = [],
@@ -130,19 +131,32 @@ fn Model.is_counted(self, control: Str, system: Str, day: Int) -> Bool {
   })
 }
 
-// The first and last of the days that would count as one with this request's.
-fn Model.run(self, ask: Ask, system: Str) -> (Int, Int) {
-  var first = ask.first, last = ask.last
-  while @is_counted(ask.control, system, first - 1) { first -= 1 }
-  while @is_counted(ask.control, system, last + 1) { last += 1 }
-  (first, last)
+// The counted days that are met by going from `edge` a `step` at a time, until a full break.
+fn Model.counted_beyond(self, control: Str, system: Str, edge: Int, step: Int) -> List<Int> {
+  var found = List<Int>(), day = edge, rested = 0
+  while rested < @min_break_days[control] {
+    day += step
+    if @is_counted(control, system, day) {
+      found.push(day)
+      rested = 0
+    } else {
+      rested += 1
+    }
+  }
+
+  found
+}
+
+// The first and last of the days that would count as one with this request's, and their number.
+fn Model.run(self, ask: Ask, system: Str) -> (Int, Int, Int) {
+  earlier = @counted_beyond(ask.control, system, ask.first, -1)
+  later = @counted_beyond(ask.control, system, ask.last, 1)
+  length = earlier.size + (ask.last - ask.first + 1) + later.size
+  (earlier.last() else ask.first, later.last() else ask.last, length)
 }
 
 fn Model.is_too_long(self, ask: Ask) -> Bool {
-  ask.systems.any(system => {
-    (first, last) = @run(ask, system)
-    last - first + 1 > @max_days[ask.control]
-  })
+  ask.systems.any(system => @run(ask, system).2 > @max_days[ask.control])
 }
 
 // Each outage of one of this waiver's substitutes, as `outages_in` writes them.
@@ -283,10 +297,11 @@ fn assess(bank: Bank, model: Model, request: Filed) -> Text? {
   expect circles_in(shown) == circles_json(circles, known: model.circles(new.start, new.stop))
   expect shown.int_at("runs.size") == ask.systems.size
   for at, system in ask.systems {
-    (first, last) = model.run(ask, system)
+    (first, last, length) = model.run(ask, system)
     expect shown.text_at("runs.{at}.system") == system
     expect shown.json_at("runs.{at}.days") == dates(first, last)
-    expect shown.int_at("runs.{at}.length") == last - first + 1
+    expect shown.int_at("runs.{at}.length") == length
+    expect shown.int_at("runs.{at}.min_break_days") == model.min_break_days[ask.control]
     expect shown.int_at("runs.{at}.max_days") == model.max_days[ask.control]
   }
 
@@ -447,10 +462,14 @@ fn compare(bank: Bank, model: Model, edit rng: random.Rng) {
   compare_reports(bank, model, "?first_day={date(first)}&last_day={date(last)}", first, last)
 }
 
-fn set_max_days(bank: Bank, edit model: Model, control: Str, max_days: Int) {
-  body = json.object().put("title", "A control").put("max_days", max_days).finish()
-  expect bank.admin.put("/controls/{control}", body).status() == 200
+fn set_limits(bank: Bank, edit model: Model, control: Str, max_days: Int, min_break_days: Int) {
+  body = json.object()
+    .put("title", "A control")
+    .put("max_days", max_days)
+    .put("min_break_days", min_break_days)
+  expect bank.admin.put("/controls/{control}", body.finish()).status() == 200
   model.max_days[control] = max_days
+  model.min_break_days[control] = min_break_days
 }
 
 fn move_system(bank: Bank, edit model: Model, system: Str, department: Str) {
@@ -494,7 +513,7 @@ test "the server agrees with a day-by-day model" (seed: u64) with scenarios {
     staffed = Staffed { bank, hired }
     var rng = random.new(seed), model = Model {}
     for control in controls {
-      set_max_days(bank, edit model, control, 8)
+      set_limits(bank, edit model, control, 8, 1 + rng.below(4))
       for system in systems {
         if rng.below(12) > 0 {
           record(bank, edit model, Tested { control, system, day: -7, passed: true })
@@ -525,7 +544,7 @@ test "the server agrees with a day-by-day model" (seed: u64) with scenarios {
           pass_days(1)
           model.today += 1
         }
-        13 => set_max_days(bank, edit model, control, 4 + rng.below(8))
+        13 => set_limits(bank, edit model, control, 4 + rng.below(8), 1 + rng.below(4))
         14 => move_system(bank, edit model, system, pick(edit rng, departments, 1)[0])
         15 => reseat(staffed, edit model, pick(edit rng, ["di", "ed"], 1)[0])
         16 => if not model.waiting.is_empty() {

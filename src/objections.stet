@@ -15,7 +15,7 @@ pub Objection is Json
 pub fn Objection.as_error(self) -> error.Error {
   match self {
     :too_long => error.conflict(
-      "with any waivers that it adjoins, this would pass the control's maximum duration",
+      "with any waivers in its run, this would pass the control's maximum duration",
       code: "too_long",
     )
     :circle => error.conflict("this would be part of a circle of reliance", code: "circle")

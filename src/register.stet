@@ -7,7 +7,7 @@ import ./duration
 import ./footing { Footing, Safeguard }
 import ./meaning
 import ./safeguards
-import ./state { ControlId, State, SystemId, TestKey }
+import ./state { Control, ControlId, State, SystemId, TestKey }
 import ./tally { Tally }
 import ./waiver { Decision, Terms, Waiver }
 
@@ -67,9 +67,14 @@ pub fn waivers_from(state: State, first: Day) -> List<Text> {
   Set.of(ids).keys()  // A proof doesn't know that the index has each row only once.
 }
 
-pub data Run { system: SystemId, days: Span, max_days: Int }
+// `length` is the number of counted days in `days`, so it leaves out the short breaks.
+pub data Run { system: SystemId, days: Span, length: Int, max_days: Int, min_break_days: Int }
 
-pub fn Run.is_too_long(self) -> Bool { duration.is_too_long(@days, @max_days) }
+pub fn Run.is_too_long(self) -> Bool {
+  claim result == (@length > @max_days)
+
+  @length > @max_days
+}
 
 // Returns the days that count toward this control's maximum duration on this system.
 fn used_days(state: State, control: ControlId, system: SystemId) -> List<Span> {
@@ -99,26 +104,35 @@ fn used_days(state: State, control: ControlId, system: SystemId) -> List<Span> {
   used
 }
 
-fn run_on(state: State, terms: Terms, system: SystemId) -> Span {
-  claim meaning.is_whole_run(state, terms, system, result)
-
-  duration.run_with(terms.period, used_days(state, terms.control, system))
+// `run` is the one that these terms would be part of on its system, under this control's limits.
+spec fn is_run_of(state: State, terms: Terms, control: Control, run: Run) -> Bool {
+  run.max_days == control.max_days
+    and run.min_break_days == control.min_break_days
+    and meaning.is_whole_run(state, terms, run.system, control.min_break_days, run.days)
+    and run.length == meaning.counted_in(state, terms, run.system, run.days)
+    and run.is_too_long() == meaning.passes_maximum_on(state, terms, run.system, control)
 }
 
-// Returns the run of waived days that these terms would be part of, on each of their systems.
+fn run_on(state: State, terms: Terms, control: Control, system: SystemId) -> Run {
+  claim result.system == system and is_run_of(state, terms, control, result)
+
+  Control { title: _, max_days, min_break_days } = control
+  used = used_days(state, terms.control, system)
+  (days, length) = duration.run_with(terms.period, used, min_break_days)
+  Run { system, days, length, max_days, min_break_days }
+}
+
+// Returns the run of counted days that these terms would be part of, on each of their systems.
 pub fn runs(state: State, terms: Terms) -> List<Run> {
   claim result.size == terms.systems.size
   claim every at, run in result {
     run.system == terms.systems[at]
-      and meaning.is_whole_run(state, terms, run.system, run.days)
       and state.controls.row(terms.control) is some(control)
-      and control.max_days == run.max_days
+      and is_run_of(state, terms, control, run)
   }
 
   control = state.controls.get(terms.control) else panic("nothing leaves the catalog")
-  terms.systems.map(system => {
-    Run { system, days: run_on(state, terms, system), max_days: control.max_days }
-  })
+  terms.systems.map(system => run_on(state, terms, control, system))
 }
 
 // Judges any number of waivers in one state, and looks each safeguard up only once.

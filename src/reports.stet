@@ -96,7 +96,7 @@ fn show_exposure(_: Insider, request: Request, period: Period) -> ExposureView {
   })
 }
 
-data RunView { system: SystemId, days: Dates, length: Int, max_days: Int }
+data RunView { system: SystemId, days: Dates, length: Int, max_days: Int, min_break_days: Int }
 data UnderminedView { waiver: Text, title: Text, systems: List<SystemId>, suspended: List<Dates> }
 data ChangeView { department: Department, now: PeakView, if_approved: PeakView }
 
@@ -119,8 +119,9 @@ fn view_assessment(found: Assessment) -> AssessmentView {
     runs: review.runs.map(run => RunView {
       system: run.system,
       days: run.days.dates(),
-      length: run.days.length(),
+      length: run.length,
       max_days: run.max_days,
+      min_break_days: run.min_break_days,
     }),
     circles: found.circles.map(view_circle),
     undermines: found.undermines.map(other => UnderminedView {
