@@ -118,8 +118,6 @@ checks them on every change.
 - Only an admin changes the catalog or the committee, and only a tester records a test. A tester files
   no request. Only its requester withdraws a request, and only they or the committee end a waiver. An
   outsider changes none of the bank's data. What counts is the caller's role as the change is saved.
-- Only an admin sets a role, and never their own. They're still an admin once it's saved, so there's
-  always one.
 - Nobody records a pass for a substitute of their own waiver, on one of its systems, while it's pending
   or waives a day from the pass's onward. No other pass can change that waiver's footing on its days.
 - A member votes only for themselves, on someone else's pending request. A decision is made by a member
@@ -134,11 +132,14 @@ checks them on every change.
   the real data, and not an edited copy, is only tested.
 
 A server that refused everything would keep those rules too, so the tests show that fair requests get
-through. Accounts are kept by the server library, and these rules cover only the setting of a role.
+through. Accounts and roles are kept by the server library, and these proofs don't cover them.
 
 ## What's checked at run time
 The store refuses an approval that passes the maximum duration. It works that out again in the change,
 by the function that's proved above.
+
+It also refuses a change of role unless it's made by someone else, who is still an admin as it's saved.
+So there's always an admin.
 
 ## What's only tested
 - The whole service against a day-by-day model (src/model.tests): statuses, footing, the causes of

@@ -1,5 +1,7 @@
 // Spans of whole days. Every question about time is answered by `gaps`, so its cost depends on the
 // number of spans and not on their length.
+part proofs/days
+
 import json { Json }
 import time
 
@@ -54,6 +56,12 @@ pub fn share_a_day(these: [Span], those: [Span]) -> Bool {
   these.any(one => those.any(other => one.first <= other.last and other.first <= one.last))
 }
 
+pub spec fn are_in_order(spans: [Span]) -> Bool {
+  every j in 0..spans.size {
+    every i in 0..j { spans[i].last < spans[j].first }
+  }
+}
+
 // Returns the days of `window` that none of `spans` covers, in order, and with at least a day
 // between one span and the next.
 pub fn gaps(window: Span, spans: [Span]) -> List<Span> {
@@ -68,10 +76,13 @@ pub fn gaps(window: Span, spans: [Span]) -> List<Span> {
       and (gap.last == window.last or covers(spans, gap.last + 1))
   }
 
+  claim are_in_order(result)
+
   in_order = spans.sorted_by(span => span.first)
   var found = List<Span>(), next: Int = window.first
   for at, span in in_order {
     invariant window.first <= next
+    invariant are_in_order(found) and every gap in found { gap.last < next }
     invariant every done in in_order[..at] { done.last < next }
 
     // `found` has the free days that come before `next`.
@@ -90,13 +101,20 @@ pub fn gaps(window: Span, spans: [Span]) -> List<Span> {
   found
 }
 
+// This is `covers` for a proof's numbers, which have no limit.
+pub spec fn is_covered(spans: [Span], day: Int) -> Bool {
+  all_time.first <= day <= all_time.last and covers(spans, day)
+}
+
 pub spec fn covered_in(spans: [Span], first: Int, last: Int) -> Int {
-  range_list(first, last + 1).count(day => covers(spans, day))
+  range_list(first, last + 1).count(day => is_covered(spans, day))
 }
 
 // Returns how many days of `window` any of `spans` covers.
 pub fn count_covered(window: Span, spans: [Span]) -> Int {
   claim result == covered_in(spans, window.first, window.last)
 
-  window.length() - gaps(window, spans).sum(gap => gap.length())
+  free = gaps(window, spans)
+  proof gaps_fill_the_rest(spans, free, window.first, window.last)
+  window.length() - free.sum(gap => gap.length())
 }

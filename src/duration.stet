@@ -1,5 +1,5 @@
 // The maximum duration, toward which waivers count as one until there's a full break between them.
-import ./days { Day, Span, all_time, count_covered, covered_in, covers, gaps }
+import ./days { Day, Span, all_time, count_covered, covered_in, covers, gaps, is_covered }
 
 // None of the `min_break` days from `first` on is counted.
 pub spec fn is_break(counted: [Span], first: Int, min_break: Int) -> Bool {
@@ -30,14 +30,41 @@ pub fn run_with(asked: Span, others: [Span], min_break: Int) -> (Span, Int) {
 
   counted = others + [asked]
   free = gaps(all_time, counted)
+  prove every day: Day {
+    if asked.has(day) { covers(counted, day) }
+  }
+
+  prove every gap in free {
+    every day: Day {
+      if gap.has(day) { covers(free, day) and not covers(counted, day) }
+    }
+  }
+
+  prove every gap in free { gap.last < asked.first or asked.last < gap.first } by {
+    prove covers(free, gap.first)
+    prove not gap.has(asked.first)
+  }
+
   var first = all_time.first, last = all_time.last
-  for gap in free {
+  for at, gap in free {
+    invariant first <= asked.first and asked.last <= last
+    invariant (first == all_time.first
+        and every done in free[..at] { done.first != all_time.first })
+      or (covers(counted, first) and is_break(counted, first - min_break, min_break))
+    invariant (last == all_time.last and every done in free[..at] { done.last != all_time.last })
+      or (covers(counted, last) and is_break(counted, last + 1, min_break))
+    invariant every done in free[..at] {
+      if ends_run(done, min_break) { done.last < first or last < done.first }
+    }
+
     if not ends_run(gap, min_break) { continue }
     if gap.last < asked.first { first = max(first, gap.last + 1) }
     if gap.first > asked.last { last = min(last, gap.first - 1) }
   }
 
   run = Span { first, last }
+  prove covers(counted, all_time.first) != covers(free, all_time.first)
+  prove covers(counted, all_time.last) != covers(free, all_time.last)
   (run, count_covered(run, counted))
 }
 
@@ -53,4 +80,15 @@ pub proof fn splitting_gains_nothing(asked: Span, others: [Span], min_break: Int
   require is_unbroken(others + [asked], min_break, stretch)
   claim covered_in(others + [asked], stretch.first, stretch.last)
     <= run_with(asked, others, min_break).1
+
+  counted = others + [asked]
+  run = run_with(asked, others, min_break).0
+  days.counts_no_fewer(
+    stretch.first,
+    stretch.last,
+    day => is_covered(counted, day),
+    run.first,
+    run.last,
+    day => is_covered(counted, day),
+  )
 }

@@ -299,6 +299,21 @@ pub proof fn maximum_bounds_waived_days(
   claim range_list(stretch.first, stretch.last + 1)
       .count(day => is_waived(state, terms.control, system, day))
     <= control.max_days
+
+  prove every day: Day {
+    if is_waived(state, terms.control, system, day) { is_counted(state, terms, system, day) }
+  }
+
+  prove is_unbroken(state, terms, system, control.min_break_days, stretch)
+
+  days.counts_no_fewer(
+    stretch.first,
+    stretch.last,
+    day => is_waived(state, terms.control, system, day),
+    stretch.first,
+    stretch.last,
+    day => is_counted(state, terms, system, day),
+  )
 }
 
 // ## Exposure

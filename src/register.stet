@@ -70,11 +70,7 @@ pub fn waivers_from(state: State, first: Day) -> List<Text> {
 // `length` is the number of counted days in `days`, so it leaves out the short breaks.
 pub data Run { system: SystemId, days: Span, length: Int, max_days: Int, min_break_days: Int }
 
-pub fn Run.is_too_long(self) -> Bool {
-  claim result == (@length > @max_days)
-
-  @length > @max_days
-}
+pub fn Run.is_too_long(self) -> Bool { @length > @max_days }
 
 // Returns the days that count toward this control's maximum duration on this system.
 fn used_days(state: State, control: ControlId, system: SystemId) -> List<Span> {
@@ -118,8 +114,17 @@ fn run_on(state: State, terms: Terms, control: Control, system: SystemId) -> Run
 
   Control { title: _, max_days, min_break_days } = control
   used = used_days(state, terms.control, system)
-  (days, length) = duration.run_with(terms.period, used, min_break_days)
-  Run { system, days, length, max_days, min_break_days }
+  (span, length) = duration.run_with(terms.period, used, min_break_days)
+  spec counted = used + [terms.period]
+  prove every day: Day {
+    covers(counted, day) == meaning.is_counted(state, terms, system, day)
+  }
+
+  proof counts_as_saved(state, terms, system, counted, span)
+  proof breaks_as_saved(state, terms, system, counted, min_break_days, span)
+  prove meaning.is_whole_run(state, terms, system, min_break_days, span)
+  proof run_is_longest(state, terms, system, control, span)
+  Run { system, days: span, length, max_days, min_break_days }
 }
 
 // Returns the run of counted days that these terms would be part of, on each of their systems.

@@ -128,12 +128,11 @@ pub State is saved_state.Stored {
 
     is_admin = access.may(tx.role, :administer)
 
-    // Whoever sets a role is an admin once it's saved, so there's always one.
+    // Whoever sets a role is an admin once it's saved, so there's always one. It's only guarded,
+    // since a proof isn't told that a change starts with no new roles.
     admin_remains =
       tx.members.new_roles().all(new => is_admin and has_role and new.id != tx.user_id)
-    kept_admin_remains =
-      tx.keeps_rule("only an admin sets a role, and never their own", admin_remains)
-    proved require kept_admin_remains
+    tx.guard_rule("only an admin sets a role, and never their own", admin_remains)
 
     catalog_stays = controls.all_changes(before.controls, (_, _, control) => control is not none)
       and systems.all_changes(before.systems, (_, _, system) => system is not none)
