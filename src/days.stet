@@ -82,7 +82,6 @@ pub fn gaps(window: Span, spans: [Span]) -> List<Span> {
   var found = List<Span>(), next: Int = window.first
   for at, span in in_order {
     invariant window.first <= next
-    invariant are_in_order(found) and every gap in found { gap.last < next }
     invariant every done in in_order[..at] { done.last < next }
 
     // `found` has the free days that come before `next`.

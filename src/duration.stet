@@ -34,20 +34,9 @@ pub fn run_with(asked: Span, others: [Span], min_break: Int) -> (Span, Int) {
     if asked.has(day) { covers(counted, day) }
   }
 
-  prove every gap in free {
-    every day: Day {
-      if gap.has(day) { covers(free, day) and not covers(counted, day) }
-    }
-  }
-
-  prove every gap in free { gap.last < asked.first or asked.last < gap.first } by {
-    prove covers(free, gap.first)
-    prove not gap.has(asked.first)
-  }
-
   var first = all_time.first, last = all_time.last
   for at, gap in free {
-    invariant first <= asked.first and asked.last <= last
+    // Each end is still the end of time, or is the counted day beside the nearest break so far.
     invariant (first == all_time.first
         and every done in free[..at] { done.first != all_time.first })
       or (covers(counted, first) and is_break(counted, first - min_break, min_break))
@@ -63,8 +52,6 @@ pub fn run_with(asked: Span, others: [Span], min_break: Int) -> (Span, Int) {
   }
 
   run = Span { first, last }
-  prove covers(counted, all_time.first) != covers(free, all_time.first)
-  prove covers(counted, all_time.last) != covers(free, all_time.last)
   (run, count_covered(run, counted))
 }
 

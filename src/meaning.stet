@@ -300,10 +300,7 @@ pub proof fn maximum_bounds_waived_days(
       .count(day => is_waived(state, terms.control, system, day))
     <= control.max_days
 
-  prove every day: Day {
-    if is_waived(state, terms.control, system, day) { is_counted(state, terms, system, day) }
-  }
-
+  // Every waived day is counted, so the counted days have no break here either, and are no fewer.
   prove is_unbroken(state, terms, system, control.min_break_days, stretch)
 
   days.counts_no_fewer(

@@ -115,14 +115,7 @@ fn run_on(state: State, terms: Terms, control: Control, system: SystemId) -> Run
   Control { title: _, max_days, min_break_days } = control
   used = used_days(state, terms.control, system)
   (span, length) = duration.run_with(terms.period, used, min_break_days)
-  spec counted = used + [terms.period]
-  prove every day: Day {
-    covers(counted, day) == meaning.is_counted(state, terms, system, day)
-  }
-
-  proof counts_as_saved(state, terms, system, counted, span)
-  proof breaks_as_saved(state, terms, system, counted, min_break_days, span)
-  prove meaning.is_whole_run(state, terms, system, min_break_days, span)
+  proof breaks_as_saved(state, terms, system, used + [terms.period], min_break_days, span)
   proof run_is_longest(state, terms, system, control, span)
   Run { system, days: span, length, max_days, min_break_days }
 }

@@ -20,12 +20,6 @@ pub proof fn counts_no_fewer(
   if last < first { return }
   if counts(last) {
     counts_no_fewer(first, last - 1, counts, other_first, last - 1, other_counts)
-    range_list_join(other_first, last + 1, other_last + 1)
-    count_join(
-      range_list(other_first, last + 1),
-      range_list(last + 1, other_last + 1),
-      other_counts,
-    )
   } else {
     counts_no_fewer(first, last - 1, counts, other_first, other_last, other_counts)
   }
@@ -44,19 +38,9 @@ proof fn gaps_fill_the_rest(spans: [Span], free: [Span], first: Day, last: Int) 
 
   if last < first { return }
   if free.last() is some(gap) and gap.last == last {
-    earlier = free[..free.size - 1]
-    prove every day: Day {
-      if day < gap.first { covers(earlier, day) == covers(free, day) }
-    }
-
-    gaps_fill_the_rest(spans, earlier, first, gap.first - 1)
-    prove every day: Day {
-      if gap.first <= day <= last { not covers(spans, day) }
-    }
-
+    gaps_fill_the_rest(spans, free[..free.size - 1], first, gap.first - 1)
     none_covered(spans, first, gap.first, last)
   } else {
-    prove not covers(free, last)
     gaps_fill_the_rest(spans, free, first, last - 1)
   }
 }

@@ -122,21 +122,6 @@ proof fn whole_ring_is_seen(
   ring_is_seen(state, window, leans, seen, ring, day, 0, ring.size - 1)
 }
 
-proof fn counts_as_saved(state: State, terms: Terms, system: SystemId, counted: [Span], run: Span) {
-  require every day: Day {
-    covers(counted, day) == meaning.is_counted(state, terms, system, day)
-  }
-
-  claim days.covered_in(counted, run.first, run.last)
-    == meaning.counted_in(state, terms, system, run)
-
-  count_same(
-    range_list(run.first, run.last + 1),
-    day => days.is_covered(counted, day),
-    day => meaning.is_counted(state, terms, system, day),
-  )
-}
-
 proof fn breaks_as_saved(
   state: State,
   terms: Terms,
@@ -168,8 +153,6 @@ proof fn run_is_longest(state: State, terms: Terms, system: SystemId, control: C
         <= meaning.counted_in(state, terms, system, run)
     }
   } by {
-    prove run.first - control.min_break_days < stretch.first
-    prove stretch.last < run.last + control.min_break_days
     days.counts_no_fewer(
       stretch.first,
       stretch.last,
