@@ -153,11 +153,12 @@ So there's always an admin.
 - Votes that race or run past midnight, admins who remove each other at once, adding an admin by a
   restart, and crashes and disk failures.
 - On the built program (test/): the largest request, the time that reads take with many of those,
-  a slow vote while others are writing, and a failed test when memory is full.
+  a slow vote while others are writing, and a failed test and an admin's removal when memory is full.
 
 Measured by hand, each route answered within half a second with 12,000 approved waivers on 1,000
 systems, and within four seconds with 600 waivers of the largest size tangled in circles. If another
 write lands while a vote searches for circles, the vote searches again, and other writes wait for it.
+A pass goes through its tester's own requests, which took half a second with 50,000 of the largest.
 
 The search grows steeply with the number of suspended waivers that all lean on each other. It took
 three seconds with 1,200 of them on one system. With 2,000 it ran out of memory, and then `GET /circles`

@@ -1,18 +1,19 @@
 // A failed test has to suspend a waiver, even after its requester has filled the server's memory.
+// An admin can still be removed then too.
 import error
 import exec
 import json
 import settings
 import ./support/built {
-  add_control, add_system, approve, ask, check, hire, record, sign_in, start, stop,
+  add_control, add_system, approve, ask, check, give_role, hire, record, sign_in, start, stop,
 }
 
 fn main() {
   url = settings.url("URL") else panic("URL isn't set")
   server = start([exec.Variable { name: "STET_MEMORY", value: "64M" }])
-  (_, admin) = sign_in(url, "/login", "root")
+  (root, admin) = sign_in(url, "/login", "root")
   (tester, member) = (hire(url, admin, "tester"), hire(url, admin, "committee"))
-  requester = hire(url, admin, "requester")
+  (requester, other_admin) = (hire(url, admin, "requester"), hire(url, admin, "admin"))
 
   add_system(admin, "app")
   for control in ["a", "b"] { add_control(admin, control) }
@@ -32,5 +33,6 @@ fn main() {
   record(tester, "b", "app", false)
   status = json.parse(member.get("/waivers/{id}").body).at("status").text()
   check(status == "suspended", "it isn't suspended")
+  give_role(other_admin, root, "outsider")
   stop(server)
 }

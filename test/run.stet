@@ -1,18 +1,19 @@
 // Takes the largest request that the limits allow through the built server, and checks that its
 // suspension is still there after a kill. PROGRAM and URL come from the test runner.
+import error
 import exec
 import json
 import settings
 import tasks
 import time
 import ./support/built {
-  add_control, add_system, approve, check, hire, max_days, record, sign_in, start, stop,
+  add_control, add_system, approve, check, give_role, hire, max_days, record, sign_in, start, stop,
 }
 
 fn main() {
   url = settings.url("URL") else panic("URL isn't set")
   var server = start()
-  (_, admin) = sign_in(url, "/login", "root")
+  (root, admin) = sign_in(url, "/login", "root")
   (tester, member) = (hire(url, admin, "tester"), hire(url, admin, "committee"))
 
   systems = List.filled_by(50, at => "system-{at}")
@@ -40,11 +41,22 @@ fn main() {
 
   assessment = json.parse(member.get("/waivers/{id}/assessment").body)
   check(assessment.at("exposure").item(49).at("if_approved").at("risk").int() == 100, "wrong peak")
+  check(assessment.at("runs").item(49).at("length").int() == max_days, "wrong length")
   approve(member, id)
   for set in sets { record(tester, set[7], systems[49], false) }
 
   _ = exec.stop(server, :kill, 0s)
   server = start()
+
+  // Its requester is made a tester, and tries to bring it back.
+  give_role(hire(url, admin, "admin"), root, "tester")
+  var is_refused = false
+  record(admin, sets[7][7], systems[49], true) catch error.Error(e) {
+    is_refused = "{e.code}" == "403"
+  }
+
+  check(is_refused, "its requester passed a substitute")
+
   footing = json.parse(member.get("/waivers/{id}/footing").body)
   check(
     footing.at("suspended").item(0).at("first_day").text() == "{first_day}",

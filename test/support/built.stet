@@ -46,9 +46,13 @@ fn put(api: web.Client, path: Url, body: json.Whole) {
   _ = api.request(path, web.Request { method: "PUT", body: :json(body) })
 }
 
+pub fn give_role(admin: web.Client, id: Str, role: Str) {
+  put(admin, "/people/{id}/role", json.object().put("role", role).finish())
+}
+
 pub fn hire(url: Url, admin: web.Client, role: Str) -> web.Client {
   (id, api) = sign_in(url, "/join", role)
-  put(admin, "/people/{id}/role", json.object().put("role", role).finish())
+  give_role(admin, id, role)
   api
 }
 
@@ -58,7 +62,8 @@ pub fn record(tester: web.Client, control: Str, system: Str, passed: Bool) {
 }
 
 pub fn add_control(admin: web.Client, id: Str) {
-  put(admin, "/controls/{id}", json.object().put("title", "t").put("max_days", max_days).finish())
+  body = json.object().put("title", "t").put("max_days", max_days).put("min_break_days", 3_650)
+  put(admin, "/controls/{id}", body.finish())
 }
 
 // The system is a department of its own.
