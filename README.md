@@ -63,7 +63,7 @@ The role `outsider` takes access away again, even from another admin. Nobody cha
 | `POST /join`, `POST /login` | anyone | `name`, `password`. Gives the bearer `token` |
 | `POST /logout`, `PUT /password` | signed in | `old_password`, `password` for the second |
 | `PUT /people/:id/role` | admin | `role` |
-| `PUT /controls/:id` | admin | `title`, `max_days`, and optionally `min_break_days` (1 to 3,650, or else 30) |
+| `PUT /controls/:id` | admin | `title`, `max_days`, and optionally `min_break_days` (1 to 3,650, and 30 if it's left out) |
 | `PUT /systems/:id` | admin | `title`, `department` |
 | `POST /systems/:system/controls/:control/tests` | tester | `passed`, and optionally `day` and `note`. A pass that could hold up the tester's own waiver gets 403 `own_waiver` |
 | `POST /waivers` | any role but tester | `title`, `control`, `systems`, `first_day`, `last_day`, `risk` (1 to 100), `substitutes` (a list of sets of controls), and optionally `reason` |
@@ -95,7 +95,8 @@ src/meaning.stet, from the lookups in the tables through to the result.
   each other up in a circle.
 - A request is found too long if it would be part of a stretch with more counted days than `max_days`
   and no break of `min_break_days`, however the other waivers are cut up, and no other request is. So
-  one that's within the maximum never leaves the control off for longer without such a break.
+  around the days of one that isn't too long, the control is never off for more than `max_days`
+  without such a break.
 - A run goes from the first counted day after a full break to the last before the next, and its length
   is the number of counted days in it.
 - A report misses no circle, and an assessment misses none that the approval would bring about. This
@@ -119,7 +120,8 @@ checks them on every change.
   no request. Only its requester withdraws a request, and only they or the committee end a waiver. An
   outsider changes none of the bank's data. What counts is the caller's role as the change is saved.
 - Nobody records a pass for a substitute of their own waiver, on one of its systems, while it's pending
-  or waives a day from the pass's onward. No other pass can change that waiver's footing on its days.
+  or waives a day from the pass's onward. A pass that they may record can't change the footing of any
+  waiver that they've asked for, on a day that it waives or could still be approved for.
 - A member votes only for themselves, on someone else's pending request. A decision is made by a member
   other than the requester, and records the true tally, which has to carry it.
 - A waiver's terms, a decision and a test's result are never changed or removed. Nor is a vote, once
