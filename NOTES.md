@@ -1,7 +1,8 @@
 # Notes
 
 ## Open questions about the spec
-None.
+- Should an admin be able to take a control's `pass_days` away again? The ticket gives no way, so there
+  is none: `"pass_days": null` gets 400. The nearest is 3,650, which still wants a new pass after a waiver.
 
 ## Rules that must always hold
 1. A waiver is in force only on days when one complete set of its substitutes is really operating on
@@ -22,6 +23,9 @@ None.
 11. No waiver stands on a control on a day when that control failed a test on one of the waiver's
     systems.
 12. There is always an admin, even if two try to remove each other at once.
+13. No waiver is in force, today or on a past day, on the strength of a stale pass.
+14. Changing `pass_days` never changes how an earlier day is judged.
+15. If only time passes, no waiver is suspended for a stale pass sooner than `GET /tests-due` warned.
 
 ## Other rules that a user would notice
 Requests and votes:
@@ -46,16 +50,14 @@ The maximum duration:
 - A run's `days` go from its first counted day to its last, and its `length` leaves out the breaks. A
   request is `too_long` if that exceeds `max_days` on any of its systems. This is checked when it's
   filed, and again at each vote to approve.
-- `min_break_days` is 1 to 3,650. It's 30 for a control that was saved without one, and whenever a
-  `PUT` leaves it out, even if the control had another. A break isn't waived, so footing and exposure
-  ignore it.
+- `min_break_days` is 1 to 3,650. A `PUT` that leaves it out keeps the control's present value, and a
+  new control's is 30. A break isn't waived, so footing and exposure ignore it.
 - A new `max_days` or `min_break_days` applies to later requests and votes, and not to waivers already
   approved.
 
 Footing, circles and exposure:
-- A control is really operating on a system if its latest test there passed, it failed none there that
-  day, and no approved waiver covers it. One that was never tested isn't. A pass doesn't go stale, and
-  no new test is needed after a waiver ends.
+- A control is really operating on a system if its latest test there passed, that pass isn't stale, it
+  failed none there that day, and no approved waiver covers it. One that was never tested isn't.
 - A day with any failed result is a failed day, whatever else is recorded for it and whenever that was
   saved. The days after it go by its last recorded result, so a failure and then a pass suspend for that
   one day.
@@ -71,6 +73,29 @@ Footing, circles and exposure:
 - A department's exposure on a day is the sum of the risk scores of the approved waivers that name any
   of its systems, including suspended and overlapping ones. It's shown and never enforced. Moving a
   system to another department moves its exposure, on past days too.
+
+Stale passes:
+- `pass_days` is 1 to 3,650, and a `PUT` that leaves it out keeps the control's present value. A new value
+  applies from the day it's saved, to old passes too. Each earlier day goes by the value that held at
+  its end. On a day with none, no pass is stale, even after a waiver.
+- On a day when a control has `pass_days`, its latest pass on a system is stale if it's dated that many
+  days earlier or more, or if the control was waived there on any day from the pass's to this one.
+- Footing shows that as an outage with the cause `stale`, except on days that are `waived`,
+  `failed_test` or `untested`.
+- Days after today assume that tests will be made on time. So a later day that isn't waived is `stale`
+  exactly if today is. While a control is waived today, no later day is `stale`.
+
+The tests that are due:
+- `GET /tests-due` says what happens if the days pass and no more results are recorded.
+- A control's test on a system is due on the first day from today on when a waiver that waives that day
+  has it as a substitute there, it isn't waived there itself, and its last result is a failure or a
+  stale pass, or it has none. That goes for controls without `pass_days` too.
+- An item's `waivers` are those that have that substitute on that system and waive any day from `due`
+  on, in order of id. One that was ended today still waives today. `suspended_from` is the first day
+  from `due` on when it would be suspended, for any reason.
+- Items are in order of `due`, control and system. A `?last_day=` before today gets 400.
+- An assessment's `tests_due` has the items, as they'd be if the request were approved now, that name
+  the request or are for its own control on one of its systems.
 
 People:
 - A tester can't file a request. Someone who filed one and later became a tester may still withdraw or
