@@ -16,11 +16,9 @@ pub fn add_routes(edit router: http.Router<Text>) {
   router.write("PUT /systems/:id", put_system)
 }
 
-data ControlForm is Json {
-  title: Title,
-  max_days: MaxDays,
-  min_break_days: MinBreakDays = usual_break_days,
-}
+// A setting that's left out keeps its present value.
+data ControlForm { title: Title, max_days: MaxDays, min_break_days: MinBreakDays? = none }
+ControlForm is Json { null_is_none = false }
 
 data ControlView is Json { id: ControlId, title: Text, max_days: Int, min_break_days: Int }
 
@@ -45,8 +43,9 @@ fn put_control(
 ) -> Response {
   database.write(request, caller, (state, tx) => {
     access.permit(tx, :administer)
-    ControlForm { title, max_days, min_break_days } = form
-    control = Control { title, max_days, min_break_days }
+    min_break_days =
+      form.min_break_days else state.controls.get(id)?.min_break_days else usual_break_days
+    control = Control { title: form.title, max_days: form.max_days, min_break_days }
     state.controls.put(id, control)
     http.json_of(200, view_control(id, control))
   })

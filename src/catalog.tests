@@ -20,17 +20,20 @@ test "a control has one spelling, a title and a maximum duration" with scenarios
   })
 }
 
-test "a control's break is 1 to 3,650 days, and is 30 whenever it's left out" with scenarios {
+test "a control's break is 1 to 3,650 days, starts at 30, and is kept if it's left out"
+    with scenarios {
   with_server(() => {
     admin = signed_in("root")
+    expect admin.put("/controls/mfa", mfa).int_at("min_break_days") == 30
     for (days, status) in [(1, 200), (3_650, 200), (0, 400), (3_651, 400)] {
       body = json.object().put("title", "t").put("max_days", 30).put("min_break_days", days)
       expect admin.put("/controls/mfa", body.finish()).status() == status
     }
 
     expect admin.get("/controls").int_at("items.0.min_break_days") == 3_650
-    expect admin.put("/controls/mfa", mfa).int_at("min_break_days") == 30
-    expect admin.get("/controls").int_at("items.0.min_break_days") == 30
+    expect admin.put("/controls/mfa", mfa).int_at("min_break_days") == 3_650
+    expect admin.put("/controls/mfa", mfa.replace("90", `90,"min_break_days":null`)).status() == 400
+    expect admin.get("/controls").int_at("items.0.min_break_days") == 3_650
   })
 }
 
