@@ -63,7 +63,7 @@ The role `outsider` takes access away again, even from another admin. Nobody cha
 | `POST /join`, `POST /login` | anyone | `name`, `password`. Gives the bearer `token` |
 | `POST /logout`, `PUT /password` | signed in | `old_password`, `password` for the second |
 | `PUT /people/:id/role` | admin | `role` |
-| `PUT /controls/:id` | admin | `title`, `max_days`, and optionally `min_break_days` (1 to 3,650, and at first 30), which is kept if it's left out |
+| `PUT /controls/:id` | admin | `title`, `max_days`, and optionally `min_break_days` (at first 30) and `pass_days` (at first null). Each of those is 1 to 3,650, and is kept if it's left out |
 | `PUT /systems/:id` | admin | `title`, `department` |
 | `POST /systems/:system/controls/:control/tests` | tester | `passed`, and optionally `day` and `note`. A pass that could hold up the tester's own waiver gets 403 `own_waiver` |
 | `POST /waivers` | any role but tester | `title`, `control`, `systems`, `first_day`, `last_day`, `risk` (1 to 100), `substitutes` (a list of sets of controls), and optionally `reason` |

@@ -3,10 +3,12 @@ import json { Json }
 import server/http { Request, Response, Staff }
 import server/verbs { Verbs }
 import ./access { Insider }
+import ./days
 import ./paging { Page, Paging }
+import ./staleness
 import ./state {
-  Control, ControlId, Department, MaxDays, MinBreakDays, System, SystemId, Title, database,
-  usual_break_days,
+  Control, ControlId, Department, MaxDays, MinBreakDays, PassDays, System, SystemId, Title,
+  database, usual_break_days,
 }
 
 pub fn add_routes(edit router: http.Router<Text>) {
@@ -17,20 +19,30 @@ pub fn add_routes(edit router: http.Router<Text>) {
 }
 
 // A setting that's left out keeps its present value.
-data ControlForm { title: Title, max_days: MaxDays, min_break_days: MinBreakDays? = none }
+data ControlForm {
+  title: Title,
+  max_days: MaxDays,
+  min_break_days: MinBreakDays? = none,
+  pass_days: PassDays? = none,
+}
+
 ControlForm is Json { null_is_none = false }
 
-data ControlView is Json { id: ControlId, title: Text, max_days: Int, min_break_days: Int }
+data ControlView { id: ControlId, title: Text, max_days: Int, min_break_days: Int, pass_days: Int? }
+ControlView is Json { writes_null = true }
 
-fn view_control(id: ControlId, control: Control) -> ControlView {
+fn view_control(id: ControlId, control: Control, pass_days: PassDays?) -> ControlView {
   Control { title, max_days, min_break_days } = control
-  ControlView { id, title, max_days, min_break_days }
+  ControlView { id, title, max_days, min_break_days, pass_days }
 }
 
 fn list_controls(_: Insider, request: Request, paging: Paging) -> Page<ControlView> {
+  today = days.day_of(Clock.now())
   database.read(request, state => {
-    page =
-      state.controls.all().page(paging.cursor, paging.limit, (id, row) => view_control(id, row))
+    page = state.controls.all().page(paging.cursor, paging.limit, (id, row) => {
+      view_control(id, row, staleness.pass_days_on(state, id, today))
+    })
+
     Page { items: page.items, next: page.next }
   })
 }
@@ -47,7 +59,11 @@ fn put_control(
       form.min_break_days else state.controls.get(id)?.min_break_days else usual_break_days
     control = Control { title: form.title, max_days: form.max_days, min_break_days }
     state.controls.put(id, control)
-    http.json_of(200, view_control(id, control))
+
+    today = days.day_of(tx.now)
+    present = staleness.pass_days_on(state, id, today)
+    if form.pass_days is some(new) and present != new { state.pass_days.put((id, today), new) }
+    http.json_of(200, view_control(id, control, form.pass_days else present))
   })
 }
 

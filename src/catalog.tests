@@ -1,5 +1,5 @@
-import server/scenarios
-import ./scenes { signed_in, sign_up, with_server }
+import server/scenarios { kill, start }
+import ./scenes { pass_days, signed_in, sign_up, with_server }
 
 const mfa = `{"title":"Two-factor login","max_days":90}`
 
@@ -34,6 +34,36 @@ test "a control's break is 1 to 3,650 days, starts at 30, and is kept if it's le
     expect admin.put("/controls/mfa", mfa).int_at("min_break_days") == 3_650
     expect admin.put("/controls/mfa", mfa.replace("90", `90,"min_break_days":null`)).status() == 400
     expect admin.get("/controls").int_at("items.0.min_break_days") == 3_650
+  })
+}
+
+test "a control's pass_days is null at first, and then 1 to 3,650" with scenarios {
+  with_server(() => {
+    admin = signed_in("root")
+    expect admin.put("/controls/mfa", mfa).json_at("pass_days") == "null"
+    expect admin.get("/controls").json_at("items.0.pass_days") == "null"
+    for (days, status) in [("1", 200), ("3650", 200), ("0", 400), ("3651", 400), ("null", 400)] {
+      body = mfa.replace("90", "90,\"pass_days\":{days}")
+      expect admin.put("/controls/mfa", body).status() == status
+    }
+
+    expect admin.get("/controls").int_at("items.0.pass_days") == 3_650
+  })
+}
+
+test "correcting a control's title loosens nothing" with scenarios {
+  with_server(() => {
+    admin = signed_in("root")
+    strict = mfa.replace("90", `90,"pass_days":10,"min_break_days":7`)
+    expect admin.put("/controls/review", strict).int_at("pass_days") == 10
+    pass_days(1)
+    kept = admin.put("/controls/review", mfa)
+    expect kept.int_at("pass_days") == 10 and kept.int_at("min_break_days") == 7
+    expect admin.put("/controls/mfa", mfa).json_at("pass_days") == "null"
+
+    kill()
+    start([])
+    expect admin.get("/controls").json_at("items.1") == kept.body
   })
 }
 

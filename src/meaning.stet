@@ -2,7 +2,7 @@
 // and they share no code with what they judge but `day_of`, which has a claim of its own.
 import ./days { Day, Span, day_of }
 import ./exposure { Peak }
-import ./state { Control, ControlId, Department, State, SystemId, TestKey }
+import ./state { Control, ControlId, Department, PassDays, State, SystemId, TestKey }
 import ./tally { Choice }
 import ./waiver { Terms, Waiver }
 
@@ -41,6 +41,15 @@ pub spec fn is_waived(state: State, control: ControlId, system: SystemId, day: I
 }
 
 // ## Footing
+
+// This is the value that was saved for the latest day up to `day`.
+pub spec fn has_pass_days(state: State, control: ControlId, day: Int, pass_days: PassDays) -> Bool {
+  any since: Day {
+    since <= day and state.pass_days.row((control, since)) == some(pass_days) and every later: Day {
+      if since < later <= day { state.pass_days.row((control, later)) is none }
+    }
+  }
+}
 
 // A result is saved under this key, for this control and system, and is dated no later than `day`.
 pub spec fn is_result_by(

@@ -24,6 +24,7 @@ pub type Title = Text where not it.is_blank() and it.size <= 200, "must be 1 to 
 pub type Note = Text where it.size <= 4_000
 pub type MaxDays = Int where 1 <= it <= 36_500
 pub type MinBreakDays = Int where 1 <= it <= 3_650
+pub type PassDays = Int where 1 <= it <= 3_650
 
 // Controls that were saved before they had a `min_break_days` are read with this, so it can't
 // change.
@@ -84,6 +85,9 @@ pub type State {
   pub tests: store.Table<TestKey, TestResult> = store.Table(),
   pub waivers: store.Table<Text, Waiver, store.InMemory, WaiverIndexes> = store.Table(),
 
+  // Each value holds from its key's day until the control's next. It's the last one saved that day.
+  pub pass_days: store.Table<(ControlId, Day), PassDays> = store.Table(),
+
   // The ids of the people whose role is committee.
   pub committee: store.Table<Text, ()> = store.Table(),
 
@@ -112,7 +116,8 @@ pub State is saved_state.Stored {
   // This runs after every change, whichever route made it. If a rule is broken, nothing is saved.
   fn rules(before: State, after: State, edit tx: Tx) {
     // A new table won't compile until it's listed here.
-    State { controls, systems, tests, waivers, committee, votes, revision, last_check } = after
+    State { controls, systems, tests, waivers, pass_days, committee, votes, revision, last_check } =
+      after
 
     // The other rules go by `tx.role`, which was read when the request began.
     has_role = not access.has_changed_role(tx)
@@ -120,6 +125,7 @@ pub State is saved_state.Stored {
       and systems.all_changes(before.systems, (_, _, _) => has_role)
       and tests.all_changes(before.tests, (_, _, _) => has_role)
       and waivers.all_changes(before.waivers, (_, _, _) => has_role)
+      and pass_days.all_changes(before.pass_days, (_, _, _) => has_role)
       and committee.all_changes(before.committee, (_, _, _) => has_role)
       and votes.all_changes(before.votes, (_, _, _) => has_role)
     kept_role_is_current =
@@ -141,8 +147,17 @@ pub State is saved_state.Stored {
 
     listed_by_admin = controls.all_changes(before.controls, (_, _, _) => is_admin)
       and systems.all_changes(before.systems, (_, _, _) => is_admin)
+      and pass_days.all_changes(before.pass_days, (_, _, _) => is_admin)
     kept_listed_by_admin = tx.keeps_rule("only an admin changes the catalog", listed_by_admin)
     proved require kept_listed_by_admin
+
+    from_today = pass_days.all_changes(before.pass_days, ((_, day), _, now) => {
+      now is not none and day == days.day_of(tx.now)
+    })
+
+    kept_from_today =
+      tx.keeps_rule("pass_days is set from today on, and is never removed", from_today)
+    proved require kept_from_today
 
     tests_stay = tests.all_old_rows(before.tests, _ => false)
     kept_tests_stay = tx.keeps_rule("a test's result is never changed or removed", tests_stay)

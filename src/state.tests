@@ -114,6 +114,21 @@ test "only an admin changes a maximum duration or a department" {
   expect actor.breaks(state => state.systems.put(app, moved)) == expected
 }
 
+test "only an admin sets pass_days, and only from today on" {
+  expect root().breaks(state => state.pass_days.put((mfa, 0), 9)) is none
+  expect tess().breaks(state => state.pass_days.put((mfa, 0), 9))
+    == "only an admin changes the catalog"
+
+  rule = "pass_days is set from today on, and is never removed"
+  var admin = root()
+  for day in [-1, 0] { admin.finds.pass_days.put((mfa, day), 5) }
+  expect admin.breaks(state => state.pass_days.put((mfa, 0), 9)) is none
+  expect admin.breaks(state => state.pass_days.remove((mfa, 0))) == rule
+  for day in [-2, -1, 1] {
+    expect admin.breaks(state => state.pass_days.put((mfa, day), 9)) == rule
+  }
+}
+
 test "only a tester adds a result, and nobody changes one" {
   key: TestKey = (alerts, app, 0, "1")
   next: TestKey = (alerts, app, 0, "2")
