@@ -29,12 +29,13 @@ pub data Assessment {
 // The request has to be open.
 pub fn assess(state: State, id: Str, now: Moment) -> Assessment {
   require state.waivers.get(id)?.stage == some(:pending)
+  spec on = days.day_of(now)
 
   // Any circle that the approval would bring about is shown, whoever is in it.
   claim every ring: List<Text> {
     every day: Day {
-      if meaning.is_circle(register.as_if_approved(state, id, now), ring, day)
-          and not meaning.is_circle(state, ring, day) {
+      if meaning.is_circle(register.as_if_approved(state, id, now), ring, day, on)
+          and not meaning.is_circle(state, ring, day, on) {
         circles.is_reported(result.circles, ring, day)
       }
     }
@@ -43,36 +44,38 @@ pub fn assess(state: State, id: Str, now: Moment) -> Assessment {
   // So is each day on which it would suspend another waiver.
   claim every other: Text {
     every day: Day {
-      if meaning.loses_footing(state, register.as_if_approved(state, id, now), other, day) {
+      if meaning.loses_footing(state, register.as_if_approved(state, id, now), other, day, on) {
         is_listed(result.undermines, other, day)
       }
     }
   }
 
+  today = days.day_of(now)
   trial = register.as_if_approved(state, id, now)
   (terms, window) = register.granted(trial, id)
-  undermines = undermined_by(terms, window, state, trial)
+  undermines = undermined_by(terms, window, state, trial, today)
   prove every other: Text {
     every day: Day {
-      if meaning.loses_footing(state, trial, other, day) {
+      if meaning.loses_footing(state, trial, other, day, today) {
         window.has(day) and is_listed(undermines, other, day)
       }
     }
   }
 
-  caused = circles_around(id, undermines, window, trial)
+  caused = circles_around(id, undermines, window, trial, today)
   prove every ring: List<Text> {
     every day: Day {
-      if meaning.is_circle(trial, ring, day) and not meaning.is_circle(state, ring, day) {
+      if meaning.is_circle(trial, ring, day, today)
+          and not meaning.is_circle(state, ring, day, today) {
         circles.is_reported(caused, ring, day)
       }
     }
   } by {
-    new_circle_has_a_cause(state, trial, id, terms, window, ring, day)
+    new_circle_has_a_cause(state, trial, id, terms, window, ring, day, today)
   }
 
   Assessment {
-    review: objections.review(trial, id),
+    review: objections.review(trial, id, today),
     circles: caused,
     undermines,
     exposure: exposure_during(window, state, trial),
@@ -84,11 +87,17 @@ spec fn is_listed(undermines: [Undermined], id: Str, day: Int) -> Bool {
 }
 
 // Returns the circles that have the request, or a waiver on a day when the request suspends it.
-fn circles_around(id: Str, undermines: [Undermined], window: Span, trial: State) -> List<Circle> {
+fn circles_around(
+  id: Str,
+  undermines: [Undermined],
+  window: Span,
+  trial: State,
+  today: Day,
+) -> List<Circle> {
   claim every ring: List<Text> {
     every day: Day {
       if window.has(day)
-          and meaning.is_circle(trial, ring, day)
+          and meaning.is_circle(trial, ring, day, today)
           and any member in ring { member == id or is_listed(undermines, member, day) } {
         circles.is_reported(result, ring, day)
       }
@@ -97,7 +106,7 @@ fn circles_around(id: Str, undermines: [Undermined], window: Span, trial: State)
 
   var affected: List<Text> = [id]
   affected.append(undermines.filter(other => other.suspended.size > 0).map(other => other.waiver))
-  register.circles_from(trial, affected, window).filter(circle => {
+  register.circles_from(trial, affected, window, today).filter(circle => {
     circle.waivers.has(id) or undermines.any(other => {
       days.share_a_day(other.suspended, circle.days) and circle.waivers.has(other.waiver)
     })
@@ -123,15 +132,25 @@ fn exposure_during(window: Span, state: State, trial: State) -> List<Exposure> {
   })
 }
 
-fn undermined_by(asked: Terms, window: Span, state: State, trial: State) -> List<Undermined> {
-  claim every id: Text { lists_losses(result, asked, window, state, trial, id) }
+fn undermined_by(
+  asked: Terms,
+  window: Span,
+  state: State,
+  trial: State,
+  today: Day,
+) -> List<Undermined> {
+  claim every id: Text { lists_losses(result, asked, window, state, trial, id, today) }
 
-  var before = Survey(state, window), after = Survey(trial, window), found = List<Undermined>()
+  var before = Survey(state, window, today)
+  var after = Survey(trial, window, today)
+  var found = List<Undermined>()
   ids = register.waivers_from(state, window.first)
   for at, id in ids {
-    invariant identical(before.state, state) and before.window == window
-    invariant identical(after.state, trial) and after.window == window
-    invariant every done in ids[..at] { lists_losses(found, asked, window, state, trial, done) }
+    invariant identical(before.state, state) and before.window == window and before.today == today
+    invariant identical(after.state, trial) and after.window == window and after.today == today
+    invariant every done in ids[..at] {
+      lists_losses(found, asked, window, state, trial, done, today)
+    }
 
     (terms, waived) = register.granted(state, id)
     days = waived.overlap(window) else continue

@@ -100,6 +100,31 @@ pub fn gaps(window: Span, spans: [Span]) -> List<Span> {
   found
 }
 
+// Returns the days of `window` that one of `spans` covers and none of `others` does.
+pub fn difference(window: Span, spans: [Span], others: [Span]) -> List<Span> {
+  claim every day: Day {
+    covers(result, day) == (window.has(day) and covers(spans, day) and not covers(others, day))
+  }
+
+  gaps(window, gaps(window, spans) + others)
+}
+
+// Returns the first day from `day` on that one of `spans` covers.
+pub fn first_covered(spans: [Span], day: Day) -> Day? {
+  claim if result is some(first) { day <= first and covers(spans, first) }
+  claim every other: Day {
+    if day <= other and covers(spans, other) { result is some(first) and first <= other }
+  }
+
+  var first: Day? = none
+  for span in spans {
+    start = max(span.first, day)
+    if start <= span.last { first = min(start, first else start) }
+  }
+
+  first
+}
+
 // This is `covers` for a proof's numbers, which have no limit.
 pub spec fn is_covered(spans: [Span], day: Int) -> Bool {
   all_time.first <= day <= all_time.last and covers(spans, day)

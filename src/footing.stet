@@ -3,18 +3,20 @@
 // A waived control is off, whether or not its own waiver is in force. So one waiver can only take
 // away from another's footing, and a circle of them can't hold each other up.
 import json { Json }
-import ./days { Day, Span, all_time, covers, gaps }
+import ./days { Day, Span, all_time, covers, difference, gaps }
 import ./state { ControlId, SystemId }
 
 pub data Finding { day: Day, passed: Bool }
 pub data WaivedBy { waiver: Text, days: Span }
 
-// One control on one system. `findings` are its test results, with the latest last.
+// One control on one system. `findings` are its test results, with the latest last. `stale` is the
+// days on which a stale pass keeps it from operating, and has every later day if it has today.
 pub data Safeguard {
   control: ControlId,
   system: SystemId,
   findings: List<Finding>,
   waivers: List<WaivedBy>,
+  stale: List<Span>,
 }
 
 // The latest test that had been made by this day passed.
@@ -38,13 +40,15 @@ pub spec fn is_operating(safeguard: Safeguard, day: Int) -> Bool {
   is_passing(safeguard.findings, day)
     and not has_failed(safeguard.findings, day)
     and not is_waived(safeguard, day)
+    and not covers(safeguard.stale, day)
 }
 
 pub spec fn is_complete(set: [Safeguard], day: Int) -> Bool {
   every safeguard in set { is_operating(safeguard, day) }
 }
 
-fn passing_days(findings: [Finding]) -> List<Span> {
+// Each span begins on the day of its pass.
+pub fn passing_days(findings: [Finding]) -> List<Span> {
   claim every day: Day { covers(result, day) == is_passing(findings, day) }
 
   var passing = List<Span>(), until: Int = all_time.last
@@ -90,7 +94,7 @@ fn Safeguard.down_days(self, window: Span) -> List<Span> {
     if window.has(day) { covers(result, day) == not is_operating(self, day) }
   }
 
-  unproven_days(@findings, window) + @waivers.map(other => other.days)
+  unproven_days(@findings, window) + @waivers.map(other => other.days) + @stale
 }
 
 fn complete_days(window: Span, set: [Safeguard]) -> List<Span> {
@@ -145,7 +149,7 @@ pub fn judge(window: Span, take sets: List<List<Safeguard>>) -> Footing {
   Footing { window, sets, in_force: gaps(window, suspended), suspended }
 }
 
-pub type Cause = untested | failed_test | waived
+pub type Cause = untested | failed_test | waived | stale
 pub Cause is Json
 
 // Some days on which a substitute isn't operating. `waiver` is the one that waives it.
@@ -160,8 +164,9 @@ pub data Outage {
 fn Safeguard.outages(self, window: Span) -> List<Outage> {
   tested = @findings.map(finding => Span { first: finding.day, last: all_time.last })
   untested = gaps(window, tested)
-  sound = gaps(window, unproven_days(@findings, window))
-  failing = gaps(window, sound + untested)
+  unproven = unproven_days(@findings, window)
+  failing = difference(window, unproven, untested)
+  stale = difference(window, @stale, unproven + @waivers.map(other => other.days))
 
   var found = List<Outage>()
   for days in untested {
@@ -181,6 +186,10 @@ fn Safeguard.outages(self, window: Span) -> List<Outage> {
       cause: :waived,
       waiver: other.waiver,
     })
+  }
+
+  for days in stale {
+    found.push(Outage { control: @control, system: @system, days, cause: :stale })
   }
 
   found

@@ -80,32 +80,78 @@ pub spec fn failed_on(state: State, control: ControlId, system: SystemId, day: I
   }
 }
 
-pub spec fn is_operating(state: State, control: ControlId, system: SystemId, day: Int) -> Bool {
+// The latest result is a pass that's dated `tested`.
+pub spec fn is_latest_pass(
+  state: State,
+  control: ControlId,
+  system: SystemId,
+  day: Int,
+  tested: Int,
+) -> Bool {
+  any key: TestKey {
+    key.2 == tested
+      and is_result_by(state, key, control, system, day)
+      and state.tests.row(key)?.passed == true
+      and every other: TestKey {
+        if is_result_by(state, other, control, system, day) { other <= key }
+      }
+  }
+}
+
+// The control has `pass_days` on this day. Its latest result is a pass that's at least that old, or
+// that it has been waived on or after.
+pub spec fn has_stale_pass(state: State, control: ControlId, system: SystemId, day: Int) -> Bool {
+  any tested: Day {
+    any pass_days: PassDays {
+      is_latest_pass(state, control, system, day, tested)
+        and has_pass_days(state, control, day, pass_days)
+        and (day - tested >= pass_days or any off: Day {
+          tested <= off <= day and is_waived(state, control, system, off)
+        })
+    }
+  }
+}
+
+// A stale pass is why the control isn't operating. (On a failed day, a pass can only be the latest
+// result if it's dated that day, and is then stale only if the control is waived.)
+pub spec fn is_stale(state: State, control: ControlId, system: SystemId, day: Int) -> Bool {
+  has_stale_pass(state, control, system, day) and not is_waived(state, control, system, day)
+}
+
+// A day after `today` is taken to be stale exactly if today is.
+pub spec fn is_operating(
+  state: State,
+  control: ControlId,
+  system: SystemId,
+  day: Int,
+  today: Int,
+) -> Bool {
   passed_latest(state, control, system, day)
     and not failed_on(state, control, system, day)
     and not is_waived(state, control, system, day)
+    and not is_stale(state, control, system, min(day, today))
 }
 
 // Every control in one of these terms' sets is operating on every one of their systems.
-pub spec fn has_footing(state: State, terms: Terms, day: Int) -> Bool {
+pub spec fn has_footing(state: State, terms: Terms, day: Int, today: Int) -> Bool {
   any set in terms.substitutes {
     every control in set {
-      every system in terms.systems { is_operating(state, control, system, day) }
+      every system in terms.systems { is_operating(state, control, system, day, today) }
     }
   }
 }
 
 // The waiver under `id` is in force on this day, and would be suspended in the state `trial`.
-pub spec fn loses_footing(state: State, trial: State, id: Str, day: Int) -> Bool {
+pub spec fn loses_footing(state: State, trial: State, id: Str, day: Int, today: Int) -> Bool {
   state.waivers.row(id) is some(waiver)
     and switches_off(waiver, day)
-    and has_footing(state, waiver.terms, day)
-    and not has_footing(trial, waiver.terms, day)
+    and has_footing(state, waiver.terms, day, today)
+    and not has_footing(trial, waiver.terms, day, today)
 }
 
-pub spec fn is_ever_in_force(state: State, id: Str) -> Bool {
+pub spec fn is_ever_in_force(state: State, id: Str, today: Int) -> Bool {
   state.waivers.row(id) is some(waiver) and any day: Day {
-    switches_off(waiver, day) and has_footing(state, waiver.terms, day)
+    switches_off(waiver, day) and has_footing(state, waiver.terms, day, today)
   }
 }
 
@@ -156,22 +202,22 @@ pub proof fn no_stake_no_gain(
     other == key or after.tests.row(other) == before.tests.row(other)
   }
 
-  require identical(after.waivers, before.waivers)
+  require identical((after.waivers, after.pass_days), (before.waivers, before.pass_days))
   claim if before.waivers.row(id) is some(waiver)
       and not has_stake(before, waiver.requested.id, key.0, key.1, key.2, today)
       and (switches_off(waiver, day)
         or (waiver.stage is :pending and today <= day <= waiver.terms.period.last)) {
-    has_footing(after, waiver.terms, day) == has_footing(before, waiver.terms, day)
+    has_footing(after, waiver.terms, day, today) == has_footing(before, waiver.terms, day, today)
   }
 }
 
 // ## Circles
 
 // The waiver under `id` is suspended, and the one under `on` waives one of its substitutes.
-pub spec fn leans_on(state: State, id: Str, on: Str, day: Int) -> Bool {
+pub spec fn leans_on(state: State, id: Str, on: Str, day: Int, today: Int) -> Bool {
   state.waivers.row(id) is some(waiver)
     and switches_off(waiver, day)
-    and not has_footing(state, waiver.terms, day)
+    and not has_footing(state, waiver.terms, day, today)
     and takes_from(state, on, waiver.terms, day)
 }
 
@@ -186,16 +232,16 @@ pub spec fn takes_from(state: State, id: Str, terms: Terms, day: Int) -> Bool {
 
 // Each waiver of `ring` leans on the next. It ends with the one that it begins with, and goes
 // through some other.
-pub spec fn is_circle(state: State, ring: [Text], day: Int) -> Bool {
+pub spec fn is_circle(state: State, ring: [Text], day: Int, today: Int) -> Bool {
   ring.size > 2
     and ring[0] == ring[ring.size - 1]
     and ring[0] != ring[1]
-    and every i in 1..ring.size { leans_on(state, ring[i - 1], ring[i], day) }
+    and every i in 1..ring.size { leans_on(state, ring[i - 1], ring[i], day, today) }
 }
 
-pub spec fn is_ever_in_circle(state: State, id: Str) -> Bool {
+pub spec fn is_ever_in_circle(state: State, id: Str, today: Int) -> Bool {
   any ring: List<Text> {
-    any day: Day { is_circle(state, ring, day) and ring[0] == id }
+    any day: Day { is_circle(state, ring, day, today) and ring[0] == id }
   }
 }
 

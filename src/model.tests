@@ -8,7 +8,7 @@ import ./scenes {
   with_server,
 }
 
-const step_count = 75
+const step_count = 90
 const horizon = step_count + 12  // No run of steps gets past this day.
 const controls: List<Text> = ["a", "b", "c", "d"]
 const systems: List<Text> = ["app", "cards", "fx"]
@@ -18,6 +18,7 @@ const departments: List<Text> = ["markets", "retail", "wealth"]
 // ## The model
 
 data Tested { control: Text, system: Text, day: Int, passed: Bool }
+data Setting { control: Text, day: Int, pass_days: Int }
 
 // A request that hasn't been decided. `votes` has whether each person's latest vote was for it.
 data Filed { id: Text, ask: Ask, by: Text, votes: Map<Text, Bool> = Map() }
@@ -29,6 +30,7 @@ data Model {
   today: Int = 0,
   max_days: Map<Text, Int> = Map(),
   min_break_days: Map<Text, Int> = Map(),
+  pass_days: List<Setting> = [],
   owners: Map<Text, Text> =
     Map.of_pairs([("app", "retail"), ("cards", "retail"), ("fx", "markets")]),
   tests: List<Tested> = [],
@@ -44,23 +46,52 @@ fn Granted.waives(self, control: Str, system: Str) -> Bool {
   @ask.control == control and @ask.systems.has(system)
 }
 
-// Whether the latest test passed and none failed that day, if there has been one.
-fn Model.result(self, control: Str, system: Str, day: Int) -> Bool? {
-  if @tests.has(Tested { control, system, day, passed: false }) { return false }
-  var latest = -horizon, passed: Bool? = none
-  for test in @tests {
+// The last recorded result for the latest day that had been tested by this one.
+fn Model.latest(self, control: Str, system: Str, day: Int) -> read Tested? {
+  var latest = -horizon, found: Int? = none
+  for at, test in @tests {
     if test.control == control and test.system == system and latest <= test.day <= day {
       latest = test.day
-      passed = test.passed
+      found = at
     }
   }
 
-  passed
+  @tests[try found]
+}
+
+// Whether the latest test passed and none failed that day, if there has been one.
+fn Model.result(self, control: Str, system: Str, day: Int) -> Bool? {
+  if @tests.has(Tested { control, system, day, passed: false }) { return false }
+  @latest(control, system, day)?.passed
+}
+
+fn Model.is_waived(self, control: Str, system: Str, day: Int) -> Bool {
+  @waivers.any(other => other.is_on(day) and other.waives(control, system))
+}
+
+fn Model.is_stale_on(self, pass: Tested, day: Int) -> Bool {
+  setting =
+    @pass_days.last_where(it => it.control == pass.control and it.day <= day) else return false
+  for each in pass.day..=day {
+    if @is_waived(pass.control, pass.system, each) { return true }
+  }
+
+  day - pass.day >= setting.pass_days
+}
+
+// Whether this day has an outage with the cause `stale`.
+fn Model.is_stale(self, control: Str, system: Str, day: Int) -> Bool {
+  if @is_waived(control, system, day) { return false }
+  if day > @today { return @is_stale(control, system, @today) }
+  @result(control, system, day) == true
+    and @latest(control, system, day) is some(pass)
+    and @is_stale_on(pass, day)
 }
 
 fn Model.is_operating(self, control: Str, system: Str, day: Int) -> Bool {
   @result(control, system, day) == true
-    and not @waivers.any(other => other.is_on(day) and other.waives(control, system))
+    and not @is_waived(control, system, day)
+    and not @is_stale(control, system, day)
 }
 
 fn Model.is_in_force(self, waiver: Granted, day: Int) -> Bool {
@@ -170,6 +201,10 @@ fn Model.outages(self, waiver: Granted) -> List<Text> {
         ) {
           found.push("{control} {system} {dates(first, last)} {cause}")
         }
+      }
+
+      for (first, last) in stretches(day => waiver.is_on(day) and @is_stale(control, system, day)) {
+        found.push("{control} {system} {dates(first, last)} stale")
       }
 
       for other in @waivers.filter(it => it.waives(control, system)) {
@@ -472,6 +507,15 @@ fn set_limits(bank: Bank, edit model: Model, control: Str, max_days: Int, min_br
   model.min_break_days[control] = min_break_days
 }
 
+fn set_pass_days(bank: Bank, edit model: Model, control: Str, count: Int) {
+  body = json.object()
+    .put("title", "A control")
+    .put("max_days", model.max_days[control])
+    .put("pass_days", count)
+  expect bank.admin.put("/controls/{control}", body.finish()).status() == 200
+  model.pass_days.push(Setting { control, day: model.today, pass_days: count })
+}
+
 fn move_system(bank: Bank, edit model: Model, system: Str, department: Str) {
   body = json.object().put("title", "A system").put("department", department).finish()
   expect bank.admin.put("/systems/{system}", body).status() == 200
@@ -514,6 +558,7 @@ test "the server agrees with a day-by-day model" (seed: u64) with scenarios {
     var rng = random.new(seed), model = Model {}
     for control in controls {
       set_limits(bank, edit model, control, 8, 1 + rng.below(4))
+      if rng.below(2) == 0 { set_pass_days(bank, edit model, control, 8 + rng.below(12)) }
       for system in systems {
         if rng.below(12) > 0 {
           record(bank, edit model, Tested { control, system, day: -7, passed: true })
@@ -524,7 +569,7 @@ test "the server agrees with a day-by-day model" (seed: u64) with scenarios {
     for step in 1..=step_count {
       (control, system) = (pick(edit rng, controls, 1)[0], pick(edit rng, systems, 1)[0])
       name = pick(edit rng, people, 1)[0]
-      match rng.below(20) {
+      match rng.below(24) {
         0..=8 => {
           file(staffed, edit model, name, draw_ask(edit rng, model.today))
 
@@ -560,6 +605,12 @@ test "the server agrees with a day-by-day model" (seed: u64) with scenarios {
 
           record_as(staffed, edit model, pick(edit rng, ["di", "ed"], 1)[0], test)
         }
+        19 | 20 => set_pass_days(bank, edit model, control, 1 + rng.below(20))
+        21 | 22 => {
+          pass_days(1)
+          model.today += 1
+          record(bank, edit model, Tested { control, system, day: model.today, passed: true })
+        }
         else => if not model.waivers.is_empty() {
           end(staffed, edit model, rng.below(model.waivers.size), name)
         }
@@ -570,7 +621,7 @@ test "the server agrees with a day-by-day model" (seed: u64) with scenarios {
         start([])
       }
 
-      if step % 25 == 0 { compare(bank, model, edit rng) }
+      if step % 30 == 0 { compare(bank, model, edit rng) }
     }
   })
 }

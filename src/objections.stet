@@ -36,19 +36,19 @@ pub fn is_too_long(state: State, terms: Terms) -> Bool {
 pub data Review { runs: List<Run>, circles: List<Circle>, footing: Footing }
 
 // Reviews a waiver that `state` has as approved.
-pub fn review(state: State, id: Str) -> Review {
+pub fn review(state: State, id: Str, today: Day) -> Review {
   claim state.waivers.row(id) is some(waiver)
     and (any run in result.runs { run.is_too_long() })
       == meaning.passes_maximum(state, waiver.terms)
-  claim (result.footing.in_force.size > 0) == meaning.is_ever_in_force(state, id)
-  claim if meaning.is_ever_in_circle(state, id) { result.circles.size > 0 }
+  claim (result.footing.in_force.size > 0) == meaning.is_ever_in_force(state, id, today)
+  claim if meaning.is_ever_in_circle(state, id, today) { result.circles.size > 0 }
 
   (terms, waived) = register.granted(state, id)
-  footing = register.footing_of(state, terms, waived)
+  footing = register.footing_of(state, terms, waived, today)
   prove every span in footing.in_force { days.covers(footing.in_force, span.first) }
   Review {
     runs: register.runs(state, terms),
-    circles: register.circles_through(state, id),
+    circles: register.circles_through(state, id, today),
     footing,
   }
 }
@@ -67,13 +67,13 @@ pub fn Review.objections(self) -> List<Objection> {
 
 // With the request approved, as it is in `trial`, there's no objection only if it's within the
 // maximum, in no circle, and in force on some day. That a `circle` is real is only tested.
-spec fn is_right(objection: Objection?, trial: State, id: Str) -> Bool {
+spec fn is_right(objection: Objection?, trial: State, id: Str, today: Day) -> Bool {
   trial.waivers.row(id) is some(waiver) and match objection {
     none => not meaning.passes_maximum(trial, waiver.terms)
-      and not meaning.is_ever_in_circle(trial, id)
-      and meaning.is_ever_in_force(trial, id)
+      and not meaning.is_ever_in_circle(trial, id, today)
+      and meaning.is_ever_in_force(trial, id, today)
     some(:too_long) => meaning.passes_maximum(trial, waiver.terms)
-    some(:no_footing) => not meaning.is_ever_in_force(trial, id)
+    some(:no_footing) => not meaning.is_ever_in_force(trial, id, today)
     some(:circle) => true
   }
 }
@@ -90,8 +90,9 @@ pub type Checked {
 // The request has to be open.
 pub fn check(state: State, id: Str, now: Moment) -> Checked {
   claim result.id == id and result.revision == state.revision and result.day == days.day_of(now)
-  claim is_right(result.objection, register.as_if_approved(state, id, now), id)
+  claim is_right(result.objection, register.as_if_approved(state, id, now), id, result.day)
 
-  objection = review(register.as_if_approved(state, id, now), id).objections().first()
-  Checked { id, revision: state.revision, day: days.day_of(now), objection }
+  today = days.day_of(now)
+  objection = review(register.as_if_approved(state, id, now), id, today).objections().first()
+  Checked { id, revision: state.revision, day: today, objection }
 }

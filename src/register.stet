@@ -15,8 +15,8 @@ import ./waiver { Decision, Terms, Waiver }
 // rows.
 pub fn as_if_approved(state: State, id: Str, now: Moment) -> State {
   claim identical(
-    (result.controls, result.systems, result.tests),
-    (state.controls, state.systems, state.tests),
+    (result.controls, result.systems, result.tests, result.pass_days),
+    (state.controls, state.systems, state.tests, state.pass_days),
   )
   claim every other: Text {
     other == id or result.waivers.row(other) == state.waivers.row(other)
@@ -133,31 +133,35 @@ pub fn runs(state: State, terms: Terms) -> List<Run> {
   terms.systems.map(system => run_on(state, terms, control, system))
 }
 
-// Judges any number of waivers in one state, and looks each safeguard up only once.
+// Judges any number of waivers in one state, and looks each safeguard up only once. It takes it
+// that the tests due after `today` will be made on time.
 pub type Survey {
   pub readonly state: read State,
   pub readonly window: Span,
+  pub readonly today: Day,
   known: Map<(ControlId, SystemId), Safeguard> = Map(),
 }
   claim every key, safeguard in @known {
     key == (safeguard.control, safeguard.system)
-      and safeguards.is_true_of(@state, @window, safeguard)
+      and safeguards.is_true_of(@state, @window, safeguard, @today)
   }
 
-pub fn Survey.new(state: State, window: Span) -> Survey { Survey { state, window } }
+pub fn Survey.new(state: State, window: Span, today: Day) -> Survey {
+  Survey { state, window, today }
+}
 
 fn Survey.safeguard(edit self, control: ControlId, system: SystemId) -> Safeguard {
   claim result.control == control and result.system == system
-  claim safeguards.is_true_of(@state, @window, result)
+  claim safeguards.is_true_of(@state, @window, result, @today)
 
   @known.get_or_insert_by(
     (control, system),
-    () => safeguards.look_up(@state, control, system, @window),
+    () => safeguards.look_up(@state, control, system, @window, @today),
   )
 }
 
 fn Survey.set_of(edit self, controls: [ControlId], systems: [SystemId]) -> List<Safeguard> {
-  claim is_set_of(@state, @window, controls, systems, result)
+  claim is_set_of(@state, @window, controls, systems, result, @today)
 
   var set = List<Safeguard>()
   for done, control in controls {
@@ -165,7 +169,7 @@ fn Survey.set_of(edit self, controls: [ControlId], systems: [SystemId]) -> List<
       invariant every safeguard in set {
         controls.has(safeguard.control)
           and systems.has(safeguard.system)
-          and safeguards.is_true_of(@state, @window, safeguard)
+          and safeguards.is_true_of(@state, @window, safeguard, @today)
       }
 
       invariant every i in 0..done {
@@ -190,11 +194,18 @@ fn Survey.set_of(edit self, controls: [ControlId], systems: [SystemId]) -> List<
 }
 
 // `standing` says how a waiver on these terms stands on each of its days, by the saved rows.
-pub spec fn is_footing_of(state: State, terms: Terms, days: Span, standing: Footing) -> Bool {
+pub spec fn is_footing_of(
+  state: State,
+  terms: Terms,
+  days: Span,
+  standing: Footing,
+  today: Day,
+) -> Bool {
   standing.window == days and every day: Day {
-    covers(standing.in_force, day) == (days.has(day) and meaning.has_footing(state, terms, day))
+    covers(standing.in_force, day)
+        == (days.has(day) and meaning.has_footing(state, terms, day, today))
       and covers(standing.suspended, day)
-        == (days.has(day) and not meaning.has_footing(state, terms, day))
+        == (days.has(day) and not meaning.has_footing(state, terms, day, today))
   }
 }
 
@@ -202,9 +213,9 @@ pub spec fn is_footing_of(state: State, terms: Terms, days: Span, standing: Foot
 // that are still to come are judged by the latest results.
 pub fn Survey.footing_of(edit self, terms: Terms, days: Span) -> Footing {
   require @window.first <= days.first and days.last <= @window.last
-  claim is_footing_of(@state, terms, days, result)
+  claim is_footing_of(@state, terms, days, result, @today)
   claim result.sets.size == terms.substitutes.size and every i, set in result.sets {
-    is_set_of(@state, @window, terms.substitutes[i], terms.systems, set)
+    is_set_of(@state, @window, terms.substitutes[i], terms.systems, set, @today)
   }
 
   var sets = List<List<Safeguard>>()
@@ -216,23 +227,24 @@ pub fn Survey.footing_of(edit self, terms: Terms, days: Span) -> Footing {
 
   prove every day: Day {
     if days.has(day) {
-      (any set in sets { footing.is_complete(set, day) }) == meaning.has_footing(@state, terms, day)
+      (any set in sets { footing.is_complete(set, day) })
+        == meaning.has_footing(@state, terms, day, @today)
     }
   } by {
     prove every i in 0..sets.size {
       footing.is_complete(sets[i], day) == every control in terms.substitutes[i] {
-        every system in terms.systems { meaning.is_operating(@state, control, system, day) }
+        every system in terms.systems { meaning.is_operating(@state, control, system, day, @today) }
       }
     } by {
-      completeness(@state, @window, terms.substitutes[i], terms.systems, sets[i], day)
+      completeness(@state, @window, terms.substitutes[i], terms.systems, sets[i], day, @today)
     }
   }
 
   footing.judge(days, sets)
 }
 
-pub fn footing_of(state: State, terms: Terms, days: Span) -> Footing {
-  claim is_footing_of(state, terms, days, result)
+pub fn footing_of(state: State, terms: Terms, days: Span, today: Day) -> Footing {
+  claim is_footing_of(state, terms, days, result, today)
 
   // Whatever else is recorded, a waiver stands only on a set that has no failure on that day.
   claim every day: Day {
@@ -247,13 +259,13 @@ pub fn footing_of(state: State, terms: Terms, days: Span) -> Footing {
     }
   }
 
-  var survey = Survey(state, days)
+  var survey = Survey(state, days, today)
   survey.footing_of(terms, days)
 }
 
 // Returns what a waiver leans on during the survey's days.
 fn Survey.leans_of(edit self, id: Str) -> List<Lean> {
-  claim has_every_lean(@state, @window, id, result)
+  claim has_every_lean(@state, @window, id, result, @today)
 
   waiver = @state.waivers.get(id) else panic("a waiver is never removed")
   days = waiver.waived_days()?.overlap(@window) else return []
@@ -261,38 +273,38 @@ fn Survey.leans_of(edit self, id: Str) -> List<Lean> {
   leans = circles.leans_of(id, standing)
   prove every on: Text {
     every day: Day {
-      if @window.has(day) and meaning.leans_on(@state, id, on, day) {
+      if @window.has(day) and meaning.leans_on(@state, id, on, day, @today) {
         circles.has_lean(leans, id, on, day)
       }
     }
   } by {
-    remover_is_listed(@state, @window, waiver.terms, standing.sets, on, day)
+    remover_is_listed(@state, @window, waiver.terms, standing.sets, on, day, @today)
   }
 
   leans
 }
 
-pub fn circles_during(state: State, window: Span) -> List<Circle> {
+pub fn circles_during(state: State, window: Span, today: Day) -> List<Circle> {
   claim every ring: List<Text> {
     every day: Day {
-      if window.has(day) and meaning.is_circle(state, ring, day) {
+      if window.has(day) and meaning.is_circle(state, ring, day, today) {
         circles.is_reported(result, ring, day)
       }
     }
   }
 
-  var survey = Survey(state, window), leans = List<Lean>()
+  var survey = Survey(state, window, today), leans = List<Lean>()
   ids = waivers_from(state, window.first)
   for at, id in ids {
-    invariant identical(survey.state, state) and survey.window == window
-    invariant every done in ids[..at] { has_every_lean(state, window, done, leans) }
+    invariant identical(survey.state, state) and survey.window == window and survey.today == today
+    invariant every done in ids[..at] { has_every_lean(state, window, done, leans, today) }
 
     leans.append(survey.leans_of(id))
   }
 
   prove every ring: List<Text> {
     every day: Day {
-      if window.has(day) and meaning.is_circle(state, ring, day) {
+      if window.has(day) and meaning.is_circle(state, ring, day, today) {
         circles.is_ring(leans, ring, day)
       }
     }
@@ -304,39 +316,39 @@ pub fn circles_during(state: State, window: Span) -> List<Circle> {
 }
 
 // Returns the circles that an approved waiver is part of.
-pub fn circles_through(state: State, id: Str) -> List<Circle> {
+pub fn circles_through(state: State, id: Str, today: Day) -> List<Circle> {
   claim every ring: List<Text> {
     every day: Day {
-      if meaning.is_circle(state, ring, day) and ring[0] == id {
+      if meaning.is_circle(state, ring, day, today) and ring[0] == id {
         circles.is_reported(result, ring, day)
       }
     }
   }
 
   (_, window) = granted(state, id)
-  circles_from(state, [id], window).filter(circle => circle.waivers.has(id))
+  circles_from(state, [id], window, today).filter(circle => circle.waivers.has(id))
 }
 
 // Returns the circles among these waivers and those that they lean on, directly or through others.
 // It looks at no other waivers.
-pub fn circles_from(state: State, ids: List<Text>, window: Span) -> List<Circle> {
+pub fn circles_from(state: State, ids: List<Text>, window: Span, today: Day) -> List<Circle> {
   claim every ring: List<Text> {
     every day: Day {
       if window.has(day)
-          and meaning.is_circle(state, ring, day)
+          and meaning.is_circle(state, ring, day, today)
           and any member in ring { ids.has(member) } {
         circles.is_reported(result, ring, day)
       }
     }
   }
 
-  var survey = Survey(state, window), leans = List<Lean>()
+  var survey = Survey(state, window, today), leans = List<Lean>()
   var waiting = copy ids, seen = Set.of(ids)
   while waiting.pop() is some(next) {
-    invariant identical(survey.state, state) and survey.window == window
+    invariant identical(survey.state, state) and survey.window == window and survey.today == today
     invariant (every id in ids { seen.has(id) }) and every lean in leans { seen.has(lean.on) }
     invariant every each in seen {
-      waiting.has(each) or has_every_lean(state, window, each, leans)
+      waiting.has(each) or has_every_lean(state, window, each, leans, today)
     }
 
     own = survey.leans_of(next)
@@ -347,13 +359,13 @@ pub fn circles_from(state: State, ids: List<Text>, window: Span) -> List<Circle>
   prove every ring: List<Text> {
     every day: Day {
       if window.has(day)
-          and meaning.is_circle(state, ring, day)
+          and meaning.is_circle(state, ring, day, today)
           and any member in ring { ids.has(member) } {
         circles.is_ring(leans, ring, day)
       }
     }
   } by {
-    whole_ring_is_seen(state, window, leans, seen, ring, day)
+    whole_ring_is_seen(state, window, leans, seen, ring, day, today)
   }
 
   circles.find(leans)

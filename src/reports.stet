@@ -7,7 +7,7 @@ import server/verbs { Verbs }
 import ./access { Insider }
 import ./assessment { Assessment }
 import ./circles { Circle }
-import ./days { Dates, Span, all_time }
+import ./days { Dates, Day, Span, all_time }
 import ./departments
 import ./exposure { Peak }
 import ./footing { Cause, Footing, Outage }
@@ -45,19 +45,20 @@ fn view_footing(standing: Footing) -> FootingView {
 }
 
 fn show_footing(_: Insider, request: Request, id: Str) -> FootingView {
+  today = days.day_of(Clock.now())
   database.read(request, state => {
     waiver = error.found(state.waivers.get(id))
     waived =
       waiver.waived_days() else fail error.conflict("this waives no days", code: "not_granted")
-    view_footing(register.footing_of(state, waiver.terms, waived))
+    view_footing(register.footing_of(state, waiver.terms, waived, today))
   })
 }
 
 // A report runs from today to the end of time, unless it's asked for other days.
 data Period is http.Query { first_day: Date? = none, last_day: Date? = none }
 
-fn Period.window(self) -> Span {
-  first = @first_day?.day_number() else days.day_of(Clock.now())
+fn Period.window(self, today: Day) -> Span {
+  first = @first_day?.day_number() else today
   last = @last_day?.day_number() else all_time.last
   if first > last {
     fail error.with_field(error.bad_request("can't be before first_day"), "last_day")
@@ -74,9 +75,10 @@ fn view_circle(circle: Circle) -> CircleView {
 }
 
 fn show_circles(_: Insider, request: Request, period: Period) -> CirclesView {
-  window = period.window()
+  today = days.day_of(Clock.now())
+  window = period.window(today)
   database.read(request, state => {
-    CirclesView { circles: register.circles_during(state, window).map(view_circle) }
+    CirclesView { circles: register.circles_during(state, window, today).map(view_circle) }
   })
 }
 
@@ -89,7 +91,7 @@ fn view_peak(peak: Peak) -> PeakView {
 }
 
 fn show_exposure(_: Insider, request: Request, period: Period) -> ExposureView {
-  window = period.window()
+  window = period.window(days.day_of(Clock.now()))
   database.read(request, state => ExposureView {
     departments: departments.peaks(state, window)
       .map(((department, peak)) => { DepartmentView { department, peak: view_peak(peak) } }),

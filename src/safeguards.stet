@@ -2,15 +2,34 @@
 part proofs/safeguards
 
 import server/store
-import ./days { Day, Span }
+import ./days { Day, Span, all_time, covers }
 import ./footing { Finding, Safeguard, WaivedBy }
 import ./meaning
+import ./staleness
 import ./state { ControlId, State, SystemId, TestKey }
 
 // On each day of `window`, `safeguard` says what the saved rows do.
-pub spec fn is_true_of(state: State, window: Span, safeguard: Safeguard) -> Bool {
+pub spec fn is_true_of(state: State, window: Span, safeguard: Safeguard, today: Day) -> Bool {
   are_the_results(state, safeguard.control, safeguard.system, window, safeguard.findings)
     and are_the_waivers(state, safeguard.control, safeguard.system, window, safeguard.waivers)
+    and are_the_stale_days(
+      state, safeguard.control, safeguard.system, window, safeguard.stale, today,
+    )
+}
+
+spec fn are_the_stale_days(
+  state: State,
+  control: ControlId,
+  system: SystemId,
+  window: Span,
+  stale: [Span],
+  today: Day,
+) -> Bool {
+  every day: Day {
+    if window.has(day) {
+      covers(stale, day) == meaning.is_stale(state, control, system, min(day, today))
+    }
+  }
 }
 
 spec fn are_the_results(
@@ -48,15 +67,45 @@ pub spec fn lists(waivers: [WaivedBy], id: Str, day: Int) -> Bool {
 }
 
 // Returns what's known of a control on a system, as far as it matters to the days of `window`.
-pub fn look_up(state: State, control: ControlId, system: SystemId, window: Span) -> Safeguard {
-  claim result.control == control and result.system == system and is_true_of(state, window, result)
+pub fn look_up(
+  state: State,
+  control: ControlId,
+  system: SystemId,
+  window: Span,
+  today: Day,
+) -> Safeguard {
+  claim result.control == control
+    and result.system == system
+    and is_true_of(state, window, result, today)
 
   Safeguard {
     control,
     system,
     findings: findings_of(state, control, system, window),
     waivers: waivers_of(state, control, system, window),
+    stale: stale_days_of(state, control, system, window, today),
   }
+}
+
+fn stale_days_of(
+  state: State,
+  control: ControlId,
+  system: SystemId,
+  window: Span,
+  today: Day,
+) -> List<Span> {
+  claim are_the_stale_days(state, control, system, window, result, today)
+
+  limits = staleness.limits_of(state, control)
+  if limits.is_empty() { return [] }
+
+  // Later days go by today. Both that and a waiver that made a pass stale may be before `window`.
+  judged = Span { first: min(window.first, today), last: min(window.last, today) }
+  waived = waivers_of(state, control, system, all_time).map(other => other.days)
+  passes = footing.passing_days(findings_of(state, control, system, judged))
+  var stale = days.difference(judged, staleness.stale_pass_days(passes, limits, waived), waived)
+  if stale.any(span => span.has(today)) { stale.push(Span { first: today, last: all_time.last }) }
+  stale
 }
 
 fn waivers_of(state: State, control: ControlId, system: SystemId, window: Span) -> List<WaivedBy> {

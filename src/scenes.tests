@@ -51,6 +51,10 @@ pub fn open_bank() -> Bank {
     expect admin.put("/systems/{system}", body).status() == 200
   }
 
+  staff_bank(admin)
+}
+
+fn staff_bank(admin: TestClient) -> Bank {
   Bank {
     admin,
     tester: hire(admin, "tess", "tester").client,
@@ -168,4 +172,39 @@ pub fn call_slowly(
   })
 
   replies[0] else panic("the first task calls")
+}
+
+// The bank of the cases about stale passes. Its controls mfa, alerts and review passed on its one
+// system, cards, five days ago. Logs has never been tested.
+pub fn cards_bank() -> Bank {
+  admin = signed_in("root")
+  expect admin.put("/systems/cards", `{"title":"Cards","department":"retail"}`).status() == 200
+  bank = staff_bank(admin)
+  for control in ["mfa", "alerts", "review", "logs"] {
+    expect admin.put("/controls/{control}", `{"title":"A control","max_days":90}`).status() == 200
+    if control != "logs" {
+      expect bank.record(control, "cards", -5, true).status() == 201
+    }
+  }
+
+  bank
+}
+
+// A request on cards, which is the cases' W unless it says otherwise.
+pub fn on_cards(
+  control: Text = "mfa",
+  first: Int = 0,
+  last: Int = 59,
+  substitutes: List<List<Text>> = [["alerts"]],
+) -> Ask {
+  Ask { control, systems: ["cards"], first, last, substitutes }
+}
+
+pub fn Bank.set_pass_days(self, control: Str, count: Int) {
+  body = json.object().put("title", "A control").put("max_days", 90).put("pass_days", count)
+  expect @admin.put("/controls/{control}", body.finish()).int_at("pass_days") == count
+}
+
+pub fn Bank.pass(self, control: Str, day: Int) {
+  expect @record(control, "cards", day, true).status() == 201
 }

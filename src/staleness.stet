@@ -1,5 +1,5 @@
 // How long a pass lasts.
-import ./days { Day, Span, all_time }
+import ./days { Day, Span, all_time, covers }
 import ./meaning
 import ./state { ControlId, PassDays, State }
 
@@ -30,4 +30,38 @@ pub fn limits_of(state: State, control: ControlId) -> List<Limit> {
 
 pub fn pass_days_on(state: State, control: ControlId, day: Day) -> PassDays? {
   limits_of(state, control).first_where(limit => limit.days.has(day))?.pass_days
+}
+
+// Each of `passes` goes from the day of a pass until the next result.
+pub spec fn has_stale_pass(passes: [Span], limits: [Limit], waived: [Span], day: Int) -> Bool {
+  any pass in passes {
+    any limit in limits { is_stale_under(pass, limit, waived, day) }
+  }
+}
+
+spec fn is_stale_under(pass: Span, limit: Limit, waived: [Span], day: Int) -> Bool {
+  pass.has(day)
+    and limit.days.has(day)
+    and (day - pass.first >= limit.pass_days
+      or any off: Day { pass.first <= off <= day and covers(waived, off) })
+}
+
+// Returns the days on which the latest result is a stale pass.
+pub fn stale_pass_days(passes: [Span], limits: [Limit], waived: [Span]) -> List<Span> {
+  claim every day: Day {
+    covers(result, day) == has_stale_pass(passes, limits, waived, day)
+  }
+
+  var stale = List<Span>()
+  for pass in passes {
+    switched_off = days.first_covered(waived, pass.first)
+    for limit in limits {
+      both = pass.overlap(limit.days) else continue
+      too_old = pass.first + limit.pass_days
+      first = max(both.first, min(too_old, switched_off else too_old))
+      if first <= both.last { stale.push(Span { first, last: both.last }) }
+    }
+  }
+
+  stale
 }

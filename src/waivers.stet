@@ -34,12 +34,13 @@ type Status =
 
 // This is worked out each time, so a suspension needs no job and is never late.
 fn status_on(edit survey: Survey, waiver: Waiver, today: Day) -> Status {
-  require survey.window.has(today)
+  require survey.window.has(today) and survey.today == today
   spec state = (old survey).state
   spec is_running = waiver.stage is :approved(_) and meaning.switches_off(waiver, today)
-  claim (result is :in_force) == (is_running and meaning.has_footing(state, waiver.terms, today))
+  claim (result is :in_force)
+    == (is_running and meaning.has_footing(state, waiver.terms, today, today))
   claim (result is :suspended)
-    == (is_running and not meaning.has_footing(state, waiver.terms, today))
+    == (is_running and not meaning.has_footing(state, waiver.terms, today, today))
 
   match waiver.stage {
     :pending => if waiver.is_open(today) { :pending } else { :lapsed }
@@ -77,7 +78,7 @@ pub data WaiverView is Json {
 
 // To show many waivers, share one survey among them as `list` does.
 pub fn view_waiver(state: State, id: Str, waiver: Waiver, today: Day) -> WaiverView {
-  var survey = Survey(state, Span { first: today, last: today })
+  var survey = Survey(state, Span { first: today, last: today }, today)
   view_with_status(id, waiver, status_on(edit survey, waiver, today))
 }
 
@@ -107,7 +108,7 @@ data Search is http.Query { status: Status? = none, cursor: Text = "", limit: Pa
 fn list(_: Insider, request: Request, search: Search) -> Page<WaiverView> {
   today = days.day_of(Clock.now())
   database.read(request, state => {
-    var survey = Survey(state, Span { first: today, last: today })
+    var survey = Survey(state, Span { first: today, last: today }, today)
     page = state.waivers.all().reversed().page(search.cursor, search.limit, (id, waiver) => {
       status = status_on(edit survey, waiver, today)
       if search.status is some(wanted) and status != wanted { return none }

@@ -2,7 +2,7 @@ part of assessment
 
 // `trial` is `state` with the pending request under `id` approved, for the days of `window`.
 spec fn is_granted(state: State, trial: State, id: Str, terms: Terms, window: Span) -> Bool {
-  identical(trial.tests, state.tests)
+  identical((trial.tests, trial.pass_days), (state.tests, state.pass_days))
     and (every other: Text {
       other == id or trial.waivers.row(other) == state.waivers.row(other)
     })
@@ -26,10 +26,11 @@ spec fn lists_losses(
   state: State,
   trial: State,
   id: Str,
+  today: Day,
 ) -> Bool {
   every day: Day {
     if window.has(day)
-        and meaning.loses_footing(state, trial, id, day)
+        and meaning.loses_footing(state, trial, id, day, today)
         and state.waivers.row(id) is some(waiver)
         and touches(asked, waiver.terms) {
       is_listed(found, id, day)
@@ -45,10 +46,12 @@ proof fn new_circle_has_a_cause(
   window: Span,
   ring: [Text],
   day: Day,
+  today: Day,
 ) {
   require is_granted(state, trial, id, terms, window)
-  require meaning.is_circle(trial, ring, day) and not meaning.is_circle(state, ring, day)
+  require meaning.is_circle(trial, ring, day, today)
+    and not meaning.is_circle(state, ring, day, today)
   claim any member in ring {
-    (member == id and window.has(day)) or meaning.loses_footing(state, trial, member, day)
+    (member == id and window.has(day)) or meaning.loses_footing(state, trial, member, day, today)
   }
 }

@@ -7,11 +7,12 @@ spec fn is_set_of(
   controls: [ControlId],
   systems: [SystemId],
   set: [Safeguard],
+  today: Day,
 ) -> Bool {
   (every safeguard in set {
     controls.has(safeguard.control)
       and systems.has(safeguard.system)
-      and safeguards.is_true_of(state, window, safeguard)
+      and safeguards.is_true_of(state, window, safeguard, today)
   })
     and every control in controls {
       every system in systems {
@@ -27,17 +28,18 @@ proof fn completeness(
   systems: [SystemId],
   set: [Safeguard],
   day: Day,
+  today: Day,
 ) {
-  require is_set_of(state, window, controls, systems, set) and window.has(day)
+  require is_set_of(state, window, controls, systems, set, today) and window.has(day)
   claim footing.is_complete(set, day) == every control in controls {
-    every system in systems { meaning.is_operating(state, control, system, day) }
+    every system in systems { meaning.is_operating(state, control, system, day, today) }
   }
 
   prove every safeguard in set {
     footing.is_operating(safeguard, day)
-      == meaning.is_operating(state, safeguard.control, safeguard.system, day)
+      == meaning.is_operating(state, safeguard.control, safeguard.system, day, today)
   } by {
-    safeguards.operates_as_saved(state, window, safeguard, day)
+    safeguards.operates_as_saved(state, window, safeguard, day, today)
   }
 }
 
@@ -48,10 +50,10 @@ pub spec fn has_no_repeats(ids: [Text]) -> Bool {
 }
 
 // `leans` has all that this waiver leans on during `window`.
-spec fn has_every_lean(state: State, window: Span, id: Str, leans: [Lean]) -> Bool {
+spec fn has_every_lean(state: State, window: Span, id: Str, leans: [Lean], today: Day) -> Bool {
   every on: Text {
     every day: Day {
-      if window.has(day) and meaning.leans_on(state, id, on, day) {
+      if window.has(day) and meaning.leans_on(state, id, on, day, today) {
         circles.has_lean(leans, id, on, day)
       }
     }
@@ -65,9 +67,10 @@ proof fn remover_is_listed(
   sets: [List<Safeguard>],
   on: Text,
   day: Day,
+  today: Day,
 ) {
   require sets.size == terms.substitutes.size and every i, set in sets {
-    is_set_of(state, window, terms.substitutes[i], terms.systems, set)
+    is_set_of(state, window, terms.substitutes[i], terms.systems, set, today)
   }
 
   require window.has(day) and meaning.takes_from(state, on, terms, day)
@@ -87,16 +90,19 @@ proof fn ring_is_seen(
   day: Day,
   from: Int,
   at: Int,
+  today: Day,
 ) {
-  require meaning.is_circle(state, ring, day) and window.has(day) and 0 <= from <= at < ring.size
+  require meaning.is_circle(state, ring, day, today)
+    and window.has(day)
+    and 0 <= from <= at < ring.size
   require seen.has(ring[from]) and every lean in leans { seen.has(lean.on) }
-  require every id in seen { has_every_lean(state, window, id, leans) }
+  require every id in seen { has_every_lean(state, window, id, leans, today) }
   claim seen.has(ring[at])
   claim every i in from + 1..at + 1 { circles.has_lean(leans, ring[i - 1], ring[i], day) }
   decreases at
 
   if at > from {
-    ring_is_seen(state, window, leans, seen, ring, day, from, at - 1)
+    ring_is_seen(state, window, leans, seen, ring, day, from, at - 1, today)
     prove circles.has_lean(leans, ring[at - 1], ring[at], day)
   }
 }
@@ -109,17 +115,18 @@ proof fn whole_ring_is_seen(
   seen: Set<Text>,
   ring: [Text],
   day: Day,
+  today: Day,
 ) {
-  require meaning.is_circle(state, ring, day) and window.has(day)
+  require meaning.is_circle(state, ring, day, today) and window.has(day)
   require (any member in ring { seen.has(member) }) and every lean in leans { seen.has(lean.on) }
-  require every id in seen { has_every_lean(state, window, id, leans) }
+  require every id in seen { has_every_lean(state, window, id, leans, today) }
   claim circles.is_ring(leans, ring, day)
 
   from = ring.find_where(member => seen.has(member)) else return
-  ring_is_seen(state, window, leans, seen, ring, day, from, ring.size - 1)
+  ring_is_seen(state, window, leans, seen, ring, day, from, ring.size - 1, today)
 
   // From there it goes all the way round.
-  ring_is_seen(state, window, leans, seen, ring, day, 0, ring.size - 1)
+  ring_is_seen(state, window, leans, seen, ring, day, 0, ring.size - 1, today)
 }
 
 proof fn breaks_as_saved(

@@ -43,10 +43,16 @@ proof fn latest_is_last(
   claim footing.is_passing(findings, day) == meaning.passed_latest(state, control, system, day)
 }
 
-pub proof fn operates_as_saved(state: State, window: Span, safeguard: Safeguard, day: Day) {
-  require is_true_of(state, window, safeguard) and window.has(day)
+pub proof fn operates_as_saved(
+  state: State,
+  window: Span,
+  safeguard: Safeguard,
+  day: Day,
+  today: Day,
+) {
+  require is_true_of(state, window, safeguard, today) and window.has(day)
   claim footing.is_operating(safeguard, day)
-    == meaning.is_operating(state, safeguard.control, safeguard.system, day)
+    == meaning.is_operating(state, safeguard.control, safeguard.system, day, today)
 
   prove every other in safeguard.waivers {
     if other.days.has(day) { lists(safeguard.waivers, other.waiver, day) }
