@@ -74,6 +74,7 @@ The role `outsider` takes access away again, even from another admin. Nobody cha
 | `GET /waivers/:id/assessment` | any role | For a pending request: objections, its footing, its runs toward the maximum duration, the circles that it would be in or cause, the waivers that it undermines, and each department's peak with and without it |
 | `GET /waivers/:id/footing` | any role | For an approved waiver: its days in force and suspended, and each outage of a substitute |
 | `GET /circles`, `GET /exposure` | any role | From today on, or for `?first_day=` and `?last_day=` |
+| `GET /tests-due` | any role | Each test that an approved waiver will need, the day it's `due`, its `cause`, and when each of its `waivers` would be suspended if no more results were recorded. It's paged like the lists below, and `?last_day=` keeps those due by then |
 | `GET /people`, `/controls`, `/systems`, `/waivers`, `…/tests` | any role | `items` and `next`, which is the following page's `?cursor=`. `?limit=` is at most 200, and waivers take `?status=` |
 
 A status is `pending`, `lapsed`, `withdrawn`, `rejected`, `scheduled`, `in_force`, `suspended`,

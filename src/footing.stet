@@ -208,3 +208,13 @@ pub fn Footing.outages(self) -> List<Outage> {
 
   found
 }
+
+// Returns the first of the `needed` days in `window` when the control isn't waived and its last
+// result isn't a good pass, and why. A failure that a pass has followed needs no other test.
+pub fn Safeguard.first_due(self, window: Span, needed: [Span]) -> (Day, Cause)? {
+  vouched_for = difference(window, passing_days(@findings), @stale)
+  wanting = difference(window, needed, vouched_for + @waivers.map(other => other.days))
+  due = try days.first_covered(wanting, window.first)
+  if @stale.any(span => span.has(due)) { return (due, :stale) }
+  (due, if @findings.any(finding => finding.day <= due) { :failed_test } else { :untested })
+}

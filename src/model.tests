@@ -4,8 +4,8 @@ import json
 import random
 import server/scenarios { Reply, TestClient, kill, start }
 import ./scenes {
-  Ask, Bank, Person, cast, date, dates, give_role, hire, open_bank, pass_days, peak_of, spans,
-  with_server,
+  Ask, Bank, Person, cast, date, dates, due_test, give_role, hire, list_of, open_bank, pass_days,
+  peak_of, spans, with_server,
 }
 
 const step_count = 90
@@ -216,6 +216,55 @@ fn Model.outages(self, waiver: Granted) -> List<Text> {
   }
 
   found.sorted()
+}
+
+fn Granted.relies_on(self, control: Str, system: Str) -> Bool {
+  @ask.systems.has(system) and @ask.substitutes.any(set => set.has(control))
+}
+
+// Why a test is wanted on this day, if no more results are recorded.
+fn Model.cause_due(self, control: Str, system: Str, day: Int) -> Text? {
+  is_needed = @waivers.any(it => it.is_on(day) and it.relies_on(control, system))
+  if not is_needed or @is_waived(control, system, day) { return none }
+  last = @latest(control, system, day) else return "untested"
+  if not last.passed { return "failed_test" }
+  if @is_stale_on(last, day) { "stale" } else { none }
+}
+
+// The first day from `first` on when the waiver would find itself suspended, once that day came.
+fn Model.suspended_from(self, waiver: Granted, first: Int) -> Int? {
+  var later = copy self
+  for day in first..=waiver.stop {
+    later.today = day
+    if later.is_suspended(waiver, day) { return day }
+  }
+
+  none
+}
+
+data Due { control: Text, system: Text, day: Int, cause: Text, waivers: List<(Text, Int?)> }
+
+fn Model.tests_due(self) -> List<Due> {
+  var found = List<Due>()
+  for day in @today..horizon {
+    for control in controls {
+      for system in systems {
+        if found.any(it => it.control == control and it.system == system) { continue }
+        cause = @cause_due(control, system, day) else continue
+        waivers = @waivers
+          .filter(it => it.relies_on(control, system) and max(it.start, day) <= it.stop)
+          .sorted_by(it => it.id[..])
+          .map(it => (it.id, @suspended_from(it, day)))
+        found.push(Due { control, system, day, cause, waivers })
+      }
+    }
+  }
+
+  found
+}
+
+fn due_json(all: [Due]) -> Text {
+  list_of(all.map(it => due_test(it.control, it.day, it.cause, it.waivers, it.system)))
 }
 
 // Those that have a system, in the order of their names.
@@ -495,6 +544,39 @@ fn compare(bank: Bank, model: Model, edit rng: random.Rng) {
   first = rng.below(model.today + 5)
   last = first + rng.below(5)
   compare_reports(bank, model, "?first_day={date(first)}&last_day={date(last)}", first, last)
+
+  due = model.tests_due()
+  expect bank.tests_due() == due_json(due)
+  by = model.today + rng.below(5)
+  expect bank.tests_due("?last_day={date(by)}") == due_json(due.filter(it => it.day <= by))
+}
+
+// Lets some days pass. Each suspension that the list warned of has to come, and none for a stale
+// pass may come sooner.
+fn wait_out(bank: Bank, edit model: Model) {
+  warned = model.tests_due()
+  expect bank.tests_due() == due_json(warned)
+  for _ in 0..6 {
+    for waiver in model.waivers.filter(it => it.is_on(model.today) and not it.is_ended) {
+      is_suspended = bank.status(waiver.id) == "suspended"
+      for control in Set.of(waiver.ask.substitutes.flat_map(set => set)) {
+        for system in waiver.ask.systems {
+          if is_suspended and model.is_stale(control, system, model.today) {
+            expect warned.any(it => {
+              it.control == control and it.system == system and it.waivers.any(((id, from)) => {
+                id == waiver.id and from is some(day) and day <= model.today
+              })
+            })
+          }
+        }
+      }
+
+      if warned.any(it => it.waivers.has((waiver.id, model.today))) { expect is_suspended }
+    }
+
+    pass_days(1)
+    model.today += 1
+  }
 }
 
 fn set_limits(bank: Bank, edit model: Model, control: Str, max_days: Int, min_break_days: Int) {
@@ -623,5 +705,7 @@ test "the server agrees with a day-by-day model" (seed: u64) with scenarios {
 
       if step % 30 == 0 { compare(bank, model, edit rng) }
     }
+
+    wait_out(bank, edit model)
   })
 }

@@ -3,6 +3,7 @@ import error
 import json { Json }
 import time { Date }
 import server/http { Request }
+import server/store
 import server/verbs { Verbs }
 import ./access { Insider }
 import ./assessment { Assessment }
@@ -12,8 +13,10 @@ import ./departments
 import ./exposure { Peak }
 import ./footing { Cause, Footing, Outage }
 import ./objections { Objection }
+import ./paging { Page, PageSize }
 import ./register
 import ./state { ControlId, Department, SystemId, database }
+import ./tests_due { DueTest, Item }
 import ./waivers
 
 pub fn add_routes(edit router: http.Router<Text>) {
@@ -21,6 +24,7 @@ pub fn add_routes(edit router: http.Router<Text>) {
   router.read("GET /waivers/:id/assessment", show_assessment)
   router.read("GET /circles", show_circles)
   router.read("GET /exposure", show_exposure)
+  router.read("GET /tests-due", list_tests_due)
 }
 
 fn dates_of(spans: [Span]) -> List<Dates> { spans.map(span => span.dates()) }
@@ -95,6 +99,48 @@ fn show_exposure(_: Insider, request: Request, period: Period) -> ExposureView {
   database.read(request, state => ExposureView {
     departments: departments.peaks(state, window)
       .map(((department, peak)) => { DepartmentView { department, peak: view_peak(peak) } }),
+  })
+}
+
+data WarningView { waiver: Text, suspended_from: Date? }
+WarningView is Json { writes_null = true }
+
+data DueView is Json {
+  control: ControlId,
+  system: SystemId,
+  due: Date,
+  cause: Cause,
+  waivers: List<WarningView>,
+}
+
+fn view_due(item: Item) -> DueView {
+  DueTest { control, system, due, cause } = item.test
+  warnings = item.waivers.map(warning => WarningView {
+    waiver: warning.waiver,
+    suspended_from: warning.suspended_from.map(day => Date.from_day_number(day)),
+  })
+
+  DueView { control, system, due: Date.from_day_number(due), cause, waivers: warnings }
+}
+
+data DueQuery is http.Query { last_day: Date? = none, cursor: Text = "", limit: PageSize = 50 }
+
+fn list_tests_due(_: Insider, request: Request, query: DueQuery) -> Page<DueView> {
+  today = days.day_of(Clock.now())
+  last = query.last_day?.day_number() else all_time.last
+  if last < today {
+    fail error.with_field(error.bad_request("can't be in the past"), "last_day")
+  }
+
+  database.read(request, state => {
+    var in_order = store.Table<(Day, ControlId, SystemId), DueTest>()
+    for test in tests_due.find(state, today) {
+      // allow(lost-edit): this table is only here to give the list the same cursors as the others.
+      if test.due <= last { in_order.put((test.due, test.control, test.system), test) }
+    }
+
+    page = in_order.all().page(query.cursor, query.limit, (_, test) => test)
+    Page { items: tests_due.with_waivers(state, page.items, today).map(view_due), next: page.next }
   })
 }
 

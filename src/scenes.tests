@@ -208,3 +208,27 @@ pub fn Bank.set_pass_days(self, control: Str, count: Int) {
 pub fn Bank.pass(self, control: Str, day: Int) {
   expect @record(control, "cards", day, true).status() == 201
 }
+
+// The JSON for a test that's due. Each of `waivers` is an id, and the day it's suspended from.
+pub fn due_test(
+  control: Str,
+  due: Int,
+  cause: Str,
+  waivers: [(Text, Int?)],
+  system: Str = "cards",
+) -> Text {
+  warnings = waivers.map(((id, day)) => {
+    from = if day is some(first) { json.quote(date(first)) } else { "null" }
+    "\{\"waiver\":\"{id}\",\"suspended_from\":{from}}"
+  })
+
+  "\{\"control\":\"{control}\",\"system\":\"{system}\",\"due\":\"{date(due)}\","
+    + "\"cause\":\"{cause}\",\"waivers\":{list_of(warnings)}}"
+}
+
+pub fn list_of(items: [Text]) -> Text { "[{items.join(",")}]" }
+
+// The JSON for the items of a page of the tests that are due.
+pub fn Bank.tests_due(self, query: Str = "") -> Text {
+  @tester.get("/tests-due{query}").json_at("items")
+}

@@ -31,6 +31,10 @@ pub data Terms {
   substitutes: SubstituteSets,
 }
 
+pub fn Terms.has_substitute(self, control: ControlId, system: SystemId) -> Bool {
+  @systems.has(system) and @substitutes.any(set => set.has(control))
+}
+
 pub data Decision { at: Moment, tally: Tally }
 
 pub type Stage =
@@ -90,8 +94,7 @@ pub fn Waiver.could_stand_on(
 ) -> Bool {
   claim result == meaning.needs_pass(self, control, system, day, today)
 
-  @terms.systems.has(system)
-    and @terms.substitutes.any(set => set.has(control))
+  @terms.has_substitute(control, system)
     and (@is_open(today) or (@waived_days() is some(waived) and day <= waived.last))
 }
 
