@@ -71,7 +71,7 @@ The role `outsider` takes access away again, even from another admin. Nobody cha
 | `POST /waivers/:id/withdraw` | its requester | Takes back a pending request |
 | `POST /waivers/:id/end` | its requester, committee | Ends an approved waiver early |
 | `GET /waivers/:id`, `GET /waivers/:id/votes` | any role | Its terms and status, and its votes and tally |
-| `GET /waivers/:id/assessment` | any role | For a pending request: objections, its footing, its runs toward the maximum duration, the circles that it would be in or cause, the waivers that it undermines, and each department's peak with and without it |
+| `GET /waivers/:id/assessment` | any role | For a pending request: objections, its footing, its runs toward the maximum duration, the circles that it would be in or cause, the waivers that it undermines, each department's peak with and without it, and the `tests_due` that would name it or be for its own control |
 | `GET /waivers/:id/footing` | any role | For an approved waiver: its days in force and suspended, and each outage of a substitute |
 | `GET /circles`, `GET /exposure` | any role | From today on, or for `?first_day=` and `?last_day=` |
 | `GET /tests-due` | any role | Each test that an approved waiver will need, the day it's `due`, its `cause`, and when each of its `waivers` would be suspended if no more results were recorded. It's paged like the lists below, and `?last_day=` keeps those due by then |

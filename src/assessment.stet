@@ -9,6 +9,7 @@ import ./meaning
 import ./objections { Review }
 import ./register { Survey }
 import ./state { Department, State, SystemId }
+import ./tests_due { Item }
 import ./waiver { Terms }
 
 // An approved waiver that would lose a substitute on `systems`. `suspended` is the days on which
@@ -17,13 +18,14 @@ pub data Undermined { waiver: Text, title: Text, systems: List<SystemId>, suspen
 
 pub data Exposure { department: Department, now: Peak, if_approved: Peak }
 
-// All of this is about the days that the request would waive. `circles` has those that it would be
-// in, and those that it would leave other waivers in by suspending them.
+// All but `tests_due` is about the days that the request would waive. `circles` has those that it
+// would be in, and those that it would leave other waivers in by suspending them.
 pub data Assessment {
   review: Review,
   circles: List<Circle>,
   undermines: List<Undermined>,
   exposure: List<Exposure>,
+  tests_due: List<Item>,
 }
 
 // The request has to be open.
@@ -79,6 +81,7 @@ pub fn assess(state: State, id: Str, now: Moment) -> Assessment {
     circles: caused,
     undermines,
     exposure: exposure_during(window, state, trial),
+    tests_due: tests_due.around(trial, id, today),
   }
 }
 

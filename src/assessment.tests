@@ -1,5 +1,8 @@
 import server/scenarios
-import ./scenes { Ask, dates, healthy_bank, pass_days, peak_of, spans, with_server }
+import ./scenes {
+  Ask, cards_bank, dates, due_test, healthy_bank, list_of, on_cards, pass_days, peak_of, spans,
+  with_server,
+}
 
 test "the committee sees whom a request would undermine, and the exposure" with scenarios {
   with_server(() => {
@@ -60,5 +63,44 @@ test "an assessment shows a circle that the request would leave others in" with 
 
     expect bank.approve(id).status() == 200
     expect bank.admin.get("/circles").json_at("circles") == shown.json_at("circles")
+  })
+}
+
+test "an assessment shows the tests that a request's own forecast rests on" with scenarios {
+  with_server(() => {
+    bank = cards_bank()
+    bank.set_pass_days("alerts", 5)
+    w = bank.file(on_cards(first: 40))
+    bank.pass("alerts", 0)
+    expected = list_of([due_test("alerts", 40, "stale", [(w, 40)])])
+    expect bank.assess(w).json_at("tests_due") == expected
+    expect bank.tests_due() == "[]"
+    expect bank.approve(w).status() == 200
+    expect bank.tests_due() == expected
+  })
+}
+
+test "an assessment shows the test that's needed once the request is over" with scenarios {
+  with_server(() => {
+    bank = cards_bank()
+    w = bank.grant(on_cards())
+    bank.set_pass_days("alerts", 365)
+    v = bank.file(on_cards("alerts", 10, 19, [["review"]]))
+    expect bank.assess(v).json_at("tests_due")
+      == list_of([due_test("alerts", 20, "stale", [(w, 20)])])
+  })
+}
+
+test "an assessment leaves out other systems' tests, and a substitute's that's due too late"
+    with scenarios {
+  with_server(() => {
+    bank = healthy_bank()
+    _ = bank.grant(Ask { control: "d", systems: ["fx"], last: 20, substitutes: [["a", "b"]] })
+    other = bank.grant(Ask { control: "d", last: 20, substitutes: [["b"], ["c"]] })
+    for control in ["a", "b"] { bank.set_pass_days(control, 10) }
+    bank.set_pass_days("c", 17)
+    id = bank.file(Ask { substitutes: [["b", "c"]] })
+    expect bank.assess(id).json_at("tests_due")
+      == list_of([due_test("b", 3, "stale", [(other, 10), (id, 3)], "app")])
   })
 }

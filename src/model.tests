@@ -408,6 +408,11 @@ fn assess(bank: Bank, model: Model, request: Filed) -> Text? {
     expect shown.json_at("undermines.{at}.suspended") == lost
   }
 
+  due = next.tests_due().filter(it => {
+    it.waivers.any(((waiver, _)) => waiver == id) or new.waives(it.control, it.system)
+  })
+
+  expect shown.json_at("tests_due") == due_json(due)
   objections.first()
 }
 

@@ -136,7 +136,7 @@ fn list_tests_due(_: Insider, request: Request, query: DueQuery) -> Page<DueView
     var in_order = store.Table<(Day, ControlId, SystemId), DueTest>()
     for test in tests_due.find(state, today) {
       // allow(lost-edit): this table is only here to give the list the same cursors as the others.
-      if test.due <= last { in_order.put((test.due, test.control, test.system), test) }
+      if test.due <= last { in_order.put(test.key(), test) }
     }
 
     page = in_order.all().page(query.cursor, query.limit, (_, test) => test)
@@ -156,6 +156,7 @@ data AssessmentView is Json {
   circles: List<CircleView>,
   undermines: List<UnderminedView>,
   exposure: List<ChangeView>,
+  tests_due: List<DueView>,
 }
 
 fn view_assessment(found: Assessment) -> AssessmentView {
@@ -183,6 +184,7 @@ fn view_assessment(found: Assessment) -> AssessmentView {
       now: view_peak(change.now),
       if_approved: view_peak(change.if_approved),
     }),
+    tests_due: found.tests_due.map(view_due),
   }
 }
 

@@ -11,11 +11,40 @@ const in_the_end = all_time.last
 
 pub data DueTest { control: ControlId, system: SystemId, due: Day, cause: Cause }
 
+// Lists go in this order.
+pub fn DueTest.key(self) -> (Day, ControlId, SystemId) { (@due, @control, @system) }
+
+// Whether a search looks at a control or a system. It's for those that a request names, if it has
+// one, so that assessing a small request doesn't take a search of the whole bank.
+data Scope { request: read Terms? }
+
+fn Scope.has_control(self, control: ControlId) -> Bool {
+  terms = @request else return true
+  terms.control == control or terms.substitutes.any(set => set.has(control))
+}
+
+fn Scope.has_system(self, system: SystemId) -> Bool {
+  terms = @request else return true
+  terms.systems.has(system)
+}
+
 // Returns the tests that are due, in no particular order.
 pub fn find(state: State, today: Day) -> List<DueTest> {
+  find_in(state, Scope { request: none }, today)
+}
+
+// Returns the items that name an approved waiver, or are for its own control on one of its systems.
+pub fn around(state: State, id: Str, today: Day) -> List<Item> {
+  (terms, waived) = register.granted(state, id)
+  tests = find_in(state, Scope { request: terms }, today)
+    .filter(test => test.control == terms.control or test.concerns(terms, waived))
+  with_waivers(state, tests.sorted_by(test => test.key()), today)
+}
+
+fn find_in(state: State, scope: Scope, today: Day) -> List<DueTest> {
   ahead = Span { first: today, last: all_time.last }
   var found = List<DueTest>()
-  for (control, system), needed in needed_days(state, today) {
+  for (control, system), needed in needed_days(state, scope, today) {
     safeguard = safeguards.look_up(state, control, system, ahead, in_the_end)
     (due, cause) = safeguard.first_due(ahead, needed) else continue
     found.push(DueTest { control, system, due, cause })
@@ -26,13 +55,15 @@ pub fn find(state: State, today: Day) -> List<DueTest> {
 
 // Returns the days on which each control is a substitute on each system, for the waivers that
 // aren't over.
-fn needed_days(state: State, today: Day) -> Map<(ControlId, SystemId), List<Span>> {
+fn needed_days(state: State, scope: Scope, today: Day) -> Map<(ControlId, SystemId), List<Span>> {
   var needed = Map<(ControlId, SystemId), List<Span>>()
   for id in register.waivers_from(state, today) {
     (terms, waived) = register.granted(state, id)
+    systems = terms.systems.filter(system => scope.has_system(system))
     for set in terms.substitutes {
       for control in set {
-        for system in terms.systems { needed.get_or_insert((control, system), []).push(waived) }
+        if not scope.has_control(control) { continue }
+        for system in systems { needed.get_or_insert((control, system), []).push(waived) }
       }
     }
   }
@@ -50,6 +81,7 @@ fn DueTest.concerns(self, terms: Terms, waived: Span) -> Bool {
 
 // Gives each test its waivers, in order of id. A waiver is judged once, however many it has.
 pub fn with_waivers(state: State, tests: [DueTest], today: Day) -> List<Item> {
+  if tests.is_empty() { return [] }
   var survey = Survey(state, Span { first: today, last: all_time.last }, in_the_end)
   var items = tests.map(test => Item { test, waivers: [] })
   for id in register.waivers_from(state, today).sorted() {
