@@ -28,6 +28,21 @@ pub spec fn is_passing(findings: [Finding], day: Int) -> Bool {
   }
 }
 
+// That test was made on the day `tested`.
+pub spec fn is_latest_pass(findings: [Finding], day: Int, tested: Int) -> Bool {
+  any at in 0..findings.size {
+    findings[at].passed
+      and findings[at].day == tested
+      and tested <= day
+      and every later in at + 1..findings.size { findings[later].day > day }
+  }
+}
+
+// One of these spans has `day`, and begins on `first`.
+pub spec fn runs_from(spans: [Span], day: Int, first: Int) -> Bool {
+  any span in spans { span.first == first and span.has(day) }
+}
+
 pub spec fn has_failed(findings: [Finding], day: Int) -> Bool {
   any finding in findings { finding.day == day and not finding.passed }
 }
@@ -50,6 +65,11 @@ pub spec fn is_complete(set: [Safeguard], day: Int) -> Bool {
 // Each span begins on the day of its pass.
 pub fn passing_days(findings: [Finding]) -> List<Span> {
   claim every day: Day { covers(result, day) == is_passing(findings, day) }
+  claim every day: Day {
+    every tested: Day {
+      runs_from(result, day, tested) == is_latest_pass(findings, day, tested)
+    }
+  }
 
   var passing = List<Span>(), until: Int = all_time.last
   for at, finding in reverse findings {
@@ -60,6 +80,12 @@ pub fn passing_days(findings: [Finding]) -> List<Span> {
     // Working back from the latest result, the days after `until` have been settled.
     invariant every day: Day {
       covers(passing, day) == (day > until and is_passing(findings, day))
+    }
+
+    invariant every day: Day {
+      every tested: Day {
+        runs_from(passing, day, tested) == (day > until and is_latest_pass(findings, day, tested))
+      }
     }
 
     if finding.day > until { continue }

@@ -155,6 +155,68 @@ pub spec fn is_ever_in_force(state: State, id: Str, today: Int) -> Bool {
   }
 }
 
+// The control passed on this system in the last `pass_days` days, and hasn't been waived since.
+pub spec fn has_recent_pass(
+  state: State,
+  control: ControlId,
+  system: SystemId,
+  day: Int,
+  pass_days: Int,
+) -> Bool {
+  any key: TestKey {
+    is_result_by(state, key, control, system, day)
+      and state.tests.row(key)?.passed == true
+      and day - pass_days < key.2
+      and every since: Day {
+        if key.2 <= since <= day { not is_waived(state, control, system, since) }
+      }
+  }
+}
+
+// Today and on past days, a waiver stands only on a set whose passes are all recent.
+pub proof fn never_stands_on_old_passes(state: State, terms: Terms, day: Day, today: Day) {
+  claim if day <= today and has_footing(state, terms, day, today) {
+    any set in terms.substitutes {
+      every control in set {
+        every system in terms.systems {
+          every pass_days: PassDays {
+            if has_pass_days(state, control, day, pass_days) {
+              has_recent_pass(state, control, system, day, pass_days)
+            }
+          }
+        }
+      }
+    }
+  }
+
+  prove every control: ControlId {
+    every system: SystemId {
+      every pass_days: PassDays {
+        if day <= today
+            and is_operating(state, control, system, day, today)
+            and has_pass_days(state, control, day, pass_days) {
+          has_recent_pass(state, control, system, day, pass_days)
+        }
+      }
+    }
+  } by {
+    prove any tested: Day { is_latest_pass(state, control, system, day, tested) }
+  }
+}
+
+// A change that sets `pass_days` only under today's keys, as State.rules asks, leaves each earlier
+// day as it was judged when it came.
+pub proof fn earlier_days_stay(before: State, after: State, terms: Terms, day: Day, today: Day) {
+  require identical((after.waivers, after.tests), (before.waivers, before.tests))
+  require every key: (ControlId, Day) {
+    key.1 == today or after.pass_days.row(key) == before.pass_days.row(key)
+  }
+
+  claim if day < today {
+    has_footing(after, terms, day, today) == has_footing(before, terms, day, day)
+  }
+}
+
 // ## Vouching
 
 // The waiver has this substitute on this system. It's still waiting for a decision, or it waives

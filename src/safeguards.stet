@@ -6,7 +6,7 @@ import ./days { Day, Span, all_time, covers }
 import ./footing { Finding, Safeguard, WaivedBy }
 import ./meaning
 import ./staleness
-import ./state { ControlId, State, SystemId, TestKey }
+import ./state { ControlId, PassDays, State, SystemId, TestKey }
 
 // On each day of `window`, `safeguard` says what the saved rows do.
 pub spec fn is_true_of(state: State, window: Span, safeguard: Safeguard, today: Day) -> Bool {
@@ -101,9 +101,22 @@ fn stale_days_of(
 
   // Later days go by today. Both that and a waiver that made a pass stale may be before `window`.
   judged = Span { first: min(window.first, today), last: min(window.last, today) }
-  waived = waivers_of(state, control, system, all_time).map(other => other.days)
+  waived = waived_days_of(state, control, system)
   passes = footing.passing_days(findings_of(state, control, system, judged))
+  prove every day: Day {
+    if judged.has(day) {
+      staleness.has_stale_pass(passes, limits, waived, day)
+        == meaning.has_stale_pass(state, control, system, day)
+    }
+  } by {
+    stale_as_saved(state, control, system, passes, limits, waived, day)
+  }
+
   var stale = days.difference(judged, staleness.stale_pass_days(passes, limits, waived), waived)
+  prove every day: Day {
+    covers(stale, day) == (judged.has(day) and meaning.is_stale(state, control, system, day))
+  }
+
   if stale.any(span => span.has(today)) { stale.push(Span { first: today, last: all_time.last }) }
   stale
 }
@@ -130,9 +143,27 @@ fn waivers_of(state: State, control: ControlId, system: SystemId, window: Span) 
   waivers
 }
 
+fn waived_days_of(state: State, control: ControlId, system: SystemId) -> List<Span> {
+  claim every day: Day {
+    covers(result, day) == meaning.is_waived(state, control, system, day)
+  }
+
+  waivers = waivers_of(state, control, system, all_time)
+  prove every day: Day {
+    every other in waivers {
+      if other.days.has(day) { lists(waivers, other.waiver, day) }
+    }
+  }
+
+  waivers.map(other => other.days)
+}
+
 // Returns the last result from before `window`, and then those in it.
 fn findings_of(state: State, control: ControlId, system: SystemId, window: Span) -> List<Finding> {
   claim are_the_results(state, control, system, window, result)
+  claim every day: Day {
+    if window.has(day) { has_same_latest_pass(state, control, system, result, day) }
+  }
 
   var findings = List<Finding>()
   spec var keys = List<TestKey>()
@@ -202,6 +233,7 @@ fn findings_of(state: State, control: ControlId, system: SystemId, window: Span)
   prove every day: Day {
     if window.has(day) {
       footing.is_passing(findings, day) == meaning.passed_latest(state, control, system, day)
+        and has_same_latest_pass(state, control, system, findings, day)
     }
   } by {
     latest_is_last(state, control, system, keys, findings, day)

@@ -20,6 +20,24 @@ pub fn limits_of(state: State, control: ControlId) -> List<Limit> {
 
   var limits = List<Limit>(), until: Int = all_time.last
   for row in state.pass_days.all().under(control).reversed() {
+    // The rows that are left are those up to `until`, and the days after it have been settled.
+    invariant every day: Day {
+      _rest.rows_left().has((control, day))
+        == (day <= until and state.pass_days.row((control, day)) is not none)
+    }
+
+    invariant until == all_time.last
+      or (until + 1 <= all_time.last and any day: Day {
+        day == until + 1 and state.pass_days.row((control, day)) is not none
+      })
+
+    invariant every day: Day {
+      every pass_days: PassDays {
+        has_limit(limits, day, pass_days)
+          == (day > until and meaning.has_pass_days(state, control, day, pass_days))
+      }
+    }
+
     first = row.key().1
     limits.push(Limit { days: Span { first, last: until }, pass_days: row.value() })
     until = first - 1
@@ -29,6 +47,10 @@ pub fn limits_of(state: State, control: ControlId) -> List<Limit> {
 }
 
 pub fn pass_days_on(state: State, control: ControlId, day: Day) -> PassDays? {
+  claim every pass_days: PassDays {
+    (result == some(pass_days)) == meaning.has_pass_days(state, control, day, pass_days)
+  }
+
   limits_of(state, control).first_where(limit => limit.days.has(day))?.pass_days
 }
 

@@ -24,6 +24,19 @@ spec fn are_read_from(state: State, keys: [TestKey], findings: [Finding]) -> Boo
     }
 }
 
+spec fn has_same_latest_pass(
+  state: State,
+  control: ControlId,
+  system: SystemId,
+  findings: [Finding],
+  day: Int,
+) -> Bool {
+  every tested: Day {
+    footing.is_latest_pass(findings, day, tested)
+      == meaning.is_latest_pass(state, control, system, day, tested)
+  }
+}
+
 proof fn latest_is_last(
   state: State,
   control: ControlId,
@@ -41,6 +54,42 @@ proof fn latest_is_last(
   }
 
   claim footing.is_passing(findings, day) == meaning.passed_latest(state, control, system, day)
+  claim has_same_latest_pass(state, control, system, findings, day)
+}
+
+proof fn stale_as_saved(
+  state: State,
+  control: ControlId,
+  system: SystemId,
+  passes: [Span],
+  limits: [staleness.Limit],
+  waived: [Span],
+  day: Day,
+) {
+  require every tested: Day {
+    footing.runs_from(passes, day, tested)
+      == meaning.is_latest_pass(state, control, system, day, tested)
+  }
+
+  require every pass_days: PassDays {
+    staleness.has_limit(limits, day, pass_days)
+      == meaning.has_pass_days(state, control, day, pass_days)
+  }
+
+  require every off: Day {
+    covers(waived, off) == meaning.is_waived(state, control, system, off)
+  }
+
+  claim staleness.has_stale_pass(passes, limits, waived, day)
+    == meaning.has_stale_pass(state, control, system, day)
+
+  prove every pass in passes {
+    if pass.has(day) { footing.runs_from(passes, day, pass.first) }
+  }
+
+  prove every limit in limits {
+    if limit.days.has(day) { staleness.has_limit(limits, day, limit.pass_days) }
+  }
 }
 
 pub proof fn operates_as_saved(
