@@ -235,9 +235,24 @@ pub fn Footing.outages(self) -> List<Outage> {
   found
 }
 
+pub spec fn lacks_test(safeguard: Safeguard, day: Int) -> Bool {
+  not is_waived(safeguard, day)
+    and (not is_passing(safeguard.findings, day) or covers(safeguard.stale, day))
+}
+
 // Returns the first of the `needed` days in `window` when the control isn't waived and its last
 // result isn't a good pass, and why. A failure that a pass has followed needs no other test.
 pub fn Safeguard.first_due(self, window: Span, needed: [Span]) -> (Day, Cause)? {
+  claim if result is some((due, _)) {
+    window.has(due) and covers(needed, due) and lacks_test(self, due)
+  }
+
+  claim every day: Day {
+    if window.has(day) and covers(needed, day) and lacks_test(self, day) {
+      result is some((due, _)) and due <= day
+    }
+  }
+
   vouched_for = difference(window, passing_days(@findings), @stale)
   wanting = difference(window, needed, vouched_for + @waivers.map(other => other.days))
   due = try days.first_covered(wanting, window.first)

@@ -217,6 +217,44 @@ pub proof fn earlier_days_stay(before: State, after: State, terms: Terms, day: D
   }
 }
 
+// ## The tests that are due
+
+// The waiver under `id` waives this day, and has this substitute on this system.
+pub spec fn relies_on(
+  state: State,
+  id: Str,
+  control: ControlId,
+  system: SystemId,
+  day: Int,
+) -> Bool {
+  state.waivers.row(id) is some(waiver)
+    and switches_off(waiver, day)
+    and waiver.terms.systems.has(system)
+    and any set in waiver.terms.substitutes { set.has(control) }
+}
+
+pub spec fn is_relied_on(state: State, control: ControlId, system: SystemId, day: Int) -> Bool {
+  any id: Text { relies_on(state, id, control, system, day) }
+}
+
+// The control isn't waived, and its latest result is a failure or a stale pass, or it has none.
+pub spec fn lacks_test(state: State, control: ControlId, system: SystemId, day: Int) -> Bool {
+  not is_waived(state, control, system, day)
+    and (not passed_latest(state, control, system, day)
+      or has_stale_pass(state, control, system, day))
+}
+
+pub spec fn wants_test(state: State, control: ControlId, system: SystemId, day: Int) -> Bool {
+  is_relied_on(state, control, system, day) and lacks_test(state, control, system, day)
+}
+
+// If only time passes, the waiver under `id` is suspended when this day comes.
+pub spec fn will_be_suspended(state: State, id: Str, day: Int) -> Bool {
+  state.waivers.row(id) is some(waiver)
+    and switches_off(waiver, day)
+    and not has_footing(state, waiver.terms, day, day)
+}
+
 // ## Vouching
 
 // The waiver has this substitute on this system. It's still waiting for a decision, or it waives

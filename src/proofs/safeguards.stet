@@ -107,3 +107,13 @@ pub proof fn operates_as_saved(
     if other.days.has(day) { lists(safeguard.waivers, other.waiver, day) }
   }
 }
+
+pub proof fn lacks_test_as_saved(state: State, window: Span, safeguard: Safeguard, day: Day) {
+  require is_true_of(state, window, safeguard, all_time.last) and window.has(day)
+  claim footing.lacks_test(safeguard, day)
+    == meaning.lacks_test(state, safeguard.control, safeguard.system, day)
+
+  prove every other in safeguard.waivers {
+    if other.days.has(day) { lists(safeguard.waivers, other.waiver, day) }
+  }
+}
