@@ -21,10 +21,14 @@ import ./waivers
 
 pub fn add_routes(edit router: http.Router<Text>) {
   router.read("GET /waivers/:id/footing", show_footing)
-  router.read("GET /waivers/:id/assessment", show_assessment)
   router.read("GET /circles", show_circles)
   router.read("GET /exposure", show_exposure)
   router.read("GET /tests-due", list_tests_due)
+
+  // Its `tests_due` has no pages, and can be thousands of items that each name hundreds of waivers.
+  router.with(http.Options { memory: 1 << 30, cpu: 2s }, group => {
+    group.read("GET /waivers/:id/assessment", show_assessment)
+  })
 }
 
 fn dates_of(spans: [Span]) -> List<Dates> { spans.map(span => span.dates()) }

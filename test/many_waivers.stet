@@ -49,6 +49,7 @@ fn main() {
     "/waivers/{granted}/footing",
     "/waivers/{pending}/assessment",
     "/exposure",
+    "/tests-due?limit=200",
   ]
 
   for path in paths {

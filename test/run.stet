@@ -7,7 +7,8 @@ import settings
 import tasks
 import time
 import ./support/built {
-  add_control, add_system, approve, check, give_role, hire, max_days, record, sign_in, start, stop,
+  add_control, add_system, approve, check, give_role, hire, max_days, record, set_pass_days,
+  sign_in, start, stop,
 }
 
 fn main() {
@@ -20,6 +21,7 @@ fn main() {
   sets = List.filled_by(8, set => List.filled_by(8, at => "control-{set}-{at}"))
   substitutes = sets.flat_map(set => set)
   for control in substitutes + ["mfa"] { add_control(admin, control) }
+  for control in substitutes { set_pass_days(admin, control, 3_650) }
 
   for system in systems {
     add_system(admin, system)
@@ -42,6 +44,7 @@ fn main() {
   assessment = json.parse(member.get("/waivers/{id}/assessment").body)
   check(assessment.at("exposure").item(49).at("if_approved").at("risk").int() == 100, "wrong peak")
   check(assessment.at("runs").item(49).at("length").int() == max_days, "wrong length")
+  check(assessment.at("tests_due").item(3_199).at("cause").text() == "stale", "a test isn't due")
   approve(member, id)
   for set in sets { record(tester, set[7], systems[49], false) }
 
@@ -62,6 +65,9 @@ fn main() {
     footing.at("suspended").item(0).at("first_day").text() == "{first_day}",
     "it isn't suspended",
   )
+  due = json.parse(member.get("/tests-due?limit=200").body).at("items")
+  check(due.item(7).at("cause").text() == "failed_test", "a failed test isn't due first")
+  check(due.item(199).at("cause").text() == "stale", "a stale pass isn't due next")
   for path in ["waivers", "circles", "exposure"] { _ = member.get("/{path}") }
   stop(server)
 }

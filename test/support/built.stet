@@ -66,6 +66,11 @@ pub fn add_control(admin: web.Client, id: Str) {
   put(admin, "/controls/{id}", body.finish())
 }
 
+pub fn set_pass_days(admin: web.Client, id: Str, pass_days: Int) {
+  body = json.object().put("title", "t").put("max_days", max_days).put("pass_days", pass_days)
+  put(admin, "/controls/{id}", body.finish())
+}
+
 // The system is a department of its own.
 pub fn add_system(admin: web.Client, id: Str) {
   put(admin, "/systems/{id}", json.object().put("title", "t").put("department", id).finish())
