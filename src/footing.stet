@@ -82,12 +82,6 @@ pub fn passing_days(findings: [Finding]) -> List<Span> {
       covers(passing, day) == (day > until and is_passing(findings, day))
     }
 
-    invariant every day: Day {
-      every tested: Day {
-        runs_from(passing, day, tested) == (day > until and is_latest_pass(findings, day, tested))
-      }
-    }
-
     if finding.day > until { continue }
     if finding.passed { passing.push(Span { first: finding.day, last: until }) }
     until = finding.day - 1

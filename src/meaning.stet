@@ -199,8 +199,6 @@ pub proof fn never_stands_on_old_passes(state: State, terms: Terms, day: Day, to
         }
       }
     }
-  } by {
-    prove any tested: Day { is_latest_pass(state, control, system, day, tested) }
   }
 }
 

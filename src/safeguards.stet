@@ -113,6 +113,8 @@ fn stale_days_of(
   }
 
   var stale = days.difference(judged, staleness.stale_pass_days(passes, limits, waived), waived)
+
+  // That settles the days up to today, and today settles the rest.
   prove every day: Day {
     covers(stale, day) == (judged.has(day) and meaning.is_stale(state, control, system, day))
   }

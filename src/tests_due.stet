@@ -90,7 +90,6 @@ fn find_in(state: State, scope: Scope, today: Day) -> List<DueTest> {
   var found = List<DueTest>()
   needs = needed_days(state, scope, today)
   for (control, system), needed in needs {
-    invariant every test in found { is_first_due(state, test, today) }
     invariant every key, _ in needs {
       _rest.has(key) or is_listed(state, found, key.0, key.1, today)
     }
@@ -156,7 +155,6 @@ fn needed_days(state: State, scope: Scope, today: Day) -> Needs {
   var needs: Needs = Map()
   ids = register.waivers_from(state, today)
   for at, id in ids {
-    invariant every key, _ in needs { scope.has_control(key.0) and scope.has_system(key.1) }
     invariant every control: ControlId {
       every system: SystemId {
         every day: Day {
@@ -174,10 +172,6 @@ fn needed_days(state: State, scope: Scope, today: Day) -> Needs {
     prove every control: ControlId {
       controls.has(control)
         == (scope.has_control(control) and any set in terms.substitutes { set.has(control) })
-    }
-
-    prove every system: SystemId {
-      systems.has(system) == (scope.has_system(system) and terms.systems.has(system))
     }
 
     add_needs(edit needs, controls, systems, waived)

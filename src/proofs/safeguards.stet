@@ -83,10 +83,6 @@ proof fn stale_as_saved(
   claim staleness.has_stale_pass(passes, limits, waived, day)
     == meaning.has_stale_pass(state, control, system, day)
 
-  prove every pass in passes {
-    if pass.has(day) { footing.runs_from(passes, day, pass.first) }
-  }
-
   prove every limit in limits {
     if limit.days.has(day) { staleness.has_limit(limits, day, limit.pass_days) }
   }

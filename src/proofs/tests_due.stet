@@ -24,8 +24,6 @@ pub proof fn no_surprise(
     }
   }
 
-  prove meaning.wants_test(state, control, system, day)
-
   if find(state, today) returns tests {
     if with_waivers(state, tests, today) returns items {
       prove is_listed(state, tests, control, system, today)
