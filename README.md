@@ -4,7 +4,8 @@ A risk committee's HTTP service for temporary policy exceptions. A waiver switch
 some systems for some days, provided that one set of substitute controls is operating on all of them.
 The service follows those substitutes across time. It suspends a waiver on the days that it has no
 complete set, finds circular reliance, counts waivers as one until there's a full break between them,
-and shows the committee what a request would do before the vote. NOTES.md has the rules that SPEC.md
+and shows the committee what a request would do before the vote. If a control has `pass_days`, its
+passes go stale, and testers get a list of the tests that are due. NOTES.md has the rules that SPEC.md
 doesn't give.
 
 ## Running it
@@ -46,6 +47,9 @@ second=$(ask alerts '[["review"]]' 10)
 api $cy GET /waivers/$second/assessment                      # undermines the first; retail goes 30 to 60
 api $cy POST /waivers/$second/votes '{"choice":"approve"}'
 api $ann GET /waivers/$first/footing                         # suspended for 11 days, then in force
+
+api $root PUT /controls/alerts '{"title":"alerts","max_days":90,"pass_days":365}'
+api $tess GET /tests-due                                     # alerts, on the day after its waiver
 ```
 
 **If an admin's account is lost or stolen,** restart the server with a new `ADMIN_NAME`, which no
@@ -90,8 +94,17 @@ src/meaning.stet, from the lookups in the tables through to the result.
 - A waiver switches its control off on the days that it asked for, but not before the day of its
   approval or after the day that it's ended. All of those days count toward the maximum duration.
 - An approved waiver is in force on exactly those of its days when every substitute in one of its sets
-  passed its latest test, failed none that day and isn't waived, on every one of its systems. It's
-  suspended on the others. That holds of its footing and of its status.
+  passed its latest test, failed none that day, isn't waived and isn't stale, on every one of its
+  systems. It's suspended on the others. That holds of its footing and of its status. A later day is
+  stale if today is, and not otherwise. The cause that's shown for an outage is only tested.
+- Today and on past days, a waiver is in force only on a set in which each control that had `pass_days`
+  that day had passed within that many days, and hadn't been waived since.
+- Setting `pass_days` today changes no waiver's footing on an earlier day.
+- The tests that are due miss no control and system that will need one, and each is due on the first
+  day that it's needed. If only time passes, no waiver is suspended with a stale substitute sooner than
+  that substitute's item says, and each suspension that an item gives does come. Only tested are an
+  item's `cause`, that its `waivers` are exactly the right ones, the order and the pages, and which
+  items an assessment shows.
 - A waiver is never in force on a day when each of its sets has a waived control, so waivers can't hold
   each other up in a circle.
 - A request is found too long if it would be part of a stretch with more counted days than `max_days`
@@ -127,6 +140,7 @@ checks them on every change.
   other than the requester, and records the true tally, which has to carry it.
 - A waiver's terms, a decision and a test's result are never changed or removed. Nor is a vote, once
   its request is decided. Nothing leaves the catalog.
+- `pass_days` is set only by an admin and from the day it's saved, and no earlier day's value is changed.
 - Each request, vote, result and early end has its real author and time, and each decision and
   withdrawal has its real time. A request can't start in the past or be its own substitute, a result
   can't be dated in the future, and nothing happens to a waiver after its last day.
@@ -146,9 +160,11 @@ So there's always an admin.
 
 ## What's only tested
 - The whole service against a day-by-day model (src/model.tests): statuses, footing, the causes of
-  outages, runs, objections, whom a request undermines, and both reports over several periods. Its
-  committee, maximums, breaks and departments change as it goes, and it has rejections, withdrawals,
-  requesters who become testers, and a kill.
+  outages, runs, objections, whom a request undermines, the tests that are due, and both reports over
+  several periods. Its committee, maximums, breaks, `pass_days` and departments change as it goes, and
+  it has rejections, withdrawals, requesters who become testers, and a kill. It ends by letting days
+  pass, to see the list's warnings come true.
+- That a `PUT` keeps the settings that it leaves out.
 - That the committee is those who have that role, that the name beside an author's id is theirs, and
   that one day's results are in the order they were recorded.
 - Who may call each route, and that no reply to an outsider depends on a waiver, a vote or a result.
@@ -157,6 +173,7 @@ So there's always an admin.
   restart, and crashes and disk failures.
 - On the built program (test/): the largest request, the time that reads take with many of those,
   a slow vote while others are writing, and a failed test and an admin's removal when memory is full.
+  slow/many_tests_due.stet, which the gate doesn't run, has 3,200 tests due for 600 waivers each.
 
 Measured by hand, each route answered within half a second with 12,000 approved waivers on 1,000
 systems, and within four seconds with 600 waivers of the largest size tangled in circles. If another
@@ -166,3 +183,7 @@ A pass goes through its tester's own requests, which took half a second with 50,
 The search grows steeply with the number of suspended waivers that all lean on each other. It took
 three seconds with 1,200 of them on one system. With 2,000 it ran out of memory, and then `GET /circles`
 fails for those days, as does assessing or approving a request that leads to them.
+
+An assessment's `tests_due` has no pages. With 600 waivers of the largest size on the same substitutes
+it was 146 MB, and took a second. With 2,000 the assessment got 507, though `GET /tests-due` still
+answered within a second. A vote doesn't work it out.
