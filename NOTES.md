@@ -1,8 +1,11 @@
 # Notes
 
 ## Open questions about the spec
-- Should an admin be able to take a control's `pass_days` away again? The ticket gives no way, so there
-  is none: `"pass_days": null` gets 400. The nearest is 3,650, which still wants a new pass after a waiver.
+- Should every end be open to taking back? The ticket refuses only `not_ended` and `too_late`, but that
+  would let an end and a reinstatement get around rules 3 and 9. The rules are kept, so reinstating can
+  also get 409 `too_long`, `circle` or `no_footing`, as "Taking back an end" says below.
+- Should a maximum that was tightened after a waiver's approval stop its reinstatement? By itself it
+  doesn't, since a new maximum doesn't apply to waivers already approved.
 
 ## Rules that must always hold
 1. A waiver is in force only on days when one complete set of its substitutes is really operating on
@@ -13,8 +16,8 @@
 4. The peak exposure that the committee sees is never lower than the exposure on any day of the period.
 5. Only a majority of the committee approves a waiver, a rejection takes half of it, and nobody votes
    on their own.
-6. The record is never rewritten: what was asked, what was decided and what the tests found all stay,
-   with who did each and when.
+6. The record is never rewritten: what was asked, what was decided, each end that was taken back and
+   what the tests found all stay, with who did each and when.
 7. Someone who hasn't been given a role sees nothing and changes nothing.
 8. Only an admin changes the catalog or the committee, and only a tester records a test. Only its
    requester withdraws a request, and only they or the committee end a waiver.
@@ -26,6 +29,8 @@
 13. No waiver is in force, today or on a past day, on the strength of a stale pass.
 14. Changing `pass_days` never changes how an earlier day is judged.
 15. If only time passes, no waiver is suspended for a stale pass sooner than `GET /tests-due` warned.
+16. Nobody takes back an end that someone else made.
+17. Reinstating never changes any waiver's footing for today or an earlier day.
 
 ## Other rules that a user would notice
 Requests and votes:
@@ -74,10 +79,22 @@ Footing, circles and exposure:
   of its systems, including suspended and overlapping ones. It's shown and never enforced. Moving a
   system to another department moves its exposure, on past days too.
 
+Taking back an end:
+- Only the person who ended a waiver may reinstate it, on that day, and while they'd still be allowed to
+  end it. It's then approved as it was before, with no new vote, and can be ended again.
+- The refusals come in this order: 404, 409 `not_ended`, 403 for anyone else, 409 `too_late`, and then
+  409 with the first of these three.
+- It's `too_long` if its run on a system would exceed `max_days`, and has another waiver that was
+  approved or reinstated that day.
+- It's a `circle` if it would be in one on a day after today. Earlier circles stay whatever is done.
+- It has `no_footing` if it would be in force on none of its days, counting those that have passed.
+- As an approval may, it may suspend other waivers, even into a circle of their own.
+
 Stale passes:
 - `pass_days` is 1 to 3,650, and a `PUT` that leaves it out keeps the control's present value. A new value
   applies from the day it's saved, to old passes too. Each earlier day goes by the value that held at
   its end. On a day with none, no pass is stale, even after a waiver.
+- Once it's set, `pass_days` can't be removed, and `"pass_days": null` gets 400.
 - On a day when a control has `pass_days`, its latest pass on a system is stale if it's dated that many
   days earlier or more, or if the control was waived there on any day from the pass's to this one.
 - Footing shows that as an outage with the cause `stale`, except on days that are `waived`,
@@ -101,8 +118,9 @@ People:
 - A tester can't file a request. Someone who filed one and later became a tester may still withdraw or
   end it, and may record any failure.
 - Their pass gets 403 `own_waiver`, and isn't saved, if a waiver of theirs names that system, has that
-  control in any set of substitutes, and either is pending or waives any day from the pass's day onward.
-  A request that has lapsed isn't pending. Results already saved still count, whoever recorded them.
+  control in any set of substitutes, and is pending, or was ended today and so could be reinstated, or
+  waives any day from the pass's day onward. A request that has lapsed isn't pending. Results already
+  saved still count, whoever recorded them.
 - An admin may give anyone else any role, including another admin and including `outsider`. Changing
   one's own role gets 403. An admin can't vote or record a test, but is trusted to choose who does.
 - Giving someone another role refuses any write of theirs that's under way.
