@@ -44,7 +44,15 @@ pub type Stage =
   | approved(Decision)
   | ended(Decision, Signature)
 
-pub data Waiver { terms: Terms, requested: Signature, stage: Stage = :pending }
+// An end that was taken back.
+pub data Reinstatement { ended: Signature, reinstated: Signature }
+
+pub data Waiver {
+  terms: Terms,
+  requested: Signature,
+  stage: Stage = :pending,
+  reinstatements: List<Reinstatement> = [],  // The oldest comes first.
+}
 
 // A request lapses if it's still undecided when its last day is over.
 pub fn Waiver.is_open(self, today: Day) -> Bool {

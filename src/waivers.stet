@@ -11,7 +11,7 @@ import ./objections { Objection }
 import ./paging { Page, PageSize }
 import ./register { Survey }
 import ./state { ControlId, Note, Signature, State, SystemId, Title, database }
-import ./waiver { Risk, SubstituteSets, Systems, Terms, Waiver }
+import ./waiver { Reinstatement, Risk, SubstituteSets, Systems, Terms, Waiver }
 
 pub fn add_routes(edit router: http.Router<Text>) {
   router.read("GET /waivers", list)
@@ -74,6 +74,7 @@ pub data WaiverView is Json {
   decided_at: Moment?,
   ended: Signature?,
   waived: Dates?,
+  reinstatements: List<Reinstatement>,
 }
 
 // To show many waivers, share one survey among them as `list` does.
@@ -99,6 +100,7 @@ fn view_with_status(id: Str, waiver: Waiver, status: Status) -> WaiverView {
     decided_at: waiver.stage.decision()?.at,
     ended: if waiver.stage is :ended(_, by) { by } else { none },
     waived: waiver.waived_days()?.dates(),
+    reinstatements: waiver.reinstatements,
   }
 }
 

@@ -10,6 +10,7 @@ test "a request is saved as it was made" with scenarios {
     expect shown.text_at("first_day") == date(2) and shown.text_at("last_day") == date(9)
     expect shown.json_at("systems") == `["app","fx"]`
     expect shown.json_at("substitutes") == `[["b","c"],["d"]]`
+    expect shown.json_at("reinstatements") == "[]"
     expect bank.tester.get("/waivers/nothing").status() == 404
   })
 }
