@@ -1,8 +1,9 @@
-// The reasons for which a request can't be approved, however the committee votes.
+// The reasons for which a request can't be approved, however the committee votes, or a waiver can't
+// be reinstated.
 import error
 import json { Json }
 import ./circles { Circle }
-import ./days { Day }
+import ./days { Day, Span }
 import ./footing { Footing }
 import ./meaning
 import ./register { Run }
@@ -78,8 +79,33 @@ spec fn is_right(objection: Objection?, trial: State, id: Str, today: Day) -> Bo
   }
 }
 
-// The first objection to a request, as of one revision of the data and one day. Only `check` can
-// make one of these.
+// `state` has the waiver as reinstated. A run that has gained nothing today is one that it was
+// already approved in, so a maximum that has been tightened since doesn't apply.
+pub fn is_too_long_to_reinstate(state: State, id: Str, today: Day) -> Bool {
+  (terms, _) = register.granted(state, id)
+  register.runs(state, terms)
+    .any(run => run.is_too_long() and register.has_newcomer(state, id, terms.control, run, today))
+}
+
+// Others may have been approved since the end, on the word that this waiver was over. `trial` has
+// it as reinstated.
+fn against_reinstating(trial: State, id: Str, today: Day) -> Objection? {
+  if is_too_long_to_reinstate(trial, id, today) { return :too_long }
+
+  // The days up to today are waived either way, so a refusal would undo no circle on those.
+  (terms, waived) = register.granted(trial, id)
+  if today < waived.last {
+    regained = Span { first: max(waived.first, today + 1), last: waived.last }
+    found = register.circles_from(trial, [id], regained, today)
+    if found.any(circle => circle.waivers.has(id)) { return :circle }
+  }
+
+  standing = register.footing_of(trial, terms, waived, today)
+  if standing.in_force.is_empty() { :no_footing } else { none }
+}
+
+// The first objection to approving or reinstating a waiver, as of one revision of the data and one
+// day. Only `check` can make one of these.
 pub type Checked {
   pub readonly id: Text,
   pub readonly revision: Int,
@@ -87,12 +113,19 @@ pub type Checked {
   pub readonly objection: Objection?,
 }
 
-// The request has to be open.
+// The waiver has to be an open request, or to have been ended today.
 pub fn check(state: State, id: Str, now: Moment) -> Checked {
   claim result.id == id and result.revision == state.revision and result.day == days.day_of(now)
-  claim is_right(result.objection, register.as_if_approved(state, id, now), id, result.day)
+  claim if state.waivers.row(id)?.stage is not some(:ended(_, _)) {
+    is_right(result.objection, register.as_if_approved(state, id, now), id, result.day)
+  }
 
   today = days.day_of(now)
-  objection = review(register.as_if_approved(state, id, now), id, today).objections().first()
+  objection: Objection? = if state.waivers.get(id)?.stage is some(:ended(_, _)) {
+    against_reinstating(register.as_if_reinstated(state, id), id, today)
+  } else {
+    review(register.as_if_approved(state, id, now), id, today).objections().first()
+  }
+
   Checked { id, revision: state.revision, day: today, objection }
 }

@@ -35,6 +35,16 @@ pub fn as_if_approved(state: State, id: Str, now: Moment) -> State {
   trial
 }
 
+// Returns the state as it would be if this waiver's end were taken back.
+pub fn as_if_reinstated(state: State, id: Str) -> State {
+  var trial = copy state
+  _ = trial.waivers.update(id, waiver => {
+    if waiver.stage is :ended(decision, _) { waiver.stage = :approved(decision) }
+  })
+
+  trial
+}
+
 // Returns the terms and the days of a waiver that's known to switch its control off.
 pub fn granted(state: State, id: Str) -> (Terms, Span) {
   waiver = state.waivers.get(id) else panic("a waiver is never removed")
@@ -131,6 +141,17 @@ pub fn runs(state: State, terms: Terms) -> List<Run> {
 
   control = state.controls.get(terms.control) else panic("nothing leaves the catalog")
   terms.systems.map(system => run_on(state, terms, control, system))
+}
+
+// Whether a day of this waiver's run counts for another that was approved or reinstated today.
+pub fn has_newcomer(state: State, id: Str, control: ControlId, run: Run, today: Day) -> Bool {
+  for row in state.waivers.all_with_key(it => it.safeguard, (control, run.system)) {
+    other = row.value()
+    is_in_run = other.counted_days()?.overlap(run.days) is not none
+    if row.key() != id and is_in_run and other.is_granted_since(today) { return true }
+  }
+
+  false
 }
 
 // Judges any number of waivers in one state, and looks each safeguard up only once. It takes it

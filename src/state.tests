@@ -4,7 +4,7 @@ import server/members
 import ./access { Role }
 import ./days { Span }
 import ./tally { Tally }
-import ./waiver { Decision, Stage }
+import ./waiver { Decision, Reinstatement, Stage }
 
 const mfa = ControlId("mfa")
 const alerts = ControlId("alerts")
@@ -352,4 +352,62 @@ test "a decision is final, and an end keeps it" {
   }
 
   expect cy().breaks(state => set_stage(edit state, "fits", :ended(decision, signed("cy")))) == rule
+}
+
+// ## Taking back an end
+
+const day_5 = now + 120h
+
+// An approved waiver of mfa that stands on alerts, or the other way round.
+fn granted(control: ControlId, first: Day, last: Day, at: Moment = day_5) -> Waiver {
+  substitute = if control == mfa { alerts } else { mfa }
+  period = Span { first, last }
+  terms = Terms { ..request(0).terms, control, period, substitutes: [[substitute]] }
+  Waiver { ..request(0), terms, stage: :approved(Decision { ..decision, at }) }
+}
+
+// Ann's waiver "over", of mfa for days 0 to 9, was ended by her on day 5. A full break is 3 days.
+fn with_ended(others: [Waiver] = [], max_days: Int = 12) -> State {
+  var state = starting_state()
+  state.controls.put(mfa, Control { title: "t", max_days, min_break_days: 3 })
+  state.waivers.put("over", Waiver { ..request(9), stage: :ended(decision, signed("ann", day_5)) })
+  for at, other in others { state.waivers.put("other-{at}", other) }
+  state
+}
+
+fn objection_in(state: State) -> objections.Objection? {
+  objections.check(state, "over", day_5).objection
+}
+
+test "reinstating is too long if it joins a waiver of today's into too long a run" {
+  expect objection_in(with_ended()) is none
+  expect objection_in(with_ended([granted(mfa, 12, 13)])) is none
+  expect objection_in(with_ended([granted(mfa, 12, 14)])) == some(:too_long)
+  expect objection_in(with_ended([granted(mfa, 13, 20)])) is none
+
+  back = Reinstatement { ended: signed("ann", day_5), reinstated: signed("ann", day_5) }
+  renewal = Waiver { ..granted(mfa, 12, 14, now), reinstatements: [back] }
+  expect objection_in(with_ended([renewal])) == some(:too_long)
+}
+
+test "a tighter maximum alone doesn't stop a reinstatement" {
+  expect objection_in(with_ended(max_days: 5)) is none
+  (renewal, apart) = (granted(mfa, 10, 11, day_5 - 1s), granted(mfa, 15, 16))
+  expect objection_in(with_ended([renewal, apart], max_days: 5)) is none
+  expect objection_in(with_ended([granted(mfa, 10, 11)], max_days: 5)) == some(:too_long)
+}
+
+test "only a circle on a day that's given back stops a reinstatement" {
+  for day in 1..=10 {
+    objection = objection_in(with_ended([granted(alerts, day, day, now)]))
+    expect if 5 < day <= 9 { objection == some(:circle) } else { objection is none }
+  }
+}
+
+test "a reinstated waiver needs footing on one of its days, which may have passed" {
+  var state = with_ended()
+  state.tests.put((alerts, app, 1, "2"), result(false))
+  expect objection_in(state) is none
+  state.tests.put((alerts, app, 0, "3"), result(false))
+  expect objection_in(state) == some(:no_footing)
 }

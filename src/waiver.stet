@@ -92,6 +92,13 @@ pub fn Waiver.counted_days(self) -> Span? {
   Span { first: @terms.period.first, last: (try @waived_days()).last }
 }
 
+// Whether it was approved or reinstated on `day` or later.
+pub fn Waiver.is_granted_since(self, day: Day) -> Bool {
+  decision = @stage.decision() else return false
+  day <= days.day_of(decision.at)
+    or @reinstatements.any(each => day <= days.day_of(each.reinstated.at))
+}
+
 // Whether a pass for this control and system, dated `day`, could hold this waiver up.
 pub fn Waiver.could_stand_on(
   self,
