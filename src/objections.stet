@@ -121,7 +121,7 @@ pub fn check(state: State, id: Str, now: Moment) -> Checked {
   }
 
   today = days.day_of(now)
-  objection: Objection? = if state.waivers.get(id)?.stage is some(:ended(_, _)) {
+  objection: Objection? = if state.waivers.get(id)?.stage.end() is not none {
     against_reinstating(register.as_if_reinstated(state, id), id, today)
   } else {
     review(register.as_if_approved(state, id, now), id, today).objections().first()

@@ -191,8 +191,24 @@ pub State is saved_state.Stored {
     })
 
     kept_moves_forward =
-      tx.keeps_rule("a waiver keeps its terms, and its stage only moves forward", moves_forward)
+      tx.keeps_rule("a waiver keeps its terms, and only an end is ever taken back", moves_forward)
     proved require kept_moves_forward
+
+    own_end = waivers.all_changes(before.waivers, (_, was, _) => match was?.stage.end() {
+      some(ended) => ended.id == tx.user_id and days.day_of(tx.now) <= days.day_of(ended.at)
+      none => true
+    })
+
+    kept_own_end = tx.keeps_rule("an end is taken back only by its author, on its day", own_end)
+    proved require kept_own_end
+
+    ends_stay = waivers.all_changes(before.waivers, (_, was, now) => match now {
+      some(waiver) => keeps_ends(tx, was, waiver)
+      none => true
+    })
+
+    kept_ends_stay = tx.keeps_rule("each end that's taken back stays on record", ends_stay)
+    proved require kept_ends_stay
 
     terms_make_sense = waivers.all_changes(before.waivers, (_, was, now) => match (was, now) {
       (none, some(new)) => makes_sense(after, new.terms)
@@ -205,8 +221,8 @@ pub State is saved_state.Stored {
     )
     proved require kept_terms_make_sense
 
-    by_right_person = waivers.all_changes(before.waivers, (_, _, now) => match now {
-      some(waiver) => may_set_stage(tx, waiver)
+    by_right_person = waivers.all_changes(before.waivers, (_, was, now) => match now {
+      some(waiver) => may_set_stage(tx, was, waiver)
       none => true
     })
 
@@ -214,8 +230,8 @@ pub State is saved_state.Stored {
       tx.keeps_rule("each stage of a waiver is set by someone who may", by_right_person)
     proved require kept_by_right_person
 
-    stages_dated = waivers.all_changes(before.waivers, (_, _, now) => match now {
-      some(waiver) => is_set_in_time(tx, waiver)
+    stages_dated = waivers.all_changes(before.waivers, (_, was, now) => match now {
+      some(waiver) => is_set_in_time(tx, was, waiver)
       none => true
     })
 
@@ -244,8 +260,8 @@ pub State is saved_state.Stored {
     kept_votes_signed = tx.keeps_rule("a vote is signed, and is never removed", votes_signed)
     proved require kept_votes_signed
 
-    by_majority = waivers.all_changes(before.waivers, (id, _, now) => match now {
-      some(waiver) => rests_on_votes(after, id, waiver)
+    by_majority = waivers.all_changes(before.waivers, (id, was, now) => match now {
+      some(waiver) => is_ended(was) or rests_on_votes(after, id, waiver)
       none => true
     })
 
@@ -270,9 +286,12 @@ pub State is saved_state.Stored {
       tx.keeps_rule("an approval has a fresh check with no objection", no_objection)
     proved require kept_no_objection
 
-    not_too_long = waivers.all_changes(before.waivers, (_, _, now) => match now {
-      some(waiver) if waiver.stage is :approved(_) =>
+    not_too_long = waivers.all_changes(before.waivers, (id, was, now) => match now {
+      some(waiver) if waiver.stage is :approved(_) => if is_ended(was) {
+        not objections.is_too_long_to_reinstate(after, id, days.day_of(tx.now))
+      } else {
         not objections.is_too_long(after, waiver.terms)
+      }
       else => true
     })
 
@@ -286,14 +305,30 @@ fn makes_sense(state: State, terms: Terms) -> Bool {
     and terms.substitutes.all(set => set.all(id => id != terms.control and state.controls.has(id)))
 }
 
+// A change to such a waiver can only reinstate it, with the decision that it had.
+fn is_ended(was: Waiver?) -> Bool { was?.stage.end() is not none }
+
+// The list gains the end that this change takes back, if there is one, and otherwise stays as it
+// was.
+fn keeps_ends(tx: Tx, was: Waiver?, waiver: Waiver) -> Bool {
+  earlier = was else return waiver.reinstatements.is_empty()
+  ended = earlier.stage.end() else return waiver.reinstatements == earlier.reinstatements
+  waiver.reinstatements.last() is some(last)
+    and waiver.reinstatements == earlier.reinstatements + [last]
+    and last.ended == ended
+    and is_signed(tx, last.reinstated)
+}
+
 // Whether the person who is making this change may put the waiver in the stage that it now has.
-fn may_set_stage(tx: Tx, waiver: Waiver) -> Bool {
+fn may_set_stage(tx: Tx, was: Waiver?, waiver: Waiver) -> Bool {
   is_own = waiver.requested.id == tx.user_id
+  may_end = is_own or access.may(tx.role, :end_any_waiver)
   access.may(tx.role, :take_part) and match waiver.stage {
     :pending => is_own and access.may(tx.role, :request_waiver)
     :withdrawn(_) => is_own
+    :approved(_) if is_ended(was) => may_end
     :approved(_) | :rejected(_) => access.may(tx.role, :vote) and not is_own
-    :ended(_, _) => is_own or access.may(tx.role, :end_any_waiver)
+    :ended(_, _) => may_end
   }
 }
 
@@ -302,11 +337,12 @@ fn is_signed(tx: Tx, signature: Signature) -> Bool {
 }
 
 // The days that a waiver covers are worked out from these times, so a false one would rewrite them.
-fn is_set_in_time(tx: Tx, waiver: Waiver) -> Bool {
+fn is_set_in_time(tx: Tx, was: Waiver?, waiver: Waiver) -> Bool {
   today = days.day_of(tx.now)
   today <= waiver.terms.period.last and match waiver.stage {
     :pending => is_signed(tx, waiver.requested) and today <= waiver.terms.period.first
     :withdrawn(at) => at == tx.now
+    :approved(_) if is_ended(was) => true  // Its time is in its reinstatements.
     :approved(decision) | :rejected(decision) => decision.at == tx.now
     :ended(_, by) => is_signed(tx, by)
   }

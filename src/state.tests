@@ -151,8 +151,8 @@ test "nobody passes a substitute of their own waiver" {
   expect tester.breaks(state => state.tests.put((alerts, app, 0, "2"), failure)) is none
 }
 
-test "a waiver keeps its terms, and its stage only moves forward" {
-  rule = "a waiver keeps its terms, and its stage only moves forward"
+test "a waiver keeps its terms, and only an end is ever taken back" {
+  rule = "a waiver keeps its terms, and only an end is ever taken back"
   expect ann().breaks(state => state.waivers.put("new", request(1))) is none
   expect cy().breaks(state => state.waivers.put("new", request(1))) == rule
   expect ann().breaks(state => state.waivers.put("fits", request(1))) == rule
@@ -346,7 +346,7 @@ test "a request doesn't start in the past, and nothing happens to it after its l
 }
 
 test "a decision is final, and an end keeps it" {
-  rule = "a waiver keeps its terms, and its stage only moves forward"
+  rule = "a waiver keeps its terms, and only an end is ever taken back"
   for stage in [Stage.pending, :withdrawn(now), :rejected(refusal), :ended(refusal, signed("cy"))] {
     expect cy().breaks(state => set_stage(edit state, "running", stage)) == rule
   }
@@ -410,4 +410,91 @@ test "a reinstated waiver needs footing on one of its days, which may have passe
   expect objection_in(state) is none
   state.tests.put((alerts, app, 0, "3"), result(false))
   expect objection_in(state) == some(:no_footing)
+}
+
+fn reinstate(edit state: State, by: Signature) {
+  state.last_check.put(0, objections.check(state, "over", by.at))
+  _ = state.waivers.update("over", waiver => {
+    ended = waiver.stage.end() else panic("it's ended")
+    waiver.reinstatements.push(Reinstatement { ended, reinstated: by })
+    waiver.stage = :approved(decision)
+  })
+}
+
+fn Actor.reinstating_breaks(self) -> Text? {
+  @breaks(state => reinstate(edit state, signed(@id, @at)))
+}
+
+fn ann_after_her_end() -> Actor { Actor { ..ann(), at: day_5 + 1h, finds: with_ended() } }
+
+test "an end is taken back only by its author, on its day" {
+  rule = "an end is taken back only by its author, on its day"
+  expect Actor { ..ann_after_her_end(), at: day_5 + 24h - 1ms }.reinstating_breaks() is none
+  expect Actor { ..ann_after_her_end(), at: day_5 + 24h }.reinstating_breaks() == rule
+  expect Actor { ..ann_after_her_end(), id: "cy", role: each(Role.all) }.reinstating_breaks()
+    == rule
+}
+
+test "whoever takes back an end has to be allowed to end the waiver still" {
+  role = each(Role.all)
+  var actor = Actor { ..ann_after_her_end(), role }
+  expect actor.reinstating_breaks() == if role is :outsider { some(wrong_person) } else { none }
+
+  actor.id = "cy"
+  set_stage(edit actor.finds, "over", :ended(decision, signed("cy", day_5)))
+  expect actor.reinstating_breaks() == if role is :committee { none } else { some(wrong_person) }
+}
+
+test "a reinstated waiver has the decision that it had before" {
+  redated = Decision { ..decision, at: day_5 }
+  for stage in [Stage.pending, :approved(redated), :ended(decision, signed("ann", day_5 + 1h))] {
+    expect ann_after_her_end().breaks(state => set_stage(edit state, "over", stage))
+      == "a waiver keeps its terms, and only an end is ever taken back"
+  }
+}
+
+fn set_history(edit state: State, id: Str, history: List<Reinstatement>) {
+  _ = state.waivers.update(id, waiver => { waiver.reinstatements = history })
+}
+
+test "each end that's taken back stays on record" {
+  rule = "each end that's taken back stays on record"
+  var author = ann_after_her_end()
+  first = Reinstatement { ended: signed("cy"), reinstated: signed("cy") }
+  second = Reinstatement { ended: signed("ann", day_5), reinstated: signed("ann", author.at) }
+  set_history(edit author.finds, "over", [first])
+  histories: List<List<Reinstatement>> = [
+    [first, second],
+    [first],
+    [second],
+    [second, first],
+    [first, Reinstatement { ..second, ended: first.ended }],
+    [first, Reinstatement { ..second, reinstated: second.ended }],
+  ]
+
+  for at, history in histories {
+    broken = author.breaks(state => {
+      reinstate(edit state, second.reinstated)
+      set_history(edit state, "over", history)
+    })
+
+    expect if at == 0 { broken is none } else { broken == rule }
+  }
+
+  // No other change touches the list.
+  made_up = Waiver { ..request(1), reinstatements: [first] }
+  expect ann().breaks(state => state.waivers.put("new", made_up)) == rule
+  expect ann().breaks(state => {
+    end(edit state, signed("ann"))
+    set_history(edit state, "running", [first])
+  }) == rule
+}
+
+test "a reinstatement has a fresh check with no objection, and stays within the maximum" {
+  author = Actor { ..ann_after_her_end(), finds: with_ended([granted(mfa, 12, 14)]) }
+  expect author.reinstating_breaks() == unchecked
+  expect author.breaks(state => {
+    reinstate(edit state, signed("ann", author.at))
+    state.last_check.put(0, objections.check(with_ended(), "over", author.at))
+  }) == "no approval passes the maximum duration"
 }

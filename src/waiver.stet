@@ -117,8 +117,13 @@ pub fn Stage.may_become(self, next: Stage) -> Bool {
   match self {
     :pending => next is not :ended(_, _)
     :approved(decision) => next is :ended(kept, _) and kept == decision
-    :withdrawn(_) | :rejected(_) | :ended(_, _) => false
+    :ended(decision, _) => next == :approved(decision)
+    :withdrawn(_) | :rejected(_) => false
   }
+}
+
+pub fn Stage.end(self) -> Signature? {
+  if self is :ended(_, by) { by } else { none }
 }
 
 pub fn Stage.decision(self) -> Decision? {

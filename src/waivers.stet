@@ -98,7 +98,7 @@ fn view_with_status(id: Str, waiver: Waiver, status: Status) -> WaiverView {
     substitutes,
     requested: waiver.requested,
     decided_at: waiver.stage.decision()?.at,
-    ended: if waiver.stage is :ended(_, by) { by } else { none },
+    ended: waiver.stage.end(),
     waived: waiver.waived_days()?.dates(),
     reinstatements: waiver.reinstatements,
   }
