@@ -130,6 +130,23 @@ test "a waiver that's over still stops a pass that's dated by its last waived da
   })
 }
 
+test "a waiver that's ended before it starts stops a pass until that day is over" with scenarios {
+  with_server(() => {
+    bank = healthy_bank()
+    expect bank.end(bank.grant(Ask { first: 5 })).status() == 200
+    ann = with_ann_testing(bank)
+    for day in [-9, 0] {
+      expect ann.record("b", "app", day, true).text_at("error") == "own_waiver"
+    }
+
+    expect ann.record("c", "app", 0, true).status() == 201
+    expect ann.record("b", "app", 0, false).status() == 201
+
+    pass_days(1)
+    expect ann.record("b", "app", 0, true).status() == 201
+  })
+}
+
 test "a pass that was recorded before its tester asked for a waiver still counts" with scenarios {
   with_server(() => {
     bank = open_bank()

@@ -255,8 +255,14 @@ pub spec fn will_be_suspended(state: State, id: Str, day: Int) -> Bool {
 
 // ## Vouching
 
-// The waiver has this substitute on this system. It's still waiting for a decision, or it waives
-// some day from `day` onward.
+// The waiver is still waiting for a decision, or the day that it was ended isn't over.
+pub spec fn could_be_granted(waiver: Waiver, today: Int) -> Bool {
+  today <= waiver.terms.period.last
+    and (waiver.stage is :pending or (waiver.stage is :ended(_, by) and today <= day_of(by.at)))
+}
+
+// The waiver has this substitute on this system. It could still be approved or reinstated, or it
+// waives some day from `day` onward.
 pub spec fn needs_pass(
   waiver: Waiver,
   control: ControlId,
@@ -266,7 +272,7 @@ pub spec fn needs_pass(
 ) -> Bool {
   waiver.terms.systems.has(system)
     and (any set in waiver.terms.substitutes { set.has(control) })
-    and ((waiver.stage is :pending and today <= waiver.terms.period.last)
+    and (could_be_granted(waiver, today)
       or any later: Day { day <= later and switches_off(waiver, later) })
 }
 
@@ -287,7 +293,7 @@ pub spec fn has_stake(
 }
 
 // A result from someone who has no stake in it changes the footing of no waiver of theirs, on a day
-// that it waives or could still be approved for.
+// that it waives or could still be approved or reinstated for.
 pub proof fn no_stake_no_gain(
   before: State,
   after: State,
@@ -304,7 +310,7 @@ pub proof fn no_stake_no_gain(
   claim if before.waivers.row(id) is some(waiver)
       and not has_stake(before, waiver.requested.id, key.0, key.1, key.2, today)
       and (switches_off(waiver, day)
-        or (waiver.stage is :pending and today <= day <= waiver.terms.period.last)) {
+        or (could_be_granted(waiver, today) and today <= day <= waiver.terms.period.last)) {
     has_footing(after, waiver.terms, day, today) == has_footing(before, waiver.terms, day, today)
   }
 }

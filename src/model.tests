@@ -23,7 +23,8 @@ data Setting { control: Text, day: Int, pass_days: Int }
 // A request that hasn't been decided. `votes` has whether each person's latest vote was for it.
 data Filed { id: Text, ask: Ask, by: Text, votes: Map<Text, Bool> = Map() }
 
-// An approved waiver, whose control is off from `start` through `stop`.
+// An approved waiver, whose control is off from `start` through `stop`. If it's ended, that was on
+// the day `stop`.
 data Granted { id: Text, ask: Ask, by: Text, start: Int, stop: Int, is_ended: Bool = false }
 
 data Model {
@@ -294,7 +295,8 @@ fn Model.granting(self, request: Filed) -> Granted {
 fn Model.is_own(self, name: Str, test: Tested) -> Bool {
   pending = (@waiting + @shelved).filter(it => it.by == name and @today <= it.ask.last)
   waiving = @waivers.filter(it => it.by == name and max(it.start, test.day) <= it.stop)
-  (pending.map(it => it.ask) + waiving.map(it => it.ask)).any(ask => {
+  just_ended = @waivers.filter(it => it.by == name and it.is_ended and it.stop == @today)
+  (pending.map(it => it.ask) + (waiving + just_ended).map(it => it.ask)).any(ask => {
     ask.systems.has(test.system) and ask.substitutes.any(set => set.has(test.control))
   })
 }

@@ -59,6 +59,11 @@ pub fn Waiver.is_open(self, today: Day) -> Bool {
   @stage is :pending and today <= @terms.period.last
 }
 
+// An end can be taken back until its day is over.
+pub fn Waiver.can_be_reinstated(self, today: Day) -> Bool {
+  @stage is :ended(_, by) and today <= min(days.day_of(by.at), @terms.period.last)
+}
+
 // Returns the days on which this waiver switches its control off. An approval never reaches back
 // before the day it's given. The day of an early end is included, since the control was off for
 // part of it.
@@ -110,7 +115,9 @@ pub fn Waiver.could_stand_on(
   claim result == meaning.needs_pass(self, control, system, day, today)
 
   @terms.has_substitute(control, system)
-    and (@is_open(today) or (@waived_days() is some(waived) and day <= waived.last))
+    and (@is_open(today)
+      or @can_be_reinstated(today)
+      or (@waived_days() is some(waived) and day <= waived.last))
 }
 
 pub fn Stage.may_become(self, next: Stage) -> Bool {
