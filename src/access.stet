@@ -76,6 +76,10 @@ pub fn is_caller(tx: Tx, id: Str) -> Bool { id == tx.user_id }
 
 pub fn is_requester(tx: Tx, waiver: Waiver) -> Bool { waiver.requested.id == tx.user_id }
 
+pub fn permit_ending(tx: Tx, waiver: Waiver) {
+  if not is_requester(tx, waiver) { permit(tx, :end_any_waiver) }
+}
+
 // Whether a pass that's dated `day` could hold up a waiver that the caller has asked for.
 pub fn has_stake(state: State, tx: Tx, control: ControlId, system: SystemId, day: Day) -> Bool {
   claim result == meaning.has_stake(state, tx.user_id, control, system, day, days.day_of(tx.now))

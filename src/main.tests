@@ -5,7 +5,7 @@ import server/access_test { Customer }
 import server/request_search
 import server/scenarios { Reply, anonymous }
 import server/two_worlds
-import ./scenes { Ask, Bank, cast, healthy_bank, hire, sign_up, signed_in, with_server }
+import ./scenes { Ask, Bank, cast, healthy_bank, hire, reinstate, sign_up, signed_in, with_server }
 
 fn ask_with_key(bank: Bank, key: Int) -> Reply {
   bank.requester.with_header("idempotency-key", "key-{key}").post("/waivers", Ask {}.body())
@@ -74,7 +74,7 @@ fn set_up_people(name: Str) -> Customer {
   _ = requester.post("/waivers", Ask { ..ask, control: two, substitutes: [[one]] }.body())
   for id in ids[..2] { _ = cast(member, id, "approve") }
   _ = cast(member, ids[2], "reject")
-  _ = requester.post("/waivers/{ids[0]}/end", "")
+  for step in ["end", "reinstate", "end"] { _ = requester.post("/waivers/{ids[0]}/{step}", "") }
   _ = requester.post("/waivers/{ids[3]}/withdraw", "")
 
   passwords =
@@ -115,7 +115,9 @@ test "an outsider can't tell what the bank has done" with scenarios {
     outsiders = [sign_up("eve"), anonymous()]
     _ = worlds.secretly(owner: bank.requester, outsiders, () => {
       filed = bank.ask(Ask {})
-      _ = (bank.approve(filed.text_at("id")), bank.record("b", "app", 0, false))
+      id = filed.text_at("id")
+      _ = (bank.approve(id), bank.end(id), reinstate(bank.requester, id))
+      _ = bank.record("b", "app", 0, false)
       filed
     })
   })

@@ -129,3 +129,15 @@ pub fn check(state: State, id: Str, now: Moment) -> Checked {
 
   Checked { id, revision: state.revision, day: today, objection }
 }
+
+// What was found `ahead` is used only if nothing has been saved since, and it's still the same day.
+pub fn check_again(state: State, id: Str, now: Moment, ahead: Checked?) -> Checked {
+  if ahead is some(checked)
+      and checked.id == id
+      and checked.revision == state.revision
+      and checked.day == days.day_of(now) {
+    return checked
+  }
+
+  check(state, id, now)
+}

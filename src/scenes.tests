@@ -134,6 +134,10 @@ pub fn Bank.grant(self, ask: Ask) -> Text {
 
 pub fn Bank.end(self, id: Str) -> Reply { @requester.post("/waivers/{id}/end", "") }
 
+pub fn reinstate(client: TestClient, id: Str) -> Reply {
+  client.post("/waivers/{id}/reinstate", "")
+}
+
 // The JSON for a span of days.
 pub fn dates(first: Int, last: Int) -> Text {
   json.object().put("first_day", date(first)).put("last_day", date(last)).finish()

@@ -83,18 +83,6 @@ fn check_ahead(state: State, id: Str, now: Moment) -> Checked? {
   objections.check(state, id, now)
 }
 
-// What was found `ahead` is used only if nothing has been saved since, and it's still the same day.
-fn check_again(state: State, id: Str, now: Moment, ahead: Checked?) -> Checked {
-  if ahead is some(checked)
-      and checked.id == id
-      and checked.revision == state.revision
-      and checked.day == days.day_of(now) {
-    return checked
-  }
-
-  objections.check(state, id, now)
-}
-
 data VoteForm is Json { choice: Choice, note: Note = "" }
 data VoteReply is Json { tally: Tally, waiver: WaiverView }
 
@@ -115,7 +103,7 @@ fn vote(by: Insider, request: Request, id: Str, form: VoteForm) -> Response {
 
     waivers.check_open(waiver, today)
     if form.choice is :approve {
-      checked = check_again(state, id, tx.now, ahead)
+      checked = objections.check_again(state, id, tx.now, ahead)
       if checked.objection is some(objection) { fail objection.as_error() }
       state.last_check.put(0, checked)
     }

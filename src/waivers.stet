@@ -1,4 +1,4 @@
-// The routes for asking for a waiver, looking one up and ending one.
+// The routes for asking for a waiver, looking one up, ending one and taking an end back.
 import error
 import json { Json }
 import time { Date }
@@ -19,6 +19,11 @@ pub fn add_routes(edit router: http.Router<Text>) {
   router.write("POST /waivers", request_waiver)
   router.write("POST /waivers/:id/withdraw", withdraw)
   router.write("POST /waivers/:id/end", end)
+
+  // Like a vote, this may have to search for circles inside its change.
+  router.with(http.Options { time_limit: 60s }, group => {
+    group.write("POST /waivers/:id/reinstate", reinstate)
+  })
 }
 
 type Status =
@@ -198,7 +203,7 @@ fn end(by: Insider, request: Request, id: Str) -> Response {
     access.permit(tx, :take_part)
     today = days.day_of(tx.now)
     var waiver = error.found(state.waivers.get(id))
-    if not access.is_requester(tx, waiver) { access.permit(tx, :end_any_waiver) }
+    access.permit_ending(tx, waiver)
     :approved(decision) = waiver.stage else fail not_running()
     if today > waiver.terms.period.last { fail not_running() }
 
@@ -210,4 +215,39 @@ fn end(by: Insider, request: Request, id: Str) -> Response {
 
 fn not_running() -> error.Error {
   error.conflict("this waiver isn't approved, or is already over", code: "not_running")
+}
+
+fn reinstate(by: Insider, request: Request, id: Str) -> Response {
+  // Other writers wait for a change, so the search for circles is done beforehand.
+  now = Clock.now()
+  ahead = database.read(request, state => {
+    is_in_time = error.found(state.waivers.get(id)).can_be_reinstated(days.day_of(now))
+    if is_in_time { some(objections.check(state, id, now)) } else { none }
+  })
+
+  database.write(request, by.caller, (state, tx) => {
+    access.permit(tx, :take_part)
+    today = days.day_of(tx.now)
+    var waiver = error.found(state.waivers.get(id))
+    :ended(decision, ended) =
+      waiver.stage else fail error.conflict("this waiver isn't ended", code: "not_ended")
+
+    if not access.is_caller(tx, ended.id) {
+      fail error.forbidden("only whoever ended it may do this")
+    }
+
+    access.permit_ending(tx, waiver)
+    if not waiver.can_be_reinstated(today) {
+      fail error.conflict("an end can be taken back only on its own day", code: "too_late")
+    }
+
+    checked = objections.check_again(state, id, tx.now, ahead)
+    if checked.objection is some(objection) { fail objection.as_error() }
+    state.last_check.put(0, checked)
+
+    waiver.reinstatements.push(Reinstatement { ended, reinstated: access.sign(tx) })
+    waiver.stage = :approved(decision)
+    state.waivers.put(id, waiver)
+    http.json_of(200, view_waiver(state, id, waiver, today))
+  })
 }

@@ -1,0 +1,151 @@
+// Taking back an end. The first seven tests are the ticket's cases.
+import server/scenarios { anonymous, kill, start }
+import ./scenes {
+  Ask, Bank, cards_bank, date, dates, due_test, give_role, hire, list_of, on_cards, pass_days,
+  peak_of, reinstate, sign_up, spans, with_server,
+}
+
+// Returns the id of the cases' W.
+fn grant_w(bank: Bank, first: Int = 0) -> Text {
+  bank.grant(Ask { ..on_cards(first: first), risk: 30 })
+}
+
+test "a reinstated waiver is as it was, and shows the end that was taken back" with scenarios {
+  with_server(() => {
+    bank = cards_bank()
+    w = grant_w(bank)
+    (before, votes) = (bank.admin.get("/waivers/{w}"), bank.admin.get("/waivers/{w}/votes").body)
+    expect before.json_at("reinstatements") == "[]"
+    scenarios.wait(1m)
+    ended = bank.end(w)
+    expect ended.json_at("waived") == dates(0, 0)
+
+    scenarios.wait(1m)
+    back = reinstate(bank.requester, w)
+    expect back.status() == 200 and back.text_at("status") == "in_force"
+    expect back.json_at("waived") == dates(0, 59)
+    expect back.body.replace(back.json_at("reinstatements"), "[]") == before.body
+    expect back.int_at("reinstatements.size") == 1
+    expect back.json_at("reinstatements.0.ended") == ended.json_at("ended")
+    expect back.text_at("reinstatements.0.reinstated.name") == "ann"
+    expect back.text_at("reinstatements.0.reinstated.id") == before.text_at("requested.id")
+    expect back.text_at("reinstatements.0.reinstated.at") > ended.text_at("ended.at")
+
+    for _ in 0..2 {
+      expect bank.admin.get("/waivers/{w}").body == back.body
+      expect bank.admin.get("/waivers").json_at("items.0") == back.body
+      expect bank.admin.get("/waivers/{w}/votes").body == votes
+      expect bank.admin.get("/waivers?status=ended").json_at("items") == "[]"
+      kill()
+      start([])
+    }
+  })
+}
+
+test "only whoever ended it reinstates it, and only while they could end it" with scenarios {
+  with_server(() => {
+    bank = cards_bank()
+    w = grant_w(bank)
+    cy = bank.chair.post("/waivers/{w}/end", "").text_at("ended.id")
+    di = hire(bank.admin, "di", "committee").client
+    for client in [bank.requester, bank.tester, bank.admin, sign_up("eve"), di] {
+      expect reinstate(client, w).status() == 403
+    }
+
+    expect give_role(bank.admin, cy, "requester").status() == 200
+    expect reinstate(bank.chair, w).status() == 403
+    expect give_role(bank.admin, cy, "committee").status() == 200
+    expect reinstate(bank.chair, w).status() == 200
+  })
+}
+
+test "only an ended waiver is reinstated, and only on the day of its end" with scenarios {
+  with_server(() => {
+    bank = cards_bank()
+    (w, pending, withdrawn) = (grant_w(bank), bank.file(on_cards()), bank.file(on_cards()))
+    expect bank.requester.post("/waivers/{withdrawn}/withdraw", "").status() == 200
+    for id in [w, pending, withdrawn] {
+      for client in [bank.requester, bank.tester, bank.chair, bank.admin] {
+        refused = reinstate(client, id)
+        expect refused.status() == 409 and refused.text_at("error") == "not_ended"
+      }
+    }
+
+    expect reinstate(bank.requester, "nothing").status() == 404
+
+    expect bank.end(w).status() == 200
+    pass_days(1)
+    late = reinstate(bank.requester, w)
+    expect late.status() == 409 and late.text_at("error") == "too_late"
+    expect reinstate(bank.chair, w).status() == 403
+    shown = bank.admin.get("/waivers/{w}")
+    expect shown.text_at("status") == "ended" and shown.json_at("waived") == dates(0, 0)
+    expect shown.json_at("reinstatements") == "[]"
+  })
+}
+
+test "a reinstated waiver can be ended and reinstated again" with scenarios {
+  with_server(() => {
+    bank = cards_bank()
+    w = grant_w(bank, first: 10)
+    expect not bank.end(w).contains("waived")
+    once = reinstate(bank.requester, w)
+    expect once.text_at("status") == "scheduled" and once.json_at("waived") == dates(10, 59)
+
+    pass_days(12)
+    expect bank.chair.post("/waivers/{w}/end", "").int_at("reinstatements.size") == 1
+    expect reinstate(bank.requester, w).status() == 403
+    twice = reinstate(bank.chair, w)
+    expect twice.text_at("status") == "in_force" and twice.json_at("waived") == dates(10, 59)
+    expect twice.int_at("reinstatements.size") == 2
+    for at, name in ["ann", "cy"] {
+      expect twice.text_at("reinstatements.{at}.ended.name") == name
+      expect twice.text_at("reinstatements.{at}.reinstated.name") == name
+    }
+  })
+}
+
+test "other waivers, exposure and the tests that are due follow a reinstatement" with scenarios {
+  with_server(() => {
+    bank = cards_bank()
+    w = grant_w(bank)
+    x = bank.grant(on_cards("review", 50, 69, [["mfa"]]))
+    bank.set_pass_days("alerts", 10)
+    exposure = "/exposure?first_day={date(1)}&last_day={date(69)}"
+    expect bank.end(w).status() == 200
+    expect bank.footing(x).json_at("in_force") == spans([(50, 69)])
+    expect bank.admin.get(exposure).int_at("departments.0.peak.risk") == 10
+    expect bank.tests_due() == "[]"
+
+    expect reinstate(bank.requester, w).status() == 200
+    expect bank.footing(x).json_at("suspended") == spans([(50, 59)])
+    expect bank.footing(x).json_at("in_force") == spans([(60, 69)])
+    expect bank.admin.get(exposure).json_at("departments.0.peak") == peak_of(40, 50)
+    expect bank.tests_due() == list_of([due_test("alerts", 5, "stale", [(w, 5)])])
+  })
+}
+
+test "a waiver that was approved since the end can suspend a reinstated one" with scenarios {
+  with_server(() => {
+    bank = cards_bank()
+    w = grant_w(bank)
+    expect bank.end(w).status() == 200
+    _ = bank.grant(on_cards("alerts", 10, 19, [["review"]]))
+    expect reinstate(bank.requester, w).status() == 200
+    expect bank.footing(w).json_at("in_force") == spans([(0, 9), (20, 59)])
+    expect bank.footing(w).json_at("suspended") == spans([(10, 19)])
+  })
+}
+
+test "so can a test that has failed since the end" with scenarios {
+  with_server(() => {
+    bank = cards_bank()
+    w = grant_w(bank)
+    expect bank.end(w).status() == 200
+    expect bank.record("alerts", "cards", 0, false).status() == 201
+    bank.pass("alerts", 0)
+    expect reinstate(bank.requester, w).text_at("status") == "suspended"
+    expect bank.footing(w).json_at("suspended") == spans([(0, 0)])
+    expect bank.footing(w).json_at("in_force") == spans([(1, 59)])
+  })
+}
