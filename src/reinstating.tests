@@ -1,4 +1,6 @@
 // Taking back an end. The first seven tests are the ticket's cases.
+import tasks
+import time
 import server/scenarios { anonymous, kill, start }
 import ./scenes {
   Ask, Bank, cards_bank, date, dates, due_test, give_role, hire, list_of, on_cards, pass_days,
@@ -147,5 +149,140 @@ test "so can a test that has failed since the end" with scenarios {
     expect reinstate(bank.requester, w).text_at("status") == "suspended"
     expect bank.footing(w).json_at("suspended") == spans([(0, 0)])
     expect bank.footing(w).json_at("in_force") == spans([(1, 59)])
+  })
+}
+
+// ## The rules that outrank the ticket
+
+// Returns the code of Ann's refusal, which has to leave the waiver as it was.
+fn refusal_of(bank: Bank, id: Str) -> Text {
+  before = bank.admin.get("/waivers/{id}").body
+  refused = reinstate(bank.requester, id)
+  expect refused.status() == 409 and bank.admin.get("/waivers/{id}").body == before
+  refused.text_at("error")
+}
+
+test "ending and reinstating doesn't get around the maximum duration" with scenarios {
+  with_server(() => {
+    bank = cards_bank()
+    w = grant_w(bank)
+    expect bank.end(w).status() == 200
+    renewal = bank.grant(on_cards(first: 60, last: 119))
+    expect refusal_of(bank, w) == "too_long"
+
+    // Either of the two can be had, but never both.
+    expect bank.end(renewal).status() == 200
+    expect reinstate(bank.requester, w).status() == 200
+    expect refusal_of(bank, renewal) == "too_long"
+  })
+}
+
+test "a waiver that was approved under a longer maximum can be reinstated" with scenarios {
+  with_server(() => {
+    bank = cards_bank()
+    w = grant_w(bank)
+    expect bank.admin.put("/controls/mfa", `{"title":"t","max_days":30}`).status() == 200
+    expect bank.end(w).status() == 200
+    expect reinstate(bank.requester, w).json_at("waived") == dates(0, 59)
+  })
+}
+
+test "a waiver isn't reinstated into a circle" with scenarios {
+  with_server(() => {
+    bank = cards_bank()
+    w = grant_w(bank)
+    expect bank.end(w).status() == 200
+    v = bank.grant(on_cards("alerts", 10, 19, [["mfa"]]))
+    expect refusal_of(bank, w) == "circle"
+    expect bank.end(v).status() == 200
+    expect reinstate(bank.requester, w).status() == 200
+  })
+}
+
+test "a waiver that would be in force on none of its days isn't reinstated" with scenarios {
+  with_server(() => {
+    bank = cards_bank()
+    w = grant_w(bank, first: 10)
+    expect bank.end(w).status() == 200
+    expect bank.record("alerts", "cards", 0, false).status() == 201
+    expect refusal_of(bank, w) == "no_footing"
+
+    // Nor can its requester give it the footing that it lacks.
+    bank.make_requester_a("tester")
+    own_pass = Bank { ..bank, tester: bank.requester }.record("alerts", "cards", 0, true)
+    expect own_pass.text_at("error") == "own_waiver"
+    bank.pass("alerts", 0)
+    expect reinstate(bank.requester, w).text_at("status") == "scheduled"
+  })
+}
+
+// ## Races and failures
+
+test "when a reinstatement races a vote that it rules out, only one happens" with scenarios {
+  (ask, code) = each(
+    (on_cards(first: 60, last: 119), "too_long"),
+    (on_cards("alerts", 10, 19, [["mfa"]]), "circle"),
+  )
+  with_server(() => {
+    bank = cards_bank()
+    w = grant_w(bank)
+    expect bank.end(w).status() == 200
+    other = bank.file(ask)
+    replies = simulate(only: [], () => tasks.map_index(2, turn => {
+      if turn == 0 { reinstate(bank.requester, w) } else { bank.approve(other) }
+    }))
+
+    loser = if bank.status(w) == "ended" { 0 } else { 1 }
+    expect replies[loser].text_at("error") == code and replies[1 - loser].status() == 200
+  })
+}
+
+test "an end is taken back once, even by two calls at the same time" with scenarios {
+  with_server(() => {
+    bank = cards_bank()
+    w = grant_w(bank)
+    expect bank.end(w).status() == 200
+    statuses =
+      simulate(only: [], () => tasks.map_index(2, _ => reinstate(bank.requester, w).status()))
+    expect statuses.sorted() == [200, 409]
+    expect bank.admin.get("/waivers/{w}").int_at("reinstatements.size") == 1
+  })
+}
+
+test "a reinstatement that runs past midnight goes by the day that it's saved on" with scenarios {
+  head_start = each(0ms, 500ms)
+  with_server(() => {
+    bank = cards_bank()
+    w = grant_w(bank)
+    expect bank.end(w).status() == 200
+    scenarios.move_clock(time.date(Clock.now() + 24h).start_of_day() - Clock.now() - 1s)
+    replies = simulate(only: [], () => tasks.map_index(2, turn => {
+      if turn == 0 { return some(reinstate(bank.requester, w)) }
+      if head_start > 0ms { scenarios.wait(head_start) }
+      scenarios.move_clock(2s)
+      none
+    }))
+
+    reply = replies[0] else panic("the first task reinstates")
+    if reply.status() == 200 {
+      expect reply.text_at("reinstatements.0.reinstated.at").starts_with(date(0))
+    } else {
+      expect reply.text_at("error") == "too_late"
+    }
+  })
+}
+
+test "whatever fails, a reinstatement is saved together with its record" with scenarios {
+  set_time_limit(5m)
+  with_server(() => {
+    bank = cards_bank()
+    w = grant_w(bank)
+    expect bank.end(w).status() == 200
+    reply = simulate(() => reinstate(bank.requester, w))
+
+    shown = bank.admin.get("/waivers/{w}")
+    count = shown.int_at("reinstatements.size")
+    if reply.end is :status(200) { expect count == 1 }
+    expect shown.text_at("status") == if count == 1 { "in_force" } else { "ended" }
   })
 }
