@@ -5,7 +5,7 @@ import random
 import server/scenarios { Reply, TestClient, kill, start }
 import ./scenes {
   Ask, Bank, Person, cast, date, dates, due_test, give_role, hire, list_of, open_bank, pass_days,
-  peak_of, spans, with_server,
+  peak_of, reinstate, spans, with_server,
 }
 
 const step_count = 90
@@ -24,8 +24,17 @@ data Setting { control: Text, day: Int, pass_days: Int }
 data Filed { id: Text, ask: Ask, by: Text, votes: Map<Text, Bool> = Map() }
 
 // An approved waiver, whose control is off from `start` through `stop`. If it's ended, that was on
-// the day `stop`.
-data Granted { id: Text, ask: Ask, by: Text, start: Int, stop: Int, is_ended: Bool = false }
+// the day `stop`. `granted_on` is the last day on which it was approved or reinstated.
+data Granted {
+  id: Text,
+  ask: Ask,
+  by: Text,
+  start: Int,
+  stop: Int,
+  granted_on: Int,
+  ended_by: Text? = none,
+  reinstated_by: List<Text> = [],
+}
 
 data Model {
   today: Int = 0,
@@ -40,6 +49,8 @@ data Model {
   shelved: List<Filed> = [],  // These met an objection, and get no more votes.
   waivers: List<Granted> = [],
 }
+
+fn Granted.is_ended(self) -> Bool { @ended_by is not none }
 
 fn Granted.is_on(self, day: Int) -> Bool { @start <= day <= @stop }
 
@@ -288,21 +299,41 @@ fn Model.peak(self, department: Str, first: Int, last: Int) -> Text {
 
 fn Model.granting(self, request: Filed) -> Granted {
   Filed { id, ask, by, votes: _ } = request
-  Granted { id, ask, by, start: max(ask.first, @today), stop: ask.last }
+  Granted { id, ask, by, start: max(ask.first, @today), stop: ask.last, granted_on: @today }
+}
+
+// The objection to a reinstatement, which the model already has.
+fn Model.against(self, waiver: Granted) -> Text? {
+  control = waiver.ask.control
+  for system in waiver.ask.systems {
+    (first, last, length) = @run(waiver.ask, system)
+    has_grown = @waivers.any(it => {
+      it.id != waiver.id
+        and it.granted_on == @today
+        and it.waives(control, system)
+        and it.start <= it.stop
+        and first <= it.stop <= last
+    })
+
+    if has_grown and length > @max_days[control] { return "too_long" }
+  }
+
+  if @circles(@today + 1, waiver.stop).any((ids, _) => ids.has(waiver.id)) { return "circle" }
+  if stretches(day => @is_in_force(waiver, day)).is_empty() { "no_footing" } else { none }
 }
 
 // Whether a waiver of this person's could stand on this result, if it's a pass.
 fn Model.is_own(self, name: Str, test: Tested) -> Bool {
   pending = (@waiting + @shelved).filter(it => it.by == name and @today <= it.ask.last)
   waiving = @waivers.filter(it => it.by == name and max(it.start, test.day) <= it.stop)
-  just_ended = @waivers.filter(it => it.by == name and it.is_ended and it.stop == @today)
+  just_ended = @waivers.filter(it => it.by == name and it.is_ended() and it.stop == @today)
   (pending.map(it => it.ask) + (waiving + just_ended).map(it => it.ask)).any(ask => {
     ask.systems.has(test.system) and ask.substitutes.any(set => set.has(test.control))
   })
 }
 
 fn Model.status(self, waiver: Granted) -> Text {
-  if waiver.is_ended { return "ended" }
+  if waiver.is_ended() { return "ended" }
   if @today < waiver.start { return "scheduled" }
   if @today > waiver.stop { return "expired" }
   if @is_in_force(waiver, @today) { "in_force" } else { "suspended" }
@@ -504,13 +535,76 @@ fn withdraw(staffed: Staffed, edit model: Model, at: Int, name: Str) {
 fn end(staffed: Staffed, edit model: Model, at: Int, name: Str) {
   edit waiver = model.waivers[at]
   is_allowed = name == waiver.by or model.committee.has(name)
-  is_over = waiver.is_ended or model.today > waiver.stop
+  is_over = waiver.is_ended() or model.today > waiver.stop
   status = staffed.client(name).post("/waivers/{waiver.id}/end", "").status()
   expect status == if not is_allowed { 403 } else if is_over { 409 } else { 200 }
   if status == 200 {
     waiver.stop = model.today
-    waiver.is_ended = true
+    waiver.ended_by = name
   }
+}
+
+// Each waiver's days in force and suspended, up to today.
+fn footing_so_far(model: Model) -> List<Text> {
+  model.waivers.flat_map(waiver => [
+    days_where(day => day <= model.today and model.is_in_force(waiver, day)),
+    days_where(day => day <= model.today and model.is_suspended(waiver, day)),
+  ])
+}
+
+fn take_back(staffed: Staffed, edit model: Model, at: Int, name: Str) {
+  waiver = copy model.waivers[at]
+  reply = reinstate(staffed.client(name), waiver.id)
+  var next = copy model
+  next.waivers[at] = Granted {
+    ..copy waiver,
+    stop: waiver.ask.last,
+    granted_on: model.today,
+    ended_by: none,
+    reinstated_by: waiver.reinstated_by + [name],
+  }
+
+  if not waiver.is_ended() {
+    expect reply.text_at("error") == "not_ended"
+  } else if waiver.ended_by != name or not (name == waiver.by or model.committee.has(name)) {
+    expect reply.status() == 403
+  } else if waiver.stop < model.today {
+    expect reply.text_at("error") == "too_late"
+  } else if next.against(next.waivers[at]) is some(code) {
+    expect reply.text_at("error") == code
+  } else {
+    expect reply.text_at("status") == next.status(next.waivers[at])
+    expect footing_so_far(next) == footing_so_far(model)
+    model = next
+    compare_waivers(staffed.bank, model)
+  }
+}
+
+// Ends a waiver, lets something happen that its being over allows, and tries to take the end back.
+fn end_by_mistake(staffed: Staffed, edit model: Model, edit rng: random.Rng, at: Int, name: Str) {
+  end(staffed, edit model, at, name)
+  ask = copy model.waivers[at].ask
+  substitute = ask.substitutes[0][0]
+  first = model.today + 1 + rng.below(5)
+  rival = Ask { ..copy ask, first, last: first + rng.below(7) }
+  match rng.below(5) {
+    0 => file(staffed, edit model, "ann", rival)
+    1 | 2 => file(staffed, edit model, "ann", Ask {
+      ..rival,
+      control: substitute,
+      substitutes: [[ask.control]],
+    })
+    3 => record(staffed.bank, edit model, Tested {
+      control: substitute,
+      system: ask.systems[0],
+      day: model.today,
+      passed: false,
+    })
+    else => {}
+  }
+
+  for _ in 0..model.waiting.size { hold_vote(staffed, edit model, edit rng) }
+  take_back(staffed, edit model, at, name)
 }
 
 // Puts someone on the committee, or takes them off if they're on it.
@@ -523,7 +617,13 @@ fn reseat(staffed: Staffed, edit model: Model, name: Str) {
 
 fn compare_waivers(bank: Bank, model: Model) {
   for waiver in model.waivers {
-    expect bank.status(waiver.id) == model.status(waiver)
+    listed = bank.admin.get("/waivers/{waiver.id}")
+    expect listed.text_at("status") == model.status(waiver)
+    expect listed.int_at("reinstatements.size") == waiver.reinstated_by.size
+    for at, name in waiver.reinstated_by {
+      expect listed.text_at("reinstatements.{at}.reinstated.name") == name
+    }
+
     if waiver.start > waiver.stop { continue }
     shown = bank.footing(waiver.id)
     expect shown.json_at("in_force") == days_where(day => model.is_in_force(waiver, day))
@@ -564,7 +664,7 @@ fn wait_out(bank: Bank, edit model: Model) {
   warned = model.tests_due()
   expect bank.tests_due() == due_json(warned)
   for _ in 0..6 {
-    for waiver in model.waivers.filter(it => it.is_on(model.today) and not it.is_ended) {
+    for waiver in model.waivers.filter(it => it.is_on(model.today) and not it.is_ended()) {
       is_suspended = bank.status(waiver.id) == "suspended"
       for control in Set.of(waiver.ask.substitutes.flat_map(set => set)) {
         for system in waiver.ask.systems {
@@ -658,7 +758,7 @@ test "the server agrees with a day-by-day model" (seed: u64) with scenarios {
     for step in 1..=step_count {
       (control, system) = (pick(edit rng, controls, 1)[0], pick(edit rng, systems, 1)[0])
       name = pick(edit rng, people, 1)[0]
-      match rng.below(24) {
+      match rng.below(27) {
         0..=8 => {
           file(staffed, edit model, name, draw_ask(edit rng, model.today))
 
@@ -699,6 +799,14 @@ test "the server agrees with a day-by-day model" (seed: u64) with scenarios {
           pass_days(1)
           model.today += 1
           record(bank, edit model, Tested { control, system, day: model.today, passed: true })
+        }
+        23 | 24 => if model.waivers.find_last_where(it => model.today < it.stop) is some(at) {
+          end_by_mistake(staffed, edit model, edit rng, at, name)
+        }
+        25 => if not model.waivers.is_empty() {
+          at = model.waivers.find_last_where(it => it.is_ended()) else 0
+          ender = if rng.below(3) > 0 { copy model.waivers[at].ended_by } else { none }
+          take_back(staffed, edit model, at, ender else name)
         }
         else => if not model.waivers.is_empty() {
           end(staffed, edit model, rng.below(model.waivers.size), name)
