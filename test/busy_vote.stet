@@ -1,8 +1,12 @@
-// A vote has to get through while others are writing, even if its search for circles takes longer
-// than the second that a change usually gets.
+// A vote or a reinstatement has to get through while others are writing, even if its search for
+// circles takes longer than the second that a change usually gets.
+import error
 import settings
 import tasks
-import ./support/built { add_control, add_system, approve, ask, hire, record, sign_in, start, stop }
+import web
+import ./support/built {
+  add_control, add_system, approve, ask, end, hire, record, reinstate, sign_in, start, stop,
+}
 
 const waiver_count = 1_000
 
@@ -10,7 +14,11 @@ fn main() {
   url = settings.url("URL") else panic("URL isn't set")
   server = start()
   (_, admin) = sign_in(url, "/login", "root")
-  (tester, member) = (hire(url, admin, "tester"), hire(url, admin, "committee"))
+  var tester = hire(url, admin, "tester"), member = hire(url, admin, "committee")
+
+  // They wait as long as those routes may take. Two searches can pass a client's usual 10 s.
+  tester.timeout = 60s
+  member.timeout = 60s
 
   add_system(admin, "app")
   for control in ["a", "b", "c", "fallback", "unrelated"] {
@@ -28,13 +36,18 @@ fn main() {
 
   // This one leans on them, and has its footing once they're over.
   id = ask(admin, "c", ["app"], [["a"]], waiver_count + 5)
+  amid_writes(tester, () => approve(member, id))
+  end(member, id)
+  amid_writes(tester, () => reinstate(member, id))
+  stop(server)
+}
+
+fn amid_writes(tester: web.Client, call: concurrent fn() fails error.Error) {
   _ = tasks.map_index(2, turn => {
-    if turn == 0 { return approve(member, id) }
+    if turn == 0 { return call() }
     for _ in 0..5 {
       _ = tasks.sleep(100ms)
       record(tester, "unrelated", "app", true)
     }
   })
-
-  stop(server)
 }

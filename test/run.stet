@@ -1,5 +1,6 @@
 // Takes the largest request that the limits allow through the built server, and checks that its
-// suspension is still there after a kill. PROGRAM and URL come from the test runner.
+// reinstatement and its suspension are still there after a kill. PROGRAM and URL come from the test
+// runner.
 import error
 import exec
 import json
@@ -7,8 +8,8 @@ import settings
 import tasks
 import time
 import ./support/built {
-  add_control, add_system, approve, check, give_role, hire, max_days, record, set_pass_days,
-  sign_in, start, stop,
+  add_control, add_system, approve, check, end, give_role, hire, max_days, record, reinstate,
+  set_pass_days, sign_in, start, stop,
 }
 
 fn main() {
@@ -46,10 +47,14 @@ fn main() {
   check(assessment.at("runs").item(49).at("length").int() == max_days, "wrong length")
   check(assessment.at("tests_due").item(3_199).at("cause").text() == "stale", "a test isn't due")
   approve(member, id)
+  end(member, id)
+  reinstate(member, id)
   for set in sets { record(tester, set[7], systems[49], false) }
 
   _ = exec.stop(server, :kill, 0s)
   server = start()
+  taken_back = json.parse(member.get("/waivers/{id}").body).at("reinstatements").item(0)
+  check(taken_back.at("ended").at("name").text() == "committee", "its end isn't on record")
 
   // Its requester is made a tester, and tries to bring it back.
   give_role(hire(url, admin, "admin"), root, "tester")

@@ -103,6 +103,16 @@ pub fn approve(member: web.Client, id: Str) {
   _ = member.post("/waivers/{id}/votes", :json(json.object().put("choice", "approve").finish()))
 }
 
+// Ends a waiver, with enough of the day left to take that back.
+pub fn end(person: web.Client, id: Str) {
+  if time.date(Clock.now() + 60s) != time.date(Clock.now()) { _ = tasks.sleep(61s) }
+  _ = person.request("/waivers/{id}/end", web.Request { method: "POST" })
+}
+
+pub fn reinstate(person: web.Client, id: Str) {
+  _ = person.request("/waivers/{id}/reinstate", web.Request { method: "POST" })
+}
+
 pub fn stop(take server: exec.Child) {
   // On Windows, :term is a kill.
   stopped = exec.stop(server, :term, 10s)
