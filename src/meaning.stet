@@ -472,6 +472,89 @@ pub proof fn maximum_bounds_waived_days(
   )
 }
 
+// ## Taking back an end
+
+// `after` is `before`, except that the waiver under `id` was ended and is approved as it had been.
+pub spec fn is_reinstated(before: State, after: State, id: Str) -> Bool {
+  identical(
+    (after.controls, after.systems, after.tests, after.pass_days),
+    (before.controls, before.systems, before.tests, before.pass_days),
+  )
+    and (every other: Text {
+      other == id or after.waivers.row(other) == before.waivers.row(other)
+    })
+    and before.waivers.row(id) is some(was)
+    and was.stage is :ended(decision, _)
+    and after.waivers.row(id) is some(now)
+    and now.terms == was.terms
+    and now.stage == :approved(decision)
+}
+
+// A reinstatement on the day of its end, as State.rules asks, leaves each waiver with the same days
+// up to today, and the same footing on them.
+pub proof fn days_so_far_stay(
+  before: State,
+  after: State,
+  id: Text,
+  other: Text,
+  day: Day,
+  today: Day,
+) {
+  require is_reinstated(before, after, id)
+  require before.waivers.row(id)?.stage is some(:ended(_, by)) and today <= day_of(by.at)
+  claim if day <= today and before.waivers.row(other) is some(was) {
+    after.waivers.row(other) is some(now)
+      and switches_off(now, day) == switches_off(was, day)
+      and has_footing(after, now.terms, day, today) == has_footing(before, was.terms, day, today)
+  }
+}
+
+pub spec fn is_granted_since(waiver: Waiver, day: Int) -> Bool {
+  match waiver.stage {
+    :pending | :withdrawn(_) | :rejected(_) => false
+    :approved(decision) | :ended(decision, _) => day <= day_of(decision.at)
+      or any each in waiver.reinstatements { day <= day_of(each.reinstated.at) }
+  }
+}
+
+// A day of `run` is used up by a waiver that was approved or reinstated today, other than `id`.
+pub spec fn has_newcomer(
+  state: State,
+  id: Str,
+  control: ControlId,
+  system: SystemId,
+  run: Span,
+  today: Int,
+) -> Bool {
+  any other: Text {
+    other != id
+      and state.waivers.row(other) is some(waiver)
+      and names(waiver, control, system)
+      and is_granted_since(waiver, today)
+      and any day: Day { run.first <= day <= run.last and uses_up(waiver, day) }
+  }
+}
+
+// On one of its systems, the waiver under `id` passes the maximum in a run that has such a waiver.
+pub spec fn passes_maximum_anew(state: State, id: Str, today: Int) -> Bool {
+  state.waivers.row(id) is some(waiver)
+    and state.controls.row(waiver.terms.control) is some(control)
+    and any system in waiver.terms.systems {
+      passes_maximum_on(state, waiver.terms, system, control) and any run: Span {
+        is_whole_run(state, waiver.terms, system, control.min_break_days, run)
+          and has_newcomer(state, id, waiver.terms.control, system, run, today)
+      }
+    }
+}
+
+pub spec fn will_be_in_circle(state: State, id: Str, today: Int) -> Bool {
+  any ring: List<Text> {
+    any day: Day {
+      today < day and is_circle(state, ring, day, today) and ring[0] == id
+    }
+  }
+}
+
 // ## Exposure
 
 // The risk that the waiver under `id` puts on a department, if it names any of its systems.

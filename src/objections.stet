@@ -82,14 +82,31 @@ spec fn is_right(objection: Objection?, trial: State, id: Str, today: Day) -> Bo
 // `state` has the waiver as reinstated. A run that has gained nothing today is one that it was
 // already approved in, so a maximum that has been tightened since doesn't apply.
 pub fn is_too_long_to_reinstate(state: State, id: Str, today: Day) -> Bool {
+  claim result == meaning.passes_maximum_anew(state, id, today)
+
   (terms, _) = register.granted(state, id)
   register.runs(state, terms)
     .any(run => run.is_too_long() and register.has_newcomer(state, id, terms.control, run, today))
 }
 
+// With the waiver reinstated, as it is in `trial`, there's no objection only if it joins no waiver
+// of today's past the maximum, is in no circle after today, and is in force on some day.
+spec fn is_right_to_reinstate(objection: Objection?, trial: State, id: Str, today: Day) -> Bool {
+  match objection {
+    none => not meaning.passes_maximum_anew(trial, id, today)
+      and not meaning.will_be_in_circle(trial, id, today)
+      and meaning.is_ever_in_force(trial, id, today)
+    some(:too_long) => meaning.passes_maximum_anew(trial, id, today)
+    some(:no_footing) => not meaning.is_ever_in_force(trial, id, today)
+    some(:circle) => true
+  }
+}
+
 // Others may have been approved since the end, on the word that this waiver was over. `trial` has
 // it as reinstated.
 fn against_reinstating(trial: State, id: Str, today: Day) -> Objection? {
+  claim is_right_to_reinstate(result, trial, id, today)
+
   if is_too_long_to_reinstate(trial, id, today) { return :too_long }
 
   // The days up to today are waived either way, so a refusal would undo no circle on those.
@@ -101,6 +118,7 @@ fn against_reinstating(trial: State, id: Str, today: Day) -> Objection? {
   }
 
   standing = register.footing_of(trial, terms, waived, today)
+  prove every span in standing.in_force { days.covers(standing.in_force, span.first) }
   if standing.in_force.is_empty() { :no_footing } else { none }
 }
 
@@ -116,7 +134,9 @@ pub type Checked {
 // The waiver has to be an open request, or to have been ended today.
 pub fn check(state: State, id: Str, now: Moment) -> Checked {
   claim result.id == id and result.revision == state.revision and result.day == days.day_of(now)
-  claim if state.waivers.row(id)?.stage is not some(:ended(_, _)) {
+  claim if state.waivers.row(id)?.stage is some(:ended(_, _)) {
+    is_right_to_reinstate(result.objection, register.as_if_reinstated(state, id), id, result.day)
+  } else {
     is_right(result.objection, register.as_if_approved(state, id, now), id, result.day)
   }
 

@@ -37,6 +37,10 @@ pub fn as_if_approved(state: State, id: Str, now: Moment) -> State {
 
 // Returns the state as it would be if this waiver's end were taken back.
 pub fn as_if_reinstated(state: State, id: Str) -> State {
+  claim if state.waivers.row(id)?.stage is some(:ended(_, _)) {
+    meaning.is_reinstated(state, result, id)
+  }
+
   var trial = copy state
   _ = trial.waivers.update(id, waiver => {
     if waiver.stage is :ended(decision, _) { waiver.stage = :approved(decision) }
@@ -145,6 +149,8 @@ pub fn runs(state: State, terms: Terms) -> List<Run> {
 
 // Whether a day of this waiver's run counts for another that was approved or reinstated today.
 pub fn has_newcomer(state: State, id: Str, control: ControlId, run: Run, today: Day) -> Bool {
+  claim result == meaning.has_newcomer(state, id, control, run.system, run.days, today)
+
   for row in state.waivers.all_with_key(it => it.safeguard, (control, run.system)) {
     other = row.value()
     is_in_run = other.counted_days()?.overlap(run.days) is not none

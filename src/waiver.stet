@@ -99,7 +99,9 @@ pub fn Waiver.counted_days(self) -> Span? {
 
 // Whether it was approved or reinstated on `day` or later.
 pub fn Waiver.is_granted_since(self, day: Day) -> Bool {
-  decision = @stage.decision() else return false
+  claim result == meaning.is_granted_since(self, day)
+
+  (:approved(decision) | :ended(decision, _)) = @stage else return false
   day <= days.day_of(decision.at)
     or @reinstatements.any(each => day <= days.day_of(each.reinstated.at))
 }
