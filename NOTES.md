@@ -130,7 +130,7 @@ People:
 Limits:
 - Accounts, controls, systems and requests are never deleted.
 - There's no quota on requests, so anyone who may file one can fill the server's memory. New requests,
-  votes and passes then get 507 until it's given more, but a failed test is saved.
+  votes, reinstatements and passes then get 507 until it's given more, but a failed test is saved.
 - An id has 1 to 64 lower-case letters, digits and hyphens. A waiver names at most 50 systems and 8 sets
   of 8 controls. A title has at most 200 bytes, a note or a reason 4,000, and `max_days` is at most
   36,500.

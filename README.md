@@ -5,8 +5,8 @@ some systems for some days, provided that one set of substitute controls is oper
 The service follows those substitutes across time. It suspends a waiver on the days that it has no
 complete set, finds circular reliance, counts waivers as one until there's a full break between them,
 and shows the committee what a request would do before the vote. If a control has `pass_days`, its
-passes go stale, and testers get a list of the tests that are due. NOTES.md has the rules that SPEC.md
-doesn't give.
+passes go stale, and testers get a list of the tests that are due. A waiver that's ended by mistake can
+be reinstated that day. NOTES.md has the rules that SPEC.md doesn't give.
 
 ## Running it
 
@@ -74,7 +74,8 @@ The role `outsider` takes access away again, even from another admin. Nobody cha
 | `POST /waivers/:id/votes` | committee | `choice` (`approve` or `reject`), and optionally `note` |
 | `POST /waivers/:id/withdraw` | its requester | Takes back a pending request |
 | `POST /waivers/:id/end` | its requester, committee | Ends an approved waiver early |
-| `GET /waivers/:id`, `GET /waivers/:id/votes` | any role | Its terms and status, and its votes and tally |
+| `POST /waivers/:id/reinstate` | whoever ended it, if they still could | Takes that end back with no new vote. It gets 409 `not_ended`, or `too_late` after the day of the end |
+| `GET /waivers/:id`, `GET /waivers/:id/votes` | any role | Its terms, status and `reinstatements` (who `ended` and `reinstated` it each time, and when), and its votes and tally |
 | `GET /waivers/:id/assessment` | any role | For a pending request: objections, its footing, its runs toward the maximum duration, the circles that it would be in or cause, the waivers that it undermines, each department's peak with and without it, and the `tests_due` that would name it or be for its own control |
 | `GET /waivers/:id/footing` | any role | For an approved waiver: its days in force and suspended, and each outage of a substitute |
 | `GET /circles`, `GET /exposure` | any role | From today on, or for `?first_day=` and `?last_day=` |
@@ -82,8 +83,9 @@ The role `outsider` takes access away again, even from another admin. Nobody cha
 | `GET /people`, `/controls`, `/systems`, `/waivers`, `…/tests` | any role | `items` and `next`, which is the following page's `?cursor=`. `?limit=` is at most 200, and waivers take `?status=` |
 
 A status is `pending`, `lapsed`, `withdrawn`, `rejected`, `scheduled`, `in_force`, `suspended`,
-`expired` or `ended`. A vote to approve gets 409 while there's an objection: `too_long`, `circle` or
-`no_footing`. A write that repeats an `idempotency-key` header gets the first reply.
+`expired` or `ended`. A vote to approve or a reinstatement gets 409 while there's an objection:
+`too_long`, `circle` or `no_footing`. A write that repeats an `idempotency-key` header gets the first
+reply.
 
 ## What's proved
 The proofs take the store's word for its tables and indexes. They say nothing of a call that panics or
@@ -120,6 +122,12 @@ src/meaning.stet, from the lookups in the tables through to the result.
   others is only tested.
 - A vote's check finds no objection only if the request is within the maximum, in no circle, and in
   force on some day. It says `too_long` or `no_footing` only if that's so.
+- A reinstatement's check finds no objection only if the waiver is in no circle after today, is in force
+  on some day, and is in no run past the maximum with another that was approved or reinstated today. It
+  says `too_long` or `no_footing` only if that's so. That a run with no such waiver is one that had
+  already been approved is only tested.
+- Reinstating a waiver on the day of its end changes no waiver's waived days or footing, for today or
+  any earlier day.
 - Every department that has a system gets a peak, which is the highest total of risk on any day of the
   period. Its day is the first with that total.
 - A tally counts the saved votes of those on the committee, leaving out the requester. It approves
@@ -133,9 +141,13 @@ checks them on every change.
 - Only an admin changes the catalog or the committee, and only a tester records a test. A tester files
   no request. Only its requester withdraws a request, and only they or the committee end a waiver. An
   outsider changes none of the bank's data. What counts is the caller's role as the change is saved.
-- Nobody records a pass for a substitute of their own waiver, on one of its systems, while it's pending
-  or waives a day from the pass's onward. A pass that they may record can't change the footing of any
-  waiver that they've asked for, on a day that it waives or could still be approved for.
+- An end is taken back only by the person who made it, before its day is over, and while they may still
+  end that waiver. The waiver then has the decision that it had before. That end is added to its
+  reinstatements, with who took it back and when, and nothing else ever changes that list.
+- Nobody records a pass for a substitute of their own waiver, on one of its systems, while it's pending,
+  was ended today or waives a day from the pass's onward. A pass that they may record can't change the
+  footing of any waiver that they've asked for, on a day that it waives or could still be approved or
+  reinstated for.
 - A member votes only for themselves, on someone else's pending request. A decision is made by a member
   other than the requester, and records the true tally, which has to carry it.
 - A waiver's terms, a decision and a test's result are never changed or removed. Nor is a vote, once
@@ -144,16 +156,16 @@ checks them on every change.
 - Each request, vote, result and early end has its real author and time, and each decision and
   withdrawal has its real time. A request can't start in the past or be its own substitute, a result
   can't be dated in the future, and nothing happens to a waiver after its last day.
-- An approval comes with a check that found no objection, made for that waiver, on that day, at the
-  revision of the data that the change found. Each change makes a new revision. That the route checks
-  the real data, and not an edited copy, is only tested.
+- An approval or a reinstatement comes with a check that found no objection, made for that waiver, on
+  that day, at the revision of the data that the change found. Each change makes a new revision. That
+  the route checks the real data, and not an edited copy, is only tested.
 
 A server that refused everything would keep those rules too, so the tests show that fair requests get
 through. Accounts and roles are kept by the server library, and these proofs don't cover them.
 
 ## What's checked at run time
-The store refuses an approval that passes the maximum duration. It works that out again in the change,
-by the function that's proved above.
+The store refuses an approval that passes the maximum duration, and a reinstatement that's `too_long`. It
+works that out again in the change, by the functions that are proved above.
 
 It also refuses a change of role unless it's made by someone else, who is still an admin as it's saved.
 So there's always an admin.
@@ -162,27 +174,30 @@ So there's always an admin.
 - The whole service against a day-by-day model (src/model.tests): statuses, footing, the causes of
   outages, runs, objections, whom a request undermines, the tests that are due, and both reports over
   several periods. Its committee, maximums, breaks, `pass_days` and departments change as it goes, and
-  it has rejections, withdrawals, requesters who become testers, and a kill. It ends by letting days
-  pass, to see the list's warnings come true.
+  it has rejections, withdrawals, ends that are taken back, requesters who become testers, and a kill.
+  It ends by letting days pass, to see the list's warnings come true.
 - That a `PUT` keeps the settings that it leaves out.
 - That the committee is those who have that role, that the name beside an author's id is theirs, and
   that one day's results are in the order they were recorded.
 - Who may call each route, and that no reply to an outsider depends on a waiver, a vote or a result.
 - That each stored rule refuses a bad change, but for the one about revisions (src/state.tests).
-- Votes that race or run past midnight, admins who remove each other at once, adding an admin by a
-  restart, and crashes and disk failures.
+- Votes and reinstatements that race or run past midnight, admins who remove each other at once, adding
+  an admin by a restart, and crashes and disk failures.
 - On the built program (test/): the largest request, the time that reads take with many of those,
-  a slow vote while others are writing, and a failed test and an admin's removal when memory is full.
+  a slow vote and a slow reinstatement while others are writing, and a failed test and an admin's
+  removal when memory is full.
   slow/many_tests_due.stet, which the gate doesn't run, has 3,200 tests due for 600 waivers each.
 
 Measured by hand, each route answered within half a second with 12,000 approved waivers on 1,000
 systems, and within four seconds with 600 waivers of the largest size tangled in circles. If another
 write lands while a vote searches for circles, the vote searches again, and other writes wait for it.
+A reinstatement makes the same search. Its list has no limit, and with 4,000 entries a waiver's reply
+was 800 KB and took 11 ms.
 A pass goes through its tester's own requests, which took half a second with 50,000 of the largest.
 
 The search grows steeply with the number of suspended waivers that all lean on each other. It took
 three seconds with 1,200 of them on one system. With 2,000 it ran out of memory, and then `GET /circles`
-fails for those days, as does assessing or approving a request that leads to them.
+fails for those days, as does assessing, approving or reinstating a waiver that leads to them.
 
 An assessment's `tests_due` has no pages. With 600 waivers of the largest size on the same substitutes
 it was 146 MB, and took a second. With 2,000 the assessment got 507, though `GET /tests-due` still
