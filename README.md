@@ -88,77 +88,96 @@ A status is `pending`, `lapsed`, `withdrawn`, `rejected`, `scheduled`, `in_force
 reply.
 
 ## What's proved
-The proofs take the store's word for its tables and indexes. They say nothing of a call that panics or
-runs out of time.
+The proofs take the store's word for its tables and indexes, and the server's clock for the day. They
+say nothing of a call that panics, or runs out of time or memory.
 
-**The answers, for any saved data.** Each is proved against a plain day-by-day definition in
-src/meaning.stet, from the lookups in the tables through to the result.
+### The answers, for any saved data
+Each is proved against a plain day-by-day definition in src/meaning.stet.
+
+What they say of days after today is a forecast, which makes two assumptions:
+- A waiver that was ended today stays ended. If it's reinstated after a vote, it can add exposure,
+  suspend other waivers or leave them in a circle, and the assessment will have shown none of that.
+- Tests are made on time, so a substitute is stale on a later day only if it's stale today. The list of
+  tests that are due is the exception, and says what happens if none is made.
+
+Footing:
 - A waiver switches its control off on the days that it asked for, but not before the day of its
   approval or after the day that it's ended. All of those days count toward the maximum duration.
-- An approved waiver is in force on exactly those of its days when every substitute in one of its sets
-  passed its latest test, failed none that day, isn't waived and isn't stale, on every one of its
-  systems. It's suspended on the others. That holds of its footing and of its status. A later day is
-  stale if today is, and not otherwise. The cause that's shown for an outage is only tested.
-- Today and on past days, a waiver is in force only on a set in which each control that had `pass_days`
-  that day had passed within that many days, and hadn't been waived since.
+- An approved waiver is in force on exactly those of its days when one of its sets is complete, and is
+  suspended on the others. Its footing and its status both say so. A set is complete if, on every one of
+  the waiver's systems, each substitute passed its latest test, failed none that day, isn't waived and
+  isn't stale. The cause that's shown for an outage is only tested.
+- Today and on past days, a waiver stands on a control that has `pass_days` only if it had passed within
+  that many days, and hadn't been waived since.
 - Setting `pass_days` today changes no waiver's footing on an earlier day.
+- Reinstating a waiver on the day of its end changes no waiver's waived days or footing, for today or
+  any earlier day.
+
+Circles:
+- A waiver is never in force on a day when each of its sets has a waived control, so waivers can't hold
+  each other up in a circle.
+- A report misses no circle, and an assessment misses none that the approval would bring about. This
+  rests on a check of the graph library's answer, which is made on every call. That a circle is real,
+  whether it's reported or is the reason for a refusal, is only tested.
+
+The maximum duration:
+- A run goes from the first counted day after a break of `min_break_days` to the last before the next
+  such break. Its length is the number of counted days in it.
+- A request is too long exactly if its run on some system would be longer than `max_days`, however the
+  other waivers are cut up. So around the days of one that isn't too long, the control is never off for
+  more than `max_days` without such a break.
+
+Votes and reinstatements:
+- A tally counts the saved votes of those on the committee, leaving out the requester. It approves
+  exactly when the backers outnumber the rest, and rejects when at least half are against.
+- A vote's check passes a request only if it's within the maximum, in no circle, and in force on some
+  day.
+- A reinstatement's check passes a waiver only if it's in no circle after today, and in force on some
+  day. Its run may be past the maximum only if no other waiver in that run was approved or reinstated
+  today. That such a run had already been approved is only tested.
+- Either check says `too_long` or `no_footing` only if that's so. Neither protects other waivers from
+  being suspended, or from being left in a circle of their own.
+
+Reports:
+- An assessment shows every day on which the approval would suspend another waiver. That it shows no
+  others is only tested. A suspension that would come after the request's days, if its control isn't
+  tested again, is only in the assessment's `tests_due`.
+- Every department that has a system gets a peak, which is the highest total of risk on any day of the
+  period. Its day is the first with that total.
 - The tests that are due miss no control and system that will need one, and each is due on the first
   day that it's needed. If only time passes, no waiver is suspended with a stale substitute sooner than
   that substitute's item says, and each suspension that an item gives does come. Only tested are an
   item's `cause`, that its `waivers` are exactly the right ones, the order and the pages, and which
   items an assessment shows.
-- A waiver is never in force on a day when each of its sets has a waived control, so waivers can't hold
-  each other up in a circle.
-- A request is found too long if it would be part of a stretch with more counted days than `max_days`
-  and no break of `min_break_days`, however the other waivers are cut up, and no other request is. So
-  around the days of one that isn't too long, the control is never off for more than `max_days`
-  without such a break.
-- A run goes from the first counted day after a full break to the last before the next, and its length
-  is the number of counted days in it.
-- A report misses no circle, and an assessment misses none that the approval would bring about. This
-  rests on a check of the graph library's answer, which is made on every call. That each reported
-  circle is real is only tested.
-- An assessment shows every day on which the approval would suspend another waiver. That it shows no
-  others is only tested.
-- A vote's check finds no objection only if the request is within the maximum, in no circle, and in
-  force on some day. It says `too_long` or `no_footing` only if that's so.
-- A reinstatement's check finds no objection only if the waiver is in no circle after today, is in force
-  on some day, and is in no run past the maximum with another that was approved or reinstated today. It
-  says `too_long` or `no_footing` only if that's so. That a run with no such waiver is one that had
-  already been approved is only tested.
-- Reinstating a waiver on the day of its end changes no waiver's waived days or footing, for today or
-  any earlier day.
-- Every department that has a system gets a peak, which is the highest total of risk on any day of the
-  period. Its day is the first with that total.
-- A tally counts the saved votes of those on the committee, leaving out the requester. It approves
-  exactly when the backers outnumber the rest, and rejects when half are against.
 
-These stop at the functions that work the answers out. Which waiver and days a route asks about, and
-the JSON that it sends, are only tested.
+These proofs stop at the functions that work the answers out. So these are only tested:
+- Which waiver and days a route asks about, and the JSON that it sends.
+- That an assessment's footing, objections and peaks with the request are worked out as if it were
+  approved.
+- That setting `pass_days` or reinstating a waiver changes no result and no other waiver.
 
-**The changes, for every route.** No route can break these rules in src/state.stet, and the store also
-checks them on every change.
+### The changes, for every route
+No route can break these rules in src/state.stet, and the store also checks them on every change.
 - Only an admin changes the catalog or the committee, and only a tester records a test. A tester files
   no request. Only its requester withdraws a request, and only they or the committee end a waiver. An
-  outsider changes none of the bank's data. What counts is the caller's role as the change is saved.
+  outsider changes none of the bank's data. A write is refused if its caller is given another role
+  while it's under way, but noticing that is only tested.
 - An end is taken back only by the person who made it, before its day is over, and while they may still
   end that waiver. The waiver then has the decision that it had before. That end is added to its
   reinstatements, with who took it back and when, and nothing else ever changes that list.
-- Nobody records a pass for a substitute of their own waiver, on one of its systems, while it's pending,
-  was ended today or waives a day from the pass's onward. A pass that they may record can't change the
-  footing of any waiver that they've asked for, on a day that it waives or could still be approved or
-  reinstated for.
-- A member votes only for themselves, on someone else's pending request. A decision is made by a member
-  other than the requester, and records the true tally, which has to carry it.
+- Nobody records a pass that could change the footing of a waiver that they've already asked for. That
+  covers each day that it waives, or could still be approved or reinstated for. A pass that they
+  recorded before asking still counts.
+- A member votes only for themselves, on someone else's undecided request. A decision is made by a
+  member other than the requester, and records the true tally, which has to carry it.
 - A waiver's terms, a decision and a test's result are never changed or removed. Nor is a vote, once
   its request is decided. Nothing leaves the catalog.
 - `pass_days` is set only by an admin and from the day it's saved, and no earlier day's value is changed.
 - Each request, vote, result and early end has its real author and time, and each decision and
-  withdrawal has its real time. A request can't start in the past or be its own substitute, a result
-  can't be dated in the future, and nothing happens to a waiver after its last day.
-- An approval or a reinstatement comes with a check that found no objection, made for that waiver, on
-  that day, at the revision of the data that the change found. Each change makes a new revision. That
-  the route checks the real data, and not an edited copy, is only tested.
+  withdrawal has its real time. A request can't start in the past or be its own substitute, and a result
+  can't be dated in the future. No waiver is decided, withdrawn, ended or reinstated after its last day.
+- A waiver is approved or reinstated only if its check passed that day, and nothing has been saved
+  since. That the route checks the real data, and not an edited copy, is only tested.
 
 A server that refused everything would keep those rules too, so the tests show that fair requests get
 through. Accounts and roles are kept by the server library, and these proofs don't cover them.
@@ -197,7 +216,8 @@ A pass goes through its tester's own requests, which took half a second with 50,
 
 The search grows steeply with the number of suspended waivers that all lean on each other. It took
 three seconds with 1,200 of them on one system. With 2,000 it ran out of memory, and then `GET /circles`
-fails for those days, as does assessing, approving or reinstating a waiver that leads to them.
+fails for those days, as does approving or reinstating a waiver that leads to them. An assessment has
+more memory, and still answered.
 
 An assessment's `tests_due` has no pages. With 600 waivers of the largest size on the same substitutes
 it was 146 MB, and took a second. With 2,000 the assessment got 507, though `GET /tests-due` still
