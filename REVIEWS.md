@@ -64,3 +64,55 @@ substitute alerts. There's also a control logs, which has passed.
    request's assessment does answer.
 9. **Anyone who may file can fill the memory.** With 256 MB it took 35,000 requests. The committee
    can't even reject one then, and no pass is saved, so a suspended waiver stays suspended.
+
+## 2027-01-09, at 6ba4384
+**No bug was found.** This second review looked where the one above didn't. It adds five cases for the
+owner, and case 12 shows that NOTES.md promises a little too much.
+
+### What was tried
+On the built server, apart from the last item, which ran as scenes:
+- Bodies with the wrong content type, fields that are missing, misspelt or repeated, and dates with a
+  time. None saved a wrong result. A misspelt query, such as `?first-day=`, is ignored.
+- Other spellings of an account's id, which seated nobody twice and let no admin change their own role.
+  Restarts whose `ADMIN_NAME` was a member's, and README.md's way to replace an admin.
+- 300 requests on which five members voted at once, while one was taken off the committee. Each tally
+  matched the saved votes.
+- Upgrades from 5a71c44 and 0803fbc, and through the builds in turn, with an end, a half-voted request
+  and a tester's own request. Going back to either build is refused, and loses nothing.
+- 90 journals with one bit changed, which were refused or still had the last write. A journal that's
+  cut short after a kill starts without its last writes, and after a clean stop it's refused.
+- Restarts, logins, a new admin and stalled downloads while memory was full.
+- 438,000 results over three years with 3,000 waivers, where each read took under a second. Circles
+  among waivers with staggered dates, up to 12,000 on 1,000 systems, took under five seconds.
+- A clock that's set back, which makes a `too_late` end open to reinstating again. Paging the tests
+  that are due across midnight and a kill, which repeated an item and skipped none.
+
+### For the owner to decide, worst first
+The bank and W are as above.
+
+10. **A pass that's entered late can cancel a failure.** Alerts has a failure dated day -1, so W is
+    `suspended` and a test is due. On day 0 a tester enters a pass dated day -1, as they would for a test
+    made before that failure. W is `in_force` with no outage, and no test is due. A result has no
+    time of day, so the last one entered wins. Should a pass have to be dated after the failure's day,
+    unless it's entered on that day?
+11. **An admin can loosen the limits on their own waiver, and no route shows it.** Root's request for
+    days 0 to 364 gets 409 `too_long`. Root sets `max_days` to 365, Cy approves the request, and root
+    sets it back to 90. With `pass_days` 3 on alerts, that waiver is `suspended`. Root sets 3,650, and
+    it's `in_force` with no new test. Should an admin be barred from filing, as a tester is?
+12. **Full memory can stop an end, and at last a failed test too.** This adds to case 9, with 256 MB.
+    - An end or a withdrawal gets 507 if it has an `idempotency-key`, though it's saved without one.
+      Signing up gets 503.
+    - NOTES.md says that a failed test is still saved, but that room runs out. It took about 6,000
+      failures with keys, or 64,000 without. Then a failure of alerts got 507, W stayed `in_force`, and
+      Cy's end got 507. I found no way for a requester alone to get a failure refused.
+13. **The list of votes can mislead an auditor.** Di rejects with a note, and then changes to approve.
+    The rejection and its note are gone. On another request she approves and then leaves the committee.
+    It's decided with a tally of two approvals beside a list of three, and nothing marks hers as
+    uncounted. Should each vote be kept, and say whether it counted?
+14. **A tester's pass can clear the objection to their own request.** Bo's approved waiver of mfa for days
+    10 to 19 has alerts or logs, and logs has failed. Ann asks to waive alerts on days 5 to 19, with
+    mfa, and approving it gets 409 `circle`. She's made a tester and passes logs, which isn't her
+    substitute, and the vote then succeeds. Should rule 10 cover that?
+
+README.md also says that a repeated `idempotency-key` gets the first reply, and gives no limit. A key
+lasts only a day: an end that was repeated two days later ended the reinstated waiver again.
