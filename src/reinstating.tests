@@ -3,13 +3,8 @@ import tasks
 import time
 import server/scenarios { anonymous, kill, start }
 import ./scenes {
-  Ask, Bank, cards_bank, date, dates, due_test, give_role, hire, list_of, on_cards, pass_days,
+  Bank, cards_bank, date, dates, due_test, give_role, grant_w, hire, list_of, on_cards, pass_days,
   peak_of, reinstate, sign_up, spans, with_server,
-}
-
-// Returns the id of the cases' W.
-fn grant_w(bank: Bank, first: Int = 0) -> Text {
-  bank.grant(Ask { ..on_cards(first: first), risk: 30 })
 }
 
 test "a reinstated waiver is as it was, and shows the end that was taken back" with scenarios {

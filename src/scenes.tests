@@ -132,7 +132,12 @@ pub fn Bank.grant(self, ask: Ask) -> Text {
   id
 }
 
-pub fn Bank.end(self, id: Str) -> Reply { @requester.post("/waivers/{id}/end", "") }
+pub fn end_as(client: TestClient, id: Str) -> Reply { client.post("/waivers/{id}/end", "") }
+
+pub fn Bank.end(self, id: Str) -> Reply { end_as(@requester, id) }
+
+// A refusal's status and code, as in "409 too_late".
+pub fn refusal(reply: Reply) -> Text { "{reply.status()} {reply.text_at("error")}" }
 
 pub fn reinstate(client: TestClient, id: Str) -> Reply {
   client.post("/waivers/{id}/reinstate", "")
@@ -202,6 +207,11 @@ pub fn on_cards(
   substitutes: List<List<Text>> = [["alerts"]],
 ) -> Ask {
   Ask { control, systems: ["cards"], first, last, substitutes }
+}
+
+// Returns the id of the cases' W.
+pub fn grant_w(bank: Bank, first: Int = 0) -> Text {
+  bank.grant(Ask { ..on_cards(first: first), risk: 30 })
 }
 
 pub fn Bank.set_pass_days(self, control: Str, count: Int) {
