@@ -1,6 +1,10 @@
 // Making an end final.
+import random
 import server/scenarios { kill, start }
-import ./scenes { cards_bank, dates, end_as, grant_w, pass_days, refusal, reinstate, with_server }
+import ./scenes {
+  Ask, cards_bank, dates, end_as, give_role, grant_w, healthy_bank, hire, pass_days, refusal,
+  reinstate, with_server,
+}
 
 test "a member makes a requester's end final, and then nobody can take it back" with scenarios {
   with_server(() => {
@@ -43,5 +47,47 @@ test "an end isn't made final by its author, by a requester or on a later day" w
     pass_days(1)
     expect refusal(end_as(bank.chair, w)) == "409 not_running"
     expect not bank.admin.get("/waivers/{w}").contains("end_confirmed")
+  })
+}
+
+// This goes by what each member asked for, whatever reply they got.
+test "once a member has ended a waiver, nobody else brings it back" (seed: u64) with scenarios {
+  set_time_limit(5m)
+  with_server(() => {
+    bank = healthy_bank()
+    people = List.filled_by(3, at => hire(bank.admin, "person-{at}", "requester"))
+    ids = List.filled_by(10, at => {
+      id = people[0].client.post("/waivers", Ask { first: at, last: 29 }.body()).text_at("id")
+      expect bank.approve(id).status() == 200
+      id
+    })
+
+    var rng = random.new(seed), members = Set<Int>()
+    for id in ids {
+      var wanted_over_by = Set<Int>()
+      for _ in 0..16 {
+        at = rng.below(people.size)
+        person = people[at]
+        match rng.below(8) {
+          0 => {
+            role = if rng.below(3) > 0 { "committee" } else { "requester" }
+            expect give_role(bank.admin, person.id, role).status() == 200
+            _ = if role == "committee" { members.add(at) } else { members.swap_remove(at) }
+          }
+          1..=3 => {
+            _ = end_as(person.client, id)
+            if members.has(at) { wanted_over_by.add(at) }
+          }
+          else => if reinstate(person.client, id).status() == 200 {
+            expect wanted_over_by.all(member => member == at)
+            wanted_over_by = Set()
+          }
+        }
+
+        if not wanted_over_by.is_empty() { expect bank.status(id) == "ended" }
+      }
+
+      pass_days(rng.below(2))
+    }
   })
 }
