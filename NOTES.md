@@ -16,8 +16,8 @@
 4. The peak exposure that the committee sees is never lower than the exposure on any day of the period.
 5. Only a majority of the committee approves a waiver, a rejection takes half of it, and nobody votes
    on their own.
-6. The record is never rewritten: what was asked, what was decided, each end that was taken back and
-   what the tests found all stay, with who did each and when.
+6. The record is never rewritten: what was asked, what was decided, each end that was taken back or
+   made final and what the tests found all stay, with who did each and when.
 7. Someone who hasn't been given a role sees nothing and changes nothing.
 8. Only an admin changes the catalog or the committee, and only a tester records a test. Only its
    requester withdraws a request, and only they or the committee end a waiver.
@@ -31,6 +31,7 @@
 15. If only time passes, no waiver is suspended for a stale pass sooner than `GET /tests-due` warned.
 16. Nobody takes back an end that someone else made.
 17. Reinstating never changes any waiver's footing for today or an earlier day.
+18. Once a committee member has ended a waiver, nobody else can bring it back.
 
 ## Other rules that a user would notice
 Requests and votes:
@@ -80,8 +81,12 @@ Footing, circles and exposure:
   system to another department moves its exposure, on past days too.
 
 Taking back an end:
-- Only the person who ended a waiver may reinstate it, on that day, and while they'd still be allowed to
-  end it. It's then approved as it was before, with no new vote, and can be ended again.
+- An end is open if it was made today and isn't final, whatever its author's role is now.
+- While it's open, a committee member other than its author may end the waiver too, which makes the end
+  final. `ended` stays as it was, and `end_confirmed` says who did that and when. Any other repeated end
+  gets 409 `not_running`, or 403 from someone who may not end that waiver.
+- Only the person who ended a waiver may reinstate it, while that end is open and they'd still be allowed
+  to end it. It's then approved as it was before, with no new vote, and can be ended again.
 - The refusals come in this order: 404, 409 `not_ended`, 403 for anyone else, 409 `too_late`, and then
   409 with the first of these three.
 - It's `too_long` if its run on a system would exceed `max_days`, and has another waiver that was
@@ -118,7 +123,7 @@ People:
 - A tester can't file a request. Someone who filed one and later became a tester may still withdraw or
   end it, and may record any failure.
 - Their pass gets 403 `own_waiver`, and isn't saved, if a waiver of theirs names that system, has that
-  control in any set of substitutes, and is pending, or was ended today and so could be reinstated, or
+  control in any set of substitutes, and is pending, or has an open end and so could be reinstated, or
   waives any day from the pass's day onward. A request that has lapsed isn't pending. Results already
   saved still count, whoever recorded them.
 - An admin may give anyone else any role, including another admin and including `outsider`. Changing

@@ -6,7 +6,8 @@ The service follows those substitutes across time. It suspends a waiver on the d
 complete set, finds circular reliance, counts waivers as one until there's a full break between them,
 and shows the committee what a request would do before the vote. If a control has `pass_days`, its
 passes go stale, and testers get a list of the tests that are due. A waiver that's ended by mistake can
-be reinstated that day. NOTES.md has the rules that SPEC.md doesn't give.
+be reinstated that day, unless the committee makes the end final. NOTES.md has the rules that SPEC.md
+doesn't give.
 
 ## Running it
 
@@ -73,9 +74,9 @@ The role `outsider` takes access away again, even from another admin. Nobody cha
 | `POST /waivers` | any role but tester | `title`, `control`, `systems`, `first_day`, `last_day`, `risk` (1 to 100), `substitutes` (a list of sets of controls), and optionally `reason` |
 | `POST /waivers/:id/votes` | committee | `choice` (`approve` or `reject`), and optionally `note` |
 | `POST /waivers/:id/withdraw` | its requester | Takes back a pending request |
-| `POST /waivers/:id/end` | its requester, committee | Ends an approved waiver early |
-| `POST /waivers/:id/reinstate` | whoever ended it, if they still could | Takes that end back with no new vote. It gets 409 `not_ended`, or `too_late` after the day of the end |
-| `GET /waivers/:id`, `GET /waivers/:id/votes` | any role | Its terms, status and `reinstatements` (who `ended` and `reinstated` it each time, and when), and its votes and tally |
+| `POST /waivers/:id/end` | its requester, committee | Ends an approved waiver early. The end is *open* for the rest of that day, unless a member other than its author ends the waiver too, which makes it final |
+| `POST /waivers/:id/reinstate` | whoever ended it, if they still could | Takes that end back with no new vote. It gets 409 `not_ended`, or `too_late` once the end isn't open |
+| `GET /waivers/:id`, `GET /waivers/:id/votes` | any role | Its terms, status, `end_confirmed` (who made its end final, and when) and `reinstatements` (who `ended` and `reinstated` it each time, and when), and its votes and tally |
 | `GET /waivers/:id/assessment` | any role | For a pending request: objections, its footing, its runs toward the maximum duration, the circles that it would be in or cause, the waivers that it undermines, each department's peak with and without it, and the `tests_due` that would name it or be for its own control |
 | `GET /waivers/:id/footing` | any role | For an approved waiver: its days in force and suspended, and each outage of a substitute |
 | `GET /circles`, `GET /exposure` | any role | From today on, or for `?first_day=` and `?last_day=` |
@@ -165,6 +166,9 @@ No route can break these rules in src/state.stet, and the store also checks them
 - An end is taken back only by the person who made it, before its day is over, and while they may still
   end that waiver. The waiver then has the decision that it had before. That end is added to its
   reinstatements, with who took it back and when, and nothing else ever changes that list.
+- An end is made final only by a member other than its author, before its day is over, with their real
+  id and time. After that, nothing about the waiver is ever changed. That a member's end always leaves
+  a waiver ended by them, or with a final end, is only tested.
 - Nobody records a pass that could change the footing of a waiver that they've already asked for. That
   covers each day that it waives, or could still be approved or reinstated for. A pass that they
   recorded before asking still counts.

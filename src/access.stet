@@ -80,6 +80,10 @@ pub fn permit_ending(tx: Tx, waiver: Waiver) {
   if not is_requester(tx, waiver) { permit(tx, :end_any_waiver) }
 }
 
+pub fn may_confirm(tx: Tx, ended: Signature) -> Bool {
+  may(tx.role, :end_any_waiver) and ended.id != tx.user_id
+}
+
 // Whether a pass that's dated `day` could hold up a waiver that the caller has asked for.
 pub fn has_stake(state: State, tx: Tx, control: ControlId, system: SystemId, day: Day) -> Bool {
   claim result == meaning.has_stake(state, tx.user_id, control, system, day, days.day_of(tx.now))

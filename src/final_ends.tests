@@ -1,8 +1,9 @@
 // Making an end final.
 import random
+import tasks
 import server/scenarios { kill, start }
 import ./scenes {
-  Ask, cards_bank, dates, end_as, give_role, grant_w, healthy_bank, hire, pass_days, refusal,
+  Ask, Bank, cards_bank, dates, end_as, give_role, grant_w, healthy_bank, hire, pass_days, refusal,
   reinstate, with_server,
 }
 
@@ -47,6 +48,52 @@ test "an end isn't made final by its author, by a requester or on a later day" w
     pass_days(1)
     expect refusal(end_as(bank.chair, w)) == "409 not_running"
     expect not bank.admin.get("/waivers/{w}").contains("end_confirmed")
+  })
+}
+
+test "any other member makes a member's end final, whatever its author is by then" with scenarios {
+  role = each("committee", "requester", "outsider")
+  with_server(() => {
+    bank = cards_bank()
+    w = grant_w(bank)
+    cy = end_as(bank.chair, w).text_at("ended.id")
+    (di, ed) = (hire(bank.admin, "di", "committee"), hire(bank.admin, "ed", "committee"))
+    expect give_role(bank.admin, cy, role).status() == 200
+    expect end_as(di.client, w).text_at("end_confirmed.id") == di.id
+    expect refusal(end_as(ed.client, w)) == "409 not_running"
+
+    expect give_role(bank.admin, cy, "committee").status() == 200
+    expect refusal(reinstate(bank.chair, w)) == "409 too_late"
+  })
+}
+
+test "a final end that waives no day doesn't stop its requester's pass" with scenarios {
+  with_server(() => {
+    bank = cards_bank()
+    w = grant_w(bank, first: 10)
+    expect bank.end(w).status() == 200
+    bank.make_requester_a("tester")
+    ann = Bank { ..bank, tester: bank.requester }
+    expect refusal(ann.record("alerts", "cards", 0, true)) == "403 own_waiver"
+    expect end_as(bank.chair, w).status() == 200
+    ann.pass("alerts", 0)
+  })
+}
+
+test "a member's end sticks, whichever way its race with a reinstatement goes" with scenarios {
+  with_server(() => {
+    bank = cards_bank()
+    w = grant_w(bank)
+    expect bank.end(w).status() == 200
+    replies = simulate(only: [], () => tasks.map_index(2, turn => {
+      if turn == 0 { reinstate(bank.requester, w) } else { end_as(bank.chair, w) }
+    }))
+
+    was_too_late = replies[0].status() != 200
+    expect replies[1].text_at(if was_too_late { "end_confirmed.name" } else { "ended.name" })
+      == "cy"
+    expect reinstate(bank.requester, w).status() == if was_too_late { 409 } else { 403 }
+    expect bank.status(w) == "ended"
   })
 }
 

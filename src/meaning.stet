@@ -255,10 +255,9 @@ pub spec fn will_be_suspended(state: State, id: Str, day: Int) -> Bool {
 
 // ## Vouching
 
-// The waiver is still waiting for a decision, or the day that it was ended isn't over.
+// The waiver is still waiting for a decision, or has an end that could be taken back.
 pub spec fn could_be_granted(waiver: Waiver, today: Int) -> Bool {
-  today <= waiver.terms.period.last
-    and (waiver.stage is :pending or (waiver.stage is :ended(_, by) and today <= day_of(by.at)))
+  (waiver.stage is :pending and today <= waiver.terms.period.last) or has_open_end(waiver, today)
 }
 
 // The waiver has this substitute on this system. It could still be approved or reinstated, or it
@@ -473,6 +472,14 @@ pub proof fn maximum_bounds_waived_days(
 }
 
 // ## Taking back an end
+
+// The waiver was ended on a day that isn't over, and nobody has made that final.
+pub spec fn has_open_end(waiver: Waiver, today: Int) -> Bool {
+  waiver.stage is :ended(_, by)
+    and today <= day_of(by.at)
+    and today <= waiver.terms.period.last
+    and waiver.end_confirmed is none
+}
 
 // `after` is `before`, except that the waiver under `id` was ended and is approved as it had been.
 pub spec fn is_reinstated(before: State, after: State, id: Str) -> Bool {

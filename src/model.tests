@@ -33,6 +33,7 @@ data Granted {
   stop: Int,
   granted_on: Int,
   ended_by: Text? = none,
+  confirmed_by: Text? = none,
   reinstated_by: List<Text> = [],
 }
 
@@ -51,6 +52,10 @@ data Model {
 }
 
 fn Granted.is_ended(self) -> Bool { @ended_by is not none }
+
+fn Granted.has_open_end(self, today: Int) -> Bool {
+  @is_ended() and @stop == today and @confirmed_by is none
+}
 
 fn Granted.is_on(self, day: Int) -> Bool { @start <= day <= @stop }
 
@@ -326,7 +331,7 @@ fn Model.against(self, waiver: Granted) -> Text? {
 fn Model.is_own(self, name: Str, test: Tested) -> Bool {
   pending = (@waiting + @shelved).filter(it => it.by == name and @today <= it.ask.last)
   waiving = @waivers.filter(it => it.by == name and max(it.start, test.day) <= it.stop)
-  just_ended = @waivers.filter(it => it.by == name and it.is_ended() and it.stop == @today)
+  just_ended = @waivers.filter(it => it.by == name and it.has_open_end(@today))
   (pending.map(it => it.ask) + (waiving + just_ended).map(it => it.ask)).any(ask => {
     ask.systems.has(test.system) and ask.substitutes.any(set => set.has(test.control))
   })
@@ -535,13 +540,14 @@ fn withdraw(staffed: Staffed, edit model: Model, at: Int, name: Str) {
 fn end(staffed: Staffed, edit model: Model, at: Int, name: Str) {
   edit waiver = model.waivers[at]
   is_allowed = name == waiver.by or model.committee.has(name)
-  is_over = waiver.is_ended() or model.today > waiver.stop
+  confirms =
+    waiver.has_open_end(model.today) and model.committee.has(name) and waiver.ended_by != name
+  is_over = (waiver.is_ended() and not confirms) or model.today > waiver.stop
   status = staffed.client(name).post("/waivers/{waiver.id}/end", "").status()
   expect status == if not is_allowed { 403 } else if is_over { 409 } else { 200 }
-  if status == 200 {
-    waiver.stop = model.today
-    waiver.ended_by = name
-  }
+  if status != 200 { return }
+  waiver.stop = model.today
+  if confirms { waiver.confirmed_by = name } else { waiver.ended_by = name }
 }
 
 // Each waiver's days in force and suspended, up to today.
@@ -568,7 +574,7 @@ fn take_back(staffed: Staffed, edit model: Model, at: Int, name: Str) {
     expect reply.text_at("error") == "not_ended"
   } else if waiver.ended_by != name or not (name == waiver.by or model.committee.has(name)) {
     expect reply.status() == 403
-  } else if waiver.stop < model.today {
+  } else if not waiver.has_open_end(model.today) {
     expect reply.text_at("error") == "too_late"
   } else if next.against(next.waivers[at]) is some(code) {
     expect reply.text_at("error") == code
@@ -603,6 +609,7 @@ fn end_by_mistake(staffed: Staffed, edit model: Model, edit rng: random.Rng, at:
     else => {}
   }
 
+  if rng.below(4) == 0 { end(staffed, edit model, at, pick(edit rng, people, 1)[0]) }
   for _ in 0..model.waiting.size { hold_vote(staffed, edit model, edit rng) }
   take_back(staffed, edit model, at, name)
 }
@@ -619,6 +626,12 @@ fn compare_waivers(bank: Bank, model: Model) {
   for waiver in model.waivers {
     listed = bank.admin.get("/waivers/{waiver.id}")
     expect listed.text_at("status") == model.status(waiver)
+    if waiver.ended_by is some(name) { expect listed.text_at("ended.name") == name }
+    match waiver.confirmed_by {
+      some(name) => expect listed.text_at("end_confirmed.name") == name
+      none => expect not listed.contains("end_confirmed")
+    }
+
     expect listed.int_at("reinstatements.size") == waiver.reinstated_by.size
     for at, name in waiver.reinstated_by {
       expect listed.text_at("reinstatements.{at}.reinstated.name") == name

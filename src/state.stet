@@ -194,7 +194,20 @@ pub State is saved_state.Stored {
       tx.keeps_rule("a waiver keeps its terms, and only an end is ever taken back", moves_forward)
     proved require kept_moves_forward
 
-    own_end = waivers.all_changes(before.waivers, (_, was, _) => match was?.stage.end() {
+    final_ends_stay = waivers.all_old_rows(before.waivers, was => not is_final(was))
+    kept_final_ends_stay = tx.keeps_rule("a final end is never changed", final_ends_stay)
+    proved require kept_final_ends_stay
+
+    confirmed_by_member = waivers.all_changes(before.waivers, (_, was, now) => match now {
+      some(waiver) => may_set_confirmation(tx, was, waiver)
+      none => true
+    })
+
+    kept_confirmed_by_member =
+      tx.keeps_rule("an end is made final only by another member, on its day", confirmed_by_member)
+    proved require kept_confirmed_by_member
+
+    own_end = waivers.all_changes(before.waivers, (_, was, now) => match taken_back(was, now) {
       some(ended) => ended.id == tx.user_id and days.day_of(tx.now) <= days.day_of(ended.at)
       none => true
     })
@@ -305,14 +318,34 @@ fn makes_sense(state: State, terms: Terms) -> Bool {
     and terms.substitutes.all(set => set.all(id => id != terms.control and state.controls.has(id)))
 }
 
-// A change to such a waiver can only reinstate it, with the decision that it had.
+// A change to such a waiver can only reinstate it, with the decision that it had, or make its end
+// final.
 fn is_ended(was: Waiver?) -> Bool { was?.stage.end() is not none }
+
+fn is_final(waiver: Waiver) -> Bool { is_ended(waiver) and waiver.end_confirmed is not none }
+
+// Returns the end that a change takes back, if there is one.
+fn taken_back(was: Waiver?, now: Waiver?) -> Signature? {
+  if is_ended(now) { none } else { was?.stage.end() }
+}
+
+// A change that finds a waiver ended, and leaves it so, confirms the end. No other change does.
+fn may_set_confirmation(tx: Tx, was: Waiver?, waiver: Waiver) -> Bool {
+  earlier = was else return waiver.end_confirmed is none
+  (:ended(_, ended), :ended(_, _)) =
+    (earlier.stage, waiver.stage) else return waiver.end_confirmed == earlier.end_confirmed
+  waiver.end_confirmed is some(confirmed)
+    and is_signed(tx, confirmed)
+    and access.may(tx.role, :end_any_waiver)
+    and ended.id != tx.user_id
+    and days.day_of(tx.now) <= days.day_of(ended.at)
+}
 
 // The list gains the end that this change takes back, if there is one, and otherwise stays as it
 // was.
 fn keeps_ends(tx: Tx, was: Waiver?, waiver: Waiver) -> Bool {
   earlier = was else return waiver.reinstatements.is_empty()
-  ended = earlier.stage.end() else return waiver.reinstatements == earlier.reinstatements
+  ended = taken_back(was, waiver) else return waiver.reinstatements == earlier.reinstatements
   waiver.reinstatements.last() is some(last)
     and waiver.reinstatements == earlier.reinstatements + [last]
     and last.ended == ended
@@ -342,7 +375,8 @@ fn is_set_in_time(tx: Tx, was: Waiver?, waiver: Waiver) -> Bool {
   today <= waiver.terms.period.last and match waiver.stage {
     :pending => is_signed(tx, waiver.requested) and today <= waiver.terms.period.first
     :withdrawn(at) => at == tx.now
-    :approved(_) if is_ended(was) => true  // Its time is in its reinstatements.
+    // The time is in its `reinstatements` or its `end_confirmed`.
+    :approved(_) | :ended(_, _) if is_ended(was) => true
     :approved(decision) | :rejected(decision) => decision.at == tx.now
     :ended(_, by) => is_signed(tx, by)
   }

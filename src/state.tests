@@ -498,3 +498,49 @@ test "a reinstatement has a fresh check with no objection, and stays within the 
     state.last_check.put(0, objections.check(with_ended(), "over", author.at))
   }) == "no approval passes the maximum duration"
 }
+
+// ## Making an end final
+
+fn confirm(edit state: State, id: Str, by: Signature?) {
+  _ = state.waivers.update(id, waiver => { waiver.end_confirmed = by })
+}
+
+fn Actor.confirming_breaks(self) -> Text? {
+  @breaks(state => confirm(edit state, "over", signed(@id, @at)))
+}
+
+fn cy_after_her_end() -> Actor { Actor { ..ann_after_her_end(), id: "cy", role: :committee } }
+
+test "an end is made final only by another member, on its day" {
+  rule = "an end is made final only by another member, on its day"
+  member = cy_after_her_end()
+  for role in Role.all {
+    expect Actor { ..copy member, role }.confirming_breaks()
+      == if role is :committee { none } else { some(rule) }
+  }
+
+  expect Actor { ..copy member, id: "ann" }.confirming_breaks() == rule
+  expect Actor { ..copy member, at: day_5 + 24h - 1ms }.confirming_breaks() is none
+  expect Actor { ..copy member, at: day_5 + 24h }.confirming_breaks() == rule
+  for forged in [signed("di", member.at), signed("cy", day_5)] {
+    expect member.breaks(state => confirm(edit state, "over", forged)) == rule
+  }
+
+  // No other change confirms an end.
+  made_up = Waiver { ..request(1), end_confirmed: signed("cy") }
+  expect ann().breaks(state => state.waivers.put("new", made_up)) == rule
+  expect cy().breaks(state => {
+    end(edit state, signed("cy"))
+    confirm(edit state, "running", signed("cy"))
+  }) == rule
+}
+
+test "a final end is never changed" {
+  rule = "a final end is never changed"
+  var author = ann_after_her_end()
+  confirm(edit author.finds, "over", signed("di", day_5))
+  expect author.reinstating_breaks() == rule
+  member = Actor { ..cy_after_her_end(), finds: author.finds }
+  expect member.confirming_breaks() == rule
+  expect member.breaks(state => confirm(edit state, "over", none)) == rule
+}

@@ -52,6 +52,7 @@ pub data Waiver {
   requested: Signature,
   stage: Stage = :pending,
   reinstatements: List<Reinstatement> = [],  // The oldest comes first.
+  end_confirmed: Signature? = none,          // The member who made its end final.
 }
 
 // A request lapses if it's still undecided when its last day is over.
@@ -59,9 +60,13 @@ pub fn Waiver.is_open(self, today: Day) -> Bool {
   @stage is :pending and today <= @terms.period.last
 }
 
-// An end can be taken back until its day is over.
-pub fn Waiver.can_be_reinstated(self, today: Day) -> Bool {
-  @stage is :ended(_, by) and today <= min(days.day_of(by.at), @terms.period.last)
+// An end is open, and so can be taken back, until it's made final or its day is over.
+pub fn Waiver.has_open_end(self, today: Day) -> Bool {
+  claim result == meaning.has_open_end(self, today)
+
+  @stage is :ended(_, by)
+    and @end_confirmed is none
+    and today <= min(days.day_of(by.at), @terms.period.last)
 }
 
 // Returns the days on which this waiver switches its control off. An approval never reaches back
@@ -118,7 +123,7 @@ pub fn Waiver.could_stand_on(
 
   @terms.has_substitute(control, system)
     and (@is_open(today)
-      or @can_be_reinstated(today)
+      or @has_open_end(today)
       or (@waived_days() is some(waived) and day <= waived.last))
 }
 
@@ -126,7 +131,7 @@ pub fn Stage.may_become(self, next: Stage) -> Bool {
   match self {
     :pending => next is not :ended(_, _)
     :approved(decision) => next is :ended(kept, _) and kept == decision
-    :ended(decision, _) => next == :approved(decision)
+    :ended(decision, _) => next == :approved(decision) or next == self
     :withdrawn(_) | :rejected(_) => false
   }
 }

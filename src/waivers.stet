@@ -78,6 +78,7 @@ pub data WaiverView is Json {
   requested: Signature,
   decided_at: Moment?,
   ended: Signature?,
+  end_confirmed: Signature?,
   waived: Dates?,
   reinstatements: List<Reinstatement>,
 }
@@ -104,6 +105,7 @@ fn view_with_status(id: Str, waiver: Waiver, status: Status) -> WaiverView {
     requested: waiver.requested,
     decided_at: waiver.stage.decision()?.at,
     ended: waiver.stage.end(),
+    end_confirmed: waiver.end_confirmed,
     waived: waiver.waived_days()?.dates(),
     reinstatements: waiver.reinstatements,
   }
@@ -198,16 +200,21 @@ fn withdraw(by: Insider, request: Request, id: Str) -> Response {
 }
 
 // Ending a waiver says that its control is back on, and so can be a substitute from tomorrow.
+// A member who ends it after someone else makes that end final.
 fn end(by: Insider, request: Request, id: Str) -> Response {
   database.write(request, by.caller, (state, tx) => {
     access.permit(tx, :take_part)
     today = days.day_of(tx.now)
     var waiver = error.found(state.waivers.get(id))
     access.permit_ending(tx, waiver)
-    :approved(decision) = waiver.stage else fail not_running()
-    if today > waiver.terms.period.last { fail not_running() }
+    match waiver.stage {
+      :approved(decision) if today <= waiver.terms.period.last =>
+        waiver.stage = :ended(decision, access.sign(tx))
+      :ended(_, ended) if waiver.has_open_end(today) and access.may_confirm(tx, ended) =>
+        waiver.end_confirmed = access.sign(tx)
+      else => fail not_running()
+    }
 
-    waiver.stage = :ended(decision, access.sign(tx))
     state.waivers.put(id, waiver)
     http.json_of(200, view_waiver(state, id, waiver, today))
   })
@@ -221,7 +228,7 @@ fn reinstate(by: Insider, request: Request, id: Str) -> Response {
   // Other writers wait for a change, so the search for circles is done beforehand.
   now = Clock.now()
   ahead = database.read(request, state => {
-    is_in_time = error.found(state.waivers.get(id)).can_be_reinstated(days.day_of(now))
+    is_in_time = error.found(state.waivers.get(id)).has_open_end(days.day_of(now))
     if is_in_time { some(objections.check(state, id, now)) } else { none }
   })
 
@@ -237,8 +244,8 @@ fn reinstate(by: Insider, request: Request, id: Str) -> Response {
     }
 
     access.permit_ending(tx, waiver)
-    if not waiver.can_be_reinstated(today) {
-      fail error.conflict("an end can be taken back only on its own day", code: "too_late")
+    if not waiver.has_open_end(today) {
+      fail error.conflict("this end has been made final, or its day is over", code: "too_late")
     }
 
     checked = objections.check_again(state, id, tx.now, ahead)
