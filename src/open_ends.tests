@@ -1,0 +1,65 @@
+// Judging a request while an end could still be taken back.
+import json
+import server/scenarios
+import ./scenes {
+  Ask, cards_bank, date, end_as, grant_w, on_cards, pass_days, refusal, spans, with_server,
+}
+
+test "an assessment counts a waiver whose end is open, and the reports don't" with scenarios {
+  with_server(() => {
+    bank = cards_bank()
+    w = grant_w(bank)
+    expect bank.end(w).status() == 200
+    v = bank.file(Ask { ..on_cards("alerts", 10, 19, [["review"]]), risk: 30 })
+
+    shown = bank.assess(v)
+    expect shown.int_at("exposure.0.now.risk") == 30
+    expect shown.int_at("exposure.0.if_approved.risk") == 60
+    expect shown.json_at("open_ends") == json.encode([copy w])
+    expect shown.json_at("objections") == "[]"
+    expect shown.int_at("undermines.size") == 1 and shown.text_at("undermines.0.waiver") == w
+    expect shown.json_at("undermines.0.suspended") == spans([(10, 19)])
+    report = bank.admin.get("/exposure?first_day={date(10)}&last_day={date(19)}")
+    expect report.int_at("departments.0.peak.risk") == 0
+
+    pass_days(1)
+    later = bank.assess(v)
+    expect later.json_at("open_ends") == "[]" and later.json_at("undermines") == "[]"
+    expect later.int_at("exposure.0.now.risk") == 0
+    expect later.int_at("exposure.0.if_approved.risk") == 30
+  })
+}
+
+test "an end gives a request neither footing nor room until it's final" with scenarios {
+  with_server(() => {
+    bank = cards_bank()
+    w = grant_w(bank)
+    expect bank.end(w).status() == 200
+    x = bank.file(on_cards("review", 10, 19, [["mfa"]]))
+    y = bank.file(on_cards(first: 60, last: 99))
+    expect refusal(bank.approve(x)) == "409 no_footing"
+    expect refusal(bank.approve(y)) == "409 too_long"
+
+    expect end_as(bank.chair, w).status() == 200
+    expect bank.assess(x).json_at("open_ends") == "[]"
+    for id in [copy x, y] {
+      expect bank.approve(id).text_at("waiver.status") == "scheduled"
+    }
+
+    expect bank.footing(x).json_at("in_force") == spans([(10, 19)])
+  })
+}
+
+test "an end doesn't clear a circle until its day is over" with scenarios {
+  with_server(() => {
+    bank = cards_bank()
+    bank.pass("logs", -5)
+    l = bank.grant(on_cards("logs", 0, 59, [["review"]]))
+    _ = bank.grant(on_cards("mfa", 10, 19, [["alerts"], ["logs"]]))
+    b = bank.file(on_cards("alerts", 10, 19, [["mfa"], ["logs"]]))
+    expect bank.end(l).status() == 200
+    expect refusal(bank.approve(b)) == "409 circle"
+    pass_days(1)
+    expect bank.approve(b).status() == 200
+  })
+}
