@@ -481,6 +481,29 @@ pub spec fn has_open_end(waiver: Waiver, today: Int) -> Bool {
     and waiver.end_confirmed is none
 }
 
+// The waiver under `id` was ended in `before`, and in `after` is approved as it had been.
+pub spec fn is_back(before: State, after: State, id: Str) -> Bool {
+  before.waivers.row(id) is some(was)
+    and was.stage is :ended(decision, _)
+    and after.waivers.row(id) is some(now)
+    and now.terms == was.terms
+    and now.stage == :approved(decision)
+}
+
+// `after` is `before`, with any number of its open ends taken back.
+pub spec fn takes_back_open_ends(before: State, after: State, today: Int) -> Bool {
+  identical(
+    (after.controls, after.systems, after.tests, after.pass_days),
+    (before.controls, before.systems, before.tests, before.pass_days),
+  )
+    and every id: Text {
+      after.waivers.row(id) == before.waivers.row(id)
+        or (before.waivers.row(id) is some(was)
+          and has_open_end(was, today)
+          and is_back(before, after, id))
+    }
+}
+
 // `after` is `before`, except that the waiver under `id` was ended and is approved as it had been.
 pub spec fn is_reinstated(before: State, after: State, id: Str) -> Bool {
   identical(
@@ -490,11 +513,7 @@ pub spec fn is_reinstated(before: State, after: State, id: Str) -> Bool {
     and (every other: Text {
       other == id or after.waivers.row(other) == before.waivers.row(other)
     })
-    and before.waivers.row(id) is some(was)
-    and was.stage is :ended(decision, _)
-    and after.waivers.row(id) is some(now)
-    and now.terms == was.terms
-    and now.stage == :approved(decision)
+    and is_back(before, after, id)
 }
 
 // A reinstatement on the day of its end, as State.rules asks, leaves each waiver with the same days

@@ -537,8 +537,18 @@ fn withdraw(staffed: Staffed, edit model: Model, at: Int, name: Str) {
   if status == 200 { _ = model.waiting.remove(at) }
 }
 
+// Each open request's assessment, apart from its `open_ends`.
+fn assessments(bank: Bank, model: Model) -> List<Text> {
+  (model.waiting + model.shelved).filter(it => model.today <= it.ask.last).map(request => {
+    var shown = json.decode<json.Tree>(bank.assess(request.id).body)
+    _ = shown.remove("open_ends")
+    shown.json()
+  })
+}
+
 fn end(staffed: Staffed, edit model: Model, at: Int, name: Str) {
-  edit waiver = model.waivers[at]
+  before = assessments(staffed.bank, model)
+  waiver = copy model.waivers[at]
   is_allowed = name == waiver.by or model.committee.has(name)
   confirms =
     waiver.has_open_end(model.today) and model.committee.has(name) and waiver.ended_by != name
@@ -546,8 +556,12 @@ fn end(staffed: Staffed, edit model: Model, at: Int, name: Str) {
   status = staffed.client(name).post("/waivers/{waiver.id}/end", "").status()
   expect status == if not is_allowed { 403 } else if is_over { 409 } else { 200 }
   if status != 200 { return }
-  waiver.stop = model.today
-  if confirms { waiver.confirmed_by = name } else { waiver.ended_by = name }
+  if confirms {
+    model.waivers[at].confirmed_by = name
+  } else {
+    model.waivers[at] = Granted { ..waiver, stop: model.today, ended_by: name }
+    expect assessments(staffed.bank, model) == before
+  }
 }
 
 // Each waiver's days in force and suspended, up to today.
@@ -560,7 +574,9 @@ fn footing_so_far(model: Model) -> List<Text> {
 
 fn take_back(staffed: Staffed, edit model: Model, at: Int, name: Str) {
   waiver = copy model.waivers[at]
+  before = assessments(staffed.bank, model)
   reply = reinstate(staffed.client(name), waiver.id)
+  expect assessments(staffed.bank, model) == before
   var next = copy model
   next.waivers[at] = Granted {
     ..copy waiver,

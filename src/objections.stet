@@ -150,6 +150,16 @@ pub fn check(state: State, id: Str, now: Moment) -> Checked {
   Checked { id, revision: state.revision, day: today, objection }
 }
 
+// A request that passes its check is within the maximum, in no circle and in force on some day,
+// whichever of the open ends are taken back, even if that's none of them.
+pub proof fn no_end_hides_an_objection(state: State, later: State, id: Text, now: Moment) {
+  require state.waivers.row(id)?.stage == some(:pending)
+  require meaning.takes_back_open_ends(state, later, days.day_of(now))
+  claim if check(state, id, now).objection is none {
+    is_right(none, register.as_if_approved(later, id, now), id, days.day_of(now))
+  }
+}
+
 // What was found `ahead` is used only if nothing has been saved since, and it's still the same day.
 pub fn check_again(state: State, id: Str, now: Moment, ahead: Checked?) -> Checked {
   if ahead is some(checked)
