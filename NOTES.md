@@ -32,6 +32,8 @@
 16. Nobody takes back an end that someone else made.
 17. Reinstating never changes any waiver's footing for today or an earlier day.
 18. Once a committee member has ended a waiver, nobody else can bring it back.
+19. Ending a waiver never changes an assessment, apart from `open_ends`, or the objections to a vote,
+    while that end is open.
 
 ## Other rules that a user would notice
 Requests and votes:
@@ -85,6 +87,9 @@ Taking back an end:
 - While it's open, a committee member other than its author may end the waiver too, which makes the end
   final. `ended` stays as it was, and `end_confirmed` says who did that and when. Any other repeated end
   gets 409 `not_running`, or 403 from someone who may not end that waiver.
+- An assessment, in all its parts, and a vote to approve judge a request as if every open end had been
+  taken back. `open_ends` has the ids of all those waivers in order, even ones that don't bear on the
+  request. Filing, statuses, footing and the reports go by the end.
 - Only the person who ended a waiver may reinstate it, while that end is open and they'd still be allowed
   to end it. It's then approved as it was before, with no new vote, and can be ended again.
 - The refusals come in this order: 404, 409 `not_ended`, 403 for anyone else, 409 `too_late`, and then

@@ -77,7 +77,7 @@ The role `outsider` takes access away again, even from another admin. Nobody cha
 | `POST /waivers/:id/end` | its requester, committee | Ends an approved waiver early. The end is *open* for the rest of that day, unless a member other than its author ends the waiver too, which makes it final |
 | `POST /waivers/:id/reinstate` | whoever ended it, if they still could | Takes that end back with no new vote. It gets 409 `not_ended`, or `too_late` once the end isn't open |
 | `GET /waivers/:id`, `GET /waivers/:id/votes` | any role | Its terms, status, `end_confirmed` (who made its end final, and when) and `reinstatements` (who `ended` and `reinstated` it each time, and when), and its votes and tally |
-| `GET /waivers/:id/assessment` | any role | For a pending request: objections, its footing, its runs toward the maximum duration, the circles that it would be in or cause, the waivers that it undermines, each department's peak with and without it, and the `tests_due` that would name it or be for its own control |
+| `GET /waivers/:id/assessment` | any role | For a pending request: objections, its footing, its runs toward the maximum duration, the circles that it would be in or cause, the waivers that it undermines, each department's peak with and without it, and the `tests_due` that would name it or be for its own control. Like a vote to approve, it goes as if every open end had been taken back, and lists those waivers as `open_ends`. To have one left out, make its end final or wait a day |
 | `GET /waivers/:id/footing` | any role | For an approved waiver: its days in force and suspended, and each outage of a substitute |
 | `GET /circles`, `GET /exposure` | any role | From today on, or for `?first_day=` and `?last_day=` |
 | `GET /tests-due` | any role | Each test that an approved waiver will need, the day it's `due`, its `cause`, and when each of its `waivers` would be suspended if no more results were recorded. It's paged like the lists below, and `?last_day=` keeps those due by then |
@@ -96,8 +96,8 @@ say nothing of a call that panics, or runs out of time or memory.
 Each is proved against a plain day-by-day definition in src/meaning.stet.
 
 What they say of days after today is a forecast, which makes two assumptions:
-- A waiver that was ended today stays ended. If it's reinstated after a vote, it can add exposure,
-  suspend other waivers or leave them in a circle, and the assessment will have shown none of that.
+- A waiver that's been ended stays ended. An assessment and a vote's check are the exceptions. What's
+  said of them below is about the data with every open end taken back.
 - Tests are made on time, so a substitute is stale on a later day only if it's stale today. The list of
   tests that are due is the exception, and says what happens if none is made.
 
@@ -132,7 +132,7 @@ Votes and reinstatements:
 - A tally counts the saved votes of those on the committee, leaving out the requester. It approves
   exactly when the backers outnumber the rest, and rejects when at least half are against.
 - A vote's check passes a request only if it's within the maximum, in no circle, and in force on some
-  day.
+  day. That holds whichever of the open ends are then taken back, even if none is.
 - A reinstatement's check passes a waiver only if it's in no circle after today, and in force on some
   day. Its run may be past the maximum only if no other waiver in that run was approved or reinstated
   today. That such a run had already been approved is only tested.
@@ -140,6 +140,7 @@ Votes and reinstatements:
   being suspended, or from being left in a circle of their own.
 
 Reports:
+- An assessment's `open_ends` has exactly the waivers whose ends are open. Their order is only tested.
 - An assessment shows every day on which the approval would suspend another waiver. That it shows no
   others is only tested. A suspension that would come after the request's days, if its control isn't
   tested again, is only in the assessment's `tests_due`.
@@ -154,7 +155,7 @@ Reports:
 These proofs stop at the functions that work the answers out. So these are only tested:
 - Which waiver and days a route asks about, and the JSON that it sends.
 - That an assessment's footing, objections and peaks with the request are worked out as if it were
-  approved.
+  approved, with the open ends taken back.
 - That setting `pass_days` or reinstating a waiver changes no result and no other waiver.
 
 ### The changes, for every route
@@ -197,8 +198,9 @@ So there's always an admin.
 - The whole service against a day-by-day model (src/model.tests): statuses, footing, the causes of
   outages, runs, objections, whom a request undermines, the tests that are due, and both reports over
   several periods. Its committee, maximums, breaks, `pass_days` and departments change as it goes, and
-  it has rejections, withdrawals, ends that are taken back, requesters who become testers, and a kill.
-  It ends by letting days pass, to see the list's warnings come true.
+  it has rejections, withdrawals, ends that are taken back or made final, requesters who become
+  testers, and a kill. It checks that no open end changes an assessment, apart from its `open_ends`. It
+  ends by letting days pass, to see the list's warnings come true.
 - That a `PUT` keeps the settings that it leaves out.
 - That the committee is those who have that role, that the name beside an author's id is theirs, and
   that one day's results are in the order they were recorded.

@@ -26,18 +26,24 @@ pub data Assessment {
   undermines: List<Undermined>,
   exposure: List<Exposure>,
   tests_due: List<Item>,
+  open_ends: List<Text>,
 }
 
-// The request has to be open.
-pub fn assess(state: State, id: Str, now: Moment) -> Assessment {
-  require state.waivers.get(id)?.stage == some(:pending)
+// The request has to be open. It's judged as if every open end had been taken back.
+pub fn assess(saved: State, id: Str, now: Moment) -> Assessment {
+  require saved.waivers.get(id)?.stage == some(:pending)
   spec on = days.day_of(now)
+  spec before = register.without_open_ends(saved, on)
+  claim every other: Text {
+    result.open_ends.has(other)
+      == (saved.waivers.row(other) is some(waiver) and meaning.has_open_end(waiver, on))
+  }
 
   // Any circle that the approval would bring about is shown, whoever is in it.
   claim every ring: List<Text> {
     every day: Day {
-      if meaning.is_circle(register.as_if_approved(state, id, now), ring, day, on)
-          and not meaning.is_circle(state, ring, day, on) {
+      if meaning.is_circle(register.as_if_approved(before, id, now), ring, day, on)
+          and not meaning.is_circle(before, ring, day, on) {
         circles.is_reported(result.circles, ring, day)
       }
     }
@@ -46,13 +52,14 @@ pub fn assess(state: State, id: Str, now: Moment) -> Assessment {
   // So is each day on which it would suspend another waiver.
   claim every other: Text {
     every day: Day {
-      if meaning.loses_footing(state, register.as_if_approved(state, id, now), other, day, on) {
+      if meaning.loses_footing(before, register.as_if_approved(before, id, now), other, day, on) {
         is_listed(result.undermines, other, day)
       }
     }
   }
 
   today = days.day_of(now)
+  state = register.without_open_ends(saved, today)
   trial = register.as_if_approved(state, id, now)
   (terms, window) = register.granted(trial, id)
   undermines = undermined_by(terms, window, state, trial, today)
@@ -82,6 +89,7 @@ pub fn assess(state: State, id: Str, now: Moment) -> Assessment {
     undermines,
     exposure: exposure_during(window, state, trial),
     tests_due: tests_due.around(trial, id, today),
+    open_ends: register.open_ends(saved, today),
   }
 }
 

@@ -504,6 +504,14 @@ pub spec fn takes_back_open_ends(before: State, after: State, today: Int) -> Boo
     }
 }
 
+pub spec fn takes_back_every_open_end(before: State, after: State, today: Int) -> Bool {
+  takes_back_open_ends(before, after, today) and every id: Text {
+    if before.waivers.row(id) is some(was) and has_open_end(was, today) {
+      is_back(before, after, id)
+    }
+  }
+}
+
 // `after` is `before`, except that the waiver under `id` was ended and is approved as it had been.
 pub spec fn is_reinstated(before: State, after: State, id: Str) -> Bool {
   identical(

@@ -307,6 +307,18 @@ fn Model.granting(self, request: Filed) -> Granted {
   Granted { id, ask, by, start: max(ask.first, @today), stop: ask.last, granted_on: @today }
 }
 
+fn Model.without_open_ends(self) -> Model {
+  var next = copy self
+  for edit waiver in next.waivers {
+    if waiver.has_open_end(@today) {
+      waiver.stop = waiver.ask.last
+      waiver.ended_by = none
+    }
+  }
+
+  next
+}
+
 // The objection to a reinstatement, which the model already has.
 fn Model.against(self, waiver: Granted) -> Text? {
   control = waiver.ask.control
@@ -402,7 +414,8 @@ fn draw_ask(edit rng: random.Rng, today: Int) -> Ask {
 }
 
 // Compares an open request's assessment, and returns the first objection to it.
-fn assess(bank: Bank, model: Model, request: Filed) -> Text? {
+fn assess(bank: Bank, saved: Model, request: Filed) -> Text? {
+  model = saved.without_open_ends()
   (id, ask, new) = (request.id, request.ask, model.granting(request))
   next = Model { ..model, waivers: model.waivers + [new] }
   var objections = List<Text>()
@@ -413,6 +426,8 @@ fn assess(bank: Bank, model: Model, request: Filed) -> Text? {
   if in_force == "[]" { objections.push("no_footing") }
 
   shown = bank.assess(id)
+  open_ends = saved.waivers.filter(it => it.has_open_end(saved.today)).map(it => it.id).sorted()
+  expect shown.json_at("open_ends") == json.encode(open_ends)
   expect shown.json_at("objections") == json.encode(objections)
   expect shown.json_at("footing.in_force") == in_force
   expect outages_in(shown.json_at("footing.outages")) == next.outages(new)

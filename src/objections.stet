@@ -1,5 +1,7 @@
 // The reasons for which a request can't be approved, however the committee votes, or a waiver can't
 // be reinstated.
+part proofs/objections
+
 import error
 import json { Json }
 import ./circles { Circle }
@@ -7,7 +9,7 @@ import ./days { Day, Span }
 import ./footing { Footing }
 import ./meaning
 import ./register { Run }
-import ./state { State }
+import ./state { ControlId, State, SystemId }
 import ./waiver { Terms }
 
 pub type Objection = too_long | circle | no_footing
@@ -137,14 +139,20 @@ pub fn check(state: State, id: Str, now: Moment) -> Checked {
   claim if state.waivers.row(id)?.stage is some(:ended(_, _)) {
     is_right_to_reinstate(result.objection, register.as_if_reinstated(state, id), id, result.day)
   } else {
-    is_right(result.objection, register.as_if_approved(state, id, now), id, result.day)
+    is_right(
+      result.objection,
+      register.as_if_approved(register.without_open_ends(state, result.day), id, now),
+      id,
+      result.day,
+    )
   }
 
   today = days.day_of(now)
   objection: Objection? = if state.waivers.get(id)?.stage.end() is not none {
     against_reinstating(register.as_if_reinstated(state, id), id, today)
   } else {
-    review(register.as_if_approved(state, id, now), id, today).objections().first()
+    trial = register.as_if_approved(register.without_open_ends(state, today), id, now)
+    review(trial, id, today).objections().first()
   }
 
   Checked { id, revision: state.revision, day: today, objection }
@@ -155,8 +163,19 @@ pub fn check(state: State, id: Str, now: Moment) -> Checked {
 pub proof fn no_end_hides_an_objection(state: State, later: State, id: Text, now: Moment) {
   require state.waivers.row(id)?.stage == some(:pending)
   require meaning.takes_back_open_ends(state, later, days.day_of(now))
-  claim if check(state, id, now).objection is none {
-    is_right(none, register.as_if_approved(later, id, now), id, days.day_of(now))
+
+  spec today = days.day_of(now)
+  claim if check(state, id, now) returns checked and checked.objection is none {
+    if register.as_if_approved(later, id, now) returns approved {
+      is_right(none, approved, id, today)
+    }
+  }
+
+  if check(state, id, now) returns checked and checked.objection is none {
+    if register.as_if_approved(later, id, now) returns approved {
+      judged = register.as_if_approved(register.without_open_ends(state, today), id, now)
+      objections_only_grow(approved, judged, id, today)
+    }
   }
 }
 

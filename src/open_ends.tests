@@ -1,8 +1,9 @@
 // Judging a request while an end could still be taken back.
 import json
-import server/scenarios
+import server/scenarios { kill, start }
 import ./scenes {
-  Ask, cards_bank, date, end_as, grant_w, on_cards, pass_days, refusal, spans, with_server,
+  Ask, cards_bank, date, end_as, grant_w, on_cards, pass_days, refusal, reinstate, spans,
+  with_server,
 }
 
 test "an assessment counts a waiver whose end is open, and the reports don't" with scenarios {
@@ -61,5 +62,25 @@ test "an end doesn't clear a circle until its day is over" with scenarios {
     expect refusal(bank.approve(b)) == "409 circle"
     pass_days(1)
     expect bank.approve(b).status() == 200
+  })
+}
+
+test "an assessment lists every open end in order, whatever it waives" with scenarios {
+  with_server(() => {
+    bank = cards_bank()
+    yesterdays = grant_w(bank)
+    expect bank.end(yesterdays).status() == 200
+    pass_days(1)
+    ids = [1, 5, 9, 1].map(first => grant_w(bank, first))
+    v = bank.file(on_cards("logs", 70, 79, [["review"]]))
+    expect end_as(bank.chair, ids[2]).status() == 200
+    for at in [3, 1, 0] { expect bank.end(ids[at]).status() == 200 }
+    expect end_as(bank.chair, ids[3]).status() == 200
+
+    kill()
+    start([])
+    expect bank.assess(v).json_at("open_ends") == json.encode(ids[..3].sorted())
+    expect reinstate(bank.requester, ids[1]).status() == 200
+    expect bank.assess(v).json_at("open_ends") == json.encode([copy ids[0], copy ids[2]])
   })
 }

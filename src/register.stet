@@ -42,9 +42,51 @@ pub fn as_if_reinstated(state: State, id: Str) -> State {
   }
 
   var trial = copy state
+  take_back_end(edit trial, id)
+  trial
+}
+
+fn take_back_end(edit trial: State, id: Str) {
   _ = trial.waivers.update(id, waiver => {
     if waiver.stage is :ended(decision, _) { waiver.stage = :approved(decision) }
   })
+}
+
+// Returns the ids of the waivers whose ends could still be taken back, in order.
+pub fn open_ends(state: State, today: Day) -> List<Text> {
+  claim every id: Text {
+    result.has(id)
+      == (state.waivers.row(id) is some(waiver) and meaning.has_open_end(waiver, today))
+  }
+
+  ids = state.waivers.all_by(it => it.end_open_until).from(today).keys()
+  prove every id: Text {
+    every last: Day {
+      if state.waivers.row(id) is some(waiver)
+          and waiver.end_open_until() == last
+          and today <= last {
+        ids.has(id)
+      }
+    }
+  }
+
+  // A proof doesn't know that the index has no other rows.
+  ids.filter(id => state.waivers.get(id)?.has_open_end(today) == true).sorted()
+}
+
+// Returns the state as it would be if every open end were taken back. A request is judged in this,
+// since that can happen after the vote, and needs no other.
+pub fn without_open_ends(state: State, today: Day) -> State {
+  claim meaning.takes_back_every_open_end(state, result, today)
+
+  var trial = copy state
+  ids = open_ends(state, today)
+  for at, id in ids {
+    invariant meaning.takes_back_open_ends(state, trial, today)
+    invariant every done in ids[..at] { meaning.is_back(state, trial, done) }
+
+    take_back_end(edit trial, id)
+  }
 
   trial
 }

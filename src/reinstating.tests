@@ -4,7 +4,7 @@ import time
 import server/scenarios { anonymous, kill, start }
 import ./scenes {
   Bank, cards_bank, date, dates, due_test, give_role, grant_w, hire, list_of, on_cards, pass_days,
-  peak_of, reinstate, sign_up, spans, with_server,
+  peak_of, refusal, reinstate, sign_up, spans, with_server,
 }
 
 test "a reinstated waiver is as it was, and shows the end that was taken back" with scenarios {
@@ -162,7 +162,11 @@ test "ending and reinstating doesn't get around the maximum duration" with scena
     bank = cards_bank()
     w = grant_w(bank)
     expect bank.end(w).status() == 200
-    renewal = bank.grant(on_cards(first: 60, last: 119))
+    expect refusal(bank.approve(bank.file(on_cards(first: 60, last: 119)))) == "409 too_long"
+
+    // This one fits beside it, until the maximum is tightened.
+    renewal = bank.grant(on_cards(first: 60, last: 89))
+    expect bank.admin.put("/controls/mfa", `{"title":"t","max_days":89}`).status() == 200
     expect refusal_of(bank, w) == "too_long"
 
     // Either of the two can be had, but never both.
@@ -182,14 +186,13 @@ test "a waiver that was approved under a longer maximum can be reinstated" with 
   })
 }
 
-test "a waiver isn't reinstated into a circle" with scenarios {
+test "ending and reinstating doesn't get a circle approved" with scenarios {
   with_server(() => {
     bank = cards_bank()
     w = grant_w(bank)
     expect bank.end(w).status() == 200
-    v = bank.grant(on_cards("alerts", 10, 19, [["mfa"]]))
-    expect refusal_of(bank, w) == "circle"
-    expect bank.end(v).status() == 200
+    v = bank.file(on_cards("alerts", 10, 19, [["mfa"]]))
+    expect refusal(bank.approve(v)) == "409 circle"
     expect reinstate(bank.requester, w).status() == 200
   })
 }
@@ -213,7 +216,7 @@ test "a waiver that would be in force on none of its days isn't reinstated" with
 
 // ## Races and failures
 
-test "when a reinstatement races a vote that it rules out, only one happens" with scenarios {
+test "when a reinstatement races a vote that it rules out, the vote loses" with scenarios {
   (ask, code) = each(
     (on_cards(first: 60, last: 119), "too_long"),
     (on_cards("alerts", 10, 19, [["mfa"]]), "circle"),
@@ -227,8 +230,7 @@ test "when a reinstatement races a vote that it rules out, only one happens" wit
       if turn == 0 { reinstate(bank.requester, w) } else { bank.approve(other) }
     }))
 
-    loser = if bank.status(w) == "ended" { 0 } else { 1 }
-    expect replies[loser].text_at("error") == code and replies[1 - loser].status() == 200
+    expect replies[0].status() == 200 and replies[1].text_at("error") == code
   })
 }
 

@@ -161,6 +161,7 @@ data AssessmentView is Json {
   undermines: List<UnderminedView>,
   exposure: List<ChangeView>,
   tests_due: List<DueView>,
+  open_ends: List<Text>,
 }
 
 fn view_assessment(found: Assessment) -> AssessmentView {
@@ -189,6 +190,7 @@ fn view_assessment(found: Assessment) -> AssessmentView {
       if_approved: view_peak(change.if_approved),
     }),
     tests_due: found.tests_due.map(view_due),
+    open_ends: found.open_ends,
   }
 }
 

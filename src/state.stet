@@ -52,6 +52,7 @@ pub data WaiverIndexes {
   safeguard: store.Index<(ControlId, SystemId)>,
   last_day: store.Index<Day>,
   requester: store.Index<Text>,
+  end_open_until: store.Index<Day>,
 }
 
 pub WaiverIndexes is store.Indexes<Text, Waiver> {
@@ -70,7 +71,12 @@ pub WaiverIndexes is store.Indexes<Text, Waiver> {
       @requester.has(id) == ((old @requester).has(id) or waiver.requested.id == id)
     }
 
+    claim every day: Day {
+      @end_open_until.has(day) == ((old @end_open_until).has(day) or waiver.end_open_until() == day)
+    }
+
     @requester.add(waiver.requested.id)
+    if waiver.end_open_until() is some(day) { @end_open_until.add(day) }
     waived = waiver.waived_days() else return
     @last_day.add(waived.last)
     for system in waiver.terms.systems { @safeguard.add((waiver.terms.control, system)) }

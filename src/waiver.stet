@@ -60,13 +60,19 @@ pub fn Waiver.is_open(self, today: Day) -> Bool {
   @stage is :pending and today <= @terms.period.last
 }
 
-// An end is open, and so can be taken back, until it's made final or its day is over.
-pub fn Waiver.has_open_end(self, today: Day) -> Bool {
-  claim result == meaning.has_open_end(self, today)
+// An end is open, and so can be taken back, until it's made final or its day is over. Returns that
+// day, if there's an end that isn't final.
+pub fn Waiver.end_open_until(self) -> Day? {
+  claim every today: Day {
+    (result is some(last) and today <= last) == meaning.has_open_end(self, today)
+  }
 
-  @stage is :ended(_, by)
-    and @end_confirmed is none
-    and today <= min(days.day_of(by.at), @terms.period.last)
+  ended = try @stage.end()
+  if @end_confirmed is none { min(days.day_of(ended.at), @terms.period.last) } else { none }
+}
+
+pub fn Waiver.has_open_end(self, today: Day) -> Bool {
+  @end_open_until() is some(last) and today <= last
 }
 
 // Returns the days on which this waiver switches its control off. An approval never reaches back
