@@ -1,8 +1,8 @@
 import tasks
 import server/scenarios { kill, start }
 import ./scenes {
-  Ask, Bank, call_slowly, cast, date, give_role, healthy_bank, hire, open_bank, pass_days,
-  with_server,
+  Ask, Bank, call_slowly, cards_bank, cast, date, due_test, give_role, grant_w, healthy_bank, hire,
+  list_of, open_bank, pass_days, refusal, spans, with_server,
 }
 
 const path = "/systems/app/controls/a/tests"
@@ -181,5 +181,28 @@ test "a pass finds no gap between a request's being pending and its approval" wi
     }))
 
     expect statuses == [200, 403]
+  })
+}
+
+// ## Passes that are entered late
+
+test "a pass that's entered late doesn't cancel a failure of the same day" with scenarios {
+  with_server(() => {
+    bank = cards_bank()
+    w = grant_w(bank)
+    expect bank.record("alerts", "cards", -1, false).status() == 201
+    expect bank.status(w) == "suspended"
+
+    listed = bank.admin.get("/systems/cards/controls/alerts/tests").body
+    expect refusal(bank.record("alerts", "cards", -1, true)) == "409 failed_that_day"
+    expect bank.admin.get("/systems/cards/controls/alerts/tests").body == listed
+    bank.pass("alerts", -2)
+    expect bank.status(w) == "suspended"
+    expect bank.tests_due() == list_of([due_test("alerts", 0, "failed_test", [(w, 0)])])
+
+    bank.pass("alerts", 0)
+    expect bank.footing(w).json_at("in_force") == spans([(0, 59)])
+    expect bank.record("review", "cards", 0, false).status() == 201
+    bank.pass("review", 0)
   })
 }
