@@ -215,6 +215,28 @@ pub proof fn earlier_days_stay(before: State, after: State, terms: Terms, day: D
   }
 }
 
+// State.rules lets a late pass in only if its day has no failure. Such a pass, dated before a
+// failure or on its day, changes nothing from that failure on.
+pub proof fn failure_stands(
+  before: State,
+  after: State,
+  key: TestKey,
+  failed: Day,
+  day: Day,
+  today: Day,
+) {
+  require identical((after.waivers, after.pass_days), (before.waivers, before.pass_days))
+  require every other: TestKey {
+    other == key or after.tests.row(other) == before.tests.row(other)
+  }
+
+  require not failed_on(before, key.0, key.1, key.2)
+  require failed_on(before, key.0, key.1, failed) and key.2 <= failed < today and failed <= day
+  claim is_operating(after, key.0, key.1, day, today)
+    == is_operating(before, key.0, key.1, day, today)
+  claim lacks_test(after, key.0, key.1, day) == lacks_test(before, key.0, key.1, day)
+}
+
 // ## The tests that are due
 
 // The waiver under `id` waives this day, and has this substitute on this system.

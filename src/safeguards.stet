@@ -160,6 +160,13 @@ fn waived_days_of(state: State, control: ControlId, system: SystemId) -> List<Sp
   waivers.map(other => other.days)
 }
 
+pub fn has_failure(state: State, control: ControlId, system: SystemId, day: Day) -> Bool {
+  claim result == meaning.failed_on(state, control, system, day)
+
+  findings_of(state, control, system, Span { first: day, last: day })
+    .any(finding => finding.day == day and not finding.passed)
+}
+
 // Returns the last result from before `window`, and then those in it.
 fn findings_of(state: State, control: ControlId, system: SystemId, window: Span) -> List<Finding> {
   claim are_the_results(state, control, system, window, result)

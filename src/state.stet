@@ -6,6 +6,7 @@ import ./access
 import ./days { Day }
 import ./meaning
 import ./objections { Checked }
+import ./safeguards
 import ./tally { Choice }
 import ./voting
 import ./waiver { Terms, Waiver }
@@ -187,6 +188,17 @@ pub State is saved_state.Stored {
 
     kept_not_for_own = tx.keeps_rule("nobody passes a substitute of their own waiver", not_for_own)
     proved require kept_not_for_own
+
+    // meaning.failure_stands shows that no other late pass can undo a failure.
+    not_over_failure = tests.all_changes(before.tests, ((control, system, day, _), _, now) => {
+      now?.passed != true
+        or day >= days.day_of(tx.now)
+        or not safeguards.has_failure(before, control, system, day)
+    })
+
+    kept_not_over_failure =
+      tx.keeps_rule("no pass is entered late for a day with a failure", not_over_failure)
+    proved require kept_not_over_failure
 
     moves_forward = waivers.all_changes(before.waivers, (_, was, now) => match (was, now) {
       (_, none) => false

@@ -151,6 +151,24 @@ test "nobody passes a substitute of their own waiver" {
   expect tester.breaks(state => state.tests.put((alerts, app, 0, "2"), failure)) is none
 }
 
+test "no pass is entered late for a day with a failure" {
+  var tester = tess()
+  for day in [-1, 0] {
+    tester.finds.tests.put((alerts, app, day, "2"), result(false))
+  }
+
+  expect tester.breaks(state => state.tests.put((alerts, app, -1, "3"), result(true)))
+    == "no pass is entered late for a day with a failure"
+  for (control, day, passed) in [
+    (alerts, -2, true),
+    (alerts, 0, true),
+    (mfa, -1, true),
+    (alerts, -1, false),
+  ] {
+    expect tester.breaks(state => state.tests.put((control, app, day, "3"), result(passed))) is none
+  }
+}
+
 test "a waiver keeps its terms, and only an end is ever taken back" {
   rule = "a waiver keeps its terms, and only an end is ever taken back"
   expect ann().breaks(state => state.waivers.put("new", request(1))) is none
