@@ -34,6 +34,8 @@
 18. Once a committee member has ended a waiver, nobody else can bring it back.
 19. Ending a waiver never changes an assessment, apart from `open_ends`, or the objections to a vote,
     while that end is open.
+20. A pass that's entered after a failure's day, and dated on or before that day, never undoes that
+    failure.
 
 ## Other rules that a user would notice
 Requests and votes:
@@ -67,10 +69,11 @@ Footing, circles and exposure:
 - A control is really operating on a system if its latest test there passed, that pass isn't stale, it
   failed none there that day, and no approved waiver covers it. One that was never tested isn't.
 - A day with any failed result is a failed day, whatever else is recorded for it and whenever that was
-  saved. The days after it go by its last recorded result, so a failure and then a pass suspend for that
-  one day.
+  saved. The days after it go by its last recorded result, so a failure and then a pass, if that's
+  entered on the same day, suspend for that one day.
 - A test can be dated in the past, which changes how those days are judged, but not in the future.
-  Future days go by the latest result.
+  Future days go by the latest result. A late pass that was saved before `failed_that_day` existed still
+  counts.
 - A suspension doesn't switch a control back on, so it counts as off until the waiver expires or is
   ended. The waiver is in force again, with no vote, once one of its sets is complete.
 - The day on which a waiver is ended still counts as waived. Its control can be a substitute from the

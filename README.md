@@ -83,6 +83,10 @@ The role `outsider` takes access away again, even from another admin. Nobody cha
 | `GET /tests-due` | any role | Each test that an approved waiver will need, the day it's `due`, its `cause`, and when each of its `waivers` would be suspended if no more results were recorded. It's paged like the lists below, and `?last_day=` keeps those due by then |
 | `GET /people`, `/controls`, `/systems`, `/waivers`, `…/tests` | any role | `items` and `next`, which is the following page's `?cursor=`. `?limit=` is at most 200, and waivers take `?status=` |
 
+A result has no time of day. So a pass that's dated before today gets 409 `failed_that_day`, and isn't
+saved, if that control already has a failure on that system dated that day. `own_waiver` is checked
+first. To clear a failure, record a retest that's dated today, or on any day after the failure's.
+
 A status is `pending`, `lapsed`, `withdrawn`, `rejected`, `scheduled`, `in_force`, `suspended`,
 `expired` or `ended`. A vote to approve or a reinstatement gets 409 while there's an objection:
 `too_long`, `circle` or `no_footing`. A write that repeats an `idempotency-key` header gets the first
@@ -173,6 +177,8 @@ No route can break these rules in src/state.stet, and the store also checks them
 - Nobody records a pass that could change the footing of a waiver that they've already asked for. That
   covers each day that it waives, or could still be approved or reinstated for. A pass that they
   recorded before asking still counts.
+- A pass that's entered after a failure's day, and dated on or before it, changes neither whether that
+  control is operating nor whether it needs a test, on any day from that failure on.
 - A member votes only for themselves, on someone else's undecided request. A decision is made by a
   member other than the requester, and records the true tally, which has to carry it.
 - A waiver's terms, a decision and a test's result are never changed or removed. Nor is a vote, once

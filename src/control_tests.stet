@@ -7,6 +7,7 @@ import server/verbs { Verbs }
 import ./access { Insider }
 import ./days
 import ./paging { Page, Paging }
+import ./safeguards
 import ./state { ControlId, Note, Signature, SystemId, TestResult, database }
 
 pub fn add_routes(edit router: http.Router<Text>) {
@@ -58,6 +59,11 @@ fn record(
 
     if form.passed and access.has_stake(state, tx, control, system, day) {
       fail error.forbidden("you can't pass a substitute of your own waiver", code: "own_waiver")
+    }
+
+    // A result has no time of day, so this pass may be from before that failure.
+    if form.passed and day < today and safeguards.has_failure(state, control, system, day) {
+      fail error.conflict("this control failed a test here on that day", code: "failed_that_day")
     }
 
     // A failure has to suspend its waivers, even if someone has filled the store with requests.

@@ -140,7 +140,7 @@ test "a waiver that's ended before it starts stops a pass until that day is over
     }
 
     expect ann.record("c", "app", 0, true).status() == 201
-    expect ann.record("b", "app", 0, false).status() == 201
+    expect ann.record("b", "app", -1, false).status() == 201
 
     pass_days(1)
     expect ann.record("b", "app", 0, true).status() == 201
@@ -204,5 +204,48 @@ test "a pass that's entered late doesn't cancel a failure of the same day" with 
     expect bank.footing(w).json_at("in_force") == spans([(0, 59)])
     expect bank.record("review", "cards", 0, false).status() == 201
     bank.pass("review", 0)
+  })
+}
+
+test "a failure closes its own day to late passes, for that control and system" with scenarios {
+  with_server(() => {
+    bank = healthy_bank()
+    _ = bank.grant(Ask {})
+    for passed in [true, false, true] { expect bank.record("b", "app", 0, passed).status() == 201 }
+    pass_days(2)
+    expect refusal(bank.record("b", "app", 0, true)) == "409 failed_that_day"
+    expect refusal(with_ann_testing(bank).record("b", "app", 0, true)) == "403 own_waiver"
+    for (control, system, day) in [
+      ("c", "app", 0),
+      ("b", "fx", 0),
+      ("b", "app", -1),
+      ("b", "app", 1),
+    ] {
+      expect bank.record(control, system, day, true).status() == 201
+    }
+
+    for day in [0, 1] { expect bank.record("b", "app", day, false).status() == 201 }
+  })
+}
+
+test "a pass that's still being sent when a failure's day ends is late" with scenarios {
+  with_server(() => {
+    bank = open_bank()
+    expect bank.record("a", "app", 0, false).status() == 201
+    body = "\{\"passed\":true,\"day\":\"{date(0)}\"}"
+    reply = call_slowly(bank.tester, "POST", path, body, () => pass_days(1))
+    expect refusal(reply) == "409 failed_that_day"
+  })
+}
+
+test "a late failure stands, whichever way its race with a late pass goes" with scenarios {
+  with_server(() => {
+    bank = healthy_bank()
+    id = bank.grant(Ask {})
+    statuses = simulate(only: [], () => {
+      tasks.map_index(2, turn => bank.record("b", "app", -1, turn == 1).status())
+    })
+
+    expect statuses[0] == 201 and bank.status(id) == "suspended"
   })
 }

@@ -755,9 +755,20 @@ fn move_system(bank: Bank, edit model: Model, system: Str, department: Str) {
   model.owners[system] = department
 }
 
+// Takes the reply to a result from someone who has no stake in it.
+fn note_result(reply: Reply, edit model: Model, test: Tested) {
+  if test.passed
+      and test.day < model.today
+      and model.tests.has(Tested { ..copy test, passed: false }) {
+    expect reply.text_at("error") == "failed_that_day"
+  } else {
+    expect reply.status() == 201
+    model.tests.push(test)
+  }
+}
+
 fn record(bank: Bank, edit model: Model, test: Tested) {
-  expect bank.record(test.control, test.system, test.day, test.passed).status() == 201
-  model.tests.push(test)
+  note_result(bank.record(test.control, test.system, test.day, test.passed), edit model, test)
 }
 
 // Makes someone a tester for long enough to try one result.
@@ -770,8 +781,7 @@ fn record_as(staffed: Staffed, edit model: Model, name: Str, test: Tested) {
   if test.passed and model.is_own(name, test) {
     expect reply.text_at("error") == "own_waiver"
   } else {
-    expect reply.status() == 201
-    model.tests.push(test)
+    note_result(reply, edit model, test)
   }
 
   role = if model.committee.has(name) { "committee" } else { "requester" }
