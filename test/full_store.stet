@@ -4,6 +4,7 @@ import error
 import exec
 import json
 import settings
+import web
 import ./support/built {
   add_control, add_system, approve, ask, check, give_role, hire, record, sign_in, start, stop,
 }
@@ -18,6 +19,8 @@ fn main() {
   add_system(admin, "app")
   for control in ["a", "b"] { add_control(admin, control) }
   record(tester, "b", "app", true)
+  roomy = "n".repeat(4_000)
+  check(fail_with_note(tester, "a", roomy) == roomy, "a note was lost with memory to spare")
   id = ask(requester, "a", ["app"], [["b"]], 9)
   approve(member, id)
 
@@ -30,9 +33,20 @@ fn main() {
   }
 
   check(is_full, "the store didn't fill up")
-  record(tester, "b", "app", false)
+  _ = fail_with_note(tester, "b", "n".repeat(4_000))
   status = json.parse(member.get("/waivers/{id}").body).at("status").text()
   check(status == "suspended", "it isn't suspended")
   give_role(other_admin, root, "outsider")
   stop(server)
+}
+
+// Records a failure, and returns the note that was saved.
+fn fail_with_note(tester: web.Client, control: Str, note: Str) -> Text {
+  path: Url = "/systems/app/controls/{control}/tests"
+  reply = tester.post(path, :json(json.object().put("passed", false).put("note", note).finish()))
+  saved = json.parse(reply.body).at("note").text()
+  check(reply.status == 201 and (saved == note or saved == "(no room for the note)"), "wrong reply")
+  listed = json.parse(tester.get(path).body).at("items").item(0).at("note").text()
+  check(listed == saved, "the list has another note")
+  saved
 }
