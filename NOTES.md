@@ -6,6 +6,10 @@
   also get 409 `too_long`, `circle` or `no_footing`, as "Taking back an end" says below.
 - Should a maximum that was tightened after a waiver's approval stop its reinstatement? By itself it
   doesn't, since a new maximum doesn't apply to waivers already approved.
+- With full memory, is it enough that nearly every end and withdrawal is saved without a key? One can
+  still get 507 if it takes the waiver's row past 1 KB, which the store then holds in a larger form, or
+  if the reserve is running out. Holding every waiver in that form cures the first, but a fifth as many
+  small requests would fit.
 
 ## Rules that must always hold
 1. A waiver is in force only on days when one complete set of its substitutes is really operating on
@@ -143,7 +147,10 @@ People:
 Limits:
 - Accounts, controls, systems and requests are never deleted.
 - There's no quota on requests, so anyone who may file one can fill the server's memory. New requests,
-  votes, reinstatements and passes then get 507 until it's given more, but a failed test is saved.
+  votes, reinstatements and passes then get 507 until it's given more.
+- A failed test is then saved from a small reserve, with or without an `idempotency-key`, until that
+  runs out too. If there's no room for its note, it's saved with the note "(no room for the note)".
+- With full memory, an end or a withdrawal may have to be sent without its key. A key lasts only a day.
 - An id has 1 to 64 lower-case letters, digits and hyphens. A waiver names at most 50 systems and 8 sets
   of 8 controls. A title has at most 200 bytes, a note or a reason 4,000, and `max_days` is at most
   36,500.

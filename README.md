@@ -89,8 +89,15 @@ first. To clear a failure, record a retest that's dated today, or on any day aft
 
 A status is `pending`, `lapsed`, `withdrawn`, `rejected`, `scheduled`, `in_force`, `suspended`,
 `expired` or `ended`. A vote to approve or a reinstatement gets 409 while there's an objection:
-`too_long`, `circle` or `no_footing`. A write that repeats an `idempotency-key` header gets the first
-reply.
+`too_long`, `circle` or `no_footing`.
+
+A write that repeats an `idempotency-key` header within a day gets the first reply, or 409
+`already_done` if that was too long to keep. After a day, it runs again.
+
+**When memory is full,** most writes get 507. A failed test is saved from a small reserve, until that
+runs out too. If its note doesn't fit, it's saved with the note "(no room for the note)", and the reply
+shows that. An end or a withdrawal may have to be sent without its key, and NOTES.md says when even
+that fails.
 
 ## What's proved
 The proofs take the store's word for its tables and indexes, and the server's clock for the day. They
@@ -215,8 +222,8 @@ So there's always an admin.
 - Votes and reinstatements that race or run past midnight, admins who remove each other at once, adding
   an admin by a restart, and crashes and disk failures.
 - On the built program (test/): the largest request, the time that reads take with many of those,
-  a slow vote and a slow reinstatement while others are writing, and a failed test and an admin's
-  removal when memory is full.
+  a slow vote and a slow reinstatement while others are writing, and, when memory is full, failed tests
+  with notes of every size, ends, a withdrawal and an admin's removal.
   slow/many_tests_due.stet, which the gate doesn't run, has 3,200 tests due for 600 waivers each.
 
 Measured by hand, each route answered within half a second with 12,000 approved waivers on 1,000

@@ -41,7 +41,25 @@ fn list(
 // `day` is when the test was made, which is today if it's left out.
 data TestForm is Json { passed: Bool, day: Date? = none, note: Note = "" }
 
+const no_room = "(no room for the note)"
+
 fn record(
+  by: Insider,
+  request: Request,
+  system: SystemId,
+  control: ControlId,
+  form: TestForm,
+) -> Response {
+  save(by, request, system, control, form) catch error.Error(e) {
+    if e.status != 507 or form.passed or form.note.size <= no_room.size { fail e }
+
+    // A full store takes only small changes. It saved nothing, so the request's one write and its
+    // idempotency key are still unused.
+    save(by, request, system, control, TestForm { ..form, note: no_room })
+  }
+}
+
+fn save(
   by: Insider,
   request: Request,
   system: SystemId,

@@ -1,3 +1,4 @@
+import json
 import tasks
 import server/scenarios { kill, start }
 import ./scenes {
@@ -247,5 +248,34 @@ test "a late failure stands, whichever way its race with a late pass goes" with 
     })
 
     expect statuses[0] == 201 and bank.status(id) == "suspended"
+  })
+}
+
+// ## Failures with no room
+
+test "on a full disk, a failure is saved once or is refused with 507" with scenarios {
+  with_server(() => {
+    bank = open_bank()
+    tester = bank.tester.with_header("idempotency-key", "key")
+    body = json.object().put("passed", false).put("note", "n".repeat(4_000)).finish()
+    scenarios.set_disk_fault(:full)
+    expect tester.post(path, body).status() == 507
+    scenarios.set_disk_fault(:ok)
+    scenarios.wait(1m)
+    for _ in 0..2 { expect tester.post(path, body).text_at("note").size == 4_000 }
+    expect bank.admin.get(path).int_at("items.size") == 1
+  })
+}
+
+test "whatever fails, a failure with a long note is saved once, as its reply shows it"
+    with scenarios {
+  set_time_limit(5m)
+  with_server(() => {
+    bank = open_bank()
+    body = json.object().put("passed", false).put("note", "n".repeat(4_000)).finish()
+    reply = simulate(() => bank.tester.post(path, body))
+    listed = bank.admin.get(path)
+    expect listed.int_at("items.size") <= 1
+    if reply.end is :status(201) { expect listed.json_at("items.0") == reply.body }
   })
 }

@@ -215,6 +215,9 @@ fn end(by: Insider, request: Request, id: Str) -> Response {
       else => fail not_running()
     }
 
+    // Filling the store mustn't keep a waiver going. But a key takes more room than the end does,
+    // and would let a requester use up the reserve that failed tests need.
+    if request.header("idempotency-key") is none { tx.allow_when_full() }
     state.waivers.put(id, waiver)
     http.json_of(200, view_waiver(state, id, waiver, today))
   })

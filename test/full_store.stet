@@ -22,7 +22,10 @@ fn main() {
   for control in ["a", "b"] { add_control(admin, control) }
   record(tester, "b", "app", true)
   roomy = "n".repeat(4_000)
-  check(fail_with_note(tester, "a", roomy) == roomy, "a note was lost with memory to spare")
+  check(
+    note_in(fail_with_note(tester, "a", roomy)) == roomy,
+    "a note was lost with memory to spare",
+  )
   ids = List.filled_by(4, _ => ask(requester, "a", ["app"], [["b"]], 9))
   for id in ids[1..] { approve(member, id) }
 
@@ -36,10 +39,17 @@ fn main() {
       fill(requester)
       note = letter.repeat(size)
       key = "key-{size}-{letter.bytes[0]}"
-      saved = [fail_with_note(tester, "b", note), fail_with_note(tester, "b", note, key)]
+      first = fail_with_note(tester, "b", note, key)
+      saved = [note_in(first), note_in(fail_with_note(tester, "b", note))]
       check(size > 100 or saved.all(each => each == note), "a short note was lost")
+
+      // Once memory is half full, the store keeps no reply of over 2,000 bytes.
       count = result_count(tester)
-      check(fail_with_note(tester, "b", note, key) == saved[1], "a repeat got another reply")
+      again = send_failure(tester, "b", note, key)
+      check(
+        if first.body.size > 2_000 { again.already_done } else { again.body == first.body },
+        "a repeat got another reply",
+      )
       check(result_count(tester) == count, "a repeat was saved again")
     }
   }
@@ -80,15 +90,21 @@ fn result_count(reader: web.Client) -> Int {
   json.parse(reader.get("/systems/app/controls/b/tests?limit=200").body).at("items").items().count()
 }
 
-// Records a failure, and returns the note that was saved.
-fn fail_with_note(tester: web.Client, control: Str, note: Str, key: Str? = none) -> Text {
-  path: Url = "/systems/app/controls/{control}/tests"
+fn note_in(reply: web.Response) -> Text { json.parse(reply.body).at("note").text() }
+
+fn send_failure(tester: web.Client, control: Str, note: Str, key: Str?) -> web.Response {
   body = json.object().put("passed", false).put("note", note).finish()
   headers: List<(Str, Str)> = if key is some(given) { [("idempotency-key", given)] } else { [] }
-  reply = tester.request(path, web.Request { method: "POST", headers, body: :json(body) })
-  saved = json.parse(reply.body).at("note").text()
+  request = web.Request { method: "POST", headers, body: :json(body) }
+  tester.request("/systems/app/controls/{control}/tests", request)
+}
+
+// Records a failure, which has to be saved with its whole note or with `no_room`.
+fn fail_with_note(tester: web.Client, control: Str, note: Str, key: Str? = none) -> web.Response {
+  reply = send_failure(tester, control, note, key)
+  saved = note_in(reply)
   check(reply.status == 201 and (saved == note or saved == no_room), "the reply is wrong")
-  listed = json.parse(tester.get("{path}?limit=1").body).at("items").item(0).at("note").text()
-  check(listed == saved, "the list has another note")
-  saved
+  listed = json.parse(tester.get("/systems/app/controls/{control}/tests?limit=1").body)
+  check(listed.at("items").item(0).at("note").text() == saved, "the list has another note")
+  reply
 }
