@@ -147,6 +147,35 @@ test "so can a test that has failed since the end" with scenarios {
   })
 }
 
+test "a waiver that's suspended on all its days can be reinstated" with scenarios {
+  with_server(() => {
+    bank = cards_bank()
+    w = grant_w(bank)
+    expect bank.record("alerts", "cards", 0, false).status() == 201
+    expect bank.end(w).status() == 200
+    back = reinstate(bank.requester, w)
+    expect back.status() == 200 and back.text_at("status") == "suspended"
+    expect bank.footing(w).json_at("suspended") == spans([(0, 59)])
+  })
+}
+
+test "so can one that the committee left in a circle" with scenarios {
+  with_server(() => {
+    bank = cards_bank()
+    bank.pass("logs", -5)
+    a = bank.grant(on_cards("mfa", 10, 19, [["alerts"], ["logs"]]))
+    b = bank.grant(on_cards("alerts", 10, 19, [["mfa"], ["logs"]]))
+    _ = bank.grant(on_cards("logs", 12, 14, [["review"]]))
+    before = bank.admin.get("/circles")
+    expect before.json_at("circles.0.waivers") == "[\"{a}\",\"{b}\"]"
+    expect before.json_at("circles.0.days") == spans([(12, 14)])
+
+    expect bank.end(a).status() == 200
+    expect reinstate(bank.requester, a).status() == 200
+    expect bank.admin.get("/circles").body == before.body
+  })
+}
+
 // ## The rules that outrank the ticket
 
 // Returns the code of Ann's refusal, which has to leave the waiver as it was.
