@@ -147,6 +147,11 @@ pub fn check(state: State, id: Str, now: Moment) -> Checked {
     )
   }
 
+  // Any end can be taken back, unless another of today's waivers would make its run too long.
+  claim if state.waivers.row(id)?.stage is some(:ended(_, _)) and result.objection is not none {
+    meaning.passes_maximum_anew(register.as_if_reinstated(state, id), id, result.day)
+  }
+
   today = days.day_of(now)
   objection: Objection? = if state.waivers.get(id)?.stage.end() is not none {
     against_reinstating(register.as_if_reinstated(state, id), id, today)
