@@ -1,11 +1,6 @@
 # Notes
 
 ## Open questions about the spec
-- Should every end be open to taking back? The ticket refuses only `not_ended` and `too_late`, but that
-  would let an end and a reinstatement get around rules 3 and 9. The rules are kept, so reinstating can
-  also get 409 `too_long`, `circle` or `no_footing`, as "Taking back an end" says below.
-- Should a maximum that was tightened after a waiver's approval stop its reinstatement? By itself it
-  doesn't, since a new maximum doesn't apply to waivers already approved.
 - With full memory, is it enough that nearly every end and withdrawal is saved without a key? One can
   still get 507 if it takes the waiver's row past 1 KB, which the store then holds in a larger form, or
   if the reserve is running out. Holding every waiver in that form cures the first, but a fifth as many
@@ -25,7 +20,7 @@
 7. Someone who hasn't been given a role sees nothing and changes nothing.
 8. Only an admin changes the catalog or the committee, and only a tester records a test. Only its
    requester withdraws a request, and only they or the committee end a waiver.
-9. A waiver is refused if it would be in a circle, or if it would be in force on none of its days.
+9. A vote to approve is refused if the waiver would be in a circle, or in force on none of its days.
 10. Nobody records a pass that could hold up a waiver that they have already asked for.
 11. No waiver stands on a control on a day when that control failed a test on one of the waiver's
     systems.
@@ -99,13 +94,12 @@ Taking back an end:
   request. Filing, statuses, footing and the reports go by the end.
 - Only the person who ended a waiver may reinstate it, while that end is open and they'd still be allowed
   to end it. It's then approved as it was before, with no new vote, and can be ended again.
-- The refusals come in this order: 404, 409 `not_ended`, 403 for anyone else, 409 `too_late`, and then
-  409 with the first of these three.
+- The refusals come in this order: 404, 409 `not_ended`, 403 for anyone else, 409 `too_late`, and 409
+  `too_long`.
 - It's `too_long` if its run on a system would exceed `max_days`, and has another waiver that was
-  approved or reinstated that day.
-- It's a `circle` if it would be in one on a day after today. Earlier circles stay whatever is done.
-- It has `no_footing` if it would be in force on none of its days, counting those that have passed.
-- As an approval may, it may suspend other waivers, even into a circle of their own.
+  approved or reinstated that day. So a tightened maximum doesn't by itself stop a reinstatement.
+- It comes back even into a circle or with no footing, and is suspended on the days that it has none. As
+  an approval may, it may suspend other waivers too.
 
 Stale passes:
 - `pass_days` is 1 to 3,650, and a `PUT` that leaves it out keeps the control's present value. A new value

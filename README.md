@@ -75,7 +75,7 @@ The role `outsider` takes access away again, even from another admin. Nobody cha
 | `POST /waivers/:id/votes` | committee | `choice` (`approve` or `reject`), and optionally `note` |
 | `POST /waivers/:id/withdraw` | its requester | Takes back a pending request |
 | `POST /waivers/:id/end` | its requester, committee | Ends an approved waiver early. The end is *open* for the rest of that day, unless a member other than its author ends the waiver too, which makes it final |
-| `POST /waivers/:id/reinstate` | whoever ended it, if they still could | Takes that end back with no new vote. It gets 409 `not_ended`, or `too_late` once the end isn't open |
+| `POST /waivers/:id/reinstate` | whoever ended it, if they still could | Takes that end back with no new vote. It gets 409 `not_ended`, `too_late` once the end isn't open, or `too_long` |
 | `GET /waivers/:id`, `GET /waivers/:id/votes` | any role | Its terms, status, `end_confirmed` (who made its end final, and when) and `reinstatements` (who `ended` and `reinstated` it each time, and when), and its votes and tally |
 | `GET /waivers/:id/assessment` | any role | For a pending request: objections, its footing, its runs toward the maximum duration, the circles that it would be in or cause, the waivers that it undermines, each department's peak with and without it, and the `tests_due` that would name it or be for its own control. Like a vote to approve, it goes as if every open end had been taken back, and lists those waivers as `open_ends`. To have one left out, make its end final or wait a day |
 | `GET /waivers/:id/footing` | any role | For an approved waiver: its days in force and suspended, and each outage of a substitute |
@@ -88,8 +88,8 @@ saved, if that control already has a failure on that system dated that day. `own
 first. To clear a failure, record a retest that's dated today, or on any day after the failure's.
 
 A status is `pending`, `lapsed`, `withdrawn`, `rejected`, `scheduled`, `in_force`, `suspended`,
-`expired` or `ended`. A vote to approve or a reinstatement gets 409 while there's an objection:
-`too_long`, `circle` or `no_footing`.
+`expired` or `ended`. A vote to approve gets 409 while there's an objection: `too_long`, `circle` or
+`no_footing`.
 
 A write that repeats an `idempotency-key` header within a day gets the first reply, or 409
 `already_done` if that was too long to keep. After a day, it runs again.
@@ -144,11 +144,11 @@ Votes and reinstatements:
   exactly when the backers outnumber the rest, and rejects when at least half are against.
 - A vote's check passes a request only if it's within the maximum, in no circle, and in force on some
   day. That holds whichever of the open ends are then taken back, even if none is.
-- A reinstatement's check passes a waiver only if it's in no circle after today, and in force on some
-  day. Its run may be past the maximum only if no other waiver in that run was approved or reinstated
-  today. That such a run had already been approved is only tested.
-- Either check says `too_long` or `no_footing` only if that's so. Neither protects other waivers from
-  being suspended, or from being left in a circle of their own.
+  It says `too_long` or `no_footing` only if that's so with all of them taken back.
+- A reinstatement's check refuses a waiver exactly if its run would be past the maximum, and has another
+  waiver that was approved or reinstated today. That any other such run had already been approved is
+  only tested.
+- Neither check protects other waivers from being suspended, or from being left in a circle of their own.
 
 Reports:
 - An assessment's `open_ends` has exactly the waivers whose ends are open. Their order is only tested.
@@ -222,20 +222,20 @@ So there's always an admin.
 - Votes and reinstatements that race or run past midnight, admins who remove each other at once, adding
   an admin by a restart, and crashes and disk failures.
 - On the built program (test/): the largest request, the time that reads take with many of those,
-  a slow vote and a slow reinstatement while others are writing, and, when memory is full, failed tests
+  a slow vote and a reinstatement while others are writing, and, when memory is full, failed tests
   with notes of every size, ends, a withdrawal and an admin's removal.
   slow/many_tests_due.stet, which the gate doesn't run, has 3,200 tests due for 600 waivers each.
 
 Measured by hand, each route answered within half a second with 12,000 approved waivers on 1,000
 systems, and within four seconds with 600 waivers of the largest size tangled in circles. If another
 write lands while a vote searches for circles, the vote searches again, and other writes wait for it.
-A reinstatement makes the same search. Its list has no limit, and with 4,000 entries a waiver's reply
+A reinstatement makes no search. Its list has no limit, and with 4,000 entries a waiver's reply
 was 800 KB and took 11 ms.
 A pass goes through its tester's own requests, which took half a second with 50,000 of the largest.
 
 The search grows steeply with the number of suspended waivers that all lean on each other. It took
 three seconds with 1,200 of them on one system. With 2,000 it ran out of memory, and then `GET /circles`
-fails for those days, as does approving or reinstating a waiver that leads to them. An assessment has
+fails for those days, as does approving a request that leads to them. An assessment has
 more memory, and still answered.
 
 An assessment's `tests_due` has no pages. With 600 waivers of the largest size on the same substitutes

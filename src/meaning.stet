@@ -603,14 +603,6 @@ pub spec fn passes_maximum_anew(state: State, id: Str, today: Int) -> Bool {
     }
 }
 
-pub spec fn will_be_in_circle(state: State, id: Str, today: Int) -> Bool {
-  any ring: List<Text> {
-    any day: Day {
-      today < day and is_circle(state, ring, day, today) and ring[0] == id
-    }
-  }
-}
-
 // ## Exposure
 
 // The risk that the waiver under `id` puts on a department, if it names any of its systems.

@@ -335,8 +335,7 @@ fn Model.against(self, waiver: Granted) -> Text? {
     if has_grown and length > @max_days[control] { return "too_long" }
   }
 
-  if @circles(@today + 1, waiver.stop).any((ids, _) => ids.has(waiver.id)) { return "circle" }
-  if stretches(day => @is_in_force(waiver, day)).is_empty() { "no_footing" } else { none }
+  none
 }
 
 // Whether a waiver of this person's could stand on this result, if it's a pass.
@@ -617,7 +616,7 @@ fn take_back(staffed: Staffed, edit model: Model, at: Int, name: Str) {
   }
 }
 
-// Ends a waiver, lets something happen that its being over allows, and tries to take the end back.
+// Ends a waiver, lets something happen that bears on it, and tries to take the end back.
 fn end_by_mistake(staffed: Staffed, edit model: Model, edit rng: random.Rng, at: Int, name: Str) {
   end(staffed, edit model, at, name)
   ask = copy model.waivers[at].ask
@@ -642,6 +641,12 @@ fn end_by_mistake(staffed: Staffed, edit model: Model, edit rng: random.Rng, at:
 
   if rng.below(4) == 0 { end(staffed, edit model, at, pick(edit rng, people, 1)[0]) }
   for _ in 0..model.waiting.size { hold_vote(staffed, edit model, edit rng) }
+
+  // Those votes left room for this waiver, unless the maximum is tightened now.
+  if rng.below(3) == 0 {
+    set_limits(staffed.bank, edit model, ask.control, 4, model.min_break_days[ask.control])
+  }
+
   take_back(staffed, edit model, at, name)
 }
 

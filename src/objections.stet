@@ -91,39 +91,6 @@ pub fn is_too_long_to_reinstate(state: State, id: Str, today: Day) -> Bool {
     .any(run => run.is_too_long() and register.has_newcomer(state, id, terms.control, run, today))
 }
 
-// With the waiver reinstated, as it is in `trial`, there's no objection only if it joins no waiver
-// of today's past the maximum, is in no circle after today, and is in force on some day.
-spec fn is_right_to_reinstate(objection: Objection?, trial: State, id: Str, today: Day) -> Bool {
-  match objection {
-    none => not meaning.passes_maximum_anew(trial, id, today)
-      and not meaning.will_be_in_circle(trial, id, today)
-      and meaning.is_ever_in_force(trial, id, today)
-    some(:too_long) => meaning.passes_maximum_anew(trial, id, today)
-    some(:no_footing) => not meaning.is_ever_in_force(trial, id, today)
-    some(:circle) => true
-  }
-}
-
-// Others may have been approved since the end, on the word that this waiver was over. `trial` has
-// it as reinstated.
-fn against_reinstating(trial: State, id: Str, today: Day) -> Objection? {
-  claim is_right_to_reinstate(result, trial, id, today)
-
-  if is_too_long_to_reinstate(trial, id, today) { return :too_long }
-
-  // The days up to today are waived either way, so a refusal would undo no circle on those.
-  (terms, waived) = register.granted(trial, id)
-  if today < waived.last {
-    regained = Span { first: max(waived.first, today + 1), last: waived.last }
-    found = register.circles_from(trial, [id], regained, today)
-    if found.any(circle => circle.waivers.has(id)) { return :circle }
-  }
-
-  standing = register.footing_of(trial, terms, waived, today)
-  prove every span in standing.in_force { days.covers(standing.in_force, span.first) }
-  if standing.in_force.is_empty() { :no_footing } else { none }
-}
-
 // The first objection to approving or reinstating a waiver, as of one revision of the data and one
 // day. Only `check` can make one of these.
 pub type Checked {
@@ -133,11 +100,17 @@ pub type Checked {
   pub readonly objection: Objection?,
 }
 
-// The waiver has to be an open request, or to have been ended today.
+// The waiver has to be an open request, or to have an open end.
 pub fn check(state: State, id: Str, now: Moment) -> Checked {
   claim result.id == id and result.revision == state.revision and result.day == days.day_of(now)
+
+  // Any end can be taken back, unless another of today's waivers would make its run too long.
   claim if state.waivers.row(id)?.stage is some(:ended(_, _)) {
-    is_right_to_reinstate(result.objection, register.as_if_reinstated(state, id), id, result.day)
+    if meaning.passes_maximum_anew(register.as_if_reinstated(state, id), id, result.day) {
+      result.objection == some(:too_long)
+    } else {
+      result.objection is none
+    }
   } else {
     is_right(
       result.objection,
@@ -147,14 +120,10 @@ pub fn check(state: State, id: Str, now: Moment) -> Checked {
     )
   }
 
-  // Any end can be taken back, unless another of today's waivers would make its run too long.
-  claim if state.waivers.row(id)?.stage is some(:ended(_, _)) and result.objection is not none {
-    meaning.passes_maximum_anew(register.as_if_reinstated(state, id), id, result.day)
-  }
-
   today = days.day_of(now)
   objection: Objection? = if state.waivers.get(id)?.stage.end() is not none {
-    against_reinstating(register.as_if_reinstated(state, id), id, today)
+    trial = register.as_if_reinstated(state, id)
+    if is_too_long_to_reinstate(trial, id, today) { :too_long } else { none }
   } else {
     trial = register.as_if_approved(register.without_open_ends(state, today), id, now)
     review(trial, id, today).objections().first()

@@ -1,4 +1,4 @@
-// Taking back an end. The first seven tests are the ticket's cases.
+// Taking back an end.
 import tasks
 import time
 import server/scenarios { anonymous, kill, start }
@@ -176,7 +176,7 @@ test "so can one that the committee left in a circle" with scenarios {
   })
 }
 
-// ## The rules that outrank the ticket
+// ## The rules that an end doesn't get around
 
 // Returns the code of Ann's refusal, which has to leave the waiver as it was.
 fn refusal_of(bank: Bank, id: Str) -> Text {
@@ -226,20 +226,20 @@ test "ending and reinstating doesn't get a circle approved" with scenarios {
   })
 }
 
-test "a waiver that would be in force on none of its days isn't reinstated" with scenarios {
+test "a requester can't give their ended waiver the footing that it lacks" with scenarios {
   with_server(() => {
     bank = cards_bank()
     w = grant_w(bank, first: 10)
     expect bank.end(w).status() == 200
     expect bank.record("alerts", "cards", 0, false).status() == 201
-    expect refusal_of(bank, w) == "no_footing"
 
-    // Nor can its requester give it the footing that it lacks.
     bank.make_requester_a("tester")
     own_pass = Bank { ..bank, tester: bank.requester }.record("alerts", "cards", 0, true)
     expect own_pass.text_at("error") == "own_waiver"
-    bank.pass("alerts", 0)
     expect reinstate(bank.requester, w).text_at("status") == "scheduled"
+    expect bank.footing(w).json_at("suspended") == spans([(10, 59)])
+    bank.pass("alerts", 0)
+    expect bank.footing(w).json_at("in_force") == spans([(10, 59)])
   })
 }
 

@@ -415,19 +415,18 @@ test "a tighter maximum alone doesn't stop a reinstatement" {
   expect objection_in(with_ended([granted(mfa, 10, 11)], max_days: 5)) == some(:too_long)
 }
 
-test "only a circle on a day that's given back stops a reinstatement" {
+test "a circle doesn't stop a reinstatement" {
   for day in 1..=10 {
-    objection = objection_in(with_ended([granted(alerts, day, day, now)]))
-    expect if 5 < day <= 9 { objection == some(:circle) } else { objection is none }
+    expect objection_in(with_ended([granted(alerts, day, day, now)])) is none
   }
 }
 
-test "a reinstated waiver needs footing on one of its days, which may have passed" {
+test "a reinstated waiver needs no footing" {
   var state = with_ended()
   state.tests.put((alerts, app, 1, "2"), result(false))
   expect objection_in(state) is none
   state.tests.put((alerts, app, 0, "3"), result(false))
-  expect objection_in(state) == some(:no_footing)
+  expect objection_in(state) is none
 }
 
 fn reinstate(edit state: State, by: Signature) {

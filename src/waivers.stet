@@ -20,7 +20,7 @@ pub fn add_routes(edit router: http.Router<Text>) {
   router.write("POST /waivers/:id/withdraw", withdraw)
   router.write("POST /waivers/:id/end", end)
 
-  // Like a vote, this may have to search for circles inside its change.
+  // Its change goes through every waiver of the same control, which may take over the usual second.
   router.with(http.Options { time_limit: 60s }, group => {
     group.write("POST /waivers/:id/reinstate", reinstate)
   })
@@ -228,13 +228,6 @@ fn not_running() -> error.Error {
 }
 
 fn reinstate(by: Insider, request: Request, id: Str) -> Response {
-  // Other writers wait for a change, so the search for circles is done beforehand.
-  now = Clock.now()
-  ahead = database.read(request, state => {
-    is_in_time = error.found(state.waivers.get(id)).has_open_end(days.day_of(now))
-    if is_in_time { some(objections.check(state, id, now)) } else { none }
-  })
-
   database.write(request, by.caller, (state, tx) => {
     access.permit(tx, :take_part)
     today = days.day_of(tx.now)
@@ -251,7 +244,7 @@ fn reinstate(by: Insider, request: Request, id: Str) -> Response {
       fail error.conflict("this end has been made final, or its day is over", code: "too_late")
     }
 
-    checked = objections.check_again(state, id, tx.now, ahead)
+    checked = objections.check(state, id, tx.now)
     if checked.objection is some(objection) { fail objection.as_error() }
     state.last_check.put(0, checked)
 

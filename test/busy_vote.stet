@@ -1,5 +1,5 @@
-// A vote or a reinstatement has to get through while others are writing, even if its search for
-// circles takes longer than the second that a change usually gets.
+// A vote has to get through while others are writing, even if its search for circles takes longer
+// than the second that a change usually gets. So does a reinstatement among the same waivers.
 import error
 import settings
 import tasks
