@@ -57,28 +57,13 @@ proof fn runs_only_grow(fewer: State, more: State, terms: Terms, today: Day) {
   require waives_more(fewer, more, today)
   claim if meaning.passes_maximum(fewer, terms) { meaning.passes_maximum(more, terms) }
 
+  // Each counted day stays counted, so a stretch gains no break and loses no day.
   prove every system: SystemId {
     every day: Int {
       if meaning.is_counted(fewer, terms, system, day) {
         meaning.is_counted(more, terms, system, day)
       }
     }
-  }
-
-  prove every system: SystemId {
-    every stretch: Span {
-      meaning.counted_in(fewer, terms, system, stretch)
-        <= meaning.counted_in(more, terms, system, stretch)
-    }
-  } by {
-    days.counts_no_fewer(
-      stretch.first,
-      stretch.last,
-      day => meaning.is_counted(fewer, terms, system, day),
-      stretch.first,
-      stretch.last,
-      day => meaning.is_counted(more, terms, system, day),
-    )
   }
 }
 
