@@ -16,7 +16,8 @@ pub fn add_routes(edit router: http.Router<Text>) {
   router.read("GET /waivers/:id/votes", list)
 
   // A time limit lets the change go past its usual second, in case it has to search for circles.
-  router.with(http.Options { time_limit: 60s }, group => {
+  // A request may compute for 40 times its `cpu` in all, so this lets it use the whole minute.
+  router.with(http.Options { time_limit: 60s, cpu: 1500ms }, group => {
     group.write("POST /waivers/:id/votes", vote)
   })
 }
