@@ -143,8 +143,8 @@ Votes and reinstatements:
 - A tally counts the saved votes of those on the committee, leaving out the requester. It approves
   exactly when the backers outnumber the rest, and rejects when at least half are against.
 - A vote's check passes a request only if it's within the maximum, in no circle, and in force on some
-  day. That holds whichever of the open ends are then taken back, even if none is.
-  It says `too_long` or `no_footing` only if that's so with all of them taken back.
+  day. That holds whichever of the open ends are then taken back, even if none is. It says `too_long`
+  or `no_footing` only if that's so with all of them taken back.
 - A reinstatement's check refuses a waiver exactly if its run would be past the maximum, and has another
   waiver that was approved or reinstated today. That any other such run had already been approved is
   only tested.
@@ -229,6 +229,8 @@ So there's always an admin.
 Measured by hand, each route answered within half a second with 12,000 approved waivers on 1,000
 systems, and within four seconds with 600 waivers of the largest size tangled in circles. If another
 write lands while a vote searches for circles, the vote searches again, and other writes wait for it.
+With 500 waivers of the largest size whose ends were all open, an assessment and a vote each took under
+0.2 s, as they did with none.
 A reinstatement makes no search. Its list has no limit, and with 4,000 entries a waiver's reply
 was 800 KB and took 11 ms.
 A pass goes through its tester's own requests, which took half a second with 50,000 of the largest.
