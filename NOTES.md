@@ -1,15 +1,14 @@
 # Notes
 
 ## Open questions about the spec
-- With full memory, is it enough that nearly every end and withdrawal is saved without a key? One can
-  still get 507 if it takes the waiver's row past 1 KB, which the store then holds in a larger form, or
-  if the reserve is running out. Holding every waiver in that form cures the first, but a fifth as many
-  small requests would fit.
+There are none.
 
 ## Rules that must always hold
 1. A waiver is in force only on days when one complete set of its substitutes is really operating on
-   every one of its systems.
-2. Waivers never justify each other in a circle.
+   every one of its systems. So it never stands on a control that failed a test on one of them that
+   day, nor, today or on a past day, on a stale pass.
+2. Waivers never justify each other in a circle. A vote to approve is refused if the waiver would be in
+   a circle, or in force on none of its days.
 3. No approval lets a control's waived days on a system exceed its maximum without a full break,
    however the time is split between waivers and whatever they're called.
 4. The peak exposure that the committee sees is never lower than the exposure on any day of the period.
@@ -17,24 +16,20 @@
    on their own.
 6. The record is never rewritten: what was asked, what was decided, each end that was taken back or
    made final and what the tests found all stay, with who did each and when.
-7. Someone who hasn't been given a role sees nothing and changes nothing.
-8. Only an admin changes the catalog or the committee, and only a tester records a test. Only its
-   requester withdraws a request, and only they or the committee end a waiver.
-9. A vote to approve is refused if the waiver would be in a circle, or in force on none of its days.
-10. Nobody records a pass that could hold up a waiver that they have already asked for.
-11. No waiver stands on a control on a day when that control failed a test on one of the waiver's
-    systems.
-12. There is always an admin, even if two try to remove each other at once.
-13. No waiver is in force, today or on a past day, on the strength of a stale pass.
-14. Changing `pass_days` never changes how an earlier day is judged.
-15. If only time passes, no waiver is suspended for a stale pass sooner than `GET /tests-due` warned.
-16. Nobody takes back an end that someone else made.
-17. Reinstating never changes any waiver's footing for today or an earlier day.
-18. Once a committee member has ended a waiver, nobody else can bring it back.
-19. Ending a waiver never changes an assessment, apart from `open_ends`, or the objections to a vote,
-    while that end is open.
-20. A pass that's entered after a failure's day, and dated on or before that day, never undoes that
+7. Someone who hasn't been given a role sees nothing and changes nothing. Only an admin changes the
+   catalog or the committee, and only a tester records a test. Only its requester withdraws a request,
+   and only they or the committee end a waiver.
+8. There is always an admin, even if two try to remove each other at once.
+9. Nobody records a pass that could hold up a waiver that they have already asked for.
+10. A pass that's entered after a failure's day, and dated on or before that day, never undoes that
     failure.
+11. Changing `pass_days` never changes how an earlier day is judged, and reinstating never changes any
+    waiver's footing for today or an earlier day.
+12. If only time passes, no waiver is suspended for a stale pass sooner than `GET /tests-due` warned.
+13. Nobody takes back an end that someone else made, and once a committee member has ended a waiver,
+    nobody else can bring it back.
+14. Ending a waiver never changes an assessment, apart from `open_ends`, or the objections to a vote,
+    while that end is open.
 
 ## Other rules that a user would notice
 Requests and votes:
@@ -43,12 +38,15 @@ Requests and votes:
 - A request lapses if it's undecided after its last day. If it's approved after its first day, it
   starts on the day of approval.
 - The committee decides by a majority of its members, leaving out the requester. Half of the voters are
-  enough to reject. A member may change their vote until the decision.
-- Only current members' votes count. A decision is made only as a vote is cast, so if a change to the
-  committee leaves a majority, one of that majority has to vote again.
+  enough to reject.
+- A member may change their vote until the decision. The new vote replaces the earlier one and its note.
+- Only current members' votes count, though a former member's stays listed. A decision is made only as
+  a vote is cast, so if a change to the committee leaves a majority, one of that majority has to vote
+  again.
 - A request with no footing on some of its days can be approved, and is suspended on those days.
 - The committee may approve a waiver that suspends another, even if that leaves other waivers in a
   circle, where they're all suspended. It's shown both beforehand.
+- A request can be approved even if its assessment is too large to show.
 
 The maximum duration:
 - A waiver's days count from the first that it asked for, even if it's approved later or is suspended.
@@ -98,6 +96,7 @@ Taking back an end:
   `too_long`.
 - It's `too_long` if its run on a system would exceed `max_days`, and has another waiver that was
   approved or reinstated that day. So a tightened maximum doesn't by itself stop a reinstatement.
+  But after one, only the first of two ended waivers in one run may be able to come back.
 - It comes back even into a circle or with no footing, and is suspended on the days that it has none. As
   an approval may, it may suspend other waivers too.
 
@@ -111,7 +110,8 @@ Stale passes:
 - Footing shows that as an outage with the cause `stale`, except on days that are `waived`,
   `failed_test` or `untested`.
 - Days after today assume that tests will be made on time. So a later day that isn't waived is `stale`
-  exactly if today is. While a control is waived today, no later day is `stale`.
+  exactly if today is. While a control is waived today, no later day is `stale`. So waiving a stale
+  control today makes later days look tested, and only the tests that are due warn of it.
 
 The tests that are due:
 - `GET /tests-due` says what happens if the days pass and no more results are recorded.
@@ -130,10 +130,12 @@ People:
   end it, and may record any failure.
 - Their pass gets 403 `own_waiver`, and isn't saved, if a waiver of theirs names that system, has that
   control in any set of substitutes, and is pending, or has an open end and so could be reinstated, or
-  waives any day from the pass's day onward. A request that has lapsed isn't pending. Results already
-  saved still count, whoever recorded them.
+  waives any day from the pass's day onward. A request that has lapsed isn't pending.
+- A pass counts if its tester asks for a waiver afterward, or if it holds up only someone else's.
 - An admin may give anyone else any role, including another admin and including `outsider`. Changing
   one's own role gets 403. An admin can't vote or record a test, but is trusted to choose who does.
+- An admin may file a request, and is trusted with the limits on their own waiver. Who changed a setting
+  isn't recorded.
 - Giving someone another role refuses any write of theirs that's under way.
 - Anyone can sign up under any free name, even one that looks like a colleague's. So an admin has to ask
   a person for their account's id before giving it a role.
@@ -144,7 +146,8 @@ Limits:
   votes, reinstatements and passes then get 507 until it's given more.
 - A failed test is then saved from a small reserve, with or without an `idempotency-key`, until that
   runs out too. If there's no room for its note, it's saved with the note "(no room for the note)".
-- With full memory, an end or a withdrawal may have to be sent without its key. A key lasts only a day.
+- With full memory, an end or a withdrawal may have to be sent without its key. Even then it may
+  get 507, if it takes the waiver's row past 1 KB or the reserve runs out. The remedy is more memory.
 - An id has 1 to 64 lower-case letters, digits and hyphens. A waiver names at most 50 systems and 8 sets
   of 8 controls. A title has at most 200 bytes, a note or a reason 4,000, and `max_days` is at most
   36,500.
