@@ -1,5 +1,5 @@
 import tasks
-import server/scenarios { TestClient, anonymous, start, stored_rows }
+import server/scenarios { TestClient, anonymous, kill, start, stored_rows }
 import ./scenes { Ask, call_slowly, give_role, healthy_bank, hire, sign_up, signed_in, with_server }
 
 test "someone sees nothing before they have a role, or after they lose it" with scenarios {
@@ -157,5 +157,20 @@ test "a new password ends the old sessions" with scenarios {
     changed = ann.put("/password", `{"old_password":"ann password","password":"a better one"}`)
     expect ann.get("/people").status() == 401
     expect anonymous().with_login(changed).get("/people").status() == 200
+  })
+}
+
+test "logging out ends only that session, and a restart doesn't bring it back" with scenarios {
+  with_server(() => {
+    expect anonymous().get("/healthz").status() == 200
+    first = hire(signed_in("root"), "ann", "requester").client
+    second = signed_in("ann")
+    expect first.post("/logout", "").status() == 204
+    for _ in 0..2 {
+      expect first.get("/waivers").status() == 401
+      expect second.get("/waivers").status() == 200
+      kill()
+      start([])
+    }
   })
 }

@@ -3,8 +3,8 @@ import tasks
 import time
 import server/scenarios { anonymous, kill, start }
 import ./scenes {
-  Bank, cards_bank, date, dates, due_test, give_role, grant_w, hire, list_of, on_cards, pass_days,
-  peak_of, refusal, reinstate, sign_up, spans, with_server,
+  Bank, cards_bank, date, dates, due_test, end_as, give_role, grant_w, hire, list_of, on_cards,
+  pass_days, peak_of, refusal, reinstate, sign_up, spans, with_server,
 }
 
 test "a reinstated waiver is as it was, and shows the end that was taken back" with scenarios {
@@ -99,6 +99,21 @@ test "a reinstated waiver can be ended and reinstated again" with scenarios {
       expect twice.text_at("reinstatements.{at}.ended.name") == name
       expect twice.text_at("reinstatements.{at}.reinstated.name") == name
     }
+  })
+}
+
+test "an end that's repeated with its key doesn't end a reinstated waiver" with scenarios {
+  with_server(() => {
+    bank = cards_bank()
+    w = grant_w(bank)
+    with_key = bank.requester.with_header("idempotency-key", "key")
+    ended = end_as(with_key, w)
+    expect ended.text_at("status") == "ended"
+    expect reinstate(bank.requester, w).status() == 200
+
+    repeated = end_as(with_key, w)
+    expect repeated.status() == 200 and repeated.body == ended.body
+    expect bank.status(w) == "in_force"
   })
 }
 
@@ -212,6 +227,17 @@ test "a waiver that was approved under a longer maximum can be reinstated" with 
     expect bank.admin.put("/controls/mfa", `{"title":"t","max_days":30}`).status() == 200
     expect bank.end(w).status() == 200
     expect reinstate(bank.requester, w).json_at("waived") == dates(0, 59)
+  })
+}
+
+test "under a tighter maximum, only the first of a run's two waivers comes back" with scenarios {
+  with_server(() => {
+    bank = cards_bank()
+    (first, second) = (bank.grant(on_cards(last: 29)), bank.grant(on_cards(first: 30)))
+    expect bank.admin.put("/controls/mfa", `{"title":"t","max_days":45}`).status() == 200
+    expect bank.end(first).status() == 200 and bank.end(second).status() == 200
+    expect reinstate(bank.requester, first).status() == 200
+    expect refusal(reinstate(bank.requester, second)) == "409 too_long"
   })
 }
 

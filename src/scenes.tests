@@ -77,6 +77,7 @@ pub fn Bank.make_requester_a(self, role: Str) {
 // A request for a waiver. Its days are counted from the scene's first.
 pub data Ask {
   title: Text = "A waiver",
+  reason: Text? = none,
   control: Text = "a",
   systems: List<Text> = ["app"],
   first: Int = 0,
@@ -86,7 +87,7 @@ pub data Ask {
 }
 
 pub fn Ask.body(self) -> Text {
-  json.object()
+  fields = json.object()
     .put("title", @title)
     .put("control", @control)
     .put("systems", @systems)
@@ -94,7 +95,7 @@ pub fn Ask.body(self) -> Text {
     .put("last_day", date(@last))
     .put("risk", @risk)
     .put("substitutes", @substitutes)
-    .finish()
+  if @reason is some(reason) { fields.put("reason", reason).finish() } else { fields.finish() }
 }
 
 pub fn Bank.ask(self, ask: Ask) -> Reply { @requester.post("/waivers", ask.body()) }

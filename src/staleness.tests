@@ -1,5 +1,8 @@
 import server/scenarios { kill, start }
-import ./scenes { Bank, cards_bank, date, dates, on_cards, pass_days, spans, with_server }
+import ./scenes {
+  Bank, cards_bank, date, dates, due_test, list_of, on_cards, pass_days, refusal, spans,
+  with_server,
+}
 
 // Each outage of a waiver's substitutes, as its control, its cause and its days.
 fn outages(bank: Bank, id: Str) -> List<Text> {
@@ -64,6 +67,21 @@ test "after a waiver, only a pass dated after its last day will do" with scenari
 
     bank.pass("alerts", 20)
     expect is_in_force_on(bank, w, [(0, 9), (20, 59)])
+  })
+}
+
+test "waiving a stale control today hides that from later days, but not from the tests that are due"
+    with scenarios {
+  with_server(() => {
+    bank = cards_bank()
+    bank.set_pass_days("alerts", 3)
+    w = bank.file(on_cards(first: 1))
+    expect refusal(bank.approve(w)) == "409 no_footing"
+
+    _ = bank.grant(on_cards("alerts", 0, 0, [["review"]]))
+    expect bank.approve(w).status() == 200
+    expect is_in_force_on(bank, w, [(1, 59)])
+    expect bank.tests_due() == list_of([due_test("alerts", 1, "stale", [(w, 1)])])
   })
 }
 

@@ -1,7 +1,9 @@
 import tasks
 import time
 import server/scenarios
-import ./scenes { Ask, cast, give_role, healthy_bank, hire, pass_days, spans, with_server }
+import ./scenes {
+  Ask, cards_bank, cast, give_role, healthy_bank, hire, on_cards, pass_days, spans, with_server,
+}
 
 test "two of three members approve, and then the voting is closed" with scenarios {
   with_server(() => {
@@ -57,6 +59,32 @@ test "the vote of someone who has left the committee doesn't count" with scenari
     expect give_role(bank.admin, di.id, "requester").status() == 200
     expect bank.approve(id).json_at("tally") == `{"voters":2,"approve":1,"reject":0}`
     expect bank.status(id) == "pending"
+  })
+}
+
+test "a new vote replaces a member's earlier one, and only a vote decides" with scenarios {
+  with_server(() => {
+    bank = cards_bank()
+    (di, ed) = (hire(bank.admin, "di", "committee"), hire(bank.admin, "ed", "committee"))
+    id = bank.file(on_cards())
+    path: Text = "/waivers/{id}/votes"
+    expect di.client.post(path, `{"choice":"reject","note":"unsafe"}`).status() == 200
+    expect bank.admin.get(path).text_at("votes.0.note") == "unsafe"
+
+    expect cast(di.client, id, "approve").status() == 200
+    changed = bank.admin.get(path)
+    expect changed.int_at("votes.size") == 1
+    expect changed.text_at("votes.0.choice") == "approve" and changed.text_at("votes.0.note") == ""
+
+    // This leaves Cy's vote as a majority, beside Di's that no longer counts.
+    expect give_role(bank.admin, di.id, "requester").status() == 200
+    expect bank.approve(id).status() == 200
+    expect give_role(bank.admin, ed.id, "requester").status() == 200
+    expect bank.status(id) == "pending"
+    left = bank.admin.get(path)
+    expect left.int_at("votes.size") == 2
+    expect left.json_at("tally") == `{"voters":1,"approve":1,"reject":0}`
+    expect bank.approve(id).text_at("waiver.status") == "in_force"
   })
 }
 

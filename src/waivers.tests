@@ -1,5 +1,11 @@
 import server/scenarios
-import ./scenes { Ask, date, dates, healthy_bank, open_bank, pass_days, with_server }
+import ./scenes {
+  Ask, cards_bank, date, dates, healthy_bank, on_cards, open_bank, pass_days, with_server,
+}
+
+fn ids_in(page: scenarios.Reply) -> List<Text> {
+  List.filled_by(page.int_at("items.size"), at => page.text_at("items.{at}.id"))
+}
 
 test "a request is saved as it was made" with scenarios {
   with_server(() => {
@@ -37,6 +43,32 @@ test "a request that makes no sense is refused, with the field at fault" with sc
     }
 
     expect bank.admin.get("/waivers").int_at("items.size") == 0
+  })
+}
+
+test "a request may have the longest title and reason and the most sets, and no more"
+    with scenarios {
+  with_server(() => {
+    bank = cards_bank()
+    largest = Ask {
+      ..on_cards(last: 9),
+      title: "é".repeat(100),
+      reason: "r".repeat(4_000),
+      substitutes: List.filled(8, ["alerts"]),
+    }
+
+    filed = bank.ask(largest)
+    expect filed.status() == 201
+    for (ask, field) in [
+      (Ask { ..copy largest, title: largest.title + "t" }, "title"),
+      (Ask { ..copy largest, reason: "r".repeat(4_001) }, "reason"),
+      (Ask { ..copy largest, substitutes: List.filled(9, ["alerts"]) }, "substitutes"),
+    ] {
+      refused = bank.ask(ask)
+      expect refused.status() == 400 and refused.text_at("field") == field
+    }
+
+    expect ids_in(bank.admin.get("/waivers")) == [filed.text_at("id")]
   })
 }
 
@@ -80,6 +112,23 @@ test "a request lapses after its last day, and the list can be narrowed by statu
     for (status, id) in [("lapsed", short), ("pending", long)] {
       listed = bank.admin.get("/waivers?status={status}")
       expect listed.int_at("items.size") == 1 and listed.text_at("items.0.id") == id
+    }
+  })
+}
+
+test "the latest request is listed first, and a new one doesn't shift the next page"
+    with scenarios {
+  with_server(() => {
+    bank = cards_bank()
+    (p, q, r) = (bank.file(on_cards()), bank.file(on_cards()), bank.file(on_cards()))
+    first = bank.requester.get("/waivers?limit=2")
+    expect ids_in(first) == [r, q]
+
+    _ = bank.file(on_cards())
+    second = bank.requester.get("/waivers?limit=2&cursor={first.text_at("next")}")
+    expect ids_in(second) == [p] and second.json_at("next") == "null"
+    for query in ["limit=0", "limit=201", "status=open"] {
+      expect bank.requester.get("/waivers?{query}").status() == 400
     }
   })
 }
