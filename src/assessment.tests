@@ -1,6 +1,6 @@
 import server/scenarios
 import ./scenes {
-  Ask, cards_bank, dates, due_test, healthy_bank, list_of, on_cards, pass_days, peak_of, spans,
+  Ask, cards_bank, dates, due_test, healthy_bank, list_of, on_cards, advance_days, peak_of, spans,
   with_server,
 }
 
@@ -38,7 +38,7 @@ test "an assessment gives every objection, and what's behind it" with scenarios 
     id = bank.file(Ask { first: 10, last: 30 })
     _ = bank.grant(Ask { last: 9 })
     other = bank.grant(Ask { control: "b", first: 10, last: 30, substitutes: [["a"]] })
-    pass_days(12)
+    advance_days(12)
 
     shown = bank.assess(id)
     expect shown.json_at("objections") == `["too_long","circle","no_footing"]`

@@ -1,5 +1,5 @@
 import server/scenarios { kill, start }
-import ./scenes { pass_days, signed_in, sign_up, with_server }
+import ./scenes { advance_days, signed_in, sign_up, with_server }
 
 const mfa = `{"title":"Two-factor login","max_days":90}`
 
@@ -56,7 +56,7 @@ test "correcting a control's title loosens nothing" with scenarios {
     admin = signed_in("root")
     strict = mfa.replace("90", `90,"pass_days":10,"min_break_days":7`)
     expect admin.put("/controls/review", strict).int_at("pass_days") == 10
-    pass_days(1)
+    advance_days(1)
     kept = admin.put("/controls/review", mfa)
     expect kept.int_at("pass_days") == 10 and kept.int_at("min_break_days") == 7
     expect admin.put("/controls/mfa", mfa).json_at("pass_days") == "null"

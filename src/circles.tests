@@ -1,6 +1,6 @@
 import tasks
 import server/scenarios
-import ./scenes { Ask, date, healthy_bank, pass_days, spans, with_server }
+import ./scenes { Ask, date, healthy_bank, advance_days, spans, with_server }
 
 test "a waiver that would close a circle on even one day is refused" with scenarios {
   with_server(() => {
@@ -32,7 +32,7 @@ test "a circle that appears when a fallback fails is found, and suspends both" w
     expect bank.status(one) == "in_force" and bank.status(two) == "in_force"
     expect bank.admin.get("/circles").json_at("circles") == "[]"
 
-    pass_days(2)
+    advance_days(2)
     _ = bank.record("d", "app", 2, false)
     expect bank.status(one) == "suspended" and bank.status(two) == "suspended"
     found = bank.admin.get("/circles?first_day={date(0)}")

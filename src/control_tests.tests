@@ -3,7 +3,7 @@ import tasks
 import server/scenarios { kill, start }
 import ./scenes {
   Ask, Bank, call_slowly, cards_bank, cast, date, due_test, give_role, grant_w, healthy_bank, hire,
-  list_of, open_bank, pass_days, refusal, spans, with_server,
+  list_of, open_bank, advance_days, refusal, spans, with_server,
 }
 
 const path = "/systems/app/controls/a/tests"
@@ -100,9 +100,9 @@ test "a request stops its requester's pass for as long as it's pending" with sce
       "withdrawn" => _ = bank.requester.post("/waivers/{id}/withdraw", "")
       "rejected" => _ = cast(bank.chair, id, "reject")
       else => {
-        pass_days(9)
+        advance_days(9)
         expect ann.record("b", "app", 9, true).text_at("error") == "own_waiver"
-        pass_days(1)
+        advance_days(1)
       }
     }
 
@@ -118,10 +118,10 @@ test "a waiver that's over still stops a pass that's dated by its last waived da
     ended = bank.grant(Ask { substitutes: [["c"]] })
     never_ran = bank.grant(Ask { first: 5, substitutes: [["d"]] })
     ann = with_ann_testing(bank)
-    pass_days(2)
+    advance_days(2)
     for id in [ended, never_ran] { expect bank.end(id).status() == 200 }
 
-    pass_days(2)
+    advance_days(2)
     for (control, last) in [("b", 3), ("c", 2)] {
       for day in [-9, last] { expect ann.record(control, "app", day, true).status() == 403 }
       expect ann.record(control, "app", last + 1, true).status() == 201
@@ -143,7 +143,7 @@ test "a waiver that's ended before it starts stops a pass until that day is over
     expect ann.record("c", "app", 0, true).status() == 201
     expect ann.record("b", "app", -1, false).status() == 201
 
-    pass_days(1)
+    advance_days(1)
     expect ann.record("b", "app", 0, true).status() == 201
   })
 }
@@ -213,7 +213,7 @@ test "a failure closes its own day to late passes, for that control and system" 
     bank = healthy_bank()
     _ = bank.grant(Ask {})
     for passed in [true, false, true] { expect bank.record("b", "app", 0, passed).status() == 201 }
-    pass_days(2)
+    advance_days(2)
     expect refusal(bank.record("b", "app", 0, true)) == "409 failed_that_day"
     expect refusal(with_ann_testing(bank).record("b", "app", 0, true)) == "403 own_waiver"
     for (control, system, day) in [
@@ -234,7 +234,7 @@ test "a pass that's still being sent when a failure's day ends is late" with sce
     bank = open_bank()
     expect bank.record("a", "app", 0, false).status() == 201
     body = "\{\"passed\":true,\"day\":\"{date(0)}\"}"
-    reply = call_slowly(bank.tester, "POST", path, body, () => pass_days(1))
+    reply = call_slowly(bank.tester, "POST", path, body, () => advance_days(1))
     expect refusal(reply) == "409 failed_that_day"
   })
 }

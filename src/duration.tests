@@ -2,7 +2,7 @@ import json
 import tasks
 import server/scenarios
 import ./scenes {
-  Ask, Bank, date, dates, healthy_bank, pass_days, peak_of, signed_in, spans, with_server,
+  Ask, Bank, date, dates, healthy_bank, advance_days, peak_of, signed_in, spans, with_server,
 }
 
 fn span(first: Day, last: Day) -> Span { Span { first, last } }
@@ -32,7 +32,7 @@ test "back-to-back waivers count as one, whatever else differs" with scenarios {
   with_server(() => {
     bank = healthy_bank()
     _ = bank.grant(Ask { systems: ["app", "cards"], last: 19 })
-    pass_days(20)
+    advance_days(20)
     renewal = Ask { title: "Another name", systems: ["fx", "cards"], first: 20, last: 30 }
     expect bank.ask(renewal).text_at("error") == "too_long"
     expect bank.ask(Ask { ..renewal, last: 29 }).status() == 201
@@ -54,7 +54,7 @@ test "an early end gives back only the days that weren't used" with scenarios {
   with_server(() => {
     bank = healthy_bank()
     id = bank.grant(Ask { last: 29 })
-    pass_days(9)
+    advance_days(9)
     expect bank.end(id).status() == 200
     expect bank.ask(Ask { first: 10, last: 30 }).text_at("error") == "too_long"
     expect bank.ask(Ask { first: 10, last: 29 }).status() == 201
@@ -67,7 +67,7 @@ test "a late vote on a renewal doesn't start the count again" with scenarios {
     (too_long, fits) =
       (bank.file(Ask { first: 10, last: 35 }), bank.file(Ask { first: 10, last: 29 }))
     _ = bank.grant(Ask { last: 9 })
-    pass_days(12)
+    advance_days(12)
     expect bank.approve(too_long).text_at("error") == "too_long"
     expect bank.approve(fits).status() == 200
     expect bank.ask(Ask { first: 30, last: 30 }).text_at("error") == "too_long"
@@ -101,7 +101,7 @@ test "only a full break starts the count again, even once the waiver has expired
     _ = bank.grant(Ask { last: 29 })
 
     // Everyone logs in again, since a session ends after 30 days.
-    pass_days(today)
+    advance_days(today)
     later = Bank {
       admin: signed_in("root"),
       tester: bank.tester,

@@ -3,8 +3,8 @@ import random
 import tasks
 import server/scenarios { kill, start }
 import ./scenes {
-  Ask, Bank, cards_bank, dates, end_as, give_role, grant_w, healthy_bank, hire, pass_days, refusal,
-  reinstate, with_server,
+  Ask, Bank, cards_bank, dates, end_as, give_role, grant_w, healthy_bank, hire, advance_days,
+  refusal, reinstate, with_server,
 }
 
 test "a member makes a requester's end final, and then nobody can take it back" with scenarios {
@@ -45,7 +45,7 @@ test "an end isn't made final by its author, by a requester or on a later day" w
     expect reinstate(bank.chair, w).status() == 200
 
     expect bank.end(w).status() == 200
-    pass_days(1)
+    advance_days(1)
     expect refusal(end_as(bank.chair, w)) == "409 not_running"
     expect not bank.admin.get("/waivers/{w}").contains("end_confirmed")
   })
@@ -134,7 +134,7 @@ test "once a member has ended a waiver, nobody else brings it back" (seed: u64) 
         if not wanted_over_by.is_empty() { expect bank.status(id) == "ended" }
       }
 
-      pass_days(rng.below(2))
+      advance_days(rng.below(2))
     }
   })
 }

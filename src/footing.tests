@@ -1,17 +1,17 @@
 import server/scenarios
-import ./scenes { Ask, dates, healthy_bank, open_bank, pass_days, spans, with_server }
+import ./scenes { Ask, dates, healthy_bank, open_bank, advance_days, spans, with_server }
 
 test "a failed test suspends a waiver at once, and a pass brings it back" with scenarios {
   with_server(() => {
     bank = healthy_bank()
     id = bank.grant(Ask {})
-    pass_days(2)
+    advance_days(2)
     expect bank.status(id) == "in_force"
     _ = bank.record("b", "app", 2, false)
     expect bank.admin.get("/waivers?status=suspended").text_at("items.0.id") == id
     expect bank.footing(id).json_at("suspended") == spans([(2, 9)])
 
-    pass_days(3)
+    advance_days(3)
     _ = bank.record("b", "app", 5, true)
     expect bank.status(id) == "in_force"
     shown = bank.footing(id)
@@ -25,7 +25,7 @@ test "a result that's recorded late takes its place among the others" with scena
   with_server(() => {
     bank = healthy_bank()
     id = bank.grant(Ask {})
-    pass_days(6)
+    advance_days(6)
     _ = (bank.record("b", "app", 6, false), bank.record("b", "app", 6, true))
     _ = bank.record("b", "app", 3, false)
     expect bank.footing(id).json_at("suspended") == spans([(3, 6)])
@@ -56,7 +56,7 @@ test "a request has no footing on a failed day, though a pass followed" with sce
     _ = (bank.record("b", "app", 0, false), bank.record("b", "app", 0, true))
     expect bank.approve(bank.file(Ask { last: 0 })).text_at("error") == "no_footing"
     id = bank.grant(Ask { last: 1 })
-    pass_days(1)
+    advance_days(1)
     expect bank.status(id) == "in_force"
   })
 }
@@ -72,7 +72,7 @@ test "a later waiver of the substitute suspends the one that leaned on it" with 
     expect shown.int_at("outages.size") == 1 and shown.text_at("outages.0.waiver") == remover
 
     // Suspending the second waiver doesn't switch b back on, but ending it does.
-    pass_days(4)
+    advance_days(4)
     _ = bank.record("c", "app", 4, false)
     expect bank.status(remover) == "suspended" and bank.status(leaning) == "suspended"
     expect bank.end(remover).status() == 200

@@ -4,7 +4,7 @@ import json
 import random
 import server/scenarios { Reply, TestClient, kill, start }
 import ./scenes {
-  Ask, Bank, Person, cast, date, dates, due_test, give_role, hire, list_of, open_bank, pass_days,
+  Ask, Bank, Person, cast, date, dates, due_test, give_role, hire, list_of, open_bank, advance_days,
   peak_of, reinstate, spans, with_server,
 }
 
@@ -730,7 +730,7 @@ fn wait_out(bank: Bank, edit model: Model) {
       if warned.any(it => it.waivers.has((waiver.id, model.today))) { expect is_suspended }
     }
 
-    pass_days(1)
+    advance_days(1)
     model.today += 1
   }
 }
@@ -834,7 +834,7 @@ test "the server agrees with a day-by-day model" (seed: u64) with scenarios {
           }
         }
         11 | 12 => {
-          pass_days(1)
+          advance_days(1)
           model.today += 1
         }
         13 => set_limits(bank, edit model, control, 4 + rng.below(8), 1 + rng.below(4))
@@ -855,7 +855,7 @@ test "the server agrees with a day-by-day model" (seed: u64) with scenarios {
         }
         19 | 20 => set_pass_days(bank, edit model, control, 1 + rng.below(20))
         21 | 22 => {
-          pass_days(1)
+          advance_days(1)
           model.today += 1
           record(bank, edit model, Tested { control, system, day: model.today, passed: true })
         }

@@ -2,7 +2,7 @@
 import json
 import server/scenarios { kill, start }
 import ./scenes {
-  Ask, cards_bank, date, end_as, grant_w, on_cards, pass_days, refusal, reinstate, spans,
+  Ask, cards_bank, date, end_as, grant_w, on_cards, advance_days, refusal, reinstate, spans,
   with_server,
 }
 
@@ -23,7 +23,7 @@ test "an assessment counts a waiver whose end is open, and the reports don't" wi
     report = bank.admin.get("/exposure?first_day={date(10)}&last_day={date(19)}")
     expect report.int_at("departments.0.peak.risk") == 0
 
-    pass_days(1)
+    advance_days(1)
     later = bank.assess(v)
     expect later.json_at("open_ends") == "[]" and later.json_at("undermines") == "[]"
     expect later.int_at("exposure.0.now.risk") == 0
@@ -60,7 +60,7 @@ test "an end doesn't clear a circle until its day is over" with scenarios {
     b = bank.file(on_cards("alerts", 10, 19, [["mfa"], ["logs"]]))
     expect bank.end(l).status() == 200
     expect refusal(bank.approve(b)) == "409 circle"
-    pass_days(1)
+    advance_days(1)
     expect bank.approve(b).status() == 200
   })
 }
@@ -70,7 +70,7 @@ test "an assessment lists every open end in order, whatever it waives" with scen
     bank = cards_bank()
     yesterdays = grant_w(bank)
     expect bank.end(yesterdays).status() == 200
-    pass_days(1)
+    advance_days(1)
     ids = [1, 5, 9, 1].map(first => grant_w(bank, first))
     v = bank.file(on_cards("logs", 70, 79, [["review"]]))
     expect end_as(bank.chair, ids[2]).status() == 200

@@ -4,7 +4,7 @@ import time
 import server/scenarios { anonymous, kill, start }
 import ./scenes {
   Bank, cards_bank, date, dates, due_test, end_as, give_role, grant_w, hire, list_of, on_cards,
-  pass_days, peak_of, refusal, reinstate, sign_up, spans, with_server,
+  advance_days, peak_of, refusal, reinstate, sign_up, spans, with_server,
 }
 
 test "a reinstated waiver is as it was, and shows the end that was taken back" with scenarios {
@@ -71,7 +71,7 @@ test "only an ended waiver is reinstated, and only on the day of its end" with s
     expect reinstate(bank.requester, "nothing").status() == 404
 
     expect bank.end(w).status() == 200
-    pass_days(1)
+    advance_days(1)
     late = reinstate(bank.requester, w)
     expect late.status() == 409 and late.text_at("error") == "too_late"
     expect reinstate(bank.chair, w).status() == 403
@@ -89,7 +89,7 @@ test "a reinstated waiver can be ended and reinstated again" with scenarios {
     once = reinstate(bank.requester, w)
     expect once.text_at("status") == "scheduled" and once.json_at("waived") == dates(10, 59)
 
-    pass_days(12)
+    advance_days(12)
     expect bank.chair.post("/waivers/{w}/end", "").int_at("reinstatements.size") == 1
     expect reinstate(bank.requester, w).status() == 403
     twice = reinstate(bank.chair, w)

@@ -105,7 +105,7 @@ pub fn Bank.file(self, ask: Ask) -> Text { @ask(ask).text_at("id") }
 
 pub fn Bank.status(self, id: Str) -> Text { @admin.get("/waivers/{id}").text_at("status") }
 
-pub fn pass_days(count: Int) { scenarios.move_clock(24h * count) }
+pub fn advance_days(count: Int) { scenarios.move_clock(24h * count) }
 
 pub fn cast(member: TestClient, id: Str, choice: Str) -> Reply {
   member.post("/waivers/{id}/votes", json.object().put("choice", choice).finish())

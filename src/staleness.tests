@@ -1,6 +1,6 @@
 import server/scenarios { kill, start }
 import ./scenes {
-  Bank, cards_bank, date, dates, due_test, list_of, on_cards, pass_days, refusal, spans,
+  Bank, cards_bank, date, dates, due_test, list_of, on_cards, advance_days, refusal, spans,
   with_server,
 }
 
@@ -57,11 +57,11 @@ test "after a waiver, only a pass dated after its last day will do" with scenari
     expect bank.assess(v).json_at("undermines.0.suspended") == spans([(10, 19)])
     expect bank.approve(v).status() == 200
 
-    pass_days(19)
+    advance_days(19)
     bank.pass("alerts", 19)
     expect is_in_force_on(bank, w, [(0, 9), (20, 59)])
 
-    pass_days(1)
+    advance_days(1)
     expect bank.status(w) == "suspended"
     expect outages(bank, w) == ["alerts waived {dates(10, 19)}", "alerts stale {dates(20, 59)}"]
 
@@ -91,9 +91,9 @@ test "only days that were really waived make a pass stale, even before pass_days
     bank = cards_bank()
     _ = bank.grant(on_cards("alerts", 0, 1, [["mfa"]]))
     expect bank.end(bank.grant(on_cards("review", 1, 2, [["mfa"]]))).status() == 200
-    pass_days(3)
+    advance_days(3)
     w = bank.grant(on_cards(first: 3, substitutes: [["alerts", "review"]]))
-    pass_days(2)
+    advance_days(2)
     for control in ["alerts", "review"] { bank.set_pass_days(control, 3_650) }
     expect outages(bank, w) == ["alerts stale {dates(5, 59)}"]
   })
@@ -105,7 +105,7 @@ test "a stale pass is an outage even if another set makes up for it" with scenar
     w = bank.grant(on_cards(substitutes: [["alerts"], ["review"]]))
     bank.set_pass_days("alerts", 10)
     bank.set_pass_days("review", 20)
-    pass_days(5)
+    advance_days(5)
     expect bank.status(w) == "in_force"
     expect outages(bank, w) == ["alerts stale {dates(5, 59)}"]
   })
@@ -122,7 +122,7 @@ test "a day that's waived, failed or untested isn't stale too" with scenarios {
     expect outages(bank, w)
       == [waived, "alerts stale {dates(0, 9)}", "alerts stale {dates(20, 59)}", untested]
 
-    pass_days(2)
+    advance_days(2)
     _ = bank.record("alerts", "cards", 2, false)
     bank.pass("alerts", 2)
     expect outages(bank, w)
@@ -135,13 +135,13 @@ test "each day goes by the pass_days that held at its end" with scenarios {
     bank = cards_bank()
     w = bank.grant(on_cards())
     bank.set_pass_days("alerts", 10)
-    pass_days(8)
+    advance_days(8)
     bank.set_pass_days("alerts", 2)
     bank.set_pass_days("alerts", 365)
     expect is_in_force_on(bank, w, [(0, 4), (8, 59)])
     expect bank.footing(w).json_at("suspended") == spans([(5, 7)])
 
-    pass_days(1)
+    advance_days(1)
     bank.set_pass_days("alerts", 1)
     for _ in 0..2 {
       expect is_in_force_on(bank, w, [(0, 4), (8, 8)])
@@ -160,7 +160,7 @@ test "waivers fall into a circle when their fallback's pass goes stale" with sce
     v = bank.grant(on_cards("alerts", substitutes: [["mfa"], ["review"]]))
     expect bank.admin.get("/circles").json_at("circles") == "[]"
 
-    pass_days(5)
+    advance_days(5)
     expect bank.status(w) == "suspended" and bank.status(v) == "suspended"
     shown = bank.admin.get("/circles")
     expect shown.json_at("circles.0.waivers") == "[\"{w}\",\"{v}\"]"

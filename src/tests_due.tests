@@ -1,6 +1,7 @@
 import server/scenarios { anonymous }
 import ./scenes {
-  Ask, cards_bank, date, due_test, healthy_bank, list_of, on_cards, pass_days, sign_up, with_server,
+  Ask, cards_bank, date, due_test, healthy_bank, list_of, on_cards, advance_days, sign_up,
+  with_server,
 }
 
 test "any role may read the list, which is empty while passes never go stale" with scenarios {
@@ -31,9 +32,9 @@ test "a test is due on the day that its pass goes stale" with scenarios {
     bank.pass("alerts", -1)
     expect bank.tests_due() == list_of([due_test("alerts", 4, "stale", [(w, 4)])])
 
-    pass_days(3)
+    advance_days(3)
     expect bank.status(w) == "in_force"
-    pass_days(1)
+    advance_days(1)
     expect bank.status(w) == "suspended"
   })
 }
@@ -56,10 +57,10 @@ test "a test is due on the day after its control's own waiver" with scenarios {
     w = bank.grant(on_cards())
     bank.set_pass_days("alerts", 365)
     _ = bank.grant(on_cards("alerts", 10, 19, [["review"]]))
-    pass_days(19)
+    advance_days(19)
     bank.pass("alerts", 19)
     expect bank.tests_due() == list_of([due_test("alerts", 20, "stale", [(w, 20)])])
-    pass_days(1)
+    advance_days(1)
     bank.pass("alerts", 20)
     expect bank.tests_due() == "[]"
   })
@@ -115,10 +116,10 @@ test "an item has the waivers that waive any day from when it's due" with scenar
       == list_of([due_test("b", 3, "stale", [(both, 3), (later, 8)], "app"), on_fx])
 
     // The day on which a waiver is ended is still waived.
-    pass_days(3)
+    advance_days(3)
     for id in [both, later] { expect bank.end(id).status() == 200 }
     expect bank.tests_due() == list_of([due_test("b", 3, "stale", [(both, 3)], "app"), on_fx])
-    pass_days(1)
+    advance_days(1)
     expect bank.tests_due() == "[]"
   })
 }

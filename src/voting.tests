@@ -2,7 +2,7 @@ import tasks
 import time
 import server/scenarios
 import ./scenes {
-  Ask, cards_bank, cast, give_role, healthy_bank, hire, on_cards, pass_days, spans, with_server,
+  Ask, cards_bank, cast, give_role, healthy_bank, hire, on_cards, advance_days, spans, with_server,
 }
 
 test "two of three members approve, and then the voting is closed" with scenarios {
@@ -44,7 +44,7 @@ test "only the committee votes, and not on their own or a lapsed request" with s
     own = bank.chair.post("/waivers", Ask {}.body()).text_at("id")
     expect bank.approve(own).text_at("error") == "own_request"
 
-    pass_days(10)
+    advance_days(10)
     expect bank.approve(id).text_at("error") == "not_pending"
   })
 }

@@ -1,6 +1,6 @@
 import server/scenarios
 import ./scenes {
-  Ask, cards_bank, date, dates, healthy_bank, on_cards, open_bank, pass_days, with_server,
+  Ask, cards_bank, date, dates, healthy_bank, on_cards, open_bank, advance_days, with_server,
 }
 
 fn ids_in(page: scenarios.Reply) -> List<Text> {
@@ -108,7 +108,7 @@ test "a request lapses after its last day, and the list can be narrowed by statu
   with_server(() => {
     bank = open_bank()
     (short, long) = (bank.file(Ask { last: 1 }), bank.file(Ask { last: 2 }))
-    pass_days(2)
+    advance_days(2)
     for (status, id) in [("lapsed", short), ("pending", long)] {
       listed = bank.admin.get("/waivers?status={status}")
       expect listed.int_at("items.size") == 1 and listed.text_at("items.0.id") == id
@@ -139,7 +139,7 @@ test "a waiver runs from its first day through its last" with scenarios {
     id = bank.grant(Ask { first: 1, last: 2 })
     for status in ["scheduled", "in_force", "in_force", "expired"] {
       expect bank.status(id) == status
-      pass_days(1)
+      advance_days(1)
     }
 
     expect bank.end(id).text_at("error") == "not_running"
@@ -151,10 +151,10 @@ test "a late approval doesn't reach back, and an early end keeps its own day" wi
     bank = healthy_bank()
     id = bank.file(Ask {})
     expect bank.end(id).text_at("error") == "not_running"
-    pass_days(3)
+    advance_days(3)
     expect bank.approve(id).json_at("waiver.waived") == dates(3, 9)
 
-    pass_days(2)
+    advance_days(2)
     expect bank.tester.post("/waivers/{id}/end", "").status() == 403
     ended = bank.chair.post("/waivers/{id}/end", "")
     expect ended.text_at("status") == "ended" and ended.text_at("ended.name") == "cy"
