@@ -69,7 +69,7 @@ test "an assessment shows a circle that the request would leave others in" with 
 test "an assessment shows the tests that a request's own forecast rests on" with scenarios {
   with_server(() => {
     bank = cards_bank()
-    bank.set_pass_days("alerts", 5)
+    bank.set_control("alerts", pass_days: 5)
     w = bank.file(on_cards(first: 40))
     bank.pass("alerts", 0)
     expected = list_of([due_test("alerts", 40, "stale", [(w, 40)])])
@@ -84,7 +84,7 @@ test "an assessment shows the test that's needed once the request is over" with 
   with_server(() => {
     bank = cards_bank()
     w = bank.grant(on_cards())
-    bank.set_pass_days("alerts", 365)
+    bank.set_control("alerts", pass_days: 365)
     v = bank.file(on_cards("alerts", 10, 19, [["review"]]))
     expect bank.assess(v).json_at("tests_due")
       == list_of([due_test("alerts", 20, "stale", [(w, 20)])])
@@ -97,8 +97,8 @@ test "an assessment leaves out other systems' tests, and a substitute's that's d
     bank = healthy_bank()
     _ = bank.grant(Ask { control: "d", systems: ["fx"], last: 20, substitutes: [["a", "b"]] })
     other = bank.grant(Ask { control: "d", last: 20, substitutes: [["b"], ["c"]] })
-    for control in ["a", "b"] { bank.set_pass_days(control, 10) }
-    bank.set_pass_days("c", 17)
+    for control in ["a", "b"] { bank.set_control(control, pass_days: 10) }
+    bank.set_control("c", pass_days: 17)
     id = bank.file(Ask { substitutes: [["b", "c"]] })
     expect bank.assess(id).json_at("tests_due")
       == list_of([due_test("b", 3, "stale", [(other, 10), (id, 3)], "app")])

@@ -1,5 +1,5 @@
 import server/scenarios { kill, start }
-import ./scenes { advance_days, signed_in, sign_up, with_server }
+import ./scenes { ControlBody, advance_days, sign_up, signed_in, with_server }
 
 const mfa = `{"title":"Two-factor login","max_days":90}`
 
@@ -26,8 +26,8 @@ test "a control's break is 1 to 3,650 days, starts at 30, and is kept if it's le
     admin = signed_in("root")
     expect admin.put("/controls/mfa", mfa).int_at("min_break_days") == 30
     for (days, status) in [(1, 200), (3_650, 200), (0, 400), (3_651, 400)] {
-      body = json.object().put("title", "t").put("max_days", 30).put("min_break_days", days)
-      expect admin.put("/controls/mfa", body.finish()).status() == status
+      body = ControlBody { max_days: 30, min_break_days: days }
+      expect scenes.put_control(admin, "mfa", body).status() == status
     }
 
     expect admin.get("/controls").int_at("items.0.min_break_days") == 3_650

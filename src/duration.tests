@@ -1,4 +1,3 @@
-import json
 import tasks
 import server/scenarios
 import ./scenes {
@@ -84,11 +83,6 @@ test "of two halves that are approved at the same moment, one is refused" with s
   })
 }
 
-fn set_break(bank: Bank, days: Int) {
-  body = json.object().put("title", "A control").put("max_days", 30).put("min_break_days", days)
-  expect bank.admin.put("/controls/a", body.finish()).status() == 200
-}
-
 fn is_refused(bank: Bank, first: Int, last: Int) -> Bool {
   reply = bank.ask(Ask { first, last })
   reply.status() == 409 and reply.text_at("error") == "too_long"
@@ -117,7 +111,7 @@ test "only a full break starts the count again, even once the waiver has expired
 test "a request joins the waivers on both sides, and the breaks don't count" with scenarios {
   with_server(() => {
     bank = healthy_bank()
-    set_break(bank, 7)
+    bank.set_control("a", min_break_days: 7)
     _ = (bank.grant(Ask { last: 9 }), bank.grant(Ask { first: 30, last: 39 }))
     expect is_refused(bank, 15, 25)
     for (first, last, run, length) in [(15, 24, dates(0, 39), 30), (17, 27, dates(17, 39), 21)] {
@@ -131,10 +125,10 @@ test "a request joins the waivers on both sides, and the breaks don't count" wit
 test "a longer break applies to the next vote, and not to what's approved" with scenarios {
   with_server(() => {
     bank = healthy_bank()
-    set_break(bank, 1)
+    bank.set_control("a", min_break_days: 1)
     granted = [bank.grant(Ask { last: 29 }), bank.grant(Ask { first: 31, last: 60 })]
     third = bank.file(Ask { first: 62, last: 63 })
-    set_break(bank, 30)
+    bank.set_control("a", min_break_days: 30)
     expect granted.map(id => bank.status(id)) == ["in_force", "scheduled"]
     refused = bank.approve(third)
     expect refused.status() == 409 and refused.text_at("error") == "too_long"

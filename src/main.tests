@@ -5,7 +5,10 @@ import server/access_test { Customer }
 import server/request_search
 import server/scenarios { Reply, anonymous }
 import server/two_worlds
-import ./scenes { Ask, Bank, cast, healthy_bank, hire, reinstate, sign_up, signed_in, with_server }
+import ./scenes {
+  Ask, Bank, ControlBody, cast, healthy_bank, hire, put_control, reinstate, sign_up, signed_in,
+  with_server,
+}
 
 fn ask_with_key(bank: Bank, key: Int) -> Reply {
   bank.requester.with_header("idempotency-key", "key-{key}").post("/waivers", Ask {}.body())
@@ -56,8 +59,7 @@ fn set_up_people(name: Str) -> Customer {
   (one, two, three) = ("{name}-one", "{name}-two", "{name}-three")
   systems: List<Text> = ["{name}-app", "{name}-cards"]
   for control in [one, two, three] {
-    body = json.object().put("title", name).put("max_days", 12).finish()
-    _ = admin.put("/controls/{control}", body)
+    _ = put_control(admin, control, ControlBody { title: name, max_days: 12 })
   }
 
   tester = hire(admin, "{name}-tester", "tester").client

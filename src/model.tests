@@ -644,7 +644,7 @@ fn end_by_mistake(staffed: Staffed, edit model: Model, edit rng: random.Rng, at:
 
   // Those votes left room for this waiver, unless the maximum is tightened now.
   if rng.below(3) == 0 {
-    set_limits(staffed.bank, edit model, ask.control, 4, model.min_break_days[ask.control])
+    set_control(staffed.bank, edit model, ask.control, max_days: 4)
   }
 
   take_back(staffed, edit model, at, name)
@@ -735,23 +735,21 @@ fn wait_out(bank: Bank, edit model: Model) {
   }
 }
 
-fn set_limits(bank: Bank, edit model: Model, control: Str, max_days: Int, min_break_days: Int) {
-  body = json.object()
-    .put("title", "A control")
-    .put("max_days", max_days)
-    .put("min_break_days", min_break_days)
-  expect bank.admin.put("/controls/{control}", body.finish()).status() == 200
-  model.max_days[control] = max_days
-  model.min_break_days[control] = min_break_days
-}
-
-fn set_pass_days(bank: Bank, edit model: Model, control: Str, count: Int) {
-  body = json.object()
-    .put("title", "A control")
-    .put("max_days", model.max_days[control])
-    .put("pass_days", count)
-  expect bank.admin.put("/controls/{control}", body.finish()).status() == 200
-  model.pass_days.push(Setting { control, day: model.today, pass_days: count })
+// Changes the settings that are given, on the server and in the model.
+fn set_control(
+  bank: Bank,
+  edit model: Model,
+  control: Str,
+  max_days: Int? = none,
+  min_break_days: Int? = none,
+  pass_days: Int? = none,
+) {
+  bank.set_control(control, max_days, min_break_days, pass_days)
+  if max_days is some(days) { model.max_days[control] = days }
+  if min_break_days is some(days) { model.min_break_days[control] = days }
+  if pass_days is some(days) {
+    model.pass_days.push(Setting { control, day: model.today, pass_days: days })
+  }
 }
 
 fn move_system(bank: Bank, edit model: Model, system: Str, department: Str) {
@@ -805,8 +803,11 @@ test "the server agrees with a day-by-day model" (seed: u64) with scenarios {
     staffed = Staffed { bank, hired }
     var rng = random.new(seed), model = Model {}
     for control in controls {
-      set_limits(bank, edit model, control, 8, 1 + rng.below(4))
-      if rng.below(2) == 0 { set_pass_days(bank, edit model, control, 8 + rng.below(12)) }
+      set_control(bank, edit model, control, max_days: 8, min_break_days: 1 + rng.below(4))
+      if rng.below(2) == 0 {
+        set_control(bank, edit model, control, pass_days: 8 + rng.below(12))
+      }
+
       for system in systems {
         if rng.below(12) > 0 {
           record(bank, edit model, Tested { control, system, day: -7, passed: true })
@@ -837,7 +838,13 @@ test "the server agrees with a day-by-day model" (seed: u64) with scenarios {
           advance_days(1)
           model.today += 1
         }
-        13 => set_limits(bank, edit model, control, 4 + rng.below(8), 1 + rng.below(4))
+        13 => set_control(
+          bank,
+          edit model,
+          control,
+          max_days: 4 + rng.below(8),
+          min_break_days: 1 + rng.below(4),
+        )
         14 => move_system(bank, edit model, system, pick(edit rng, departments, 1)[0])
         15 => reseat(staffed, edit model, pick(edit rng, ["di", "ed"], 1)[0])
         16 => if not model.waiting.is_empty() {
@@ -853,7 +860,7 @@ test "the server agrees with a day-by-day model" (seed: u64) with scenarios {
 
           record_as(staffed, edit model, pick(edit rng, ["di", "ed"], 1)[0], test)
         }
-        19 | 20 => set_pass_days(bank, edit model, control, 1 + rng.below(20))
+        19 | 20 => set_control(bank, edit model, control, pass_days: 1 + rng.below(20))
         21 | 22 => {
           advance_days(1)
           model.today += 1

@@ -122,7 +122,7 @@ test "other waivers, exposure and the tests that are due follow a reinstatement"
     bank = cards_bank()
     w = grant_w(bank)
     x = bank.grant(on_cards("review", 50, 69, [["mfa"]]))
-    bank.set_pass_days("alerts", 10)
+    bank.set_control("alerts", pass_days: 10)
     exposure = "/exposure?first_day={date(1)}&last_day={date(69)}"
     expect bank.end(w).status() == 200
     expect bank.footing(x).json_at("in_force") == spans([(50, 69)])
@@ -210,7 +210,7 @@ test "ending and reinstating doesn't get around the maximum duration" with scena
 
     // This one fits beside it, until the maximum is tightened.
     renewal = bank.grant(on_cards(first: 60, last: 89))
-    expect bank.admin.put("/controls/mfa", `{"title":"t","max_days":89}`).status() == 200
+    bank.set_control("mfa", max_days: 89)
     expect refusal_of(bank, w) == "too_long"
 
     // Either of the two can be had, but never both.
@@ -224,7 +224,7 @@ test "a waiver that was approved under a longer maximum can be reinstated" with 
   with_server(() => {
     bank = cards_bank()
     w = grant_w(bank)
-    expect bank.admin.put("/controls/mfa", `{"title":"t","max_days":30}`).status() == 200
+    bank.set_control("mfa", max_days: 30)
     expect bank.end(w).status() == 200
     expect reinstate(bank.requester, w).json_at("waived") == dates(0, 59)
   })
@@ -234,7 +234,7 @@ test "under a tighter maximum, only the first of a run's two waivers comes back"
   with_server(() => {
     bank = cards_bank()
     (first, second) = (bank.grant(on_cards(last: 29)), bank.grant(on_cards(first: 30)))
-    expect bank.admin.put("/controls/mfa", `{"title":"t","max_days":45}`).status() == 200
+    bank.set_control("mfa", max_days: 45)
     expect bank.end(first).status() == 200 and bank.end(second).status() == 200
     expect reinstate(bank.requester, first).status() == 200
     expect refusal(reinstate(bank.requester, second)) == "409 too_long"

@@ -1,5 +1,5 @@
 // Helpers for the tests that run the real server on a simulated network, disk and clock.
-import json
+import json { Json }
 import tasks
 import time
 import server/scenarios { Reply, TestClient, anonymous, as_user }
@@ -36,6 +36,18 @@ pub fn date(offset: Int) -> Text {
   "{time.Date.of(2027, 3, 1)?.plus_days(offset) else panic("a date")}"
 }
 
+// The body of a control's `PUT`, which leaves out the settings that are none.
+pub data ControlBody is Json {
+  title: Text = "A control",
+  max_days: Int,
+  min_break_days: Int? = none,
+  pass_days: Int? = none,
+}
+
+pub fn put_control(admin: TestClient, id: Str, body: ControlBody) -> Reply {
+  admin.put("/controls/{id}", json.encode(body))
+}
+
 pub data Bank { admin: TestClient, tester: TestClient, requester: TestClient, chair: TestClient }
 
 // Controls a to d may be waived for 30 days. Retail has the systems app and cards, and markets has
@@ -43,7 +55,7 @@ pub data Bank { admin: TestClient, tester: TestClient, requester: TestClient, ch
 pub fn open_bank() -> Bank {
   admin = signed_in("root")
   for control in ["a", "b", "c", "d"] {
-    expect admin.put("/controls/{control}", `{"title":"A control","max_days":30}`).status() == 200
+    expect put_control(admin, control, ControlBody { max_days: 30 }).status() == 200
   }
 
   for (system, department) in [("app", "retail"), ("cards", "retail"), ("fx", "markets")] {
@@ -61,6 +73,28 @@ fn staff_bank(admin: TestClient) -> Bank {
     requester: hire(admin, "ann", "requester").client,
     chair: hire(admin, "cy", "committee").client,
   }
+}
+
+// Changes the settings that are given, and keeps the others.
+pub fn Bank.set_control(
+  self,
+  id: Str,
+  max_days: Int? = none,
+  min_break_days: Int? = none,
+  pass_days: Int? = none,
+) {
+  body = ControlBody { max_days: max_days else @max_days_of(id), min_break_days, pass_days }
+  saved = put_control(@admin, id, body)
+  expect saved.int_at("max_days") == body.max_days
+  if min_break_days is some(days) { expect saved.int_at("min_break_days") == days }
+  if pass_days is some(days) { expect saved.int_at("pass_days") == days }
+}
+
+data ListedControl is Json { id: Text, max_days: Int }
+
+fn Bank.max_days_of(self, id: Str) -> Int {
+  controls = json.decode<List<ListedControl>>(@admin.get("/controls").json_at("items"))
+  controls.first_where(control => control.id == id)?.max_days else panic("it's in the catalog")
 }
 
 pub fn Bank.record(self, control: Str, system: Str, day: Int, passed: Bool) -> Reply {
@@ -191,7 +225,7 @@ pub fn cards_bank() -> Bank {
   expect admin.put("/systems/cards", `{"title":"Cards","department":"retail"}`).status() == 200
   bank = staff_bank(admin)
   for control in ["mfa", "alerts", "review", "logs"] {
-    expect admin.put("/controls/{control}", `{"title":"A control","max_days":90}`).status() == 200
+    expect put_control(admin, control, ControlBody { max_days: 90 }).status() == 200
     if control != "logs" {
       expect bank.record(control, "cards", -5, true).status() == 201
     }
@@ -213,11 +247,6 @@ pub fn on_cards(
 // Returns the id of the cases' W.
 pub fn grant_w(bank: Bank, first: Int = 0) -> Text {
   bank.grant(Ask { ..on_cards(first: first), risk: 30 })
-}
-
-pub fn Bank.set_pass_days(self, control: Str, count: Int) {
-  body = json.object().put("title", "A control").put("max_days", 90).put("pass_days", count)
-  expect @admin.put("/controls/{control}", body.finish()).int_at("pass_days") == count
 }
 
 pub fn Bank.pass(self, control: Str, day: Int) {

@@ -22,10 +22,10 @@ test "a pass is stale once it's pass_days old, and a later one brings the waiver
   with_server(() => {
     bank = cards_bank()
     w = bank.grant(on_cards())
-    bank.set_pass_days("alerts", 6)
+    bank.set_control("alerts", pass_days: 6)
     expect is_in_force_on(bank, w, [(0, 59)])
 
-    bank.set_pass_days("alerts", 5)
+    bank.set_control("alerts", pass_days: 5)
     expect bank.status(w) == "suspended"
     expect outages(bank, w) == ["alerts stale {dates(0, 59)}"]
 
@@ -37,7 +37,7 @@ test "a pass is stale once it's pass_days old, and a later one brings the waiver
 test "a request for later days has no footing while its substitute's pass is stale" with scenarios {
   with_server(() => {
     bank = cards_bank()
-    bank.set_pass_days("alerts", 5)
+    bank.set_control("alerts", pass_days: 5)
     w = bank.file(on_cards(first: 40))
     refused = bank.approve(w)
     expect refused.status() == 409 and refused.text_at("error") == "no_footing"
@@ -52,7 +52,7 @@ test "after a waiver, only a pass dated after its last day will do" with scenari
   with_server(() => {
     bank = cards_bank()
     w = bank.grant(on_cards())
-    bank.set_pass_days("alerts", 365)
+    bank.set_control("alerts", pass_days: 365)
     v = bank.file(on_cards("alerts", 10, 19, [["review"]]))
     expect bank.assess(v).json_at("undermines.0.suspended") == spans([(10, 19)])
     expect bank.approve(v).status() == 200
@@ -74,7 +74,7 @@ test "waiving a stale control today hides that from later days, but not from the
     with scenarios {
   with_server(() => {
     bank = cards_bank()
-    bank.set_pass_days("alerts", 3)
+    bank.set_control("alerts", pass_days: 3)
     w = bank.file(on_cards(first: 1))
     expect refusal(bank.approve(w)) == "409 no_footing"
 
@@ -94,7 +94,7 @@ test "only days that were really waived make a pass stale, even before pass_days
     advance_days(3)
     w = bank.grant(on_cards(first: 3, substitutes: [["alerts", "review"]]))
     advance_days(2)
-    for control in ["alerts", "review"] { bank.set_pass_days(control, 3_650) }
+    for control in ["alerts", "review"] { bank.set_control(control, pass_days: 3_650) }
     expect outages(bank, w) == ["alerts stale {dates(5, 59)}"]
   })
 }
@@ -103,8 +103,8 @@ test "a stale pass is an outage even if another set makes up for it" with scenar
   with_server(() => {
     bank = cards_bank()
     w = bank.grant(on_cards(substitutes: [["alerts"], ["review"]]))
-    bank.set_pass_days("alerts", 10)
-    bank.set_pass_days("review", 20)
+    bank.set_control("alerts", pass_days: 10)
+    bank.set_control("review", pass_days: 20)
     advance_days(5)
     expect bank.status(w) == "in_force"
     expect outages(bank, w) == ["alerts stale {dates(5, 59)}"]
@@ -115,7 +115,7 @@ test "a day that's waived, failed or untested isn't stale too" with scenarios {
   with_server(() => {
     bank = cards_bank()
     w = bank.grant(on_cards(substitutes: [["alerts"], ["logs"]]))
-    for control in ["alerts", "logs"] { bank.set_pass_days(control, 5) }
+    for control in ["alerts", "logs"] { bank.set_control(control, pass_days: 5) }
     _ = bank.grant(on_cards("alerts", 10, 19, [["review"]]))
     untested = "logs untested {dates(0, 59)}"
     waived = "alerts waived {dates(10, 19)}"
@@ -134,15 +134,15 @@ test "each day goes by the pass_days that held at its end" with scenarios {
   with_server(() => {
     bank = cards_bank()
     w = bank.grant(on_cards())
-    bank.set_pass_days("alerts", 10)
+    bank.set_control("alerts", pass_days: 10)
     advance_days(8)
-    bank.set_pass_days("alerts", 2)
-    bank.set_pass_days("alerts", 365)
+    bank.set_control("alerts", pass_days: 2)
+    bank.set_control("alerts", pass_days: 365)
     expect is_in_force_on(bank, w, [(0, 4), (8, 59)])
     expect bank.footing(w).json_at("suspended") == spans([(5, 7)])
 
     advance_days(1)
-    bank.set_pass_days("alerts", 1)
+    bank.set_control("alerts", pass_days: 1)
     for _ in 0..2 {
       expect is_in_force_on(bank, w, [(0, 4), (8, 8)])
       expect bank.footing(w).json_at("suspended") == spans([(5, 7), (9, 59)])
@@ -155,7 +155,7 @@ test "each day goes by the pass_days that held at its end" with scenarios {
 test "waivers fall into a circle when their fallback's pass goes stale" with scenarios {
   with_server(() => {
     bank = cards_bank()
-    bank.set_pass_days("review", 10)
+    bank.set_control("review", pass_days: 10)
     w = bank.grant(on_cards(substitutes: [["alerts"], ["review"]]))
     v = bank.grant(on_cards("alerts", substitutes: [["mfa"], ["review"]]))
     expect bank.admin.get("/circles").json_at("circles") == "[]"

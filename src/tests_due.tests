@@ -22,12 +22,12 @@ test "a test is due on the day that its pass goes stale" with scenarios {
   with_server(() => {
     bank = cards_bank()
     w = bank.grant(on_cards())
-    bank.set_pass_days("alerts", 6)
+    bank.set_control("alerts", pass_days: 6)
     expect bank.tests_due() == list_of([due_test("alerts", 1, "stale", [(w, 1)])])
     expect bank.tests_due("?last_day={date(0)}") == "[]"
     expect bank.tests_due("?last_day={date(1)}") == bank.tests_due()
 
-    bank.set_pass_days("alerts", 5)
+    bank.set_control("alerts", pass_days: 5)
     expect bank.tests_due() == list_of([due_test("alerts", 0, "stale", [(w, 0)])])
     bank.pass("alerts", -1)
     expect bank.tests_due() == list_of([due_test("alerts", 4, "stale", [(w, 4)])])
@@ -42,7 +42,7 @@ test "a test is due on the day that its pass goes stale" with scenarios {
 test "a test isn't due until an approved waiver needs it" with scenarios {
   with_server(() => {
     bank = cards_bank()
-    bank.set_pass_days("alerts", 5)
+    bank.set_control("alerts", pass_days: 5)
     w = bank.file(on_cards(first: 40))
     bank.pass("alerts", 0)
     expect bank.tests_due() == "[]"
@@ -55,7 +55,7 @@ test "a test is due on the day after its control's own waiver" with scenarios {
   with_server(() => {
     bank = cards_bank()
     w = bank.grant(on_cards())
-    bank.set_pass_days("alerts", 365)
+    bank.set_control("alerts", pass_days: 365)
     _ = bank.grant(on_cards("alerts", 10, 19, [["review"]]))
     advance_days(19)
     bank.pass("alerts", 19)
@@ -71,10 +71,10 @@ test "a waiver is suspended from the day that its last set goes, and the list ha
   with_server(() => {
     bank = cards_bank()
     w = bank.grant(on_cards(substitutes: [["alerts"], ["review"]]))
-    bank.set_pass_days("alerts", 10)
+    bank.set_control("alerts", pass_days: 10)
     expect bank.tests_due() == list_of([due_test("alerts", 5, "stale", [(w, none)])])
 
-    bank.set_pass_days("review", 20)
+    bank.set_control("review", pass_days: 20)
     alerts = due_test("alerts", 5, "stale", [(w, 15)])
     review = due_test("review", 15, "stale", [(w, 15)])
     expect bank.tests_due() == list_of([alerts, review])
@@ -85,7 +85,7 @@ test "a waiver is suspended from the day that its last set goes, and the list ha
     expect second.json_at("items") == list_of([review]) and second.json_at("next") == "null"
 
     // Making the first page's test doesn't push the next one past the cursor.
-    bank.set_pass_days("alerts", 3_650)
+    bank.set_control("alerts", pass_days: 3_650)
     rest = bank.tester.get("/tests-due?cursor={first.text_at("next")}")
     expect rest.text_at("items.0.control") == "review"
   })
@@ -110,7 +110,7 @@ test "an item has the waivers that waive any day from when it's due" with scenar
     both = bank.grant(Ask { systems: ["fx", "app"], last: 3 })
     later = bank.grant(Ask { first: 8 })
     _ = bank.grant(Ask { substitutes: [["c"]] })
-    bank.set_pass_days("b", 10)
+    bank.set_control("b", pass_days: 10)
     on_fx = due_test("b", 3, "stale", [(both, 3)], "fx")
     expect bank.tests_due()
       == list_of([due_test("b", 3, "stale", [(both, 3), (later, 8)], "app"), on_fx])
