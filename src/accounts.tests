@@ -1,6 +1,8 @@
 import tasks
 import server/scenarios { TestClient, anonymous, kill, start, stored_rows }
-import ./scenes { Ask, call_slowly, give_role, healthy_bank, hire, sign_up, signed_in, with_server }
+import ./scenes {
+  Ask, call_slowly, give_role, healthy_bank, hire, refusal, sign_up, signed_in, with_server,
+}
 
 test "someone sees nothing before they have a role, or after they lose it" with scenarios {
   with_server(() => {
@@ -73,8 +75,7 @@ test "an admin may give another admin any role, but nobody changes their own" wi
     first = root()
     al = hire(first.client, "al", "admin")
     for admin in [first, al] {
-      refused = give_role(admin.client, admin.id, role.name)
-      expect refused.status() == 403 and refused.text_at("error") == "outranked"
+      expect refusal(give_role(admin.client, admin.id, role.name)) == "403 outranked"
     }
 
     expect admins_seen_by(al.client) == ["al", "root"]

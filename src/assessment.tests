@@ -1,7 +1,7 @@
 import server/scenarios
 import ./scenes {
-  Ask, cards_bank, dates, due_test, healthy_bank, list_of, on_cards, advance_days, peak_of, spans,
-  with_server,
+  Ask, advance_days, cards_bank, dates, due_test, healthy_bank, list_of, on_cards, peak_of, refusal,
+  spans, with_server,
 }
 
 test "the committee sees whom a request would undermine, and the exposure" with scenarios {
@@ -28,7 +28,7 @@ test "the committee sees whom a request would undermine, and the exposure" with 
     expect bank.approve(id).status() == 200
     expect bank.footing(leaning).json_at("suspended") == spans([(4, 9)])
     expect bank.footing(id).body == shown.json_at("footing")
-    expect bank.assess(id).text_at("error") == "not_pending"
+    expect refusal(bank.assess(id)) == "409 not_pending"
   })
 }
 

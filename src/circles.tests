@@ -1,6 +1,6 @@
 import tasks
 import server/scenarios
-import ./scenes { Ask, date, healthy_bank, advance_days, spans, with_server }
+import ./scenes { Ask, advance_days, date, healthy_bank, refusal, spans, with_server }
 
 test "a waiver that would close a circle on even one day is refused" with scenarios {
   with_server(() => {
@@ -8,7 +8,7 @@ test "a waiver that would close a circle on even one day is refused" with scenar
     _ = bank.grant(Ask { control: "a", substitutes: [["b"]] })
     _ = bank.grant(Ask { control: "b", substitutes: [["c"]] })
     closing = Ask { control: "c", first: 9, last: 20, substitutes: [["a"]] }
-    expect bank.approve(bank.file(closing)).text_at("error") == "circle"
+    expect refusal(bank.approve(bank.file(closing))) == "409 circle"
     expect bank.approve(bank.file(Ask { ..closing, systems: ["fx"] })).status() == 200
     expect bank.approve(bank.file(Ask { ..closing, first: 10 })).status() == 200
   })

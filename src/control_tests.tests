@@ -2,8 +2,8 @@ import json
 import tasks
 import server/scenarios { kill, start }
 import ./scenes {
-  Ask, Bank, call_slowly, cards_bank, cast, date, due_test, give_role, grant_w, healthy_bank, hire,
-  list_of, open_bank, advance_days, refusal, spans, with_server,
+  Ask, Bank, advance_days, call_slowly, cards_bank, cast, date, due_test, give_role, grant_w,
+  healthy_bank, hire, list_of, open_bank, refusal, spans, with_server, withdraw_as,
 }
 
 const path = "/systems/app/controls/a/tests"
@@ -62,8 +62,7 @@ test "a tester may fail a substitute of their own waiver, but not pass it" with 
     bank = healthy_bank()
     id = bank.grant(Ask {})
     ann = with_ann_testing(bank)
-    refused = ann.record("b", "app", 0, true)
-    expect refused.status() == 403 and refused.text_at("error") == "own_waiver"
+    expect refusal(ann.record("b", "app", 0, true)) == "403 own_waiver"
     expect bank.admin.get("/systems/app/controls/b/tests").int_at("items.size") == 1
     expect ann.record("c", "app", 0, true).status() == 201
     expect ann.record("b", "app", 0, false).status() == 201
@@ -95,13 +94,13 @@ test "a request stops its requester's pass for as long as it's pending" with sce
     bank = healthy_bank()
     id = bank.file(Ask { first: 5 })
     ann = with_ann_testing(bank)
-    expect ann.record("b", "app", -1, true).text_at("error") == "own_waiver"
+    expect refusal(ann.record("b", "app", -1, true)) == "403 own_waiver"
     match outcome {
-      "withdrawn" => _ = bank.requester.post("/waivers/{id}/withdraw", "")
+      "withdrawn" => _ = withdraw_as(bank.requester, id)
       "rejected" => _ = cast(bank.chair, id, "reject")
       else => {
         advance_days(9)
-        expect ann.record("b", "app", 9, true).text_at("error") == "own_waiver"
+        expect refusal(ann.record("b", "app", 9, true)) == "403 own_waiver"
         advance_days(1)
       }
     }
@@ -137,7 +136,7 @@ test "a waiver that's ended before it starts stops a pass until that day is over
     expect bank.end(bank.grant(Ask { first: 5 })).status() == 200
     ann = with_ann_testing(bank)
     for day in [-9, 0] {
-      expect ann.record("b", "app", day, true).text_at("error") == "own_waiver"
+      expect refusal(ann.record("b", "app", day, true)) == "403 own_waiver"
     }
 
     expect ann.record("c", "app", 0, true).status() == 201
@@ -167,7 +166,7 @@ test "a pass that's under way is refused if its tester files a request meanwhile
       bank.make_requester_a("tester")
     })
 
-    expect reply.text_at("error") == "own_waiver"
+    expect refusal(reply) == "403 own_waiver"
     expect bank.admin.get("/systems/app/controls/b/tests").int_at("items.size") == 0
   })
 }

@@ -1,7 +1,8 @@
 import tasks
 import server/scenarios
 import ./scenes {
-  Ask, Bank, date, dates, healthy_bank, advance_days, peak_of, signed_in, spans, with_server,
+  Ask, Bank, advance_days, date, dates, healthy_bank, peak_of, refusal, signed_in, spans,
+  with_server,
 }
 
 fn span(first: Day, last: Day) -> Span { Span { first, last } }
@@ -22,7 +23,7 @@ expect run_with(nearly_all_time, [], 30) == (nearly_all_time, nearly_all_time.le
 test "a request may last the maximum, and not a day more" with scenarios {
   with_server(() => {
     bank = healthy_bank()
-    expect bank.ask(Ask { last: 30 }).text_at("error") == "too_long"
+    expect refusal(bank.ask(Ask { last: 30 })) == "409 too_long"
     expect bank.status(bank.grant(Ask { last: 29 })) == "in_force"
   })
 }
@@ -33,7 +34,7 @@ test "back-to-back waivers count as one, whatever else differs" with scenarios {
     _ = bank.grant(Ask { systems: ["app", "cards"], last: 19 })
     advance_days(20)
     renewal = Ask { title: "Another name", systems: ["fx", "cards"], first: 20, last: 30 }
-    expect bank.ask(renewal).text_at("error") == "too_long"
+    expect refusal(bank.ask(renewal)) == "409 too_long"
     expect bank.ask(Ask { ..renewal, last: 29 }).status() == 201
     expect bank.ask(Ask { ..renewal, first: 21 }).status() == 201
     expect bank.ask(Ask { ..renewal, systems: ["fx"] }).status() == 201
@@ -45,7 +46,7 @@ test "a waiver that fills a gap joins the runs on both sides" with scenarios {
   with_server(() => {
     bank = healthy_bank()
     _ = (bank.grant(Ask { last: 14 }), bank.grant(Ask { first: 16, last: 30 }))
-    expect bank.ask(Ask { first: 15, last: 15 }).text_at("error") == "too_long"
+    expect refusal(bank.ask(Ask { first: 15, last: 15 })) == "409 too_long"
   })
 }
 
@@ -55,7 +56,7 @@ test "an early end gives back only the days that weren't used" with scenarios {
     id = bank.grant(Ask { last: 29 })
     advance_days(9)
     expect bank.end(id).status() == 200
-    expect bank.ask(Ask { first: 10, last: 30 }).text_at("error") == "too_long"
+    expect refusal(bank.ask(Ask { first: 10, last: 30 })) == "409 too_long"
     expect bank.ask(Ask { first: 10, last: 29 }).status() == 201
   })
 }
@@ -67,9 +68,9 @@ test "a late vote on a renewal doesn't start the count again" with scenarios {
       (bank.file(Ask { first: 10, last: 35 }), bank.file(Ask { first: 10, last: 29 }))
     _ = bank.grant(Ask { last: 9 })
     advance_days(12)
-    expect bank.approve(too_long).text_at("error") == "too_long"
+    expect refusal(bank.approve(too_long)) == "409 too_long"
     expect bank.approve(fits).status() == 200
-    expect bank.ask(Ask { first: 30, last: 30 }).text_at("error") == "too_long"
+    expect refusal(bank.ask(Ask { first: 30, last: 30 })) == "409 too_long"
   })
 }
 
@@ -81,11 +82,6 @@ test "of two halves that are approved at the same moment, one is refused" with s
     statuses = simulate(only: [], () => tasks.map_index(2, at => bank.approve(ids[at]).status()))
     expect statuses.sorted() == [200, 409]
   })
-}
-
-fn is_refused(bank: Bank, first: Int, last: Int) -> Bool {
-  reply = bank.ask(Ask { first, last })
-  reply.status() == 409 and reply.text_at("error") == "too_long"
 }
 
 test "only a full break starts the count again, even once the waiver has expired" with scenarios {
@@ -103,7 +99,8 @@ test "only a full break starts the count again, even once the waiver has expired
       chair: signed_in("cy"),
     }
 
-    expect is_refused(later, 31, 40) and is_refused(later, 59, 59)
+    expect refusal(later.ask(Ask { first: 31, last: 40 })) == "409 too_long"
+    expect refusal(later.ask(Ask { first: 59, last: 59 })) == "409 too_long"
     expect later.status(later.grant(Ask { first: 60, last: 89 })) == "scheduled"
   })
 }
@@ -113,7 +110,7 @@ test "a request joins the waivers on both sides, and the breaks don't count" wit
     bank = healthy_bank()
     bank.set_control("a", min_break_days: 7)
     _ = (bank.grant(Ask { last: 9 }), bank.grant(Ask { first: 30, last: 39 }))
-    expect is_refused(bank, 15, 25)
+    expect refusal(bank.ask(Ask { first: 15, last: 25 })) == "409 too_long"
     for (first, last, run, length) in [(15, 24, dates(0, 39), 30), (17, 27, dates(17, 39), 21)] {
       shown = bank.assess(bank.file(Ask { first, last }))
       expect shown.json_at("objections") == "[]" and shown.json_at("runs.0.days") == run
@@ -130,8 +127,7 @@ test "a longer break applies to the next vote, and not to what's approved" with 
     third = bank.file(Ask { first: 62, last: 63 })
     bank.set_control("a", min_break_days: 30)
     expect granted.map(id => bank.status(id)) == ["in_force", "scheduled"]
-    refused = bank.approve(third)
-    expect refused.status() == 409 and refused.text_at("error") == "too_long"
+    expect refusal(bank.approve(third)) == "409 too_long"
   })
 }
 

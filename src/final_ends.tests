@@ -3,7 +3,7 @@ import random
 import tasks
 import server/scenarios { kill, start }
 import ./scenes {
-  Ask, Bank, cards_bank, dates, end_as, give_role, grant_w, healthy_bank, hire, advance_days,
+  Ask, Bank, advance_days, cards_bank, dates, end_as, give_role, grant_w, healthy_bank, hire,
   refusal, reinstate, with_server,
 }
 

@@ -1,5 +1,5 @@
 import server/scenarios
-import ./scenes { Ask, dates, healthy_bank, open_bank, advance_days, spans, with_server }
+import ./scenes { Ask, advance_days, dates, healthy_bank, open_bank, refusal, spans, with_server }
 
 test "a failed test suspends a waiver at once, and a pass brings it back" with scenarios {
   with_server(() => {
@@ -54,7 +54,7 @@ test "a request has no footing on a failed day, though a pass followed" with sce
   with_server(() => {
     bank = healthy_bank()
     _ = (bank.record("b", "app", 0, false), bank.record("b", "app", 0, true))
-    expect bank.approve(bank.file(Ask { last: 0 })).text_at("error") == "no_footing"
+    expect refusal(bank.approve(bank.file(Ask { last: 0 }))) == "409 no_footing"
     id = bank.grant(Ask { last: 1 })
     advance_days(1)
     expect bank.status(id) == "in_force"
@@ -94,7 +94,7 @@ test "one set has to be complete on every system, and halves of two don't add up
 test "a control that has never been tested isn't operating" with scenarios {
   with_server(() => {
     bank = open_bank()
-    expect bank.approve(bank.file(Ask {})).text_at("error") == "no_footing"
+    expect refusal(bank.approve(bank.file(Ask {}))) == "409 no_footing"
 
     _ = bank.record("b", "app", 0, true)
     id = bank.grant(Ask { substitutes: [["b"], ["c"], ["b", "c"]] })
@@ -102,6 +102,6 @@ test "a control that has never been tested isn't operating" with scenarios {
     shown = bank.footing(id)
     expect shown.json_at("in_force") == "[]" and shown.int_at("outages.size") == 2
     expect shown.text_at("outages.1.cause") == "untested"
-    expect bank.footing(bank.file(Ask {})).text_at("error") == "not_granted"
+    expect refusal(bank.footing(bank.file(Ask {}))) == "409 not_granted"
   })
 }

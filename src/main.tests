@@ -6,8 +6,8 @@ import server/request_search
 import server/scenarios { Reply, anonymous }
 import server/two_worlds
 import ./scenes {
-  Ask, Bank, ControlBody, cast, healthy_bank, hire, put_control, reinstate, sign_up, signed_in,
-  with_server,
+  Ask, Bank, ControlBody, cast, end_as, healthy_bank, hire, put_control, reinstate, sign_up,
+  signed_in, with_server, withdraw_as,
 }
 
 fn ask_with_key(bank: Bank, key: Int) -> Reply {
@@ -76,8 +76,8 @@ fn set_up_people(name: Str) -> Customer {
   _ = requester.post("/waivers", Ask { ..ask, control: two, substitutes: [[one]] }.body())
   for id in ids[..2] { _ = cast(member, id, "approve") }
   _ = cast(member, ids[2], "reject")
-  for step in ["end", "reinstate", "end"] { _ = requester.post("/waivers/{ids[0]}/{step}", "") }
-  _ = requester.post("/waivers/{ids[3]}/withdraw", "")
+  _ = (end_as(requester, ids[0]), reinstate(requester, ids[0]), end_as(requester, ids[0]))
+  _ = withdraw_as(requester, ids[3])
 
   passwords =
     json.object().put("old_password", "{name}-spare password").put("password", "a better one")

@@ -4,8 +4,8 @@ import json
 import random
 import server/scenarios { Reply, TestClient, kill, start }
 import ./scenes {
-  Ask, Bank, Person, cast, date, dates, due_test, give_role, hire, list_of, open_bank, advance_days,
-  peak_of, reinstate, spans, with_server,
+  Ask, Bank, Person, advance_days, cast, date, dates, due_test, end_as, give_role, hire, list_of,
+  open_bank, peak_of, refusal, reinstate, spans, with_server, withdraw_as,
 }
 
 const step_count = 90
@@ -510,7 +510,7 @@ fn hold_vote(staffed: Staffed, edit model: Model, edit rng: random.Rng) {
   if request.ask.last < model.today {
     expect staffed.bank.status(request.id) == "lapsed"
     if request.by != "cy" {
-      expect staffed.bank.approve(request.id).text_at("error") == "not_pending"
+      expect refusal(staffed.bank.approve(request.id)) == "409 not_pending"
     }
 
     return
@@ -525,7 +525,7 @@ fn hold_vote(staffed: Staffed, edit model: Model, edit rng: random.Rng) {
     if not model.committee.has(voter) or voter == request.by {
       expect reply.status() == 403
     } else if is_for and objection is some(code) {
-      expect reply.text_at("error") == code
+      expect refusal(reply) == "409 {code}"
     } else {
       outcome = count_vote(reply, model, edit request, voter, is_for)
       if outcome == "approved" {
@@ -545,7 +545,7 @@ fn hold_vote(staffed: Staffed, edit model: Model, edit rng: random.Rng) {
 
 fn withdraw(staffed: Staffed, edit model: Model, at: Int, name: Str) {
   request = copy model.waiting[at]
-  status = staffed.client(name).post("/waivers/{request.id}/withdraw", "").status()
+  status = withdraw_as(staffed.client(name), request.id).status()
   expect status
     == if name != request.by { 403 } else if request.ask.last < model.today { 409 } else { 200 }
   if status == 200 { _ = model.waiting.remove(at) }
@@ -567,7 +567,7 @@ fn end(staffed: Staffed, edit model: Model, at: Int, name: Str) {
   confirms =
     waiver.has_open_end(model.today) and model.committee.has(name) and waiver.ended_by != name
   is_over = (waiver.is_ended() and not confirms) or model.today > waiver.stop
-  status = staffed.client(name).post("/waivers/{waiver.id}/end", "").status()
+  status = end_as(staffed.client(name), waiver.id).status()
   expect status == if not is_allowed { 403 } else if is_over { 409 } else { 200 }
   if status != 200 { return }
   if confirms {
@@ -601,13 +601,13 @@ fn take_back(staffed: Staffed, edit model: Model, at: Int, name: Str) {
   }
 
   if not waiver.is_ended() {
-    expect reply.text_at("error") == "not_ended"
+    expect refusal(reply) == "409 not_ended"
   } else if waiver.ended_by != name or not (name == waiver.by or model.committee.has(name)) {
     expect reply.status() == 403
   } else if not waiver.has_open_end(model.today) {
-    expect reply.text_at("error") == "too_late"
+    expect refusal(reply) == "409 too_late"
   } else if next.against(next.waivers[at]) is some(code) {
-    expect reply.text_at("error") == code
+    expect refusal(reply) == "409 {code}"
   } else {
     expect reply.text_at("status") == next.status(next.waivers[at])
     expect footing_so_far(next) == footing_so_far(model)
@@ -763,7 +763,7 @@ fn note_result(reply: Reply, edit model: Model, test: Tested) {
   if test.passed
       and test.day < model.today
       and model.tests.has(Tested { ..copy test, passed: false }) {
-    expect reply.text_at("error") == "failed_that_day"
+    expect refusal(reply) == "409 failed_that_day"
   } else {
     expect reply.status() == 201
     model.tests.push(test)
@@ -782,7 +782,7 @@ fn record_as(staffed: Staffed, edit model: Model, name: Str, test: Tested) {
     test.control, test.system, test.day, test.passed,
   )
   if test.passed and model.is_own(name, test) {
-    expect reply.text_at("error") == "own_waiver"
+    expect refusal(reply) == "403 own_waiver"
   } else {
     note_result(reply, edit model, test)
   }

@@ -2,7 +2,7 @@
 import json
 import server/scenarios { kill, start }
 import ./scenes {
-  Ask, cards_bank, date, end_as, grant_w, on_cards, advance_days, refusal, reinstate, spans,
+  Ask, advance_days, cards_bank, date, end_as, grant_w, on_cards, refusal, reinstate, spans,
   with_server,
 }
 

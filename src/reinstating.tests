@@ -3,8 +3,8 @@ import tasks
 import time
 import server/scenarios { anonymous, kill, start }
 import ./scenes {
-  Bank, cards_bank, date, dates, due_test, end_as, give_role, grant_w, hire, list_of, on_cards,
-  advance_days, peak_of, refusal, reinstate, sign_up, spans, with_server,
+  Bank, advance_days, cards_bank, date, dates, due_test, end_as, give_role, grant_w, hire, list_of,
+  on_cards, peak_of, refusal, reinstate, sign_up, spans, with_server, withdraw_as,
 }
 
 test "a reinstated waiver is as it was, and shows the end that was taken back" with scenarios {
@@ -43,7 +43,7 @@ test "only whoever ended it reinstates it, and only while they could end it" wit
   with_server(() => {
     bank = cards_bank()
     w = grant_w(bank)
-    cy = bank.chair.post("/waivers/{w}/end", "").text_at("ended.id")
+    cy = end_as(bank.chair, w).text_at("ended.id")
     di = hire(bank.admin, "di", "committee").client
     for client in [bank.requester, bank.tester, bank.admin, sign_up("eve"), di] {
       expect reinstate(client, w).status() == 403
@@ -60,11 +60,10 @@ test "only an ended waiver is reinstated, and only on the day of its end" with s
   with_server(() => {
     bank = cards_bank()
     (w, pending, withdrawn) = (grant_w(bank), bank.file(on_cards()), bank.file(on_cards()))
-    expect bank.requester.post("/waivers/{withdrawn}/withdraw", "").status() == 200
+    expect withdraw_as(bank.requester, withdrawn).status() == 200
     for id in [w, pending, withdrawn] {
       for client in [bank.requester, bank.tester, bank.chair, bank.admin] {
-        refused = reinstate(client, id)
-        expect refused.status() == 409 and refused.text_at("error") == "not_ended"
+        expect refusal(reinstate(client, id)) == "409 not_ended"
       }
     }
 
@@ -72,8 +71,7 @@ test "only an ended waiver is reinstated, and only on the day of its end" with s
 
     expect bank.end(w).status() == 200
     advance_days(1)
-    late = reinstate(bank.requester, w)
-    expect late.status() == 409 and late.text_at("error") == "too_late"
+    expect refusal(reinstate(bank.requester, w)) == "409 too_late"
     expect reinstate(bank.chair, w).status() == 403
     shown = bank.admin.get("/waivers/{w}")
     expect shown.text_at("status") == "ended" and shown.json_at("waived") == dates(0, 0)
@@ -90,7 +88,7 @@ test "a reinstated waiver can be ended and reinstated again" with scenarios {
     expect once.text_at("status") == "scheduled" and once.json_at("waived") == dates(10, 59)
 
     advance_days(12)
-    expect bank.chair.post("/waivers/{w}/end", "").int_at("reinstatements.size") == 1
+    expect end_as(bank.chair, w).int_at("reinstatements.size") == 1
     expect reinstate(bank.requester, w).status() == 403
     twice = reinstate(bank.chair, w)
     expect twice.text_at("status") == "in_force" and twice.json_at("waived") == dates(10, 59)
@@ -193,14 +191,6 @@ test "so can one that the committee left in a circle" with scenarios {
 
 // ## The rules that an end doesn't get around
 
-// Returns the code of Ann's refusal, which has to leave the waiver as it was.
-fn refusal_of(bank: Bank, id: Str) -> Text {
-  before = bank.admin.get("/waivers/{id}").body
-  refused = reinstate(bank.requester, id)
-  expect refused.status() == 409 and bank.admin.get("/waivers/{id}").body == before
-  refused.text_at("error")
-}
-
 test "ending and reinstating doesn't get around the maximum duration" with scenarios {
   with_server(() => {
     bank = cards_bank()
@@ -211,12 +201,16 @@ test "ending and reinstating doesn't get around the maximum duration" with scena
     // This one fits beside it, until the maximum is tightened.
     renewal = bank.grant(on_cards(first: 60, last: 89))
     bank.set_control("mfa", max_days: 89)
-    expect refusal_of(bank, w) == "too_long"
+    ended = bank.admin.get("/waivers/{w}").body
+    expect refusal(reinstate(bank.requester, w)) == "409 too_long"
+    expect bank.admin.get("/waivers/{w}").body == ended
 
     // Either of the two can be had, but never both.
-    expect bank.end(renewal).status() == 200
+    renewal_ended = bank.end(renewal)
+    expect renewal_ended.status() == 200
     expect reinstate(bank.requester, w).status() == 200
-    expect refusal_of(bank, renewal) == "too_long"
+    expect refusal(reinstate(bank.requester, renewal)) == "409 too_long"
+    expect bank.admin.get("/waivers/{renewal}").body == renewal_ended.body
   })
 }
 
@@ -261,7 +255,7 @@ test "a requester can't give their ended waiver the footing that it lacks" with 
 
     bank.make_requester_a("tester")
     own_pass = Bank { ..bank, tester: bank.requester }.record("alerts", "cards", 0, true)
-    expect own_pass.text_at("error") == "own_waiver"
+    expect refusal(own_pass) == "403 own_waiver"
     expect reinstate(bank.requester, w).text_at("status") == "scheduled"
     expect bank.footing(w).json_at("suspended") == spans([(10, 59)])
     bank.pass("alerts", 0)
@@ -285,7 +279,7 @@ test "when a reinstatement races a vote that it rules out, the vote loses" with 
       if turn == 0 { reinstate(bank.requester, w) } else { bank.approve(other) }
     }))
 
-    expect replies[0].status() == 200 and replies[1].text_at("error") == code
+    expect replies[0].status() == 200 and refusal(replies[1]) == "409 {code}"
   })
 }
 
@@ -319,7 +313,7 @@ test "a reinstatement that runs past midnight goes by the day that it's saved on
     if reply.status() == 200 {
       expect reply.text_at("reinstatements.0.reinstated.at").starts_with(date(0))
     } else {
-      expect reply.text_at("error") == "too_late"
+      expect refusal(reply) == "409 too_late"
     }
   })
 }

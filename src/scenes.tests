@@ -167,16 +167,20 @@ pub fn Bank.grant(self, ask: Ask) -> Text {
   id
 }
 
+pub fn withdraw_as(client: TestClient, id: Str) -> Reply {
+  client.post("/waivers/{id}/withdraw", "")
+}
+
 pub fn end_as(client: TestClient, id: Str) -> Reply { client.post("/waivers/{id}/end", "") }
 
 pub fn Bank.end(self, id: Str) -> Reply { end_as(@requester, id) }
 
-// A refusal's status and code, as in "409 too_late".
-pub fn refusal(reply: Reply) -> Text { "{reply.status()} {reply.text_at("error")}" }
-
 pub fn reinstate(client: TestClient, id: Str) -> Reply {
   client.post("/waivers/{id}/reinstate", "")
 }
+
+// A refusal's status and code, as in "409 too_late".
+pub fn refusal(reply: Reply) -> Text { "{reply.status()} {reply.text_at("error")}" }
 
 // The JSON for a span of days.
 pub fn dates(first: Int, last: Int) -> Text {

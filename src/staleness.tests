@@ -1,6 +1,6 @@
 import server/scenarios { kill, start }
 import ./scenes {
-  Bank, cards_bank, date, dates, due_test, list_of, on_cards, advance_days, refusal, spans,
+  Bank, advance_days, cards_bank, date, dates, due_test, list_of, on_cards, refusal, spans,
   with_server,
 }
 
@@ -39,8 +39,7 @@ test "a request for later days has no footing while its substitute's pass is sta
     bank = cards_bank()
     bank.set_control("alerts", pass_days: 5)
     w = bank.file(on_cards(first: 40))
-    refused = bank.approve(w)
-    expect refused.status() == 409 and refused.text_at("error") == "no_footing"
+    expect refusal(bank.approve(w)) == "409 no_footing"
 
     bank.pass("alerts", 0)
     expect bank.assess(w).json_at("objections") == "[]"

@@ -2,7 +2,8 @@ import tasks
 import time
 import server/scenarios
 import ./scenes {
-  Ask, cards_bank, cast, give_role, healthy_bank, hire, on_cards, advance_days, spans, with_server,
+  Ask, advance_days, cards_bank, cast, give_role, healthy_bank, hire, on_cards, refusal, spans,
+  with_server, withdraw_as,
 }
 
 test "two of three members approve, and then the voting is closed" with scenarios {
@@ -16,7 +17,7 @@ test "two of three members approve, and then the voting is closed" with scenario
 
     expect cast(di.client, id, "reject").text_at("waiver.status") == "pending"
     expect cast(di.client, id, "approve").text_at("waiver.status") == "in_force"
-    expect cast(ed.client, id, "reject").text_at("error") == "not_pending"
+    expect refusal(cast(ed.client, id, "reject")) == "409 not_pending"
 
     expect give_role(bank.admin, di.id, "outsider").status() == 200
     votes = bank.tester.get("/waivers/{id}/votes")
@@ -42,10 +43,10 @@ test "only the committee votes, and not on their own or a lapsed request" with s
     for client in [bank.admin, bank.tester] { expect cast(client, id, "approve").status() == 403 }
 
     own = bank.chair.post("/waivers", Ask {}.body()).text_at("id")
-    expect bank.approve(own).text_at("error") == "own_request"
+    expect refusal(bank.approve(own)) == "403 own_request"
 
     advance_days(10)
-    expect bank.approve(id).text_at("error") == "not_pending"
+    expect refusal(bank.approve(id)) == "409 not_pending"
   })
 }
 
@@ -94,7 +95,7 @@ test "when a vote and a withdrawal race, only one of them happens" with scenario
     id = bank.file(Ask {})
     statuses = simulate(only: [], () => tasks.map_index(2, turn => {
       if turn == 0 { return bank.approve(id).status() }
-      bank.requester.post("/waivers/{id}/withdraw", "").status()
+      withdraw_as(bank.requester, id).status()
     }))
 
     expect statuses == if bank.status(id) == "withdrawn" { [409, 200] } else { [200, 409] }
@@ -121,7 +122,7 @@ test "a vote that runs past midnight is judged by the day that it's saved on" wi
     if reply.status() == 200 {
       expect bank.footing(id).json_at("in_force") == spans([(0, 0)])
     } else {
-      expect reply.text_at("error") == "no_footing"
+      expect refusal(reply) == "409 no_footing"
     }
   })
 }

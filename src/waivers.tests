@@ -1,6 +1,7 @@
 import server/scenarios
 import ./scenes {
-  Ask, cards_bank, date, dates, healthy_bank, on_cards, open_bank, advance_days, with_server,
+  Ask, advance_days, cards_bank, date, dates, end_as, healthy_bank, on_cards, open_bank, refusal,
+  with_server, withdraw_as,
 }
 
 fn ids_in(page: scenarios.Reply) -> List<Text> {
@@ -89,7 +90,7 @@ test "a requester who becomes a tester may still withdraw or end their own" with
     (pending, running) = (bank.file(Ask {}), bank.grant(Ask {}))
     bank.make_requester_a("tester")
     expect bank.ask(Ask {}).status() == 403
-    expect bank.requester.post("/waivers/{pending}/withdraw", "").text_at("status") == "withdrawn"
+    expect withdraw_as(bank.requester, pending).text_at("status") == "withdrawn"
     expect bank.end(running).text_at("status") == "ended"
   })
 }
@@ -97,10 +98,10 @@ test "a requester who becomes a tester may still withdraw or end their own" with
 test "only its requester withdraws a request, and only once" with scenarios {
   with_server(() => {
     bank = open_bank()
-    path = "/waivers/{bank.file(Ask {})}/withdraw"
-    expect bank.admin.post(path, "").status() == 403
-    expect bank.requester.post(path, "").text_at("status") == "withdrawn"
-    expect bank.requester.post(path, "").text_at("error") == "not_pending"
+    id = bank.file(Ask {})
+    expect withdraw_as(bank.admin, id).status() == 403
+    expect withdraw_as(bank.requester, id).text_at("status") == "withdrawn"
+    expect refusal(withdraw_as(bank.requester, id)) == "409 not_pending"
   })
 }
 
@@ -142,7 +143,7 @@ test "a waiver runs from its first day through its last" with scenarios {
       advance_days(1)
     }
 
-    expect bank.end(id).text_at("error") == "not_running"
+    expect refusal(bank.end(id)) == "409 not_running"
   })
 }
 
@@ -150,16 +151,16 @@ test "a late approval doesn't reach back, and an early end keeps its own day" wi
   with_server(() => {
     bank = healthy_bank()
     id = bank.file(Ask {})
-    expect bank.end(id).text_at("error") == "not_running"
+    expect refusal(bank.end(id)) == "409 not_running"
     advance_days(3)
     expect bank.approve(id).json_at("waiver.waived") == dates(3, 9)
 
     advance_days(2)
-    expect bank.tester.post("/waivers/{id}/end", "").status() == 403
-    ended = bank.chair.post("/waivers/{id}/end", "")
+    expect end_as(bank.tester, id).status() == 403
+    ended = end_as(bank.chair, id)
     expect ended.text_at("status") == "ended" and ended.text_at("ended.name") == "cy"
     expect ended.json_at("waived") == dates(3, 5)
-    expect bank.end(id).text_at("error") == "not_running"
+    expect refusal(bank.end(id)) == "409 not_running"
   })
 }
 
