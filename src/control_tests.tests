@@ -2,8 +2,8 @@ import json
 import tasks
 import server/scenarios { kill, start }
 import ./scenes {
-  Ask, Bank, advance_days, call_slowly, cards_bank, cast, date, due_test, give_role, grant_w,
-  healthy_bank, hire, list_of, open_bank, refusal, spans, with_server, withdraw_as,
+  Ask, Bank, advance_days, call_slowly, cards_bank, cast, date, due_test, give_role, healthy_bank,
+  hire, list_of, open_bank, refusal, spans, with_server, withdraw_as,
 }
 
 const path = "/systems/app/controls/a/tests"
@@ -51,17 +51,11 @@ test "a tester who has joined the committee can't finish a result that they'd be
   })
 }
 
-// Makes Ann a tester, and returns the bank with her as the one who records its results.
-fn with_ann_testing(bank: Bank) -> Bank {
-  bank.make_requester_a("tester")
-  Bank { ..bank, tester: bank.requester }
-}
-
 test "a tester may fail a substitute of their own waiver, but not pass it" with scenarios {
   with_server(() => {
     bank = healthy_bank()
     id = bank.grant(Ask {})
-    ann = with_ann_testing(bank)
+    ann = bank.with_ann_testing()
     expect refusal(ann.record("b", "app", 0, true)) == "403 own_waiver"
     expect bank.admin.get("/systems/app/controls/b/tests").int_at("items.size") == 1
     expect ann.record("c", "app", 0, true).status() == 201
@@ -76,7 +70,7 @@ test "every set and system of their waiver is closed to them, and nothing else" 
     bank = healthy_bank()
     _ = bank.grant(Ask { systems: ["app", "fx"], first: 5, substitutes: [["b"], ["b", "c"]] })
     expect bank.admin.post("/waivers", Ask { substitutes: [["d"]] }.body()).status() == 201
-    ann = with_ann_testing(bank)
+    ann = bank.with_ann_testing()
     kill()
     start([])
     for control in ["a", "b", "c", "d"] {
@@ -93,7 +87,7 @@ test "a request stops its requester's pass for as long as it's pending" with sce
   with_server(() => {
     bank = healthy_bank()
     id = bank.file(Ask { first: 5 })
-    ann = with_ann_testing(bank)
+    ann = bank.with_ann_testing()
     expect refusal(ann.record("b", "app", -1, true)) == "403 own_waiver"
     match outcome {
       "withdrawn" => _ = withdraw_as(bank.requester, id)
@@ -116,7 +110,7 @@ test "a waiver that's over still stops a pass that's dated by its last waived da
     _ = bank.grant(Ask { last: 3 })
     ended = bank.grant(Ask { substitutes: [["c"]] })
     never_ran = bank.grant(Ask { first: 5, substitutes: [["d"]] })
-    ann = with_ann_testing(bank)
+    ann = bank.with_ann_testing()
     advance_days(2)
     for id in [ended, never_ran] { expect bank.end(id).status() == 200 }
 
@@ -134,7 +128,7 @@ test "a waiver that's ended before it starts stops a pass until that day is over
   with_server(() => {
     bank = healthy_bank()
     expect bank.end(bank.grant(Ask { first: 5 })).status() == 200
-    ann = with_ann_testing(bank)
+    ann = bank.with_ann_testing()
     for day in [-9, 0] {
       expect refusal(ann.record("b", "app", day, true)) == "403 own_waiver"
     }
@@ -150,7 +144,7 @@ test "a waiver that's ended before it starts stops a pass until that day is over
 test "a pass that was recorded before its tester asked for a waiver still counts" with scenarios {
   with_server(() => {
     bank = open_bank()
-    expect with_ann_testing(bank).record("b", "app", 0, true).status() == 201
+    expect bank.with_ann_testing().record("b", "app", 0, true).status() == 201
     bank.make_requester_a("requester")
     expect bank.status(bank.grant(Ask {})) == "in_force"
   })
@@ -159,7 +153,7 @@ test "a pass that was recorded before its tester asked for a waiver still counts
 test "a pass that's under way is refused if its tester files a request meanwhile" with scenarios {
   with_server(() => {
     bank = open_bank()
-    ann = with_ann_testing(bank).tester
+    ann = bank.with_ann_testing().tester
     reply = call_slowly(ann, "POST", "/systems/app/controls/b/tests", `{"passed":true}`, () => {
       bank.make_requester_a("requester")
       expect bank.ask(Ask {}).status() == 201
@@ -175,7 +169,7 @@ test "a pass finds no gap between a request's being pending and its approval" wi
   with_server(() => {
     bank = healthy_bank()
     id = bank.file(Ask {})
-    ann = with_ann_testing(bank)
+    ann = bank.with_ann_testing()
     statuses = simulate(only: [], () => tasks.map_index(2, turn => {
       if turn == 0 { bank.approve(id).status() } else { ann.record("b", "app", 0, true).status() }
     }))
@@ -189,7 +183,7 @@ test "a pass finds no gap between a request's being pending and its approval" wi
 test "a pass that's entered late doesn't cancel a failure of the same day" with scenarios {
   with_server(() => {
     bank = cards_bank()
-    w = grant_w(bank)
+    w = bank.grant_mfa()
     expect bank.record("alerts", "cards", -1, false).status() == 201
     expect bank.status(w) == "suspended"
 
@@ -214,7 +208,7 @@ test "a failure closes its own day to late passes, for that control and system" 
     for passed in [true, false, true] { expect bank.record("b", "app", 0, passed).status() == 201 }
     advance_days(2)
     expect refusal(bank.record("b", "app", 0, true)) == "409 failed_that_day"
-    expect refusal(with_ann_testing(bank).record("b", "app", 0, true)) == "403 own_waiver"
+    expect refusal(bank.with_ann_testing().record("b", "app", 0, true)) == "403 own_waiver"
     for (control, system, day) in [
       ("c", "app", 0),
       ("b", "fx", 0),

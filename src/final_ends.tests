@@ -3,14 +3,14 @@ import random
 import tasks
 import server/scenarios { kill, start }
 import ./scenes {
-  Ask, Bank, advance_days, cards_bank, dates, end_as, give_role, grant_w, healthy_bank, hire,
-  refusal, reinstate, with_server,
+  Ask, Bank, advance_days, cards_bank, dates, end_as, give_role, healthy_bank, hire, refusal,
+  reinstate, with_server,
 }
 
 test "a member makes a requester's end final, and then nobody can take it back" with scenarios {
   with_server(() => {
     bank = cards_bank()
-    w = grant_w(bank)
+    w = bank.grant_mfa()
     ended = bank.end(w)
     expect ended.status() == 200 and not ended.contains("end_confirmed")
     expect refusal(bank.end(w)) == "409 not_running"
@@ -36,7 +36,7 @@ test "a member makes a requester's end final, and then nobody can take it back" 
 test "an end isn't made final by its author, by a requester or on a later day" with scenarios {
   with_server(() => {
     bank = cards_bank()
-    w = grant_w(bank)
+    w = bank.grant_mfa()
     expect end_as(bank.chair, w).status() == 200
     for client in [bank.chair, bank.requester] {
       expect refusal(end_as(client, w)) == "409 not_running"
@@ -55,7 +55,7 @@ test "any other member makes a member's end final, whatever its author is by the
   role = each("committee", "requester", "outsider")
   with_server(() => {
     bank = cards_bank()
-    w = grant_w(bank)
+    w = bank.grant_mfa()
     cy = end_as(bank.chair, w).text_at("ended.id")
     (di, ed) = (hire(bank.admin, "di", "committee"), hire(bank.admin, "ed", "committee"))
     expect give_role(bank.admin, cy, role).status() == 200
@@ -70,10 +70,9 @@ test "any other member makes a member's end final, whatever its author is by the
 test "a final end that waives no day doesn't stop its requester's pass" with scenarios {
   with_server(() => {
     bank = cards_bank()
-    w = grant_w(bank, first: 10)
+    w = bank.grant_mfa(first: 10)
     expect bank.end(w).status() == 200
-    bank.make_requester_a("tester")
-    ann = Bank { ..bank, tester: bank.requester }
+    ann = bank.with_ann_testing()
     expect refusal(ann.record("alerts", "cards", 0, true)) == "403 own_waiver"
     expect end_as(bank.chair, w).status() == 200
     ann.pass("alerts", 0)
@@ -83,7 +82,7 @@ test "a final end that waives no day doesn't stop its requester's pass" with sce
 test "a member's end sticks, whichever way its race with a reinstatement goes" with scenarios {
   with_server(() => {
     bank = cards_bank()
-    w = grant_w(bank)
+    w = bank.grant_mfa()
     expect bank.end(w).status() == 200
     replies = simulate(only: [], () => tasks.map_index(2, turn => {
       if turn == 0 { reinstate(bank.requester, w) } else { end_as(bank.chair, w) }

@@ -778,9 +778,8 @@ fn record(bank: Bank, edit model: Model, test: Tested) {
 fn record_as(staffed: Staffed, edit model: Model, name: Str, test: Tested) {
   (admin, person) = (staffed.bank.admin, staffed.hired[name])
   expect give_role(admin, person.id, "tester").status() == 200
-  reply = Bank { ..staffed.bank, tester: person.client }.record(
-    test.control, test.system, test.day, test.passed,
-  )
+  reply =
+    staffed.bank.with_tester(person.client).record(test.control, test.system, test.day, test.passed)
   if test.passed and model.is_own(name, test) {
     expect refusal(reply) == "403 own_waiver"
   } else {

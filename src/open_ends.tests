@@ -2,14 +2,13 @@
 import json
 import server/scenarios { kill, start }
 import ./scenes {
-  Ask, advance_days, cards_bank, date, end_as, grant_w, on_cards, refusal, reinstate, spans,
-  with_server,
+  Ask, advance_days, cards_bank, date, end_as, on_cards, refusal, reinstate, spans, with_server,
 }
 
 test "an assessment counts a waiver whose end is open, and the reports don't" with scenarios {
   with_server(() => {
     bank = cards_bank()
-    w = grant_w(bank)
+    w = bank.grant_mfa()
     expect bank.end(w).status() == 200
     v = bank.file(Ask { ..on_cards("alerts", 10, 19, [["review"]]), risk: 30 })
 
@@ -34,7 +33,7 @@ test "an assessment counts a waiver whose end is open, and the reports don't" wi
 test "an end gives a request neither footing nor room until it's final" with scenarios {
   with_server(() => {
     bank = cards_bank()
-    w = grant_w(bank)
+    w = bank.grant_mfa()
     expect bank.end(w).status() == 200
     x = bank.file(on_cards("review", 10, 19, [["mfa"]]))
     y = bank.file(on_cards(first: 60, last: 99))
@@ -68,10 +67,10 @@ test "an end doesn't clear a circle until its day is over" with scenarios {
 test "an assessment lists every open end in order, whatever it waives" with scenarios {
   with_server(() => {
     bank = cards_bank()
-    yesterdays = grant_w(bank)
+    yesterdays = bank.grant_mfa()
     expect bank.end(yesterdays).status() == 200
     advance_days(1)
-    ids = [1, 5, 9, 1].map(first => grant_w(bank, first))
+    ids = [1, 5, 9, 1].map(first => bank.grant_mfa(first))
     v = bank.file(on_cards("logs", 70, 79, [["review"]]))
     expect end_as(bank.chair, ids[2]).status() == 200
     for at in [3, 1, 0] { expect bank.end(ids[at]).status() == 200 }

@@ -3,14 +3,14 @@ import tasks
 import time
 import server/scenarios { anonymous, kill, start }
 import ./scenes {
-  Bank, advance_days, cards_bank, date, dates, due_test, end_as, give_role, grant_w, hire, list_of,
-  on_cards, peak_of, refusal, reinstate, sign_up, spans, with_server, withdraw_as,
+  Bank, advance_days, cards_bank, date, dates, due_test, end_as, give_role, hire, list_of, on_cards,
+  peak_of, refusal, reinstate, sign_up, spans, with_server, withdraw_as,
 }
 
 test "a reinstated waiver is as it was, and shows the end that was taken back" with scenarios {
   with_server(() => {
     bank = cards_bank()
-    w = grant_w(bank)
+    w = bank.grant_mfa()
     (before, votes) = (bank.admin.get("/waivers/{w}"), bank.admin.get("/waivers/{w}/votes").body)
     expect before.json_at("reinstatements") == "[]"
     scenarios.wait(1m)
@@ -42,7 +42,7 @@ test "a reinstated waiver is as it was, and shows the end that was taken back" w
 test "only whoever ended it reinstates it, and only while they could end it" with scenarios {
   with_server(() => {
     bank = cards_bank()
-    w = grant_w(bank)
+    w = bank.grant_mfa()
     cy = end_as(bank.chair, w).text_at("ended.id")
     di = hire(bank.admin, "di", "committee").client
     for client in [bank.requester, bank.tester, bank.admin, sign_up("eve"), di] {
@@ -59,7 +59,7 @@ test "only whoever ended it reinstates it, and only while they could end it" wit
 test "only an ended waiver is reinstated, and only on the day of its end" with scenarios {
   with_server(() => {
     bank = cards_bank()
-    (w, pending, withdrawn) = (grant_w(bank), bank.file(on_cards()), bank.file(on_cards()))
+    (w, pending, withdrawn) = (bank.grant_mfa(), bank.file(on_cards()), bank.file(on_cards()))
     expect withdraw_as(bank.requester, withdrawn).status() == 200
     for id in [w, pending, withdrawn] {
       for client in [bank.requester, bank.tester, bank.chair, bank.admin] {
@@ -82,7 +82,7 @@ test "only an ended waiver is reinstated, and only on the day of its end" with s
 test "a reinstated waiver can be ended and reinstated again" with scenarios {
   with_server(() => {
     bank = cards_bank()
-    w = grant_w(bank, first: 10)
+    w = bank.grant_mfa(first: 10)
     expect not bank.end(w).contains("waived")
     once = reinstate(bank.requester, w)
     expect once.text_at("status") == "scheduled" and once.json_at("waived") == dates(10, 59)
@@ -103,7 +103,7 @@ test "a reinstated waiver can be ended and reinstated again" with scenarios {
 test "an end that's repeated with its key doesn't end a reinstated waiver" with scenarios {
   with_server(() => {
     bank = cards_bank()
-    w = grant_w(bank)
+    w = bank.grant_mfa()
     with_key = bank.requester.with_header("idempotency-key", "key")
     ended = end_as(with_key, w)
     expect ended.text_at("status") == "ended"
@@ -118,7 +118,7 @@ test "an end that's repeated with its key doesn't end a reinstated waiver" with 
 test "other waivers, exposure and the tests that are due follow a reinstatement" with scenarios {
   with_server(() => {
     bank = cards_bank()
-    w = grant_w(bank)
+    w = bank.grant_mfa()
     x = bank.grant(on_cards("review", 50, 69, [["mfa"]]))
     bank.set_control("alerts", pass_days: 10)
     exposure = "/exposure?first_day={date(1)}&last_day={date(69)}"
@@ -138,7 +138,7 @@ test "other waivers, exposure and the tests that are due follow a reinstatement"
 test "a waiver that was approved since the end can suspend a reinstated one" with scenarios {
   with_server(() => {
     bank = cards_bank()
-    w = grant_w(bank)
+    w = bank.grant_mfa()
     expect bank.end(w).status() == 200
     _ = bank.grant(on_cards("alerts", 10, 19, [["review"]]))
     expect reinstate(bank.requester, w).status() == 200
@@ -150,7 +150,7 @@ test "a waiver that was approved since the end can suspend a reinstated one" wit
 test "so can a test that has failed since the end" with scenarios {
   with_server(() => {
     bank = cards_bank()
-    w = grant_w(bank)
+    w = bank.grant_mfa()
     expect bank.end(w).status() == 200
     expect bank.record("alerts", "cards", 0, false).status() == 201
     bank.pass("alerts", 0)
@@ -163,7 +163,7 @@ test "so can a test that has failed since the end" with scenarios {
 test "a waiver that's suspended on all its days can be reinstated" with scenarios {
   with_server(() => {
     bank = cards_bank()
-    w = grant_w(bank)
+    w = bank.grant_mfa()
     expect bank.record("alerts", "cards", 0, false).status() == 201
     expect bank.end(w).status() == 200
     back = reinstate(bank.requester, w)
@@ -194,7 +194,7 @@ test "so can one that the committee left in a circle" with scenarios {
 test "ending and reinstating doesn't get around the maximum duration" with scenarios {
   with_server(() => {
     bank = cards_bank()
-    w = grant_w(bank)
+    w = bank.grant_mfa()
     expect bank.end(w).status() == 200
     expect refusal(bank.approve(bank.file(on_cards(first: 60, last: 119)))) == "409 too_long"
 
@@ -217,7 +217,7 @@ test "ending and reinstating doesn't get around the maximum duration" with scena
 test "a waiver that was approved under a longer maximum can be reinstated" with scenarios {
   with_server(() => {
     bank = cards_bank()
-    w = grant_w(bank)
+    w = bank.grant_mfa()
     bank.set_control("mfa", max_days: 30)
     expect bank.end(w).status() == 200
     expect reinstate(bank.requester, w).json_at("waived") == dates(0, 59)
@@ -238,7 +238,7 @@ test "under a tighter maximum, only the first of a run's two waivers comes back"
 test "ending and reinstating doesn't get a circle approved" with scenarios {
   with_server(() => {
     bank = cards_bank()
-    w = grant_w(bank)
+    w = bank.grant_mfa()
     expect bank.end(w).status() == 200
     v = bank.file(on_cards("alerts", 10, 19, [["mfa"]]))
     expect refusal(bank.approve(v)) == "409 circle"
@@ -249,13 +249,11 @@ test "ending and reinstating doesn't get a circle approved" with scenarios {
 test "a requester can't give their ended waiver the footing that it lacks" with scenarios {
   with_server(() => {
     bank = cards_bank()
-    w = grant_w(bank, first: 10)
+    w = bank.grant_mfa(first: 10)
     expect bank.end(w).status() == 200
     expect bank.record("alerts", "cards", 0, false).status() == 201
 
-    bank.make_requester_a("tester")
-    own_pass = Bank { ..bank, tester: bank.requester }.record("alerts", "cards", 0, true)
-    expect refusal(own_pass) == "403 own_waiver"
+    expect refusal(bank.with_ann_testing().record("alerts", "cards", 0, true)) == "403 own_waiver"
     expect reinstate(bank.requester, w).text_at("status") == "scheduled"
     expect bank.footing(w).json_at("suspended") == spans([(10, 59)])
     bank.pass("alerts", 0)
@@ -272,7 +270,7 @@ test "when a reinstatement races a vote that it rules out, the vote loses" with 
   )
   with_server(() => {
     bank = cards_bank()
-    w = grant_w(bank)
+    w = bank.grant_mfa()
     expect bank.end(w).status() == 200
     other = bank.file(ask)
     replies = simulate(only: [], () => tasks.map_index(2, turn => {
@@ -286,7 +284,7 @@ test "when a reinstatement races a vote that it rules out, the vote loses" with 
 test "an end is taken back once, even by two calls at the same time" with scenarios {
   with_server(() => {
     bank = cards_bank()
-    w = grant_w(bank)
+    w = bank.grant_mfa()
     expect bank.end(w).status() == 200
     statuses =
       simulate(only: [], () => tasks.map_index(2, _ => reinstate(bank.requester, w).status()))
@@ -299,7 +297,7 @@ test "a reinstatement that runs past midnight goes by the day that it's saved on
   head_start = each(0ms, 500ms)
   with_server(() => {
     bank = cards_bank()
-    w = grant_w(bank)
+    w = bank.grant_mfa()
     expect bank.end(w).status() == 200
     scenarios.move_clock(time.date(Clock.now() + 24h).start_of_day() - Clock.now() - 1s)
     replies = simulate(only: [], () => tasks.map_index(2, turn => {
@@ -322,7 +320,7 @@ test "whatever fails, a reinstatement is saved together with its record" with sc
   set_time_limit(5m)
   with_server(() => {
     bank = cards_bank()
-    w = grant_w(bank)
+    w = bank.grant_mfa()
     expect bank.end(w).status() == 200
     reply = simulate(() => reinstate(bank.requester, w))
 

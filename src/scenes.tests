@@ -108,6 +108,15 @@ pub fn Bank.make_requester_a(self, role: Str) {
   expect give_role(@admin, ann, role).status() == 200
 }
 
+// The same bank, with someone else as the one who records its results.
+pub fn Bank.with_tester(self, tester: TestClient) -> Bank { Bank { ..self, tester } }
+
+// Makes Ann a tester, and returns the bank with her as the one who records its results.
+pub fn Bank.with_ann_testing(self) -> Bank {
+  @make_requester_a("tester")
+  @with_tester(@requester)
+}
+
 // A request for a waiver. Its days are counted from the scene's first.
 pub data Ask {
   title: Text = "A waiver",
@@ -222,8 +231,8 @@ pub fn call_slowly(
   replies[0] else panic("the first task calls")
 }
 
-// The bank of the cases about stale passes. Its controls mfa, alerts and review passed on its one
-// system, cards, five days ago. Logs has never been tested.
+// A bank with one system, cards, whose controls may be waived for 90 days. Mfa, alerts and review
+// passed there five days ago, and logs has never been tested.
 pub fn cards_bank() -> Bank {
   admin = signed_in("root")
   expect admin.put("/systems/cards", `{"title":"Cards","department":"retail"}`).status() == 200
@@ -238,7 +247,8 @@ pub fn cards_bank() -> Bank {
   bank
 }
 
-// A request on cards, which is the cases' W unless it says otherwise.
+// A request for `cards_bank`. Unless it says otherwise, it waives mfa for 60 days and stands on
+// alerts.
 pub fn on_cards(
   control: Text = "mfa",
   first: Int = 0,
@@ -248,11 +258,12 @@ pub fn on_cards(
   Ask { control, systems: ["cards"], first, last, substitutes }
 }
 
-// Returns the id of the cases' W.
-pub fn grant_w(bank: Bank, first: Int = 0) -> Text {
-  bank.grant(Ask { ..on_cards(first: first), risk: 30 })
+// Grants the usual request of `on_cards`, with a risk of 30, and returns its id.
+pub fn Bank.grant_mfa(self, first: Int = 0) -> Text {
+  @grant(Ask { ..on_cards(first: first), risk: 30 })
 }
 
+// Records a pass on cards.
 pub fn Bank.pass(self, control: Str, day: Int) {
   expect @record(control, "cards", day, true).status() == 201
 }
