@@ -6,11 +6,9 @@
 //       stet run slow/many_tests_due.stet
 import json
 import settings
-import tasks
 import web
 import /test/support/built {
-  add_control, add_system, approve, ask, check, hire, max_days, record, set_pass_days, sign_in,
-  start, stop,
+  add_largest_bank, approve, ask, check, hire, max_days, sign_in, start, stop,
 }
 
 const waiver_count = 600
@@ -21,21 +19,13 @@ fn main() {
   (_, admin) = sign_in(url, "/login", "root")
   (tester, member) = (hire(url, admin, "tester"), hire(url, admin, "committee"))
 
-  systems = List.filled_by(50, at => "system-{at}")
-  sets = List.filled_by(8, set => List.filled_by(8, at => "control-{set}-{at}"))
-  substitutes = sets.flat_map(set => set)
-  for control in substitutes + ["mfa"] { add_control(admin, control) }
-  for control in substitutes { set_pass_days(admin, control, 3_650) }
-  for system in systems {
-    add_system(admin, system)
-    _ = tasks.map(sets, set => for control in set { record(tester, control, system, true) })
-  }
+  (systems, sets) = add_largest_bank(admin, tester)
 
   // These are a day short of the maximum, in case midnight passes meanwhile.
   ids = List.filled_by(waiver_count + 1, _ => ask(admin, "mfa", systems, sets, max_days - 2))
   for id in ids[1..] { approve(member, id) }
 
-  test_count = substitutes.size * systems.size
+  test_count = sets.sum(set => set.size) * systems.size
   var listed = 0, cursor: Text? = ""
   while cursor is some(next) {
     page = tester.get("/tests-due?limit=200&cursor={next}").body

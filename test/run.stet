@@ -5,11 +5,10 @@ import error
 import exec
 import json
 import settings
-import tasks
 import time
 import ./support/built {
-  add_control, add_system, approve, check, end, give_role, hire, max_days, record, reinstate,
-  set_pass_days, sign_in, start, stop,
+  add_largest_bank, approve, check, end, give_role, hire, max_days, record, reinstate, sign_in,
+  start, stop,
 }
 
 fn main() {
@@ -18,16 +17,7 @@ fn main() {
   (root, admin) = sign_in(url, "/login", "root")
   (tester, member) = (hire(url, admin, "tester"), hire(url, admin, "committee"))
 
-  systems = List.filled_by(50, at => "system-{at}")
-  sets = List.filled_by(8, set => List.filled_by(8, at => "control-{set}-{at}"))
-  substitutes = sets.flat_map(set => set)
-  for control in substitutes + ["mfa"] { add_control(admin, control) }
-  for control in substitutes { set_pass_days(admin, control, 3_650) }
-
-  for system in systems {
-    add_system(admin, system)
-    _ = tasks.map(sets, set => for control in set { record(tester, control, system, true) })
-  }
+  (systems, sets) = add_largest_bank(admin, tester)
 
   // It starts tomorrow, so that it's still valid if midnight passes meanwhile.
   first_day = time.date(Clock.now() + 24h)

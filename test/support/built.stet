@@ -61,19 +61,31 @@ pub fn record(tester: web.Client, control: Str, system: Str, passed: Bool) {
   _ = tester.post("/systems/{system}/controls/{control}/tests", :json(body))
 }
 
-pub fn add_control(admin: web.Client, id: Str) {
-  body = json.object().put("title", "t").put("max_days", max_days).put("min_break_days", 3_650)
-  put(admin, "/controls/{id}", body.finish())
-}
-
-pub fn set_pass_days(admin: web.Client, id: Str, pass_days: Int) {
-  body = json.object().put("title", "t").put("max_days", max_days).put("pass_days", pass_days)
+// The control has the largest `max_days` and `min_break_days`.
+pub fn add_control(admin: web.Client, id: Str, pass_days: Int? = none) {
+  var body = json.object().put("title", "t").put("max_days", max_days).put("min_break_days", 3_650)
+  if pass_days is some(days) { body = body.put("pass_days", days) }
   put(admin, "/controls/{id}", body.finish())
 }
 
 // The system is a department of its own.
 pub fn add_system(admin: web.Client, id: Str) {
   put(admin, "/systems/{id}", json.object().put("title", "t").put("department", id).finish())
+}
+
+// Sets up all that the largest request can name, and returns its systems and its sets of
+// substitutes. Each substitute has passed on each system, and the control to waive is mfa.
+pub fn add_largest_bank(admin: web.Client, tester: web.Client) -> (List<Text>, List<List<Text>>) {
+  systems = List.filled_by(50, at => "system-{at}")
+  sets = List.filled_by(8, set => List.filled_by(8, at => "control-{set}-{at}"))
+  add_control(admin, "mfa")
+  for control in sets.flat_map(set => set) { add_control(admin, control, pass_days: 3_650) }
+  for system in systems {
+    add_system(admin, system)
+    _ = tasks.map(sets, set => for control in set { record(tester, control, system, true) })
+  }
+
+  (systems, sets)
 }
 
 // Files a request that starts today, with the longest reason, and returns its id.
