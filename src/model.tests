@@ -730,8 +730,7 @@ fn wait_out(bank: Bank, edit model: Model) {
       if warned.any(it => it.waivers.has((waiver.id, model.today))) { expect is_suspended }
     }
 
-    advance_days(1)
-    model.today += 1
+    wait_a_day(edit model)
   }
 }
 
@@ -790,6 +789,90 @@ fn record_as(staffed: Staffed, edit model: Model, name: Str, test: Tested) {
   expect give_role(admin, person.id, role).status() == 200
 }
 
+// The steps that a run is made of. Each is drawn in proportion to its `weight`.
+table Move             | weight: Int {
+  file_and_vote        | 9
+  record_result        | 2
+  wait_a_day           | 2
+  change_limits        | 1
+  move_system          | 1
+  reseat               | 1
+  withdraw             | 1
+  record_as_requester  | 2
+  change_pass_days     | 2
+  pass_on_the_next_day | 2
+  end_by_mistake       | 2
+  reinstate            | 1
+  end                  | 1
+}
+
+fn draw_move(edit rng: random.Rng) -> Move {
+  moves = Move.all.flat_map(move => List.filled(move.weight, move))
+  moves[rng.below(moves.size)]
+}
+
+fn wait_a_day(edit model: Model) {
+  advance_days(1)
+  model.today += 1
+}
+
+fn make_a_move(staffed: Staffed, edit model: Model, edit rng: random.Rng) {
+  bank = staffed.bank
+  (control, system) = (pick(edit rng, controls, 1)[0], pick(edit rng, systems, 1)[0])
+  name = pick(edit rng, people, 1)[0]
+  match draw_move(edit rng) {
+    :file_and_vote => {
+      file(staffed, edit model, name, draw_ask(edit rng, model.today))
+
+      // A few requests are left waiting, so that things change before their vote.
+      for _ in 2..model.waiting.size { hold_vote(staffed, edit model, edit rng) }
+    }
+    :record_result => {
+      (day, passed) = (model.today - rng.below(3), rng.below(3) == 0)
+      record(bank, edit model, Tested { control, system, day, passed })
+
+      // Some are tested again on the same day, with the other result.
+      if rng.below(3) == 0 {
+        record(bank, edit model, Tested { control, system, day, passed: not passed })
+      }
+    }
+    :wait_a_day => wait_a_day(edit model)
+    :change_limits => set_control(
+      bank,
+      edit model,
+      control,
+      max_days: 4 + rng.below(8),
+      min_break_days: 1 + rng.below(4),
+    )
+    :move_system => move_system(bank, edit model, system, pick(edit rng, departments, 1)[0])
+    :reseat => reseat(staffed, edit model, pick(edit rng, ["di", "ed"], 1)[0])
+    :withdraw => if not model.waiting.is_empty() {
+      withdraw(staffed, edit model, rng.below(model.waiting.size), name)
+    }
+    :record_as_requester => {
+      test = Tested { control, system, day: model.today - rng.below(3), passed: rng.below(4) > 0 }
+
+      record_as(staffed, edit model, pick(edit rng, ["di", "ed"], 1)[0], test)
+    }
+    :change_pass_days => set_control(bank, edit model, control, pass_days: 1 + rng.below(20))
+    :pass_on_the_next_day => {
+      wait_a_day(edit model)
+      record(bank, edit model, Tested { control, system, day: model.today, passed: true })
+    }
+    :end_by_mistake => if model.waivers.find_last_where(it => model.today < it.stop) is some(at) {
+      end_by_mistake(staffed, edit model, edit rng, at, name)
+    }
+    :reinstate => if not model.waivers.is_empty() {
+      at = model.waivers.find_last_where(it => it.is_ended()) else 0
+      ender = if rng.below(3) > 0 { copy model.waivers[at].ended_by } else { none }
+      take_back(staffed, edit model, at, ender else name)
+    }
+    :end => if not model.waivers.is_empty() {
+      end(staffed, edit model, rng.below(model.waivers.size), name)
+    }
+  }
+}
+
 // A seed draws the steps, since it takes a long run for waivers to meet each other.
 test "the server agrees with a day-by-day model" (seed: u64) with scenarios {
   set_time_limit(5m)
@@ -815,69 +898,7 @@ test "the server agrees with a day-by-day model" (seed: u64) with scenarios {
     }
 
     for step in 1..=step_count {
-      (control, system) = (pick(edit rng, controls, 1)[0], pick(edit rng, systems, 1)[0])
-      name = pick(edit rng, people, 1)[0]
-      match rng.below(27) {
-        0..=8 => {
-          file(staffed, edit model, name, draw_ask(edit rng, model.today))
-
-          // A few requests are left waiting, so that things change before their vote.
-          for _ in 2..model.waiting.size { hold_vote(staffed, edit model, edit rng) }
-        }
-        9 | 10 => {
-          (day, passed) = (model.today - rng.below(3), rng.below(3) == 0)
-          record(bank, edit model, Tested { control, system, day, passed })
-
-          // Some are tested again on the same day, with the other result.
-          if rng.below(3) == 0 {
-            record(bank, edit model, Tested { control, system, day, passed: not passed })
-          }
-        }
-        11 | 12 => {
-          advance_days(1)
-          model.today += 1
-        }
-        13 => set_control(
-          bank,
-          edit model,
-          control,
-          max_days: 4 + rng.below(8),
-          min_break_days: 1 + rng.below(4),
-        )
-        14 => move_system(bank, edit model, system, pick(edit rng, departments, 1)[0])
-        15 => reseat(staffed, edit model, pick(edit rng, ["di", "ed"], 1)[0])
-        16 => if not model.waiting.is_empty() {
-          withdraw(staffed, edit model, rng.below(model.waiting.size), name)
-        }
-        17 | 18 => {
-          test = Tested {
-            control,
-            system,
-            day: model.today - rng.below(3),
-            passed: rng.below(4) > 0,
-          }
-
-          record_as(staffed, edit model, pick(edit rng, ["di", "ed"], 1)[0], test)
-        }
-        19 | 20 => set_control(bank, edit model, control, pass_days: 1 + rng.below(20))
-        21 | 22 => {
-          advance_days(1)
-          model.today += 1
-          record(bank, edit model, Tested { control, system, day: model.today, passed: true })
-        }
-        23 | 24 => if model.waivers.find_last_where(it => model.today < it.stop) is some(at) {
-          end_by_mistake(staffed, edit model, edit rng, at, name)
-        }
-        25 => if not model.waivers.is_empty() {
-          at = model.waivers.find_last_where(it => it.is_ended()) else 0
-          ender = if rng.below(3) > 0 { copy model.waivers[at].ended_by } else { none }
-          take_back(staffed, edit model, at, ender else name)
-        }
-        else => if not model.waivers.is_empty() {
-          end(staffed, edit model, rng.below(model.waivers.size), name)
-        }
-      }
-
+      make_a_move(staffed, edit model, edit rng)
       if step == step_count / 2 {
         kill()
         start([])
