@@ -2,52 +2,15 @@
 // would notice if a rule were weakened or removed.
 import server/members
 import ./access { Role }
-import ./days { Span }
+import ./samples {
+  alerts, app, day_5, decision, granted, mfa, now, rejection, request, result, signed,
+  starting_state, vote, with_ended,
+}
 import ./tally { Tally }
 import ./waiver { Decision, Reinstatement, Stage }
 
-const mfa = ControlId("mfa")
-const alerts = ControlId("alerts")
-const app = SystemId("app")
-const now = Moment.epoch()
-const decision = Decision { at: now, tally: Tally { voters: 1, approve: 1, reject: 0 } }
-const refusal = Decision { at: now, tally: Tally { voters: 1, approve: 0, reject: 1 } }
-
-fn signed(id: Str, at: Moment = now) -> Signature { Signature { id, name: id, at } }
-
-fn vote(id: Str, choice: Choice = :approve) -> Vote { Vote { choice, note: "", cast: signed(id) } }
-
-fn result(passed: Bool) -> TestResult { TestResult { passed, note: "", recorded: signed("tess") } }
-
-fn request(last: Day) -> Waiver {
-  period = Span { first: 0, last }
-  terms = Terms {
-    title: "t",
-    reason: "",
-    control: mfa,
-    systems: [app],
-    period,
-    risk: 1,
-    substitutes: [[alerts]],
-  }
-
-  Waiver { terms, requested: signed("ann") }
-}
-
-// Cy is the committee. Ann has asked for "fits" and "too-long", has withdrawn "gone", and has been
-// granted "running".
-fn starting_state() -> State {
-  var state = State {}
-  for id in [mfa, alerts] { state.controls.put(id, Control { title: "t", max_days: 5 }) }
-  state.systems.put(app, System { title: "t", department: Department("retail") })
-  state.tests.put((alerts, app, 0, "1"), result(true))
-  state.committee.put("cy", ())
-  state.waivers.put("fits", request(4))
-  state.waivers.put("too-long", request(5))
-  state.waivers.put("gone", Waiver { ..request(4), stage: :withdrawn(now) })
-  state.waivers.put("running", Waiver { ..request(2), stage: :approved(decision) })
-  state
-}
+// Only this module can build a State, so src/samples.tests starts from this one.
+pub fn empty_state() -> State { State {} }
 
 // Someone who makes a change, and the state that they find.
 data Actor { id: Text, role: Role, at: Moment = now, finds: State = starting_state() }
@@ -225,7 +188,7 @@ test "only a member decides a request, and not their own, even if the votes are 
   choice = each(Choice.all)
   var finds = starting_state()
   finds.votes.put(("fits", "cy"), vote("cy", choice))
-  stage: Stage = if choice is :approve { :approved(decision) } else { :rejected(refusal) }
+  stage: Stage = if choice is :approve { :approved(decision) } else { :rejected(rejection) }
   for actor in [Actor { ..ann(), role: :committee }, root()] {
     expect Actor { ..actor, finds: copy finds }.breaks(
       state => set_stage(edit state, "fits", stage)
@@ -263,10 +226,10 @@ fn reject(edit state: State, voted: Choice, recorded: Decision) {
 }
 
 test "a rejection takes votes, and records their true count" {
-  expect cy().breaks(state => set_stage(edit state, "fits", :rejected(refusal))) == no_majority
+  expect cy().breaks(state => set_stage(edit state, "fits", :rejected(rejection))) == no_majority
 
   padded = Decision { at: now, tally: Tally { voters: 3, approve: 0, reject: 3 } }
-  expect cy().breaks(state => reject(edit state, :reject, refusal)) is none
+  expect cy().breaks(state => reject(edit state, :reject, rejection)) is none
   expect cy().breaks(state => reject(edit state, :reject, padded)) == no_majority
   expect cy().breaks(state => reject(edit state, :approve, decision)) == no_majority
 }
@@ -347,7 +310,7 @@ test "no stage of a waiver is backdated" {
   expect later_ann.breaks(state => state.waivers.put("new", request(1))) == wrong_time
   expect later_ann.breaks(state => set_stage(edit state, "fits", :withdrawn(now))) == wrong_time
   expect later_cy.breaks(state => approve(edit state, "fits")) == wrong_time
-  expect later_cy.breaks(state => reject(edit state, :reject, refusal)) == wrong_time
+  expect later_cy.breaks(state => reject(edit state, :reject, rejection)) == wrong_time
   expect later_cy.breaks(state => end(edit state, signed("cy"))) == wrong_time
   expect cy().breaks(state => end(edit state, signed("ann"))) == wrong_time
 }
@@ -365,7 +328,12 @@ test "a request doesn't start in the past, and nothing happens to it after its l
 
 test "a decision is final, and an end keeps it" {
   rule = "a waiver keeps its terms, and only an end is ever taken back"
-  for stage in [Stage.pending, :withdrawn(now), :rejected(refusal), :ended(refusal, signed("cy"))] {
+  for stage in [
+    Stage.pending,
+    :withdrawn(now),
+    :rejected(rejection),
+    :ended(rejection, signed("cy")),
+  ] {
     expect cy().breaks(state => set_stage(edit state, "running", stage)) == rule
   }
 
@@ -373,61 +341,6 @@ test "a decision is final, and an end keeps it" {
 }
 
 // ## Taking back an end
-
-const day_5 = now + 120h
-
-// An approved waiver of mfa that stands on alerts, or the other way round.
-fn granted(control: ControlId, first: Day, last: Day, at: Moment = day_5) -> Waiver {
-  substitute = if control == mfa { alerts } else { mfa }
-  period = Span { first, last }
-  terms = Terms { ..request(0).terms, control, period, substitutes: [[substitute]] }
-  Waiver { ..request(0), terms, stage: :approved(Decision { ..decision, at }) }
-}
-
-// Ann's waiver "over", of mfa for days 0 to 9, was ended by her on day 5. A full break is 3 days.
-fn with_ended(others: [Waiver] = [], max_days: Int = 12) -> State {
-  var state = starting_state()
-  state.controls.put(mfa, Control { title: "t", max_days, min_break_days: 3 })
-  state.waivers.put("over", Waiver { ..request(9), stage: :ended(decision, signed("ann", day_5)) })
-  for at, other in others { state.waivers.put("other-{at}", other) }
-  state
-}
-
-fn objection_in(state: State) -> objections.Objection? {
-  objections.check(state, "over", day_5).objection
-}
-
-test "reinstating is too long if it joins a waiver of today's into too long a run" {
-  expect objection_in(with_ended()) is none
-  expect objection_in(with_ended([granted(mfa, 12, 13)])) is none
-  expect objection_in(with_ended([granted(mfa, 12, 14)])) == some(:too_long)
-  expect objection_in(with_ended([granted(mfa, 13, 20)])) is none
-
-  back = Reinstatement { ended: signed("ann", day_5), reinstated: signed("ann", day_5) }
-  renewal = Waiver { ..granted(mfa, 12, 14, now), reinstatements: [back] }
-  expect objection_in(with_ended([renewal])) == some(:too_long)
-}
-
-test "a tighter maximum alone doesn't stop a reinstatement" {
-  expect objection_in(with_ended(max_days: 5)) is none
-  (renewal, apart) = (granted(mfa, 10, 11, day_5 - 1s), granted(mfa, 15, 16))
-  expect objection_in(with_ended([renewal, apart], max_days: 5)) is none
-  expect objection_in(with_ended([granted(mfa, 10, 11)], max_days: 5)) == some(:too_long)
-}
-
-test "a circle doesn't stop a reinstatement" {
-  for day in 1..=10 {
-    expect objection_in(with_ended([granted(alerts, day, day, now)])) is none
-  }
-}
-
-test "a reinstated waiver needs no footing" {
-  var state = with_ended()
-  state.tests.put((alerts, app, 1, "2"), result(false))
-  expect objection_in(state) is none
-  state.tests.put((alerts, app, 0, "3"), result(false))
-  expect objection_in(state) is none
-}
 
 fn reinstate(edit state: State, by: Signature) {
   state.last_check.put(0, objections.check(state, "over", by.at))
