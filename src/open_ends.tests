@@ -1,5 +1,6 @@
 // Judging a request while an end could still be taken back.
 import json
+import tasks
 import server/scenarios { kill, start }
 import ./scenes {
   Ask, advance_days, cards_bank, date, end_as, on_cards, refusal, reinstate, spans, with_server,
@@ -47,6 +48,40 @@ test "an end gives a request neither footing nor room until it's final" with sce
     }
 
     expect bank.footing(x).json_at("in_force") == spans([(10, 19)])
+  })
+}
+
+// Tries each request that the waiver of `grant_mfa` rules out, with the objection to it.
+fn ruled_out() -> (Ask, Str) {
+  each(
+    (on_cards(first: 60, last: 119), "too_long"),
+    (on_cards("alerts", 10, 19, [["mfa"]]), "circle"),
+  )
+}
+
+test "a vote leaves room for the waiver whose end is open" with scenarios {
+  (ask, code) = ruled_out()
+  with_server(() => {
+    bank = cards_bank()
+    w = bank.grant_mfa()
+    expect bank.end(w).status() == 200
+    expect refusal(bank.approve(bank.file(ask))) == "409 {code}"
+    expect reinstate(bank.requester, w).status() == 200
+  })
+}
+
+test "when a reinstatement races a vote that it rules out, the vote loses" with scenarios {
+  (ask, code) = ruled_out()
+  with_server(() => {
+    bank = cards_bank()
+    w = bank.grant_mfa()
+    expect bank.end(w).status() == 200
+    other = bank.file(ask)
+    replies = simulate(only: [], () => tasks.map_index(2, turn => {
+      if turn == 0 { reinstate(bank.requester, w) } else { bank.approve(other) }
+    }))
+
+    expect replies[0].status() == 200 and refusal(replies[1]) == "409 {code}"
   })
 }
 

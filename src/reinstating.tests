@@ -196,7 +196,6 @@ test "ending and reinstating doesn't get around the maximum duration" with scena
     bank = cards_bank()
     w = bank.grant_mfa()
     expect bank.end(w).status() == 200
-    expect refusal(bank.approve(bank.file(on_cards(first: 60, last: 119)))) == "409 too_long"
 
     // This one fits beside it, until the maximum is tightened.
     renewal = bank.grant(on_cards(first: 60, last: 89))
@@ -235,17 +234,6 @@ test "under a tighter maximum, only the first of a run's two waivers comes back"
   })
 }
 
-test "ending and reinstating doesn't get a circle approved" with scenarios {
-  with_server(() => {
-    bank = cards_bank()
-    w = bank.grant_mfa()
-    expect bank.end(w).status() == 200
-    v = bank.file(on_cards("alerts", 10, 19, [["mfa"]]))
-    expect refusal(bank.approve(v)) == "409 circle"
-    expect reinstate(bank.requester, w).status() == 200
-  })
-}
-
 test "a requester can't give their ended waiver the footing that it lacks" with scenarios {
   with_server(() => {
     bank = cards_bank()
@@ -262,24 +250,6 @@ test "a requester can't give their ended waiver the footing that it lacks" with 
 }
 
 // ## Races and failures
-
-test "when a reinstatement races a vote that it rules out, the vote loses" with scenarios {
-  (ask, code) = each(
-    (on_cards(first: 60, last: 119), "too_long"),
-    (on_cards("alerts", 10, 19, [["mfa"]]), "circle"),
-  )
-  with_server(() => {
-    bank = cards_bank()
-    w = bank.grant_mfa()
-    expect bank.end(w).status() == 200
-    other = bank.file(ask)
-    replies = simulate(only: [], () => tasks.map_index(2, turn => {
-      if turn == 0 { reinstate(bank.requester, w) } else { bank.approve(other) }
-    }))
-
-    expect replies[0].status() == 200 and refusal(replies[1]) == "409 {code}"
-  })
-}
 
 test "an end is taken back once, even by two calls at the same time" with scenarios {
   with_server(() => {
