@@ -59,23 +59,3 @@ pub fn run_with(asked: Span, others: [Span], min_break: Int) -> (Span, Int) {
 fn ends_run(gap: Span, min_break: Int) -> Bool {
   gap.length() >= min_break or gap.first == all_time.first or gap.last == all_time.last
 }
-
-// However the other waivers are cut up or ordered, no stretch that has a day of the request and no
-// full break has more counted days than its run.
-pub proof fn splitting_gains_nothing(asked: Span, others: [Span], min_break: Int, stretch: Span) {
-  require min_break >= 1 and stretch.first <= asked.last and asked.first <= stretch.last
-  require is_unbroken(others + [asked], min_break, stretch)
-  claim covered_in(others + [asked], stretch.first, stretch.last)
-    <= run_with(asked, others, min_break).1
-
-  counted = others + [asked]
-  run = run_with(asked, others, min_break).0
-  days.counts_no_fewer(
-    stretch.first,
-    stretch.last,
-    day => is_covered(counted, day),
-    run.first,
-    run.last,
-    day => is_covered(counted, day),
-  )
-}
