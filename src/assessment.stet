@@ -29,7 +29,7 @@ pub data Assessment {
   open_ends: List<Text>,
 }
 
-// The request has to be open. It's judged as if every open end had been taken back.
+// The request has to be pending. It's judged as if every open end had been taken back.
 pub fn assess(saved: State, id: Str, now: Moment) -> Assessment {
   require saved.waivers.get(id)?.stage == some(:pending)
   spec on = days.day_of(now)

@@ -3,14 +3,14 @@ import tasks
 import server/scenarios { kill, start }
 import ./scenes {
   Ask, Bank, advance_days, call_slowly, cards_bank, cast, date, due_test, give_role, healthy_bank,
-  hire, list_of, open_bank, refusal, spans, with_server, withdraw_as,
+  hire, list_of, refusal, spans, untested_bank, with_server, withdraw_as,
 }
 
 const path = "/systems/app/controls/a/tests"
 
 test "results are listed by their day, and then by when they were recorded" with scenarios {
   with_server(() => {
-    bank = open_bank()
+    bank = untested_bank()
     expect bank.tester.post(path, `{"passed":false}`).text_at("day") == date(0)
     expect bank.record("a", "app", 0, true).text_at("recorded.name") == "tess"
     expect bank.record("a", "app", -9, false).status() == 201
@@ -24,7 +24,7 @@ test "results are listed by their day, and then by when they were recorded" with
 
 test "a result needs a tester, a known control and system, and a day that has come" with scenarios {
   with_server(() => {
-    bank = open_bank()
+    bank = untested_bank()
     for client in [bank.admin, bank.chair] {
       expect client.post(path, `{"passed":true}`).status() == 403
     }
@@ -40,7 +40,7 @@ test "a result needs a tester, a known control and system, and a day that has co
 test "a tester who has joined the committee can't finish a result that they'd begun to send"
     with scenarios {
   with_server(() => {
-    bank = open_bank()
+    bank = untested_bank()
     tom = hire(bank.admin, "tom", "tester")
     reply = call_slowly(tom.client, "POST", path, `{"passed":true}`, () => {
       expect give_role(bank.admin, tom.id, "committee").status() == 200
@@ -143,7 +143,7 @@ test "a waiver that's ended before it starts stops a pass until that day is over
 
 test "a pass that was recorded before its tester asked for a waiver still counts" with scenarios {
   with_server(() => {
-    bank = open_bank()
+    bank = untested_bank()
     expect bank.with_ann_testing().record("b", "app", 0, true).status() == 201
     bank.make_requester_a("requester")
     expect bank.status(bank.grant(Ask {})) == "in_force"
@@ -152,7 +152,7 @@ test "a pass that was recorded before its tester asked for a waiver still counts
 
 test "a pass that's under way is refused if its tester files a request meanwhile" with scenarios {
   with_server(() => {
-    bank = open_bank()
+    bank = untested_bank()
     ann = bank.with_ann_testing().tester
     reply = call_slowly(ann, "POST", "/systems/app/controls/b/tests", `{"passed":true}`, () => {
       bank.make_requester_a("requester")
@@ -224,7 +224,7 @@ test "a failure closes its own day to late passes, for that control and system" 
 
 test "a pass that's still being sent when a failure's day ends is late" with scenarios {
   with_server(() => {
-    bank = open_bank()
+    bank = untested_bank()
     expect bank.record("a", "app", 0, false).status() == 201
     body = "\{\"passed\":true,\"day\":\"{date(0)}\"}"
     reply = call_slowly(bank.tester, "POST", path, body, () => advance_days(1))
@@ -248,7 +248,7 @@ test "a late failure stands, whichever way its race with a late pass goes" with 
 
 test "on a full disk, a failure is saved once or is refused with 507" with scenarios {
   with_server(() => {
-    bank = open_bank()
+    bank = untested_bank()
     tester = bank.tester.with_header("idempotency-key", "key")
     body = json.object().put("passed", false).put("note", "n".repeat(4_000)).finish()
     scenarios.set_disk_fault(:full)
@@ -264,7 +264,7 @@ test "whatever fails, a failure with a long note is saved once, as its reply sho
     with scenarios {
   set_time_limit(5m)
   with_server(() => {
-    bank = open_bank()
+    bank = untested_bank()
     body = json.object().put("passed", false).put("note", "n".repeat(4_000)).finish()
     reply = simulate(() => bank.tester.post(path, body))
     listed = bank.admin.get(path)

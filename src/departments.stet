@@ -2,7 +2,7 @@
 part proofs/departments
 
 import ./days { Day, Span }
-import ./exposure { Peak, Stake, exposure_on }
+import ./exposure { Peak, CarriedRisk, exposure_on }
 import ./meaning
 import ./register
 import ./state { Department, State, SystemId }
@@ -18,9 +18,9 @@ pub fn peaks(state: State, window: Span) -> List<(Department, Peak)> {
   }
 
   owners = owners_of(state)
-  stakes = stakes_of(state, owners, window)
+  risks = risks_of(state, owners, window)
   Set.of(owners.values()).keys().sorted().map(department => {
-    (department, exposure.peak(window, stakes.get(department) else []))
+    (department, exposure.peak(window, risks.get(department) else []))
   })
 }
 
@@ -40,13 +40,13 @@ fn owners_of(state: State) -> Map<SystemId, Department> {
   owners
 }
 
-type Stakes = Map<Department, List<Stake>>
+type RisksByDepartment = Map<Department, List<CarriedRisk>>
 
-spec fn total_on(stakes: Stakes, department: Department, day: Int) -> Int {
-  if stakes.get(department) is some(own) { exposure_on(own, day) } else { 0 }
+spec fn total_on(risks: RisksByDepartment, department: Department, day: Int) -> Int {
+  if risks.get(department) is some(own) { exposure_on(own, day) } else { 0 }
 }
 
-fn stakes_of(state: State, owners: Map<SystemId, Department>, window: Span) -> Stakes {
+fn risks_of(state: State, owners: Map<SystemId, Department>, window: Span) -> RisksByDepartment {
   proved require every id: SystemId { owners.get(id) == state.systems.row(id)?.department }
   claim every department: Department {
     every day: Day {
@@ -56,19 +56,19 @@ fn stakes_of(state: State, owners: Map<SystemId, Department>, window: Span) -> S
     }
   }
 
-  var stakes: Stakes = Map()
+  var risks: RisksByDepartment = Map()
   ids = register.waivers_from(state, window.first)
   for at, id in ids {
     invariant every department: Department {
       every day: Day {
         if window.has(day) {
-          total_on(stakes, department, day)
+          total_on(risks, department, day)
             == ids[..at].sum(done => meaning.risk_of(state, done, department, day))
         }
       }
     }
 
-    add_stake(edit stakes, state, owners, window, id)
+    add_risk(edit risks, state, owners, window, id)
   }
 
   prove every department: Department {
@@ -86,11 +86,11 @@ fn stakes_of(state: State, owners: Map<SystemId, Department>, window: Span) -> S
     )
   }
 
-  stakes
+  risks
 }
 
-fn add_stake(
-  edit stakes: Stakes,
+fn add_risk(
+  edit risks: RisksByDepartment,
   state: State,
   owners: Map<SystemId, Department>,
   window: Span,
@@ -103,8 +103,8 @@ fn add_stake(
   claim every department: Department {
     every day: Day {
       if window.has(day) {
-        total_on(stakes, department, day)
-          == total_on(old stakes, department, day) + meaning.risk_of(state, id, department, day)
+        total_on(risks, department, day)
+          == total_on(old risks, department, day) + meaning.risk_of(state, id, department, day)
       }
     }
   }
@@ -113,31 +113,31 @@ fn add_stake(
   days = waiver.waived_days()?.overlap(window) else return
   exposed =
     waiver.terms.systems.map(system => owners.get(system) else panic("nothing leaves the catalog"))
-  add_to_each(edit stakes, Set.of(exposed), Stake { risk: waiver.terms.risk, days })
+  add_to_each(edit risks, Set.of(exposed), CarriedRisk { risk: waiver.terms.risk, days })
 }
 
-fn add_to_each(edit stakes: Stakes, exposed: Set<Department>, stake: Stake) {
+fn add_to_each(edit risks: RisksByDepartment, exposed: Set<Department>, carried: CarriedRisk) {
   claim every department: Department {
     every day: Day {
-      total_on(stakes, department, day)
-        == total_on(old stakes, department, day)
-          + if exposed.has(department) and stake.days.has(day) { stake.risk } else { 0 }
+      total_on(risks, department, day)
+        == total_on(old risks, department, day)
+          + if exposed.has(department) and carried.days.has(day) { carried.risk } else { 0 }
     }
   }
 
   for department in exposed {
     invariant every each: Department {
       every day: Day {
-        total_on(stakes, each, day)
-          == total_on(old stakes, each, day)
-            + if exposed.has(each) and not _rest.has(each) and stake.days.has(day) {
-              stake.risk
+        total_on(risks, each, day)
+          == total_on(old risks, each, day)
+            + if exposed.has(each) and not _rest.has(each) and carried.days.has(day) {
+              carried.risk
             } else {
               0
             }
       }
     }
 
-    stakes.get_or_insert(department, []).push(stake)
+    risks.get_or_insert(department, []).push(carried)
   }
 }

@@ -2,14 +2,19 @@ import server/scenarios
 import ./days { all_time }
 import ./scenes { Ask, date, healthy_bank, peak_of, with_server }
 
-fn stake(risk: Risk, first: Day, last: Day) -> Stake { Stake { risk, days: Span { first, last } } }
+fn carried(risk: Risk, first: Day, last: Day) -> CarriedRisk {
+  CarriedRisk { risk, days: Span { first, last } }
+}
 
 const week = Span { first: 0, last: 6 }
 
 expect peak(week, []) == Peak { risk: 0, day: 0 }
-expect peak(week, [stake(5, 3, 4), stake(5, 1, 2)]) == Peak { risk: 5, day: 1 }
-expect peak(week, [stake(5, 3, 4), stake(7, -9, 3), stake(99, 7, 8)]) == Peak { risk: 12, day: 3 }
-expect peak(all_time, [stake(1, all_time.last, all_time.last)]).day == all_time.last
+expect peak(week, [carried(5, 3, 4), carried(5, 1, 2)]) == Peak { risk: 5, day: 1 }
+
+expect peak(week, [carried(5, 3, 4), carried(7, -9, 3), carried(99, 7, 8)])
+  == Peak { risk: 12, day: 3 }
+
+expect peak(all_time, [carried(1, all_time.last, all_time.last)]).day == all_time.last
 
 test "a department's peak adds up the waivers that overlap, each once" with scenarios {
   with_server(() => {

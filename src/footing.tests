@@ -1,5 +1,7 @@
 import server/scenarios
-import ./scenes { Ask, advance_days, dates, healthy_bank, open_bank, refusal, spans, with_server }
+import ./scenes {
+  Ask, advance_days, dates, healthy_bank, refusal, spans, untested_bank, with_server,
+}
 
 test "a failed test suspends a waiver at once, and a pass brings it back" with scenarios {
   with_server(() => {
@@ -93,7 +95,7 @@ test "one set has to be complete on every system, and halves of two don't add up
 
 test "a control that has never been tested isn't operating" with scenarios {
   with_server(() => {
-    bank = open_bank()
+    bank = untested_bank()
     expect refusal(bank.approve(bank.file(Ask {}))) == "409 no_footing"
 
     _ = bank.record("b", "app", 0, true)

@@ -23,7 +23,7 @@ fn outages_in(list: Str) -> List<Text> {
     .sorted()
 }
 
-// Compares an open request's assessment, and returns the first objection to it.
+// Compares a pending request's assessment, and returns the first objection to it.
 pub fn compare_assessment(bank: Bank, saved: Model, request: Filed) -> Text? {
   model = saved.without_open_ends()
   (id, ask, new) = (request.id, request.ask, model.granting(request))

@@ -8,7 +8,7 @@ import ./model {
 }
 import ./model_checks { compare, compare_assessment, compare_waivers }
 import ./scenes {
-  Ask, Bank, Person, advance_days, cast, end_as, give_role, hire, open_bank, refusal, reinstate,
+  Ask, Bank, Person, advance_days, cast, end_as, give_role, hire, refusal, reinstate, untested_bank,
   with_server, withdraw_as,
 }
 
@@ -115,7 +115,7 @@ fn withdraw(staffed: Staffed, edit model: Model, at: Int, name: Str) {
   if status == 200 { _ = model.waiting.remove(at) }
 }
 
-// Each open request's assessment, apart from its `open_ends`.
+// Each pending request's assessment, apart from its `open_ends`.
 fn assessments(bank: Bank, model: Model) -> List<Text> {
   (model.waiting + model.shelved).filter(it => model.today <= it.ask.last).map(request => {
     var shown = json.decode<json.Tree>(bank.assess(request.id).body)
@@ -391,7 +391,7 @@ fn make_a_move(staffed: Staffed, edit model: Model, edit rng: random.Rng) {
 test "the server agrees with a day-by-day model" (seed: u64) with scenarios {
   set_time_limit(5m)
   with_server(() => {
-    bank = open_bank()
+    bank = untested_bank()
     hired: Map<Text, Person> = Map.of_pairs([
       ("di", hire(bank.admin, "di", "committee")),
       ("ed", hire(bank.admin, "ed", "committee")),

@@ -100,7 +100,7 @@ pub type Checked {
   pub readonly objection: Objection?,
 }
 
-// The waiver has to be an open request, or to have an open end.
+// The waiver has to be a pending request, or to have an open end.
 pub fn check(state: State, id: Str, now: Moment) -> Checked {
   claim result.id == id and result.revision == state.revision and result.day == days.day_of(now)
 

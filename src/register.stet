@@ -11,7 +11,7 @@ import ./state { Control, ControlId, State, SystemId, TestKey }
 import ./tally { Tally }
 import ./waiver { Decision, Terms, Waiver }
 
-// Returns the state as it would be if this open request were approved now. The copy shares its
+// Returns the state as it would be if this pending request were approved now. The copy shares its
 // rows.
 pub fn as_if_approved(state: State, id: Str, now: Moment) -> State {
   claim identical(

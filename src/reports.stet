@@ -197,7 +197,7 @@ fn view_assessment(found: Assessment) -> AssessmentView {
 fn show_assessment(_: Insider, request: Request, id: Str) -> AssessmentView {
   now = Clock.now()
   database.read(request, state => {
-    waivers.check_open(error.found(state.waivers.get(id)), days.day_of(now))
+    waivers.check_awaits_decision(error.found(state.waivers.get(id)), days.day_of(now))
     view_assessment(assessment.assess(state, id, now))
   })
 }

@@ -52,7 +52,7 @@ pub data Bank { admin: TestClient, tester: TestClient, requester: TestClient, ch
 
 // Controls a to d may be waived for 30 days. Retail has the systems app and cards, and markets has
 // fx. Nothing has been tested yet.
-pub fn open_bank() -> Bank {
+pub fn untested_bank() -> Bank {
   admin = signed_in("root")
   for control in ["a", "b", "c", "d"] {
     expect put_control(admin, control, ControlBody { max_days: 30 }).status() == 200
@@ -159,7 +159,7 @@ pub fn Bank.approve(self, id: Str) -> Reply { cast(@chair, id, "approve") }
 
 // A bank where every control passed its test on every system a week ago.
 pub fn healthy_bank() -> Bank {
-  bank = open_bank()
+  bank = untested_bank()
   for control in ["a", "b", "c", "d"] {
     for system in ["app", "cards", "fx"] {
       expect bank.record(control, system, -7, true).status() == 201

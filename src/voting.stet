@@ -78,9 +78,9 @@ fn list(_: Insider, request: Request, id: Str) -> VotesView {
 }
 
 // Other writers wait for a change, so the search for circles is done beforehand, in a read.
-// Returns none unless there's such a request and it's open.
+// Returns none unless there's such a request and it awaits a decision.
 fn check_ahead(state: State, id: Str, now: Moment) -> Checked? {
-  if not (try state.waivers.get(id)).is_open(days.day_of(now)) { return none }
+  if not (try state.waivers.get(id)).awaits_decision(days.day_of(now)) { return none }
   objections.check(state, id, now)
 }
 
@@ -102,7 +102,7 @@ fn vote(by: Insider, request: Request, id: Str, form: VoteForm) -> Response {
       fail error.forbidden("you can't vote on your own request", code: "own_request")
     }
 
-    waivers.check_open(waiver, today)
+    waivers.check_awaits_decision(waiver, today)
     if form.choice is :approve {
       checked = objections.check_again(state, id, tx.now, ahead)
       if checked.objection is some(objection) { fail objection.as_error() }

@@ -56,7 +56,7 @@ pub data Waiver {
 }
 
 // A request lapses if it's still undecided when its last day is over.
-pub fn Waiver.is_open(self, today: Day) -> Bool {
+pub fn Waiver.awaits_decision(self, today: Day) -> Bool {
   @stage is :pending and today <= @terms.period.last
 }
 
@@ -128,7 +128,7 @@ pub fn Waiver.could_stand_on(
   claim result == meaning.needs_pass(self, control, system, day, today)
 
   @terms.has_substitute(control, system)
-    and (@is_open(today)
+    and (@awaits_decision(today)
       or @has_open_end(today)
       or (@waived_days() is some(waived) and day <= waived.last))
 }

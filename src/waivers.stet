@@ -48,7 +48,7 @@ fn status_on(edit survey: Survey, waiver: Waiver, today: Day) -> Status {
     == (is_running and not meaning.has_footing(state, waiver.terms, today, today))
 
   match waiver.stage {
-    :pending => if waiver.is_open(today) { :pending } else { :lapsed }
+    :pending => if waiver.awaits_decision(today) { :pending } else { :lapsed }
     :withdrawn(_) => :withdrawn
     :rejected(_) => :rejected
     :ended(_, _) => :ended
@@ -177,8 +177,8 @@ fn request_waiver(by: Insider, request: Request, form: WaiverForm) -> Response {
 }
 
 // Fails with 409 unless the request is still waiting for a decision.
-pub fn check_open(waiver: Waiver, today: Day) {
-  if not waiver.is_open(today) {
+pub fn check_awaits_decision(waiver: Waiver, today: Day) {
+  if not waiver.awaits_decision(today) {
     fail error.conflict("this request isn't waiting for a decision", code: "not_pending")
   }
 }
@@ -192,7 +192,7 @@ fn withdraw(by: Insider, request: Request, id: Str) -> Response {
       fail error.forbidden("only its requester may do this")
     }
 
-    check_open(waiver, today)
+    check_awaits_decision(waiver, today)
     waiver.stage = :withdrawn(tx.now)
     state.waivers.put(id, waiver)
     http.json_of(200, view_waiver(state, id, waiver, today))

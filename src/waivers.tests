@@ -1,7 +1,7 @@
 import server/scenarios
 import ./scenes {
-  Ask, advance_days, cards_bank, date, dates, end_as, healthy_bank, on_cards, open_bank, refusal,
-  with_server, withdraw_as,
+  Ask, advance_days, cards_bank, date, dates, end_as, healthy_bank, on_cards, refusal,
+  untested_bank, with_server, withdraw_as,
 }
 
 fn ids_in(page: scenarios.Reply) -> List<Text> {
@@ -10,7 +10,7 @@ fn ids_in(page: scenarios.Reply) -> List<Text> {
 
 test "a request is saved as it was made" with scenarios {
   with_server(() => {
-    bank = open_bank()
+    bank = untested_bank()
     id = bank.file(Ask { systems: ["app", "fx"], first: 2, substitutes: [["b", "c"], ["d"]] })
     shown = bank.tester.get("/waivers/{id}")
     expect shown.text_at("status") == "pending" and shown.text_at("requested.name") == "ann"
@@ -24,7 +24,7 @@ test "a request is saved as it was made" with scenarios {
 
 test "a request that makes no sense is refused, with the field at fault" with scenarios {
   with_server(() => {
-    bank = open_bank()
+    bank = untested_bank()
     for (ask, field) in [
       (Ask { first: -1 }, "first_day"),
       (Ask { first: 5, last: 4 }, "last_day"),
@@ -75,7 +75,7 @@ test "a request may have the longest title and reason and the most sets, and no 
 
 test "everyone with a role may file a request, except a tester" with scenarios {
   with_server(() => {
-    bank = open_bank()
+    bank = untested_bank()
     expect bank.tester.post("/waivers", Ask {}.body()).status() == 403
     expect bank.admin.get("/waivers").int_at("items.size") == 0
     for client in [bank.requester, bank.chair, bank.admin] {
@@ -97,7 +97,7 @@ test "a requester who becomes a tester may still withdraw or end their own" with
 
 test "only its requester withdraws a request, and only once" with scenarios {
   with_server(() => {
-    bank = open_bank()
+    bank = untested_bank()
     id = bank.file(Ask {})
     expect withdraw_as(bank.admin, id).status() == 403
     expect withdraw_as(bank.requester, id).text_at("status") == "withdrawn"
@@ -107,7 +107,7 @@ test "only its requester withdraws a request, and only once" with scenarios {
 
 test "a request lapses after its last day, and the list can be narrowed by status" with scenarios {
   with_server(() => {
-    bank = open_bank()
+    bank = untested_bank()
     (short, long) = (bank.file(Ask { last: 1 }), bank.file(Ask { last: 2 }))
     advance_days(2)
     for (status, id) in [("lapsed", short), ("pending", long)] {
