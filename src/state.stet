@@ -11,7 +11,7 @@ import ./objections { Checked }
 import ./safeguards
 import ./tally { Choice }
 import ./voting
-import ./waiver { Terms, Waiver }
+import ./waiver { Step, Terms, Waiver }
 
 // An id has only one spelling, so "MFA" can't be used to start a new count of days for "mfa".
 pub type Slug = Text where is_slug(it), "must be 1 to 64 lower-case letters, digits and hyphens"
@@ -106,8 +106,8 @@ pub type State {
   // This goes up with every change, so it shows whether what was read earlier still holds.
   pub readonly revision: Int = 0,
 
-  // A change that approves a waiver puts its check here for the rules to see. It has one row at
-  // most.
+  // A change that approves or reinstates a waiver puts that step's check here for the rules to see.
+  // It has one row at most.
   pub last_check: store.Table<OnlyKey, Checked, store.Unsaved> = store.Table(),
 }
 

@@ -132,13 +132,29 @@ test "no pass is entered late for a day with a failure" {
   }
 }
 
+// ## Waivers
+
+const not_one_step = "a waiver takes one step, and the rest of it stays"
+const bad_filing = "a request is signed by someone who may file, by its first day"
+const bad_withdrawal = "only its requester withdraws a request, and says when"
+const bad_decision = "only another member decides a request, and says when"
+const bad_end = "only its requester or a member ends a waiver, and signs the end"
+
 test "a waiver keeps its terms, and only an end is ever taken back" {
-  rule = "a waiver keeps its terms, and only an end is ever taken back"
   expect ann().breaks(state => state.waivers.put("new", request(1))) is none
-  expect cy().breaks(state => state.waivers.put("new", request(1))) == rule
-  expect ann().breaks(state => state.waivers.put("fits", request(1))) == rule
-  expect ann().breaks(state => state.waivers.put("gone", request(4))) == rule
-  expect ann().breaks(state => state.waivers.remove("gone")) == rule
+  expect cy().breaks(state => state.waivers.put("new", request(1))) == bad_filing
+  expect ann().breaks(state => state.waivers.put("fits", request(1))) == not_one_step
+  expect ann().breaks(state => state.waivers.put("gone", request(4))) == not_one_step
+  expect ann().breaks(state => state.waivers.remove("gone")) == not_one_step
+
+  // A step that's fair in itself can't change them either.
+  withdrawn = Waiver { ..request(4), stage: :withdrawn(now) }
+  for edited in [
+    Waiver { ..copy withdrawn, terms: request(1).terms },
+    Waiver { ..copy withdrawn, requested: signed("ann", now - 1s) },
+  ] {
+    expect ann().breaks(state => state.waivers.put("fits", edited)) == not_one_step
+  }
 }
 
 test "a request names what's in the catalog, and isn't its own substitute" {
@@ -154,20 +170,18 @@ test "a request names what's in the catalog, and isn't its own substitute" {
   }
 }
 
-const wrong_person = "each stage of a waiver is set by someone who may"
-
 test "an outsider files nothing, and only its requester withdraws a request" {
   outsider = Actor { ..ann(), role: :outsider }
-  expect outsider.breaks(state => state.waivers.put("new", request(1))) == wrong_person
+  expect outsider.breaks(state => state.waivers.put("new", request(1))) == bad_filing
   expect ann().breaks(state => set_stage(edit state, "fits", :withdrawn(now))) is none
   for actor in [outsider, cy(), root()] {
-    expect actor.breaks(state => set_stage(edit state, "fits", :withdrawn(now))) == wrong_person
+    expect actor.breaks(state => set_stage(edit state, "fits", :withdrawn(now))) == bad_withdrawal
   }
 }
 
 test "a tester files nothing, but may withdraw or end what they filed before" {
   tester = Actor { ..ann(), role: :tester }
-  expect tester.breaks(state => state.waivers.put("new", request(1))) == wrong_person
+  expect tester.breaks(state => state.waivers.put("new", request(1))) == bad_filing
   expect tester.breaks(state => set_stage(edit state, "fits", :withdrawn(now))) is none
   expect tester.breaks(state => end(edit state, signed("ann"))) is none
 }
@@ -180,7 +194,7 @@ test "only its requester or the committee ends a waiver" {
   }
 
   for actor in [Actor { ..ann(), role: :outsider }, Actor { ..ann(), id: "bo" }, tess(), root()] {
-    expect actor.breaks(state => end(edit state, signed(actor.id))) == wrong_person
+    expect actor.breaks(state => end(edit state, signed(actor.id))) == bad_end
   }
 }
 
@@ -192,7 +206,7 @@ test "only a member decides a request, and not their own, even if the votes are 
   for actor in [Actor { ..ann(), role: :committee }, root()] {
     expect Actor { ..actor, finds: copy finds }.breaks(
       state => set_stage(edit state, "fits", stage)
-    ) == wrong_person
+    ) == bad_decision
   }
 }
 
@@ -303,41 +317,43 @@ test "a vote is signed, and is never removed" {
   expect member.breaks(state => state.votes.remove(("fits", "cy"))) == rule
 }
 
-const wrong_time = "each stage of a waiver is set in time, and says when"
-
 test "no stage of a waiver is backdated" {
   (later_ann, later_cy) = (Actor { ..ann(), at: now + 1s }, Actor { ..cy(), at: now + 1s })
-  expect later_ann.breaks(state => state.waivers.put("new", request(1))) == wrong_time
-  expect later_ann.breaks(state => set_stage(edit state, "fits", :withdrawn(now))) == wrong_time
-  expect later_cy.breaks(state => approve(edit state, "fits")) == wrong_time
-  expect later_cy.breaks(state => reject(edit state, :reject, rejection)) == wrong_time
-  expect later_cy.breaks(state => end(edit state, signed("cy"))) == wrong_time
-  expect cy().breaks(state => end(edit state, signed("ann"))) == wrong_time
+  expect later_ann.breaks(state => state.waivers.put("new", request(1))) == bad_filing
+  expect later_ann.breaks(state => set_stage(edit state, "fits", :withdrawn(now))) == bad_withdrawal
+  expect later_cy.breaks(state => approve(edit state, "fits")) == bad_decision
+  expect later_cy.breaks(state => reject(edit state, :reject, rejection)) == bad_decision
+  expect later_cy.breaks(state => end(edit state, signed("cy"))) == bad_end
+  expect cy().breaks(state => end(edit state, signed("ann"))) == bad_end
 }
 
 test "a request doesn't start in the past, and nothing happens to it after its last day" {
   (last_day, too_late) = (now + 48h, now + 72h)
   late = Waiver { ..request(4), requested: signed("ann", last_day) }
   expect Actor { ..ann(), at: last_day }.breaks(state => state.waivers.put("new", late))
-    == wrong_time
+    == bad_filing
   for at in [last_day, too_late] {
     broken = Actor { ..cy(), at }.breaks(state => end(edit state, signed("cy", at)))
-    expect if at == last_day { broken is none } else { broken == wrong_time }
+    expect if at == last_day {
+      broken is none
+    } else {
+      broken == "no waiver changes after its last day"
+    }
   }
 }
 
 test "a decision is final, and an end keeps it" {
-  rule = "a waiver keeps its terms, and only an end is ever taken back"
   for stage in [
     Stage.pending,
     :withdrawn(now),
     :rejected(rejection),
     :ended(rejection, signed("cy")),
   ] {
-    expect cy().breaks(state => set_stage(edit state, "running", stage)) == rule
+    expect cy().breaks(state => set_stage(edit state, "running", stage)) == not_one_step
   }
 
-  expect cy().breaks(state => set_stage(edit state, "fits", :ended(decision, signed("cy")))) == rule
+  expect cy().breaks(state => set_stage(edit state, "fits", :ended(decision, signed("cy"))))
+    == not_one_step
 }
 
 // ## Taking back an end
@@ -366,20 +382,20 @@ test "an end is taken back only by its author, on its day" {
 }
 
 test "whoever takes back an end has to be allowed to end the waiver still" {
+  rule = "whoever takes back an end may still end that waiver"
   role = each(Role.all)
   var actor = Actor { ..ann_after_her_end(), role }
-  expect actor.reinstating_breaks() == if role is :outsider { some(wrong_person) } else { none }
+  expect actor.reinstating_breaks() == if role is :outsider { some(rule) } else { none }
 
   actor.id = "cy"
   set_stage(edit actor.finds, "over", :ended(decision, signed("cy", day_5)))
-  expect actor.reinstating_breaks() == if role is :committee { none } else { some(wrong_person) }
+  expect actor.reinstating_breaks() == if role is :committee { none } else { some(rule) }
 }
 
 test "a reinstated waiver has the decision that it had before" {
   redated = Decision { ..decision, at: day_5 }
   for stage in [Stage.pending, :approved(redated), :ended(decision, signed("ann", day_5 + 1h))] {
-    expect ann_after_her_end().breaks(state => set_stage(edit state, "over", stage))
-      == "a waiver keeps its terms, and only an end is ever taken back"
+    expect ann_after_her_end().breaks(state => set_stage(edit state, "over", stage)) == not_one_step
   }
 }
 
@@ -413,20 +429,20 @@ test "each end that's taken back stays on record" {
 
   // No other change touches the list.
   made_up = Waiver { ..request(1), reinstatements: [first] }
-  expect ann().breaks(state => state.waivers.put("new", made_up)) == rule
+  expect ann().breaks(state => state.waivers.put("new", made_up)) == not_one_step
   expect ann().breaks(state => {
     end(edit state, signed("ann"))
     set_history(edit state, "running", [first])
-  }) == rule
+  }) == not_one_step
 }
 
 test "a reinstatement has a fresh check with no objection, and stays within the maximum" {
   author = Actor { ..ann_after_her_end(), finds: with_ended([granted(mfa, 12, 14)]) }
-  expect author.reinstating_breaks() == unchecked
+  expect author.reinstating_breaks() == "a reinstatement has a fresh check with no objection"
   expect author.breaks(state => {
     reinstate(edit state, signed("ann", author.at))
     state.last_check.put(0, objections.check(with_ended(), "over", author.at))
-  }) == "no approval passes the maximum duration"
+  }) == "no reinstatement joins one of today's waivers in too long a run"
 }
 
 // ## Making an end final
@@ -458,11 +474,11 @@ test "an end is made final only by another member, on its day" {
 
   // No other change confirms an end.
   made_up = Waiver { ..request(1), end_confirmed: signed("cy") }
-  expect ann().breaks(state => state.waivers.put("new", made_up)) == rule
+  expect ann().breaks(state => state.waivers.put("new", made_up)) == not_one_step
   expect cy().breaks(state => {
     end(edit state, signed("cy"))
     confirm(edit state, "running", signed("cy"))
-  }) == rule
+  }) == not_one_step
 }
 
 test "a final end is never changed" {

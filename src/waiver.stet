@@ -133,12 +133,26 @@ pub fn Waiver.could_stand_on(
       or (@waived_days() is some(waived) and day <= waived.last))
 }
 
-pub fn Stage.may_become(self, next: Stage) -> Bool {
-  match self {
-    :pending => next is not :ended(_, _)
-    :approved(decision) => next is :ended(kept, _) and kept == decision
-    :ended(decision, _) => next == :approved(decision) or next == self
-    :withdrawn(_) | :rejected(_) => false
+// The ways in which a waiver can change.
+pub type Step = file | withdraw | reject | approve | end | reinstate | make_final
+
+// Returns the step that leads to this waiver's stage from its earlier row, or from having none.
+// Returns none if no step does. A waiver keeps its decision through any ends and reinstatements.
+pub fn Waiver.step_from(self, was: Waiver?) -> Step? {
+  earlier = was else return if @stage is :pending { :file } else { none }
+  match earlier.stage {
+    :pending => match @stage {
+      :withdrawn(_) => :withdraw
+      :rejected(_) => :reject
+      :approved(_) => :approve
+      :pending | :ended(_, _) => none
+    }
+    :approved(decision) if @stage is :ended(kept, _) and kept == decision => :end
+    :ended(decision, _) if @stage == :approved(decision) => :reinstate
+
+    // Making an end final sets `end_confirmed`, and leaves the stage as it was.
+    :ended(_, _) if @stage == earlier.stage => :make_final
+    else => none
   }
 }
 

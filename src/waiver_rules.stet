@@ -1,109 +1,73 @@
-// The stored rules about waivers.
+// The stored rules about waivers. A waiver changes one `Step` at a time, and each step's function
+// below has all that it requires beyond the two rules in `waiver_rules`.
 part of state
 
 inline fn waiver_rules(before: State, after: State, edit tx: Tx) {
-  moves_forward = after.waivers.all_changes(before.waivers, (_, was, now) => match (was, now) {
-    (_, none) => false
-    (none, some(new)) => new.stage is :pending and new.requested.id == tx.user_id
-    (some(earlier), some(later)) => earlier.terms == later.terms
-      and earlier.requested == later.requested
-      and earlier.stage.may_become(later.stage)
+  one_step = after.waivers.all_changes(before.waivers, (_, was, now) => {
+    now is some(waiver) and is_one_step(was, waiver)
   })
 
-  kept_moves_forward =
-    tx.keeps_rule("a waiver keeps its terms, and only an end is ever taken back", moves_forward)
-  proved require kept_moves_forward
+  kept_one_step = tx.keeps_rule("a waiver takes one step, and the rest of it stays", one_step)
+  proved require kept_one_step
 
-  final_ends_stay = after.waivers.all_old_rows(before.waivers, was => not is_final(was))
-  kept_final_ends_stay = tx.keeps_rule("a final end is never changed", final_ends_stay)
-  proved require kept_final_ends_stay
-
-  confirmed_by_member = after.waivers.all_changes(before.waivers, (_, was, now) => match now {
-    some(waiver) => may_set_confirmation(tx, was, waiver)
-    none => true
+  in_time = after.waivers.all_changes(before.waivers, (_, _, now) => {
+    now is some(waiver) and days.day_of(tx.now) <= waiver.terms.period.last
   })
 
-  kept_confirmed_by_member =
-    tx.keeps_rule("an end is made final only by another member, on its day", confirmed_by_member)
-  proved require kept_confirmed_by_member
+  kept_in_time = tx.keeps_rule("no waiver changes after its last day", in_time)
+  proved require kept_in_time
 
-  own_end = after.waivers.all_changes(before.waivers, (_, was, now) => match taken_back(was, now) {
-    some(ended) => ended.id == tx.user_id and days.day_of(tx.now) <= days.day_of(ended.at)
-    none => true
-  })
+  filing_rules(before, after, edit tx)
+  withdrawing_rules(before, after, edit tx)
+  deciding_rules(before, after, edit tx)
+  ending_rules(before, after, edit tx)
+  reinstating_rules(before, after, edit tx)
+  making_final_rules(before, after, edit tx)
+}
 
-  kept_own_end = tx.keeps_rule("an end is taken back only by its author, on its day", own_end)
-  proved require kept_own_end
+fn is_one_step(was: Waiver?, waiver: Waiver) -> Bool {
+  step = waiver.step_from(was) else return false
+  earlier = was else return waiver.reinstatements.is_empty() and waiver.end_confirmed is none
+  waiver.terms == earlier.terms
+    and waiver.requested == earlier.requested
+    and (step is :reinstate or waiver.reinstatements == earlier.reinstatements)
+    and (step is :make_final or waiver.end_confirmed == earlier.end_confirmed)
+}
 
-  ends_stay = after.waivers.all_changes(before.waivers, (_, was, now) => match now {
-    some(waiver) => keeps_ends(tx, was, waiver)
-    none => true
-  })
-
-  kept_ends_stay = tx.keeps_rule("each end that's taken back stays on record", ends_stay)
-  proved require kept_ends_stay
-
-  terms_make_sense = after.waivers.all_changes(before.waivers, (_, was, now) => match (was, now) {
-    (none, some(new)) => makes_sense(after, new.terms)
+// Whether `rule` holds for each waiver that takes one of these steps. It's given the waiver's id,
+// its old row if it had one, and its new row.
+inline fn all_steps(
+  steps: [Step],
+  before: State,
+  after: State,
+  rule: fn(Text, Waiver?, Waiver) -> Bool,
+) -> Bool {
+  after.waivers.all_changes(before.waivers, (id, was, now) => match now {
+    some(waiver) if waiver.step_from(was) is some(step) and steps.has(step) => rule(id, was, waiver)
     else => true
   })
+}
 
+// ## Filing
+
+inline fn filing_rules(before: State, after: State, edit tx: Tx) {
+  filed_fairly = all_steps([:file], before, after, (_, _, waiver) => {
+    access.may(tx.role, :request_waiver)
+      and is_signed(tx, waiver.requested)
+      and days.day_of(tx.now) <= waiver.terms.period.first
+  })
+
+  kept_filed_fairly =
+    tx.keeps_rule("a request is signed by someone who may file, by its first day", filed_fairly)
+  proved require kept_filed_fairly
+
+  terms_make_sense =
+    all_steps([:file], before, after, (_, _, waiver) => makes_sense(after, waiver.terms))
   kept_terms_make_sense = tx.keeps_rule(
     "a request names what's in the catalog, and isn't its own substitute",
     terms_make_sense,
   )
   proved require kept_terms_make_sense
-
-  by_right_person = after.waivers.all_changes(before.waivers, (_, was, now) => match now {
-    some(waiver) => may_set_stage(tx, was, waiver)
-    none => true
-  })
-
-  kept_by_right_person =
-    tx.keeps_rule("each stage of a waiver is set by someone who may", by_right_person)
-  proved require kept_by_right_person
-
-  stages_dated = after.waivers.all_changes(before.waivers, (_, was, now) => match now {
-    some(waiver) => is_set_in_time(tx, was, waiver)
-    none => true
-  })
-
-  kept_stages_dated =
-    tx.keeps_rule("each stage of a waiver is set in time, and says when", stages_dated)
-  proved require kept_stages_dated
-
-  by_majority = after.waivers.all_changes(before.waivers, (id, was, now) => match now {
-    some(waiver) => is_ended(was) or rests_on_votes(after, id, waiver)
-    none => true
-  })
-
-  kept_by_majority = tx.keeps_rule("a decision records the votes, and they carry it", by_majority)
-  proved require kept_by_majority
-
-  // A search for circles here would hold up other writers, so this asks for a check of the very
-  // state that the change found.
-  no_objection = after.waivers.all_changes(before.waivers, (id, _, now) => match now {
-    some(waiver) if waiver.stage is :approved(_) => after.last_check.get(0) is some(checked)
-      and checked.id == id
-      and checked.revision == before.revision
-      and checked.day == days.day_of(tx.now)
-      and checked.objection is none
-    else => true
-  })
-
-  kept_no_objection = tx.keeps_rule("an approval has a fresh check with no objection", no_objection)
-  proved require kept_no_objection
-
-  not_too_long = after.waivers.all_changes(before.waivers, (id, was, now) => match now {
-    some(waiver) if waiver.stage is :approved(_) => if is_ended(was) {
-      not objections.is_too_long_to_reinstate(after, id, days.day_of(tx.now))
-    } else {
-      not objections.is_too_long(after, waiver.terms)
-    }
-    else => true
-  })
-
-  tx.guard_rule("no approval passes the maximum duration", not_too_long)
 }
 
 fn makes_sense(state: State, terms: Terms) -> Bool {
@@ -112,72 +76,146 @@ fn makes_sense(state: State, terms: Terms) -> Bool {
     and terms.substitutes.all(set => set.all(id => id != terms.control and state.controls.has(id)))
 }
 
-// A change to such a waiver can only reinstate it, with the decision that it had, or make its end
-// final.
-fn is_ended(was: Waiver?) -> Bool { was?.stage.end() is not none }
+// ## Withdrawing
 
-fn is_final(waiver: Waiver) -> Bool { is_ended(waiver) and waiver.end_confirmed is not none }
+inline fn withdrawing_rules(before: State, after: State, edit tx: Tx) {
+  own_request = all_steps([:withdraw], before, after, (_, _, waiver) => {
+    acts_as_requester(tx, waiver) and waiver.stage == :withdrawn(tx.now)
+  })
 
-// Returns the end that a change takes back, if there is one.
-fn taken_back(was: Waiver?, now: Waiver?) -> Signature? {
-  if is_ended(now) { none } else { was?.stage.end() }
+  kept_own_request =
+    tx.keeps_rule("only its requester withdraws a request, and says when", own_request)
+  proved require kept_own_request
 }
 
-// A change that finds a waiver ended, and leaves it so, confirms the end. No other change does.
-fn may_set_confirmation(tx: Tx, was: Waiver?, waiver: Waiver) -> Bool {
-  earlier = was else return waiver.end_confirmed is none
-  (:ended(_, ended), :ended(_, _)) =
-    (earlier.stage, waiver.stage) else return waiver.end_confirmed == earlier.end_confirmed
-  waiver.end_confirmed is some(confirmed)
-    and is_signed(tx, confirmed)
-    and access.may(tx.role, :end_any_waiver)
-    and ended.id != tx.user_id
-    and days.day_of(tx.now) <= days.day_of(ended.at)
+fn acts_as_requester(tx: Tx, waiver: Waiver) -> Bool {
+  waiver.requested.id == tx.user_id and access.may(tx.role, :take_part)
 }
 
-// The list gains the end that this change takes back, if there is one, and otherwise stays as it
-// was.
-fn keeps_ends(tx: Tx, was: Waiver?, waiver: Waiver) -> Bool {
-  earlier = was else return waiver.reinstatements.is_empty()
-  ended = taken_back(was, waiver) else return waiver.reinstatements == earlier.reinstatements
-  waiver.reinstatements.last() is some(last)
-    and waiver.reinstatements == earlier.reinstatements + [last]
-    and last.ended == ended
-    and is_signed(tx, last.reinstated)
+// ## Approving and rejecting
+
+inline fn deciding_rules(before: State, after: State, edit tx: Tx) {
+  // The days that a waiver covers start from this time, so a false one would rewrite them.
+  by_member = all_steps([:approve, :reject], before, after, (_, _, waiver) => {
+    access.may(tx.role, :vote)
+      and waiver.requested.id != tx.user_id
+      and waiver.stage.decision()?.at == tx.now
+  })
+
+  kept_by_member = tx.keeps_rule("only another member decides a request, and says when", by_member)
+  proved require kept_by_member
+
+  by_majority = all_steps([:approve, :reject], before, after, (id, _, waiver) => {
+    counted = voting.tally_of(after, id, waiver)
+    choice: Choice = if waiver.stage is :approved(_) { :approve } else { :reject }
+    waiver.stage.decision()?.tally == counted and counted.carries(choice)
+  })
+
+  kept_by_majority = tx.keeps_rule("a decision records the votes, and they carry it", by_majority)
+  proved require kept_by_majority
+
+  // A search for circles here would hold up other writers, so this takes the route's check.
+  no_objection =
+    all_steps([:approve], before, after, (id, _, _) => has_passed_check(before, after, tx, id))
+  kept_no_objection = tx.keeps_rule("an approval has a fresh check with no objection", no_objection)
+  proved require kept_no_objection
+
+  not_too_long = all_steps([:approve], before, after, (_, _, waiver) => {
+    not objections.is_too_long(after, waiver.terms)
+  })
+
+  tx.guard_rule("no approval passes the maximum duration", not_too_long)
 }
 
-// Whether the person who is making this change may put the waiver in the stage that it now has.
-fn may_set_stage(tx: Tx, was: Waiver?, waiver: Waiver) -> Bool {
-  is_own = waiver.requested.id == tx.user_id
-  may_end = is_own or access.may(tx.role, :end_any_waiver)
-  access.may(tx.role, :take_part) and match waiver.stage {
-    :pending => is_own and access.may(tx.role, :request_waiver)
-    :withdrawn(_) => is_own
-    :approved(_) if is_ended(was) => may_end
-    :approved(_) | :rejected(_) => access.may(tx.role, :vote) and not is_own
-    :ended(_, _) => may_end
-  }
+// Whether this waiver was checked today, in the very state that the change found, and passed.
+fn has_passed_check(before: State, after: State, tx: Tx, id: Str) -> Bool {
+  after.last_check.get(0) is some(checked)
+    and checked.id == id
+    and checked.revision == before.revision
+    and checked.day == days.day_of(tx.now)
+    and checked.objection is none
 }
 
-// The days that a waiver covers are worked out from these times, so a false one would rewrite them.
-fn is_set_in_time(tx: Tx, was: Waiver?, waiver: Waiver) -> Bool {
-  today = days.day_of(tx.now)
-  today <= waiver.terms.period.last and match waiver.stage {
-    :pending => is_signed(tx, waiver.requested) and today <= waiver.terms.period.first
-    :withdrawn(at) => at == tx.now
-    // The time is in its `reinstatements` or its `end_confirmed`.
-    :approved(_) | :ended(_, _) if is_ended(was) => true
-    :approved(decision) | :rejected(decision) => decision.at == tx.now
-    :ended(_, by) => is_signed(tx, by)
-  }
+// ## Ending
+
+inline fn ending_rules(before: State, after: State, edit tx: Tx) {
+  // The days that a waiver covers stop at this time, so a false one would rewrite them.
+  ended_fairly = all_steps([:end], before, after, (_, _, waiver) => {
+    may_end(tx, waiver) and waiver.stage.end() is some(ended) and is_signed(tx, ended)
+  })
+
+  kept_ended_fairly =
+    tx.keeps_rule("only its requester or a member ends a waiver, and signs the end", ended_fairly)
+  proved require kept_ended_fairly
 }
 
-fn rests_on_votes(state: State, id: Str, waiver: Waiver) -> Bool {
-  (decision, choice) = match waiver.stage {
-    :approved(decision) => (decision, Choice.approve)
-    :rejected(decision) => (decision, Choice.reject)
-    :pending | :withdrawn(_) | :ended(_, _) => return true
-  }
+fn may_end(tx: Tx, waiver: Waiver) -> Bool {
+  acts_as_requester(tx, waiver) or access.may(tx.role, :end_any_waiver)
+}
 
-  decision.tally == voting.tally_of(state, id, waiver) and decision.tally.carries(choice)
+// ## Reinstating
+
+inline fn reinstating_rules(before: State, after: State, edit tx: Tx) {
+  own_end = all_steps([:reinstate], before, after, (_, was, _) => {
+    was?.stage.end() is some(ended) and ended.id == tx.user_id and is_on_its_day(tx, ended)
+  })
+
+  kept_own_end = tx.keeps_rule("an end is taken back only by its author, on its day", own_end)
+  proved require kept_own_end
+
+  may_still_end = all_steps([:reinstate], before, after, (_, _, waiver) => may_end(tx, waiver))
+  kept_may_still_end =
+    tx.keeps_rule("whoever takes back an end may still end that waiver", may_still_end)
+  proved require kept_may_still_end
+
+  ends_stay = all_steps([:reinstate], before, after, (_, was, waiver) => {
+    was is some(earlier)
+      and waiver.reinstatements.last() is some(last)
+      and waiver.reinstatements == earlier.reinstatements + [last]
+      and earlier.stage.end() == last.ended
+      and is_signed(tx, last.reinstated)
+  })
+
+  kept_ends_stay = tx.keeps_rule("each end that's taken back stays on record", ends_stay)
+  proved require kept_ends_stay
+
+  // This is how a proof shows that no route skips the check. The next rule then works the same
+  // thing out from what's being saved, and is only guarded.
+  no_objection =
+    all_steps([:reinstate], before, after, (id, _, _) => has_passed_check(before, after, tx, id))
+  kept_no_objection =
+    tx.keeps_rule("a reinstatement has a fresh check with no objection", no_objection)
+  proved require kept_no_objection
+
+  not_too_long = all_steps([:reinstate], before, after, (id, _, _) => {
+    not objections.is_too_long_to_reinstate(after, id, days.day_of(tx.now))
+  })
+
+  tx.guard_rule("no reinstatement joins one of today's waivers in too long a run", not_too_long)
+}
+
+fn is_on_its_day(tx: Tx, ended: Signature) -> Bool { days.day_of(tx.now) <= days.day_of(ended.at) }
+
+// ## Making an end final
+
+inline fn making_final_rules(before: State, after: State, edit tx: Tx) {
+  final_ends_stay = after.waivers.all_old_rows(before.waivers, was => {
+    was.stage.end() is none or was.end_confirmed is none
+  })
+
+  kept_final_ends_stay = tx.keeps_rule("a final end is never changed", final_ends_stay)
+  proved require kept_final_ends_stay
+
+  confirmed_by_member = all_steps([:make_final], before, after, (_, _, waiver) => {
+    access.may(tx.role, :end_any_waiver)
+      and waiver.stage.end() is some(ended)
+      and ended.id != tx.user_id
+      and is_on_its_day(tx, ended)
+      and waiver.end_confirmed is some(confirmed)
+      and is_signed(tx, confirmed)
+  })
+
+  kept_confirmed_by_member =
+    tx.keeps_rule("an end is made final only by another member, on its day", confirmed_by_member)
+  proved require kept_confirmed_by_member
 }
