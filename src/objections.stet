@@ -29,6 +29,18 @@ pub fn Objection.as_error(self) -> error.Error {
   }
 }
 
+// The first objection to approving or reinstating a waiver, as of one revision of the data and one
+// day. Only the two checks below can make one of these. Each needs a stage that the other
+// refuses, so neither can stand in for the other.
+pub type Checked {
+  pub readonly id: Text,
+  pub readonly revision: Int,
+  pub readonly day: Day,
+  pub readonly objection: Objection?,
+}
+
+// ## Approving a request
+
 pub fn is_too_long(state: State, terms: Terms) -> Bool {
   claim result == meaning.passes_maximum(state, terms)
 
@@ -81,6 +93,58 @@ spec fn is_right(objection: Objection?, trial: State, id: Str, today: Day) -> Bo
   }
 }
 
+// Judges a pending request as if it were approved now, with every open end taken back.
+pub fn check_approval(state: State, id: Str, now: Moment) -> Checked {
+  require state.waivers.get(id)?.stage == some(:pending)
+  claim result.id == id and result.revision == state.revision and result.day == days.day_of(now)
+  claim is_right(
+    result.objection,
+    register.as_if_approved(register.without_open_ends(state, result.day), id, now),
+    id,
+    result.day,
+  )
+
+  today = days.day_of(now)
+  trial = register.as_if_approved(register.without_open_ends(state, today), id, now)
+  objection = review(trial, id, today).objections().first()
+  Checked { id, revision: state.revision, day: today, objection }
+}
+
+// What was found `ahead` is used only if nothing has been saved since, and it's still the same day.
+pub fn check_approval_again(state: State, id: Str, now: Moment, ahead: Checked?) -> Checked {
+  if ahead is some(checked)
+      and checked.id == id
+      and checked.revision == state.revision
+      and checked.day == days.day_of(now) {
+    return checked
+  }
+
+  check_approval(state, id, now)
+}
+
+// A request that passes its check is within the maximum, in no circle and in force on some day,
+// whichever of the open ends are taken back, even if that's none of them.
+pub proof fn no_end_hides_an_objection(state: State, later: State, id: Text, now: Moment) {
+  require state.waivers.row(id)?.stage == some(:pending)
+  require meaning.takes_back_open_ends(state, later, days.day_of(now))
+
+  spec today = days.day_of(now)
+  claim if check_approval(state, id, now) returns checked and checked.objection is none {
+    if register.as_if_approved(later, id, now) returns approved {
+      is_right(none, approved, id, today)
+    }
+  }
+
+  if check_approval(state, id, now) returns checked and checked.objection is none {
+    if register.as_if_approved(later, id, now) returns approved {
+      judged = register.as_if_approved(register.without_open_ends(state, today), id, now)
+      objections_only_grow(approved, judged, id, today)
+    }
+  }
+}
+
+// ## Reinstating a waiver
+
 // `state` has the waiver as reinstated. A run that has gained nothing today is one that it was
 // already approved in, so a maximum that has been tightened since doesn't apply.
 pub fn is_too_long_to_reinstate(state: State, id: Str, today: Day) -> Bool {
@@ -91,76 +155,18 @@ pub fn is_too_long_to_reinstate(state: State, id: Str, today: Day) -> Bool {
     .any(run => run.is_too_long() and register.has_newcomer(state, id, terms.control, run, today))
 }
 
-// The first objection to approving or reinstating a waiver, as of one revision of the data and one
-// day. Only `check` can make one of these.
-pub type Checked {
-  pub readonly id: Text,
-  pub readonly revision: Int,
-  pub readonly day: Day,
-  pub readonly objection: Objection?,
-}
-
-// The waiver has to be a pending request, or to have an open end.
-pub fn check(state: State, id: Str, now: Moment) -> Checked {
-  claim result.id == id and result.revision == state.revision and result.day == days.day_of(now)
-
-  // Any end can be taken back, unless another of today's waivers would make its run too long.
-  claim if state.waivers.row(id)?.stage is some(:ended(_, _)) {
-    if meaning.passes_maximum_anew(register.as_if_reinstated(state, id), id, result.day) {
-      result.objection == some(:too_long)
-    } else {
-      result.objection is none
-    }
+// Any end can be taken back, unless another of today's waivers would make its run too long. Circles
+// and footing don't matter here.
+pub fn check_reinstatement(state: State, id: Str, today: Day) -> Checked {
+  require state.waivers.get(id)?.stage is some(:ended(_, _))
+  claim result.id == id and result.revision == state.revision and result.day == today
+  claim if meaning.passes_maximum_anew(register.as_if_reinstated(state, id), id, today) {
+    result.objection == some(:too_long)
   } else {
-    is_right(
-      result.objection,
-      register.as_if_approved(register.without_open_ends(state, result.day), id, now),
-      id,
-      result.day,
-    )
+    result.objection is none
   }
 
-  today = days.day_of(now)
-  objection: Objection? = if state.waivers.get(id)?.stage.end() is not none {
-    trial = register.as_if_reinstated(state, id)
-    if is_too_long_to_reinstate(trial, id, today) { :too_long } else { none }
-  } else {
-    trial = register.as_if_approved(register.without_open_ends(state, today), id, now)
-    review(trial, id, today).objections().first()
-  }
-
+  trial = register.as_if_reinstated(state, id)
+  objection: Objection? = if is_too_long_to_reinstate(trial, id, today) { :too_long } else { none }
   Checked { id, revision: state.revision, day: today, objection }
-}
-
-// A request that passes its check is within the maximum, in no circle and in force on some day,
-// whichever of the open ends are taken back, even if that's none of them.
-pub proof fn no_end_hides_an_objection(state: State, later: State, id: Text, now: Moment) {
-  require state.waivers.row(id)?.stage == some(:pending)
-  require meaning.takes_back_open_ends(state, later, days.day_of(now))
-
-  spec today = days.day_of(now)
-  claim if check(state, id, now) returns checked and checked.objection is none {
-    if register.as_if_approved(later, id, now) returns approved {
-      is_right(none, approved, id, today)
-    }
-  }
-
-  if check(state, id, now) returns checked and checked.objection is none {
-    if register.as_if_approved(later, id, now) returns approved {
-      judged = register.as_if_approved(register.without_open_ends(state, today), id, now)
-      objections_only_grow(approved, judged, id, today)
-    }
-  }
-}
-
-// What was found `ahead` is used only if nothing has been saved since, and it's still the same day.
-pub fn check_again(state: State, id: Str, now: Moment, ahead: Checked?) -> Checked {
-  if ahead is some(checked)
-      and checked.id == id
-      and checked.revision == state.revision
-      and checked.day == days.day_of(now) {
-    return checked
-  }
-
-  check(state, id, now)
 }

@@ -2,7 +2,9 @@
 import ./samples { alerts, app, day_5, granted, mfa, now, result, signed, with_ended }
 import ./waiver { Reinstatement, Waiver }
 
-fn objection_in(state: State) -> Objection? { check(state, "over", day_5).objection }
+fn objection_in(state: State) -> Objection? {
+  check_reinstatement(state, "over", days.day_of(day_5)).objection
+}
 
 test "reinstating is too long if it joins a waiver of today's into too long a run" {
   expect objection_in(with_ended()) is none

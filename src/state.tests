@@ -228,7 +228,7 @@ test "a member votes for themselves, on someone else's pending request" {
 
 fn approve(edit state: State, id: Str) {
   state.votes.put((id, "cy"), vote("cy"))
-  state.last_check.put(0, objections.check(state, id, now))
+  state.last_check.put(0, objections.check_approval(state, id, now))
   set_stage(edit state, id, :approved(decision))
 }
 
@@ -258,7 +258,7 @@ test "an approval takes a majority, and stays within the maximum duration" {
   lenient.controls.put(mfa, Control { title: "t", max_days: 6 })
   expect cy().breaks(state => {
     approve(edit state, "too-long")
-    state.last_check.put(0, objections.check(lenient, "too-long", now))
+    state.last_check.put(0, objections.check_approval(lenient, "too-long", now))
   }) == "no approval passes the maximum duration"
 }
 
@@ -273,7 +273,7 @@ test "an approval that has no footing or closes a circle is refused" {
   terms = Terms { ..request(2).terms, control: alerts, substitutes: [[mfa]] }
   member = cy()
   member.finds.waivers.put("other", Waiver { ..request(2), terms, stage: :approved(decision) })
-  expect objections.check(member.finds, "fits", now).objection == some(:circle)
+  expect objections.check_approval(member.finds, "fits", now).objection == some(:circle)
   expect member.breaks(state => approve(edit state, "fits")) == unchecked
 }
 
@@ -282,9 +282,9 @@ test "a check is good for one waiver, one revision and one day" {
   later.revision += 1
   with_other.waivers.put("other", request(4))
   for checked in [
-    objections.check(starting_state(), "fits", now - 24h),
-    objections.check(later, "fits", now),
-    objections.check(with_other, "other", now),
+    objections.check_approval(starting_state(), "fits", now - 24h),
+    objections.check_approval(later, "fits", now),
+    objections.check_approval(with_other, "other", now),
   ] {
     expect checked.objection is none
     expect cy().breaks(state => {
@@ -359,7 +359,7 @@ test "a decision is final, and an end keeps it" {
 // ## Taking back an end
 
 fn reinstate(edit state: State, by: Signature) {
-  state.last_check.put(0, objections.check(state, "over", by.at))
+  state.last_check.put(0, objections.check_reinstatement(state, "over", days.day_of(by.at)))
   _ = state.waivers.update("over", waiver => {
     ended = waiver.stage.end() else panic("it's ended")
     waiver.reinstatements.push(Reinstatement { ended, reinstated: by })
@@ -441,7 +441,10 @@ test "a reinstatement has a fresh check with no objection, and stays within the 
   expect author.reinstating_breaks() == "a reinstatement has a fresh check with no objection"
   expect author.breaks(state => {
     reinstate(edit state, signed("ann", author.at))
-    state.last_check.put(0, objections.check(with_ended(), "over", author.at))
+    state.last_check.put(
+      0,
+      objections.check_reinstatement(with_ended(), "over", days.day_of(author.at)),
+    )
   }) == "no reinstatement joins one of today's waivers in too long a run"
 }
 

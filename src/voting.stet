@@ -81,7 +81,7 @@ fn list(_: Insider, request: Request, id: Str) -> VotesView {
 // Returns none unless there's such a request and it awaits a decision.
 fn check_ahead(state: State, id: Str, now: Moment) -> Checked? {
   if not (try state.waivers.get(id)).awaits_decision(days.day_of(now)) { return none }
-  objections.check(state, id, now)
+  objections.check_approval(state, id, now)
 }
 
 data VoteForm is Json { choice: Choice, note: Note = "" }
@@ -104,7 +104,7 @@ fn vote(by: Insider, request: Request, id: Str, form: VoteForm) -> Response {
 
     waivers.check_awaits_decision(waiver, today)
     if form.choice is :approve {
-      checked = objections.check_again(state, id, tx.now, ahead)
+      checked = objections.check_approval_again(state, id, tx.now, ahead)
       if checked.objection is some(objection) { fail objection.as_error() }
       state.last_check.put(0, checked)
     }

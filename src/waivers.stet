@@ -244,7 +244,7 @@ fn reinstate(by: Insider, request: Request, id: Str) -> Response {
       fail error.conflict("this end has been made final, or its day is over", code: "too_late")
     }
 
-    checked = objections.check(state, id, tx.now)
+    checked = objections.check_reinstatement(state, id, today)
     if checked.objection is some(objection) { fail objection.as_error() }
     state.last_check.put(0, checked)
 
