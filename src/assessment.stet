@@ -11,6 +11,7 @@ import ./register { Survey }
 import ./state { Department, State, SystemId }
 import ./tests_due { Item }
 import ./waiver { Terms }
+import ./as_if
 
 // An approved waiver that would lose a substitute on `systems`. `suspended` is the days on which
 // it's now in force and no longer would be, and is empty if another of its sets would hold it up.
@@ -33,7 +34,7 @@ pub data Assessment {
 pub fn assess(saved: State, id: Str, now: Moment) -> Assessment {
   require saved.waivers.get(id)?.stage == some(:pending)
   spec on = days.day_of(now)
-  spec before = register.without_open_ends(saved, on)
+  spec before = as_if.open_ends_taken_back(saved, on)
   claim every other: Text {
     result.open_ends.has(other)
       == (saved.waivers.row(other) is some(waiver) and meaning.has_open_end(waiver, on))
@@ -42,7 +43,7 @@ pub fn assess(saved: State, id: Str, now: Moment) -> Assessment {
   // Any circle that the approval would bring about is shown, whoever is in it.
   claim every ring: List<Text> {
     every day: Day {
-      if meaning.is_circle(register.as_if_approved(before, id, now), ring, day, on)
+      if meaning.is_circle(as_if.approved(before, id, now), ring, day, on)
           and not meaning.is_circle(before, ring, day, on) {
         circles.is_reported(result.circles, ring, day)
       }
@@ -52,15 +53,15 @@ pub fn assess(saved: State, id: Str, now: Moment) -> Assessment {
   // So is each day on which it would suspend another waiver.
   claim every other: Text {
     every day: Day {
-      if meaning.loses_footing(before, register.as_if_approved(before, id, now), other, day, on) {
+      if meaning.loses_footing(before, as_if.approved(before, id, now), other, day, on) {
         is_listed(result.undermines, other, day)
       }
     }
   }
 
   today = days.day_of(now)
-  state = register.without_open_ends(saved, today)
-  trial = register.as_if_approved(state, id, now)
+  state = as_if.open_ends_taken_back(saved, today)
+  trial = as_if.approved(state, id, now)
   (terms, window) = register.granted(trial, id)
   undermines = undermined_by(terms, window, state, trial, today)
   prove every other: Text {

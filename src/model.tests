@@ -302,7 +302,7 @@ pub fn Model.granting(self, request: Filed) -> Granted {
   Granted { id, ask, by, start: max(ask.first, @today), stop: ask.last, granted_on: @today }
 }
 
-pub fn Model.without_open_ends(self) -> Model {
+pub fn Model.with_open_ends_taken_back(self) -> Model {
   var next = copy self
   for edit waiver in next.waivers {
     if waiver.has_open_end(@today) {

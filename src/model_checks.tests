@@ -25,7 +25,7 @@ fn outages_in(list: Str) -> List<Text> {
 
 // Compares a pending request's assessment, and returns the first objection to it.
 pub fn compare_assessment(bank: Bank, saved: Model, request: Filed) -> Text? {
-  model = saved.without_open_ends()
+  model = saved.with_open_ends_taken_back()
   (id, ask, new) = (request.id, request.ask, model.granting(request))
   next = Model { ..model, waivers: model.waivers + [new] }
   var objections = List<Text>()

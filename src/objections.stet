@@ -11,6 +11,7 @@ import ./meaning
 import ./register { Run }
 import ./state { ControlId, State, SystemId }
 import ./waiver { Terms }
+import ./as_if
 
 pub type Objection = too_long | circle | no_footing
 pub Objection is Json
@@ -99,13 +100,13 @@ pub fn check_approval(state: State, id: Str, now: Moment) -> Checked {
   claim result.id == id and result.revision == state.revision and result.day == days.day_of(now)
   claim is_right(
     result.objection,
-    register.as_if_approved(register.without_open_ends(state, result.day), id, now),
+    as_if.approved(as_if.open_ends_taken_back(state, result.day), id, now),
     id,
     result.day,
   )
 
   today = days.day_of(now)
-  trial = register.as_if_approved(register.without_open_ends(state, today), id, now)
+  trial = as_if.approved(as_if.open_ends_taken_back(state, today), id, now)
   objection = review(trial, id, today).objections().first()
   Checked { id, revision: state.revision, day: today, objection }
 }
@@ -130,14 +131,12 @@ pub proof fn no_end_hides_an_objection(state: State, later: State, id: Text, now
 
   spec today = days.day_of(now)
   claim if check_approval(state, id, now) returns checked and checked.objection is none {
-    if register.as_if_approved(later, id, now) returns approved {
-      is_right(none, approved, id, today)
-    }
+    if as_if.approved(later, id, now) returns approved { is_right(none, approved, id, today) }
   }
 
   if check_approval(state, id, now) returns checked and checked.objection is none {
-    if register.as_if_approved(later, id, now) returns approved {
-      judged = register.as_if_approved(register.without_open_ends(state, today), id, now)
+    if as_if.approved(later, id, now) returns approved {
+      judged = as_if.approved(as_if.open_ends_taken_back(state, today), id, now)
       objections_only_grow(approved, judged, id, today)
     }
   }
@@ -160,13 +159,13 @@ pub fn is_too_long_to_reinstate(state: State, id: Str, today: Day) -> Bool {
 pub fn check_reinstatement(state: State, id: Str, today: Day) -> Checked {
   require state.waivers.get(id)?.stage is some(:ended(_, _))
   claim result.id == id and result.revision == state.revision and result.day == today
-  claim if meaning.passes_maximum_anew(register.as_if_reinstated(state, id), id, today) {
+  claim if meaning.passes_maximum_anew(as_if.reinstated(state, id), id, today) {
     result.objection == some(:too_long)
   } else {
     result.objection is none
   }
 
-  trial = register.as_if_reinstated(state, id)
+  trial = as_if.reinstated(state, id)
   objection: Objection? = if is_too_long_to_reinstate(trial, id, today) { :too_long } else { none }
   Checked { id, revision: state.revision, day: today, objection }
 }

@@ -8,49 +8,7 @@ import ./footing { Footing, Safeguard }
 import ./meaning
 import ./safeguards
 import ./state { Control, ControlId, State, SystemId, TestKey }
-import ./tally { Tally }
 import ./waiver { Decision, Terms, Waiver }
-
-// Returns the state as it would be if this pending request were approved now. The copy shares its
-// rows.
-pub fn as_if_approved(state: State, id: Str, now: Moment) -> State {
-  claim identical(
-    (result.controls, result.systems, result.tests, result.pass_days),
-    (state.controls, state.systems, state.tests, state.pass_days),
-  )
-  claim every other: Text {
-    other == id or result.waivers.row(other) == state.waivers.row(other)
-  }
-
-  claim if state.waivers.row(id) is some(asked) {
-    result.waivers.row(id) is some(approved)
-      and approved.terms == asked.terms
-      and approved.stage is :approved(decided)
-      and decided.at == now
-  }
-
-  var trial = copy state
-  decision = Decision { at: now, tally: Tally { voters: 0, approve: 0, reject: 0 } }
-  _ = trial.waivers.update(id, waiver => { waiver.stage = :approved(decision) })
-  trial
-}
-
-// Returns the state as it would be if this waiver's end were taken back.
-pub fn as_if_reinstated(state: State, id: Str) -> State {
-  claim if state.waivers.row(id)?.stage is some(:ended(_, _)) {
-    meaning.is_reinstated(state, result, id)
-  }
-
-  var trial = copy state
-  take_back_end(edit trial, id)
-  trial
-}
-
-fn take_back_end(edit trial: State, id: Str) {
-  _ = trial.waivers.update(id, waiver => {
-    if waiver.stage is :ended(decision, _) { waiver.stage = :approved(decision) }
-  })
-}
 
 // Returns the ids of the waivers whose ends could still be taken back, in order.
 pub fn open_ends(state: State, today: Day) -> List<Text> {
@@ -72,23 +30,6 @@ pub fn open_ends(state: State, today: Day) -> List<Text> {
 
   // A proof doesn't know that the index has no other rows.
   ids.filter(id => state.waivers.get(id)?.has_open_end(today) == true).sorted()
-}
-
-// Returns the state as it would be if every open end were taken back. A request is judged in this,
-// since that can happen after the vote, and needs no other.
-pub fn without_open_ends(state: State, today: Day) -> State {
-  claim meaning.takes_back_every_open_end(state, result, today)
-
-  var trial = copy state
-  ids = open_ends(state, today)
-  for at, id in ids {
-    invariant meaning.takes_back_open_ends(state, trial, today)
-    invariant every done in ids[..at] { meaning.is_back(state, trial, done) }
-
-    take_back_end(edit trial, id)
-  }
-
-  trial
 }
 
 // Returns the terms and the days of a waiver that's known to switch its control off.
