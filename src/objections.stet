@@ -8,7 +8,8 @@ import ./circles { Circle }
 import ./days { Day, Span }
 import ./footing { Footing }
 import ./meaning
-import ./register { Run }
+import ./register
+import ./runs { Run }
 import ./state { ControlId, State, SystemId }
 import ./waiver { Terms }
 import ./as_if
@@ -45,7 +46,7 @@ pub type Checked {
 pub fn is_too_long(state: State, terms: Terms) -> Bool {
   claim result == meaning.passes_maximum(state, terms)
 
-  register.runs(state, terms).any(run => run.is_too_long())
+  runs.of(state, terms).any(run => run.is_too_long())
 }
 
 // The facts that an objection can rest on.
@@ -63,7 +64,7 @@ pub fn review(state: State, id: Str, today: Day) -> Review {
   footing = register.footing_of(state, terms, waived, today)
   prove every span in footing.in_force { days.covers(footing.in_force, span.first) }
   Review {
-    runs: register.runs(state, terms),
+    runs: runs.of(state, terms),
     circles: register.circles_through(state, id, today),
     footing,
   }
@@ -150,8 +151,8 @@ pub fn is_too_long_to_reinstate(state: State, id: Str, today: Day) -> Bool {
   claim result == meaning.passes_maximum_anew(state, id, today)
 
   (terms, _) = register.granted(state, id)
-  register.runs(state, terms)
-    .any(run => run.is_too_long() and register.has_newcomer(state, id, terms.control, run, today))
+  runs.of(state, terms)
+    .any(run => run.is_too_long() and runs.has_newcomer(state, id, terms.control, run, today))
 }
 
 // Any end can be taken back, unless another of today's waivers would make its run too long. Circles
