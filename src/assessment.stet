@@ -1,6 +1,7 @@
 // What approving a request would do, for the committee to read before it votes.
 part proofs/assessment
 
+import ./circle_search
 import ./circles { Circle }
 import ./days { Day, Span, covers, gaps }
 import ./departments
@@ -118,7 +119,7 @@ fn circles_around(
 
   var affected: List<Text> = [id]
   affected.append(undermines.filter(other => other.suspended.size > 0).map(other => other.waiver))
-  register.circles_from(trial, affected, window, today).filter(circle => {
+  circle_search.starting_from(trial, affected, window, today).filter(circle => {
     circle.waivers.has(id) or undermines.any(other => {
       days.share_a_day(other.suspended, circle.days) and circle.waivers.has(other.waiver)
     })

@@ -4,6 +4,7 @@ part proofs/objections
 
 import error
 import json { Json }
+import ./circle_search
 import ./circles { Circle }
 import ./days { Day, Span }
 import ./footing { Footing }
@@ -63,11 +64,7 @@ pub fn review(state: State, id: Str, today: Day) -> Review {
   (terms, waived) = register.granted(state, id)
   footing = register.footing_of(state, terms, waived, today)
   prove every span in footing.in_force { days.covers(footing.in_force, span.first) }
-  Review {
-    runs: runs.of(state, terms),
-    circles: register.circles_through(state, id, today),
-    footing,
-  }
+  Review { runs: runs.of(state, terms), circles: circle_search.through(state, id, today), footing }
 }
 
 pub fn Review.objections(self) -> List<Objection> {

@@ -38,6 +38,12 @@ pub fn granted(state: State, id: Str) -> (Terms, Span) {
   (waiver.terms, waiver.waived_days() else panic("this waiver was approved by its last day"))
 }
 
+pub spec fn has_no_repeats(ids: [Text]) -> Bool {
+  every j in 0..ids.size {
+    every i in 0..j { ids[i] != ids[j] }
+  }
+}
+
 // Returns the id of each waiver that switches its control off on or after `first`.
 pub fn waivers_from(state: State, first: Day) -> List<Text> {
   claim has_no_repeats(result)
@@ -192,124 +198,4 @@ pub fn footing_of(state: State, terms: Terms, days: Span, today: Day) -> Footing
 
   var survey = Survey(state, days, today)
   survey.footing_of(terms, days)
-}
-
-// Returns what a waiver leans on during the survey's days.
-fn Survey.leans_of(edit self, id: Str) -> List<Lean> {
-  claim has_every_lean(@state, @window, id, result, @today)
-
-  waiver = @state.waivers.get(id) else panic("a waiver is never removed")
-  days = waiver.waived_days()?.overlap(@window) else return []
-  standing = @footing_of(waiver.terms, days)
-  leans = circles.leans_of(id, standing)
-  prove every on: Text {
-    every day: Day {
-      if @window.has(day) and meaning.leans_on(@state, id, on, day, @today) {
-        circles.has_lean(leans, id, on, day)
-      }
-    }
-  } by {
-    remover_is_listed(@state, @window, waiver.terms, standing.sets, on, day, @today)
-  }
-
-  leans
-}
-
-pub fn circles_during(state: State, window: Span, today: Day) -> List<Circle> {
-  claim every ring: List<Text> {
-    every day: Day {
-      if window.has(day) and meaning.is_circle(state, ring, day, today) {
-        circles.is_reported(result, ring, day)
-      }
-    }
-  }
-
-  var survey = Survey(state, window, today), leans = List<Lean>()
-  ids = waivers_from(state, window.first)
-  for at, id in ids {
-    invariant identical(survey.state, state) and survey.window == window and survey.today == today
-    invariant every done in ids[..at] { has_every_lean(state, window, done, leans, today) }
-
-    leans.append(survey.leans_of(id))
-  }
-
-  prove every ring: List<Text> {
-    every day: Day {
-      if window.has(day) and meaning.is_circle(state, ring, day, today) {
-        circles.is_ring(leans, ring, day)
-      }
-    }
-  } by {
-    prove every i in 1..ring.size { ids.has(ring[i - 1]) }
-  }
-
-  circles.find(leans)
-}
-
-// Returns the circles that an approved waiver is part of.
-pub fn circles_through(state: State, id: Str, today: Day) -> List<Circle> {
-  claim every ring: List<Text> {
-    every day: Day {
-      if meaning.is_circle(state, ring, day, today) and ring[0] == id {
-        circles.is_reported(result, ring, day)
-      }
-    }
-  }
-
-  (_, window) = granted(state, id)
-  circles_from(state, [id], window, today).filter(circle => circle.waivers.has(id))
-}
-
-// Returns the circles among these waivers and those that they lean on, directly or through others.
-// It looks at no other waivers.
-pub fn circles_from(state: State, ids: List<Text>, window: Span, today: Day) -> List<Circle> {
-  claim every ring: List<Text> {
-    every day: Day {
-      if window.has(day)
-          and meaning.is_circle(state, ring, day, today)
-          and any member in ring { ids.has(member) } {
-        circles.is_reported(result, ring, day)
-      }
-    }
-  }
-
-  var survey = Survey(state, window, today), leans = List<Lean>()
-  var waiting = copy ids, seen = Set.of(ids)
-  while waiting.pop() is some(next) {
-    invariant identical(survey.state, state) and survey.window == window and survey.today == today
-    invariant (every id in ids { seen.has(id) }) and every lean in leans { seen.has(lean.on) }
-    invariant every each in seen {
-      waiting.has(each) or has_every_lean(state, window, each, leans, today)
-    }
-
-    own = survey.leans_of(next)
-    note_new(edit waiting, edit seen, own)
-    leans.append(own)
-  }
-
-  prove every ring: List<Text> {
-    every day: Day {
-      if window.has(day)
-          and meaning.is_circle(state, ring, day, today)
-          and any member in ring { ids.has(member) } {
-        circles.is_ring(leans, ring, day)
-      }
-    }
-  } by {
-    whole_ring_is_seen(state, window, leans, seen, ring, day, today)
-  }
-
-  circles.find(leans)
-}
-
-// Adds to `waiting` each waiver that's leaned on and hasn't been seen before.
-fn note_new(edit waiting: List<Text>, edit seen: Set<Text>, leans: [Lean]) {
-  claim every lean in leans { seen.has(lean.on) }
-  claim every id in old seen { seen.has(id) }
-  claim every id in old waiting { waiting.has(id) }
-  claim every id in seen { (old seen).has(id) or waiting.has(id) }
-
-  for lean in leans {
-    if seen.add(lean.on) { waiting.push(lean.on) }
-  }
 }

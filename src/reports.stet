@@ -7,6 +7,7 @@ import server/store
 import server/verbs { Verbs }
 import ./access { Insider }
 import ./assessment { Assessment }
+import ./circle_search
 import ./circles { Circle }
 import ./days { Dates, Day, Span, all_time }
 import ./departments
@@ -86,7 +87,7 @@ fn show_circles(_: Insider, request: Request, period: Period) -> CirclesView {
   today = days.day_of(Clock.now())
   window = period.window(today)
   database.read(request, state => {
-    CirclesView { circles: register.circles_during(state, window, today).map(view_circle) }
+    CirclesView { circles: circle_search.during(state, window, today).map(view_circle) }
   })
 }
 
