@@ -8,8 +8,9 @@ import ./departments
 import ./exposure { Peak }
 import ./meaning
 import ./objections { Review }
-import ./register { Survey }
+import ./register
 import ./state { Department, State, SystemId }
+import ./surveys { Survey }
 import ./tests_due { Item }
 import ./waiver { Terms }
 import ./as_if

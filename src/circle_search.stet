@@ -5,9 +5,10 @@ import ./circles { Circle, Lean }
 import ./days { Day, Span }
 import ./footing { Safeguard }
 import ./meaning
-import ./register { Survey }
+import ./register
 import ./safeguards
 import ./state { State }
+import ./surveys { Survey }
 import ./waiver { Terms }
 
 // Returns what a waiver leans on during the survey's days.

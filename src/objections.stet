@@ -12,6 +12,7 @@ import ./meaning
 import ./register
 import ./runs { Run }
 import ./state { ControlId, State, SystemId }
+import ./surveys
 import ./waiver { Terms }
 import ./as_if
 
@@ -62,7 +63,7 @@ pub fn review(state: State, id: Str, today: Day) -> Review {
   claim if meaning.is_ever_in_circle(state, id, today) { result.circles.size > 0 }
 
   (terms, waived) = register.granted(state, id)
-  footing = register.footing_of(state, terms, waived, today)
+  footing = surveys.footing_of(state, terms, waived, today)
   prove every span in footing.in_force { days.covers(footing.in_force, span.first) }
   Review { runs: runs.of(state, terms), circles: circle_search.through(state, id, today), footing }
 }

@@ -15,8 +15,8 @@ import ./exposure { Peak }
 import ./footing { Cause, Footing, Outage }
 import ./objections { Objection }
 import ./paging { Page, PageSize }
-import ./register
 import ./state { ControlId, Department, SystemId, database }
+import ./surveys
 import ./tests_due { DueTest, Item }
 import ./waivers
 
@@ -59,7 +59,7 @@ fn show_footing(_: Insider, request: Request, id: Str) -> FootingView {
     waiver = error.found(state.waivers.get(id))
     waived =
       waiver.waived_days() else fail error.conflict("this waives no days", code: "not_granted")
-    view_footing(register.footing_of(state, waiver.terms, waived, today))
+    view_footing(surveys.footing_of(state, waiver.terms, waived, today))
   })
 }
 

@@ -4,9 +4,10 @@ part proofs/tests_due
 import ./days { Day, Span, all_time, covers }
 import ./footing { Cause }
 import ./meaning
-import ./register { Survey }
+import ./register
 import ./safeguards
 import ./state { ControlId, State, SystemId }
+import ./surveys { Survey }
 import ./waiver { Terms }
 
 // Seen from the last day of all, each day has come, so no test is taken to be made on time.

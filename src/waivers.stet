@@ -9,8 +9,8 @@ import ./days { Dates, Day, Span }
 import ./meaning
 import ./objections { Objection }
 import ./paging { Page, PageSize }
-import ./register { Survey }
 import ./state { ControlId, Note, Signature, State, SystemId, Title, database }
+import ./surveys { Survey }
 import ./waiver { Reinstatement, Risk, SubstituteSets, Systems, Terms, Waiver }
 
 pub fn add_routes(edit router: http.Router<Text>) {

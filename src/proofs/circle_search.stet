@@ -21,7 +21,7 @@ proof fn remover_is_listed(
   today: Day,
 ) {
   require sets.size == terms.substitutes.size and every i, set in sets {
-    register.is_set_of(state, window, terms.substitutes[i], terms.systems, set, today)
+    surveys.is_set_of(state, window, terms.substitutes[i], terms.systems, set, today)
   }
 
   require window.has(day) and meaning.takes_from(state, on, terms, day)

@@ -1,4 +1,4 @@
-part of register
+part of surveys
 
 // `set` has each of these controls on each of these systems, and nothing else.
 pub spec fn is_set_of(
