@@ -32,66 +32,52 @@ pub data Assessment {
   open_ends: List<Text>,
 }
 
-// The request has to be pending. It's judged as if every open end had been taken back.
+// The request has to be pending. It's judged as if every open end had been taken back: `before` is
+// that state, and `after` is the same with the request approved.
 pub fn assess(saved: State, id: Str, now: Moment) -> Assessment {
   require saved.waivers.get(id)?.stage == some(:pending)
-  spec on = days.day_of(now)
-  spec before = as_if.open_ends_taken_back(saved, on)
+  spec today = days.day_of(now)
+  spec before = as_if.open_ends_taken_back(saved, today)
+  spec after = as_if.approved(before, id, now)
   claim every other: Text {
     result.open_ends.has(other)
-      == (saved.waivers.row(other) is some(waiver) and meaning.has_open_end(waiver, on))
+      == (saved.waivers.row(other) is some(waiver) and meaning.has_open_end(waiver, today))
   }
 
-  // Any circle that the approval would bring about is shown, whoever is in it.
-  claim every ring: List<Text> {
-    every day: Day {
-      if meaning.is_circle(as_if.approved(before, id, now), ring, day, on)
-          and not meaning.is_circle(before, ring, day, on) {
-        circles.is_reported(result.circles, ring, day)
-      }
-    }
-  }
-
-  // So is each day on which it would suspend another waiver.
+  // Each day on which the approval would suspend another waiver is shown.
   claim every other: Text {
     every day: Day {
-      if meaning.loses_footing(before, as_if.approved(before, id, now), other, day, on) {
+      if meaning.loses_footing(before, after, other, day, today) {
         is_listed(result.undermines, other, day)
       }
     }
+  } by {
+    loss_has_a_cause(before, after, id, other, day, today)
   }
 
-  today = days.day_of(now)
-  state = as_if.open_ends_taken_back(saved, today)
-  trial = as_if.approved(state, id, now)
-  (terms, window) = register.granted(trial, id)
-  undermines = undermined_by(terms, window, state, trial, today)
-  prove every other: Text {
+  // So is any circle that it would bring about, whoever is in it.
+  claim every ring: List<Text> {
     every day: Day {
-      if meaning.loses_footing(state, trial, other, day, today) {
-        window.has(day) and is_listed(undermines, other, day)
-      }
-    }
-  }
-
-  caused = circles_around(id, undermines, window, trial, today)
-  prove every ring: List<Text> {
-    every day: Day {
-      if meaning.is_circle(trial, ring, day, today)
-          and not meaning.is_circle(state, ring, day, today) {
-        circles.is_reported(caused, ring, day)
+      if meaning.is_circle(after, ring, day, today)
+          and not meaning.is_circle(before, ring, day, today) {
+        circles.is_reported(result.circles, ring, day)
       }
     }
   } by {
-    new_circle_has_a_cause(state, trial, id, terms, window, ring, day, today)
+    new_circle_has_a_cause(before, after, id, ring, day, today)
   }
 
+  today = days.day_of(now)
+  before = as_if.open_ends_taken_back(saved, today)
+  after = as_if.approved(before, id, now)
+  (terms, window) = register.granted(after, id)
+  undermines = undermined_by(terms, window, before, after, today)
   Assessment {
-    review: objections.review(trial, id, today),
-    circles: caused,
+    review: objections.review(after, id, today),
+    circles: circles_around(id, undermines, window, after, today),
     undermines,
-    exposure: exposure_during(window, state, trial),
-    tests_due: tests_due.around(trial, id, today),
+    exposure: exposure_during(window, before, after),
+    tests_due: tests_due.around(after, id, today),
     open_ends: register.open_ends(saved, today),
   }
 }
@@ -105,13 +91,13 @@ fn circles_around(
   id: Str,
   undermines: [Undermined],
   window: Span,
-  trial: State,
+  after: State,
   today: Day,
 ) -> List<Circle> {
   claim every ring: List<Text> {
     every day: Day {
       if window.has(day)
-          and meaning.is_circle(trial, ring, day, today)
+          and meaning.is_circle(after, ring, day, today)
           and any member in ring { member == id or is_listed(undermines, member, day) } {
         circles.is_reported(result, ring, day)
       }
@@ -120,60 +106,66 @@ fn circles_around(
 
   var affected: List<Text> = [id]
   affected.append(undermines.filter(other => other.suspended.size > 0).map(other => other.waiver))
-  circle_search.starting_from(trial, affected, window, today).filter(circle => {
+  circle_search.starting_from(after, affected, window, today).filter(circle => {
     circle.waivers.has(id) or undermines.any(other => {
       days.share_a_day(other.suspended, circle.days) and circle.waivers.has(other.waiver)
     })
   })
 }
 
-fn exposure_during(window: Span, state: State, trial: State) -> List<Exposure> {
+fn exposure_during(window: Span, before: State, after: State) -> List<Exposure> {
   claim every each in result {
-    meaning.is_peak(state, each.department, window, each.now)
-      and meaning.is_peak(trial, each.department, window, each.if_approved)
+    meaning.is_peak(before, each.department, window, each.now)
+      and meaning.is_peak(after, each.department, window, each.if_approved)
   }
 
   claim every id: SystemId {
-    if state.systems.row(id) is some(system) {
+    if before.systems.row(id) is some(system) {
       any each in result { each.department == system.department }
     }
   }
 
-  (before, after) = (departments.peaks(state, window), departments.peaks(trial, window))
-  List.filled_by(before.size, at => {
-    if before[at].0 != after[at].0 { panic("an approval doesn't change the departments") }
-    Exposure { department: before[at].0, now: before[at].1, if_approved: after[at].1 }
+  (now, if_approved) = (departments.peaks(before, window), departments.peaks(after, window))
+  List.filled_by(now.size, at => {
+    if now[at].0 != if_approved[at].0 { panic("an approval doesn't change the departments") }
+    Exposure { department: now[at].0, now: now[at].1, if_approved: if_approved[at].1 }
   })
 }
 
 fn undermined_by(
   asked: Terms,
   window: Span,
-  state: State,
-  trial: State,
+  before: State,
+  after: State,
   today: Day,
 ) -> List<Undermined> {
-  claim every id: Text { lists_losses(result, asked, window, state, trial, id, today) }
+  claim every id: Text {
+    lists_losses(result, asked, window, before, after, id, today)
+  }
 
-  var before = Survey(state, window, today)
-  var after = Survey(trial, window, today)
+  var survey_before = Survey(before, window, today)
+  var survey_after = Survey(after, window, today)
   var found = List<Undermined>()
-  ids = register.waivers_from(state, window.first)
+  ids = register.waivers_from(before, window.first)
   for at, id in ids {
-    invariant identical(before.state, state) and before.window == window and before.today == today
-    invariant identical(after.state, trial) and after.window == window and after.today == today
+    invariant identical(survey_before.state, before)
+      and survey_before.window == window
+      and survey_before.today == today
+    invariant identical(survey_after.state, after)
+      and survey_after.window == window
+      and survey_after.today == today
     invariant every done in ids[..at] {
-      lists_losses(found, asked, window, state, trial, done, today)
+      lists_losses(found, asked, window, before, after, done, today)
     }
 
-    (terms, waived) = register.granted(state, id)
+    (terms, waived) = register.granted(before, id)
     days = waived.overlap(window) else continue
     if not terms.substitutes.any(set => set.has(asked.control)) { continue }
     systems = terms.systems.filter(system => asked.systems.has(system))
     if systems.is_empty() { continue }
 
-    already_suspended = before.footing_of(terms, days).suspended
-    still_in_force = after.footing_of(terms, days).in_force
+    already_suspended = survey_before.footing_of(terms, days).suspended
+    still_in_force = survey_after.footing_of(terms, days).in_force
     suspended = gaps(days, already_suspended + still_in_force)
     found.push(Undermined { waiver: id, title: terms.title, systems, suspended })
   }
