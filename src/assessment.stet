@@ -1,6 +1,7 @@
 // What approving a request would do, for the committee to read before it votes.
 part proofs/assessment
 
+import ./as_if
 import ./circle_search
 import ./circles { Circle }
 import ./days { Day, Span, covers, gaps }
@@ -13,7 +14,6 @@ import ./state { Department, State, SystemId }
 import ./surveys { Survey }
 import ./tests_due { Item }
 import ./waiver { Terms }
-import ./as_if
 
 // An approved waiver that would lose a substitute on `systems`. `suspended` is the days on which
 // it's now in force and no longer would be, and is empty if another of its sets would hold it up.

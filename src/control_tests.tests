@@ -2,8 +2,8 @@ import json
 import tasks
 import server/scenarios { kill, start }
 import ./scenes {
-  Ask, Bank, advance_days, call_slowly, cards_bank, cast, date, due_test, give_role, healthy_bank,
-  hire, list_of, refusal, spans, untested_bank, with_server, withdraw_as,
+  Ask, advance_days, call_slowly, cards_bank, cast, date, due_test, give_role, healthy_bank, hire,
+  list_of, refusal, spans, untested_bank, with_server, withdraw_as,
 }
 
 const path = "/systems/app/controls/a/tests"

@@ -2,7 +2,7 @@
 part proofs/departments
 
 import ./days { Day, Span }
-import ./exposure { Peak, CarriedRisk, exposure_on }
+import ./exposure { CarriedRisk, Peak, exposure_on }
 import ./meaning
 import ./register
 import ./state { Department, State, SystemId }

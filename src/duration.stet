@@ -1,5 +1,5 @@
 // The maximum duration, toward which waivers count as one until there's a full break between them.
-import ./days { Day, Span, all_time, count_covered, covered_in, covers, gaps, is_covered }
+import ./days { Day, Span, all_time, count_covered, covered_in, covers, gaps }
 
 // None of the `min_break` days from `first` on is counted.
 pub spec fn is_break(counted: [Span], first: Int, min_break: Int) -> Bool {

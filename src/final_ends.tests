@@ -3,8 +3,8 @@ import random
 import tasks
 import server/scenarios { kill, start }
 import ./scenes {
-  Ask, Bank, advance_days, cards_bank, dates, end_as, give_role, healthy_bank, hire, refusal,
-  reinstate, with_server,
+  Ask, advance_days, cards_bank, dates, end_as, give_role, healthy_bank, hire, refusal, reinstate,
+  with_server,
 }
 
 test "a member makes a requester's end final, and then nobody can take it back" with scenarios {

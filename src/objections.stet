@@ -4,9 +4,10 @@ part proofs/objections
 
 import error
 import json { Json }
+import ./as_if
 import ./circle_search
 import ./circles { Circle }
-import ./days { Day, Span }
+import ./days { Day }
 import ./footing { Footing }
 import ./meaning
 import ./register
@@ -14,7 +15,6 @@ import ./runs { Run }
 import ./state { ControlId, State, SystemId }
 import ./surveys
 import ./waiver { Terms }
-import ./as_if
 
 pub type Objection = too_long | circle | no_footing
 pub Objection is Json

@@ -1,9 +1,9 @@
 // Taking back an end.
 import tasks
 import time
-import server/scenarios { anonymous, kill, start }
+import server/scenarios { kill, start }
 import ./scenes {
-  Bank, advance_days, cards_bank, date, dates, due_test, end_as, give_role, hire, list_of, on_cards,
+  advance_days, cards_bank, date, dates, due_test, end_as, give_role, hire, list_of, on_cards,
   peak_of, refusal, reinstate, sign_up, spans, with_server, withdraw_as,
 }
 

@@ -1,7 +1,6 @@
 // With many waivers of the largest size running today, no read that judges them should take much
 // longer than judging each of them once.
 import settings
-import tasks
 import web
 import ./support/built { add_control, add_system, approve, ask, hire, record, sign_in, start, stop }
 
