@@ -32,122 +32,108 @@ There are none.
     while that end is open.
 
 ## Other rules that a user would notice
+README.md explains the words that these use.
+
 Requests and votes:
 - Days are whole days in UTC, and a period includes both its first and its last.
-- A request can't start in the past or name its own control as a substitute.
-- A request lapses if it's undecided after its last day. If it's approved after its first day, it
-  starts on the day of approval.
-- The committee decides by a majority of its members, leaving out the requester. Half of the voters are
-  enough to reject.
+- A request lapses if it's undecided after its last day.
 - A member may change their vote until the decision. The new vote replaces the earlier one and its note.
-- Only current members' votes count, though a former member's stays listed. A decision is made only as
-  a vote is cast, so if a change to the committee leaves a majority, one of that majority has to vote
-  again.
-- A request with no footing on some of its days can be approved, and is suspended on those days.
+- A former member's vote stays listed, though it doesn't count. A decision is made only as a vote is
+  cast, so if a change to the committee leaves a majority, one of that majority has to vote again.
+- A request with no footing on some of its days can be approved.
 - The committee may approve a waiver that suspends another, even if that leaves other waivers in a
-  circle, where they're all suspended. It's shown both beforehand.
+  circle. A suspension that would come after the request's days, if its control isn't tested again, is
+  shown only in the assessment's `tests_due`.
 - A request can be approved even if its assessment is too large to show.
+
+A control's settings:
+- `min_break_days` and `pass_days` are each 1 to 3,650, and a `PUT` that leaves one out keeps its
+  present value. A new control's `min_break_days` is 30, and its `pass_days` is null. Once that's set
+  it can't be removed, and `"pass_days": null` gets 400.
+- A new `max_days` or `min_break_days` applies to later requests and votes, and not to waivers already
+  approved.
+- A new `pass_days` applies to old passes too. Each earlier day goes by the value that held at its end.
+  On a day with none, no pass is stale, even after a waiver.
 
 The maximum duration:
 - A waiver's days count from the first that it asked for, even if it's approved later or is suspended.
   Waivers for the same control and system may overlap, and their shared days count once.
-- For one control and system, the counted days make one run until there's a full break, which is at
-  least `min_break_days` in a row that don't count. So a request can join earlier waivers, expired ones
-  too, and later ones.
-- A run's `days` go from its first counted day to its last, and its `length` leaves out the breaks. A
-  request is `too_long` if that exceeds `max_days` on any of its systems. This is checked when it's
-  filed, and again at each vote to approve.
-- `min_break_days` is 1 to 3,650. A `PUT` that leaves it out keeps the control's present value, and a
-  new control's is 30. A break isn't waived, so footing and exposure ignore it.
-- A new `max_days` or `min_break_days` applies to later requests and votes, and not to waivers already
-  approved.
+- A request's run can join earlier waivers, expired ones too, and later ones. The short breaks in it
+  aren't waived, and don't count toward its `length`.
+- A request is checked for `too_long` when it's filed, and again at each vote to approve.
 
-Footing, circles and exposure:
-- A control is really operating on a system if its latest test there passed, that pass isn't stale, it
-  failed none there that day, and no approved waiver covers it. One that was never tested isn't.
+The results of tests:
 - A day with any failed result is a failed day, whatever else is recorded for it and whenever that was
   saved. The days after it go by its last recorded result, so a failure and then a pass, if that's
   entered on the same day, suspend for that one day.
-- A test can be dated in the past, which changes how those days are judged, but not in the future.
-  Future days go by the latest result. A late pass that was saved before `failed_that_day` existed still
-  counts.
+- A test can be dated in the past, which changes how those days are judged. Future days go by the latest
+  result.
+- A result has no time of day. So a pass that's dated before today gets 409 `failed_that_day`, and isn't
+  saved, if that control already has a failure on that system dated that day. To clear a failure, record
+  a retest that's dated today, or on any day after the failure's.
+- A tester's pass gets 403 `own_waiver`, and isn't saved, if a waiver of theirs names that system, has
+  that control in any set of substitutes, and is pending, or has an open end, or waives any day from the
+  pass's day onward. A request that has lapsed isn't pending. This is checked before `failed_that_day`.
+- A pass counts if its tester asks for a waiver afterward, or if it holds up only someone else's.
+
+Footing, circles and exposure:
 - A suspension doesn't switch a control back on, so it counts as off until the waiver expires or is
   ended. The waiver is in force again, with no vote, once one of its sets is complete.
 - The day on which a waiver is ended still counts as waived. Its control can be a substitute from the
   next day.
-- Waivers that name each other's controls aren't a circle while they stand on other substitutes. They
-  become one on the days that none of them has a complete set. Circles that share a waiver on a day are
-  reported as one.
-- A department's exposure on a day is the sum of the risk scores of the approved waivers that name any
-  of its systems, including suspended and overlapping ones. It's shown and never enforced. Moving a
-  system to another department moves its exposure, on past days too.
+- A stale pass is an outage with the cause `stale`, except on days that are `waived`, `failed_test` or
+  `untested`.
+- A day after today that isn't waived is `stale` exactly if today is. So waiving a stale control today
+  makes later days look tested, and only the tests that are due warn of it.
+- Waivers that name each other's controls aren't a circle while they stand on other substitutes. Circles
+  that share a waiver on a day are reported as one.
+- Exposure includes suspended and overlapping waivers. It's shown and never enforced. Moving a system to
+  another department moves its exposure, on past days too.
 
-Taking back an end:
-- An end is open if it was made today and isn't final, whatever its author's role is now.
-- While it's open, a committee member other than its author may end the waiver too, which makes the end
-  final. `ended` stays as it was, and `end_confirmed` says who did that and when. Any other repeated end
-  gets 409 `not_running`, or 403 from someone who may not end that waiver.
+Ends and reinstatements:
+- An end stays open whatever its author's role has become. Making it final leaves `ended` as it was. Any
+  other repeated end gets 409 `not_running`, or 403 from someone who may not end that waiver.
 - An assessment, in all its parts, and a vote to approve judge a request as if every open end had been
-  taken back. `open_ends` has the ids of all those waivers in order, even ones that don't bear on the
-  request. Filing, statuses, footing and the reports go by the end.
-- Only the person who ended a waiver may reinstate it, while that end is open and they'd still be allowed
-  to end it. It's then approved as it was before, with no new vote, and can be ended again.
-- The refusals come in this order: 404, 409 `not_ended`, 403 for anyone else, 409 `too_late`, and 409
-  `too_long`.
-- It's `too_long` if its run on a system would exceed `max_days`, and has another waiver that was
-  approved or reinstated that day. So a tightened maximum doesn't by itself stop a reinstatement.
-  But after one, only the first of two ended waivers in one run may be able to come back.
-- It comes back even into a circle or with no footing, and is suspended on the days that it has none. As
-  an approval may, it may suspend other waivers too.
-
-Stale passes:
-- `pass_days` is 1 to 3,650, and a `PUT` that leaves it out keeps the control's present value. A new value
-  applies from the day it's saved, to old passes too. Each earlier day goes by the value that held at
-  its end. On a day with none, no pass is stale, even after a waiver.
-- Once it's set, `pass_days` can't be removed, and `"pass_days": null` gets 400.
-- On a day when a control has `pass_days`, its latest pass on a system is stale if it's dated that many
-  days earlier or more, or if the control was waived there on any day from the pass's to this one.
-- Footing shows that as an outage with the cause `stale`, except on days that are `waived`,
-  `failed_test` or `untested`.
-- Days after today assume that tests will be made on time. So a later day that isn't waived is `stale`
-  exactly if today is. While a control is waived today, no later day is `stale`. So waiving a stale
-  control today makes later days look tested, and only the tests that are due warn of it.
+  taken back. To have one left out, make it final or wait a day. `open_ends` has the ids of all those
+  waivers in order, even ones that don't bear on the request. Everything else goes by the end.
+- A reinstatement needs no new vote, and the waiver can be ended again.
+- Its refusals come in this order: 404, 409 `not_ended`, 403 for anyone who may not take that end back,
+  409 `too_late` once the end isn't open, and 409 `too_long`.
+- A tightened maximum doesn't by itself stop a reinstatement. But after one, only the first of two ended
+  waivers in one run may be able to come back.
+- A waiver comes back even into a circle or with no footing. As an approval may, it may suspend other
+  waivers too, or leave them in a circle.
 
 The tests that are due:
-- `GET /tests-due` says what happens if the days pass and no more results are recorded.
 - A control's test on a system is due on the first day from today on when a waiver that waives that day
   has it as a substitute there, it isn't waived there itself, and its last result is a failure or a
   stale pass, or it has none. That goes for controls without `pass_days` too.
 - An item's `waivers` are those that have that substitute on that system and waive any day from `due`
-  on, in order of id. One that was ended today still waives today. `suspended_from` is the first day
-  from `due` on when it would be suspended, for any reason.
+  on, in order of id. `suspended_from` is the first day from `due` on when each would be suspended, for
+  any reason.
 - Items are in order of `due`, control and system. A `?last_day=` before today gets 400.
 - An assessment's `tests_due` has the items, as they'd be if the request were approved now, that name
   the request or are for its own control on one of its systems.
 
 People:
-- A tester can't file a request. Someone who filed one and later became a tester may still withdraw or
-  end it, and may record any failure.
-- Their pass gets 403 `own_waiver`, and isn't saved, if a waiver of theirs names that system, has that
-  control in any set of substitutes, and is pending, or has an open end and so could be reinstated, or
-  waives any day from the pass's day onward. A request that has lapsed isn't pending.
-- A pass counts if its tester asks for a waiver afterward, or if it holds up only someone else's.
-- An admin may give anyone else any role, including another admin and including `outsider`. Changing
-  one's own role gets 403. An admin can't vote or record a test, but is trusted to choose who does.
+- Someone who filed a request and later became a tester may still withdraw or end it, and may record any
+  failure.
+- An admin may give anyone else any role, even if they're another admin. Changing one's own role gets
+  403. An admin can't vote or record a test, but is trusted to choose who does.
 - An admin may file a request, and is trusted with the limits on their own waiver. Who changed a setting
   isn't recorded.
-- Giving someone another role refuses any write of theirs that's under way.
 - Anyone can sign up under any free name, even one that looks like a colleague's. So an admin has to ask
   a person for their account's id before giving it a role.
 
 Limits:
-- Accounts, controls, systems and requests are never deleted.
-- There's no quota on requests, so anyone who may file one can fill the server's memory. New requests,
-  votes, reinstatements and passes then get 507 until it's given more.
+- An id has 1 to 64 lower-case letters, digits and hyphens. A waiver names at most 50 systems and 8
+  sets of 8 controls, and its `risk` is 1 to 100. A title has at most 200 bytes, a note or a reason
+  4,000, and `max_days` is at most 36,500.
+- Accounts are never deleted, and a waiver's list of reinstatements has no limit.
+- There's no quota on requests, so anyone who may file one can fill the server's memory. Most writes
+  then get 507, including new requests, votes, reinstatements and passes.
 - A failed test is then saved from a small reserve, with or without an `idempotency-key`, until that
-  runs out too. If there's no room for its note, it's saved with the note "(no room for the note)".
-- With full memory, an end or a withdrawal may have to be sent without its key. Even then it may
-  get 507, if it takes the waiver's row past 1 KB or the reserve runs out. The remedy is more memory.
-- An id has 1 to 64 lower-case letters, digits and hyphens. A waiver names at most 50 systems and 8 sets
-  of 8 controls. A title has at most 200 bytes, a note or a reason 4,000, and `max_days` is at most
-  36,500.
+  runs out too. If there's no room for its note, it's saved with the note "(no room for the note)", and
+  the reply shows that.
+- With full memory, an end or a withdrawal may have to be sent without its key. Even then it may get
+  507, if it takes the waiver's row past 1 KB or the reserve runs out. The remedy is more memory.

@@ -1,4 +1,4 @@
-// What the saved rows mean, a day at a time and in the words of NOTES.md. Only claims use these,
+// What the saved rows mean, a day at a time and in the words of README.md. Only claims use these,
 // and they share no code with what they judge but `day_of`, which has a claim of its own.
 import ./days { Day, Span, day_of }
 import ./exposure { Peak }
