@@ -40,7 +40,7 @@ fn Survey.set_of(edit self, controls: [ControlId], systems: [SystemId]) -> List<
 
   var set = List<Safeguard>()
   for done, control in controls {
-    for at, system in systems {
+    for system in systems {
       invariant every safeguard in set {
         controls.has(safeguard.control)
           and systems.has(safeguard.system)
@@ -52,12 +52,6 @@ fn Survey.set_of(edit self, controls: [ControlId], systems: [SystemId]) -> List<
           any safeguard in set {
             safeguard.control == controls[i] and safeguard.system == each
           }
-        }
-      }
-
-      invariant every j in 0..at {
-        any safeguard in set {
-          safeguard.control == control and safeguard.system == systems[j]
         }
       }
 

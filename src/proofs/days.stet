@@ -39,20 +39,7 @@ proof fn gaps_fill_the_rest(spans: [Span], free: [Span], first: Day, last: Int) 
   if last < first { return }
   if free.last() is some(gap) and gap.last == last {
     gaps_fill_the_rest(spans, free[..free.size - 1], first, gap.first - 1)
-    none_covered(spans, first, gap.first, last)
   } else {
     gaps_fill_the_rest(spans, free, first, last - 1)
   }
-}
-
-proof fn none_covered(spans: [Span], first: Day, from: Day, last: Int) {
-  require first <= from and from - 1 <= last <= all_time.last
-  require every day: Day {
-    if from <= day <= last { not covers(spans, day) }
-  }
-
-  claim covered_in(spans, first, last) == covered_in(spans, first, from - 1)
-  decreases last - from + 1
-
-  if from <= last { none_covered(spans, first, from, last - 1) }
 }
