@@ -104,7 +104,7 @@ test "each route refuses those who may not use it" with scenarios {
   access_test.run(with_committee, set_up_people, [:shared("/*")])
 }
 
-// This fails if a generated request breaks a rule in state.stet, causes a panic or gets a 500.
+// This fails if a generated request breaks a stored rule, causes a panic or gets a 500.
 test "no sequence of requests breaks a rule" (seed: request_search.Seed) with scenarios {
   set_time_limit(5m)
   request_search.run(with_committee, seed, set_up_people)
